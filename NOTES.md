@@ -1,0 +1,33 @@
+# Notes
+
+## Open questions
+The brief leaves these open. Each says what the app does today.
+
+- **Is a translator's update an edit?** Not when it's made in the job, where it's saved together with the confirmation. Any other change of wording is an edit, whoever makes it. So a translator who edits the second language outside the job has edited both sides.
+- **Does undoing an edit close its job?** No. Any edit needs a translator's confirmation, even if the wording ends up as it was.
+- **May an editor publish the last agreed pair while a newer edit waits?** No, since that edit may be correcting a mistake in it.
+- **May a translator confirm a notice that they drafted or edited?** Yes. The editor is the second pair of eyes. An admin can do every step alone.
+
+## Rules that must always hold
+1. Visitors see only a Welsh and an English text that a translator confirmed together, and an editor then published.
+2. The last published pair stays up, word for word, until an editor publishes another or takes it down.
+3. Any edit opens a job on the other language, and only a translator's confirmation closes it.
+4. A confirmation is refused if either text has changed since the translator opened it.
+5. A notice that was edited on both sides always has to be reconciled, with a note of how.
+6. A translation never changes the text that it was made from.
+7. Nobody's edit is overwritten by someone who hadn't seen it.
+8. No notice is ever deleted, and its history is never rewritten.
+9. Visitors learn nothing of drafts, comments or staff.
+
+| Who | May |
+|-|-|
+| Visitor | Read and search the published notices |
+| Officer | Read everything on the board, draft a notice, edit either language of any notice, and comment |
+| Translator | Do what an officer may, and take jobs, confirm, reconcile and keep the glossary |
+| Editor | Do what an officer may, and publish, take down, archive and restore. An editor can't confirm |
+| Admin | Do all of that, and invite people, give roles and disable accounts |
+
+## Other rules
+- Nobody joins without an invitation.
+- A title is one line of up to 150 characters, and a text has up to 4,000.
+- Saving a text as it already is doesn't count as an edit.
