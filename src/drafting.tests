@@ -1,11 +1,11 @@
 import test_tabs { css }
 import server/scenarios { anonymous }
-import ./account { joined }
 import ./main { play }
+import ./people { invited }
 
 test "a notice can be drafted in either language, but not by a visitor" with scenarios, test_tabs {
   play(() => {
-    (owen, bins) = (joined("owen"), Wording { title: "Bins", body: "On Monday." })
+    (owen, bins) = (invited("owen").0, Wording { title: "Bins", body: "On Monday." })
     _ = owen.send(Server.drafting.draft(:english, bins))
     _ = owen.send(Server.drafting.draft(:welsh, Wording { title: "Ffyrdd", body: "Ar gau." }))
     expect anonymous().send(Server.drafting.draft(:english, bins)) fails e and e.kind is :signed_out
