@@ -27,3 +27,33 @@ pub type Body = Text where has_words(it, 4_000), "Enter a text of up to 4,000 ch
 
 // A notice's words in one language.
 pub data Wording { title: Title, body: Body }
+
+pub data Pair { welsh: Wording, english: Wording }
+
+pub fn Pair.wording(self, language: Language) -> read Wording {
+  match language {
+    :welsh => @welsh
+    :english => @english
+  }
+}
+
+// A comment, or a translator's account of how they reconciled two edits.
+pub type Note = Text where has_words(it, 1_000), "Enter a note of up to 1,000 characters."
+
+// What a translator has to do before the two languages agree again.
+pub type Job = translate(into: Language) | reconcile
+
+pub table job_for(is_welsh_edited: Bool, is_english_edited: Bool) -> Job? {
+  true  | true  => :reconcile
+  true  | false => :translate(:english)
+  false | true  => :translate(:welsh)
+  false | false => none
+}
+
+// A job may only change the language that it runs into. Reconciling may change both.
+pub fn Job.may_change(self, language: Language) -> Bool {
+  self == :reconcile or self == :translate(language)
+}
+
+// Which wording of each language someone has in front of them.
+pub data Versions { welsh: Int, english: Int }

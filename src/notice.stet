@@ -1,17 +1,158 @@
 // A notice in its two languages, and how it may change. Nothing here knows of the store or of
 // roles.
-import ../share/wording { Language, Wording }
+import calls
+import ../share/wording { Job, Language, Note, Pair, Versions, Wording, job_for }
 
-// One language of a notice. Each change of wording adds one to its version, which is 0 until it has
-// been written.
-pub data Side { wording: Wording? = none, version: Int = 0 }
+// One language of a notice. Each change of wording adds one to `version`, even a change back, and
+// it's 0 until that language has been written. `is_edited` is since the last agreement.
+pub data Side { wording: Wording? = none, version: Int = 0, is_edited: Bool = false }
 
-pub data Notice { author_id: Text, welsh: Side = Side {}, english: Side = Side {} }
+// A pair that a translator has confirmed. A notice's agreements are numbered from 1.
+pub data Agreement { number: Int, pair: Pair, translator_id: Text, reconciliation: Note? }
+
+pub data Notice {
+  author_id: Text,
+  welsh: Side = Side {},
+  english: Side = Side {},
+  agreement: Agreement? = none,
+}
+
+// A translator's word that `pair` agrees, having opened the job at the versions in `opened`.
+pub data Confirmation { opened: Versions, pair: Pair, reconciliation: Note? = none }
 
 pub fn Notice.drafted(author_id: Str, language: Language, wording: Wording) -> Notice {
-  first = Side { wording, version: 1 }
+  claim result.job() == some(:translate(language.other()))
+
+  var notice = Notice { author_id }
+  notice.revise(language, wording)
+  notice
+}
+
+pub fn Notice.side(self, language: Language) -> read Side {
   match language {
-    :welsh => Notice { author_id, welsh: first }
-    :english => Notice { author_id, english: first }
+    :welsh => @welsh
+    :english => @english
   }
+}
+
+pub fn Notice.versions(self) -> Versions {
+  claim result.welsh == @welsh.version and result.english == @english.version
+
+  Versions { welsh: @welsh.version, english: @english.version }
+}
+
+pub fn Notice.job(self) -> Job? {
+  claim (result is none) == not (@welsh.is_edited or @english.is_edited)
+  claim (result == some(:reconcile)) == (@welsh.is_edited and @english.is_edited)
+  claim if result is some(:translate(into)) { not @side(into).is_edited }
+
+  job_for(@welsh.is_edited, @english.is_edited)
+}
+
+pub fn Notice.revise(edit self, language: Language, wording: Wording) {
+  spec is_different = old @side(language).wording != some(wording)
+  claim @side(language).wording == some(wording)
+  claim @side(language.other()) == old @side(language.other())
+  claim if is_different { @job() is some(job) and job.may_change(language.other()) }
+  claim if is_different { @side(language).version > old @side(language).version }
+  claim if not is_different { self == old self }
+
+  edit side = if language is :welsh { @welsh } else { @english }
+  if side.wording != some(wording) {
+    side = Side { wording, version: side.version + 1, is_edited: true }
+  }
+}
+
+pub fn Notice.confirm(edit self, translator_id: Str, confirmation: Confirmation) {
+  // The rules would all hold if every confirmation were refused, so this says just when one is.
+  claim succeeds
+    == (confirmation.opened == old @versions() and match old @job() {
+      none => false
+      some(:reconcile) => confirmation.reconciliation is not none
+      some(:translate(:welsh)) => old @english.wording == some(confirmation.pair.english)
+      some(:translate(:english)) => old @welsh.wording == some(confirmation.pair.welsh)
+    })
+
+  claim if succeeds {
+    @job() is none and @agreement?.pair == some(confirmation.pair)
+  }
+
+  claim if fails { self == old self }
+
+  job = @job_to_confirm(confirmation)
+  pair = confirmation.pair
+  @welsh = @welsh.agreed_as(pair.welsh)
+  @english = @english.agreed_as(pair.english)
+  @agreement = Agreement {
+    number: @agreement_count() + 1,
+    pair,
+    translator_id,
+    reconciliation: if job is :reconcile { confirmation.reconciliation } else { none },
+  }
+}
+
+pub fn Notice.agreement_count(self) -> Int { @agreement?.number else 0 }
+
+// Returns the job that this confirmation would close, or fails with the reason that it can't.
+fn Notice.job_to_confirm(self, confirmation: Confirmation) -> Job {
+  job = @job() else fail calls.invalid("This pair has already been confirmed.")
+  if confirmation.opened != @versions() {
+    fail calls.invalid(
+      "The wording has changed since you opened this job, so nothing was confirmed. Read the changes first."
+    )
+  }
+
+  match job {
+    :reconcile => if confirmation.reconciliation is none {
+      fail calls.invalid("Both languages were edited. Say how you reconciled them.")
+    }
+    :translate(into) => if @side(into.other()).wording
+        != some(confirmation.pair.wording(into.other())) {
+      fail calls.invalid("A translation can't change the text that it's made from.")
+    }
+  }
+
+  job
+}
+
+fn Side.agreed_as(self, wording: Wording) -> Side {
+  version = if @wording == some(wording) { @version } else { @version + 1 }
+  Side { wording, version, is_edited: false }
+}
+
+// ## What must never happen
+// Nothing calls these. They're proved for every notice and every wording.
+
+// An edit is never confirmed unread, even if a second edit puts the wording back.
+pub fn no_edit_is_confirmed_unread(
+  edit notice: Notice,
+  language: Language,
+  first: Wording,
+  second: Wording,
+  pair: Pair,
+  reconciliation: Note?,
+) -> Bool fails nothing {
+  claim result
+
+  if notice.side(language).wording == some(first) { return true }
+  opened = notice.versions()
+  notice.revise(language, first)
+  notice.revise(language, second)
+  notice.confirm("", Confirmation { opened, pair, reconciliation }) catch _ { return true }
+  false
+}
+
+// Once both sides are edited, no further edit lets a plain translation overwrite either of them.
+pub fn no_edit_avoids_reconciling(
+  edit notice: Notice,
+  language: Language,
+  wording: Wording,
+  pair: Pair,
+) -> Bool fails nothing {
+  claim result
+
+  if not (notice.welsh.is_edited and notice.english.is_edited) { return true }
+  notice.revise(language, wording)
+  notice.confirm("", Confirmation { opened: notice.versions(), pair }) catch _ { return true }
+  false
 }
