@@ -1,9 +1,20 @@
 // Who may see and do what. Queries and mutations get their rows from these functions, and don't
 // test the user themselves.
-import server/backend { User }
+import calls
+import server/backend { Tx, User }
 import server/private_rows { Private }
 import ./notice { Notice }
+import ./roles { Duty }
 import ./state { board, State }
+
+pub fn permit(tx: Tx, duty: Duty) {
+  if roles.with_rank(tx.role).may(duty) { return }
+  fail match duty {
+    :translate => calls.forbidden("Only a translator can do that.")
+    :publish => calls.forbidden("Only an editor can do that.")
+    :write | :manage_people => calls.forbidden("You aren't allowed to do that.")
+  }
+}
 
 // Everyone who is signed in works on the same board. A visitor has no `User` to pass.
 pub fn open<T>(_user: User, stored: Private<T>) -> read T {
@@ -15,4 +26,9 @@ pub fn open<T>(_user: User, stored: Private<T>) -> read T {
 // Every notice, by its id.
 pub fn notices(db: State, user: User) -> List<(Text, Notice)> {
   db.notices.all().map(row => (row.key(), copy open(user, row.value())))
+}
+
+pub fn notice(db: State, user: User, id: Str) -> Notice {
+  stored = db.notices.get(id) else fail calls.not_found("There's no such notice.")
+  open(user, stored)
 }

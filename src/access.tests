@@ -2,18 +2,15 @@ import server/access_test { Customer }
 import server/scenarios { anonymous }
 import server/two_worlds
 import ./account { signed_in }
+import ./helpers { agreed, change_day }
 import ./main { play }
 import ./people { invited }
 
-// This fails if a user can see or change what's another's, or use what's only for staff. It finds
-// each export by itself, so keep it when you replace the example. If the app is meant to share
-// something, list that here.
-test "each route keeps users apart" with scenarios {
+// All the staff work on one board, so this checks that each role is kept to its own routes, and
+// that visitors and leavers are kept out. It finds each export by itself.
+test "each route is only for the roles that need it" with scenarios {
   set_time_limit(5m)
-  access_test.run(play, set_up_users, [
-    :shared("/_calls/reset/*"),
-    :shared("/_calls/board/*"),
-  ])
+  access_test.run(play, set_up_users, [:shared("/*")])
 }
 
 // The test above lets a `:shared` route send anything. This one plays a scene twice, changing only
@@ -32,18 +29,26 @@ test "only an admin can tell what a member's email address is" with scenarios {
   })
 }
 
-// This is called for each of two users, on one server. If the test can't make an export work, it
-// prints a line to add here, and a release waits for that.
+// This is called for each of two teams, on one server. It sends one call that works to each route
+// whose arguments the test couldn't guess.
 fn set_up_users(name: Str) -> Customer {
-  ((officer, _), (signed_out, _), admin) =
-    (invited(name), invited("old-{name}"), signed_in("admin"))
-  expect signed_out.post("/_calls/sign_out", "").status() == 204
+  (officer, signed_out, admin) = (invited(name).0, invited("old-{name}").0, signed_in("admin"))
+  (translator, editor) = (invited("t-{name}", :translator).0, invited("e-{name}", :editor).0)
   (leaver, leaver_id) = invited("left-{name}", :editor)
+  expect signed_out.post("/_calls/sign_out", "").status() == 204
+
+  id = agreed(officer, translator)
+  change_day(officer, id, :english, "Monday", name)
+
   Customer {
-    people: [officer],
+    people: [copy translator, copy editor, copy officer],
     staff: [copy admin],
     staff_only: ["/_calls/people/*"],
-    refused: [(signed_out, "/_calls/account/me")],
+    refused: [
+      (signed_out, "/_calls/* except /_calls/account/sign_in /_calls/reset/* /_calls/sign_out"),
+      (officer, "/_calls/translating/*"),
+      (editor, "/_calls/translating/*"),
+    ],
     leavers: [(leaver, admin.new_call(Server.people.set_disabled(leaver_id, true)))],
   }
 }

@@ -8,7 +8,13 @@ import ../share/wording { Job, Language, Note, Pair, Versions, Wording, job_for 
 pub data Side { wording: Wording? = none, version: Int = 0, is_edited: Bool = false }
 
 // A pair that a translator has confirmed. A notice's agreements are numbered from 1.
-pub data Agreement { number: Int, pair: Pair, translator_id: Text, reconciliation: Note? }
+pub data Agreement {
+  number: Int,
+  pair: Pair,
+  translator_id: Text,
+  opened: Versions,
+  reconciliation: Note?,
+}
 
 pub data Notice {
   author_id: Text,
@@ -87,6 +93,7 @@ pub fn Notice.confirm(edit self, translator_id: Str, confirmation: Confirmation)
     number: @agreement_count() + 1,
     pair,
     translator_id,
+    opened: confirmation.opened,
     reconciliation: if job is :reconcile { confirmation.reconciliation } else { none },
   }
 }

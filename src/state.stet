@@ -1,11 +1,12 @@
-// What the server saves, and the rules that it follows. Rows are held in memory, and each change is
-// synced to a log on disk before the reply is sent.
+// What the server saves, and the rules that every change has to follow. Rows are held in memory,
+// and each change is synced to a log on disk before the reply is sent.
 import server/members
-import server/private_rows { Private }
+import server/private_rows { Private, Reader }
 import server/saved_state
 import server/store
 import ./notice { Notice }
 import ./roles { Role }
+import ./rules
 
 // A form shows the message that follows each `where`.
 pub type UserName = Text
@@ -14,6 +15,8 @@ pub type UserName = Text
 // The owner of every private row. Only access.stet and the rules can look inside one.
 pub const board = "board"
 
+pub fn private<T>(take row: T) -> Private<T> { Private(board, row) }
+
 pub type State {
   // By user id. Show these to others, and not email addresses.
   pub names: store.Table<Text, UserName> = store.Table(),
@@ -21,6 +24,8 @@ pub type State {
 }
 
 pub State is store.Tables
+
+pub fn State.put_notice(edit self, id: Str, take saved: Notice) { @notices.put(id, private(saved)) }
 
 pub const database = saved_state.Database<State>.new()
 
@@ -40,7 +45,7 @@ pub State is saved_state.Stored {
   staff_role = Role.admin.rank()  // The lowest rank for an export that takes `Staff`.
 
   // This runs after every change, whichever mutation, job or sign-up made it. If a rule is broken,
-  // nothing is saved. To add a rule, copy one of these, and test it in state.tests.
+  // nothing is saved. Each `proved require` shows that no mutation can break its rule.
   fn rules(before: State, after: State, edit tx: saved_state.Tx) {
     // A new table won't compile until it's listed here. Give it a rule, or write `name: _`.
     State { names, notices } = after
@@ -51,18 +56,68 @@ pub State is saved_state.Stored {
       only_own_name or tx.role >= Role.admin.rank(),
     )
 
+    role = roles.with_rank(tx.role)
     reader = private_rows.read_as(board)
-    is_signed = notices.all_changes(before.notices, (_, old_row, new_row) => {
-      stored = new_row else return false
-      now = stored.read(reader) else return false
-      if old_row is some(was) {
-        was.read(reader)?.author_id == now.author_id
-      } else {
-        now.author_id == tx.user_id
-      }
+
+    are_kept = notices.all_changes(before.notices, (_, old_row, new_row) => {
+      author_id = if old_row is none { tx.user_id } else { notice_in(reader, old_row).author_id }
+      new_row?.owner == board and notice_in(reader, new_row).author_id == author_id
     })
 
-    kept_authors = tx.keeps_rule("a notice is never deleted, or put in another's name", is_signed)
-    proved require kept_authors
+    kept_notices = tx.keeps_rule("a notice is never deleted, or put in another's name", are_kept)
+    proved require kept_notices
+
+    opens_jobs = all_notices(reader, before, after, rules.edits_open_a_job)
+    kept_jobs = tx.keeps_rule("any edit opens a job, which only a confirmation closes", opens_jobs)
+    proved require kept_jobs
+
+    is_counted = all_notices(reader, before, after, rules.versions_count_changes)
+    kept_versions = tx.keeps_rule("every change of wording gets a new version", is_counted)
+    proved require kept_versions
+
+    by_translator = all_notices(reader, before, after, (was, now) => {
+      not rules.is_newly_agreed(was, now)
+        or (role.may(:translate) and now.agreement?.translator_id == tx.user_id)
+    })
+
+    kept_translator = tx.keeps_rule("only a translator confirms, in their own name", by_translator)
+    proved require kept_translator
+
+    as_opened = all_notices(reader, before, after, rules.is_confirmed_as_opened)
+    kept_as_opened = tx.keeps_rule("neither text has changed since the job was opened", as_opened)
+    proved require kept_as_opened
+
+    reconciled = all_notices(reader, before, after, rules.double_edits_are_reconciled)
+    kept_reconciled = tx.keeps_rule("edits to both sides are reconciled", reconciled)
+    proved require kept_reconciled
+
+    same_source = all_notices(reader, before, after, rules.translation_keeps_its_source)
+    kept_source = tx.keeps_rule("a translation doesn't change its source", same_source)
+    proved require kept_source
+
+    in_step = all_notices(reader, before, after, (was, now) => {
+      rules.matches_its_agreement(now) or not rules.matches_its_agreement(was)
+    })
+
+    kept_in_step = tx.keeps_rule("wording that differs from the agreement has a job", in_step)
+    proved require kept_in_step
   }
+}
+
+// Tests each notice that changed, as it was and as it is now.
+fn all_notices(
+  reader: Reader,
+  before: State,
+  after: State,
+  rule: fn(Notice, Notice) -> Bool,
+) -> Bool {
+  after.notices.all_changes(before.notices, (_, old_row, new_row) => {
+    rule(notice_in(reader, old_row), notice_in(reader, new_row))
+  })
+}
+
+// To the rules, a notice that doesn't exist is one in which nothing has been written.
+fn notice_in(reader: Reader, row: Private<Notice>?) -> Notice {
+  stored = row else return Notice { author_id: "" }
+  stored.read(reader) else Notice { author_id: "" }
 }

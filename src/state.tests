@@ -1,32 +1,126 @@
 // These tests break each rule in `State.rules` on purpose. The mutations never do, so nothing else
-// would notice if a rule were weakened or removed. The same works for a rule that you add.
+// would notice if a rule were weakened or removed.
+import ../share/wording { Language, Pair, Versions, Wording }
+import ./notice { Agreement, Confirmation, Side }
 
-import ../share/wording { Wording }
+fn words(text: Str) -> Wording { Wording { title: "Notice", body: "{text}" } }
 
-fn drafted_by(author_id: Str) -> Private<Notice> {
-  Private(board, Notice.drafted(author_id, :english, Wording { title: "Bins", body: "On Monday." }))
+fn pair(welsh: Str, english: Str) -> Pair { Pair { welsh: words(welsh), english: words(english) } }
+
+// A notice that was agreed, and has since been edited in these languages.
+fn edited_in(languages: [Language]) -> Notice {
+  var sample = Notice.drafted("owen", :english, words("Monday"))
+  sample.confirm("tes", Confirmation { opened: sample.versions(), pair: pair("Llun", "Monday") })
+  for language in languages { sample.revise(language, words("edited")) }
+  sample
 }
 
-// Returns whether the rules let `user_id` make this edit, starting from a State in which Ann has
-// one notice.
-fn is_allowed(user_id: Str, role: Int = 0, make_edit: fn(edit State)) -> Bool {
-  var before = State {}
-  before.notices.insert("1", drafted_by("ann"))
-  var after = copy before, tx = saved_state.fake_tx(user_id, Moment.epoch(), role)
+// What confirming `agreed` would make of a notice, without any of `Notice.confirm`'s checks.
+fn forced(was: Notice, agreed: Pair) -> Notice {
+  Notice {
+    ..was,
+    welsh: Side { wording: agreed.welsh, version: 9 },
+    english: Side { wording: agreed.english, version: 9 },
+    agreement: Agreement {
+      number: 2,
+      pair: agreed,
+      translator_id: "tes",
+      opened: was.versions(),
+      reconciliation: none,
+    },
+  }
+}
+
+fn holding(saved: Notice) -> State {
+  var sample = State {}
+  sample.put_notice("1", saved)
+  sample
+}
+
+// Returns the name of the first rule that Tes breaks by making this edit, or "" if it's allowed.
+fn broken_rule(before: State, role: Role, make_edit: fn(edit State)) -> Text {
+  var after = copy before, tx = saved_state.fake_tx("tes", Moment.epoch(), role.rank())
   make_edit(edit after)
   saved_state.run_rules(before, after, edit tx)
-  tx.broken_rule is none  // It's an Error, whose text() is the rule's message, or else its name.
+  if tx.broken_rule is some(rule) { "{rule.text()}" } else { "" }
+}
+
+fn broken_by(was: Notice, now: Notice, role: Role = :translator) -> Text {
+  broken_rule(holding(was), role, current => current.put_notice("1", now))
 }
 
 test "only an admin can set someone else's name" {
-  expect is_allowed("ann", current => current.names.put("ann", "Ann"))
-  expect not is_allowed("bo", current => current.names.put("ann", "Ann"))
-  expect is_allowed("bo", Role.admin.rank(), current => current.names.put("ann", "Ann"))
+  expect broken_rule(State {}, :officer, current => current.names.put("tes", "Tes")) == ""
+  expect broken_rule(State {}, :admin, current => current.names.put("ann", "Ann")) == ""
+  expect broken_rule(State {}, :editor, current => current.names.put("ann", "Ann"))
+    == "only an admin can set someone else's name"
 }
 
 test "a notice is never deleted, or put in another's name" {
-  expect is_allowed("bo", current => current.notices.put("2", drafted_by("bo")))
-  expect not is_allowed("bo", current => current.notices.put("2", drafted_by("ann")))
-  expect not is_allowed("bo", current => current.notices.put("1", drafted_by("bo")))
-  expect not is_allowed("ann", current => current.notices.remove("1"))
+  (was, rule) = (edited_in([]), "a notice is never deleted, or put in another's name")
+  owens = Notice.drafted("owen", :welsh, words("Llun"))
+  expect broken_rule(holding(was), :admin, current => current.notices.remove("1")) == rule
+  expect broken_rule(holding(was), :admin, current => current.put_notice("2", owens)) == rule
+  expect broken_by(was, Notice { ..was, author_id: "tes" }) == rule
+}
+
+test "any edit opens a job, which only a confirmation closes" {
+  rule = "any edit opens a job, which only a confirmation closes"
+  (agreed, unmarked) = (edited_in([]), Side { wording: words("quietly"), version: 9 })
+  expect broken_by(agreed, edited_in([each(:welsh, :english)]), :officer) == ""
+  expect broken_by(agreed, Notice { ..agreed, welsh: unmarked }) == rule
+  expect broken_by(agreed, Notice { ..agreed, english: unmarked }) == rule
+  undone = Side { wording: words("Llun"), version: 9 }
+  expect broken_by(edited_in([:welsh]), Notice { ..agreed, welsh: undone }) == rule
+}
+
+test "every change of wording gets a new version" {
+  var now = edited_in([:welsh, :english])
+  edit side = if each(true, false) { now.welsh } else { now.english }
+  if each(true, false) { side.wording = words("quietly") } else { side.version = 1 }
+  expect broken_by(edited_in([:welsh, :english]), now)
+    == "every change of wording gets a new version"
+}
+
+test "only a translator confirms, in their own name" {
+  (was, rule) = (edited_in([:english]), "only a translator confirms, in their own name")
+  var now = forced(was, pair("golygwyd", "edited"))
+  expect broken_by(was, now, each(:translator, :admin)) == ""
+  expect broken_by(was, now, each(:officer, :editor)) == rule
+  if edit now.agreement is some(agreement) { agreement.translator_id = "mair" }
+  expect broken_by(was, now) == rule
+}
+
+test "neither text has changed since the job was opened" {
+  was = edited_in([:english])
+  var now = forced(was, pair("golygwyd", "edited"))
+  if edit now.agreement is some(agreement) {
+    agreement.opened = each(Versions { welsh: 1, english: 1 }, Versions { welsh: 0, english: 2 })
+  }
+
+  expect broken_by(was, now) == "neither text has changed since the job was opened"
+}
+
+test "edits to both sides are reconciled" {
+  was = edited_in([:welsh, :english])
+  var now = forced(was, pair("edited", "edited"))
+  expect broken_by(was, now) == "edits to both sides are reconciled"
+  if edit now.agreement is some(agreement) { agreement.reconciliation = "Kept both." }
+  expect broken_by(was, now) == ""
+}
+
+test "a translation doesn't change its source" {
+  was = edited_in([each(:welsh, :english)])
+  expect broken_by(was, forced(was, pair("new", "new")))
+    == "a translation doesn't change its source"
+}
+
+test "wording that differs from the agreement has a job" {
+  was = edited_in([:english])
+  var now = forced(was, pair("golygwyd", "edited"))
+  if edit now.agreement is some(agreement) {
+    agreement.pair = each(pair("Llun", "edited"), pair("golygwyd", "Monday"))
+  }
+
+  expect broken_by(was, now) == "wording that differs from the agreement has a job"
 }

@@ -1,0 +1,53 @@
+// The people and the notice that most scenes use.
+import calls { Edit }
+import server/scenarios { TestClient }
+import ../share/wording { Language, Note, Pair, Versions, Wording }
+import ./drafting
+import ./notice { Confirmation }
+import ./people { invited }
+import ./translating
+
+pub fn officer() -> TestClient { invited("Owen").0 }
+pub fn translator(name: Str = "Tesni") -> TestClient { invited(name, :translator).0 }
+pub fn editor() -> TestClient { invited("Elin", :editor).0 }
+
+pub fn english(day: Str) -> Wording { Wording { title: "Bins", body: "Bins go out on {day}." } }
+
+pub fn welsh(day: Str) -> Wording {
+  Wording { title: "Biniau", body: "Biniau allan ddydd {day}." }
+}
+
+pub fn pair(welsh_day: Str, english_day: Str) -> Pair {
+  Pair { welsh: welsh(welsh_day), english: english(english_day) }
+}
+
+pub fn confirmation(
+  welsh_version: Int,
+  english_version: Int,
+  agreed: Pair,
+  note: Note? = none,
+) -> Confirmation {
+  opened = Versions { welsh: welsh_version, english: english_version }
+  Confirmation { opened, pair: agreed, reconciliation: note }
+}
+
+// Drafts "Bins go out on Monday." in English, and returns its id.
+pub fn drafted(author: TestClient) -> Text {
+  author.send(Server.drafting.draft(:english, english("Monday")))
+}
+
+// The same, with its Welsh confirmed. Both languages are then at version 1.
+pub fn agreed(author: TestClient, by_translator: TestClient) -> Text {
+  id = drafted(author)
+  by_translator.send(Server.translating.confirm(id, confirmation(0, 1, pair("Llun", "Monday"))))
+  id
+}
+
+pub fn change_day(person: TestClient, id: Str, language: Language, from: Str, to: Str) {
+  change: Edit<Wording?> = match language {
+    :welsh => Edit.of(some(welsh(from)), some(welsh(to)))
+    :english => Edit.of(some(english(from)), some(english(to)))
+  }
+
+  _ = person.send(Server.drafting.revise(id, language, change))
+}

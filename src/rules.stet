@@ -1,0 +1,46 @@
+// How one notice may change, from what it `was` to what it is `now`. `State.rules` holds every
+// change to these. They read the fields themselves, so that they don't share a slip in notice.stet.
+import ./notice { Notice, Side }
+
+pub fn is_newly_agreed(was: Notice, now: Notice) -> Bool { now.agreement != was.agreement }
+
+// Outside a confirmation, a side either stays just as it was or is marked as edited.
+pub fn edits_open_a_job(was: Notice, now: Notice) -> Bool {
+  is_newly_agreed(was, now)
+    or ((now.welsh == was.welsh or now.welsh.is_edited)
+      and (now.english == was.english or now.english.is_edited))
+}
+
+pub fn versions_count_changes(was: Notice, now: Notice) -> Bool {
+  is_counted(was.welsh, now.welsh) and is_counted(was.english, now.english)
+}
+
+fn is_counted(was: Side, now: Side) -> Bool {
+  now.version > was.version or (now.version == was.version and now.wording == was.wording)
+}
+
+pub fn is_confirmed_as_opened(was: Notice, now: Notice) -> Bool {
+  if not is_newly_agreed(was, now) { return true }
+  opened = now.agreement?.opened else return false
+  opened.welsh == was.welsh.version and opened.english == was.english.version
+}
+
+pub fn double_edits_are_reconciled(was: Notice, now: Notice) -> Bool {
+  if not (is_newly_agreed(was, now) and was.welsh.is_edited and was.english.is_edited) {
+    return true
+  }
+
+  now.agreement is some(agreement) and agreement.reconciliation is not none
+}
+
+pub fn translation_keeps_its_source(was: Notice, now: Notice) -> Bool {
+  if not is_newly_agreed(was, now) { return true }
+  (was.english.is_edited or now.welsh.wording == was.welsh.wording)
+    and (was.welsh.is_edited or now.english.wording == was.english.wording)
+}
+
+// A side that isn't marked as edited says just what was agreed.
+pub fn matches_its_agreement(notice: Notice) -> Bool {
+  (notice.welsh.is_edited or notice.welsh.wording == notice.agreement?.pair.welsh)
+    and (notice.english.is_edited or notice.english.wording == notice.agreement?.pair.english)
+}

@@ -1,0 +1,19 @@
+// What translators do.
+import server/backend { Tx, User }
+import ./access
+import ./notice { Confirmation }
+import ./state { State }
+
+// Saves the translator's wording and their word that the two languages agree, as one change.
+export mutation confirm(
+  user: User,
+  edit db: State,
+  edit tx: Tx,
+  id: Text,
+  confirmation: Confirmation,
+) {
+  access.permit(tx, :translate)
+  var saved = access.notice(db, user, id)
+  saved.confirm(tx.user_id, confirmation)
+  db.put_notice(id, saved)
+}
