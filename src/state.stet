@@ -4,6 +4,7 @@ import server/members
 import server/private_rows { Private, Reader }
 import server/saved_state
 import server/store
+import ./history { Entry }
 import ./notice { Notice }
 import ./roles { Role }
 import ./rules
@@ -21,6 +22,9 @@ pub type State {
   // By user id. Show these to others, and not email addresses.
   pub names: store.Table<Text, UserName> = store.Table(),
   pub notices: store.Table<Text, Private<Notice>> = store.Table(),  // by id
+
+  // By the notice's id, and then in the order that things happened.
+  pub history: store.Table<(Text, Text), Private<Entry>> = store.Table(),
 }
 
 pub State is store.Tables
@@ -48,7 +52,7 @@ pub State is saved_state.Stored {
   // nothing is saved. Each `proved require` shows that no mutation can break its rule.
   fn rules(before: State, after: State, edit tx: saved_state.Tx) {
     // A new table won't compile until it's listed here. Give it a rule, or write `name: _`.
-    State { names, notices } = after
+    State { names, notices, history } = after
 
     only_own_name = names.all_changes(before.names, (member_id, _, _) => member_id == tx.user_id)
     tx.guard_rule(
@@ -101,6 +105,17 @@ pub State is saved_state.Stored {
 
     kept_in_step = tx.keeps_rule("wording that differs from the agreement has a job", in_step)
     proved require kept_in_step
+
+    is_fixed = history.all_old_rows(before.history, _ => false)
+    kept_history = tx.keeps_rule("the history is never rewritten", is_fixed)
+    proved require kept_history
+
+    is_recorded = notices.all_changes(before.notices, (id, _, _) => {
+      history.count_under(id) > before.history.count_under(id)
+    })
+
+    kept_recorded = tx.keeps_rule("every change to a notice is in its history", is_recorded)
+    proved require kept_recorded
   }
 }
 

@@ -1,6 +1,7 @@
 // These tests break each rule in `State.rules` on purpose. The mutations never do, so nothing else
 // would notice if a rule were weakened or removed.
 import ../share/wording { Language, Pair, Versions, Wording }
+import ./history { Event }
 import ./notice { Agreement, Confirmation, Side }
 
 fn words(text: Str) -> Wording { Wording { title: "Notice", body: "{text}" } }
@@ -31,9 +32,15 @@ fn forced(was: Notice, agreed: Pair) -> Notice {
   }
 }
 
+fn add_entry(edit current: State, entry_id: Str, event: Event = :edited) {
+  entry = Entry { event, user_id: "tes", at: Moment.epoch(), note: none, changes: [] }
+  current.history.put(("1", entry_id), private(entry))
+}
+
 fn holding(saved: Notice) -> State {
   var sample = State {}
   sample.put_notice("1", saved)
+  add_entry(edit sample, "a")
   sample
 }
 
@@ -46,7 +53,10 @@ fn broken_rule(before: State, role: Role, make_edit: fn(edit State)) -> Text {
 }
 
 fn broken_by(was: Notice, now: Notice, role: Role = :translator) -> Text {
-  broken_rule(holding(was), role, current => current.put_notice("1", now))
+  broken_rule(holding(was), role, current => {
+    current.put_notice("1", now)
+    add_entry(edit current, "b")
+  })
 }
 
 test "only an admin can set someone else's name" {
@@ -123,4 +133,12 @@ test "wording that differs from the agreement has a job" {
   }
 
   expect broken_by(was, now) == "wording that differs from the agreement has a job"
+}
+
+test "the history is never rewritten, and has every change" {
+  (before, rule) = (holding(edited_in([])), "the history is never rewritten")
+  expect broken_rule(before, :admin, current => current.history.remove(("1", "a"))) == rule
+  expect broken_rule(before, :admin, current => add_entry(edit current, "a", :drafted)) == rule
+  expect broken_rule(before, :admin, current => current.put_notice("1", edited_in([:welsh])))
+    == "every change to a notice is in its history"
 }

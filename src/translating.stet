@@ -1,7 +1,9 @@
 // What translators do.
 import server/backend { Tx, User }
 import ./access
+import ./history { Event }
 import ./notice { Confirmation }
+import ./saving
 import ./state { State }
 
 // Saves the translator's wording and their word that the two languages agree, as one change.
@@ -15,5 +17,7 @@ export mutation confirm(
   access.permit(tx, :translate)
   var saved = access.notice(db, user, id)
   saved.confirm(tx.user_id, confirmation)
-  db.put_notice(id, saved)
+  note = saved.agreement?.reconciliation
+  event: Event = if note is none { :confirmed } else { :reconciled }
+  saving.save(edit db, edit tx, user, id, saved, event, note: note)
 }

@@ -1,0 +1,56 @@
+// All that the staff see of one notice.
+import server/backend { User }
+import ../share/wording { Job, Note, Pair, Versions, Wording }
+import ./access
+import ./account { name_of }
+import ./history { Change, Event }
+import ./state { State }
+
+pub data HistoryItem {
+  key id: Text,
+  event: Event,
+  name: Text,
+  at: Moment,
+  note: Note?,
+  changes: List<Change>,
+}
+
+pub data Detail {
+  id: Text,
+  welsh: Wording?,
+  english: Wording?,
+  versions: Versions,
+  job: Job?,
+  agreed: Pair?,
+  agreement_count: Int,
+  history: List<HistoryItem>,  // newest first
+}
+
+export query get(user: User, db: State, id: Text) -> Detail {
+  saved = access.notice(db, user, id)
+  Detail {
+    id,
+    welsh: saved.welsh.wording,
+    english: saved.english.wording,
+    versions: saved.versions(),
+    job: saved.job(),
+    agreed: saved.agreement?.pair,
+    agreement_count: saved.agreement_count(),
+    history: history_of(user, db, id),
+  }
+}
+
+fn history_of(user: User, db: State, id: Str) -> List<HistoryItem> {
+  db.history.all().under(id).reversed().map(row => {
+    stored = row.value()
+    entry = access.open(user, stored)
+    HistoryItem {
+      id: row.key().1,
+      event: entry.event,
+      name: name_of(db, entry.user_id),
+      at: entry.at,
+      note: entry.note,
+      changes: entry.changes,
+    }
+  })
+}

@@ -1,0 +1,18 @@
+// The record of what has happened to a notice, which is only ever added to.
+import ../share/wording { Language, Note, Wording }
+import ./notice { Notice }
+
+pub type Event = drafted | edited | confirmed | reconciled | commented
+
+// One language's wording before and after an event. `version` is the one that the event made.
+pub data Change { key language: Language, before: Wording?, after: Wording, version: Int }
+
+pub data Entry { event: Event, user_id: Text, at: Moment, note: Note?, changes: List<Change> }
+
+pub fn changes_between(was: Notice, now: Notice) -> List<Change> {
+  Language.all.filter_map(language => {
+    (before, after) = (was.side(language), now.side(language))
+    if before.wording == after.wording { return none }
+    Change { language, before: before.wording, after: try after.wording, version: after.version }
+  })
+}

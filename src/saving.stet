@@ -1,0 +1,33 @@
+// Saves a notice together with the entry in its history that says why it changed.
+import server/backend { Tx, User }
+import ../share/wording { Note }
+import ./access
+import ./history { Change, Entry, Event }
+import ./notice { Notice }
+import ./state { State }
+
+pub fn save(
+  edit db: State,
+  edit tx: Tx,
+  user: User,
+  id: Str,
+  take changed: Notice,
+  event: Event,
+  note: Note? = none,
+) {
+  was = if db.notices.has(id) { access.notice(db, user, id) } else { Notice { author_id: "" } }
+  record(edit db, edit tx, id, event, note, history.changes_between(was, changed))
+  db.put_notice(id, changed)
+}
+
+pub fn record(
+  edit db: State,
+  edit tx: Tx,
+  id: Str,
+  event: Event,
+  note: Note?,
+  take changes: List<Change>,
+) {
+  entry = Entry { event, user_id: tx.user_id, at: tx.now, note, changes }
+  db.history.insert((id, tx.new_id()), state.private(entry))
+}
