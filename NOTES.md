@@ -31,3 +31,5 @@ The brief leaves these open. Each says what the app does today.
 - Nobody joins without an invitation.
 - A title is one line of up to 150 characters, and a text has up to 4,000.
 - Saving a text as it already is doesn't count as an edit.
+- A notice's topic and its "needed by" date belong to neither language, so changing them opens no job. A new date can't be in the past, by UK time.
+- Taking a job tells colleagues who is on it, and locks nothing. Another translator may take it over or confirm it.

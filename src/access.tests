@@ -1,10 +1,14 @@
+import calls { Edit, Seen }
 import server/access_test { Customer }
 import server/scenarios { anonymous }
 import server/two_worlds
 import ./account { signed_in }
 import ./helpers { agreed, change_day }
 import ./main { play }
+import ./notice { Details }
 import ./people { invited }
+import ./drafting
+import ./translating
 
 // All the staff work on one board, so this checks that each role is kept to its own routes, and
 // that visitors and leavers are kept out. It finds each export by itself.
@@ -39,6 +43,9 @@ fn set_up_users(name: Str) -> Customer {
 
   id = agreed(officer, translator)
   change_day(officer, id, :english, "Monday", name)
+  _ = officer.send(Server.drafting.set_details(id, Edit.of(Details { topic: :waste }, Details {})))
+  translator.send(Server.translating.take_job(id, Seen.of(none)))
+  translator.send(Server.translating.give_back(id))
 
   Customer {
     people: [copy translator, copy editor, copy officer],

@@ -4,6 +4,7 @@ import ../share/wording { Job, Note, Pair, Versions, Wording }
 import ./access
 import ./account { name_of }
 import ./history { Change, Event }
+import ./notice { Details }
 import ./state { State }
 
 pub data HistoryItem {
@@ -15,12 +16,16 @@ pub data HistoryItem {
   changes: List<Change>,
 }
 
+pub data Colleague { id: Text, name: Text }
+
 pub data Detail {
   id: Text,
+  details: Details,
   welsh: Wording?,
   english: Wording?,
   versions: Versions,
   job: Job?,
+  taken_by: Colleague?,
   agreed: Pair?,
   agreement_count: Int,
   history: List<HistoryItem>,  // newest first
@@ -30,10 +35,12 @@ export query get(user: User, db: State, id: Text) -> Detail {
   saved = access.notice(db, user, id)
   Detail {
     id,
+    details: saved.details,
     welsh: saved.welsh.wording,
     english: saved.english.wording,
     versions: saved.versions(),
     job: saved.job(),
+    taken_by: saved.taken_by.map(taker => Colleague { id: taker, name: name_of(db, taker) }),
     agreed: saved.agreement?.pair,
     agreement_count: saved.agreement_count(),
     history: history_of(user, db, id),

@@ -3,7 +3,8 @@ import calls { Edit }
 import server/backend { Tx, User }
 import ../share/wording { Language, Note, Wording }
 import ./access
-import ./notice { Notice }
+import ./council_time
+import ./notice { Details, Notice }
 import ./saving
 import ./state { State }
 
@@ -14,10 +15,13 @@ export mutation draft(
   edit tx: Tx,
   language: Language,
   wording: Wording,
+  details: Details,
 ) -> Text {
+  check_not_past(details, tx.now)
   id = tx.new_id()
   if db.notices.has(id) { panic("a new id is never one that's in use") }
-  saving.save(edit db, edit tx, user, id, Notice.drafted(tx.user_id, language, wording), :drafted)
+  drafted = Notice { ..Notice.drafted(tx.user_id, language, wording), details }
+  saving.save(edit db, edit tx, user, id, drafted, :drafted)
   id
 }
 
@@ -39,6 +43,31 @@ export mutation revise(
   }
 
   wording
+}
+
+export mutation set_details(
+  user: User,
+  edit db: State,
+  edit tx: Tx,
+  id: Text,
+  change: Edit<Details>,
+) -> Details {
+  saved = access.notice(db, user, id)
+  details = change.over(saved.details)
+
+  // A date that has passed since it was set may stay, so that a late notice's topic can be changed.
+  if details.needed_by != saved.details.needed_by { check_not_past(details, tx.now) }
+  if details != saved.details {
+    saving.save(edit db, edit tx, user, id, Notice { ..saved, details }, :details_changed)
+  }
+
+  details
+}
+
+fn check_not_past(details: Details, now: Moment) {
+  if details.needed_by is some(day) and day < council_time.today(now) {
+    fail calls.invalid("That date has already passed.", field: "needed_by")
+  }
 }
 
 export mutation comment(user: User, edit db: State, edit tx: Tx, id: Text, note: Note) {

@@ -3,7 +3,7 @@ import calls { Edit }
 import server/scenarios { TestClient }
 import ../share/wording { Language, Note, Pair, Versions, Wording }
 import ./drafting
-import ./notice { Confirmation }
+import ./notice { Confirmation, Details }
 import ./people { invited }
 import ./translating
 
@@ -33,7 +33,7 @@ pub fn confirmation(
 
 // Drafts "Bins go out on Monday." in English, and returns its id.
 pub fn drafted(author: TestClient) -> Text {
-  author.send(Server.drafting.draft(:english, english("Monday")))
+  author.send(Server.drafting.draft(:english, english("Monday"), Details { topic: :waste }))
 }
 
 // The same, with its Welsh confirmed. Both languages are then at version 1.

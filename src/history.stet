@@ -2,7 +2,15 @@
 import ../share/wording { Language, Note, Wording }
 import ./notice { Notice }
 
-pub type Event = drafted | edited | confirmed | reconciled | commented
+pub type Event =
+  | drafted
+  | edited
+  | confirmed
+  | reconciled
+  | commented
+  | details_changed
+  | job_taken
+  | job_given_back
 
 // One language's wording before and after an event. `version` is the one that the event made.
 pub data Change { key language: Language, before: Wording?, after: Wording, version: Int }

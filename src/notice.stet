@@ -1,6 +1,8 @@
 // A notice in its two languages, and how it may change. Nothing here knows of the store or of
 // roles.
 import calls
+import time
+import ../share/topics { Topic }
 import ../share/wording { Job, Language, Note, Pair, Versions, Wording, job_for }
 
 // One language of a notice. Each change of wording adds one to `version`, even a change back, and
@@ -16,11 +18,16 @@ pub data Agreement {
   reconciliation: Note?,
 }
 
+// What's the same in both languages, so changing it opens no job.
+pub data Details { topic: Topic = :council, needed_by: time.Date? = none }
+
 pub data Notice {
   author_id: Text,
+  details: Details = Details {},
   welsh: Side = Side {},
   english: Side = Side {},
   agreement: Agreement? = none,
+  taken_by: Text? = none,  // the translator who has said that they're doing its job
 }
 
 // A translator's word that `pair` agrees, having opened the job at the versions in `opened`.
@@ -89,6 +96,7 @@ pub fn Notice.confirm(edit self, translator_id: Str, confirmation: Confirmation)
   pair = confirmation.pair
   @welsh = @welsh.agreed_as(pair.welsh)
   @english = @english.agreed_as(pair.english)
+  @taken_by = none
   @agreement = Agreement {
     number: @agreement_count() + 1,
     pair,

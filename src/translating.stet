@@ -1,8 +1,9 @@
 // What translators do.
+import calls { Seen }
 import server/backend { Tx, User }
 import ./access
 import ./history { Event }
-import ./notice { Confirmation }
+import ./notice { Confirmation, Notice }
 import ./saving
 import ./state { State }
 
@@ -20,4 +21,31 @@ export mutation confirm(
   note = saved.agreement?.reconciliation
   event: Event = if note is none { :confirmed } else { :reconciled }
   saving.save(edit db, edit tx, user, id, saved, event, note: note)
+}
+
+// Taking a job only tells colleagues who is on it, so another translator may take it over. They
+// have to have seen who had it, and so of two who take a free job at once, the second is told.
+export mutation take_job(
+  user: User,
+  edit db: State,
+  edit tx: Tx,
+  id: Text,
+  seen_taker: Seen<Text?>,
+) {
+  access.permit(tx, :translate)
+  saved = access.notice(db, user, id)
+  if saved.job() is none { fail calls.invalid("This pair has already been confirmed.") }
+  if saved.taken_by == tx.user_id { return }
+  seen_taker.check_unchanged(
+    saved.taken_by,
+    message: "Someone else has just taken this job, or given it back.",
+  )
+  saving.save(edit db, edit tx, user, id, Notice { ..saved, taken_by: tx.user_id }, :job_taken)
+}
+
+export mutation give_back(user: User, edit db: State, edit tx: Tx, id: Text) {
+  access.permit(tx, :translate)
+  saved = access.notice(db, user, id)
+  if saved.taken_by != tx.user_id { fail calls.invalid("You no longer have this job.") }
+  saving.save(edit db, edit tx, user, id, Notice { ..saved, taken_by: none }, :job_given_back)
 }

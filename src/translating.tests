@@ -1,6 +1,7 @@
 import tasks
 import server/scenarios { anonymous }
 import ../share/wording { Language }
+import ./detail
 import ./helpers { agreed, change_day, confirmation, drafted, editor, officer, pair, translator }
 import ./main { play }
 
@@ -70,5 +71,25 @@ test "of three translators who confirm at once, exactly one succeeds" {
       expect replies.count(reply => reply.status() == 200) == 1
       expect replies.count(reply => reply.contains("already been confirmed")) == 2
     })
+  })
+}
+
+test "a job that's taken can be taken over knowingly, and is free once it's confirmed" {
+  play(() => {
+    (tesni, mair, id) = (translator(), translator(name: "Mair"), drafted(officer()))
+    take_free_job = Server.translating.take_job(id, Seen.of(none))
+    tesni.send(take_free_job)
+    expect mair.send(take_free_job) fails e and e.message.starts_with("Someone else has just taken")
+    expect mair.send(Server.translating.give_back(id)) fails e
+      and e.message == "You no longer have this job."
+
+    taker = mair.send(Server.detail.get(id)).taken_by
+    expect taker?.name == "Tesni"
+    mair.send(Server.translating.take_job(id, Seen.of(taker?.id)))
+    expect mair.send(Server.detail.get(id)).taken_by?.name == "Mair"
+
+    tesni.send(Server.translating.confirm(id, confirmation(0, 1, pair("Llun", "Monday"))))
+    expect mair.send(Server.detail.get(id)).taken_by is none
+    expect mair.send(take_free_job) fails e and e.message == "This pair has already been confirmed."
   })
 }
