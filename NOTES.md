@@ -33,3 +33,5 @@ The brief leaves these open. Each says what the app does today.
 - Saving a text as it already is doesn't count as an edit.
 - A notice's topic and its "needed by" date belong to neither language, so changing them opens no job. A new date can't be in the past, by UK time.
 - Taking a job tells colleagues who is on it, and locks nothing. Another translator may take it over or confirm it.
+- A new topic reaches visitors only when an editor publishes it. Publishing clears the "needed by" date.
+- A notice has to be taken down before it's archived. An archived notice takes comments and nothing else, and is restored with whatever job it had.

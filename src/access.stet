@@ -32,3 +32,12 @@ pub fn notice(db: State, user: User, id: Str) -> Notice {
   stored = db.notices.get(id) else fail calls.not_found("There's no such notice.")
   open(user, stored)
 }
+
+pub fn notice_to_work_on(db: State, user: User, id: Str) -> Notice {
+  saved = notice(db, user, id)
+  if saved.is_archived {
+    fail calls.invalid("This notice is archived. An editor has to restore it first.")
+  }
+
+  saved
+}

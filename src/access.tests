@@ -3,11 +3,12 @@ import server/access_test { Customer }
 import server/scenarios { anonymous }
 import server/two_worlds
 import ./account { signed_in }
-import ./helpers { agreed, change_day }
+import ./helpers { change_day, decision, published }
 import ./main { play }
 import ./notice { Details }
 import ./people { invited }
 import ./drafting
+import ./publishing
 import ./translating
 
 // All the staff work on one board, so this checks that each role is kept to its own routes, and
@@ -41,7 +42,11 @@ fn set_up_users(name: Str) -> Customer {
   (leaver, leaver_id) = invited("left-{name}", :editor)
   expect signed_out.post("/_calls/sign_out", "").status() == 204
 
-  id = agreed(officer, translator)
+  id = published(officer, translator, editor)
+  editor.send(Server.publishing.take_down(decision(editor, id)))
+  editor.send(Server.publishing.archive(decision(editor, id)))
+  editor.send(Server.publishing.restore(decision(editor, id)))
+  editor.send(Server.publishing.publish(decision(editor, id)))
   change_day(officer, id, :english, "Monday", name)
   _ = officer.send(Server.drafting.set_details(id, Edit.of(Details { topic: :waste }, Details {})))
   translator.send(Server.translating.take_job(id, Seen.of(none)))
@@ -52,8 +57,12 @@ fn set_up_users(name: Str) -> Customer {
     staff: [copy admin],
     staff_only: ["/_calls/people/*"],
     refused: [
-      (signed_out, "/_calls/* except /_calls/account/sign_in /_calls/reset/* /_calls/sign_out"),
-      (officer, "/_calls/translating/*"),
+      (
+        signed_out,
+        "/_calls/* except /_calls/account/sign_in /_calls/reset/* /_calls/sign_out /_calls/noticeboard/*",
+      ),
+      (officer, "/_calls/translating/* /_calls/publishing/*"),
+      (translator, "/_calls/publishing/*"),
       (editor, "/_calls/translating/*"),
     ],
     leavers: [(leaver, admin.new_call(Server.people.set_disabled(leaver_id, true)))],

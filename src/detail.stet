@@ -5,6 +5,8 @@ import ./access
 import ./account { name_of }
 import ./history { Change, Event }
 import ./notice { Details }
+import ./publishing { Decision }
+import ./stage { Stage }
 import ./state { State }
 
 pub data HistoryItem {
@@ -20,6 +22,7 @@ pub data Colleague { id: Text, name: Text }
 
 pub data Detail {
   id: Text,
+  stage: Stage,
   details: Details,
   welsh: Wording?,
   english: Wording?,
@@ -28,13 +31,17 @@ pub data Detail {
   taken_by: Colleague?,
   agreed: Pair?,
   agreement_count: Int,
+  published: Pair?,
+  decision: Decision,
   history: List<HistoryItem>,  // newest first
 }
 
 export query get(user: User, db: State, id: Text) -> Detail {
   saved = access.notice(db, user, id)
+  publication = db.published.get(id)
   Detail {
     id,
+    stage: stage.of(saved, publication),
     details: saved.details,
     welsh: saved.welsh.wording,
     english: saved.english.wording,
@@ -43,6 +50,8 @@ export query get(user: User, db: State, id: Text) -> Detail {
     taken_by: saved.taken_by.map(taker => Colleague { id: taker, name: name_of(db, taker) }),
     agreed: saved.agreement?.pair,
     agreement_count: saved.agreement_count(),
+    published: publication?.pair,
+    decision: Decision { id, standing: saved.standing() },
     history: history_of(user, db, id),
   }
 }

@@ -34,7 +34,7 @@ export mutation revise(
   language: Language,
   change: Edit<Wording?>,
 ) -> Wording? {
-  var saved = access.notice(db, user, id)
+  var saved = access.notice_to_work_on(db, user, id)
   wording =
     change.over(saved.side(language).wording) else fail calls.invalid("Enter a title and a text.")
   if saved.side(language).wording != some(wording) {
@@ -52,7 +52,7 @@ export mutation set_details(
   id: Text,
   change: Edit<Details>,
 ) -> Details {
-  saved = access.notice(db, user, id)
+  saved = access.notice_to_work_on(db, user, id)
   details = change.over(saved.details)
 
   // A date that has passed since it was set may stay, so that a late notice's topic can be changed.

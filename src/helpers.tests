@@ -1,10 +1,12 @@
 // The people and the notice that most scenes use.
-import calls { Edit }
+import calls { Edit, Seen }
 import server/scenarios { TestClient }
 import ../share/wording { Language, Note, Pair, Versions, Wording }
+import ./detail
 import ./drafting
 import ./notice { Confirmation, Details }
 import ./people { invited }
+import ./publishing { Decision }
 import ./translating
 
 pub fn officer() -> TestClient { invited("Owen").0 }
@@ -41,6 +43,18 @@ pub fn agreed(author: TestClient, by_translator: TestClient) -> Text {
   id = drafted(author)
   by_translator.send(Server.translating.confirm(id, confirmation(0, 1, pair("Llun", "Monday"))))
   id
+}
+
+// The same, on the public page.
+pub fn published(author: TestClient, by_translator: TestClient, by_editor: TestClient) -> Text {
+  id = agreed(author, by_translator)
+  by_editor.send(Server.publishing.publish(decision(by_editor, id)))
+  id
+}
+
+// The notice as this person sees it now.
+pub fn decision(person: TestClient, id: Str) -> Seen<Decision> {
+  Seen.of(person.send(Server.detail.get(id)).decision)
 }
 
 pub fn change_day(person: TestClient, id: Str, language: Language, from: Str, to: Str) {

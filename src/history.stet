@@ -11,6 +11,10 @@ pub type Event =
   | details_changed
   | job_taken
   | job_given_back
+  | published
+  | taken_down
+  | archived
+  | restored
 
 // One language's wording before and after an event. `version` is the one that the event made.
 pub data Change { key language: Language, before: Wording?, after: Wording, version: Int }

@@ -28,7 +28,12 @@ pub data Notice {
   english: Side = Side {},
   agreement: Agreement? = none,
   taken_by: Text? = none,  // the translator who has said that they're doing its job
+  is_archived: Bool = false,
+  decision_count: Int = 0,  // so that a late Publish can't undo a newer Take down
 }
+
+// All that an editor's decision depends on.
+pub data Standing { versions: Versions, agreement_count: Int, topic: Topic, decision_count: Int }
 
 // A translator's word that `pair` agrees, having opened the job at the versions in `opened`.
 pub data Confirmation { opened: Versions, pair: Pair, reconciliation: Note? = none }
@@ -107,6 +112,15 @@ pub fn Notice.confirm(edit self, translator_id: Str, confirmation: Confirmation)
 }
 
 pub fn Notice.agreement_count(self) -> Int { @agreement?.number else 0 }
+
+pub fn Notice.standing(self) -> Standing {
+  Standing {
+    versions: @versions(),
+    agreement_count: @agreement_count(),
+    topic: @details.topic,
+    decision_count: @decision_count,
+  }
+}
 
 // Returns the job that this confirmation would close, or fails with the reason that it can't.
 fn Notice.job_to_confirm(self, confirmation: Confirmation) -> Job {

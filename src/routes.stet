@@ -6,7 +6,9 @@ import ./account_mail
 import ./board
 import ./detail
 import ./drafting
+import ./noticeboard
 import ./people
+import ./publishing
 import ./reset
 import ./state { database }
 import ./translating
@@ -24,7 +26,9 @@ pub fn add(edit router: backend.Router) {
   board.add_routes(edit router)
   detail.add_routes(edit router)
   drafting.add_routes(edit router)
+  noticeboard.add_routes(edit router)
   people.add_routes(edit router)
+  publishing.add_routes(edit router)
   reset.add_routes(edit router)
   translating.add_routes(edit router)
   backend.add_sign_out(edit router, database)

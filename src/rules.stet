@@ -1,5 +1,6 @@
 // How one notice may change, from what it `was` to what it is `now`. `State.rules` holds every
 // change to these. They read the fields themselves, so that they don't share a slip in notice.stet.
+import ../share/wording { Pair }
 import ./notice { Notice, Side }
 
 pub fn is_newly_agreed(was: Notice, now: Notice) -> Bool { now.agreement != was.agreement }
@@ -43,4 +44,12 @@ pub fn translation_keeps_its_source(was: Notice, now: Notice) -> Bool {
 pub fn matches_its_agreement(notice: Notice) -> Bool {
   (notice.welsh.is_edited or notice.welsh.wording == notice.agreement?.pair.welsh)
     and (notice.english.is_edited or notice.english.wording == notice.agreement?.pair.english)
+}
+
+pub fn is_agreed_as(notice: Notice, pair: Pair) -> Bool {
+  notice.agreement?.pair == pair and not notice.welsh.is_edited and not notice.english.is_edited
+}
+
+pub fn has_same_texts(was: Notice, now: Notice) -> Bool {
+  now.welsh == was.welsh and now.english == was.english and now.agreement == was.agreement
 }

@@ -4,6 +4,8 @@ import server/members
 import server/private_rows { Private, Reader }
 import server/saved_state
 import server/store
+import ../share/topics { Topic }
+import ../share/wording { Pair }
 import ./history { Entry }
 import ./notice { Notice }
 import ./roles { Role }
@@ -18,6 +20,9 @@ pub const board = "board"
 
 pub fn private<T>(take row: T) -> Private<T> { Private(board, row) }
 
+// What visitors see of a notice. It's a copy, so that work on the notice can't disturb it.
+pub data Publication { pair: Pair, topic: Topic, first_at: Moment, at: Moment }
+
 pub type State {
   // By user id. Show these to others, and not email addresses.
   pub names: store.Table<Text, UserName> = store.Table(),
@@ -25,6 +30,7 @@ pub type State {
 
   // By the notice's id, and then in the order that things happened.
   pub history: store.Table<(Text, Text), Private<Entry>> = store.Table(),
+  pub published: store.Table<Text, Publication> = store.Table(),  // by the notice's id
 }
 
 pub State is store.Tables
@@ -52,7 +58,7 @@ pub State is saved_state.Stored {
   // nothing is saved. Each `proved require` shows that no mutation can break its rule.
   fn rules(before: State, after: State, edit tx: saved_state.Tx) {
     // A new table won't compile until it's listed here. Give it a rule, or write `name: _`.
-    State { names, notices, history } = after
+    State { names, notices, history, published } = after
 
     only_own_name = names.all_changes(before.names, (member_id, _, _) => member_id == tx.user_id)
     tx.guard_rule(
@@ -105,6 +111,28 @@ pub State is saved_state.Stored {
 
     kept_in_step = tx.keeps_rule("wording that differs from the agreement has a job", in_step)
     proved require kept_in_step
+
+    are_agreed = published.all_changes(before.published, (id, _, new_row) => {
+      up = new_row else return true
+      rules.is_agreed_as(notice_in(reader, notices.get(id)), up.pair)
+    })
+
+    kept_agreed = tx.keeps_rule("only a pair that was confirmed together is published", are_agreed)
+    proved require kept_agreed
+
+    by_editor = published.all_changes(before.published, (_, _, _) => role.may(:publish))
+    kept_editor = tx.keeps_rule("only an editor changes the public page", by_editor)
+    proved require kept_editor
+
+    stays_up = published.all_changes(before.published, (id, _, _) => {
+      rules.has_same_texts(
+        notice_in(reader, before.notices.get(id)),
+        notice_in(reader, notices.get(id)),
+      )
+    })
+
+    kept_up = tx.keeps_rule("no edit or confirmation changes the public page", stays_up)
+    proved require kept_up
 
     is_fixed = history.all_old_rows(before.history, _ => false)
     kept_history = tx.keeps_rule("the history is never rewritten", is_fixed)

@@ -142,3 +142,32 @@ test "the history is never rewritten, and has every change" {
   expect broken_rule(before, :admin, current => current.put_notice("1", edited_in([:welsh])))
     == "every change to a notice is in its history"
 }
+
+fn put_up(edit current: State, up: Pair) {
+  at = Moment.epoch()
+  current.published.put("1", Publication { pair: up, topic: :council, first_at: at, at })
+}
+
+test "only a pair that was confirmed together is published" {
+  (monday, rule) = (pair("Llun", "Monday"), "only a pair that was confirmed together is published")
+  (agreed, edited) = (holding(edited_in([])), holding(edited_in([each(:welsh, :english)])))
+  expect broken_rule(agreed, :editor, current => put_up(edit current, monday)) == ""
+  expect broken_rule(agreed, :editor, current => put_up(edit current, pair("Llun", "Friday")))
+    == rule
+  expect broken_rule(edited, :editor, current => put_up(edit current, monday)) == rule
+  expect broken_rule(State {}, :editor, current => put_up(edit current, monday)) == rule
+}
+
+test "only an editor changes the public page, and never by an edit" {
+  var before = holding(edited_in([]))
+  put_up(edit before, pair("Llun", "Monday"))
+  expect broken_rule(before, :editor, current => current.published.remove("1")) == ""
+  expect broken_rule(before, each(:officer, :translator), current => current.published.remove("1"))
+    == "only an editor changes the public page"
+  broken = broken_rule(before, :editor, current => {
+    current.put_notice("1", edited_in([:welsh]))
+    current.published.remove("1")
+  })
+
+  expect broken == "no edit or confirmation changes the public page"
+}

@@ -16,7 +16,7 @@ export mutation confirm(
   confirmation: Confirmation,
 ) {
   access.permit(tx, :translate)
-  var saved = access.notice(db, user, id)
+  var saved = access.notice_to_work_on(db, user, id)
   saved.confirm(tx.user_id, confirmation)
   note = saved.agreement?.reconciliation
   event: Event = if note is none { :confirmed } else { :reconciled }
@@ -33,7 +33,7 @@ export mutation take_job(
   seen_taker: Seen<Text?>,
 ) {
   access.permit(tx, :translate)
-  saved = access.notice(db, user, id)
+  saved = access.notice_to_work_on(db, user, id)
   if saved.job() is none { fail calls.invalid("This pair has already been confirmed.") }
   if saved.taken_by == tx.user_id { return }
   seen_taker.check_unchanged(
@@ -45,7 +45,7 @@ export mutation take_job(
 
 export mutation give_back(user: User, edit db: State, edit tx: Tx, id: Text) {
   access.permit(tx, :translate)
-  saved = access.notice(db, user, id)
+  saved = access.notice_to_work_on(db, user, id)
   if saved.taken_by != tx.user_id { fail calls.invalid("You no longer have this job.") }
   saving.save(edit db, edit tx, user, id, Notice { ..saved, taken_by: none }, :job_given_back)
 }

@@ -1,0 +1,73 @@
+// What editors do. Each decision takes the notice as the editor saw it, so it can't fall on wording
+// that they haven't read.
+import calls { Seen }
+import server/backend { Tx, User }
+import ./access
+import ./notice { Details, Notice, Standing }
+import ./saving
+import ./stage
+import ./state { Publication, State }
+
+pub data Decision { id: Text, standing: Standing }
+
+export mutation publish(user: User, edit db: State, edit tx: Tx, seen: Seen<Decision>) {
+  id = seen.value.id
+  decided = decide(db, tx, user, seen)
+  earlier = db.published.get(id)
+  match stage.of(decided, earlier) {
+    :ready => {}
+    :published => fail calls.invalid("This pair is already published.")
+    :archived => fail calls.invalid("This notice is archived. An editor has to restore it first.")
+    :reconcile | :into_welsh | :into_english => {
+      fail calls.invalid("A translator has to confirm the latest wording first.")
+    }
+  }
+
+  pair = decided.agreement?.pair else panic("a notice that's ready has been agreed")
+  first_at = earlier?.first_at else tx.now
+  db.published.put(id, Publication { pair, topic: decided.details.topic, first_at, at: tx.now })
+
+  // Its date has been met, and mustn't make a later revision look late.
+  done = Notice { ..decided, details: Details { ..decided.details, needed_by: none } }
+  saving.save(edit db, edit tx, user, id, done, :published)
+}
+
+export mutation take_down(user: User, edit db: State, edit tx: Tx, seen: Seen<Decision>) {
+  id = seen.value.id
+  decided = decide(db, tx, user, seen)
+  if not db.published.has(id) { fail calls.invalid("This notice isn't on the public page.") }
+  db.published.remove(id)
+  saving.save(edit db, edit tx, user, id, decided, :taken_down)
+}
+
+// An archived notice leaves the board as it is, with any job that it has, until it's restored.
+export mutation archive(user: User, edit db: State, edit tx: Tx, seen: Seen<Decision>) {
+  id = seen.value.id
+  decided = decide(db, tx, user, seen)
+  if decided.is_archived { fail calls.invalid("This notice is already archived.") }
+  if db.published.has(id) {
+    fail calls.invalid("Take this notice off the public page first.")
+  }
+
+  archived = Notice { ..decided, is_archived: true, taken_by: none }
+  saving.save(edit db, edit tx, user, id, archived, :archived)
+}
+
+export mutation restore(user: User, edit db: State, edit tx: Tx, seen: Seen<Decision>) {
+  decided = decide(db, tx, user, seen)
+  if not decided.is_archived { fail calls.invalid("This notice isn't archived.") }
+  restored = Notice { ..decided, is_archived: false }
+  saving.save(edit db, edit tx, user, seen.value.id, restored, :restored)
+}
+
+// Returns the notice with one more decision counted, if this is an editor who has seen it as it is.
+fn decide(db: State, tx: Tx, user: User, seen: Seen<Decision>) -> Notice {
+  access.permit(tx, :publish)
+  id = seen.value.id
+  saved = access.notice(db, user, id)
+  seen.check_unchanged(
+    Decision { id, standing: saved.standing() },
+    message: "This notice has changed since you saw it, so nothing was done. Read it again first.",
+  )
+  Notice { ..saved, decision_count: saved.decision_count + 1 }
+}

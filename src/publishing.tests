@@ -1,0 +1,120 @@
+import calls { Edit }
+import server/scenarios { anonymous, kill, start }
+import ./detail
+import ./drafting
+import ./helpers {
+  agreed, change_day, confirmation, decision, drafted, editor, officer, pair, published, translator,
+}
+import ./main { play }
+import ./notice { Details }
+import ./noticeboard
+import ./translating
+
+with scenarios
+
+test "the published pair stays up through edits, a confirmation and a restart" {
+  play(() => {
+    (owen, tesni, elin, visitor) = (officer(), translator(), editor(), anonymous())
+    id = published(owen, tesni, elin)
+    (reading, monday) = (Server.noticeboard.get(id), pair("Llun", "Monday"))
+    expect visitor.send(reading).pair == monday and not visitor.send(reading).is_update
+
+    change_day(elin, id, :welsh, "Llun", "Iau")
+    expect visitor.send(reading).pair == monday
+    tesni.send(Server.translating.confirm(id, confirmation(2, 1, pair("Iau", "Thursday"))))
+    kill()
+    start([])
+    expect visitor.send(reading).pair == monday
+
+    elin.send(Server.publishing.publish(decision(elin, id)))
+    expect visitor.send(reading).pair == pair("Iau", "Thursday") and visitor.send(reading).is_update
+  })
+}
+
+test "nothing can be published while it has a job" {
+  play(() => {
+    (owen, elin) = (officer(), editor())
+    (new, revised) = (drafted(owen), agreed(owen, translator()))
+    change_day(owen, revised, :english, "Monday", "Tuesday")
+    for id in [new, revised] {
+      expect elin.send(Server.publishing.publish(decision(elin, id))) fails e
+        and e.message == "A translator has to confirm the latest wording first."
+      expect anonymous().send(Server.noticeboard.get(id)) fails e and e.kind is :not_found
+    }
+  })
+}
+
+test "an editor can't publish a pair that was agreed after the one that they read" {
+  play(() => {
+    (owen, tesni, elin) = (officer(), translator(), editor())
+    id = agreed(owen, tesni)
+    seen = decision(elin, id)
+    change_day(owen, id, :english, "Monday", "Friday")
+    tesni.send(Server.translating.confirm(id, confirmation(1, 2, pair("Gwener", "Friday"))))
+    expect elin.send(Server.publishing.publish(seen)) fails e and e.code == "changed_elsewhere"
+  })
+}
+
+test "a late Publish doesn't put back a notice that has since been taken down" {
+  play(() => {
+    elin = editor()
+    id = agreed(officer(), translator())
+    late = Server.publishing.publish(decision(elin, id))
+    elin.send(late)
+    elin.send(Server.publishing.take_down(decision(elin, id)))
+    expect elin.send(late) fails e and e.code == "changed_elsewhere"
+    expect anonymous().send(Server.noticeboard.get(id)) fails e and e.kind is :not_found
+  })
+}
+
+test "a new topic reaches visitors only when an editor publishes it" {
+  play(() => {
+    (owen, elin) = (officer(), editor())
+    id = published(owen, translator(), elin)
+    _ = owen.send(
+      Server.drafting.set_details(id, Edit.of(Details { topic: :waste }, Details { topic: :roads }))
+    )
+    expect owen.send(Server.detail.get(id)).stage is :ready
+    expect anonymous().send(Server.noticeboard.get(id)).topic is :waste
+    elin.send(Server.publishing.publish(decision(elin, id)))
+    expect anonymous().send(Server.noticeboard.get(id)).topic is :roads
+  })
+}
+
+test "an archived notice can't be edited, confirmed or published, and comes back with its job" {
+  play(() => {
+    (owen, tesni, elin) = (officer(), translator(), editor())
+    id = published(owen, tesni, elin)
+    change_day(owen, id, :english, "Monday", "Friday")
+    expect elin.send(Server.publishing.archive(decision(elin, id))) fails e
+      and e.message == "Take this notice off the public page first."
+    elin.send(Server.publishing.take_down(decision(elin, id)))
+    elin.send(Server.publishing.archive(decision(elin, id)))
+
+    why = "This notice is archived. An editor has to restore it first."
+    confirming = Server.translating.confirm(id, confirmation(1, 2, pair("Gwener", "Friday")))
+    expect change_day(owen, id, :english, "Friday", "Sunday") fails e and e.message == why
+    expect tesni.send(confirming) fails e and e.message == why
+    expect elin.send(Server.publishing.publish(decision(elin, id))) fails e and e.message == why
+
+    elin.send(Server.publishing.restore(decision(elin, id)))
+    expect owen.send(Server.detail.get(id)).stage is :into_welsh
+    tesni.send(confirming)
+  })
+}
+
+test "only an editor decides" {
+  play(() => {
+    (owen, tesni) = (officer(), translator())
+    seen = decision(owen, agreed(owen, tesni))
+    for call in [
+      Server.publishing.publish(seen),
+      Server.publishing.take_down(seen),
+      Server.publishing.archive(seen),
+      Server.publishing.restore(seen),
+    ] {
+      expect owen.send(call) fails e and e.message == "Only an editor can do that."
+      expect tesni.send(call) fails e and e.message == "Only an editor can do that."
+    }
+  })
+}

@@ -1,0 +1,25 @@
+// Where a notice has got to. It's always worked out, and never saved.
+import ./notice { Notice }
+import ./state { Publication }
+
+// A notice at any of the first four may also have an earlier pair on the public page.
+pub type Stage = reconcile | into_welsh | into_english | ready | published | archived
+
+pub fn of(notice: Notice, publication: Publication?) -> Stage {
+  // Nothing is called published unless visitors see its latest agreed words.
+  claim if result is :published {
+    notice.job() is none and publication?.pair == notice.agreement?.pair
+  }
+
+  if notice.is_archived { return :archived }
+  match notice.job() {
+    some(:reconcile) => :reconcile
+    some(:translate(:welsh)) => :into_welsh
+    some(:translate(:english)) => :into_english
+    none => if is_up(notice, publication) { :published } else { :ready }
+  }
+}
+
+fn is_up(notice: Notice, publication: Publication?) -> Bool {
+  publication is some(up) and up.pair == notice.agreement?.pair and up.topic == notice.details.topic
+}
