@@ -1,13 +1,70 @@
-// What the staff see of the notices.
+// The staff's lists of notices.
+import time
 import server/backend { User }
+import ../share/topics { Topic }
 import ./access
+import ./account { name_of }
+import ./history { Event }
+import ./notice { Notice }
+import ./stage { Stage }
 import ./state { State }
 
-pub data Card { key id: Text, title: Text }
+pub data Activity { event: Event, name: Text, at: Moment }
 
+// A title is none if that language hasn't been written yet. `is_mine` says that the user drafted
+// the notice, or has taken its job.
+pub data Card {
+  key id: Text,
+  stage: Stage,
+  welsh_title: Text?,
+  english_title: Text?,
+  topic: Topic,
+  needed_by: time.Date?,
+  is_public: Bool,
+  is_mine: Bool,
+  taken_by: Text?,
+  latest: Activity,
+}
+
+// The notices that wait for a translator or an editor. The soonest needed come first, and then
+// those that have gone longest untouched.
 export query open_work(user: User, db: State) -> List<Card> {
-  access.notices(db, user).map(((id, saved)) => Card {
+  var cards = cards_where(user, db, (_, stage) => stage is not :published | :archived)
+  cards.sort_by(
+    card => (card.needed_by is none, card.needed_by else time.date(card.latest.at), card.latest.at)
+  )
+  cards
+}
+
+fn cards_where(user: User, db: State, is_wanted: fn(Notice, Stage) -> Bool) -> List<Card> {
+  var cards = List<Card>()
+  for row in db.notices.all() {
+    (id, stored) = (row.key(), row.value())
+    saved = access.open(user, stored)
+    at_stage = stage.of(saved, db.published.get(id))
+    if is_wanted(saved, at_stage) { cards.push(card_of(user, db, id, saved, at_stage)) }
+  }
+
+  cards
+}
+
+fn card_of(user: User, db: State, id: Str, saved: Notice, at_stage: Stage) -> Card {
+  Card {
     id,
-    title: saved.welsh.wording?.title else saved.english.wording?.title else "",
-  })
+    stage: at_stage,
+    welsh_title: saved.welsh.wording?.title,
+    english_title: saved.english.wording?.title,
+    topic: saved.details.topic,
+    needed_by: saved.details.needed_by,
+    is_public: db.published.has(id),
+    is_mine: saved.author_id == user.id or saved.taken_by == user.id,
+    taken_by: saved.taken_by.map(taker => name_of(db, taker)),
+    latest: latest_activity(user, db, id),
+  }
+}
+
+fn latest_activity(user: User, db: State, id: Str) -> Activity {
+  newest = db.history.all().under(id).reversed().limit(1).values()
+  entry = access.open(user, newest.first() else panic("drafting a notice begins its history"))
+  Activity { event: entry.event, name: name_of(db, entry.user_id), at: entry.at }
 }

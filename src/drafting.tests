@@ -15,7 +15,7 @@ test "a notice can be drafted in either language, but not by a visitor" with sce
     )
     expect anonymous().send(Server.drafting.draft(:english, bins, Details {})) fails e
       and e.kind is :signed_out
-    expect owen.open_tab("/").texts(css("li")) == ["Bins", "Ffyrdd"]
+    expect owen.open_tab("/board").texts(css("h3")) == ["Bins", "Ffyrdd"]
   })
 }
 

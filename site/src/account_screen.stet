@@ -1,16 +1,11 @@
 // A user's own account.
 import ../../src/account
-import ./layout { Field, Layout }
+import ./layout { Field, StaffLayout }
 
-view AccountScreen() at "/account" in Layout {
-  live me = await Server.account.me()
+view AccountScreen() at "/account" in StaffLayout {
   var is_changed = false
 
   <title>"Your account"</title>
-  <nav class="row">
-    <a href="/">"Back"</a>
-    if @me.duties.has(:manage_people) { <a href="/people">"People"</a> }
-  </nav>
   <h1>"Your account"</h1>
   <form
     class="card"

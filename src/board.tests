@@ -1,0 +1,60 @@
+import test_tabs { BrowserTab, css }
+import server/scenarios { becomes_true, wait }
+import ../share/wording { Wording }
+import ./drafting
+import ./helpers { english, officer }
+import ./main { play }
+import ./notice { Details }
+import ./sample
+
+with scenarios, test_tabs
+
+fn lane(tab: BrowserTab, name: Str) -> List<Text> { tab.texts(css(".lane.{name} h3")) }
+
+test "each notice that's waiting is in the lane for its job" {
+  play(() => {
+    tab = sample.week().tesni.open_tab("/board")
+    expect tab.is_visible("5 notices are waiting.")
+    expect tab.texts(css(".lane h2"))
+      == ["To reconcile", "Into Welsh", "Into English", "Ready to publish"]
+    expect tab.texts(css(".lane .count")) == ["1", "2", "1", "1"]
+    expect lane(tab, "reconcile") == ["Oriau agor y pwll nofio"]
+    expect lane(tab, "into_welsh")
+      == ["Apply for a nursery place", "Temporary closure of Mill Bridge"]
+    expect lane(tab, "into_english") == ["Amser stori yn y llyfrgell"]
+    expect lane(tab, "ready") == ["Casgliadau biniau dros y Pasg"]
+    expect tab.texts(css(".into_welsh .badge"))
+      == ["Overdue since Mar 2", "Revision", "With Tesni Rhys"]
+    expect tab.texts(css(".into_welsh footer"))[1] == "Tesni Rhys took the job · 1 hour ago"
+  })
+}
+
+test "Only mine has what someone drafted, and the jobs that they've taken" {
+  play(() => {
+    week = sample.week()
+    (tesni, elin) = (week.tesni.open_tab("/board"), week.elin.open_tab("/board?mine=true"))
+    tesni.click("Only mine")
+    expect tesni.texts(css("h3")) == ["Temporary closure of Mill Bridge"]
+    expect elin.texts(css("h3")) == ["Amser stori yn y llyfrgell"]
+    expect elin.is_visible("1 notice is waiting.")
+  })
+}
+
+test "an open board gets new notices, soonest first, and sees their dates pass" {
+  play(() => {
+    owen = officer()
+    tab = owen.open_tab("/board")
+    expect tab.is_visible("Nothing is waiting.")
+    for day in ["none", "2027-03-09", "2027-03-01"] {
+      wording = Wording { ..english("Monday"), title: "{day}" }
+      _ = owen.send(Server.drafting.draft(:english, wording, Details {
+        needed_by: time.Date.parse(day),
+      }))
+    }
+
+    expect becomes_true(5s, () => lane(tab, "into_welsh") == ["2027-03-01", "2027-03-09", "none"])
+    expect tab.texts(css(".badge")) == ["Needed today", "Needed by Mar 9"]
+    wait(16h)
+    expect tab.texts(css(".badge")) == ["Overdue since Mar 1", "Needed by Mar 9"]
+  })
+}

@@ -1,0 +1,124 @@
+// A week at a council, with a notice at every stage. Page tests read it back, and it suits
+// screenshots: stet eval src/main.stet 'sample.week().tesni.open_tab("/board").screenshot("board")'
+import calls { Edit, Seen }
+import time
+import server/scenarios { TestClient, wait }
+import ../share/topics { Topic }
+import ../share/wording { Language, Pair, Wording }
+import ./detail
+import ./drafting
+import ./helpers { decision }
+import ./notice { Confirmation, Details }
+import ./people { invited }
+import ./publishing
+import ./translating
+
+// The staff, and the ids of the notices that have work to do on them.
+pub data Week {
+  owen: TestClient,
+  tesni: TestClient,
+  elin: TestClient,
+  bridge: Text,
+  pool: Text,
+  bins: Text,
+}
+
+const bridge = Pair {
+  welsh: Wording {
+    title: "Cau Pont y Felin dros dro",
+    body: "Bydd Pont y Felin ar gau i gerbydau o 8 Mawrth tan 12 Mawrth er mwyn atgyweirio'r wal.\n\nDilynwch y gwyriad ar hyd Stryd y Capel. Bydd y llwybr troed ar agor.",
+  },
+  english: Wording {
+    title: "Temporary closure of Mill Bridge",
+    body: "Mill Bridge will be closed to vehicles from 8 March until 12 March while the wall is repaired.\n\nFollow the diversion along Chapel Street. The footpath will stay open.",
+  },
+}
+
+const pool = Pair {
+  welsh: Wording {
+    title: "Oriau agor y pwll nofio",
+    body: "Bydd y pwll yn agor am 7 y bore yn ystod yr wythnos. Mae tocyn plentyn yn costio £3.",
+  },
+  english: Wording {
+    title: "Swimming pool opening hours",
+    body: "The pool will open at 7 in the morning on weekdays. A child's ticket costs £3.",
+  },
+}
+
+const bins = Pair {
+  welsh: Wording {
+    title: "Casgliadau biniau dros y Pasg",
+    body: "Ni fydd casgliadau ddydd Llun 29 Mawrth. Rhowch eich biniau allan ddiwrnod yn hwyrach yr wythnos honno.",
+  },
+  english: Wording {
+    title: "Bin collections over Easter",
+    body: "There will be no collections on Monday 29 March. Put your bins out a day later that week.",
+  },
+}
+
+const meeting = Pair {
+  welsh: Wording {
+    title: "Cyfarfod o'r Cyngor Llawn",
+    body: "Bydd y Cyngor yn cwrdd ar 18 Mawrth yn Neuadd y Sir i bennu'r gyllideb. Mae croeso i'r cyhoedd.",
+  },
+  english: Wording {
+    title: "Meeting of the Full Council",
+    body: "The Council will meet on 18 March at County Hall to set the budget. The public are welcome.",
+  },
+}
+
+const library = Wording {
+  title: "Amser stori yn y llyfrgell",
+  body: "Dewch i wrando ar stori bob bore Sadwrn. Mae'r sesiynau am ddim.",
+}
+
+const places = Wording {
+  title: "Apply for a nursery place",
+  body: "Applications for September close on 26 March.",
+}
+
+// It ends on Wednesday 3 March.
+pub fn week() -> Week {
+  owen = invited("Owen Pritchard").0
+  (tesni, elin) = (invited("Tesni Rhys", :translator).0, invited("Elin Morgan", :editor).0)
+  ids = [(bridge, Topic.roads), (pool, Topic.leisure), (meeting, Topic.council)].map(
+    ((both, topic)) => {
+      id = agree(owen, tesni, both, topic)
+      elin.send(Server.publishing.publish(decision(elin, id)))
+      id
+    }
+  )
+
+  _ = owen.send(Server.drafting.draft(:english, places, needed(:schools, "2027-03-02")))
+  wait(47h)
+  reword(
+    owen,
+    ids[0],
+    :english,
+    "12 March while the wall is",
+    "19 March while the wall and road are",
+  )
+  tesni.send(Server.drafting.comment(ids[0], "Does the school bus use the diversion too?"))
+  tesni.send(Server.translating.take_job(ids[0], Seen.of(none)))
+  reword(owen, ids[1], :english, "at 7", "at 6")
+  reword(elin, ids[1], :welsh, "£3", "£4")
+  wait(1h)
+  _ = elin.send(Server.drafting.draft(:welsh, library, needed(:leisure, "2027-03-12")))
+  Week { bins: agree(owen, tesni, bins, :waste), bridge: ids[0], pool: ids[1], owen, tesni, elin }
+}
+
+fn needed(topic: Topic, day: Str) -> Details { Details { topic, needed_by: time.Date.parse(day) } }
+
+fn agree(author: TestClient, translator: TestClient, pair: Pair, topic: Topic) -> Text {
+  id = author.send(Server.drafting.draft(:english, pair.english, Details { topic }))
+  opened = translator.send(Server.detail.get(id)).versions
+  translator.send(Server.translating.confirm(id, Confirmation { opened, pair }))
+  id
+}
+
+pub fn reword(person: TestClient, id: Str, language: Language, from: Str, to: Str) {
+  shown = person.send(Server.detail.get(id))
+  was = (if language is :welsh { shown.welsh } else { shown.english }) else panic("not written")
+  now = Wording { ..was, body: was.body.replace(from, to) }
+  _ = person.send(Server.drafting.revise(id, language, Edit.of(some(was), some(now))))
+}
