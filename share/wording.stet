@@ -37,6 +37,16 @@ pub fn Pair.wording(self, language: Language) -> read Wording {
   }
 }
 
+// What a notice says so far. A language is none until it has been written.
+pub data Texts { welsh: Wording?, english: Wording? }
+
+pub fn Texts.wording(self, language: Language) -> Wording? {
+  match language {
+    :welsh => @welsh
+    :english => @english
+  }
+}
+
 // A comment, or a translator's account of how they reconciled two edits.
 pub type Note = Text where has_words(it, 1_000), "Enter a note of up to 1,000 characters."
 
@@ -54,6 +64,9 @@ pub table job_for(is_welsh_edited: Bool, is_english_edited: Bool) -> Job? {
 pub fn Job.may_change(self, language: Language) -> Bool {
   self == :reconcile or self == :translate(language)
 }
+
+// Whether it's an edit of this language that opened the job.
+pub fn Job.is_edited(self, language: Language) -> Bool { @may_change(language.other()) }
 
 // Which wording of each language someone has in front of them.
 pub data Versions { welsh: Int, english: Int }

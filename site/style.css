@@ -19,6 +19,35 @@
 .direction { display: inline-flex; align-items: center; gap: .15rem }
 .direction svg { width: .85rem; height: .85rem }
 
+.facts { display: flex; flex-wrap: wrap; align-items: center; gap: .5rem }
+.aside { margin: 0; color: var(--muted-foreground); font-size: .9rem }
+h1 { overflow-wrap: anywhere }
+
+.banner { display: flex; flex-wrap: wrap; align-items: center; gap: .75rem 1rem; padding: .875rem 1rem; border: 1px solid var(--border); border-radius: var(--radius); background: var(--muted) }
+.banner.reconcile { border-color: var(--flag-edge); background: var(--flag) }
+.banner > svg { width: 1.5rem; height: 1.5rem }
+.banner > [role=status] { flex: 1 1 14rem }
+.banner p { max-width: none; margin: 0 }
+.banner > .row:empty { display: none }
+
+.panes:not([hidden]) { display: grid; grid-template-columns: repeat(2, minmax(0, 1fr)); gap: 1rem }
+@media (max-width: 46rem) { .panes:not([hidden]) { grid-template-columns: minmax(0, 1fr) } }
+.pane { display: flex; flex-direction: column; gap: .75rem; padding: .75rem 1.25rem 1.25rem; border: 1px solid var(--border); border-top: 3px solid var(--english); border-radius: var(--radius); background: var(--card) }
+.pane.welsh { border-top-color: var(--welsh) }
+.pane > header { display: flex; align-items: center; gap: .5rem; min-height: 2.25rem; margin: 0 }
+.pane > header h2 { margin: 0; font: 600 .95rem var(--font-sans) }
+.pane > header small { flex: 1; max-width: none; text-align: end; color: var(--muted-foreground) }
+
+.wording { font-size: 1.05rem; line-height: 1.6; overflow-wrap: anywhere }
+.wording :is(h3, h4) { margin: 0 0 .5em; font: 600 1.25em/1.3 var(--font-heading); text-wrap: wrap }
+.wording p { margin: 0 0 .6em; text-wrap: wrap }
+
+/* A text with its changes marked lines up with the plain one beside it, so its summary goes last. */
+.wording .prose-diff { display: flex; flex-direction: column }
+.wording .prose-toolbar { order: 1; position: static; margin: 0; padding: 0; background: none; font-size: .82rem }
+.wording .prose-row { margin: 0; padding: 0; background: none }
+.wording del + ins { margin-inline-start: .15em }
+
 .sign-in { width: 100%; max-width: 24rem; margin-inline: auto }
 .signed-out { visibility: hidden }
 .sign-in-again { width: 26rem; border: 0; background: none; box-shadow: none }

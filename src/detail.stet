@@ -1,6 +1,6 @@
 // All that the staff see of one notice.
 import server/backend { User }
-import ../share/wording { Job, Note, Pair, Versions, Wording }
+import ../share/wording { Job, Note, Pair, Texts, Versions }
 import ./access
 import ./account { name_of }
 import ./history { Change, Event }
@@ -24,8 +24,7 @@ pub data Detail {
   id: Text,
   stage: Stage,
   details: Details,
-  welsh: Wording?,
-  english: Wording?,
+  texts: Texts,
   versions: Versions,
   job: Job?,
   taken_by: Colleague?,
@@ -43,8 +42,7 @@ export query get(user: User, db: State, id: Text) -> Detail {
     id,
     stage: stage.of(saved, publication),
     details: saved.details,
-    welsh: saved.welsh.wording,
-    english: saved.english.wording,
+    texts: Texts { welsh: saved.welsh.wording, english: saved.english.wording },
     versions: saved.versions(),
     job: saved.job(),
     taken_by: saved.taken_by.map(taker => Colleague { id: taker, name: name_of(db, taker) }),

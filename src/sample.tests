@@ -117,8 +117,7 @@ fn agree(author: TestClient, translator: TestClient, pair: Pair, topic: Topic) -
 }
 
 pub fn reword(person: TestClient, id: Str, language: Language, from: Str, to: Str) {
-  shown = person.send(Server.detail.get(id))
-  was = (if language is :welsh { shown.welsh } else { shown.english }) else panic("not written")
+  was = person.send(Server.detail.get(id)).texts.wording(language) else panic("not written")
   now = Wording { ..was, body: was.body.replace(from, to) }
   _ = person.send(Server.drafting.revise(id, language, Edit.of(some(was), some(now))))
 }

@@ -5,6 +5,7 @@ import site
 import ./layout { Layout }
 import ./account_screen
 import ./board_screen
+import ./notice_screen
 import ./people_screen
 import ./reset_screens
 import ./sign_in { SignInForm }
@@ -20,6 +21,6 @@ view ErrorPage(error: CallError) at else in Layout {
     <SignInForm/>
   } else {
     <h1>{error.message}</h1>
-    <a href="/">"Go to the list"</a>
+    <a href="/board">"Go to the board"</a>
   }
 }

@@ -1,0 +1,109 @@
+// One notice: both its languages, what it's waiting for, and its history.
+import messages
+import widgets/tabs
+import ../../share/wording { Language, Pair, Wording }
+import ../../src/detail { Detail }
+import ./history_list { HistoryList }
+import ./layout { StaffLayout }
+import ./notice_header { NoticeHeader, StageBanner }
+import ./wording_views { Pane, WordingChanges, WordingText }
+
+table Say         | text: Literal? {
+  versions        | `Versions`
+  latest          | `Latest wording`
+  agreed          | `Last agreed`
+  public          | `On the public page`
+  not_written     | `Not written yet.`
+  first_draft     | `Not agreed yet`
+  since_agreed    | `Changes since the last agreement`
+  since_published | `Changes since it was published`
+  as_agreed       | `As last agreed`
+}
+
+Say is translated
+
+type Version = latest | agreed | public
+
+view NoticeScreen(id: Text) at "/board/{id}" in StaffLayout {
+  live notice = await Server.detail.get(id)
+  live versions = versions_of(@notice)
+  var chosen = Version.latest
+  live shown = if @versions.has(@chosen) { @chosen } else { Version.latest }
+
+  <NoticeHeader notice={@notice}/>
+  <StageBanner notice={@notice}/>
+  <tabs.Tabs
+    id="versions"
+    aria-label={say(:versions)}
+    items={@versions}
+    selected={@shown}
+    on.select={@chosen = value}
+  >
+    view label(version) { {label_of(version)} }
+  </tabs.Tabs>
+  <tabs.Panel id="versions">
+    // It's only hidden, so that an editor in it stays open.
+    <div class="panes" hidden={@shown is not :latest}>
+      for language in Language.all key language {
+        <LatestPane notice={@notice} language={language}/>
+      }
+    </div>
+    if @shown is :agreed and @notice.agreed is some(pair) { <PairPanes pair={pair}/> }
+    if @shown is :public and @notice.published is some(pair) { <PairPanes pair={pair}/> }
+  </tabs.Panel>
+  <HistoryList id={id} items={@notice.history}/>
+}
+
+fn versions_of(notice: Detail) -> List<Version> {
+  Version.all.filter(version => match version {
+    :latest => true
+    :agreed => notice.agreed is not none and notice.job is not none
+    :public => notice.published is not none
+  })
+}
+
+table label_of(version: Version) -> Text {
+  :latest => say(:latest)
+  :agreed => say(:agreed)
+  :public => say(:public)
+}
+
+view PairPanes(pair: Pair) {
+  <div class="panes">
+    for language in Language.all key language {
+      <Pane language={language}>
+        <WordingText language={language} wording={pair.wording(language)}/>
+      </Pane>
+    }
+  </div>
+}
+
+view LatestPane(notice: Detail, language: Language) {
+  live wording = notice.texts.wording(language)
+  live comparison = comparison_for(notice, language)
+
+  <Pane language={language} caption={@comparison.caption}>
+    if @wording is some(written) {
+      <WordingChanges language={language} before={@comparison.before} after={written}/>
+    } else {
+      <p class="aside">{say(:not_written)}</p>
+    }
+  </Pane>
+}
+
+data Comparison { caption: Text, before: Wording? = none }
+
+// A translator needs the changes since the last agreement, and an editor those since publishing.
+fn comparison_for(notice: Detail, language: Language) -> Comparison {
+  wording = notice.texts.wording(language) else return Comparison { caption: "" }
+  agreed = notice.agreed else return Comparison { caption: say(:first_draft) }
+  if notice.job is some(job) and job.is_edited(language) {
+    return Comparison { caption: say(:since_agreed), before: agreed.wording(language) }
+  }
+
+  if notice.job is none and notice.published is some(up) and up.wording(language) != wording {
+    return Comparison { caption: say(:since_published), before: up.wording(language) }
+  }
+
+  Comparison { caption: say(:as_agreed) }
+}

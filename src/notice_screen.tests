@@ -1,0 +1,83 @@
+import test_tabs { BrowserTab, css }
+import server/scenarios { becomes_true }
+import ./helpers { agreed, change_day, confirmation, editor, officer, pair, published, translator }
+import ./main { play }
+import ./sample { reword }
+import ./translating
+
+with scenarios, test_tabs
+
+// The words that are struck out and the words that are added, in one language's pane.
+pub fn marked(tab: BrowserTab, language: Str) -> (List<Text>, List<Text>) {
+  (tab.texts(css(".pane.{language} del")), tab.texts(css(".pane.{language} ins")))
+}
+
+test "a job shows all that has changed since the agreement, and not just the latest edit" {
+  play(() => {
+    week = sample.week()
+    reword(week.elin, week.bridge, :english, "Chapel", "Church")
+    tab = week.owen.open_tab("/board/{week.bridge}")
+    expect tab.texts(css(".banner strong")) == ["English → Welsh"]
+    expect tab.has_text(
+      css(".banner"),
+      "Tesni Rhys has the job. Visitors still see the last published pair.",
+    )
+    expect marked(tab, "english") == (["12", "is", "Chapel"], ["19", "and road are", "Church"])
+    expect marked(tab, "welsh") == ([], [])
+
+    tab.click(each("Last agreed", css("[role=tab]", text: "On the public page")))
+    expect tab.screen().contains("until 12 March while the wall is repaired")
+  })
+}
+
+test "a notice that's edited on both sides is flagged, and shows both sets of changes" {
+  play(() => {
+    week = sample.week()
+    tab = week.owen.open_tab("/board/{week.pool}")
+    expect tab.texts(css(".banner strong")) == ["Edited on both sides"]
+    expect marked(tab, "welsh") == (["3"], ["4"]) and marked(tab, "english") == (["7"], ["6"])
+  })
+}
+
+test "a revision is compared with the published pair once it's agreed, and an edit with that agreement" {
+  play(() => {
+    (owen, tesni) = (officer(), translator())
+    id = published(owen, tesni, editor())
+    change_day(owen, id, :welsh, "Llun", "Iau")
+    tesni.send(Server.translating.confirm(id, confirmation(2, 1, pair("Iau", "Thursday"))))
+    tab = owen.open_tab("/board/{id}")
+    expect tab.texts(css(".pane small"))
+      == ["Changes since it was published", "Changes since it was published"]
+    expect marked(tab, "english") == (["Monday"], ["Thursday"])
+
+    change_day(owen, id, :english, "Thursday", "Friday")
+    expect becomes_true(5s, () => marked(tab, "english") == (["Thursday"], ["Friday"]))
+    expect marked(tab, "welsh") == ([], [])
+  })
+}
+
+test "an edit that was undone still has its job, and says why nothing is marked" {
+  play(() => {
+    owen = officer()
+    id = agreed(owen, translator())
+    change_day(owen, id, :welsh, "Llun", "Iau")
+    change_day(owen, id, :welsh, "Iau", "Llun")
+    tab = owen.open_tab("/board/{id}")
+    expect tab.texts(css(".banner strong")) == ["Welsh → English"]
+    expect tab.has_text(css(".pane.welsh"), "This was edited, and then put back as it was.")
+  })
+}
+
+test "a comment goes at the top of the history, once, whatever the network does" {
+  play(() => {
+    owen = officer()
+    tab = owen.open_tab("/board/{agreed(owen, translator())}")
+    tab.type("Your comment", "Thank you")
+    tab.set_network(each(:ok, :lost_request(1), :lost_reply(1)))
+    tab.click("Add comment")
+    expect becomes_true(45s, () => tab.value("Your comment") == "")
+    expect tab.texts(css(".history .event"))
+      == ["Owen commented", "Tesni confirmed that both agree", "Owen drafted it"]
+    expect tab.texts(css("blockquote")) == ["Thank you"]
+  })
+}
