@@ -1,8 +1,7 @@
 import test_tabs { BrowserTab, css }
 import server/scenarios { becomes_true, wait }
 import ../share/wording { Wording }
-import ./drafting
-import ./helpers { english, officer }
+import ./helpers { drafting_in, english, officer }
 import ./main { play }
 import ./notice { Details }
 import ./sample
@@ -47,9 +46,7 @@ test "an open board gets new notices, soonest first, and sees their dates pass" 
     expect tab.is_visible("Nothing is waiting.")
     for day in ["none", "2027-03-09", "2027-03-01"] {
       wording = Wording { ..english("Monday"), title: "{day}" }
-      _ = owen.send(Server.drafting.draft(:english, wording, Details {
-        needed_by: time.Date.parse(day),
-      }))
+      _ = owen.send(drafting_in(:english, wording, Details { needed_by: time.Date.parse(day) }))
     }
 
     expect becomes_true(5s, () => lane(tab, "into_welsh") == ["2027-03-01", "2027-03-09", "none"])

@@ -8,15 +8,13 @@ import ./notice { Details, Notice }
 import ./saving
 import ./state { State }
 
+// `wording` is optional only so that the page can use the same fields for drafting and editing.
+pub data NewNotice { language: Language, wording: Wording?, details: Details = Details {} }
+
 // Returns the new notice's id.
-export mutation draft(
-  user: User,
-  edit db: State,
-  edit tx: Tx,
-  language: Language,
-  wording: Wording,
-  details: Details,
-) -> Text {
+export mutation draft(user: User, edit db: State, edit tx: Tx, new: NewNotice) -> Text {
+  NewNotice { language, details, .. } = new
+  wording = new.wording else fail calls.invalid("Enter a title and a text.")
   check_not_past(details, tx.now)
   id = tx.new_id()
   if db.notices.has(id) { panic("a new id is never one that's in use") }

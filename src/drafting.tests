@@ -1,19 +1,17 @@
 import test_tabs { css }
 import time
-import server/scenarios { anonymous, wait }
+import server/scenarios { anonymous, becomes_true, wait }
 import ./detail
-import ./helpers { change_day, drafted, editor, english, officer }
+import ./helpers { agreed, translator, drafting_in, change_day, drafted, editor, english, officer }
 import ./main { play }
 import ./people { invited }
 
 test "a notice can be drafted in either language, but not by a visitor" with scenarios, test_tabs {
   play(() => {
     (owen, bins) = (invited("owen").0, Wording { title: "Bins", body: "On Monday." })
-    _ = owen.send(Server.drafting.draft(:english, bins, Details {}))
-    _ = owen.send(
-      Server.drafting.draft(:welsh, Wording { title: "Ffyrdd", body: "Ar gau." }, Details {})
-    )
-    expect anonymous().send(Server.drafting.draft(:english, bins, Details {})) fails e
+    _ = owen.send(drafting_in(:english, bins, Details {}))
+    _ = owen.send(drafting_in(:welsh, Wording { title: "Ffyrdd", body: "Ar gau." }, Details {}))
+    expect anonymous().send(drafting_in(:english, bins, Details {})) fails e
       and e.kind is :signed_out
     expect owen.open_tab("/board").texts(css("h3")) == ["Bins", "Ffyrdd"]
   })
@@ -37,9 +35,9 @@ test "a notice can't be needed by a day that has passed, but a late one's topic 
     owen = officer()
     yesterday = Details { needed_by: time.Date.parse("2027-02-28") }
     today = Details { needed_by: time.Date.parse("2027-03-01") }
-    expect owen.send(Server.drafting.draft(:english, english("Monday"), yesterday)) fails e
+    expect owen.send(drafting_in(:english, english("Monday"), yesterday)) fails e
       and e.message == "That date has already passed."
-    id = owen.send(Server.drafting.draft(:english, english("Monday"), today))
+    id = owen.send(drafting_in(:english, english("Monday"), today))
     expect owen.send(Server.drafting.set_details(id, Edit.of(today, yesterday))) fails e
       and e.message == "That date has already passed."
 
@@ -47,5 +45,79 @@ test "a notice can't be needed by a day that has passed, but a late one's topic 
     roads = Details { ..today, topic: :roads }
     _ = owen.send(Server.drafting.set_details(id, Edit.of(today, roads)))
     expect owen.send(Server.detail.get(id)).details == roads
+  })
+}
+
+// ## Through the page
+
+test "an officer drafts in Welsh, is told of mistakes, and keeps their typing through a reload"
+    with scenarios, test_tabs {
+  play(() => {
+    tab = officer().open_tab("/board")
+    tab.click("Draft a notice")
+    tab.click("Welsh")
+    tab.type("Welsh title", " ")
+    tab.type("Welsh text", "Dim dŵr heddiw.")
+    tab.type("Topic", "housing")
+    tab.type("Needed by (optional)", "2027-02-28")
+    tab.click("Send for translation")
+    expect tab.is_visible("Enter a title of up to 150 characters.")
+    tab.type("Welsh title", "Dŵr")
+    tab.click("Send for translation")
+    expect tab.screen().contains("That date has already passed.")
+
+    tab.reload()
+    tab.type("Needed by (optional)", "2027-03-05")
+    tab.click("Send for translation")
+    expect tab.texts(css(".banner strong")) == ["Welsh → English"]
+    expect tab.has_text(css(".pane.welsh"), "Dim dŵr heddiw.")
+    expect tab.has_text(css(".pane.english"), "Not written yet.")
+    expect tab.has_text(css(".facts"), "Housing") and tab.is_visible("Needed by Mar 5")
+  })
+}
+
+test "editing the second language warns first, and then flags the notice"
+    with scenarios, test_tabs {
+  play(() => {
+    tab = officer().open_tab("/board/{drafted(editor())}")
+    tab.click("Edit the Welsh")
+    expect tab.has_text(css(".pane.welsh"), "a translator will have to reconcile the two")
+    tab.type("Welsh title", "Biniau")
+    tab.type("Welsh text", "Dydd Llun.")
+    tab.reload()
+    tab.click("Save")
+    expect tab.texts(css(".banner strong")) == ["Edited on both sides"]
+    expect tab.texts(css(".pane.welsh .wording p")) == ["Dydd Llun."]
+  })
+}
+
+test "of two people editing one text, the second is asked before overwriting the first"
+    with scenarios, test_tabs {
+  play(() => {
+    (owen, elin) = (officer(), editor())
+    id = agreed(owen, translator())
+    tab = owen.open_tab("/board/{id}")
+    tab.click("Edit the English")
+    tab.type("English text", "Bins go out on Sunday.")
+    change_day(elin, id, :english, "Monday", "Friday")
+    wait(2s)
+    tab.click("Save")
+    expect tab.screen().contains("Bins go out on Friday.")
+    expect owen.send(Server.detail.get(id)).texts.english == english("Friday")
+    tab.click("Keep mine")
+    tab.click("Save")
+    expect owen.send(Server.detail.get(id)).texts.english == english("Sunday")
+  })
+}
+
+test "changing the topic opens no job" with scenarios, test_tabs {
+  play(() => {
+    owen = officer()
+    tab = owen.open_tab("/board/{agreed(owen, translator())}")
+    tab.click("Topic and date")
+    tab.type("Topic", "roads")
+    tab.click("Save")
+    expect tab.has_text(css(".facts"), "Roads and transport")
+    expect tab.texts(css(".banner strong")) == ["Ready to publish"]
   })
 }

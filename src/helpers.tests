@@ -1,9 +1,9 @@
 // The people and the notice that most scenes use.
-import calls { Edit, Seen }
+import calls { Edit, ExportCall, Seen }
 import server/scenarios { TestClient }
 import ../share/wording { Language, Note, Pair, Versions, Wording }
 import ./detail
-import ./drafting
+import ./drafting { NewNotice }
 import ./notice { Confirmation, Details }
 import ./people { invited }
 import ./publishing { Decision }
@@ -33,9 +33,13 @@ pub fn confirmation(
   Confirmation { opened, pair: agreed, reconciliation: note }
 }
 
+pub fn drafting_in(language: Language, wording: Wording, details: Details) -> ExportCall<Text> {
+  Server.drafting.draft(NewNotice { language, wording, details })
+}
+
 // Drafts "Bins go out on Monday." in English, and returns its id.
 pub fn drafted(author: TestClient) -> Text {
-  author.send(Server.drafting.draft(:english, english("Monday"), Details { topic: :waste }))
+  author.send(drafting_in(:english, english("Monday"), Details { topic: :waste }))
 }
 
 // The same, with its Welsh confirmed. Both languages are then at version 1.

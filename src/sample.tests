@@ -7,7 +7,7 @@ import ../share/topics { Topic }
 import ../share/wording { Language, Pair, Wording }
 import ./detail
 import ./drafting
-import ./helpers { decision }
+import ./helpers { drafting_in, decision }
 import ./notice { Confirmation, Details }
 import ./people { invited }
 import ./publishing
@@ -89,7 +89,7 @@ pub fn week() -> Week {
     }
   )
 
-  _ = owen.send(Server.drafting.draft(:english, places, needed(:schools, "2027-03-02")))
+  _ = owen.send(drafting_in(:english, places, needed(:schools, "2027-03-02")))
   wait(47h)
   reword(
     owen,
@@ -103,14 +103,14 @@ pub fn week() -> Week {
   reword(owen, ids[1], :english, "at 7", "at 6")
   reword(elin, ids[1], :welsh, "£3", "£4")
   wait(1h)
-  _ = elin.send(Server.drafting.draft(:welsh, library, needed(:leisure, "2027-03-12")))
+  _ = elin.send(drafting_in(:welsh, library, needed(:leisure, "2027-03-12")))
   Week { bins: agree(owen, tesni, bins, :waste), bridge: ids[0], pool: ids[1], owen, tesni, elin }
 }
 
 fn needed(topic: Topic, day: Str) -> Details { Details { topic, needed_by: time.Date.parse(day) } }
 
 fn agree(author: TestClient, translator: TestClient, pair: Pair, topic: Topic) -> Text {
-  id = author.send(Server.drafting.draft(:english, pair.english, Details { topic }))
+  id = author.send(drafting_in(:english, pair.english, Details { topic }))
   opened = translator.send(Server.detail.get(id)).versions
   translator.send(Server.translating.confirm(id, Confirmation { opened, pair }))
   id

@@ -12,6 +12,7 @@ import ./names
 table Say              | text: Literal? {
   title                | `Board`
   waiting(count: Int)  | `{count, plural, =0 {Nothing is waiting.} one {# notice is waiting.} other {# notices are waiting.}}`
+  draft                | `Draft a notice`
   only_mine            | `Only mine`
   reconcile            | `To reconcile`
   into_welsh           | `Into Welsh`
@@ -35,6 +36,7 @@ view BoardScreen(edit mine: Bool = false) at "/board" in StaffLayout {
   <header>
     <hgroup><h1>{say(:title)}</h1><p>{say(:waiting(@shown.size))}</p></hgroup>
     <label><input type="checkbox" role="switch" checked={edit @mine}/> {say(:only_mine)}</label>
+    <a class="button primary" href="/draft"><Icon name={icons.plus}/>{say(:draft)}</a>
   </header>
   <div class="lanes">
     for stage in lanes key stage {

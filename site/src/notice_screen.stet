@@ -1,23 +1,29 @@
 // One notice: both its languages, what it's waiting for, and its history.
+import drafts
+import icons { Icon }
 import messages
 import widgets/tabs
 import ../../share/wording { Language, Pair, Wording }
 import ../../src/detail { Detail }
 import ./history_list { HistoryList }
 import ./layout { StaffLayout }
+import ./notice_editors { DetailsEditor, WordingEditor, draft_name }
 import ./notice_header { NoticeHeader, StageBanner }
 import ./wording_views { Pane, WordingChanges, WordingText }
 
-table Say         | text: Literal? {
-  versions        | `Versions`
-  latest          | `Latest wording`
-  agreed          | `Last agreed`
-  public          | `On the public page`
-  not_written     | `Not written yet.`
-  first_draft     | `Not agreed yet`
-  since_agreed    | `Changes since the last agreement`
-  since_published | `Changes since it was published`
-  as_agreed       | `As last agreed`
+table Say                       | text: Literal? {
+  versions                      | `Versions`
+  latest                        | `Latest wording`
+  agreed                        | `Last agreed`
+  public                        | `On the public page`
+  details                       | `Topic and date`
+  change                        | `Edit`
+  change_in(language: Language) | `{language, select, welsh {Edit the Welsh} other {Edit the English}}`
+  not_written                   | `Not written yet.`
+  first_draft                   | `Not agreed yet`
+  since_agreed                  | `Changes since the last agreement`
+  since_published               | `Changes since it was published`
+  as_agreed                     | `As last agreed`
 }
 
 Say is translated
@@ -27,10 +33,20 @@ type Version = latest | agreed | public
 view NoticeScreen(id: Text) at "/board/{id}" in StaffLayout {
   live notice = await Server.detail.get(id)
   live versions = versions_of(@notice)
+  var is_changing_details = false
   var chosen = Version.latest
   live shown = if @versions.has(@chosen) { @chosen } else { Version.latest }
 
-  <NoticeHeader notice={@notice}/>
+  <NoticeHeader notice={@notice}>
+    if @notice.stage is not :archived {
+      <button class="ghost" on.click={@is_changing_details = true}>
+        <Icon name={icons.tag}/>{say(:details)}
+      </button>
+    }
+  </NoticeHeader>
+  if @is_changing_details {
+    <DetailsEditor notice={@notice} on.close={@is_changing_details = false}/>
+  }
   <StageBanner notice={@notice}/>
   <tabs.Tabs
     id="versions"
@@ -81,9 +97,21 @@ view PairPanes(pair: Pair) {
 view LatestPane(notice: Detail, language: Language) {
   live wording = notice.texts.wording(language)
   live comparison = comparison_for(notice, language)
+  var is_editing = drafts.exists(draft_name(language))
 
-  <Pane language={language} caption={@comparison.caption}>
-    if @wording is some(written) {
+  <Pane language={language} caption={if @is_editing { "" } else { @comparison.caption }}>
+    view buttons() {
+      if not @is_editing and notice.stage is not :archived {
+        <button class="small" aria-label={say(:change_in(language))} on.click={@is_editing = true}>
+          <Icon name={icons.pencil}/>
+          {say(:change)}
+        </button>
+      }
+    }
+
+    if @is_editing {
+      <WordingEditor notice={notice} language={language} on.close={@is_editing = false}/>
+    } else if @wording is some(written) {
       <WordingChanges language={language} before={@comparison.before} after={written}/>
     } else {
       <p class="aside">{say(:not_written)}</p>
