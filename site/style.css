@@ -19,6 +19,16 @@
 .direction { display: inline-flex; align-items: center; gap: .15rem }
 .direction svg { width: .85rem; height: .85rem }
 
+.masthead { border-bottom: 4px solid var(--welsh); background: #14594a; color: white }
+.masthead > div, main.public { max-width: 66rem; margin-inline: auto; padding-inline: 1rem }
+.masthead > div { display: flex; flex-wrap: wrap; align-items: start; justify-content: space-between; gap: 1rem; padding-block: 2rem }
+.masthead h1 { margin: 0; font-size: clamp(1.5rem, 4vw, 2.1rem); line-height: 1.2 }
+.masthead h1 span { display: block }
+.masthead h1 a { text-decoration: none }
+.masthead a { color: inherit; outline-color: white }
+.masthead nav { display: flex; gap: 1.25rem }
+@media print { .masthead { background: none; color: black } }
+
 .facts { display: flex; flex-wrap: wrap; align-items: center; gap: .5rem }
 .aside { margin: 0; color: var(--muted-foreground); font-size: .9rem }
 h1 { overflow-wrap: anywhere }

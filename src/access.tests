@@ -3,7 +3,7 @@ import server/access_test { Customer }
 import server/scenarios { anonymous }
 import server/two_worlds
 import ./account { signed_in }
-import ./helpers { change_day, decision, published }
+import ./helpers { agreed, confirmation, pair, change_day, decision, published }
 import ./main { play }
 import ./notice { Details }
 import ./people { invited }
@@ -31,6 +31,21 @@ test "only an admin can tell what a member's email address is" with scenarios {
       () => admin.post_call(Server.people.invite("Ann", "ann@example.com", :officer)),
       () => admin.post_call(Server.people.invite("Ann", "amy@example.com", :officer)),
     )
+  })
+}
+
+test "a visitor can't tell what has been drafted, edited, confirmed or said" with scenarios {
+  set_time_limit(5m)
+  two_worlds.run(play, worlds => {
+    (owen, tesni) = (invited("owen").0, invited("tesni", :translator).0)
+    id = published(owen, tesni, signed_in("admin"))
+    _ = worlds.secretly(owner: owen, outsiders: [anonymous()], () => {
+      _ = agreed(owen, tesni)
+      change_day(owen, id, :english, "Monday", "Friday")
+      tesni.send(Server.translating.confirm(id, confirmation(1, 2, pair("Gwener", "Friday"))))
+      change_day(owen, id, :welsh, "Gwener", "Sul")
+      owen.post_call(Server.drafting.comment(id, "Embargoed"))
+    })
   })
 }
 

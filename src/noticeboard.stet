@@ -4,9 +4,55 @@ import server/backend { User }
 import ../share/topics { Topic }
 import ../share/wording { Pair }
 import ./access
+import ./searching
 import ./state { Publication, State }
 
 pub data PublicNotice { key id: Text, pair: Pair, topic: Topic, at: Moment, is_update: Bool }
+
+// `page` is the one that was asked for, or the nearest that there is.
+pub data Found { notices: List<PublicNotice>, total: Int, page: Int, has_older: Bool }
+
+const page_size = 20
+
+// The latest to be published or updated come first.
+export query list(
+  _user: User?,
+  db: State,
+  search: Text,
+  topic: Topic?,
+  page: Int,
+) -> Found by anyone {
+  claim never uses access.open
+  claim if succeeds {
+    every notice in result.notices { db.published.row(notice.id)?.pair == notice.pair }
+  }
+
+  words = searching.words_of(search)
+  var matches = List<(Moment, Text)>()
+  for row in db.published.all() {
+    up = row.value()
+    if (topic is none or topic == up.topic)
+        and searching.has_all(words, up.pair.welsh, up.pair.english) {
+      matches.push((up.at, row.key()))
+    }
+  }
+
+  matches.sort()
+  matches.reverse()
+  nearest = page.clamp(1, max(1, matches.size.ceil_div(page_size)))
+  end = min(nearest * page_size, matches.size)
+  ids = matches[(nearest - 1) * page_size..end].map(((_, id)) => copy id)
+  Found {
+    notices: read_all(db, ids),
+    total: matches.size,
+    page: nearest,
+    has_older: end < matches.size,
+  }
+}
+
+fn read_all(db: State, ids: [Text]) -> List<PublicNotice> {
+  ids.filter_map(id => shown(id, try db.published.get(id)))
+}
 
 export query get(_user: User?, db: State, id: Text) -> PublicNotice by anyone {
   claim never uses access.open

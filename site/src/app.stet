@@ -8,6 +8,7 @@ import ./board_screen
 import ./draft_screen
 import ./notice_screen
 import ./people_screen
+import ./public_screens
 import ./reset_screens
 import ./sign_in { SignInForm }
 

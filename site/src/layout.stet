@@ -13,6 +13,8 @@ import ./sign_in { SignInAgain }
 table Say       | text: Literal? {
   sign_in_again | `Sign in again`
   board         | `Board`
+  public_page   | `Public page`
+  staff         | `Staff`
   people        | `People`
   your_account  | `Your account`
   sign_out      | `Sign out`
@@ -34,6 +36,21 @@ pub view Layout(children: view()) {
   if Server.session_ended { <title>{say(:sign_in_again)}</title> }
 }
 
+// Goes around the visitors' screens. Its heading is in both languages, whichever the page is in.
+pub view PublicLayout(children: view()) in Layout {
+  <header class="masthead">
+    <div>
+      <h1>
+        <a href="/">
+          <span lang="cy">"Hysbysiadau cyhoeddus"</span><span lang="en">"Public notices"</span>
+        </a>
+      </h1>
+      <nav><a href="/board">{say(:staff)}</a></nav>
+    </div>
+  </header>
+  <main class="flow public">children()</main>
+}
+
 // Goes around the screens that need an account.
 pub view StaffLayout(children: view()) in Layout {
   live me = await Server.account.me()
@@ -50,6 +67,7 @@ pub view StaffLayout(children: view()) in Layout {
         if @me.duties.has(:manage_people) {
           <NavLink section="people" icon={icons.users} label={say(:people)}/>
         }
+        <a href="/"><Icon name={icons.globe}/>{say(:public_page)}</a>
       </nav>
       <div class="row">
         <a class="me" href="/account" aria-label={say(:your_account)}>
