@@ -1,5 +1,6 @@
 import calls { Edit }
-import server/scenarios { anonymous, kill, start }
+import test_tabs { css }
+import server/scenarios { anonymous, kill, start, wait }
 import ./detail
 import ./drafting
 import ./helpers {
@@ -116,5 +117,53 @@ test "only an editor decides" {
       expect owen.send(call) fails e and e.message == "Only an editor can do that."
       expect tesni.send(call) fails e and e.message == "Only an editor can do that."
     }
+  })
+}
+
+// ## Through the page
+
+test "an editor publishes a notice, takes it down, archives it and restores it" with test_tabs {
+  play(() => {
+    owen = officer()
+    id = agreed(owen, translator())
+    expect owen.open_tab("/board/{id}").count(css(".banner button")) == 0
+    tab = editor().open_tab("/board/{id}")
+    tab.set_network(each(:ok, :lost_reply(1)))
+    tab.click("Publish")
+    wait(45s)
+    expect tab.texts(css(".banner strong")) == ["Published"]
+    expect anonymous().send(Server.noticeboard.get(id)).pair == pair("Llun", "Monday")
+
+    tab.click("Take down")
+    tab.click(css("dialog button", text: "Take down"))
+    expect tab.is_visible("Not public") and anonymous().send(Server.noticeboard.get(id)) fails _
+    tab.click("Archive")
+    expect tab.texts(css(".banner strong")) == ["Archived"] and not tab.is_visible("Edit the Welsh")
+    tab.click("Restore")
+    expect tab.texts(css(".banner strong")) == ["Ready to publish"]
+    expect tab.texts(css(".history .event"))[..5] == [
+      "Elin restored it",
+      "Elin archived it",
+      "Elin took it down",
+      "Elin published it",
+      "Tesni confirmed that both agree",
+    ]
+  })
+}
+
+test "Publish is stopped once if the pair was replaced while the editor was away" with test_tabs {
+  play(() => {
+    (owen, tesni) = (officer(), translator())
+    id = agreed(owen, tesni)
+    tab = editor().open_tab("/board/{id}")
+    change_day(owen, id, :english, "Monday", "Friday")
+    wait(2s)
+    expect not tab.is_visible("Publish")
+    tesni.send(Server.translating.confirm(id, confirmation(1, 2, pair("Gwener", "Friday"))))
+    wait(2s)
+    tab.click("Publish")
+    expect tab.screen().contains("has changed since") and tab.is_visible("Not public")
+    tab.click("Publish")
+    expect anonymous().send(Server.noticeboard.get(id)).pair == pair("Gwener", "Friday")
   })
 }

@@ -4,7 +4,9 @@ import icons { Icon }
 import messages
 import widgets/tabs
 import ../../share/wording { Language, Pair, Wording }
+import ../../src/account
 import ../../src/detail { Detail }
+import ./editor_buttons { EditorButtons }
 import ./history_list { HistoryList }
 import ./layout { StaffLayout }
 import ./notice_editors { DetailsEditor, WordingEditor, draft_name }
@@ -32,6 +34,7 @@ type Version = latest | agreed | public
 
 view NoticeScreen(id: Text) at "/board/{id}" in StaffLayout {
   live notice = await Server.detail.get(id)
+  live me = await Server.account.me()
   live versions = versions_of(@notice)
   var is_changing_details = false
   var chosen = Version.latest
@@ -47,7 +50,9 @@ view NoticeScreen(id: Text) at "/board/{id}" in StaffLayout {
   if @is_changing_details {
     <DetailsEditor notice={@notice} on.close={@is_changing_details = false}/>
   }
-  <StageBanner notice={@notice}/>
+  <StageBanner notice={@notice}>
+    if @me.duties.has(:publish) { <EditorButtons notice={@notice}/> }
+  </StageBanner>
   <tabs.Tabs
     id="versions"
     aria-label={say(:versions)}

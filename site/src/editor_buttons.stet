@@ -1,0 +1,64 @@
+// What an editor can decide about a notice. If it changes while it's on their screen, their next
+// press is stopped and they're told.
+import calls
+import icons { Icon }
+import messages
+import widgets/dialog
+import widgets/toasts
+import ../../src/detail { Detail }
+import ../../src/publishing
+
+table Say            | text: Literal? {
+  publish            | `Publish`
+  publish_revision   | `Publish this revision`
+  published          | `Both languages are on the public page.`
+  take_down          | `Take down`
+  take_down_question | `Take this notice down?`
+  take_down_detail   | `Visitors will stop seeing it in both languages. It stays on the board until it's archived.`
+  archive            | `Archive`
+  restore            | `Restore`
+}
+
+Say is translated
+
+pub view EditorButtons(notice: Detail) {
+  live decision = calls.deciding_on(notice.decision)
+
+  if notice.stage is :archived {
+    <button on.click={await Server.publishing.restore(@decision.seen)}>{say(:restore)}</button>
+  } else if notice.published is none {
+    <button class="ghost" on.click={await Server.publishing.archive(@decision.seen)}>
+      {say(:archive)}
+    </button>
+  } else {
+    <button
+      class="ghost"
+      on.click={
+        if await confirm_taking_down() { await Server.publishing.take_down(@decision.seen) }
+      }
+    >
+      {say(:take_down)}
+    </button>
+  }
+  if notice.stage is :ready {
+    <button
+      class="primary"
+      on.click={
+        await Server.publishing.publish(@decision.seen)
+        toasts.show(say(:published), kind: :success)
+      }
+    >
+      <Icon name={icons.globe}/>
+      {if notice.published is none { say(:publish) } else { say(:publish_revision) }}
+    </button>
+  }
+}
+
+fn confirm_taking_down() -> Bool {
+  await dialog.confirm(
+    say(:take_down_question),
+    detail: say(:take_down_detail),
+    accept: say(:take_down),
+    is_destructive: true,
+  )
+}
