@@ -70,3 +70,10 @@ pub fn Job.is_edited(self, language: Language) -> Bool { @may_change(language.ot
 
 // Which wording of each language someone has in front of them.
 pub data Versions { welsh: Int, english: Int }
+
+pub fn Versions.of(self, language: Language) -> Int {
+  match language {
+    :welsh => @welsh
+    :english => @english
+  }
+}

@@ -15,6 +15,7 @@ table Say                   | text: Literal? {
 
 Say is translated
 
+// Enter in the title doesn't send the form, or a translator could confirm a half-done job by it.
 pub view WordingFields(language: Language, edit wording: Draft<Wording?>) {
   <div>
     <label>
@@ -23,6 +24,7 @@ pub view WordingFields(language: Language, edit wording: Draft<Wording?>) {
         lang={language.tag()}
         value={edit @wording.title}
         autocomplete="off"
+        on.keydown.enter={event.prevent_default()}
         required
       />
     </label>

@@ -11,6 +11,7 @@ import ./history_list { HistoryList }
 import ./layout { StaffLayout }
 import ./notice_editors { DetailsEditor, WordingEditor, draft_name }
 import ./notice_header { NoticeHeader, StageBanner }
+import ./translator_buttons { TranslatorButtons }
 import ./wording_views { Pane, WordingChanges, WordingText }
 
 table Say                       | text: Literal? {
@@ -52,6 +53,7 @@ view NoticeScreen(id: Text) at "/board/{id}" in StaffLayout {
   }
   <StageBanner notice={@notice}>
     if @me.duties.has(:publish) { <EditorButtons notice={@notice}/> }
+    if @me.duties.has(:translate) { <TranslatorButtons notice={@notice} my_id={@me.id}/> }
   </StageBanner>
   <tabs.Tabs
     id="versions"
@@ -66,13 +68,23 @@ view NoticeScreen(id: Text) at "/board/{id}" in StaffLayout {
     // It's only hidden, so that an editor in it stays open.
     <div class="panes" hidden={@shown is not :latest}>
       for language in Language.all key language {
-        <LatestPane notice={@notice} language={language}/>
+        <LatestPane
+          notice={@notice}
+          language={language}
+          may_edit={may_edit(@me, @notice, language)}
+        />
       }
     </div>
     if @shown is :agreed and @notice.agreed is some(pair) { <PairPanes pair={pair}/> }
     if @shown is :public and @notice.published is some(pair) { <PairPanes pair={pair}/> }
   </tabs.Panel>
   <HistoryList id={id} items={@notice.history}/>
+}
+
+// A translator writes the language that's waiting in its job. Here it would count as a second edit.
+fn may_edit(me: account.Me, notice: Detail, language: Language) -> Bool {
+  is_their_job = me.duties.has(:translate) and notice.job == some(:translate(language))
+  notice.stage is not :archived and not is_their_job
 }
 
 fn versions_of(notice: Detail) -> List<Version> {
@@ -99,14 +111,14 @@ view PairPanes(pair: Pair) {
   </div>
 }
 
-view LatestPane(notice: Detail, language: Language) {
+view LatestPane(notice: Detail, language: Language, may_edit: Bool) {
   live wording = notice.texts.wording(language)
   live comparison = comparison_for(notice, language)
   var is_editing = drafts.exists(draft_name(language))
 
   <Pane language={language} caption={if @is_editing { "" } else { @comparison.caption }}>
     view buttons() {
-      if not @is_editing and notice.stage is not :archived {
+      if may_edit and not @is_editing {
         <button class="small" aria-label={say(:change_in(language))} on.click={@is_editing = true}>
           <Icon name={icons.pencil}/>
           {say(:change)}
