@@ -36,3 +36,4 @@ The brief leaves these open. Each says what the app does today.
 - A new topic reaches visitors only when an editor publishes it. Publishing clears the "needed by" date.
 - A notice has to be taken down before it's archived. An archived notice takes comments and nothing else, and is restored with whatever job it had.
 - A translator's unfinished work is kept on their device, and not on the server. If a text changes meanwhile, they have to say that they've read the change before they can confirm.
+- A figure that's in only one language gets a warning, for the translator and then the editor. It stops nothing.

@@ -28,6 +28,8 @@ pub type Body = Text where has_words(it, 4_000), "Enter a text of up to 4,000 ch
 // A notice's words in one language.
 pub data Wording { title: Title, body: Body }
 
+pub fn Wording.text(self) -> Text { "{@title}\n{@body}" }
+
 pub data Pair { welsh: Wording, english: Wording }
 
 pub fn Pair.wording(self, language: Language) -> read Wording {

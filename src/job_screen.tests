@@ -5,6 +5,7 @@ import ./helpers {
   agreed, change_day, confirmation, drafted, editor, officer, pair, translator, welsh,
 }
 import ./main { play }
+import ./sample
 import ./translating
 
 with scenarios, test_tabs
@@ -134,6 +135,21 @@ test "Enter in the title confirms nothing, and Start again puts the wording back
     tab.click("Start again")
     tab.click(css("dialog button", text: "Start again"))
     expect tab.value("Welsh text") == welsh("Llun").body
+  })
+}
+
+test "a figure that's in only one language is pointed out to the translator, and then the editor" {
+  play(() => {
+    week = sample.week()
+    tab = week.tesni.open_tab("/board/{week.bridge}/job")
+    warning = "The figures don't match. Only in the Welsh: 12. Only in the English: 19."
+    expect tab.texts(css(".figures")) == [warning]
+    old_text = tab.value("Welsh text")
+    tab.type("Welsh text", old_text.replace("12", "19"))
+    expect tab.count(css(".figures")) == 0
+    tab.type("Welsh text", old_text)
+    tab.click("Confirm that both agree")
+    expect week.elin.open_tab("/board/{week.bridge}").texts(css(".figures")) == [warning]
   })
 }
 

@@ -14,12 +14,8 @@ pub fn words_of(search: Str) -> List<Text> {
 
 pub fn has_all(words: [Text], welsh: Wording?, english: Wording?) -> Bool {
   if words.is_empty() { return true }
-  text = folded("{text_of(welsh)}\n{text_of(english)}")
+  text = folded("{welsh?.text() else ""}\n{english?.text() else ""}")
   words.all(word => text.contains(word))
-}
-
-fn text_of(wording: Wording?) -> Text {
-  if wording is some(written) { "{written.title}\n{written.body}" } else { "" }
 }
 
 test "every word has to be in one language or the other" {

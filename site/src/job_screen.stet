@@ -11,6 +11,7 @@ import ../../src/account
 import ../../src/detail { Detail }
 import ../../src/notice { Confirmation }
 import ../../src/translating
+import ./figures { FigureCheck }
 import ./history_list { HistoryList }
 import ./job_changes { ChangedSinceOpened }
 import ./layout { StaffLayout }
@@ -104,6 +105,9 @@ view JobForm(notice: Detail, job: Job) {
       <JobPane notice={notice} job={job} language={:welsh} wording={edit @draft.texts.welsh}/>
       <JobPane notice={notice} job={job} language={:english} wording={edit @draft.texts.english}/>
     </div>
+    if @draft.texts.welsh.is_on() and @draft.texts.english.is_on() {
+      <FigureCheck welsh={typed_in(@draft.texts.welsh)} english={typed_in(@draft.texts.english)}/>
+    }
     if @opened != notice.versions {
       <ChangedSinceOpened notice={notice} opened={@opened} on.read={mark_as_read()}/>
     }
@@ -133,6 +137,8 @@ view JobForm(notice: Detail, job: Job) {
     </footer>
   </form>
 }
+
+fn typed_in(wording: Draft<Wording?>) -> Text { "{wording.title.text()}\n{wording.body.text()}" }
 
 view JobPane(notice: Detail, job: Job, language: Language, edit wording: Draft<Wording?>) {
   live agreed: Wording? = notice.agreed?.wording(language)

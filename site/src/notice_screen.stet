@@ -7,6 +7,7 @@ import ../../share/wording { Language, Pair, Wording }
 import ../../src/account
 import ../../src/detail { Detail }
 import ./editor_buttons { EditorButtons }
+import ./figures { FigureCheck }
 import ./history_list { HistoryList }
 import ./layout { StaffLayout }
 import ./notice_editors { DetailsEditor, WordingEditor, draft_name }
@@ -55,6 +56,9 @@ view NoticeScreen(id: Text) at "/board/{id}" in StaffLayout {
     if @me.duties.has(:publish) { <EditorButtons notice={@notice}/> }
     if @me.duties.has(:translate) { <TranslatorButtons notice={@notice} my_id={@me.id}/> }
   </StageBanner>
+  if @notice.stage is :ready and @notice.agreed is some(pair) {
+    <FigureCheck welsh={pair.welsh.text()} english={pair.english.text()}/>
+  }
   <tabs.Tabs
     id="versions"
     aria-label={say(:versions)}
