@@ -33,6 +33,11 @@
 .aside { margin: 0; color: var(--muted-foreground); font-size: .9rem }
 h1 { overflow-wrap: anywhere }
 
+.inline-form { display: flex; flex-flow: row wrap; align-items: start; gap: .75rem; max-width: none }
+.inline-form > div { flex: 1 1 12rem }
+.inline-form > button { margin-top: 1.65rem }
+.inline-form > :is(p, .form-error) { flex-basis: 100% }
+
 .banner { display: flex; flex-wrap: wrap; align-items: center; gap: .75rem 1rem; padding: .875rem 1rem; border: 1px solid var(--border); border-radius: var(--radius); background: var(--muted) }
 .banner.reconcile { border-color: var(--flag-edge); background: var(--flag) }
 .banner > svg { width: 1.5rem; height: 1.5rem }

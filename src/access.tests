@@ -49,6 +49,8 @@ test "a visitor can't tell what has been drafted, edited, confirmed or said" wit
   })
 }
 
+const for_translators = "/_calls/translating/* /_calls/glossary/add /_calls/glossary/remove"
+
 // This is called for each of two teams, on one server. It sends one call that works to each route
 // whose arguments the test couldn't guess.
 fn set_up_users(name: Str) -> Customer {
@@ -76,9 +78,9 @@ fn set_up_users(name: Str) -> Customer {
         signed_out,
         "/_calls/* except /_calls/account/sign_in /_calls/reset/* /_calls/sign_out /_calls/noticeboard/*",
       ),
-      (officer, "/_calls/translating/* /_calls/publishing/*"),
+      (officer, "{for_translators} /_calls/publishing/*"),
       (translator, "/_calls/publishing/*"),
-      (editor, "/_calls/translating/*"),
+      (editor, for_translators),
     ],
     leavers: [(leaver, admin.new_call(Server.people.set_disabled(leaver_id, true)))],
   }

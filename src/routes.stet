@@ -6,6 +6,7 @@ import ./account_mail
 import ./board
 import ./detail
 import ./drafting
+import ./glossary
 import ./noticeboard
 import ./people
 import ./publishing
@@ -26,6 +27,7 @@ pub fn add(edit router: backend.Router) {
   board.add_routes(edit router)
   detail.add_routes(edit router)
   drafting.add_routes(edit router)
+  glossary.add_routes(edit router)
   noticeboard.add_routes(edit router)
   people.add_routes(edit router)
   publishing.add_routes(edit router)

@@ -10,6 +10,7 @@ import ./history { Entry }
 import ./notice { Notice }
 import ./roles { Role }
 import ./rules
+import ./terms { Term }
 
 // A form shows the message that follows each `where`.
 pub type UserName = Text
@@ -31,6 +32,7 @@ pub type State {
   // By the notice's id, and then in the order that things happened.
   pub history: store.Table<(Text, Text), Private<Entry>> = store.Table(),
   pub published: store.Table<Text, Publication> = store.Table(),  // by the notice's id
+  pub terms: store.Table<Text, Term> = store.Table(),             // by id
 }
 
 pub State is store.Tables
@@ -58,7 +60,7 @@ pub State is saved_state.Stored {
   // nothing is saved. Each `proved require` shows that no mutation can break its rule.
   fn rules(before: State, after: State, edit tx: saved_state.Tx) {
     // A new table won't compile until it's listed here. Give it a rule, or write `name: _`.
-    State { names, notices, history, published } = after
+    State { names, notices, history, published, terms } = after
 
     only_own_name = names.all_changes(before.names, (member_id, _, _) => member_id == tx.user_id)
     tx.guard_rule(
@@ -144,6 +146,9 @@ pub State is saved_state.Stored {
 
     kept_recorded = tx.keeps_rule("every change to a notice is in its history", is_recorded)
     proved require kept_recorded
+
+    by_translators = terms.all_changes(before.terms, (_, _, _) => role.may(:translate))
+    tx.guard_rule("only a translator changes the glossary", by_translators)
   }
 }
 

@@ -171,3 +171,10 @@ test "only an editor changes the public page, and never by an edit" {
 
   expect broken == "no edit or confirmation changes the public page"
 }
+
+test "only a translator changes the glossary" {
+  term = Term { welsh: "ysgol", english: "school" }
+  expect broken_rule(State {}, :translator, current => current.terms.put("1", term)) == ""
+  expect broken_rule(State {}, each(:officer, :editor), current => current.terms.put("1", term))
+    == "only a translator changes the glossary"
+}

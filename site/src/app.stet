@@ -6,6 +6,7 @@ import ./layout { Layout }
 import ./account_screen
 import ./board_screen
 import ./draft_screen
+import ./glossary_screen
 import ./job_screen
 import ./notice_screen
 import ./people_screen

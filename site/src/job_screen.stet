@@ -12,6 +12,7 @@ import ../../src/detail { Detail }
 import ../../src/notice { Confirmation }
 import ../../src/translating
 import ./figures { FigureCheck }
+import ./glossary_screen { JobTerms }
 import ./history_list { HistoryList }
 import ./job_changes { ChangedSinceOpened }
 import ./layout { StaffLayout }
@@ -105,6 +106,7 @@ view JobForm(notice: Detail, job: Job) {
       <JobPane notice={notice} job={job} language={:welsh} wording={edit @draft.texts.welsh}/>
       <JobPane notice={notice} job={job} language={:english} wording={edit @draft.texts.english}/>
     </div>
+    <JobTerms notice_id={notice.id}/>
     if @draft.texts.welsh.is_on() and @draft.texts.english.is_on() {
       <FigureCheck welsh={typed_in(@draft.texts.welsh)} english={typed_in(@draft.texts.english)}/>
     }

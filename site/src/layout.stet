@@ -15,6 +15,7 @@ table Say       | text: Literal? {
   board         | `Board`
   public_page   | `Public page`
   staff         | `Staff`
+  glossary      | `Glossary`
   people        | `People`
   your_account  | `Your account`
   sign_out      | `Sign out`
@@ -64,6 +65,7 @@ pub view StaffLayout(children: view()) in Layout {
       </a>
       <nav>
         <NavLink section="board" icon={icons.square_kanban} label={say(:board)}/>
+        <NavLink section="glossary" icon={icons.book_open} label={say(:glossary)}/>
         if @me.duties.has(:manage_people) {
           <NavLink section="people" icon={icons.users} label={say(:people)}/>
         }
