@@ -1,11 +1,15 @@
 // The staff's lists of notices.
+import fields
+import text_search
 import time
+import extra/data_table { Query, ServerPage }
 import server/backend { User }
 import ../share/topics { Topic }
 import ./access
 import ./account { name_of }
 import ./history { Event }
 import ./notice { Notice }
+import ./searching
 import ./stage { Stage }
 import ./state { State }
 
@@ -26,6 +30,8 @@ pub data Card {
   latest: Activity,
 }
 
+pub Card is fields.Fields
+
 // The notices that wait for a translator or an editor. The soonest needed come first, and then
 // those that have gone longest untouched.
 export query open_work(user: User, db: State) -> List<Card> {
@@ -34,6 +40,28 @@ export query open_work(user: User, db: State) -> List<Card> {
     card => (card.needed_by is none, card.needed_by else time.date(card.latest.at), card.latest.at)
   )
   cards
+}
+
+// One page of all the notices, including the published and the archived.
+export query search(user: User, db: State, query: Query) -> ServerPage<Card> {
+  words = searching.words_of(query.search)
+  (topics, stages) = (query.filter_values("topic"), query.filter_values("stage"))
+  var cards = cards_where(user, db, (saved, at_stage) => {
+    (topics.is_empty() or topics.has(saved.details.topic.name))
+      and (stages.is_empty() or stages.has(at_stage.name))
+      and searching.has_all(words, saved.welsh.wording, saved.english.wording)
+  })
+
+  order = query.order("-changed")
+  match order.field {
+    "welsh_title" => cards.sort_by(card => text_search.fold(card.welsh_title else ""))
+    "english_title" => cards.sort_by(card => text_search.fold(card.english_title else ""))
+    "stage" => cards.sort_by(card => Int(card.stage))
+    else => cards.sort_by(card => card.latest.at)
+  }
+
+  if order.is_descending { cards.reverse() }
+  query.page_of(cards)
 }
 
 fn cards_where(user: User, db: State, is_wanted: fn(Notice, Stage) -> Bool) -> List<Card> {

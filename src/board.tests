@@ -1,9 +1,10 @@
 import test_tabs { BrowserTab, css }
 import server/scenarios { becomes_true, wait }
 import ../share/wording { Wording }
-import ./helpers { drafting_in, english, officer }
+import ./helpers { decision, drafting_in, english, officer }
 import ./main { play }
 import ./notice { Details }
+import ./publishing
 import ./sample
 
 with scenarios, test_tabs
@@ -53,5 +54,38 @@ test "an open board gets new notices, soonest first, and sees their dates pass" 
     expect tab.texts(css(".badge")) == ["Needed today", "Needed by Mar 9"]
     wait(16h)
     expect tab.texts(css(".badge")) == ["Overdue since Mar 1", "Needed by Mar 9"]
+  })
+}
+
+fn english_titles(tab: BrowserTab) -> List<Text> { tab.texts(css("td [lang=en]")) }
+
+test "All notices has what has left the board too, and can be searched, filtered and sorted" {
+  play(() => {
+    week = sample.week()
+    week.elin.send(Server.publishing.archive(decision(week.elin, week.bins)))
+    expect lane(week.owen.open_tab("/board"), "ready").is_empty()
+    tab = week.owen.open_tab("/all")
+    expect tab.texts(css("td .badge")) == [
+      "Archived",
+      "Welsh → English",
+      "Edited on both sides",
+      "English → Welsh",
+      "English → Welsh",
+      "Published",
+    ]
+
+    tab.type("Search", "19 March")
+    expect becomes_true(2s, () => english_titles(tab) == ["Temporary closure of Mill Bridge"])
+    tab.visit("/all?filter=stage:into_welsh,stage:published&sort=english_title")
+    expect english_titles(tab) == [
+      "Apply for a nursery place",
+      "Meeting of the Full Council",
+      "Temporary closure of Mill Bridge",
+    ]
+    tab.visit("/all?filter=topic:leisure&sort=-welsh_title")
+    expect tab.texts(css("td [lang=cy]"))
+      == ["Oriau agor y pwll nofio", "Amser stori yn y llyfrgell"]
+    tab.click("Oriau agor y pwll nofio")
+    expect tab.address() == "/board/{week.pool}"
   })
 }

@@ -4,6 +4,7 @@ import calls { CallError }
 import site
 import ./layout { Layout }
 import ./account_screen
+import ./all_notices_screen
 import ./board_screen
 import ./draft_screen
 import ./glossary_screen

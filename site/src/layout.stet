@@ -16,6 +16,7 @@ table Say       | text: Literal? {
   public_page   | `Public page`
   staff         | `Staff`
   glossary      | `Glossary`
+  all_notices   | `All notices`
   people        | `People`
   your_account  | `Your account`
   sign_out      | `Sign out`
@@ -65,6 +66,7 @@ pub view StaffLayout(children: view()) in Layout {
       </a>
       <nav>
         <NavLink section="board" icon={icons.square_kanban} label={say(:board)}/>
+        <NavLink section="all" icon={icons.files} label={say(:all_notices)}/>
         <NavLink section="glossary" icon={icons.book_open} label={say(:glossary)}/>
         if @me.duties.has(:manage_people) {
           <NavLink section="people" icon={icons.users} label={say(:people)}/>
