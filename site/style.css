@@ -63,6 +63,7 @@ h1 { overflow-wrap: anywhere }
 .wording .prose-row { margin: 0; padding: 0; background: none }
 .wording del + ins { margin-inline-start: .15em }
 
+.password { max-width: 24rem }
 .sign-in { width: 100%; max-width: 24rem; margin-inline: auto }
 .signed-out { visibility: hidden }
 .sign-in-again { width: 26rem; border: 0; background: none; box-shadow: none }

@@ -24,7 +24,7 @@ test "each notice that's waiting is in the lane for its job" {
     expect lane(tab, "into_english") == ["Amser stori yn y llyfrgell"]
     expect lane(tab, "ready") == ["Casgliadau biniau dros y Pasg"]
     expect tab.texts(css(".into_welsh .badge"))
-      == ["Overdue since Mar 2", "Revision", "With Tesni Rhys"]
+      == ["Overdue since 2 Mar", "Revision", "With Tesni Rhys"]
     expect tab.texts(css(".into_welsh footer"))[1] == "Tesni Rhys took the job · 1 hour ago"
   })
 }
@@ -51,9 +51,9 @@ test "an open board gets new notices, soonest first, and sees their dates pass" 
     }
 
     expect becomes_true(5s, () => lane(tab, "into_welsh") == ["2027-03-01", "2027-03-09", "none"])
-    expect tab.texts(css(".badge")) == ["Needed today", "Needed by Mar 9"]
+    expect tab.texts(css(".badge")) == ["Needed today", "Needed by 9 Mar"]
     wait(16h)
-    expect tab.texts(css(".badge")) == ["Overdue since Mar 1", "Needed by Mar 9"]
+    expect tab.texts(css(".badge")) == ["Overdue since 1 Mar", "Needed by 9 Mar"]
   })
 }
 

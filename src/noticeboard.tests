@@ -28,7 +28,7 @@ test "visitors see the published pairs, newest first, and none of the work on th
     ]
 
     tab.click("Cau Pont y Felin dros dro")
-    expect tab.address() == "/notices/{week.bridge}" and tab.is_visible("Published March 1, 2027")
+    expect tab.address() == "/notices/{week.bridge}" and tab.is_visible("Published 1 March 2027")
     expect tab.screen().contains("tan 12 Mawrth") and tab.screen().contains("until 12 March")
     for secret in ["19 March", "Tesni", "school bus", "Easter"] {
       expect not tab.received_text().contains(secret)
@@ -63,7 +63,7 @@ test "a notice that's published again goes to the top, as an update" {
     expect anonymous().send(Server.noticeboard.list("", none, 1)).notices.map(it => copy it.id)
       == [first, second]
     expect open_tab("/").texts(css("article header span"))
-      == ["Updated March 2, 2027", "Published March 1, 2027"]
+      == ["Updated 2 March 2027", "Published 1 March 2027"]
   })
 }
 

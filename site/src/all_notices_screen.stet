@@ -95,7 +95,7 @@ view Title(text: Text?, tag: Literal) {
 
 table tone(stage: Stage) -> Literal {
   :reconcile                   => "warning"
-  :into_welsh or :into_english => "hue-2"
+  :into_welsh or :into_english => "hue-1"
   :ready                       => "primary"
   :published                   => "success"
   :archived                    => "muted"

@@ -1,8 +1,9 @@
 // The page. Each screen is a view with an address. To add one, write it in a file of its own and
 // import that file here.
 import calls { CallError }
+import messages
 import site
-import ./layout { Layout }
+import ./layout { PublicFrame, PublicLayout }
 import ./account_screen
 import ./all_notices_screen
 import ./board_screen
@@ -15,17 +16,24 @@ import ./public_screens
 import ./reset_screens
 import ./sign_in { SignInForm }
 
-// The page's settings, which an ordinary app leaves as they are.
-const config = site.Config {}
+const config = site.Config { language: "en-GB" }
+
+table Say        | text: Literal? {
+  to_public_page | `Go to the public notices`
+}
+
+Say is translated
 
 // This takes a screen's place if there's no such address, or if a query that the screen awaits is
 // refused.
-view ErrorPage(error: CallError) at else in Layout {
+view ErrorPage(error: CallError) at else in PublicLayout {
   // If a session has just ended, the layout is already offering a sign-in.
   if error.kind is :signed_out and not Server.session_ended {
-    <SignInForm/>
+    <PublicFrame><SignInForm/></PublicFrame>
   } else {
-    <h1>{error.message}</h1>
-    <a href="/board">"Go to the board"</a>
+    <div class="empty">
+      <h2>{error.message}</h2>
+      <a href="/">{say(:to_public_page)}</a>
+    </div>
   }
 }

@@ -38,8 +38,11 @@ pub view Layout(children: view()) {
   if Server.session_ended { <title>{say(:sign_in_again)}</title> }
 }
 
-// Goes around the visitors' screens. Its heading is in both languages, whichever the page is in.
-pub view PublicLayout(children: view()) in Layout {
+// Goes around the visitors' screens.
+pub view PublicLayout(children: view()) in Layout { <PublicFrame>children()</PublicFrame> }
+
+// Its heading is in both languages, whichever the page is in.
+pub view PublicFrame(children: view()) {
   <header class="masthead">
     <div>
       <h1>

@@ -1,56 +1,79 @@
 // A form that asks for a link by email, and the form that a reset link or an invitation opens.
+import messages
 import router
 import ../../src/reset
-import ./layout { Field, Layout }
+import ./layout { Field, PublicLayout }
 
-view ForgotPassword() at "/forgot-password" in Layout {
+table Say  | text: Literal? {
+  forgot   | `Forgot your password?`
+  email    | `Email`
+  send     | `Send a link`
+  sent     | `If that address has an account, a link is on its way. We send at most one every ten minutes. If your invitation has expired, ask to be invited again.`
+  back     | `Back`
+  choose   | `Choose a password`
+  is_set   | `Your password has been set.`
+  sign_in  | `Sign in with it`
+  password | `Password`
+  set      | `Set password`
+  new_link | `Get a new link`
+}
+
+Say is translated
+
+view ForgotPassword() at "/forgot-password" in PublicLayout {
   var is_sent = false
 
-  <title>"Forgot your password?"</title>
-  <h1>"Forgot your password?"</h1>
+  <title>{say(:forgot)}</title>
   <form
-    class="card"
+    class="card sign-in"
     on.submit={
       @is_sent = false
       await Server.reset.send_link(form)
       @is_sent = true
     }
   >
-    <Field label="Email" name="email" type="email" required autocomplete="email" autofocus/>
-    <button class="primary">"Send a link"</button>
+    <h2>{say(:forgot)}</h2>
+    <Field label={say(:email)} name="email" type="email" required autocomplete="email" autofocus/>
+    <button class="primary">{say(:send)}</button>
     <p role="status">
-      if @is_sent {
-        "If that address has an account, a link is on its way. We send at most one every ten minutes. If your invitation has expired, ask to be invited again."
-      }
+      if @is_sent { {say(:sent)} }
     </p>
-    <a href="/board">"Back"</a>
+    <a href="/board">{say(:back)}</a>
   </form>
 }
 
 // The mailed link is /reset#CODE. Opening a second one in the same tab changes only the code.
-view ChoosePassword() at "/reset" in Layout {
+view ChoosePassword() at "/reset" in PublicLayout {
   var is_set = false
 
-  <title>"Choose a password"</title>
-  <h1>"Choose a password"</h1>
+  <title>{say(:choose)}</title>
   if @is_set and router.fragment().is_empty() {
-    <p role="status">"Your password has been set."</p>
-    // Someone else may be signed in on this browser.
-    <button class="primary" autofocus on.click={Server.sign_out("/board")}>
-      "Sign in with it"
-    </button>
+    <div class="card stack sign-in">
+      <p role="status">{say(:is_set)}</p>
+      // Someone else may be signed in on this browser.
+      <button class="primary" autofocus on.click={Server.sign_out("/board")}>
+        {say(:sign_in)}
+      </button>
+    </div>
   } else {
     <form
-      class="card"
+      class="card sign-in"
       on.submit={
         await Server.reset.set_password(router.fragment(), form)
         @is_set = true
         router.replace("/reset")
       }
     >
-      <Field label="Password" name="password" type="password" required autocomplete="new-password"/>
-      <button class="primary">"Set password"</button>
-      <a href="/forgot-password">"Get a new link"</a>
+      <h2>{say(:choose)}</h2>
+      <Field
+        label={say(:password)}
+        name="password"
+        type="password"
+        required
+        autocomplete="new-password"
+      />
+      <button class="primary">{say(:set)}</button>
+      <a href="/forgot-password">{say(:new_link)}</a>
     </form>
   }
 }
