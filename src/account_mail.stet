@@ -24,18 +24,28 @@ pub fn send_links<D: members.Database>(database: D) {
     password_reset.mail_codes(
       mailer.sender.as_str(),
       database,
-      code => link_text(site_url, code, "an hour"),
-      subject: "Reset your password",
-      invitation_text: code => link_text(site_url, code, "a week of being invited"),
-      invitation_subject: "You're invited",
+      code => link_text(site_url, code, "awr", "an hour"),
+      subject: "Ailosod eich cyfrinair / Reset your password",
+      invitation_text: code => link_text(
+        site_url,
+        code,
+        "wythnos i'r gwahoddiad",
+        "a week of being invited",
+      ),
+      invitation_subject: "Gwahoddiad i'r bwrdd hysbysiadau / An invitation to the notices board",
     )
   }
 }
 
 // A browser doesn't send what follows the # to any server, so the code stays out of access logs.
-fn link_text(site_url: Href, code: Str, limit: Str) -> Text {
+fn link_text(site_url: Href, code: Str, welsh_limit: Str, english_limit: Str) -> Text {
   link: Href = "{site_url}/reset#{code}"
-  "{link}\n\nTo choose a password, open that link within {limit}. {closing}"
-}
+  """
+    {link}
 
-const closing = "If you didn't expect this email, ignore it.\n"
+    I ddewis cyfrinair, agorwch y ddolen honno o fewn {welsh_limit}. Os nad oeddech yn disgwyl yr e-bost hwn, anwybyddwch ef.
+
+    To choose a password, open that link within {english_limit}. If you didn't expect this email, ignore it.
+
+    """
+}

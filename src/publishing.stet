@@ -65,9 +65,6 @@ fn decide(db: State, tx: Tx, user: User, seen: Seen<Decision>) -> Notice {
   access.permit(tx, :publish)
   id = seen.value.id
   saved = access.notice(db, user, id)
-  seen.check_unchanged(
-    Decision { id, standing: saved.standing() },
-    message: "This notice has changed since you saw it, so nothing was done. Read it again first.",
-  )
+  seen.check_unchanged(Decision { id, standing: saved.standing() })
   Notice { ..saved, decision_count: saved.decision_count + 1 }
 }

@@ -36,10 +36,10 @@ export mutation take_job(
   saved = access.notice_to_work_on(db, user, id)
   if saved.job() is none { fail calls.invalid("This pair has already been confirmed.") }
   if saved.taken_by == tx.user_id { return }
-  seen_taker.check_unchanged(
-    saved.taken_by,
-    message: "Someone else has just taken this job, or given it back.",
-  )
+  if seen_taker.value != saved.taken_by {
+    fail calls.invalid("Someone else has just taken this job, or given it back.")
+  }
+
   saving.save(edit db, edit tx, user, id, Notice { ..saved, taken_by: tx.user_id }, :job_taken)
 }
 

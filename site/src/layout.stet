@@ -2,6 +2,7 @@
 import avatar { Avatar }
 import drafts
 import icons { Icon }
+import locale
 import messages
 import router
 import widgets/dialog
@@ -50,7 +51,7 @@ pub view PublicFrame(children: view()) {
           <span lang="cy">"Hysbysiadau cyhoeddus"</span><span lang="en">"Public notices"</span>
         </a>
       </h1>
-      <nav><a href="/board">{say(:staff)}</a></nav>
+      <nav><LanguageLink/><a href="/board">{say(:staff)}</a></nav>
     </div>
   </header>
   <main class="flow public">children()</main>
@@ -77,6 +78,7 @@ pub view StaffLayout(children: view()) in Layout {
         <a href="/"><Icon name={icons.globe}/>{say(:public_page)}</a>
       </nav>
       <div class="row">
+        <LanguageLink/>
         <a class="me" href="/account" aria-label={say(:your_account)}>
           <Avatar name={@me.name}/>
           <span class="wide-only">{@me.name}<small>{names.role(@me.role)}</small></span>
@@ -96,6 +98,15 @@ pub view StaffLayout(children: view()) in Layout {
       <drafts.UnsavedDrafts/>
     </main>
   </div>
+}
+
+// It's in the language that it leads to, so that whoever needs it can read it.
+view LanguageLink() {
+  if locale.language() == "cy" {
+    <a href={router.with_current_query("?lang=en-GB")} lang="en" hreflang="en">"English"</a>
+  } else {
+    <a href={router.with_current_query("?lang=cy")} lang="cy" hreflang="cy">"Cymraeg"</a>
+  }
 }
 
 view NavLink(section: Str, icon: icons.Drawing, label: Str) {
