@@ -37,3 +37,5 @@ The brief leaves these open. Each says what the app does today.
 - A notice has to be taken down before it's archived. An archived notice takes comments and nothing else, and is restored with whatever job it had.
 - A translator's unfinished work is kept on their device, and not on the server. If a text changes meanwhile, they have to say that they've read the change before they can confirm.
 - A figure that's in only one language gets a warning, for the translator and then the editor. It stops nothing.
+- Dates and times are shown in UK time, wherever the reader is.
+- The app's own words follow the browser's language until the reader picks one. A notice is always shown in both, with the Welsh first.

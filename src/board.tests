@@ -1,7 +1,8 @@
-import test_tabs { BrowserTab, css }
+import test_tabs { BrowserTab, css, open_blank_tab }
 import server/scenarios { becomes_true, wait }
 import ../share/wording { Wording }
-import ./helpers { decision, drafting_in, english, officer }
+import ./account { sign_in_by_form }
+import ./helpers { drafted, decision, drafting_in, english, officer }
 import ./main { play }
 import ./notice { Details }
 import ./publishing
@@ -24,8 +25,10 @@ test "each notice that's waiting is in the lane for its job" {
     expect lane(tab, "into_english") == ["Amser stori yn y llyfrgell"]
     expect lane(tab, "ready") == ["Casgliadau biniau dros y Pasg"]
     expect tab.texts(css(".into_welsh .badge"))
-      == ["Overdue since 2 Mar", "Revision", "With Tesni Rhys"]
-    expect tab.texts(css(".into_welsh footer"))[1] == "Tesni Rhys took the job · 1 hour ago"
+      == ["Overdue since 2 March", "Revision", "With Tesni Rhys"]
+    expect tab.texts(css(".into_welsh footer div"))
+      == ["Owen Pritchard drafted it", "Tesni Rhys took the job"]
+    expect tab.texts(css(".into_welsh time")) == ["1 March at 09:00", "today at 08:00"]
   })
 }
 
@@ -51,9 +54,23 @@ test "an open board gets new notices, soonest first, and sees their dates pass" 
     }
 
     expect becomes_true(5s, () => lane(tab, "into_welsh") == ["2027-03-01", "2027-03-09", "none"])
-    expect tab.texts(css(".badge")) == ["Needed today", "Needed by 9 Mar"]
+    expect tab.texts(css(".badge")) == ["Needed today", "Needed by 9 March"]
     wait(16h)
-    expect tab.texts(css(".badge")) == ["Overdue since 1 Mar", "Needed by 9 Mar"]
+    expect tab.texts(css(".badge")) == ["Overdue since 1 March", "Needed by 9 March"]
+  })
+}
+
+test "times are by the council's clocks in summer too, wherever the reader is" {
+  play(() => {
+    wait(24h * 121 + 14h + 30m)  // It's 23:30 on 30 June in UTC.
+    _ = drafted(officer())
+    wait(48h)
+    tab = open_blank_tab()
+    tab.set_time_zone("America/New_York")
+    tab.visit("/board")
+    sign_in_by_form(tab, "owen", "a-password")
+    tab.click("Cymraeg")
+    expect tab.texts(css("time")) == ["1 Gorffennaf am 00:30"]
   })
 }
 

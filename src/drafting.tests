@@ -72,7 +72,7 @@ test "an officer drafts in Welsh, is told of mistakes, and keeps their typing th
     expect tab.texts(css(".banner strong")) == ["Welsh → English"]
     expect tab.has_text(css(".pane.welsh"), "Dim dŵr heddiw.")
     expect tab.has_text(css(".pane.english"), "Not written yet.")
-    expect tab.has_text(css(".facts"), "Housing") and tab.is_visible("Needed by 5 Mar")
+    expect tab.has_text(css(".facts"), "Housing") and tab.is_visible("Needed by 5 March")
   })
 }
 

@@ -98,6 +98,9 @@
   "site/src/board_screen.Say.taken_by: With {name}": "Gyda {name}",
   "site/src/board_screen.Say.title: Board": "Bwrdd",
   "site/src/board_screen.Say.waiting: {count, plural, =0 {Nothing is waiting.} one {# notice is waiting.} other {# notices are waiting.}}": "{count, plural, =0 {Does dim byd yn aros.} other {Mae # hysbysiad yn aros.}}",
+  "site/src/dates.Say.day_at: {day} at {clock}": "{day} am {clock}",
+  "site/src/dates.Say.months: January February March April May June July August September October November December": "Ionawr Chwefror Mawrth Ebrill Mai Mehefin Gorffennaf Awst Medi Hydref Tachwedd Rhagfyr",
+  "site/src/dates.Say.today_at: today at {clock}": "heddiw am {clock}",
   "site/src/draft_screen.Say.cancel: Cancel": "Canslo",
   "site/src/draft_screen.Say.intro: Write in one language, and a translator will be asked for the other.": "Ysgrifennwch mewn un iaith, a gofynnir i gyfieithydd am y llall.",
   "site/src/draft_screen.Say.send: Send for translation": "Anfon i'w gyfieithu",

@@ -1,10 +1,10 @@
 // Every notice that there has ever been, to search, filter and sort.
 import messages
 import extra/data_table { FilterOption, Query }
-import widgets/relative_time { RelativeTime }
 import ../../share/topics { Topic }
 import ../../src/board { Card }
 import ../../src/stage { Stage }
+import ./dates { When }
 import ./layout { StaffLayout }
 import ./names
 
@@ -81,7 +81,7 @@ view Cell(card: Card, field: Str) {
     "english_title" => <Title text={card.english_title} tag="en"/>
     "topic" => "{names.topic(card.topic)}"
     "stage" => <span class="badge {tone(card.stage)}">{names.stage(card.stage)}</span>
-    else => <RelativeTime at={card.latest.at} is_past={true}/>
+    else => <When at={card.latest.at}/>
   }
 }
 

@@ -1,10 +1,10 @@
 // The board, which has every notice that's waiting for a translator or an editor.
 import icons { Icon }
 import messages
-import widgets/relative_time { RelativeTime }
 import ../../share/wording { Language }
 import ../../src/board { Card }
 import ../../src/stage { Stage }
+import ./dates { When }
 import ./layout { StaffLayout }
 import ./marks { NeededBy, StageMark }
 import ./names
@@ -84,8 +84,8 @@ view NoticeCard(card: Card) {
       if card.taken_by is some(name) { <span class="badge primary">{say(:taken_by(name))}</span> }
     </div>
     <footer>
-      "{names.activity(card.latest.event, card.latest.name)} · "
-      <RelativeTime at={card.latest.at} is_past={true}/>
+      <div>{names.activity(card.latest.event, card.latest.name)}</div>
+      <When at={card.latest.at}/>
     </footer>
   </li>
 }

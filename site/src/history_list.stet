@@ -1,10 +1,10 @@
 // What has happened to a notice, newest first, under a form for commenting on it.
 import avatar { Avatar }
 import messages
-import widgets/relative_time { RelativeTime }
 import ../../share/wording { Language }
 import ../../src/detail { HistoryItem }
 import ../../src/drafting
+import ./dates { When }
 import ./names
 import ./wording_views { WordingChanges }
 
@@ -51,7 +51,7 @@ view HistoryRow(item: HistoryItem) {
     <div>
       <p>
         <span class="event">{names.activity(item.event, item.name)}</span>
-        <RelativeTime at={item.at} is_past={true}/>
+        <When at={item.at}/>
       </p>
       if item.note is some(note) { <blockquote>{note}</blockquote> }
       for change in item.changes {

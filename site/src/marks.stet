@@ -1,10 +1,10 @@
 // The small marks that say which language something is in, and where a notice has got to.
 import icons { Icon }
-import locale
 import messages
 import time
 import ../../share/wording { Language }
 import ../../src/stage { Stage }
+import ./dates
 
 table Say              | text: Literal? {
   needed_by(day: Text) | `Needed by {day}`
@@ -38,23 +38,12 @@ view Direction(from: Language) {
   </span>
 }
 
-fn council_date() -> time.Date? { locale.local_date(Clock.now(), zone: "Europe/London") }
-
-var today = council_date()
-
-task follow_the_date {
-  loop {
-    await sleep(1m)
-    @today = council_date()
-  }
-}
-
 pub view NeededBy(day: time.Date) {
-  live written = locale.date(day, :month_and_day)
+  live written = dates.in_short(day)
 
-  if @today is some(now) and day < now {
+  if day < dates.today {
     <span class="badge danger">{say(:overdue(@written))}</span>
-  } else if @today == day {
+  } else if day == dates.today {
     <span class="badge warning">{say(:needed_today)}</span>
   } else {
     <span class="badge">{say(:needed_by(@written))}</span>

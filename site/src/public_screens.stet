@@ -1,10 +1,10 @@
 // What visitors see. Each notice is always shown in both languages, with the Welsh first.
 import icons { Icon }
-import locale
 import messages
 import ../../share/topics { Topic }
 import ../../share/wording { Language }
 import ../../src/noticeboard { PublicNotice }
+import ./dates
 import ./layout { PublicLayout }
 import ./names
 import ./wording_views { Body }
@@ -82,7 +82,7 @@ view PublicDetail(id: Text) at "/notices/{id}" in PublicLayout {
 }
 
 view NoticeArticle(notice: PublicNotice, is_linked: Bool) {
-  live day = locale.moment_date(notice.at, :long, zone: "Europe/London")
+  live day = dates.in_full(dates.day_of(notice.at))
 
   <article class="card">
     <header>
