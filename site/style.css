@@ -10,7 +10,10 @@
   --flag-edge: light-dark(#ecca7c, #6b5420);
 }
 
+.shell > header > .row { gap: .875rem }
 .me { display: flex; align-items: center; gap: .5rem; color: inherit; font-size: .875rem; line-height: 1.2; text-decoration: none }
+@media (max-width: 76rem) { .shell > header .wide-only { display: none } }
+@media (48rem <= width <= 58rem) { .shell > header nav svg { display: none } }
 .me small { display: block; color: var(--muted-foreground) }
 
 .language-mark { padding: .15rem .35rem; border-radius: .25rem; color: white; font: 700 .68rem/1.2 var(--font-sans); letter-spacing: .04em; text-transform: uppercase }
@@ -29,7 +32,9 @@
 .masthead nav { display: flex; gap: 1.25rem }
 @media print { .masthead { background: none; color: black } }
 
+main > header > :is(button, .button) { flex: none }
 .facts { display: flex; flex-wrap: wrap; align-items: center; gap: .5rem }
+.figures { max-width: none }
 .aside { margin: 0; color: var(--muted-foreground); font-size: .9rem }
 h1 { overflow-wrap: anywhere }
 
@@ -43,6 +48,7 @@ h1 { overflow-wrap: anywhere }
 .banner > svg { width: 1.5rem; height: 1.5rem }
 .banner > [role=status] { flex: 1 1 14rem }
 .banner p { max-width: none; margin: 0 }
+.banner button:not(.primary) { border: 1px solid var(--border); background: var(--card) }
 .banner > .row:empty { display: none }
 
 .panes:not([hidden]) { display: grid; grid-template-columns: repeat(2, minmax(0, 1fr)); gap: 1rem }
@@ -50,7 +56,8 @@ h1 { overflow-wrap: anywhere }
 .pane { display: flex; flex-direction: column; gap: .75rem; padding: .75rem 1.25rem 1.25rem; border: 1px solid var(--border); border-top: 3px solid var(--english); border-radius: var(--radius); background: var(--card) }
 .pane.welsh { border-top-color: var(--welsh) }
 .pane > header { display: flex; align-items: center; gap: .5rem; min-height: 2.25rem; margin: 0 }
-.pane > header h2 { margin: 0; font: 600 .95rem var(--font-sans) }
+.pane > header h2 { flex: none; margin: 0; font: 600 .95rem var(--font-sans) }
+.pane > form { max-width: none; margin: 0 }
 .pane > header small { flex: 1; max-width: none; text-align: end; color: var(--muted-foreground) }
 
 .wording { font-size: 1.05rem; line-height: 1.6; overflow-wrap: anywhere }

@@ -1,4 +1,4 @@
-import calls { Edit, Seen }
+import calls { Edit }
 import server/access_test { Customer }
 import server/scenarios { anonymous }
 import server/two_worlds
@@ -66,7 +66,7 @@ fn set_up_users(name: Str) -> Customer {
   editor.send(Server.publishing.publish(decision(editor, id)))
   change_day(officer, id, :english, "Monday", name)
   _ = officer.send(Server.drafting.set_details(id, Edit.of(Details { topic: :waste }, Details {})))
-  translator.send(Server.translating.take_job(id, Seen.of(none)))
+  translator.send(Server.translating.take_job(id, none))
   translator.send(Server.translating.give_back(id))
 
   Customer {

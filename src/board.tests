@@ -19,6 +19,7 @@ test "each notice that's waiting is in the lane for its job" {
     expect tab.texts(css(".lane h2"))
       == ["To reconcile", "Into Welsh", "Into English", "Ready to publish"]
     expect tab.texts(css(".lane .count")) == ["1", "2", "1", "1"]
+    expect tab.texts(css(".badge.warning")) == ["Edited on both sides"]
     expect lane(tab, "reconcile") == ["Oriau agor y pwll nofio"]
     expect lane(tab, "into_welsh")
       == ["Apply for a nursery place", "Temporary closure of Mill Bridge"]

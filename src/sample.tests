@@ -1,6 +1,6 @@
 // A week at a council, with a notice at every stage. Page tests read it back, and it suits
 // screenshots: stet eval src/main.stet 'sample.week().tesni.open_tab("/board").screenshot("board")'
-import calls { Edit, Seen }
+import calls { Edit }
 import time
 import server/scenarios { TestClient, wait }
 import ../share/topics { Topic }
@@ -99,7 +99,7 @@ pub fn week() -> Week {
     "19 March while the wall and road are",
   )
   tesni.send(Server.drafting.comment(ids[0], "Does the school bus use the diversion too?"))
-  tesni.send(Server.translating.take_job(ids[0], Seen.of(none)))
+  tesni.send(Server.translating.take_job(ids[0], none))
   reword(owen, ids[1], :english, "at 7", "at 6")
   reword(elin, ids[1], :welsh, "£3", "£4")
   wait(1h)

@@ -1,5 +1,5 @@
 // What translators do.
-import calls { Seen }
+import calls
 import server/backend { Tx, User }
 import ./access
 import ./history { Event }
@@ -25,18 +25,12 @@ export mutation confirm(
 
 // Taking a job only tells colleagues who is on it, so another translator may take it over. They
 // have to have seen who had it, and so of two who take a free job at once, the second is told.
-export mutation take_job(
-  user: User,
-  edit db: State,
-  edit tx: Tx,
-  id: Text,
-  seen_taker: Seen<Text?>,
-) {
+export mutation take_job(user: User, edit db: State, edit tx: Tx, id: Text, seen_taker: Text?) {
   access.permit(tx, :translate)
   saved = access.notice_to_work_on(db, user, id)
   if saved.job() is none { fail calls.invalid("This pair has already been confirmed.") }
   if saved.taken_by == tx.user_id { return }
-  if seen_taker.value != saved.taken_by {
+  if seen_taker != saved.taken_by {
     fail calls.invalid("Someone else has just taken this job, or given it back.")
   }
 

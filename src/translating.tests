@@ -77,7 +77,7 @@ test "of three translators who confirm at once, exactly one succeeds" {
 test "a job that's taken can be taken over knowingly, and is free once it's confirmed" {
   play(() => {
     (tesni, mair, id) = (translator(), translator(name: "Mair"), drafted(officer()))
-    take_free_job = Server.translating.take_job(id, Seen.of(none))
+    take_free_job = Server.translating.take_job(id, none)
     tesni.send(take_free_job)
     expect mair.send(take_free_job) fails e and e.message.starts_with("Someone else has just taken")
     expect mair.send(Server.translating.give_back(id)) fails e
@@ -85,7 +85,7 @@ test "a job that's taken can be taken over knowingly, and is free once it's conf
 
     taker = mair.send(Server.detail.get(id)).taken_by
     expect taker?.name == "Tesni"
-    mair.send(Server.translating.take_job(id, Seen.of(taker?.id)))
+    mair.send(Server.translating.take_job(id, taker?.id))
     expect mair.send(Server.detail.get(id)).taken_by?.name == "Mair"
 
     tesni.send(Server.translating.confirm(id, confirmation(0, 1, pair("Llun", "Monday"))))

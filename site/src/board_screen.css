@@ -20,3 +20,4 @@
 .card footer { display: block; margin-top: .375rem; font-size: .78rem; color: var(--muted-foreground) }
 .badges { display: flex; flex-wrap: wrap; gap: .375rem; margin-top: .25rem }
 .badges:empty { display: none }
+label { margin-inline-end: .75rem }

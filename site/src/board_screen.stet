@@ -77,6 +77,9 @@ view NoticeCard(card: Card) {
       <p class="muted" lang={@first.other().tag()}>{title}</p>
     }
     <div class="badges">
+      if card.stage is :reconcile {
+        <span class="badge warning">{names.stage(card.stage)}</span>
+      }
       if card.needed_by is some(day) { <NeededBy day={day}/> }
       if card.is_public {
         <span class="badge"><Icon name={icons.globe}/>{say(:revision)}</span>

@@ -27,12 +27,9 @@ pub view EditorButtons(notice: Detail) {
   if notice.stage is :archived {
     <button on.click={await Server.publishing.restore(@decision.seen)}>{say(:restore)}</button>
   } else if notice.published is none {
-    <button class="ghost" on.click={await Server.publishing.archive(@decision.seen)}>
-      {say(:archive)}
-    </button>
+    <button on.click={await Server.publishing.archive(@decision.seen)}>{say(:archive)}</button>
   } else {
     <button
-      class="ghost"
       on.click={
         if await confirm_taking_down() { await Server.publishing.take_down(@decision.seen) }
       }

@@ -67,6 +67,7 @@ view JobScreen(id: Text) at "/board/{id}/job" in StaffLayout {
 data Work { texts: Texts, reconciliation: Note? = none, opened: Versions? = none }
 
 view JobForm(notice: Detail, job: Job) {
+  // allow(unchecked-edit): the server checks `opened`, which is stricter than an Edit.
   var draft = Draft.of(Work { texts: notice.texts })
 
   // The screen follows other people's edits, but these stay as they are until the translator says

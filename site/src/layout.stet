@@ -65,7 +65,7 @@ pub view StaffLayout(children: view()) in Layout {
 
   <div class="shell">
     <header>
-      <a class="brand" href="/board">
+      <a class="brand" href="/board" aria-label={names.app()}>
         <Icon name={icons.languages}/><span class="wide-only">{names.app()}</span>
       </a>
       <nav>

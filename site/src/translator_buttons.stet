@@ -1,5 +1,4 @@
 // What a translator can do about a notice's job.
-import calls { Seen }
 import icons { Icon }
 import messages
 import ../../src/detail { Detail }
@@ -29,11 +28,9 @@ pub view TakeJobButton(notice: Detail, my_id: Str) {
   live taker = notice.taken_by?.id
 
   if @taker == my_id {
-    <button class="ghost" on.click={await Server.translating.give_back(notice.id)}>
-      {say(:give_back)}
-    </button>
+    <button on.click={await Server.translating.give_back(notice.id)}>{say(:give_back)}</button>
   } else {
-    <button class="ghost" on.click={await Server.translating.take_job(notice.id, Seen.of(@taker))}>
+    <button on.click={await Server.translating.take_job(notice.id, @taker)}>
       {if @taker is none { say(:take_job) } else { say(:take_over) }}
     </button>
   }
