@@ -1,0 +1,81 @@
+#!/usr/bin/env python3
+"""Fills the built server with years of notices and one of the largest size, and reads them back."""
+import http.client, json, os, socket, subprocess, time, uuid
+
+NOTICES = 2000
+
+
+def start(port):
+    settings = {"PORT": str(port), "ADMIN_EMAIL": "admin@example.com", "ADMIN_PASSWORD": "a-password"}
+    server = subprocess.Popen([os.environ["PROGRAM"]], env=os.environ | settings, stderr=open("log", "a"))
+    for _ in range(300):
+        try:
+            socket.create_connection(("127.0.0.1", port)).close()
+            return server
+        except OSError:
+            time.sleep(0.1)
+    server.kill()
+    raise SystemExit("the server didn't start")
+
+
+class Client:
+    def __init__(self, port):
+        self.connection = http.client.HTTPConnection("127.0.0.1", port, timeout=60)
+        self.headers = {"Content-Type": "application/json", "Origin": f"http://127.0.0.1:{port}"}
+
+    def call(self, path, **arguments):
+        headers = self.headers | {"Idempotency-Key": str(uuid.uuid4())}
+        self.connection.request("POST", f"/_calls/{path}", json.dumps(arguments), headers)
+        reply = self.connection.getresponse()
+        body = reply.read()
+        assert reply.status < 300, (path, reply.status, body)
+        if cookie := reply.getheader("Set-Cookie"):
+            self.headers["Cookie"] = cookie.split(";")[0]
+        return json.loads(body) if body else None
+
+    def timed(self, path, **arguments):
+        began = time.monotonic()
+        result = self.call(path, **arguments)
+        print(f"{path} took {(time.monotonic() - began) * 1000:.0f} ms")
+        return result
+
+
+def publish(admin, welsh, english):
+    id = admin.call("drafting/draft", new={"language": "welsh", "wording": welsh})
+    confirmation = {"opened": {"welsh": 1, "english": 0}, "pair": {"welsh": welsh, "english": english}}
+    admin.call("translating/confirm", id=id, confirmation=confirmation)
+    admin.call("publishing/publish", seen=admin.call("detail/get", id=id)["decision"])
+    return id
+
+
+def check(port):
+    admin = Client(port)
+    admin.call("account/sign_in", email="admin@example.com", password="a-password")
+    for number in range(NOTICES):
+        welsh = {"title": f"Hysbysiad {number}", "body": "Bydd y dŵr i ffwrdd heddiw. " * 20}
+        english = {"title": f"Notice {number}", "body": "The water will be off today. " * 20}
+        publish(admin, welsh, english)
+
+    # Each of these characters takes four bytes, and twelve in JSON.
+    largest, edited = ({"title": sign * 150, "body": sign * 4000} for sign in "🐉🌼")
+    id = publish(admin, largest, largest)
+    admin.call("drafting/revise", id=id, language="welsh", change={"was": largest, "now": edited})
+    assert [card["id"] for card in admin.timed("board/open_work")] == [id]
+    assert admin.timed("board/search", query={"search": "dwr", "sort": "welsh_title"})["total"] == NOTICES
+
+    visitor = Client(port)
+    newest = visitor.timed("noticeboard/list", search="", page=1)["notices"][0]
+    assert newest["pair"] == {"welsh": largest, "english": largest}
+    assert visitor.timed("noticeboard/list", search="dwr 1999", page=1)["total"] == 1
+
+
+with socket.socket() as probe:
+    probe.bind(("127.0.0.1", 0))
+    free_port = probe.getsockname()[1]
+
+running = start(free_port)
+try:
+    check(free_port)
+finally:
+    running.terminate()
+    running.wait()
