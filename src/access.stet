@@ -12,7 +12,7 @@ pub fn permit(tx: Tx, duty: Duty) {
   fail match duty {
     :translate => calls.forbidden("Only a translator can do that.")
     :publish => calls.forbidden("Only an editor can do that.")
-    :write | :manage_people => calls.forbidden("You aren't allowed to do that.")
+    :manage_people => calls.forbidden("You aren't allowed to do that.")
   }
 }
 
@@ -21,11 +21,6 @@ pub fn open<T>(_user: User, stored: Private<T>) -> read T {
   from stored
 
   stored.read(private_rows.read_as(board)) else panic("the board owns every private row")
-}
-
-// Every notice, by its id.
-pub fn notices(db: State, user: User) -> List<(Text, Notice)> {
-  db.notices.all().map(row => (row.key(), copy open(user, row.value())))
 }
 
 pub fn notice(db: State, user: User, id: Str) -> Notice {

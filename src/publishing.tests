@@ -1,10 +1,13 @@
 import calls { Edit }
+import tasks
 import test_tabs { css }
+import time
 import server/scenarios { anonymous, kill, start, wait }
 import ./detail
 import ./drafting
 import ./helpers {
-  agreed, change_day, confirmation, decision, drafted, editor, officer, pair, published, translator,
+  agreed, change_day, confirmation, decision, drafted, editor, english, officer, pair, published,
+  translator,
 }
 import ./main { play }
 import ./notice { Details }
@@ -101,6 +104,43 @@ test "an archived notice can't be edited, confirmed or published, and comes back
     elin.send(Server.publishing.restore(decision(elin, id)))
     expect owen.send(Server.detail.get(id)).stage is :into_welsh
     tesni.send(confirming)
+  })
+}
+
+test "whoever wins a race of an edit, a confirmation and a Publish, visitors get a matching pair" {
+  play(() => {
+    (owen, tesni, elin) = (officer(), translator(), editor())
+    id = published(owen, tesni, elin)
+    change_day(owen, id, :english, "Monday", "Tuesday")
+    to_friday = Edit.of(some(english("Tuesday")), some(english("Friday")))
+    simulate(only: [], () => {
+      statuses = tasks.map_index(3, i => match i {
+        0 => owen.post_call(Server.drafting.revise(id, :english, to_friday)).status()
+        1 => tesni.post_call(
+          Server.translating.confirm(id, confirmation(1, 2, pair("Mawrth", "Tuesday")))
+        ).status()
+        else => elin.post_call(Server.publishing.publish(decision(elin, id))).status()
+      })
+
+      (is_confirmed, is_published) = (statuses[1] == 200, statuses[2] == 200)
+      shown = owen.send(Server.detail.get(id))
+      expect shown.texts.english == english("Friday") and shown.stage is :into_welsh
+      expect shown.agreed
+        == if is_confirmed { pair("Mawrth", "Tuesday") } else { pair("Llun", "Monday") }
+      expect anonymous().send(Server.noticeboard.get(id)).pair
+        == if is_published { pair("Mawrth", "Tuesday") } else { pair("Llun", "Monday") }
+    })
+  })
+}
+
+test "publishing meets a notice's date, so a later revision isn't late" {
+  play(() => {
+    (owen, elin) = (officer(), editor())
+    id = agreed(owen, translator())
+    dated = Details { topic: :waste, needed_by: time.Date.parse("2027-03-02") }
+    _ = owen.send(Server.drafting.set_details(id, Edit.of(Details { topic: :waste }, dated)))
+    elin.send(Server.publishing.publish(decision(elin, id)))
+    expect owen.send(Server.detail.get(id)).details == Details { topic: :waste }
   })
 }
 

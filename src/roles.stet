@@ -20,16 +20,19 @@ pub table with_rank(rank: Int) -> Role {
 
 claim every role: Role { with_rank(role.rank()) == role }
 
-// To `write` is to draft, edit and comment.
-pub type Duty = write | translate | publish | manage_people
+// Everyone may draft, edit and comment. These are what only some roles may do.
+pub type Duty = translate | publish | manage_people
 
 pub table Role.may(self, duty: Duty) -> Bool {
   :admin      | _          => true
-  _           | :write     => true
   :translator | :translate => true
   :editor     | :publish   => true
   _           | _          => false
 }
+
+// The rules and the mutations both ask `may`, so only these would notice a slip in it.
+claim every role: Role { role.may(:translate) == (role is :translator | :admin) }
+claim every role: Role { role.may(:publish) == (role is :editor | :admin) }
 
 // Apart from an admin, nobody can take a notice from draft to the public page alone.
 claim every role: Role {
