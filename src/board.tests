@@ -20,6 +20,9 @@ test "each notice that's waiting is in the lane for its job" {
       == ["To reconcile", "Into Welsh", "Into English", "Ready to publish"]
     expect tab.texts(css(".lane .count")) == ["1", "2", "1", "1"]
     expect tab.texts(css(".badge.warning")) == ["Edited on both sides"]
+    expect tab.texts(css(".into_welsh .language-mark")) == ["en", "cy"]
+    expect tab.texts(css(".into_english .language-mark")) == ["cy", "en"]
+    expect tab.count(css(".ready .badge")) == 0
     expect lane(tab, "reconcile") == ["Oriau agor y pwll nofio"]
     expect lane(tab, "into_welsh")
       == ["Apply for a nursery place", "Temporary closure of Mill Bridge"]

@@ -127,6 +127,21 @@ test "if a colleague confirms first, the typing can still be read, and stays out
   })
 }
 
+test "a job that ends and is followed by one the other way, while its tab is hidden, starts afresh" {
+  play(() => {
+    (owen, id, tab) = job_under_way()
+    tab.hide()
+    translator(name: "Mair")
+      .send(Server.translating.confirm(id, confirmation(1, 2, pair("Maw.", "Tuesday"))))
+    change_day(owen, id, :welsh, "Maw.", "Gwener")
+    tab.show()
+    wait(2s)
+    tab.type("English text", "Bins go out on Friday.")
+    tab.click("Confirm that both agree")
+    expect owen.send(Server.detail.get(id)).agreed == pair("Gwener", "Friday")
+  })
+}
+
 test "Enter in the title confirms nothing, and Start again puts the wording back" {
   play(() => {
     (owen, id, tab) = job_under_way()

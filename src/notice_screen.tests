@@ -53,6 +53,13 @@ test "a revision is compared with the published pair once it's agreed, and an ed
     change_day(owen, id, :english, "Thursday", "Friday")
     expect becomes_true(5s, () => marked(tab, "english") == (["Thursday"], ["Friday"]))
     expect marked(tab, "welsh") == ([], [])
+
+    tab.click("Last agreed")
+    expect tab.is_visible("Bins go out on Thursday.")
+      and not tab.is_visible("Bins go out on Monday.")
+    tab.click(css("[role=tab]", text: "On the public page"))
+    expect tab.is_visible("Bins go out on Monday.")
+      and not tab.is_visible("Bins go out on Thursday.")
   })
 }
 
