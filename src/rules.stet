@@ -1,7 +1,9 @@
 // How one notice may change, from what it `was` to what it is `now`. `State.rules` holds every
 // change to these. They read the fields themselves, so that they don't share a slip in notice.stet.
 import ../share/wording { Pair }
+import ./history { Event }
 import ./notice { Notice, Side }
+import ./state { Publication }
 
 pub fn is_newly_agreed(was: Notice, now: Notice) -> Bool { now.agreement != was.agreement }
 
@@ -52,4 +54,13 @@ pub fn is_agreed_as(notice: Notice, pair: Pair) -> Bool {
 
 pub fn has_same_texts(was: Notice, now: Notice) -> Bool {
   now.welsh == was.welsh and now.english == was.english and now.agreement == was.agreement
+}
+
+// What an event in a notice's history means for visitors.
+pub fn names_the_public_change(event: Event, was: Publication?, now: Publication?) -> Bool {
+  match event {
+    :published => now is not none and now != was
+    :taken_down => was is not none and now is none
+    else => now == was
+  }
 }

@@ -136,6 +136,23 @@ pub State is saved_state.Stored {
     kept_up = tx.keeps_rule("no edit or confirmation changes the public page", stays_up)
     proved require kept_up
 
+    is_decided = published.all_changes(before.published, (id, _, _) => {
+      notice_in(reader, notices.get(id)).decision_count
+          > notice_in(reader, before.notices.get(id)).decision_count
+        and history.count_under(id) > before.history.count_under(id)
+    })
+
+    kept_decided = tx.keeps_rule("the public page changes only by a recorded decision", is_decided)
+    proved require kept_decided
+
+    is_named = history.all_changes(before.history, ((id, _), _, new_row) => {
+      entry = entry_in(reader, new_row) else return new_row is none
+      rules.names_the_public_change(entry.event, before.published.get(id), published.get(id))
+    })
+
+    kept_named = tx.keeps_rule("the history says Publish or Take down just when it was", is_named)
+    proved require kept_named
+
     is_fixed = history.all_old_rows(before.history, _ => false)
     kept_history = tx.keeps_rule("the history is never rewritten", is_fixed)
     proved require kept_history
@@ -169,3 +186,5 @@ fn notice_in(reader: Reader, row: Private<Notice>?) -> Notice {
   stored = row else return Notice { author_id: "" }
   stored.read(reader) else Notice { author_id: "" }
 }
+
+fn entry_in(reader: Reader, row: Private<Entry>?) -> Entry? { (try row).read(reader) }

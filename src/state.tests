@@ -148,21 +148,38 @@ fn put_up(edit current: State, up: Pair) {
   current.published.put("1", Publication { pair: up, topic: :council, first_at: at, at })
 }
 
+// Returns the first rule that's broken by an editor's decision which leaves `up` on the public
+// page.
+fn broken_by_decision(before: State, event: Event, up: Pair?, role: Role = :editor) -> Text {
+  was = notice_in(private_rows.read_as(board), before.notices.get("1"))
+  broken_rule(before, role, current => {
+    if up is some(shown) { put_up(edit current, shown) } else { current.published.remove("1") }
+    if before.notices.has("1") {
+      current.put_notice("1", Notice { ..was, decision_count: was.decision_count + 1 })
+      add_entry(edit current, "b", event)
+    }
+  })
+}
+
+fn with_monday_up() -> State {
+  var sample = holding(edited_in([]))
+  put_up(edit sample, pair("Llun", "Monday"))
+  sample
+}
+
 test "only a pair that was confirmed together is published" {
   (monday, rule) = (pair("Llun", "Monday"), "only a pair that was confirmed together is published")
   (agreed, edited) = (holding(edited_in([])), holding(edited_in([each(:welsh, :english)])))
-  expect broken_rule(agreed, :editor, current => put_up(edit current, monday)) == ""
-  expect broken_rule(agreed, :editor, current => put_up(edit current, pair("Llun", "Friday")))
-    == rule
-  expect broken_rule(edited, :editor, current => put_up(edit current, monday)) == rule
-  expect broken_rule(State {}, :editor, current => put_up(edit current, monday)) == rule
+  expect broken_by_decision(agreed, :published, monday) == ""
+  expect broken_by_decision(agreed, :published, pair("Llun", "Friday")) == rule
+  expect broken_by_decision(edited, :published, monday) == rule
+  expect broken_by_decision(State {}, :published, monday) == rule
 }
 
 test "only an editor changes the public page, and never by an edit" {
-  var before = holding(edited_in([]))
-  put_up(edit before, pair("Llun", "Monday"))
-  expect broken_rule(before, :editor, current => current.published.remove("1")) == ""
-  expect broken_rule(before, each(:officer, :translator), current => current.published.remove("1"))
+  before = with_monday_up()
+  expect broken_by_decision(before, :taken_down, none) == ""
+  expect broken_by_decision(before, :taken_down, none, role: each(:officer, :translator))
     == "only an editor changes the public page"
   broken = broken_rule(before, :editor, current => {
     current.put_notice("1", edited_in([:welsh]))
@@ -170,6 +187,31 @@ test "only an editor changes the public page, and never by an edit" {
   })
 
   expect broken == "no edit or confirmation changes the public page"
+}
+
+test "the public page changes only by a recorded decision" {
+  broken = broken_rule(with_monday_up(), :editor, current => {
+    current.published.remove("1")
+    match each("silent", "not counted", "not recorded") {
+      "not counted" => add_entry(edit current, "b", :taken_down)
+      "not recorded" => current.put_notice("1", Notice { ..edited_in([]), decision_count: 1 })
+      else => {}
+    }
+  })
+
+  expect broken == "the public page changes only by a recorded decision"
+}
+
+test "the history says Publish or Take down just when it was" {
+  rule = "the history says Publish or Take down just when it was"
+  (down, up, monday) = (holding(edited_in([])), with_monday_up(), pair("Llun", "Monday"))
+  for event in Event.all {
+    expect (broken_by_decision(up, event, none) == rule) == (event is not :taken_down)
+    expect (broken_by_decision(down, event, monday) == rule) == (event is not :published)
+  }
+
+  expect broken_by_decision(up, each(:published, :taken_down), monday) == rule
+  expect broken_by_decision(down, each(:published, :taken_down), none) == rule
 }
 
 test "only a translator changes the glossary" {
