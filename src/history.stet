@@ -22,6 +22,19 @@ pub data Change { key language: Language, before: Wording?, after: Wording, vers
 pub data Entry { event: Event, user_id: Text, at: Moment, note: Note?, changes: List<Change> }
 
 pub fn changes_between(was: Notice, now: Notice) -> List<Change> {
+  // The rules call this too, so only these claims would notice a slip in it.
+  claim every change in result {
+    change.before == was.side(change.language).wording
+      and some(change.after) == now.side(change.language).wording
+      and change.version == now.side(change.language).version
+  }
+
+  claim every language: Language {
+    wording = now.side(language).wording
+    (any change in result { change.language == language })
+      == (wording is not none and wording != was.side(language).wording)
+  }
+
   Language.all.filter_map(language => {
     (before, after) = (was.side(language), now.side(language))
     if before.wording == after.wording { return none }

@@ -1,7 +1,7 @@
 // How one notice may change, from what it `was` to what it is `now`. `State.rules` holds every
 // change to these. They read the fields themselves, so that they don't share a slip in notice.stet.
 import ../share/wording { Pair }
-import ./history { Event }
+import ./history { Entry, Event }
 import ./notice { Notice, Side }
 import ./state { Publication }
 
@@ -63,4 +63,16 @@ pub fn names_the_public_change(event: Event, was: Publication?, now: Publication
     :taken_down => was is not none and now is none
     else => now == was
   }
+}
+
+pub fn names_the_change(entry: Entry, was: Notice, now: Notice) -> Bool {
+  event = entry.event
+  is_reworded = now.welsh != was.welsh or now.english != was.english
+  (event is :confirmed | :reconciled) == is_newly_agreed(was, now)
+    and (event is :drafted | :edited) == (is_reworded and not is_newly_agreed(was, now))
+    and (event is :reconciled)
+      == (is_newly_agreed(was, now) and was.welsh.is_edited and was.english.is_edited)
+    and (event is not :reconciled or entry.note == now.agreement?.reconciliation)
+    and (event is :archived) == (now.is_archived and not was.is_archived)
+    and (event is :restored) == (was.is_archived and not now.is_archived)
 }

@@ -6,7 +6,7 @@ import server/saved_state
 import server/store
 import ../share/topics { Topic }
 import ../share/wording { Pair }
-import ./history { Entry }
+import ./history { Entry, changes_between }
 import ./notice { Notice }
 import ./roles { Role }
 import ./rules
@@ -145,14 +145,6 @@ pub State is saved_state.Stored {
     kept_decided = tx.keeps_rule("the public page changes only by a recorded decision", is_decided)
     proved require kept_decided
 
-    is_named = history.all_changes(before.history, ((id, _), _, new_row) => {
-      entry = entry_in(reader, new_row) else return new_row is none
-      rules.names_the_public_change(entry.event, before.published.get(id), published.get(id))
-    })
-
-    kept_named = tx.keeps_rule("the history says Publish or Take down just when it was", is_named)
-    proved require kept_named
-
     is_fixed = history.all_old_rows(before.history, _ => false)
     kept_history = tx.keeps_rule("the history is never rewritten", is_fixed)
     proved require kept_history
@@ -163,6 +155,34 @@ pub State is saved_state.Stored {
 
     kept_recorded = tx.keeps_rule("every change to a notice is in its history", is_recorded)
     proved require kept_recorded
+
+    is_named = all_entries(reader, before, after, (id, entry, _, _) => {
+      rules.names_the_public_change(entry.event, before.published.get(id), published.get(id))
+    })
+
+    kept_named = tx.keeps_rule("the history says Publish or Take down just when it was", is_named)
+    proved require kept_named
+
+    are_signed = all_entries(reader, before, after, (id, entry, _, _) => {
+      notices.has(id) and entry.user_id == tx.user_id and entry.at == tx.now
+    })
+
+    kept_signed = tx.keeps_rule("the history says who acted on a notice, and when", are_signed)
+    proved require kept_signed
+
+    are_true = all_entries(reader, before, after, (_, entry, was, now) => {
+      rules.names_the_change(entry, was, now)
+    })
+
+    kept_true = tx.keeps_rule("the history says what was done to a notice", are_true)
+    proved require kept_true
+
+    are_quoted = all_entries(reader, before, after, (_, entry, was, now) => {
+      entry.changes == changes_between(was, now)
+    })
+
+    kept_quoted = tx.keeps_rule("the history has the wording before and after", are_quoted)
+    proved require kept_quoted
 
     by_translators = terms.all_changes(before.terms, (_, _, _) => role.may(:translate))
     tx.guard_rule("only a translator changes the glossary", by_translators)
@@ -181,10 +201,24 @@ fn all_notices(
   })
 }
 
+// Tests each entry that was written, with its notice's id, and that notice as it was and is now. So
+// a change does just one thing to a notice, and its entry has to say what.
+fn all_entries(
+  reader: Reader,
+  before: State,
+  after: State,
+  rule: fn(Text, Entry, Notice, Notice) -> Bool,
+) -> Bool {
+  after.history.all_changes(before.history, ((id, _), _, new_row) => {
+    stored = new_row else return true
+    entry = stored.read(reader) else return false
+    was = notice_in(reader, before.notices.get(id))
+    rule(id, entry, was, notice_in(reader, after.notices.get(id)))
+  })
+}
+
 // To the rules, a notice that doesn't exist is one in which nothing has been written.
 fn notice_in(reader: Reader, row: Private<Notice>?) -> Notice {
   stored = row else return Notice { author_id: "" }
   stored.read(reader) else Notice { author_id: "" }
 }
-
-fn entry_in(reader: Reader, row: Private<Entry>?) -> Entry? { (try row).read(reader) }

@@ -1,7 +1,7 @@
 // These tests break each rule in `State.rules` on purpose. The mutations never do, so nothing else
 // would notice if a rule were weakened or removed.
 import ../share/wording { Language, Pair, Versions, Wording }
-import ./history { Event }
+import ./history { Change, Event }
 import ./notice { Agreement, Confirmation, Side }
 
 fn words(text: Str) -> Wording { Wording { title: "Notice", body: "{text}" } }
@@ -32,9 +32,12 @@ fn forced(was: Notice, agreed: Pair) -> Notice {
   }
 }
 
+fn entry_for(event: Event, changes: [Change] = []) -> Entry {
+  Entry { event, user_id: "tes", at: Moment.epoch(), note: none, changes }
+}
+
 fn add_entry(edit current: State, entry_id: Str, event: Event = :edited) {
-  entry = Entry { event, user_id: "tes", at: Moment.epoch(), note: none, changes: [] }
-  current.history.put(("1", entry_id), private(entry))
+  current.history.put(("1", entry_id), private(entry_for(event)))
 }
 
 fn holding(saved: Notice) -> State {
@@ -52,11 +55,25 @@ fn broken_rule(before: State, role: Role, make_edit: fn(edit State)) -> Text {
   if tx.broken_rule is some(rule) { "{rule.text()}" } else { "" }
 }
 
-fn broken_by(was: Notice, now: Notice, role: Role = :translator) -> Text {
+fn broken_with(entry: Entry, was: Notice, now: Notice, role: Role = :admin) -> Text {
   broken_rule(holding(was), role, current => {
     current.put_notice("1", now)
-    add_entry(edit current, "b")
+    current.history.put(("1", "b"), private(entry))
   })
+}
+
+fn broken_by(
+  was: Notice,
+  now: Notice,
+  role: Role = :translator,
+  event: Event = :confirmed,
+) -> Text {
+  entry = Entry {
+    ..entry_for(event, changes_between(was, now)),
+    note: now.agreement?.reconciliation,
+  }
+
+  broken_with(entry, was, now, role)
 }
 
 test "only an admin can set someone else's name" {
@@ -77,7 +94,7 @@ test "a notice is never deleted, or put in another's name" {
 test "any edit opens a job, which only a confirmation closes" {
   rule = "any edit opens a job, which only a confirmation closes"
   (agreed, unmarked) = (edited_in([]), Side { wording: words("quietly"), version: 9 })
-  expect broken_by(agreed, edited_in([each(:welsh, :english)]), :officer) == ""
+  expect broken_by(agreed, edited_in([each(:welsh, :english)]), :officer, event: :edited) == ""
   expect broken_by(agreed, Notice { ..agreed, welsh: unmarked }) == rule
   expect broken_by(agreed, Notice { ..agreed, english: unmarked }) == rule
   undone = Side { wording: words("Llun"), version: 9 }
@@ -116,7 +133,7 @@ test "edits to both sides are reconciled" {
   var now = forced(was, pair("edited", "edited"))
   expect broken_by(was, now) == "edits to both sides are reconciled"
   if edit now.agreement is some(agreement) { agreement.reconciliation = "Kept both." }
-  expect broken_by(was, now) == ""
+  expect broken_by(was, now, event: :reconciled) == ""
 }
 
 test "a translation doesn't change its source" {
@@ -141,6 +158,50 @@ test "the history is never rewritten, and has every change" {
   expect broken_rule(before, :admin, current => add_entry(edit current, "a", :drafted)) == rule
   expect broken_rule(before, :admin, current => current.put_notice("1", edited_in([:welsh])))
     == "every change to a notice is in its history"
+}
+
+test "the history says who acted on a notice, and when" {
+  (was, rule) = (edited_in([]), "the history says who acted on a notice, and when")
+  comment = entry_for(:commented)
+  expect broken_with(comment, was, was) == ""
+  expect broken_with(Entry { ..comment, user_id: "owen" }, was, was) == rule
+  expect broken_with(Entry { ..comment, at: Moment.epoch() + 1s }, was, was) == rule
+  expect broken_rule(State {}, :admin, current => add_entry(edit current, "a", :commented)) == rule
+}
+
+test "the history says what was done to a notice" {
+  rule = "the history says what was done to a notice"
+  (agreed, one_way, both) = (edited_in([]), edited_in([:english]), edited_in([:welsh, :english]))
+  var reconciled = forced(both, pair("edited", "edited"))
+  if edit reconciled.agreement is some(agreement) { agreement.reconciliation = "Kept both." }
+  archived = Notice { ..agreed, is_archived: true }
+  cases: [(Notice, Notice, List<Event>)] = [
+    (agreed, one_way, [:drafted, :edited]),
+    (agreed, edited_in([:welsh]), [:drafted, :edited]),
+    (one_way, forced(one_way, pair("golygwyd", "edited")), [:confirmed]),
+    (both, reconciled, [:reconciled]),
+    (agreed, archived, [:archived]),
+    (archived, agreed, [:restored]),
+    (agreed, agreed, [:commented, :details_changed, :job_taken, :job_given_back]),
+  ]
+
+  for (was, now, fitting) in cases {
+    for event in Event.all.filter(it => it is not :published | :taken_down) {
+      expect broken_by(was, now, :admin, event: event) == if fitting.has(event) { "" } else { rule }
+    }
+  }
+
+  other_note = Entry { ..entry_for(:reconciled), note: each(none, some("Kept neither.")) }
+  expect broken_with(other_note, both, reconciled) == rule
+}
+
+test "the history has the wording before and after" {
+  (was, now) = (edited_in([]), edited_in([:welsh]))
+  change = Change { language: :welsh, before: words("Llun"), after: words("edited"), version: 2 }
+  expect broken_with(entry_for(:edited, [change]), was, now) == ""
+  wrong: List<Change> = each([], [change, change], [Change { ..change, version: 1 }])
+  expect broken_with(entry_for(:edited, wrong), was, now)
+    == "the history has the wording before and after"
 }
 
 fn put_up(edit current: State, up: Pair) {
