@@ -19,7 +19,7 @@ export mutation draft(user: User, edit db: State, edit tx: Tx, new: NewNotice) -
   id = tx.new_id()
   if db.notices.has(id) { panic("a new id is never one that's in use") }
   drafted = Notice { ..Notice.drafted(tx.user_id, language, wording), details }
-  saving.save(edit db, edit tx, user, id, drafted, :drafted)
+  saving.save_wording(edit db, edit tx, user, id, drafted, :drafted)
   id
 }
 
@@ -37,7 +37,7 @@ export mutation revise(
     change.over(saved.side(language).wording) else fail calls.invalid("Enter a title and a text.")
   if saved.side(language).wording != some(wording) {
     saved.revise(language, wording)
-    saving.save(edit db, edit tx, user, id, saved, :edited)
+    saving.save_wording(edit db, edit tx, user, id, saved, :edited)
   }
 
   wording

@@ -83,6 +83,36 @@ test "an edit made meanwhile is refused until it's read, even after a reload" {
   })
 }
 
+test "an edit that comes before the first keystroke has to be read too" {
+  play(() => {
+    (owen, tesni) = (officer(), translator())
+    id = agreed(owen, tesni)
+    change_day(owen, id, :english, "Monday", "Tuesday")
+    tab = tesni.open_tab("/board/{id}/job")
+    change_day(owen, id, :english, "Tuesday", "Friday")
+    wait(2s)
+    if each(false, true) { tab.type("Welsh text", welsh("Mawrth").body) }
+    tab.click("Confirm that both agree")
+    expect tab.screen().contains(refusal)
+    expect owen.send(Server.detail.get(id)).agreed == pair("Llun", "Monday")
+  })
+}
+
+test "reading one edit doesn't excuse the next" {
+  play(() => {
+    (owen, id, tab) = job_under_way()
+    change_day(owen, id, :english, "Tuesday", "Friday")
+    wait(2s)
+    tab.click("I've read the changes")
+    change_day(owen, id, :english, "Friday", "Sunday")
+    wait(2s)
+    if each(false, true) { tab.reload() }
+    expect tab.texts(css(".changed del")) == ["Friday"]
+    tab.click("Confirm that both agree")
+    expect tab.screen().contains(refusal)
+  })
+}
+
 test "an edit that overtakes a confirmation on its way has it refused" {
   play(() => {
     (owen, id, tab) = job_under_way()

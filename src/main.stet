@@ -13,12 +13,27 @@ import server/http
 import server/private_rows
 import server/saved_state
 import ./access
+import ./drafting
 import ./people
+import ./promises
 import ./routes
+import ./saving
 import ./state { database }
+import ./translating
 
 // Only these can look inside a draft, and `access.open` takes someone who is signed in.
 claim never uses private_rows.read_as except [access.open, state.State.rules]
+
+// `State.rules` can't see a request, so these changes are left to the mutations that
+// promises.stet ties to what was sent. package.stet stops other code from calling those mutations.
+claim never uses state.State.put_notice except [saving.save_wording]
+
+claim never uses saving.save_wording except [
+  saving.save,
+  drafting.draft,
+  drafting.revise,
+  translating.confirm,
+]
 
 fn main() {
   system.private_file_modes()  // so that this machine's other users can't read what it saves

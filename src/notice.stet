@@ -81,16 +81,18 @@ pub fn Notice.revise(edit self, language: Language, wording: Wording) {
   }
 }
 
+pub spec fn Notice.accepts(self, confirmation: Confirmation) -> Bool {
+  confirmation.opened == @versions() and match @job() {
+    none => false
+    some(:reconcile) => confirmation.reconciliation is not none
+    some(:translate(:welsh)) => @english.wording == some(confirmation.pair.english)
+    some(:translate(:english)) => @welsh.wording == some(confirmation.pair.welsh)
+  }
+}
+
 pub fn Notice.confirm(edit self, translator_id: Str, confirmation: Confirmation) {
   // The rules would all hold if every confirmation were refused, so this says just when one is.
-  claim succeeds
-    == (confirmation.opened == old @versions() and match old @job() {
-      none => false
-      some(:reconcile) => confirmation.reconciliation is not none
-      some(:translate(:welsh)) => old @english.wording == some(confirmation.pair.english)
-      some(:translate(:english)) => old @welsh.wording == some(confirmation.pair.welsh)
-    })
-
+  claim succeeds == (old self).accepts(confirmation)
   claim if succeeds {
     @job() is none and @agreement?.pair == some(confirmation.pair)
   }

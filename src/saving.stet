@@ -4,9 +4,18 @@ import ../share/wording { Note }
 import ./access
 import ./history { Change, Entry, Event }
 import ./notice { Notice }
+import ./rules
 import ./state { State }
 
-pub fn save(
+// For a change that leaves both texts and the agreement alone.
+pub fn save(edit db: State, edit tx: Tx, user: User, id: Str, take changed: Notice, event: Event) {
+  proved require db.stored(id) is some(was) and rules.has_same_texts(was, changed)
+
+  save_wording(edit db, edit tx, user, id, changed, event)
+}
+
+// main.stet lists who may call this.
+pub fn save_wording(
   edit db: State,
   edit tx: Tx,
   user: User,

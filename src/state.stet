@@ -27,7 +27,7 @@ pub data Publication { pair: Pair, topic: Topic, first_at: Moment, at: Moment }
 pub type State {
   // By user id. Show these to others, and not email addresses.
   pub names: store.Table<Text, UserName> = store.Table(),
-  pub notices: store.Table<Text, Private<Notice>> = store.Table(),  // by id
+  pub readonly notices: store.Table<Text, Private<Notice>> = store.Table(),  // by id
 
   // By the notice's id, and then in the order that things happened.
   pub history: store.Table<(Text, Text), Private<Entry>> = store.Table(),
@@ -38,6 +38,11 @@ pub type State {
 pub State is store.Tables
 
 pub fn State.put_notice(edit self, id: Str, take saved: Notice) { @notices.put(id, private(saved)) }
+
+// For claims, which may look inside any notice since they never run.
+pub spec fn State.stored(self, id: Str) -> Notice? {
+  (try @notices.row(id)).read(private_rows.read_as(board))
+}
 
 pub const database = saved_state.Database<State>.new()
 
