@@ -1,6 +1,8 @@
+import tasks
 import test_tabs { css }
 import time
 import server/scenarios { anonymous, becomes_true, wait }
+import ./account { signed_in }
 import ./detail
 import ./helpers { agreed, translator, drafting_in, change_day, drafted, editor, english, officer }
 import ./main { play }
@@ -25,6 +27,36 @@ test "an edit doesn't overwrite one that its author hasn't seen" with scenarios 
     expect change_day(elin, id, :english, "Monday", "Friday") fails e
       and e.code == "changed_elsewhere"
     change_day(elin, id, :english, "Tuesday", "Friday")
+  })
+}
+
+// One person in three tabs makes for a short scene, so that more orders are tried.
+test "of three edits of one text at once, one is saved and the others are told" with scenarios {
+  play(() => {
+    admin = signed_in("admin")
+    id = drafted(admin)
+    simulate(only: [], () => {
+      replies = tasks.map_index(3, i => {
+        change = Edit.of(some(english("Monday")), some(english("day {i}")))
+        admin.post_call(Server.drafting.revise(id, :english, change))
+      })
+
+      expect replies.count(reply => reply.contains("changed_elsewhere")) == 2
+      winner = replies.find_where(reply => reply.status() == 200) else panic("one is saved")
+      shown = admin.send(Server.detail.get(id))
+      expect shown.texts.english == english("day {winner}") and shown.history.size == 2
+    })
+  })
+}
+
+test "a topic isn't overwritten by someone who hasn't seen it" with scenarios {
+  play(() => {
+    owen = officer()
+    (id, waste) = (drafted(owen), Details { topic: :waste })
+    _ = owen.send(Server.drafting.set_details(id, Edit.of(waste, Details { topic: :roads })))
+    late = Server.drafting.set_details(id, Edit.of(waste, Details { topic: :care }))
+    expect editor().send(late) fails e and e.code == "changed_elsewhere"
+    expect owen.send(Server.detail.get(id)).details.topic is :roads
   })
 }
 

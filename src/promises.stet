@@ -2,10 +2,12 @@
 // a request to the real mutation, and is proved to return true for any request and any saved rows.
 //
 // They aren't claims on the mutations, since the rules' proofs would then know only those claims.
+import calls { Edit }
 import server/backend { Tx, User }
-import ../share/wording { Texts }
+import ../share/wording { Language, Texts, Wording }
 import ./detail
-import ./notice { Confirmation, Notice }
+import ./drafting { NewNotice }
+import ./notice { Confirmation, Details, Notice }
 import ./roles
 import ./rules
 import ./state { State }
@@ -27,6 +29,95 @@ spec fn is_later(db: State, earlier: State, id: Str) -> Bool {
 
 spec fn texts(db: State, id: Str) -> Texts {
   Texts { welsh: db.stored(id)?.welsh.wording, english: db.stored(id)?.english.wording }
+}
+
+// ## Officers
+// An Edit's stand-in is what the page sent: the value as the person saw it, and what they made of
+// it.
+
+pub fn a_draft_is_new_and_has_a_job(
+  user: User,
+  edit db: State,
+  edit tx: Tx,
+  sent: NewNotice,
+) -> ProofOnly<Bool> fails nothing {
+  claim result
+
+  spec before = db
+  id = drafting.draft(user, edit db, edit tx, sent) catch _ { return proof_only(true) }
+  proof_only(
+    before.stored(id) is none
+      and db.notices.differs_only_at(before.notices, id)
+      and db.stored(id) is some(now)
+      and now.side(sent.language).wording == sent.wording
+      and now.job() == some(:translate(sent.language.other()))
+  )
+}
+
+// So nobody's edit is overwritten by someone who hadn't seen it.
+pub fn an_edit_is_accepted_just_when_it_began_from_the_saved_words(
+  user: User,
+  edit db: State,
+  edit tx: Tx,
+  id: Text,
+  language: Language,
+  sent: Edit<Wording?>,
+) -> ProofOnly<Bool> fails nothing {
+  claim result
+
+  spec is_fit = db.stored(id) is some(was)
+    and not was.is_archived
+    and sent.stand_in().was == was.side(language).wording
+    and sent.stand_in().now is not none
+
+  _ = drafting.revise(user, edit db, edit tx, id, language, sent) catch _ {
+    return proof_only(not is_fit)
+  }
+
+  proof_only(is_fit)
+}
+
+pub fn an_edit_saves_what_was_typed_and_no_other_text(
+  user: User,
+  edit db: State,
+  edit tx: Tx,
+  id: Text,
+  language: Language,
+  sent: Edit<Wording?>,
+) -> ProofOnly<Bool> fails nothing {
+  claim result
+
+  spec before = db
+  _ = drafting.revise(user, edit db, edit tx, id, language, sent) catch _ {
+    return proof_only(true)
+  }
+
+  proof_only(
+    db.notices.differs_only_at(before.notices, id)
+      and before.stored(id) is some(was)
+      and db.stored(id) is some(now)
+      and now.side(language).wording == sent.stand_in().now
+      and now.side(language.other()) == was.side(language.other())
+      and now.details == was.details
+  )
+}
+
+pub fn no_topic_or_date_is_overwritten_unseen(
+  user: User,
+  edit db: State,
+  edit tx: Tx,
+  id: Text,
+  sent: Edit<Details>,
+) -> ProofOnly<Bool> fails nothing {
+  claim result
+
+  spec before = db
+  _ = drafting.set_details(user, edit db, edit tx, id, sent) catch _ { return proof_only(true) }
+  proof_only(
+    db.notices.differs_only_at(before.notices, id)
+      and before.stored(id)?.details == sent.stand_in().was
+      and db.stored(id)?.details == sent.stand_in().now
+  )
 }
 
 // ## Translators
@@ -58,10 +149,12 @@ pub fn a_confirmation_saves_what_was_sent(
 ) -> ProofOnly<Bool> fails nothing {
   claim result
 
+  spec before = db
   spec was_double = db.stored(id)?.job() == some(:reconcile)
   translating.confirm(user, edit db, edit tx, id, sent) catch _ { return proof_only(true) }
   proof_only(
-    db.stored(id) is some(now)
+    db.notices.differs_only_at(before.notices, id)
+      and db.stored(id) is some(now)
       and now.job() is none
       and now.agreement?.pair == sent.pair
       and (not was_double or now.agreement?.reconciliation == sent.reconciliation)
