@@ -9,6 +9,7 @@ limits src/main.stet
   may edit ($DATA or data) including $MORE_DATA
   // A mutation that called one of these could make up what its user had seen.
   only src/promises may use src/drafting.revise, src/translating.confirm
+  only src/promises may use src/publishing.publish, src/publishing.take_down
   nobody may use server/saved_state.Tx.skip_proof
 
 // The sites that the page may load from or send to. It checks each address against this as it runs (stet doc NEEDS, Pages).

@@ -16,6 +16,7 @@ import ./access
 import ./drafting
 import ./people
 import ./promises
+import ./publishing
 import ./routes
 import ./saving
 import ./state { database }
@@ -34,6 +35,9 @@ claim never uses saving.save_wording except [
   drafting.revise,
   translating.confirm,
 ]
+
+claim never uses state.State.put_up except [publishing.publish]
+claim never uses state.State.take_down except [publishing.take_down]
 
 fn main() {
   system.private_file_modes()  // so that this machine's other users can't read what it saves

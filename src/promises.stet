@@ -2,12 +2,13 @@
 // a request to the real mutation, and is proved to return true for any request and any saved rows.
 //
 // They aren't claims on the mutations, since the rules' proofs would then know only those claims.
-import calls { Edit }
+import calls { Edit, Seen }
 import server/backend { Tx, User }
 import ../share/wording { Language, Texts, Wording }
 import ./detail
 import ./drafting { NewNotice }
 import ./notice { Confirmation, Details, Notice }
+import ./publishing { Decision }
 import ./roles
 import ./rules
 import ./state { State }
@@ -16,7 +17,9 @@ import ./translating
 // ## Screens that are out of date
 
 // `State.rules` holds each change to this, and so by the lemma below it holds over any number.
-spec fn may_become(was: Notice, now: Notice) -> Bool { rules.versions_count_changes(was, now) }
+spec fn may_become(was: Notice, now: Notice) -> Bool {
+  rules.versions_count_changes(was, now) and rules.counts_go_up(was, now)
+}
 
 pub proof fn holds_over_many_changes(first: Notice, second: Notice, third: Notice) {
   claim may_become(first, first)
@@ -177,4 +180,79 @@ pub fn no_wording_is_confirmed_unread(
   spec is_as_shown = not is_later(db, earlier, id) or texts(db, id) == shown.texts
   translating.confirm(user, edit db, edit tx, id, sent) catch _ { return proof_only(true) }
   proof_only(is_as_shown)
+}
+
+// ## Editors
+
+// Whether this is an editor, whose screen showed the notice as it stands.
+spec fn may_decide(db: State, tx: Tx, seen: Decision) -> Bool {
+  roles.with_rank(tx.role).may(:publish)
+    and db.stored(seen.id) is some(saved)
+    and seen.standing.versions == saved.versions()
+    and seen.standing.agreement_count == (saved.agreement?.number else 0)
+    and seen.standing.topic == saved.details.topic
+    and seen.standing.decision_count == saved.decision_count
+}
+
+pub fn a_publish_is_accepted_just_when_fit(
+  user: User,
+  edit db: State,
+  edit tx: Tx,
+  sent: Seen<Decision>,
+) -> ProofOnly<Bool> fails nothing {
+  claim result
+
+  spec up = db.published.row(sent.value.id)
+  spec is_fit = may_decide(db, tx, sent.value)
+    and db.stored(sent.value.id) is some(was)
+    and not was.is_archived
+    and was.job() is none
+    and (up is none or up?.pair != was.agreement?.pair or up?.topic != was.details.topic)
+
+  publishing.publish(user, edit db, edit tx, sent) catch _ { return proof_only(not is_fit) }
+  proof_only(is_fit)
+}
+
+// However long ago an editor was sent a notice, Publish puts up the pair and the topic that it
+// showed, and changes no other notice's.
+pub fn no_pair_is_published_unread(
+  user: User,
+  earlier: State,
+  edit db: State,
+  edit tx: Tx,
+  id: Text,
+  sent: Seen<Decision>,
+) -> ProofOnly<Bool> fails nothing {
+  claim result
+
+  spec before = db
+  shown = detail.get(user, earlier, id) catch _ { return proof_only(true) }
+  if sent.value != shown.decision { return proof_only(true) }
+  publishing.publish(user, edit db, edit tx, sent) catch _ { return proof_only(true) }
+  proof_only(
+    not is_later(before, earlier, id)
+      or (db.published.differs_only_at(before.published, id)
+        and db.published.row(id) is some(up)
+        and up.pair == shown.agreed
+        and up.topic == shown.details.topic
+        and texts(before, id) == shown.texts)
+  )
+}
+
+pub fn a_take_down_removes_just_the_notice_that_was_seen(
+  user: User,
+  edit db: State,
+  edit tx: Tx,
+  sent: Seen<Decision>,
+) -> ProofOnly<Bool> fails nothing {
+  claim result
+
+  spec before = db
+  spec is_fit = may_decide(db, tx, sent.value) and db.published.row(sent.value.id) is not none
+  publishing.take_down(user, edit db, edit tx, sent) catch _ { return proof_only(not is_fit) }
+  proof_only(
+    is_fit
+      and db.published.row(sent.value.id) is none
+      and db.published.differs_only_at(before.published, sent.value.id)
+  )
 }

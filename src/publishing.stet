@@ -25,7 +25,7 @@ export mutation publish(user: User, edit db: State, edit tx: Tx, seen: Seen<Deci
 
   pair = decided.agreement?.pair else panic("a notice that's ready has been agreed")
   first_at = earlier?.first_at else tx.now
-  db.published.put(id, Publication { pair, topic: decided.details.topic, first_at, at: tx.now })
+  db.put_up(id, Publication { pair, topic: decided.details.topic, first_at, at: tx.now })
 
   // Its date has been met, and mustn't make a later revision look late.
   done = Notice { ..decided, details: Details { ..decided.details, needed_by: none } }
@@ -36,7 +36,7 @@ export mutation take_down(user: User, edit db: State, edit tx: Tx, seen: Seen<De
   id = seen.value.id
   decided = decide(db, tx, user, seen)
   if not db.published.has(id) { fail calls.invalid("This notice isn't on the public page.") }
-  db.published.remove(id)
+  db.take_down(id)
   saving.save(edit db, edit tx, user, id, decided, :taken_down)
 }
 

@@ -22,6 +22,13 @@ fn is_counted(was: Side, now: Side) -> Bool {
   now.version > was.version or (now.version == was.version and now.wording == was.wording)
 }
 
+// An editor's screen is known to be out of date by these counts, so neither may ever come back.
+pub fn counts_go_up(was: Notice, now: Notice) -> Bool {
+  now.decision_count >= was.decision_count
+    and (not is_newly_agreed(was, now)
+      or (now.agreement?.number else 0) > (was.agreement?.number else 0))
+}
+
 pub fn is_confirmed_as_opened(was: Notice, now: Notice) -> Bool {
   if not is_newly_agreed(was, now) { return true }
   opened = now.agreement?.opened else return false

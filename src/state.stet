@@ -31,13 +31,16 @@ pub type State {
 
   // By the notice's id, and then in the order that things happened.
   pub history: store.Table<(Text, Text), Private<Entry>> = store.Table(),
-  pub published: store.Table<Text, Publication> = store.Table(),  // by the notice's id
-  pub terms: store.Table<Text, Term> = store.Table(),             // by id
+  pub readonly published: store.Table<Text, Publication> = store.Table(),  // by the notice's id
+  pub terms: store.Table<Text, Term> = store.Table(),                      // by id
 }
 
 pub State is store.Tables
 
 pub fn State.put_notice(edit self, id: Str, take saved: Notice) { @notices.put(id, private(saved)) }
+
+pub fn State.put_up(edit self, id: Str, take up: Publication) { @published.put(id, up) }
+pub fn State.take_down(edit self, id: Str) { @published.remove(id) }
 
 // For claims, which may look inside any notice since they never run.
 pub spec fn State.stored(self, id: Str) -> Notice? {
@@ -91,6 +94,10 @@ pub State is saved_state.Stored {
     is_counted = all_notices(reader, before, after, rules.versions_count_changes)
     kept_versions = tx.keeps_rule("every change of wording gets a new version", is_counted)
     proved require kept_versions
+
+    are_numbered = all_notices(reader, before, after, rules.counts_go_up)
+    kept_numbers = tx.keeps_rule("agreements and decisions are counted", are_numbered)
+    proved require kept_numbers
 
     by_translator = all_notices(reader, before, after, (was, now) => {
       not rules.is_newly_agreed(was, now)

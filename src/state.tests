@@ -109,6 +109,14 @@ test "every change of wording gets a new version" {
     == "every change of wording gets a new version"
 }
 
+test "agreements and decisions are counted" {
+  (was, rule) = (edited_in([:english]), "agreements and decisions are counted")
+  var now = forced(was, pair("golygwyd", "edited"))
+  if edit now.agreement is some(agreement) { agreement.number = each(0, 1) }
+  expect broken_by(was, now) == rule
+  expect broken_by(Notice { ..was, decision_count: 1 }, was) == rule
+}
+
 test "only a translator confirms, in their own name" {
   (was, rule) = (edited_in([:english]), "only a translator confirms, in their own name")
   var now = forced(was, pair("golygwyd", "edited"))
