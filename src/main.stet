@@ -23,7 +23,11 @@ import ./state { database }
 import ./translating
 
 // Only these can look inside a draft, and `access.open` takes someone who is signed in.
-claim never uses private_rows.read_as except [access.open, state.State.rules]
+claim never uses private_rows.read_as except [
+  access.open,
+  state.State.rules,
+  state.State.invariants,
+]
 
 // `State.rules` can't see a request, so these changes are left to the mutations that
 // promises.stet ties to what was sent. package.stet stops other code from calling those mutations.

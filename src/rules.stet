@@ -55,6 +55,12 @@ pub fn matches_its_agreement(notice: Notice) -> Bool {
     and (notice.english.is_edited or notice.english.wording == notice.agreement?.pair.english)
 }
 
+// Restoring is a decision, and changes nothing else.
+pub fn stays_as_archived(was: Notice, now: Notice) -> Bool {
+  not was.is_archived
+    or now == Notice { ..was, is_archived: now.is_archived, decision_count: now.decision_count }
+}
+
 pub fn is_agreed_as(notice: Notice, pair: Pair) -> Bool {
   notice.agreement?.pair == pair and not notice.welsh.is_edited and not notice.english.is_edited
 }

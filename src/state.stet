@@ -71,10 +71,11 @@ pub State is saved_state.Stored {
     State { names, notices, history, published, terms } = after
 
     only_own_name = names.all_changes(before.names, (member_id, _, _) => member_id == tx.user_id)
-    tx.guard_rule(
+    kept_names = tx.keeps_rule(
       "only an admin can set someone else's name",
       only_own_name or tx.role >= Role.admin.rank(),
     )
+    proved require kept_names
 
     role = roles.with_rank(tx.role)
     reader = private_rows.read_as(board)
@@ -125,6 +126,17 @@ pub State is saved_state.Stored {
 
     kept_in_step = tx.keeps_rule("wording that differs from the agreement has a job", in_step)
     proved require kept_in_step
+
+    is_frozen = all_notices(reader, before, after, rules.stays_as_archived)
+    kept_frozen = tx.keeps_rule("an archived notice stays as it is", is_frozen)
+    proved require kept_frozen
+
+    by_archivist = all_notices(reader, before, after, (was, now) => {
+      now.is_archived == was.is_archived or role.may(:publish)
+    })
+
+    kept_archivist = tx.keeps_rule("only an editor archives or restores", by_archivist)
+    proved require kept_archivist
 
     are_agreed = published.all_changes(before.published, (id, _, new_row) => {
       up = new_row else return true
@@ -197,8 +209,29 @@ pub State is saved_state.Stored {
     proved require kept_quoted
 
     by_translators = terms.all_changes(before.terms, (_, _, _) => role.may(:translate))
-    tx.guard_rule("only a translator changes the glossary", by_translators)
+    kept_glossary = tx.keeps_rule("only a translator changes the glossary", by_translators)
+    proved require kept_glossary
   }
+
+  // This is proved of every change too, and a new release tests it on the rows that it starts with.
+  fn invariants(before: State, after: State, edit checks: saved_state.Checks) {
+    reader = private_rows.read_as(board)
+    is_off = after.notices.all_changes(
+      before.notices,
+      (id, _, _) => is_off_if_archived(reader, after, id),
+    )
+      and after.published.all_changes(
+        before.published,
+        (id, _, _) => is_off_if_archived(reader, after, id),
+      )
+
+    kept_off = checks.keeps_rule("an archived notice isn't on the public page", is_off)
+    proved require kept_off
+  }
+}
+
+fn is_off_if_archived(reader: Reader, db: State, id: Str) -> Bool {
+  not (notice_in(reader, db.notices.get(id)).is_archived and db.published.has(id))
 }
 
 // Tests each notice that changed, as it was and as it is now.

@@ -2,7 +2,7 @@
 // would notice if a rule were weakened or removed.
 import ../share/wording { Language, Pair, Versions, Wording }
 import ./history { Change, Event }
-import ./notice { Agreement, Confirmation, Side }
+import ./notice { Agreement, Confirmation, Details, Side }
 
 fn words(text: Str) -> Wording { Wording { title: "Notice", body: "{text}" } }
 
@@ -281,6 +281,40 @@ test "the history says Publish or Take down just when it was" {
 
   expect broken_by_decision(up, each(:published, :taken_down), monday) == rule
   expect broken_by_decision(down, each(:published, :taken_down), none) == rule
+}
+
+test "an archived notice stays as it is" {
+  was = Notice { ..edited_in([:english]), is_archived: true }
+  changed = each(
+    Notice { ..edited_in([:english, :welsh]), is_archived: true },
+    forced(was, pair("golygwyd", "edited")),
+    Notice { ..was, details: Details { topic: :roads } },
+    Notice { ..was, taken_by: "tes" },
+  )
+
+  now = Notice { ..changed, is_archived: each(true, false) }
+  expect broken_by(was, now, :admin) == "an archived notice stays as it is"
+}
+
+test "only an editor archives or restores" {
+  kept = edited_in([])
+  archived = Notice { ..kept, is_archived: true }
+  (was, now, event) = each((kept, archived, Event.archived), (archived, kept, Event.restored))
+  expect broken_by(was, now, :editor, event: event) == ""
+  expect broken_by(was, now, each(:officer, :translator), event: event)
+    == "only an editor archives or restores"
+}
+
+test "an archived notice isn't on the public page" {
+  rule = "an archived notice isn't on the public page"
+  archived = Notice { ..edited_in([]), is_archived: true }
+  expect broken_by_decision(holding(archived), :published, pair("Llun", "Monday")) == rule
+  broken = broken_rule(with_monday_up(), :editor, current => {
+    current.put_notice("1", archived)
+    add_entry(edit current, "b", :archived)
+  })
+
+  expect broken == rule
 }
 
 test "only a translator changes the glossary" {
