@@ -31,8 +31,6 @@ These are proved of the functions that decide them.
 ## What's only tested
 Everything on the page, including the marked changes, the lanes and the warnings. On the server: searching and ordering, dates, archiving, the glossary, accounts, and refusing an edit or an editor's decision from a screen that's out of date. The tests cover races, lost replies, crashes and strangers, compare all that a visitor is sent with and without unpublished work, and run 2,000 notices through the built server.
 
-A published notice's id gives away roughly when it was first drafted.
-
 ## Finding your way
 - src/notice.stet is how a notice changes, and src/state.stet with src/rules.stet is what every change is held to. src/access.stet and src/roles.stet say who may do what.
 - site/src/ has a file for each screen. Each keeps its words in a `Say` table, and `stet build` lists any that lack Welsh in site/tmp/cy.missing.json.

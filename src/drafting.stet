@@ -16,7 +16,9 @@ export mutation draft(user: User, edit db: State, edit tx: Tx, new: NewNotice) -
   NewNotice { language, details, .. } = new
   wording = new.wording else fail calls.invalid("Enter a title and a text.")
   check_not_past(details, tx.now)
-  id = tx.new_id()
+
+  // Visitors will see the id, so it leaves out the 14 digits that say when it was made.
+  id = Text(tx.new_id()[14..])
   if db.notices.has(id) { panic("a new id is never one that's in use") }
   drafted = Notice { ..Notice.drafted(tx.user_id, language, wording), details }
   saving.save_wording(edit db, edit tx, user, id, drafted, :drafted)

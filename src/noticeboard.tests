@@ -1,7 +1,7 @@
 import test_tabs { BrowserTab, css, open_tab }
 import server/scenarios { anonymous, wait }
 import ./helpers {
-  change_day, confirmation, decision, editor, officer, pair, published, translator,
+  change_day, confirmation, decision, drafted, editor, officer, pair, published, translator,
 }
 import ./main { play }
 import ./publishing
@@ -83,5 +83,16 @@ test "the list comes twenty at a time, and a page that isn't there gives the nea
     expect anonymous().send(Server.noticeboard.list("", none, Int.max_value())).notices[0].id
       == oldest
     expect anonymous().send(Server.noticeboard.list("", none, -1)).notices.size == 20
+  })
+}
+
+test "a notice's id, which is in its public address, doesn't show when it was drafted" {
+  play(() => {
+    owen = officer()
+    ids = List.filled_by(12, _ => drafted(owen))
+    expect ids != ids.sorted()
+
+    // A time or a count would have digits that they all share.
+    for at in 0..ids[0].size { expect ids.any(id => id[at] != ids[0][at]) }
   })
 }
