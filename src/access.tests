@@ -1,14 +1,18 @@
 import calls { Edit }
+import time
 import server/access_test { Customer }
 import server/scenarios { anonymous }
 import server/two_worlds
 import ./account { signed_in }
-import ./helpers { agreed, confirmation, pair, change_day, decision, published }
+import ./helpers {
+  agreed, confirmation, pair, change_day, decision, drafting_in, english, published,
+}
 import ./main { play }
 import ./notice { Details }
 import ./people { invited }
 import ./drafting
 import ./publishing
+import ./reset
 import ./translating
 
 // All the staff work on one board, so this checks that each role is kept to its own routes, and
@@ -49,6 +53,51 @@ test "a visitor can't tell what has been drafted, edited, confirmed or said" wit
   })
 }
 
+// Visitors only ask for an id that the secret's reply has in it, so here that reply is the draft's.
+test "a visitor who has a draft's id can't tell that it exists, however far it has got"
+    with scenarios {
+  set_time_limit(5m)
+  last_step = each(0..3)
+  two_worlds.run(play, worlds => {
+    (admin, visitor) = (invited("owen", :admin).0, anonymous())
+    _ = published(admin, admin, admin)
+    _ = worlds.secretly(owner: admin, outsiders: [visitor], () => {
+      reply = admin.post_call(drafting_in(:english, english("Monday"), Details {}))
+      id = reply.text_at("")
+      if last_step >= 1 {
+        admin.send(Server.translating.confirm(id, confirmation(0, 1, pair("Llun", "Monday"))))
+      }
+
+      if last_step >= 2 { admin.send(Server.publishing.archive(decision(admin, id))) }
+      reply
+    })
+  })
+}
+
+test "a visitor can't tell who has an account, even by trying their address" with scenarios {
+  set_time_limit(5m)
+  two_worlds.run(play, worlds => {
+    (admin, visitor) = (invited("owen", :admin).0, anonymous())
+    _ = worlds.secretly_either(
+      owner: admin,
+      outsiders: [visitor],
+      () => admin.post_call(Server.people.invite("Ann", "ann@example.com", :translator)),
+      () => admin.post_call(Server.people.invite("Amy", "amy@example.com", :officer)),
+    )
+
+    // Trying both makes one code in each world, which keeps their random session tokens in step.
+    for email in ["ann@example.com", "amy@example.com"] {
+      _ = visitor.post_call(Server.account.sign_in(email, "a-wrong-password"))
+      _ = visitor.post_call(Server.reset.send_link(email))
+    }
+  })
+}
+
+const for_signing_in =
+  "/_calls/account/sign_in /_calls/sign_out /_calls/reset/send_link /_calls/reset/set_password"
+
+// Before you add a query to these, give it a proof in privacy.stet.
+const for_visitors = "/_calls/noticeboard/list /_calls/noticeboard/get"
 const for_translators = "/_calls/translating/* /_calls/glossary/add /_calls/glossary/remove"
 
 // This is called for each of two teams, on one server. It sends one call that works to each route
@@ -57,6 +106,7 @@ fn set_up_users(name: Str) -> Customer {
   (officer, signed_out, admin) = (invited(name).0, invited("old-{name}").0, signed_in("admin"))
   (translator, editor) = (invited("t-{name}", :translator).0, invited("e-{name}", :editor).0)
   (leaver, leaver_id) = invited("left-{name}", :editor)
+  (demoted, demoted_id) = invited("demoted-{name}", :admin)
   expect signed_out.post("/_calls/sign_out", "").status() == 204
 
   id = published(officer, translator, editor)
@@ -65,23 +115,24 @@ fn set_up_users(name: Str) -> Customer {
   editor.send(Server.publishing.restore(decision(editor, id)))
   editor.send(Server.publishing.publish(decision(editor, id)))
   change_day(officer, id, :english, "Monday", name)
-  _ = officer.send(Server.drafting.set_details(id, Edit.of(Details { topic: :waste }, Details {})))
+  dated = Details { needed_by: time.Date.parse("2027-06-01") }
+  _ = officer.send(Server.drafting.set_details(id, Edit.of(Details { topic: :waste }, dated)))
   translator.send(Server.translating.take_job(id, none))
   translator.send(Server.translating.give_back(id))
+  admin.send(Server.people.set_disabled(leaver_id, true))
+  admin.send(Server.people.set_role(demoted_id, :officer))
 
   Customer {
     people: [copy translator, copy editor, copy officer],
     staff: [copy admin],
     staff_only: ["/_calls/people/*"],
     refused: [
-      (
-        signed_out,
-        "/_calls/* except /_calls/account/sign_in /_calls/reset/* /_calls/sign_out /_calls/noticeboard/*",
-      ),
+      (signed_out, "/_calls/* except {for_signing_in} {for_visitors}"),
+      (leaver, "/_calls/* except {for_signing_in} {for_visitors}"),
+      (demoted, "{for_translators} /_calls/publishing/* /_calls/people/*"),
       (officer, "{for_translators} /_calls/publishing/*"),
       (translator, "/_calls/publishing/*"),
       (editor, for_translators),
     ],
-    leavers: [(leaver, admin.new_call(Server.people.set_disabled(leaver_id, true)))],
   }
 }

@@ -15,6 +15,7 @@ import server/saved_state
 import ./access
 import ./drafting
 import ./people
+import ./privacy
 import ./promises
 import ./publishing
 import ./routes
