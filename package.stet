@@ -8,7 +8,7 @@ limits src/main.stet
   // `including` lets an operator link a subfolder to another disk, which they name in MORE_DATA.
   may edit ($DATA or data) including $MORE_DATA
   // A mutation that called one of these could make up what its user had seen.
-  only src/promises may use src/drafting.revise, src/translating.confirm
+  only src/promises may use src/drafting.revise, src/drafting.set_details, src/translating.confirm
   only src/promises may use src/publishing.publish, src/publishing.take_down
   nobody may use server/saved_state.Tx.skip_proof
 

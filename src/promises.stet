@@ -256,3 +256,20 @@ pub fn a_take_down_removes_just_the_notice_that_was_seen(
       and db.published.differs_only_at(before.published, sent.value.id)
   )
 }
+
+// Visitors see these dates, so they mustn't come from the work on a notice.
+pub fn a_publication_is_dated_by_publishing_alone(
+  user: User,
+  edit db: State,
+  edit tx: Tx,
+  sent: Seen<Decision>,
+) -> ProofOnly<Bool> fails nothing {
+  claim result
+
+  spec first_at = db.published.row(sent.value.id)?.first_at else tx.now
+  spec now = tx.now
+  publishing.publish(user, edit db, edit tx, sent) catch _ { return proof_only(true) }
+  proof_only(
+    db.published.row(sent.value.id) is some(up) and up.at == now and up.first_at == first_at
+  )
+}
