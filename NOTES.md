@@ -7,6 +7,7 @@ The brief leaves these open. Each says what the app does today.
 - **Does undoing an edit close its job?** No. Any edit needs a translator's confirmation, even if the wording ends up as it was.
 - **May an editor publish the last agreed pair while a newer edit waits?** No, since that edit may be correcting a mistake in it.
 - **May a translator confirm a notice that they drafted or edited?** Yes. The editor is the second pair of eyes. An admin can do every step alone.
+- **Should notices that were drafted before 9 January 2027 get new ids?** Theirs begin with the time of drafting, which a visitor can read in the address, against rule 9. They're kept, so that links to them still work. Later notices have random ids.
 
 ## Rules that must always hold
 1. Visitors see only a Welsh and an English text that a translator confirmed together, and an editor then published.
@@ -18,6 +19,8 @@ The brief leaves these open. Each says what the app does today.
 7. Nobody's edit is overwritten by someone who hadn't seen it.
 8. No notice is ever deleted, and its history is never rewritten.
 9. Visitors learn nothing of drafts, comments or staff.
+10. An editor publishes only the pair that they read.
+11. An archived notice is off the public page, and takes comments and nothing else until it's restored.
 
 | Who | May |
 |-|-|
@@ -34,7 +37,7 @@ The brief leaves these open. Each says what the app does today.
 - A notice's topic and its "needed by" date belong to neither language, so changing them opens no job. A new date can't be in the past, by UK time.
 - Taking a job tells colleagues who is on it, and locks nothing. Another translator may take it over or confirm it.
 - A new topic reaches visitors only when an editor publishes it. Publishing clears the "needed by" date.
-- A notice has to be taken down before it's archived. An archived notice takes comments and nothing else, and is restored with whatever job it had.
+- A notice has to be taken down before it's archived, and is restored with whatever job it had.
 - A translator's unfinished work is kept on their device, and not on the server. If a text changes meanwhile, they have to say that they've read the change before they can confirm.
 - A figure that's in only one language gets a warning, for the translator and then the editor. It stops nothing.
 - Dates and times are shown in UK time, wherever the reader is.

@@ -15,21 +15,39 @@ The public page is at http://127.0.0.1:8081, and Staff leads to the board. The a
     stet accept   # after the saved types change
 
 ## What's proved
-These are proved of every change that the server can save, taking Stet's store and sign-in on trust. They're also checked as each change is made.
-- A pair goes on the public page only if it's the one that a translator last confirmed, and neither text has been edited since.
-- Only an editor or an admin changes the public page, and no edit or confirmation does.
-- Any edit opens a job, which only a confirmation by a translator or an admin closes.
-- A confirmation is saved only if it names the latest version of both texts, and every change of wording makes a new version. That the page names the versions which the translator opened is only tested.
-- Edits to both sides are confirmed only with a note of how they were reconciled, and a one-way job never changes its source.
-- No notice is deleted, each change to one adds to its history, and no entry there is ever changed. What the entries say is only tested.
+The numbers are the rules in NOTES.md. The proofs take Stet's store, sign-in and sending of requests on trust, and say nothing of a call that panics, which saves nothing.
 
-These are proved of the functions that decide them.
-- A job runs away from the edited language, and is a reconciliation exactly when both were edited.
-- A notice accepts every confirmation that keeps those rules. That the server then saves it is only tested.
-- Each pair that the two public queries send is the published one for its notice, and neither query can look inside a draft or its history.
+**Of every change that the server can save,** including by a route that's added later (src/state.stet). These are also checked as each change is made.
+- A pair goes on the public page only if it's the one that a translator last confirmed, and neither text has been edited since (1).
+- The public page changes only by an editor's or an admin's decision, which is in the notice's history as a Publish or a Take down. No edit, confirmation or change of topic alters it (2).
+- Any edit opens a job, which only a confirmation by a translator or an admin closes (3).
+- Edits to both sides are confirmed only with a note of how they were reconciled, and a one-way job never changes its source (5, 6).
+- No notice is deleted, each change to one adds to its history, and no entry there is ever changed (8).
+- Each entry has who acted, when, and the wording before and after. It says just when wording was written, confirmed or reconciled, and when a notice was published, taken down, archived or restored. Telling a draft from an edit, and the entries for comments, topics and taken jobs, are only tested.
+- An archived notice is off the public page and stays as it is, and only an editor or an admin archives or restores one (11). The first of those is also checked of the rows that a new release starts with. The other rules don't look at rows that were saved earlier.
+- Only a translator or an admin changes the glossary, and only an admin sets someone else's name.
+
+**Of what each request does,** whatever it sends and whatever is saved (src/promises.stet). No other route can change a text, an agreement or the public page (src/main.stet).
+- A confirmation is accepted just when it's a translator's or an admin's, names the latest version of both texts, and keeps rules 5, 6 and 11. It saves the pair that was sent. However long ago the server sent those versions, the texts are still the ones that it sent with them (4).
+- An edit is accepted just when it began from the wording that's saved, has wording of its own and isn't to an archived notice. It saves what was typed, and changes no other text. A draft never replaces a notice, and a new topic or date is saved only over the one that its sender saw (7). Publishing clears the date, seen or not.
+- Publish is accepted just when an editor or an admin has seen the notice as it stands, and there's an agreed pair or topic to put up. It puts up the pair and the topic that the server sent them, however long ago (10). Take down is accepted just when they've seen a published notice as it stands. Neither alters what visitors see of another notice.
+
+That the page shows what it was sent, and sends back the versions that were read, is only tested.
+
+**Of what visitors are sent** (src/privacy.stet and src/noticeboard.stet).
+- The two public queries give the same reply, or the same refusal, whatever drafts, comments, names and glossary there are (9). That doesn't cover how long they take, a public query that's added later, or the sign-in and password forms.
+- Each pair that they send is the published one for its notice, and a published notice can always be read at its own address. Its dates are those of publishing.
+
+**Of the job that's shown** (src/notice.stet): it runs away from the edited language, and is a reconciliation exactly when both were edited.
 
 ## What's only tested
-Everything on the page, including the marked changes, the lanes and the warnings. On the server: searching and ordering, dates, archiving, the glossary, accounts, and refusing an edit or an editor's decision from a screen that's out of date. The tests cover races, lost replies, crashes and strangers, compare all that a visitor is sent with and without unpublished work, and run 2,000 notices through the built server.
+Everything on the page, including the marked changes, the lanes and the warnings. On the server:
+- That the public list misses no published notice, and searching, ordering and "needed by" dates.
+- That a fair draft, change of topic, comment, archiving or restoring is accepted, and that the last two are refused from a screen that's out of date.
+- Taking jobs, the glossary's contents, accounts, and keeping visitors and disabled accounts out of the staff's routes.
+- That the sign-in and password forms don't show who has an account, and that a notice's id doesn't show when it was drafted.
+
+The tests compare generated runs of work with a plain model (src/routes.tests), and all that a visitor is sent with and without unpublished work (src/access.tests). They cover races in a few orders each, lost replies and crashes, and run 2,000 notices through the built server.
 
 ## Finding your way
 - src/notice.stet is how a notice changes, and src/state.stet with src/rules.stet is what every change is held to. src/access.stet and src/roles.stet say who may do what.
