@@ -172,6 +172,21 @@ test "a job that ends and is followed by one the other way, while its tab is hid
   })
 }
 
+test "an edit that follows a colleague's confirmation has to be read too" {
+  play(() => {
+    (owen, id, tab) = job_under_way()
+    tab.hide()
+    translator(name: "Mair")
+      .send(Server.translating.confirm(id, confirmation(1, 2, pair("Mawrth", "Tuesday"))))
+    change_day(owen, id, :english, "Tuesday", "Friday")
+    tab.show()
+    wait(2s)
+    tab.click("Confirm that both agree")
+    expect owen.send(Server.detail.get(id)).agreed == pair("Mawrth", "Tuesday")
+    expect tab.screen().contains(refusal) and tab.texts(css(".changed .change")).size == 2
+  })
+}
+
 test "Enter in the title confirms nothing, and Start again puts the wording back" {
   play(() => {
     (owen, id, tab) = job_under_way()
