@@ -1,11 +1,13 @@
 import test_tabs { BrowserTab, css }
 import server/scenarios { TestClient, becomes_true, wait }
+import ../share/wording { Language, Pair }
 import ./detail
 import ./helpers {
-  agreed, change_day, confirmation, drafted, editor, officer, pair, translator, welsh,
+  agreed, change_day, confirmation, decision, drafted, editor, officer, pair, translator, welsh,
 }
 import ./main { play }
-import ./sample
+import ./publishing
+import ./sample { reword }
 import ./translating
 
 with scenarios, test_tabs
@@ -221,4 +223,100 @@ test "an editor isn't offered a job's form" {
     tab.visit("{tab.address()}/job")
     expect tab.is_visible("Only a translator can do that.") and not tab.is_visible("Welsh text")
   })
+}
+
+// ## Whatever happens while the screen is open
+
+type Happening =
+  | an_edit(Language)
+  | colleague_confirms
+  | archived_for_a_while
+  | she_types
+  | she_starts_again
+  | she_reads
+  | she_looks_away
+
+type Happenings = List<Happening> where it.size <= 8
+
+test "a confirmation is accepted just when no wording has changed since it was opened or read" (
+  happenings: Happenings,
+) {
+  set_time_limit(2m)
+  play(() => confirm_after(happenings))
+}
+
+// Few runs are generated, so this tries every pair.
+test "that holds after any two happenings" {
+  set_time_limit(2m)
+  kinds: List<Happening> = [
+    :an_edit(:welsh),
+    :an_edit(:english),
+    :colleague_confirms,
+    :archived_for_a_while,
+    :she_types,
+    :she_starts_again,
+    :she_reads,
+    :she_looks_away,
+  ]
+
+  happenings = [kinds[each(0..kinds.size)], kinds[each(0..kinds.size)]]
+  play(() => confirm_after(happenings))
+}
+
+fn confirm_after(happenings: [Happening]) {
+  (owen, tesni, mair, elin) = (officer(), translator(), translator(name: "Mair"), editor())
+  id = agreed(owen, mair)
+  reword(owen, id, :english, ".", " too.")
+  tab = tesni.open_tab("/board/{id}/job")
+  var has_unread = false
+  for happening in happenings {
+    match happening {
+      :an_edit(language) => {
+        reword(owen, id, language, ".", " too.")
+        has_unread = true
+      }
+      :colleague_confirms => confirm_as_it_stands(mair, id)
+      :archived_for_a_while => {
+        elin.send(Server.publishing.archive(decision(elin, id)))
+        wait(2s)
+        elin.send(Server.publishing.restore(decision(elin, id)))
+      }
+      :she_looks_away => tab.hide()
+      :she_types => if has_on_return(tab, "Welsh title") { tab.type("Welsh title", "Ailgylchu") }
+      :she_starts_again => if has_on_return(tab, "Start again") {
+        tab.click("Start again")
+        tab.click(css("dialog button", text: "Start again"))
+      }
+      :she_reads => if has_on_return(tab, "I've read the changes") {
+        tab.click("I've read the changes")
+        has_unread = false
+      }
+    }
+
+    wait(2s)
+  }
+
+  before = owen.send(Server.detail.get(id))
+  if before.job is none { return }
+  if has_on_return(tab, "How did you reconcile them?") {
+    tab.type("How did you reconcile them?", "Kept both.")
+  }
+
+  tab.click(css("form footer .primary"))
+  is_accepted = owen.send(Server.detail.get(id)).agreement_count > before.agreement_count
+  expect is_accepted == not has_unread
+}
+
+fn has_on_return(tab: BrowserTab, control: Str) -> Bool {
+  tab.show()
+  wait(2s)
+  tab.is_visible(control)
+}
+
+fn confirm_as_it_stands(person: TestClient, id: Str) {
+  shown = person.send(Server.detail.get(id))
+  if shown.job is none { return }
+  both = Pair { welsh: shown.texts.welsh else never, english: shown.texts.english else never }
+  sent = confirmation(shown.versions.welsh, shown.versions.english, both, note: "Kept both.")
+  person.send(Server.translating.confirm(id, sent))
 }
