@@ -155,7 +155,8 @@ test "if a colleague confirms first, the typing can still be read, and stays out
     expect tab.screen().contains(welsh("Mawrth").body)
     change_day(owen, id, :english, "Tuesday", "Friday")
     wait(2s)
-    expect tab.value("Welsh text") == welsh("Maw.").body and tab.count(css(".changed")) == 0
+    expect tab.value("Welsh text") == welsh("Maw.").body
+    expect tab.texts(css(".changed del")) == ["Llun", "Tuesday"]
   })
 }
 
@@ -168,6 +169,7 @@ test "a job that ends and is followed by one the other way, while its tab is hid
     change_day(owen, id, :welsh, "Maw.", "Gwener")
     tab.show()
     wait(2s)
+    tab.click("I've read the changes")
     tab.type("English text", "Bins go out on Friday.")
     tab.click("Confirm that both agree")
     expect owen.send(Server.detail.get(id)).agreed == pair("Gwener", "Friday")

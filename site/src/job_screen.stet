@@ -45,6 +45,10 @@ view JobScreen(id: Text) at "/board/{id}/job" in StaffLayout {
   live may_translate = @me.duties.has(:translate)
   live job = if @notice.stage is :archived { none } else { @notice.job }
 
+  // The screen follows other people's edits, but these stay as they are until the translator says
+  // that they've read them. They outlast the form, which others can end and bring back.
+  var last_read = @notice.versions
+
   <NoticeHeader notice={@notice}>
     <a class="button ghost" href="/board/{id}"><Icon name={icons.arrow_left}/>{say(:back)}</a>
   </NoticeHeader>
@@ -55,7 +59,7 @@ view JobScreen(id: Text) at "/board/{id}/job" in StaffLayout {
     <p class="empty">{say(:only_translators)}</p>
   } else if @job is some(job) {
     // Each agreement ends one job, and what was typed for it mustn't carry over to the next.
-    <JobForm notice={@notice} job={job} key={@notice.agreement_count}/>
+    <JobForm notice={@notice} job={job} last_read={edit @last_read} key={@notice.agreement_count}/>
   } else {
     <p class="empty">{say(:no_job)}</p>
   }
@@ -66,13 +70,11 @@ view JobScreen(id: Text) at "/board/{id}/job" in StaffLayout {
 // translator who comes back tomorrow is still told of whatever changed overnight.
 data Work { texts: Texts, reconciliation: Note? = none, opened: Versions? = none }
 
-view JobForm(notice: Detail, job: Job) {
+view JobForm(notice: Detail, job: Job, edit last_read: Versions) {
   // allow(unchecked-edit): the server checks `opened`, which is stricter than an Edit.
   var draft = Draft.of(Work { texts: notice.texts })
 
-  // The screen follows other people's edits, but these stay as they are until the translator says
-  // that they've read them. The server refuses a confirmation for any but the latest versions.
-  var last_read = notice.versions
+  // The server refuses a confirmation for any but the latest versions.
   live opened = @draft.opened.value() else @last_read
 
   fn mark_as_read() {
