@@ -207,3 +207,33 @@ test "Publish is stopped once if the pair was replaced while the editor was away
     expect anonymous().send(Server.noticeboard.get(id)).pair == pair("Gwener", "Friday")
   })
 }
+
+test "Publish doesn't put up the words that an editor has typed over" with test_tabs {
+  play(() => {
+    id = agreed(officer(), translator())
+    tab = editor().open_tab("/board/{id}")
+    tab.click("Edit the English")
+    tab.type("English text", "Bins go out on Friday.")
+    expect tab.is_disabled("Publish")
+    tab.click("Cancel")
+    tab.click("Publish")
+    expect anonymous().send(Server.noticeboard.get(id)).pair == pair("Llun", "Monday")
+  })
+}
+
+test "Publish doesn't put up a revision that came while the editor read the public pair"
+    with test_tabs {
+  play(() => {
+    (owen, tesni, elin) = (officer(), translator(), editor())
+    id = published(owen, tesni, elin)
+    tab = elin.open_tab("/board/{id}")
+    tab.click(css("[role=tab]", text: "On the public page"))
+    change_day(owen, id, :english, "Monday", "Friday")
+    tesni.send(Server.translating.confirm(id, confirmation(1, 2, pair("Gwener", "Friday"))))
+    wait(2s)
+    expect not tab.screen().contains("Friday") and tab.is_disabled("Publish this revision")
+    tab.click("Latest wording")
+    tab.click("Publish this revision")
+    expect anonymous().send(Server.noticeboard.get(id)).pair == pair("Gwener", "Friday")
+  })
+}
