@@ -1,8 +1,9 @@
 import calls { Edit }
 import tasks
-import test_tabs { css }
+import test_tabs { BrowserTab, css }
 import time
 import server/scenarios { anonymous, kill, start, wait }
+import ./account { signed_in }
 import ./detail
 import ./drafting
 import ./helpers {
@@ -235,5 +236,46 @@ test "Publish doesn't put up a revision that came while the editor read the publ
     tab.click("Latest wording")
     tab.click("Publish this revision")
     expect anonymous().send(Server.noticeboard.get(id)).pair == pair("Gwener", "Friday")
+  })
+}
+
+type Move = see_latest | see_public | edit_welsh | edit_english | cancel_welsh | reload
+
+// A control that isn't on the screen is skipped.
+fn Move.make(self, tab: BrowserTab) {
+  control: Text = match self {
+    :see_latest => "Latest wording"
+    :see_public => css("[role=tab]", text: "On the public page")
+    :edit_welsh => "Edit the Welsh"
+    :edit_english => "Edit the English"
+    :cancel_welsh => css(".pane.welsh button", text: "Cancel")
+    :reload => return tab.reload()
+  }
+
+  if not tab.is_visible(control) { return }
+  tab.click(control)
+  if self is :edit_welsh { tab.type("Welsh text", "Rhywbeth arall") }
+}
+
+test "Publish can be pressed just when both of the texts that it would put up are showing"
+    with test_tabs {
+  set_time_limit(2m)
+  moves: List<Move> = [
+    each(:see_public, :edit_welsh, :edit_english),
+    Move.all[each(0..Move.all.size)],
+    each(:see_latest, :cancel_welsh, :reload),
+  ]
+
+  play(() => {
+    admin = signed_in("admin")
+    id = published(admin, admin, admin)
+    change_day(admin, id, :english, "Monday", "Friday")
+    admin.send(Server.translating.confirm(id, confirmation(1, 2, pair("Gwener", "Friday"))))
+    tab = admin.open_tab("/board/{id}")
+    for move in moves {
+      move.make(tab)
+      is_showing = ["Gwener", "Friday"].all(day => tab.is_visible(css(".pane ins", text: day)))
+      expect tab.is_enabled("Publish this revision") == is_showing
+    }
   })
 }
