@@ -107,6 +107,7 @@
   "site/src/draft_screen.Say.title: Draft a notice": "Drafftio hysbysiad",
   "site/src/draft_screen.Say.which_language: Which language are you writing in?": "Ym mha iaith ydych chi'n ysgrifennu?",
   "site/src/editor_buttons.Say.archive: Archive": "Archifo",
+  "site/src/editor_buttons.Say.not_showing: To publish, go to the latest wording, and save or cancel any edit.": "I gyhoeddi, ewch i'r geiriad diweddaraf, a chadwch neu canslwch unrhyw olygiad.",
   "site/src/editor_buttons.Say.publish: Publish": "Cyhoeddi",
   "site/src/editor_buttons.Say.publish_revision: Publish this revision": "Cyhoeddi'r diwygiad hwn",
   "site/src/editor_buttons.Say.published: Both languages are on the public page.": "Mae'r ddwy iaith ar y dudalen gyhoeddus.",

@@ -11,6 +11,7 @@ import ../../src/publishing
 table Say            | text: Literal? {
   publish            | `Publish`
   publish_revision   | `Publish this revision`
+  not_showing        | `To publish, go to the latest wording, and save or cancel any edit.`
   published          | `Both languages are on the public page.`
   take_down          | `Take down`
   take_down_question | `Take this notice down?`
@@ -21,7 +22,9 @@ table Say            | text: Literal? {
 
 Say is translated
 
-pub view EditorButtons(notice: Detail) {
+// Publish waits while the pair is behind another tab or an open editor, since the words on the
+// screen then aren't the ones that would go up.
+pub view EditorButtons(notice: Detail, is_pair_showing: Bool) {
   live decision = calls.deciding_on(notice.decision)
 
   if notice.stage is :archived {
@@ -40,6 +43,7 @@ pub view EditorButtons(notice: Detail) {
   if notice.stage is :ready {
     <button
       class="primary"
+      disabled={not is_pair_showing}
       on.click={
         await Server.publishing.publish(@decision.seen)
         toasts.show(say(:published), kind: :success)
@@ -48,6 +52,7 @@ pub view EditorButtons(notice: Detail) {
       <Icon name={icons.globe}/>
       {if notice.published is none { say(:publish) } else { say(:publish_revision) }}
     </button>
+    if not is_pair_showing { <p class="aside">{say(:not_showing)}</p> }
   }
 }
 

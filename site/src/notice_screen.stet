@@ -41,6 +41,9 @@ view NoticeScreen(id: Text) at "/board/{id}" in StaffLayout {
   var is_changing_details = false
   var chosen = Version.latest
   live shown = if @versions.has(@chosen) { @chosen } else { Version.latest }
+  var is_editing_welsh = drafts.exists(draft_name(:welsh))
+  var is_editing_english = drafts.exists(draft_name(:english))
+  live is_pair_showing = @shown is :latest and not @is_editing_welsh and not @is_editing_english
 
   <NoticeHeader notice={@notice}>
     if @notice.stage is not :archived {
@@ -53,7 +56,9 @@ view NoticeScreen(id: Text) at "/board/{id}" in StaffLayout {
     <DetailsEditor notice={@notice} on.close={@is_changing_details = false}/>
   }
   <StageBanner notice={@notice}>
-    if @me.duties.has(:publish) { <EditorButtons notice={@notice}/> }
+    if @me.duties.has(:publish) {
+      <EditorButtons notice={@notice} is_pair_showing={@is_pair_showing}/>
+    }
     if @me.duties.has(:translate) { <TranslatorButtons notice={@notice} my_id={@me.id}/> }
   </StageBanner>
   if @notice.stage is :ready and @notice.agreed is some(pair) {
@@ -71,13 +76,13 @@ view NoticeScreen(id: Text) at "/board/{id}" in StaffLayout {
   <tabs.Panel id="versions">
     // It's only hidden, so that an editor in it stays open.
     <div class="panes" hidden={@shown is not :latest}>
-      for language in Language.all key language {
-        <LatestPane
-          notice={@notice}
-          language={language}
-          may_edit={may_edit(@me, @notice, language)}
-        />
-      }
+      <LatestPane notice={@notice} me={@me} language={:welsh} is_editing={edit @is_editing_welsh}/>
+      <LatestPane
+        notice={@notice}
+        me={@me}
+        language={:english}
+        is_editing={edit @is_editing_english}
+      />
     </div>
     if @shown is :agreed and @notice.agreed is some(pair) { <PairPanes pair={pair}/> }
     if @shown is :public and @notice.published is some(pair) { <PairPanes pair={pair}/> }
@@ -115,14 +120,13 @@ view PairPanes(pair: Pair) {
   </div>
 }
 
-view LatestPane(notice: Detail, language: Language, may_edit: Bool) {
+view LatestPane(notice: Detail, me: account.Me, language: Language, edit is_editing: Bool) {
   live wording = notice.texts.wording(language)
   live comparison = comparison_for(notice, language)
-  var is_editing = drafts.exists(draft_name(language))
 
   <Pane language={language} caption={if @is_editing { "" } else { @comparison.caption }}>
     view buttons() {
-      if may_edit and not @is_editing {
+      if may_edit(me, notice, language) and not @is_editing {
         <button class="small" aria-label={say(:change_in(language))} on.click={@is_editing = true}>
           <Icon name={icons.pencil}/>
           {say(:change)}
