@@ -1,5 +1,5 @@
 import test_tabs { BrowserTab, css }
-import server/scenarios { becomes_true }
+import server/scenarios { becomes_true, wait }
 import ./helpers { agreed, change_day, confirmation, editor, officer, pair, published, translator }
 import ./main { play }
 import ./sample { reword }
@@ -86,5 +86,23 @@ test "a comment goes at the top of the history, once, whatever the network does"
     expect tab.texts(css(".history .event"))
       == ["Owen commented", "Tesni confirmed that both agree", "Owen drafted it"]
     expect tab.texts(css("blockquote")) == ["Thank you"]
+  })
+}
+
+fn chosen_tab(tab: BrowserTab) -> Text { tab.texts(css("[role=tab][aria-selected=true]")).join("") }
+
+test "a saved edit stays on the screen, for someone who earlier looked at the last agreement" {
+  play(() => {
+    (owen, tesni) = (officer(), translator())
+    id = agreed(owen, tesni)
+    change_day(owen, id, :english, "Monday", "Tuesday")
+    tab = owen.open_tab("/board/{id}")
+    tab.click("Last agreed")
+    tesni.send(Server.translating.confirm(id, confirmation(1, 2, pair("Mawrth", "Tuesday"))))
+    wait(2s)
+    tab.click("Edit the English")
+    tab.type("English text", "Bins go out on Friday.")
+    tab.click("Save")
+    expect chosen_tab(tab) == "Latest wording" and tab.is_visible(css(".pane ins", text: "Friday"))
   })
 }
