@@ -1,7 +1,10 @@
 import test_tabs { BrowserTab, css }
 import server/scenarios { becomes_true, wait }
-import ./helpers { agreed, change_day, confirmation, editor, officer, pair, published, translator }
+import ./helpers {
+  agreed, change_day, confirmation, decision, editor, officer, pair, published, translator,
+}
 import ./main { play }
+import ./publishing
 import ./sample { reword }
 import ./translating
 
@@ -104,5 +107,36 @@ test "a saved edit stays on the screen, for someone who earlier looked at the la
     tab.type("English text", "Bins go out on Friday.")
     tab.click("Save")
     expect chosen_tab(tab) == "Latest wording" and tab.is_visible(css(".pane ins", text: "Friday"))
+  })
+}
+
+test "the tab changes only when the reader picks one, or theirs goes" {
+  (picked_at, picked) = (each(0..4), each("Last agreed", "On the public page"))
+  play(() => {
+    (owen, tesni, elin) = (officer(), translator(), editor())
+    id = published(owen, tesni, elin)
+    tab = owen.open_tab("/board/{id}")
+    var expected = "Latest wording"
+    for step in 0..6 {
+      match step {
+        0 => change_day(owen, id, :english, "Monday", "Tuesday")
+        1 => change_day(owen, id, :english, "Tuesday", "Friday")
+        2 => elin.send(Server.publishing.take_down(decision(elin, id)))
+        3 => tesni.send(
+          Server.translating.confirm(id, confirmation(1, 3, pair("Gwener", "Friday")))
+        )
+        4 => elin.send(Server.publishing.publish(decision(elin, id)))
+        else => change_day(owen, id, :welsh, "Gwener", "Sul")
+      }
+
+      wait(2s)
+      offered = tab.texts(css("[role=tab]"))
+      if not offered.has(expected) { expected = "Latest wording" }
+      expect chosen_tab(tab) == expected
+      if step == picked_at and offered.has(picked) {
+        tab.click(css("[role=tab]", text: picked))
+        expected = picked
+      }
+    }
   })
 }
