@@ -45,6 +45,13 @@ view NoticeScreen(id: Text) at "/board/{id}" in StaffLayout {
   var is_editing_english = drafts.exists(draft_name(:english))
   live is_pair_showing = @shown is :latest and not @is_editing_welsh and not @is_editing_english
 
+  // Otherwise it would take over the screen when it came back.
+  task forget_a_tab_that_has_gone {
+    restart on @shown
+
+    @chosen = @shown
+  }
+
   <NoticeHeader notice={@notice}>
     if @notice.stage is not :archived {
       <button class="ghost" on.click={@is_changing_details = true}>
