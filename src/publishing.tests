@@ -145,6 +145,18 @@ test "publishing meets a notice's date, so a later revision isn't late" {
   })
 }
 
+test "Publish doesn't clear a date that the editor hasn't seen" {
+  play(() => {
+    (owen, elin) = (officer(), editor())
+    id = agreed(owen, translator())
+    seen = decision(elin, id)
+    dated = Details { topic: :waste, needed_by: time.Date.parse("2027-04-01") }
+    _ = owen.send(Server.drafting.set_details(id, Edit.of(Details { topic: :waste }, dated)))
+    expect elin.send(Server.publishing.publish(seen)) fails e and e.code == "changed_elsewhere"
+    expect owen.send(Server.detail.get(id)).details == dated
+  })
+}
+
 test "only an editor decides" {
   play(() => {
     (owen, tesni) = (officer(), translator())
