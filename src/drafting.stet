@@ -21,7 +21,7 @@ export mutation draft(user: User, edit db: State, edit tx: Tx, new: NewNotice) -
   id = Text(tx.new_id()[14..])
   if db.notices.has(id) { panic("a new id is never one that's in use") }
   drafted = Notice { ..Notice.drafted(tx.user_id, language, wording), details }
-  saving.save_wording(edit db, edit tx, user, id, drafted, :drafted)
+  saving.save_content(edit db, edit tx, user, id, drafted, :drafted)
   id
 }
 
@@ -39,7 +39,7 @@ export mutation revise(
     change.over(saved.side(language).wording) else fail calls.invalid("Enter a title and a text.")
   if saved.side(language).wording != some(wording) {
     saved.revise(language, wording)
-    saving.save_wording(edit db, edit tx, user, id, saved, :edited)
+    saving.save_content(edit db, edit tx, user, id, saved, :edited)
   }
 
   wording
@@ -58,7 +58,7 @@ export mutation set_details(
   // A date that has passed since it was set may stay, so that a late notice's topic can be changed.
   if details.needed_by != saved.details.needed_by { check_not_past(details, tx.now) }
   if details != saved.details {
-    saving.save(edit db, edit tx, user, id, Notice { ..saved, details }, :details_changed)
+    saving.save_content(edit db, edit tx, user, id, Notice { ..saved, details }, :details_changed)
   }
 
   details

@@ -32,12 +32,14 @@ claim never uses private_rows.read_as except [
 
 // `State.rules` can't see a request, so these changes are left to the mutations that
 // promises.stet ties to what was sent. package.stet stops other code from calling those mutations.
-claim never uses state.State.put_notice except [saving.save_wording]
+claim never uses state.State.put_notice except [saving.save_content]
 
-claim never uses saving.save_wording except [
+claim never uses saving.save_content except [
   saving.save,
   drafting.draft,
   drafting.revise,
+  drafting.set_details,
+  publishing.publish,
   translating.confirm,
 ]
 

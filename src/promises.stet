@@ -53,6 +53,7 @@ pub fn a_draft_is_new_and_has_a_job(
       and db.notices.differs_only_at(before.notices, id)
       and db.stored(id) is some(now)
       and now.side(sent.language).wording == sent.wording
+      and now.details == sent.details
       and now.job() == some(:translate(sent.language.other()))
   )
 }
@@ -120,6 +121,7 @@ pub fn no_topic_or_date_is_overwritten_unseen(
     db.notices.differs_only_at(before.notices, id)
       and before.stored(id)?.details == sent.stand_in().was
       and db.stored(id)?.details == sent.stand_in().now
+      and texts(db, id) == texts(before, id)
   )
 }
 
@@ -160,6 +162,7 @@ pub fn a_confirmation_saves_what_was_sent(
       and db.stored(id) is some(now)
       and now.job() is none
       and now.agreement?.pair == sent.pair
+      and now.details == before.stored(id)?.details
       and (not was_double or now.agreement?.reconciliation == sent.reconciliation)
   )
 }
@@ -236,6 +239,31 @@ pub fn no_pair_is_published_unread(
         and up.pair == shown.agreed
         and up.topic == shown.details.topic
         and texts(before, id) == shown.texts)
+  )
+}
+
+// All that Publish changes in a notice is its date, and only one that the editor was sent.
+pub fn no_date_is_cleared_unseen(
+  user: User,
+  earlier: State,
+  edit db: State,
+  edit tx: Tx,
+  id: Text,
+  sent: Seen<Decision>,
+) -> ProofOnly<Bool> fails nothing {
+  claim result
+
+  spec before = db
+  shown = detail.get(user, earlier, id) catch _ { return proof_only(true) }
+  if sent.value != shown.decision { return proof_only(true) }
+  publishing.publish(user, edit db, edit tx, sent) catch _ { return proof_only(true) }
+  proof_only(
+    db.notices.differs_only_at(before.notices, id)
+      and before.stored(id) is some(was)
+      and db.stored(id) is some(now)
+      and was.details == shown.details
+      and now.details == Details { topic: was.details.topic, needed_by: none }
+      and rules.has_same_texts(was, now)
   )
 }
 

@@ -29,7 +29,7 @@ export mutation publish(user: User, edit db: State, edit tx: Tx, seen: Seen<Deci
 
   // Its date has been met, and mustn't make a later revision look late.
   done = Notice { ..decided, details: Details { ..decided.details, needed_by: none } }
-  saving.save(edit db, edit tx, user, id, done, :published)
+  saving.save_content(edit db, edit tx, user, id, done, :published)
 }
 
 export mutation take_down(user: User, edit db: State, edit tx: Tx, seen: Seen<Decision>) {

@@ -7,15 +7,16 @@ import ./notice { Notice }
 import ./rules
 import ./state { State }
 
-// For a change that leaves both texts and the agreement alone.
+// For a change that leaves both texts, the agreement, the topic and the date alone.
 pub fn save(edit db: State, edit tx: Tx, user: User, id: Str, take changed: Notice, event: Event) {
   proved require db.stored(id) is some(was) and rules.has_same_texts(was, changed)
+  proved require db.stored(id)?.details == changed.details
 
-  save_wording(edit db, edit tx, user, id, changed, event)
+  save_content(edit db, edit tx, user, id, changed, event)
 }
 
 // main.stet lists who may call this.
-pub fn save_wording(
+pub fn save_content(
   edit db: State,
   edit tx: Tx,
   user: User,

@@ -20,7 +20,7 @@ export mutation confirm(
   saved.confirm(tx.user_id, confirmation)
   note = saved.agreement?.reconciliation
   event: Event = if note is none { :confirmed } else { :reconciled }
-  saving.save_wording(edit db, edit tx, user, id, saved, event, note: note)
+  saving.save_content(edit db, edit tx, user, id, saved, event, note: note)
 }
 
 // Taking a job only tells colleagues who is on it, so another translator may take it over. They
