@@ -36,7 +36,7 @@ The brief leaves these open. Each says what the app does today.
 - Saving a text as it already is doesn't count as an edit.
 - A notice's topic and its "needed by" date belong to neither language, so changing them opens no job. A new date can't be in the past, by UK time.
 - Taking a job tells colleagues who is on it, and locks nothing. Another translator may take it over or confirm it.
-- A new topic reaches visitors only when an editor publishes it. Publishing clears the "needed by" date.
+- A new topic reaches visitors only when an editor publishes it. Publishing clears the "needed by" date, so an editor is stopped once if that has changed since they looked.
 - Publish can be pressed only while the latest wording is on the screen, with neither language open for editing.
 - A notice has to be taken down before it's archived, and is restored with whatever job it had.
 - A translator's unfinished work is kept on their device, and not on the server. If a text changes meanwhile, they have to say that they've read the change before they can confirm.

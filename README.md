@@ -27,9 +27,9 @@ The numbers are the rules in NOTES.md. The proofs take Stet's store, sign-in and
 - An archived notice is off the public page and stays as it is, and only an editor or an admin archives or restores one (11). The first of those is also checked of the rows that a new release starts with. The other rules don't look at rows that were saved earlier.
 - Only a translator or an admin changes the glossary, and only an admin sets someone else's name.
 
-**Of what each request does,** whatever it sends and whatever is saved (src/promises.stet). No other route can change a text, an agreement or the public page (src/main.stet).
+**Of what each request does,** whatever it sends and whatever is saved (src/promises.stet). No other route can change a text, an agreement, a topic, a date or the public page (src/main.stet).
 - A confirmation is accepted just when it's a translator's or an admin's, names the latest version of both texts, has a job to close, and keeps rules 5, 6 and 11. It saves the pair that was sent. However long ago the server sent those versions, the texts are still the ones that it sent with them (4).
-- An edit is accepted just when it began from the wording that's saved, has wording of its own and isn't to an archived notice. It saves what was typed, and changes no other text. A draft never replaces a notice, and a new topic or date is saved only over the one that its sender saw (7). Publishing clears the date, seen or not.
+- An edit is accepted just when it began from the wording that's saved, has wording of its own and isn't to an archived notice. It saves what was typed, and changes no other text. A draft never replaces a notice, and a new topic or date is saved only over the one that its sender saw. Publishing clears only a date that the editor was sent (7).
 - Publish is accepted just when an editor or an admin has seen the notice as it stands, and there's an agreed pair or topic to put up. It puts up the pair and the topic that the server sent them, however long ago (10). Take down is accepted just when they've seen a published notice as it stands. Neither alters what visitors see of another notice.
 
 That the page shows what it was sent, and sends back the versions that were read, is only tested.

@@ -33,7 +33,12 @@ pub data Notice {
 }
 
 // All that an editor's decision depends on.
-pub data Standing { versions: Versions, agreement_count: Int, topic: Topic, decision_count: Int }
+pub data Standing {
+  versions: Versions,
+  agreement_count: Int,
+  details: Details,
+  decision_count: Int,
+}
 
 // A translator's word that `pair` agrees, having opened the job at the versions in `opened`.
 pub data Confirmation { opened: Versions, pair: Pair, reconciliation: Note? = none }
@@ -119,7 +124,7 @@ pub fn Notice.standing(self) -> Standing {
   Standing {
     versions: @versions(),
     agreement_count: @agreement_count(),
-    topic: @details.topic,
+    details: @details,
     decision_count: @decision_count,
   }
 }

@@ -193,7 +193,7 @@ spec fn may_decide(db: State, tx: Tx, seen: Decision) -> Bool {
     and db.stored(seen.id) is some(saved)
     and seen.standing.versions == saved.versions()
     and seen.standing.agreement_count == (saved.agreement?.number else 0)
-    and seen.standing.topic == saved.details.topic
+    and seen.standing.details == saved.details
     and seen.standing.decision_count == saved.decision_count
 }
 
