@@ -68,6 +68,16 @@ def check(port):
     assert newest["pair"] == {"welsh": largest, "english": largest}
     assert visitor.timed("noticeboard/list", search="dwr 1999", page=1)["total"] == 1
 
+    # A history is never cut, so if opening a notice cost more with each edit, it would end up stuck.
+    sizes = []
+    for _ in range(2):
+        for was, now in [(edited, largest), (largest, edited)] * 50:
+            admin.call("drafting/revise", id=id, language="welsh", change={"was": was, "now": now})
+        opened = admin.timed("detail/get", id=id)
+        sizes.append(len(json.dumps(opened)))
+    assert sizes[1] < sizes[0] * 1.01, sizes
+    admin.call("publishing/take_down", seen=opened["decision"])
+
 
 with socket.socket() as probe:
     probe.bind(("127.0.0.1", 0))
