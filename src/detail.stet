@@ -18,6 +18,9 @@ pub data HistoryItem {
   changes: List<Change>,
 }
 
+// Anyone on the staff can add to a history without end, so no reply may hold all of one.
+pub type HistoryItems = List<HistoryItem> where it.size <= 50
+
 pub data Colleague { id: Text, name: Text }
 
 pub data Detail {
@@ -32,7 +35,7 @@ pub data Detail {
   agreement_count: Int,
   published: Pair?,
   decision: Decision,
-  history: List<HistoryItem>,  // newest first
+  history: HistoryItems,  // newest first
 }
 
 export query get(user: User, db: State, id: Text) -> Detail {
@@ -54,7 +57,7 @@ export query get(user: User, db: State, id: Text) -> Detail {
   }
 }
 
-fn history_of(user: User, db: State, id: Str) -> List<HistoryItem> {
+fn history_of(user: User, db: State, id: Str) -> HistoryItems {
   db.history.all().under(id).reversed().map(row => {
     stored = row.value()
     entry = access.open(user, stored)
