@@ -41,5 +41,6 @@ The brief leaves these open. Each says what the app does today.
 - A notice has to be taken down before it's archived, and is restored with whatever job it had.
 - A translator's unfinished work is kept on their device, and not on the server. If a text changes meanwhile, they have to say that they've read the change before they can confirm.
 - A figure that's in only one language gets a warning, for the translator and then the editor. It stops nothing.
+- A notice's history is shown 50 entries at a time, newest first.
 - Dates and times are shown in UK time, wherever the reader is.
 - The app's own words follow the browser's language until the reader picks one. A notice is always shown in both, with the Welsh first.

@@ -21,6 +21,9 @@ pub data HistoryItem {
 // Anyone on the staff can add to a history without end, so no reply may hold all of one.
 pub type HistoryItems = List<HistoryItem> where it.size <= 50
 
+// Newest first. `older` is the cursor for the next page, if there is one.
+pub data HistoryPage { items: HistoryItems, older: Text? }
+
 pub data Colleague { id: Text, name: Text }
 
 pub data Detail {
@@ -35,7 +38,7 @@ pub data Detail {
   agreement_count: Int,
   published: Pair?,
   decision: Decision,
-  history: HistoryItems,  // newest first
+  history: HistoryPage,  // the newest page
 }
 
 export query get(user: User, db: State, id: Text) -> Detail {
@@ -53,16 +56,20 @@ export query get(user: User, db: State, id: Text) -> Detail {
     agreement_count: saved.agreement_count(),
     published: publication?.pair,
     decision: Decision { id, standing: saved.standing() },
-    history: history_of(user, db, id),
+    history: history_page(user, db, id, ""),
   }
 }
 
-fn history_of(user: User, db: State, id: Str) -> HistoryItems {
-  db.history.all().under(id).reversed().map(row => {
-    stored = row.value()
+export query older_history(user: User, db: State, id: Text, cursor: Text) -> HistoryPage {
+  _ = access.notice(db, user, id)
+  history_page(user, db, id, cursor)
+}
+
+fn history_page(user: User, db: State, id: Str, cursor: Str) -> HistoryPage {
+  page = db.history.all().under(id).reversed().page(cursor, 50, ((_, entry_id), stored) => {
     entry = access.open(user, stored)
     HistoryItem {
-      id: row.key().1,
+      id: entry_id,
       event: entry.event,
       name: name_of(db, entry.user_id),
       at: entry.at,
@@ -70,4 +77,6 @@ fn history_of(user: User, db: State, id: Str) -> HistoryItems {
       changes: entry.changes,
     }
   })
+
+  HistoryPage { items: page.items, older: page.next }
 }

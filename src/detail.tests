@@ -20,7 +20,7 @@ test "the history says who did what, and keeps each wording" {
       Server.translating.confirm(id, confirmation(2, 2, pair("Gwener", "Friday"), note: "Friday."))
     )
 
-    items = owen.send(Server.detail.get(id)).history
+    items = owen.send(Server.detail.get(id)).history.items
     expect items.map(it => "{it.name} {it.event.name} {it.changes.size} {it.note else ""}") == [
       "Tesni reconciled 1 Friday.",
       "Tesni commented 0 Which day?",
@@ -53,7 +53,9 @@ test "a confirmation is saved once, even if the server crashes or its disk fails
     kill()
     start([])
     shown = owen.send(Server.detail.get(id))
-    expect shown.job is none and shown.agreed == pair("Llun", "Monday") and shown.history.size == 2
+    expect shown.job is none
+      and shown.agreed == pair("Llun", "Monday")
+      and shown.history.items.size == 2
   })
 }
 

@@ -44,7 +44,7 @@ test "of three edits of one text at once, one is saved and the others are told" 
       expect replies.count(reply => reply.contains("changed_elsewhere")) == 2
       winner = replies.find_where(reply => reply.status() == 200) else panic("one is saved")
       shown = admin.send(Server.detail.get(id))
-      expect shown.texts.english == english("day {winner}") and shown.history.size == 2
+      expect shown.texts.english == english("day {winner}") and shown.history.items.size == 2
     })
   })
 }

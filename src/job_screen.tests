@@ -2,6 +2,7 @@ import test_tabs { BrowserTab, css }
 import server/scenarios { TestClient, becomes_true, wait }
 import ../share/wording { Language, Pair }
 import ./detail
+import ./drafting
 import ./helpers {
   agreed, change_day, confirmation, decision, drafted, editor, officer, pair, translator, welsh,
 }
@@ -97,6 +98,18 @@ test "an edit that comes before the first keystroke has to be read too" {
     tab.click("Confirm that both agree")
     expect tab.screen().contains(refusal)
     expect owen.send(Server.detail.get(id)).agreed == pair("Llun", "Monday")
+  })
+}
+
+test "an edit is shown whole if the wording that was read has left the history's first page" {
+  play(() => {
+    (owen, id, tab) = job_under_way()
+    for _ in 0..50 { owen.send(Server.drafting.comment(id, "Noted.")) }
+    change_day(owen, id, :english, "Tuesday", "Friday")
+    wait(2s)
+    expect tab.texts(css(".changed .wording p")) == ["Bins go out on Friday."]
+    tab.click("Confirm that both agree")
+    expect tab.screen().contains(refusal)
   })
 }
 

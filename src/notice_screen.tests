@@ -1,7 +1,8 @@
 import test_tabs { BrowserTab, css }
 import server/scenarios { becomes_true, wait }
+import ./drafting
 import ./helpers {
-  agreed, change_day, confirmation, decision, editor, officer, pair, published, translator,
+  agreed, change_day, confirmation, decision, drafted, editor, officer, pair, published, translator,
 }
 import ./main { play }
 import ./publishing
@@ -139,4 +140,30 @@ test "the tab changes only when the reader picks one, or theirs goes" {
       }
     }
   })
+}
+
+test "a long history comes fifty entries at a time, and all of it can be read" {
+  play(() => {
+    owen = officer()
+    id = drafted(owen)
+    for number in 1..=104 { owen.send(Server.drafting.comment(id, "{number}")) }
+    tab = owen.open_tab("/board/{id}")
+    expect tab.texts(css("blockquote")) == counting_down(104, 55)
+    expect not tab.is_visible("Newer entries")
+    tab.click("Older entries")
+    expect tab.texts(css("blockquote")) == counting_down(54, 5)
+    tab.click("Older entries")
+    expect tab.texts(css("blockquote")) == counting_down(4, 1)
+    expect tab.is_visible("Owen drafted it") and not tab.is_visible("Older entries")
+    tab.click("Newer entries")
+    expect tab.texts(css("blockquote")) == counting_down(54, 5)
+
+    tab.type("Your comment", "105")
+    tab.click("Add comment")
+    expect tab.texts(css("blockquote")) == counting_down(105, 56)
+  })
+}
+
+fn counting_down(from: Int, to: Int) -> List<Text> {
+  List.filled_by(from - to + 1, i => "{from - i}")
 }

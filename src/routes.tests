@@ -162,7 +162,7 @@ fn compare_with_model(steps: [Step]) {
 
     shown = staff.owen.send(Server.detail.get(id))
     expect shown.texts == Texts { welsh: model.texts.welsh, english: model.texts.english }
-    expect shown.history.map(it => it.event).reversed() == model.events
+    expect shown.history.items.map(it => it.event).reversed() == model.events
     expect shown.stage == match (model.edited.has(:welsh), model.edited.has(:english)) {
       _ if model.is_archived => :archived
       (true, true) => :reconcile

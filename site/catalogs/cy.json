@@ -128,6 +128,8 @@
   "site/src/glossary_screen.Say.title: Glossary": "Geirfa",
   "site/src/glossary_screen.Say.welsh_term: Welsh term": "Term Cymraeg",
   "site/src/history_list.Say.heading: History and comments": "Hanes a sylwadau",
+  "site/src/history_list.Say.newer: Newer entries": "Cofnodion mwy diweddar",
+  "site/src/history_list.Say.older: Older entries": "Cofnodion hŷn",
   "site/src/history_list.Say.prompt: Ask a question, or explain a change": "Gofynnwch gwestiwn, neu esboniwch newid",
   "site/src/history_list.Say.send: Add comment": "Ychwanegu sylw",
   "site/src/history_list.Say.wording: {language, select, welsh {Welsh wording} other {English wording}}": "{language, select, welsh {Y geiriad Cymraeg} other {Y geiriad Saesneg}}",

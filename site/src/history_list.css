@@ -10,3 +10,4 @@ blockquote { margin: .4rem 0 0; padding: .6rem .8rem; border: 1px solid var(--bo
 details { margin: .15rem 0 0; padding: 0; border: 0 }
 summary { width: fit-content; padding: 0; color: var(--primary-text); font-size: .85rem; font-weight: 400 }
 details :global(.wording) { margin-top: .4rem; padding: .8rem; border: 1px solid var(--border); border-radius: var(--radius); background: var(--card); font-size: .95rem }
+.row:not(:empty) { margin-top: 1rem }

@@ -2,7 +2,7 @@
 import avatar { Avatar }
 import messages
 import ../../share/wording { Language }
-import ../../src/detail { HistoryItem }
+import ../../src/detail { HistoryItem, HistoryPage }
 import ../../src/drafting
 import ./dates { When }
 import ./names
@@ -13,12 +13,17 @@ table Say                     | text: Literal? {
   your_comment                | `Your comment`
   prompt                      | `Ask a question, or explain a change`
   send                        | `Add comment`
+  newer                       | `Newer entries`
+  older                       | `Older entries`
   wording(language: Language) | `{language, select, welsh {Welsh wording} other {English wording}}`
 }
 
 Say is translated
 
-pub view HistoryList(id: Str, items: [HistoryItem]) {
+pub view HistoryList(id: Str, newest: HistoryPage) {
+  // One for each older page that has been turned to.
+  var cursors = List<Text>()
+
   <section class="history">
     <h2>{say(:heading)}</h2>
     <form
@@ -26,6 +31,7 @@ pub view HistoryList(id: Str, items: [HistoryItem]) {
       on.submit={
         await Server.drafting.comment(id, form)
         form.reset()
+        @cursors.clear()
       }
     >
       <div>
@@ -39,10 +45,32 @@ pub view HistoryList(id: Str, items: [HistoryItem]) {
       </div>
       <button>{say(:send)}</button>
     </form>
-    <ol>
-      for item in items { <HistoryRow item={item}/> }
-    </ol>
+    if @cursors.last() is some(cursor) {
+      <OlderEntries id={id} cursor={cursor} cursors={edit @cursors}/>
+    } else {
+      <Entries page={newest} cursors={edit @cursors}/>
+    }
   </section>
+}
+
+view OlderEntries(id: Str, cursor: Str, edit cursors: List<Text>) {
+  live found = Server.detail.older_history(id, cursor)
+
+  if @found is some(page) { <Entries page={page} cursors={edit @cursors}/> }
+}
+
+view Entries(page: HistoryPage, edit cursors: List<Text>) {
+  <ol>
+    for item in page.items { <HistoryRow item={item}/> }
+  </ol>
+  <div class="row">
+    if not @cursors.is_empty() {
+      <button on.click={_ = @cursors.pop()}>{say(:newer)}</button>
+    }
+    if page.older is some(cursor) {
+      <button on.click={@cursors.push(cursor)}>{say(:older)}</button>
+    }
+  </div>
 }
 
 view HistoryRow(item: HistoryItem) {

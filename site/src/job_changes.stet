@@ -33,8 +33,9 @@ pub view ChangedSinceOpened(notice: Detail, opened: Versions, on.read) {
   </div>
 }
 
-// Returns none for version 0, when that language hadn't been written.
+// Returns none for version 0, when that language hadn't been written, and for a version that's
+// older than the history's newest page. The whole text is then shown as new.
 fn wording_at(notice: Detail, language: Language, version: Int) -> Wording? {
-  changes = notice.history.flat_map(item => copy item.changes)
+  changes = notice.history.items.flat_map(item => copy item.changes)
   changes.first_where(change => change.language == language and change.version == version)?.after
 }

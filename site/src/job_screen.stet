@@ -63,7 +63,7 @@ view JobScreen(id: Text) at "/board/{id}/job" in StaffLayout {
   } else {
     <p class="empty">{say(:no_job)}</p>
   }
-  <HistoryList id={id} items={@notice.history}/>
+  <HistoryList id={id} newest={@notice.history}/>
 }
 
 // `opened` is set at the first keystroke. It's kept on the device along with the typing, so a

@@ -94,7 +94,7 @@ view NoticeScreen(id: Text) at "/board/{id}" in StaffLayout {
     if @shown is :agreed and @notice.agreed is some(pair) { <PairPanes pair={pair}/> }
     if @shown is :public and @notice.published is some(pair) { <PairPanes pair={pair}/> }
   </tabs.Panel>
-  <HistoryList id={id} items={@notice.history}/>
+  <HistoryList id={id} newest={@notice.history}/>
 }
 
 // A translator writes the language that's waiting in its job. Here it would count as a second edit.
