@@ -58,3 +58,5 @@ fn figures_in(text: Str) -> List<Text> {
 expect figures_in("£1,250.50 by 7:30pm on the 3rd, 4. Or 5") == ["1250.50", "7.30", "3", "4", "5"]
 expect only_in("3ydd Mawrth am 7.30", "At 7:30 on March 3rd").is_empty()
 expect only_in("12, 12 a 8", "8 and 120") == ["12"]
+expect only_in("Mae'n costio £2,50", "It costs £250") == ["2", "50"]
+expect only_in("Bysiau 1,2,3", "Buses 1, 2 and 3").is_empty()
