@@ -60,3 +60,12 @@ expect only_in("3ydd Mawrth am 7.30", "At 7:30 on March 3rd").is_empty()
 expect only_in("12, 12 a 8", "8 and 120") == ["12"]
 expect only_in("Mae'n costio £2,50", "It costs £250") == ["2", "50"]
 expect only_in("Bysiau 1,2,3", "Buses 1, 2 and 3").is_empty()
+
+// One or two digits can't be the thousands of the number before them.
+type Small = Int where 0 <= it < 100
+
+test "a list's numbers are each found, however they're separated" (first: u32, rest: List<Small>) {
+  numbers: List<Int> = [Int(first)] + rest.map(it => Int(it))
+  written = numbers.map(it => it.with_commas()).join(each(",", ", ", ". ", "-", " a "))
+  expect figures_in("£{written}.") == numbers.map(it => "{it}")
+}
