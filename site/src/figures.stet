@@ -46,7 +46,7 @@ fn figures_in(text: Str) -> List<Text> {
       figure.push(byte)
     } else if is_between_digits and byte is '.' | ':' {
       figure.push('.')
-    } else if not figure.is_empty() and not (is_between_digits and byte is ',') {
+    } else if not figure.is_empty() and not (byte is ',' and digits_from(text, at + 1) == 3) {
       figures.push(replace(edit figure, ""))
     }
   }
@@ -54,6 +54,10 @@ fn figures_in(text: Str) -> List<Text> {
   if not figure.is_empty() { figures.push(figure) }
   figures
 }
+
+const digits = ascii_set("0123456789")
+
+fn digits_from(text: Str, start: Int) -> Int { text.bytes.skip(start, digits) - start }
 
 expect figures_in("£1,250.50 by 7:30pm on the 3rd, 4. Or 5") == ["1250.50", "7.30", "3", "4", "5"]
 expect only_in("3ydd Mawrth am 7.30", "At 7:30 on March 3rd").is_empty()
