@@ -36,9 +36,9 @@ That the page shows what it was sent, and sends back the versions that were read
 
 **Of what visitors are sent** (src/privacy.stet and src/noticeboard.stet).
 - The two public queries give the same reply, or the same refusal, whatever drafts, comments, names and glossary there are (9). That doesn't cover how long they take, a public query that's added later, or the sign-in and password forms.
-- Each pair that they send is the published one for its notice, and a published notice can always be read at its own address. Its dates are those of publishing.
+- Each pair and topic that they send is the published one for its notice, with the date that it was last published, and a published notice can always be read at its own address. Whether it's called an update is only tested.
 
-**Of the job that's shown** (src/notice.stet): it runs away from the edited language, and is a reconciliation exactly when both were edited.
+**Of the job and the stage that a notice's screen is sent** (src/notice.stet, src/stage.stet and src/promises.stet): the job runs away from the edited language, and is a reconciliation exactly when both were edited. That the board's cards carry that stage is only tested.
 
 ## What's only tested
 Everything on the page, including the marked changes, the lanes and the warnings. On the server:

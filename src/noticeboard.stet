@@ -14,6 +14,13 @@ pub data Found { notices: List<PublicNotice>, total: Int, page: Int, has_older: 
 
 const page_size = 20
 
+spec fn is_as_published(db: State, notice: PublicNotice) -> Bool {
+  db.published.row(notice.id) is some(up)
+    and notice.pair == up.pair
+    and notice.topic == up.topic
+    and notice.at == up.at
+}
+
 // The latest to be published or updated come first.
 export query list(
   _user: User?,
@@ -24,7 +31,7 @@ export query list(
 ) -> Found by anyone {
   claim never uses access.open
   claim if succeeds {
-    every notice in result.notices { db.published.row(notice.id)?.pair == notice.pair }
+    every notice in result.notices { is_as_published(db, notice) }
   }
 
   words = searching.words_of(search)
@@ -57,7 +64,7 @@ fn read_all(db: State, ids: [Text]) -> List<PublicNotice> {
 export query get(_user: User?, db: State, id: Text) -> PublicNotice by anyone {
   claim never uses access.open
   claim succeeds == (db.published.row(id) is not none)
-  claim if succeeds { db.published.row(id)?.pair == result.pair }
+  claim if succeeds { result.id == id and is_as_published(db, result) }
 
   up = db.published.get(id) else fail calls.not_found("There's no such notice.")
   shown(id, up)

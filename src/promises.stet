@@ -11,6 +11,7 @@ import ./notice { Confirmation, Details, Notice }
 import ./publishing { Decision }
 import ./roles
 import ./rules
+import ./stage
 import ./state { State }
 import ./translating
 
@@ -126,6 +127,19 @@ pub fn no_topic_or_date_is_overwritten_unseen(
 }
 
 // ## Translators
+
+pub fn the_job_that_is_sent_follows_the_edits(user: User, db: State, id: Text) -> ProofOnly<Bool>
+    fails nothing {
+  claim result
+
+  shown = detail.get(user, db, id) catch _ { return proof_only(db.stored(id) is none) }
+  proof_only(
+    db.stored(id) is some(saved)
+      and shown.job == saved.job()
+      and shown.stage == stage.of(saved, db.published.row(id))
+      and shown.agreed == saved.agreement?.pair
+  )
+}
 
 pub fn a_confirmation_is_accepted_just_when_fit(
   user: User,

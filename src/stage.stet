@@ -11,6 +11,15 @@ pub fn of(notice: Notice, publication: Publication?) -> Stage {
     notice.job() is none and publication?.pair == notice.agreement?.pair
   }
 
+  // The board's lanes and a notice's banner come from this.
+  claim (result is :archived) == notice.is_archived
+  claim notice.is_archived or match (notice.welsh.is_edited, notice.english.is_edited) {
+    (true, true) => result is :reconcile
+    (true, false) => result is :into_english
+    (false, true) => result is :into_welsh
+    (false, false) => result is :ready | :published
+  }
+
   if notice.is_archived { return :archived }
   match notice.job() {
     some(:reconcile) => :reconcile
