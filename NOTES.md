@@ -8,6 +8,9 @@ The brief leaves these open. Each says what the app does today.
 - **May an editor publish the last agreed pair while a newer edit waits?** No, since that edit may be correcting a mistake in it.
 - **May a translator confirm a notice that they drafted or edited?** Yes. The editor is the second pair of eyes. An admin can do every step alone.
 - **Should notices that were drafted before 9 January 2027 get new ids?** Theirs begin with the time of drafting, which a visitor can read in the address, against rule 9. They're kept, so that links to them still work. Later notices have random ids.
+- **Should the history keep old topics and dates, and an editor be shown which topic is public?** It says only that someone changed one. A new topic goes up with the next Publish, and the editor sees it under the title, with no mark that it's new.
+- **Should one account be limited in how much it can save?** Stet allows it 100,000 saves a day, which could be 3 GB of history. That's held in memory and never deleted, and a full server refuses everyone's saves. A lower limit would need the council's busiest day.
+- **Should a title or a text of invisible characters be refused?** One that's only a zero-width space is accepted, and shows as blank. The editor would see that before publishing.
 
 ## Rules that must always hold
 1. Visitors see only a Welsh and an English text that a translator confirmed together, and an editor then published.
@@ -39,7 +42,7 @@ The brief leaves these open. Each says what the app does today.
 - A new topic reaches visitors only when an editor publishes it. Publishing clears the "needed by" date, so an editor is stopped once if that has changed since they looked.
 - Publish can be pressed only while the latest wording is on the screen, with neither language open for editing.
 - A notice has to be taken down before it's archived, and is restored with whatever job it had.
-- A translator's unfinished work is kept on their device, and not on the server. If a text changes meanwhile, they have to say that they've read the change before they can confirm.
+- A translator's unfinished work is kept on their device, and not on the server. If a text changes meanwhile, or while the job's screen is open, they have to say that they've read the change before they can confirm. That holds even if a colleague has confirmed in between.
 - A figure that's in only one language gets a warning, for the translator and then the editor. It stops nothing.
 - A notice's history is shown 50 entries at a time, newest first.
 - Dates and times are shown in UK time, wherever the reader is.

@@ -27,12 +27,12 @@ The numbers are the rules in NOTES.md. The proofs take Stet's store, sign-in and
 - An archived notice is off the public page and stays as it is, and only an editor or an admin archives or restores one (11). The first of those is also checked of the rows that a new release starts with. The other rules don't look at rows that were saved earlier.
 - Only a translator or an admin changes the glossary, and only an admin sets someone else's name.
 
-**Of what each request does,** whatever it sends and whatever is saved (src/promises.stet). No other route can change a text, an agreement, a topic, a date or the public page (src/main.stet).
+**Of what each request does,** whatever it sends and whatever is saved (src/promises.stet). No other route can change a text, an agreement, a topic, a date or the public page (src/main.stet), unless src/state.stet gives it a new way to write them.
 - A confirmation is accepted just when it's a translator's or an admin's, names the latest version of both texts, has a job to close, and keeps rules 5, 6 and 11. It saves the pair that was sent. However long ago the server sent those versions, the texts are still the ones that it sent with them (4).
 - An edit is accepted just when it began from the wording that's saved, has wording of its own and isn't to an archived notice. It saves what was typed, and changes no other text. A draft never replaces a notice, and a new topic or date is saved only over the one that its sender saw. Publishing clears only a date that the editor was sent (7).
 - Publish is accepted just when an editor or an admin has seen the notice as it stands, and there's an agreed pair or topic to put up. It puts up the pair and the topic that the server sent them, however long ago (10). Take down is accepted just when they've seen a published notice as it stands. Neither alters what visitors see of another notice.
 
-That the page shows what it was sent, and sends back the versions that were read, is only tested.
+That the page shows what it was sent, sends back the versions that were read, and allows Publish only while the pair is on the screen, is only tested.
 
 **Of what visitors are sent** (src/privacy.stet and src/noticeboard.stet).
 - The two public queries give the same reply, or the same refusal, whatever drafts, comments, names and glossary there are (9). That doesn't cover how long they take, a public query that's added later, or the sign-in and password forms.
@@ -44,10 +44,11 @@ That the page shows what it was sent, and sends back the versions that were read
 Everything on the page, including the marked changes, the lanes and the warnings. On the server:
 - That the public list misses no published notice, and searching, ordering and "needed by" dates.
 - That a fair draft, change of topic, comment, archiving or restoring is accepted, and that the last two are refused from a screen that's out of date.
+- That every entry of a long history is on one of its pages.
 - Taking jobs, the glossary's contents, accounts, and keeping visitors and disabled accounts out of the staff's routes.
 - That the sign-in and password forms don't show who has an account, and that a notice's id doesn't show when it was drafted.
 
-The tests compare generated runs of work with a plain model (src/routes.tests), and all that a visitor is sent with and without unpublished work (src/access.tests). They cover races in a few orders each, lost replies and crashes, and run 2,000 notices through the built server.
+The tests compare generated runs of work with a plain model (src/routes.tests), and all that a visitor is sent with and without unpublished work (src/access.tests). They try runs of events on an open job screen, and of presses on an editor's. They cover races in a few orders each, lost replies and crashes, and run 2,000 notices through the built server.
 
 ## Finding your way
 - src/notice.stet is how a notice changes, and src/state.stet with src/rules.stet is what every change is held to. src/access.stet and src/roles.stet say who may do what.
