@@ -297,7 +297,10 @@ fn confirm_after(happenings: [Happening]) {
         elin.send(Server.publishing.restore(decision(elin, id)))
       }
       :she_looks_away => tab.hide()
-      :she_types => if has_on_return(tab, "Welsh title") { tab.type("Welsh title", "Ailgylchu") }
+      :she_types => {
+        title = css(".pane.welsh input")
+        if has_on_return(tab, title) { tab.type(title, "Ailgylchu") }
+      }
       :she_starts_again => if has_on_return(tab, "Start again") {
         tab.click("Start again")
         tab.click(css("dialog button", text: "Start again"))
