@@ -3,13 +3,7 @@
 ## Open questions
 The brief leaves these open. Each says what the app does today.
 
-- **Is a translator's update an edit?** Not when it's made in the job, where it's saved together with the confirmation. Any other change of wording is an edit, whoever makes it. So a translator who edits the second language outside the job has edited both sides.
-- **Does undoing an edit close its job?** No. Any edit needs a translator's confirmation, even if the wording ends up as it was.
-- **May an editor publish the last agreed pair while a newer edit waits?** No, since that edit may be correcting a mistake in it.
-- **May a translator confirm a notice that they drafted or edited?** Yes. The editor is the second pair of eyes. An admin can do every step alone.
-- **Should notices that were drafted before 9 January 2027 get new ids?** Theirs begin with the time of drafting, which a visitor can read in the address, against rule 9. They're kept, so that links to them still work. Later notices have random ids.
 - **Should the history keep old topics and dates, and an editor be shown which topic is public?** It says only that someone changed one. A new topic goes up with the next Publish, and the editor sees it under the title, with no mark that it's new.
-- **Should one account be limited in how much it can save?** Stet allows it 100,000 saves a day, which could be 3 GB of history. That's held in memory and never deleted, and a full server refuses everyone's saves. A lower limit would need the council's busiest day.
 - **Should a title or a text of invisible characters be refused?** One that's only a zero-width space is accepted, and shows as blank. The editor would see that before publishing.
 
 ## Rules that must always hold
@@ -21,7 +15,7 @@ The brief leaves these open. Each says what the app does today.
 6. A translation never changes the text that it was made from.
 7. Nobody's edit is overwritten by someone who hadn't seen it.
 8. No notice is ever deleted, and its history is never rewritten.
-9. Visitors learn nothing of drafts, comments or staff.
+9. Visitors learn nothing of drafts, comments or staff. The one exception is that notices drafted before 9 January 2027 keep their ids, so that links to them work, and those ids begin with the time of drafting.
 10. An editor publishes only the pair that they read.
 11. An archived notice is off the public page, and takes comments and nothing else until it's restored.
 
@@ -35,8 +29,13 @@ The brief leaves these open. Each says what the app does today.
 
 ## Other rules
 - Nobody joins without an invitation.
+- An account has no lower limit on saves than Stet's own, which README.md gives, since staff are invited and an admin can disable them.
 - A title is one line of up to 150 characters, and a text has up to 4,000.
 - Saving a text as it already is doesn't count as an edit.
+- A translator's update in a job isn't an edit, and is saved with the confirmation. Any other change of wording is one, whoever makes it, so a translator who edits the second language outside the job has edited both sides.
+- Undoing an edit doesn't close its job.
+- Nothing is published while its job is open, not even the last agreed pair.
+- A translator may confirm a notice that they drafted or edited.
 - A notice's topic and its "needed by" date belong to neither language, so changing them opens no job. A new date can't be in the past, by UK time.
 - Taking a job tells colleagues who is on it, and locks nothing. Another translator may take it over or confirm it.
 - A new topic reaches visitors only when an editor publishes it. Publishing clears the "needed by" date, so an editor is stopped once if that has changed since they looked.

@@ -1,6 +1,6 @@
 # Both Languages Together
 
-A council's editorial board that keeps Welsh and English notices in step. Officers draft and edit in either language. Each edit opens a job on the other one, which shows the wording changed since the two last agreed, and a notice that's edited on both sides is flagged for reconciling. Translators confirm each pair, helped by a glossary and a check on figures, and editors publish it to a page that anyone can read. NOTES.md has the rules and the open questions.
+A council's editorial board that keeps Welsh and English notices in step. Officers draft and edit in either language. Each edit opens a job on the other one, which shows the wording changed since the two last agreed, and a notice that's edited on both sides is flagged for reconciling. Translators confirm each pair, helped by a glossary and a check on figures, and editors publish it to a page that anyone can read. NOTES.md has the rules.
 
 The app itself is in both languages too. Its own Welsh, in site/catalogs/cy.json and src/account_mail.stet, hasn't been read by a qualified translator.
 
@@ -64,3 +64,5 @@ For a hosting service, run `stet release --verify --target x86_64-linux-gnu` and
 - DATA is the folder that it saves in, which has to be on a disk that lasts. After the first start, set DATA_THERE=1, so that it won't start empty if that disk is missing. Back it up with `out/backup --from FOLDER --to NEW_FOLDER`, and never with cp.
 - ADMIN_EMAIL and ADMIN_PASSWORD add an admin. Use an address that's yours, since its mail can reset the password. If no admin can sign in, a new address adds another.
 - SMTP is the mail relay's HOST:PORT, and SMTP_LOGIN is user:password@HOST if it needs a login. MAIL_FROM is the sender's address, and SITE_URL is where a mail's links lead.
+
+One account can save 100,000 times a day, and further saves are refused with 429. At the largest size that could be 3 GB of history, all of which is held in memory and never deleted. Once the disk is full, or three quarters of the memory limit is in use, everyone's saves are refused with 507. Visitors and staff can still read, and a small reserve lets most sign-ins and admins' changes through. Disable the account that filled it, and give the server more disk or memory. STET_MEMORY sets the limit, as in 2G, and otherwise it's the container's or the machine's.
