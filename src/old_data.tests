@@ -1,0 +1,78 @@
+// Starts the server on test/old_data, which the release of 9 January 2027 saved. That release took
+// text that looks blank, and kept no topics or dates in a history. An earlier admin did the work.
+import calls { Edit }
+import test_tabs { css }
+import server/scenarios { anonymous }
+import ../share/wording { Pair, Wording }
+import ./account { signed_in }
+import ./detail
+import ./drafting
+import ./helpers { confirmation, decision, editor, english, officer, translator, welsh }
+import ./main { play_on }
+import ./noticeboard
+import ./publishing
+import ./translating
+
+with scenarios, test_tabs
+
+const header: [u8] = embed "../test/old_data/state.0"
+const journal: [u8] = embed "../test/old_data/state.1"
+const journal_end: [u8] = embed "../test/old_data/state.end"
+
+fn play_on_old_data(scene: fn()) {
+  play_on(
+    [("data/state.0", header), ("data/state.1", journal), ("data/state.end", journal_end)],
+    scene,
+  )
+}
+
+const blank = "\u{200b}"
+
+// Drafted with a blank English title, given a new topic and a date, confirmed and published.
+const public_id = "9d286ee7e226bf1586"
+
+// Reconciled with a blank note and given a blank comment. Its English title and text were then
+// edited to be blank, and that job is open.
+const waiting_id = "77d696c0ee53cf1f28"
+
+fn untitled() -> Wording { Wording { ..english("Monday"), title: blank } }
+
+test "an old notice with a blank title stays up, and can be corrected and taken down" {
+  play_on_old_data(() => {
+    up = anonymous().send(Server.noticeboard.get(public_id))
+    expect up.pair == Pair { welsh: welsh("Llun"), english: untitled() }
+    expect up.topic is :roads and "{up.at}" == "2027-01-09T06:29:40.785Z"
+    expect anonymous().open_tab("/").texts(css("article p")).has("Bins go out on Monday.")
+
+    tab = officer().open_tab("/board/{public_id}")
+    expect tab.texts(css(".history .event")) == [
+      "Admin published it",
+      "Admin confirmed that both agree",
+      "Admin changed its topic or date",
+      "Admin drafted it",
+    ]
+    expect tab.count(css(".history li p:not(details p)")) == 4
+
+    tab.click("Edit the English")
+    tab.type("English title", "Bins")
+    tab.click("Save")
+    elin = editor()
+    expect elin.send(Server.detail.get(public_id)).texts.english == english("Monday")
+    expect anonymous().send(Server.noticeboard.get(public_id)) == up
+    elin.send(Server.publishing.take_down(decision(elin, public_id)))
+    expect anonymous().send(Server.noticeboard.get(public_id)) fails e and e.kind is :not_found
+  })
+}
+
+test "old blank notes still open, and a job whose source is blank can still be closed" {
+  play_on_old_data(() => {
+    (tesni, source) = (translator(), Wording { title: blank, body: blank })
+    shown = tesni.send(Server.detail.get(waiting_id))
+    expect shown.texts.english == source
+    expect shown.history.items.filter_map(it => it.note) == [blank, blank]
+
+    typed = Pair { welsh: welsh("Mawrth"), english: source }
+    tesni.send(Server.translating.confirm(waiting_id, confirmation(1, 2, typed)))
+    expect tesni.send(Server.detail.get(waiting_id)).agreed == typed
+  })
+}
