@@ -4,9 +4,14 @@ import time
 import server/scenarios { anonymous, becomes_true, wait }
 import ./account { signed_in }
 import ./detail
-import ./helpers { agreed, translator, drafting_in, change_day, drafted, editor, english, officer }
+import ./helpers {
+  agreed, change_day, confirmation, decision, drafted, drafting_in, editor, english, officer, pair,
+  translator,
+}
 import ./main { play }
 import ./people { invited }
+import ./publishing
+import ./translating
 
 test "a notice can be drafted in either language, but not by a visitor" with scenarios, test_tabs {
   play(() => {
@@ -77,6 +82,28 @@ test "a notice can't be needed by a day that has passed, but a late one's topic 
     roads = Details { ..today, topic: :roads }
     _ = owen.send(Server.drafting.set_details(id, Edit.of(today, roads)))
     expect owen.send(Server.detail.get(id)).details == roads
+  })
+}
+
+test "a notice keeps its topic and its date through all other work on it" with scenarios {
+  play(() => {
+    (owen, tesni, elin) = (officer(), translator(), editor())
+    details = Details { topic: :roads, needed_by: time.Date.parse("2090-03-12") }
+    id = owen.send(drafting_in(:english, english("Monday"), details))
+    for step in 0..7 {
+      match step {
+        0 => tesni.send(Server.translating.take_job(id, none))
+        1 => tesni.send(Server.translating.give_back(id))
+        2 => owen.send(Server.drafting.comment(id, "Is it Monday?"))
+        3 => change_day(owen, id, :english, "Monday", "Friday")
+        4 => elin.send(Server.publishing.archive(decision(elin, id)))
+        5 => elin.send(Server.publishing.restore(decision(elin, id)))
+        else =>
+          tesni.send(Server.translating.confirm(id, confirmation(0, 2, pair("Gwener", "Friday"))))
+      }
+
+      expect owen.send(Server.detail.get(id)).details == details
+    }
   })
 }
 

@@ -1,5 +1,6 @@
 // These tests break each rule in `State.rules` on purpose. The mutations never do, so nothing else
 // would notice if a rule were weakened or removed.
+import time
 import ../share/wording { Language, Pair, Versions, Wording }
 import ./history { Change, Event }
 import ./notice { Agreement, Confirmation, Details, Side }
@@ -210,6 +211,18 @@ test "the history has the wording before and after" {
   wrong: List<Change> = each([], [change, change], [Change { ..change, version: 1 }])
   expect broken_with(entry_for(:edited, wrong), was, now)
     == "the history has the wording before and after"
+}
+
+fn needed_in_march(topic: Topic) -> Details {
+  Details { topic, needed_by: time.Date.parse("2090-03-12") }
+}
+
+test "giving a job back can't wipe a deadline" {
+  was = Notice { ..edited_in([:english]), details: needed_in_march(:roads), taken_by: "tes" }
+  given_back = Notice { ..was, taken_by: none }
+  expect broken_by(was, given_back, event: :job_given_back) == ""
+  wiped = Notice { ..given_back, details: Details { topic: :roads } }
+  expect broken_by(was, wiped, event: :job_given_back) == "no other work changes a topic or a date"
 }
 
 fn put_up(edit current: State, up: Pair) {
