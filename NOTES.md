@@ -13,7 +13,7 @@ The brief leaves these open. Each says what the app does today.
 4. A confirmation is refused if either text has changed since the translator opened it.
 5. A notice that was edited on both sides always has to be reconciled, with a note of how.
 6. A translation never changes the text that it was made from.
-7. Nobody's edit is overwritten by someone who hadn't seen it.
+7. Nobody's edit is overwritten by someone who hadn't seen it. A topic or a date changes only when someone saves a new one, or Publish clears the date.
 8. No notice is ever deleted, and its history is never rewritten.
 9. Visitors learn nothing of drafts, comments or staff. The one exception is that notices drafted before 9 January 2027 keep their ids, so that links to them work, and those ids begin with the time of drafting.
 10. An editor publishes only the pair that they read.

@@ -34,6 +34,9 @@ claim never uses private_rows.read_as except [
 // promises.stet ties to what was sent. package.stet stops other code from calling those mutations.
 claim never uses state.State.put_notice except [saving.save_content]
 
+// A saved notice is a private row, so this stops a new method of State from writing one.
+claim never uses private_rows.Private.new except [state.State.put_notice, saving.record]
+
 claim never uses saving.save_content except [
   saving.save,
   drafting.draft,

@@ -2,7 +2,7 @@
 // change to these. They read the fields themselves, so that they don't share a slip in notice.stet.
 import ../share/wording { Pair }
 import ./history { Entry, Event }
-import ./notice { Notice, Side }
+import ./notice { Details, Notice, Side }
 import ./state { Publication }
 
 pub fn is_newly_agreed(was: Notice, now: Notice) -> Bool { now.agreement != was.agreement }
@@ -88,4 +88,13 @@ pub fn names_the_change(entry: Entry, was: Notice, now: Notice) -> Bool {
     and (event is not :reconciled or entry.note == now.agreement?.reconciliation)
     and (event is :archived) == (now.is_archived and not was.is_archived)
     and (event is :restored) == (was.is_archived and not now.is_archived)
+}
+
+// What an event may do to the topic and the date of a notice that's already there.
+pub fn allows_details(event: Event, was: Details, now: Details) -> Bool {
+  match event {
+    :details_changed => true
+    :published => now == Details { ..was, needed_by: none }
+    else => now == was
+  }
 }

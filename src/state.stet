@@ -208,6 +208,13 @@ pub State is saved_state.Stored {
     kept_quoted = tx.keeps_rule("the history has the wording before and after", are_quoted)
     proved require kept_quoted
 
+    are_left = all_entries(reader, before, after, (id, entry, was, now) => {
+      not before.notices.has(id) or rules.allows_details(entry.event, was.details, now.details)
+    })
+
+    kept_details = tx.keeps_rule("no other work changes a topic or a date", are_left)
+    proved require kept_details
+
     by_translators = terms.all_changes(before.terms, (_, _, _) => role.may(:translate))
     kept_glossary = tx.keeps_rule("only a translator changes the glossary", by_translators)
     proved require kept_glossary

@@ -225,6 +225,47 @@ test "giving a job back can't wipe a deadline" {
   expect broken_by(was, wiped, event: :job_given_back) == "no other work changes a topic or a date"
 }
 
+test "no other work changes a topic or a date" {
+  rule = "no other work changes a topic or a date"
+  dated = needed_in_march(:roads)
+  details = each(
+    Details { topic: :roads },
+    Details { topic: :care },
+    needed_in_march(:care),
+    Details { ..dated, needed_by: time.Date.parse("2090-03-19") },
+  )
+
+  (agreed, one_way) = (edited_in([]), edited_in([:english]))
+  cases: [(Notice, Notice, List<Event>)] = [
+    (agreed, agreed, [:commented, :job_taken, :job_given_back]),
+    (agreed, one_way, [:drafted, :edited]),
+    (one_way, forced(one_way, pair("golygwyd", "edited")), [:confirmed]),
+    (agreed, Notice { ..agreed, is_archived: true }, [:archived]),
+  ]
+
+  for (was, now, events) in cases {
+    for event in events {
+      before = Notice { ..was, details: dated }
+      expect broken_by(before, Notice { ..now, details: dated }, :admin, event: event) == ""
+      expect broken_by(before, Notice { ..now, details }, :admin, event: event) == rule
+    }
+  }
+
+  for event in [Event.published, Event.taken_down] {
+    var before = holding(Notice { ..agreed, details: dated })
+    if event is :taken_down { put_up(edit before, pair("Llun", "Monday")) }
+    broken = broken_rule(before, :editor, current => {
+      current.published.remove("1")
+      if event is :published { put_up(edit current, pair("Llun", "Monday")) }
+      current.put_notice("1", Notice { ..agreed, details, decision_count: 1 })
+      add_entry(edit current, "b", event)
+    })
+
+    is_met = event is :published and details == Details { topic: :roads }
+    expect (broken == rule) == not is_met
+  }
+}
+
 fn put_up(edit current: State, up: Pair) {
   at = Moment.epoch()
   current.published.put("1", Publication { pair: up, topic: :council, first_at: at, at })
