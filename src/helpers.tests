@@ -69,3 +69,8 @@ pub fn change_day(person: TestClient, id: Str, language: Language, from: Str, to
 
   _ = person.send(Server.drafting.revise(id, language, change))
 }
+
+pub fn change_details(person: TestClient, id: Str, to: Details) {
+  was = person.send(Server.detail.get(id)).details
+  _ = person.send(Server.drafting.set_details(id, Edit.of(was, to)))
+}
