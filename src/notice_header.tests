@@ -1,13 +1,18 @@
 // What a notice's screen says of its topic, when that isn't the one that visitors see.
+import calls { Edit }
 import test_tabs { BrowserTab, css }
-import server/scenarios { anonymous, wait }
+import server/scenarios { TestClient, anonymous, wait }
 import ../share/topics { Topic }
+import ../share/wording { Language, Pair, Wording }
+import ./account { signed_in }
+import ./detail
+import ./drafting
 import ./helpers {
   agreed, change_day, change_details, confirmation, decision, editor, officer, pair, published,
   translator,
 }
 import ./main { play }
-import ./notice { Details }
+import ./notice { Confirmation, Details }
 import ./notice_screen { marked }
 import ./noticeboard
 import ./publishing
@@ -91,5 +96,78 @@ test "a notice that isn't public gets no mark when its topic changes" {
     change_details(owen, id, Details { topic: :roads })
     tab = elin.open_tab("/board/{id}")
     expect topic_marks(tab) == [] and tab.has_text(css(".facts"), "Roads and transport")
+  })
+}
+
+// ## Any run of work
+
+table Subject | topic: Topic | label: Str {
+  bins        | :waste       | "Bins and recycling"
+  roads       | :roads       | "Roads and transport"
+  housing     | :housing     | "Housing"
+}
+
+fn label_of(topic: Topic) -> Str {
+  Subject.all.first_where(it => it.topic == topic)?.label else ""
+}
+
+// Retitling a language twice puts it back as it was.
+type Work = file_under(Subject) | retitle(Language) | confirm | publish | take_down
+type Works = List<Work> where it.size <= 8
+
+// The server refuses whatever doesn't fit the notice's stage.
+fn Work.carry_out(self, admin: TestClient, id: Str) {
+  shown = admin.send(Server.detail.get(id))
+  pair = Pair { welsh: shown.texts.welsh else never, english: shown.texts.english else never }
+  match self {
+    :file_under(subject) => change_details(admin, id, Details { topic: subject.topic })
+    :retitle(language) => {
+      was = pair.wording(language)
+      now = Wording { ..was, title: was.title.strip_suffix(" 2") else "{was.title} 2" }
+      _ = admin.send(Server.drafting.revise(id, language, Edit.of(some(was), some(now))))
+    }
+    :confirm => {
+      sent = Confirmation { opened: shown.versions, pair, reconciliation: "Both." }
+      _ = admin.post_call(Server.translating.confirm(id, sent))
+    }
+    :publish => _ = admin.post_call(Server.publishing.publish(decision(admin, id)))
+    :take_down => _ = admin.post_call(Server.publishing.take_down(decision(admin, id)))
+  }
+}
+
+test "the screen shows just what Publish would change for visitors" (works: Works) {
+  set_time_limit(2m)
+  play(() => {
+    admin = signed_in("admin")
+    id = published(admin, admin, admin)
+    tab = admin.open_tab("/board/{id}")
+    for work in works {
+      work.carry_out(admin, id)
+      wait(2s)
+      up = anonymous().send(Server.noticeboard.list("", none, 1)).notices.first() else {
+        expect topic_marks(tab) == []
+        continue
+      }
+
+      next = admin.send(Server.detail.get(id))
+      (now_under, next_under) = (label_of(up.topic), label_of(next.details.topic))
+      expect tab.has_text(css(".facts"), now_under)
+      expect topic_on_public_tab(tab) == ["Topic: {now_under}"]
+
+      var expected = List<Text>()
+      if now_under != next_under {
+        expected.push(
+          "Visitors see it under {now_under}. It will go under {next_under} with the next Publish."
+        )
+      }
+
+      if tab.is_visible("Publish this revision") {
+        reworded = Language.all.filter(it => next.texts.wording(it) != up.pair.wording(it))
+        expect Language.all.filter(it => marked(tab, it.name) != ([], [])) == reworded
+        if reworded.is_empty() { expected.push(only_topic) }
+      }
+
+      expect topic_marks(tab) == expected
+    }
   })
 }
