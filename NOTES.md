@@ -18,6 +18,7 @@ The brief leaves these open. Each says what the app does today.
 9. Visitors learn nothing of drafts, comments or staff. The one exception is that notices drafted before 9 January 2027 keep their ids, so that links to them work, and those ids begin with the time of drafting.
 10. An editor publishes only the pair that they read.
 11. An archived notice is off the public page, and takes comments and nothing else until it's restored.
+12. An editor is shown every change of wording or topic that Publish will make to a public notice.
 
 | Who | May |
 |-|-|
@@ -39,6 +40,8 @@ The brief leaves these open. Each says what the app does today.
 - A notice's topic and its "needed by" date belong to neither language, so changing them opens no job. A new date can't be in the past, by UK time.
 - Taking a job tells colleagues who is on it, and locks nothing. Another translator may take it over or confirm it.
 - A new topic reaches visitors only when an editor publishes it. Publishing clears the "needed by" date, so an editor is stopped once if that has changed since they looked.
+- A public notice's heading and its "On the public page" tab name the topic that visitors see. If it has a new one, its screen and its job's name both. Once it's ready with the same wording, they say that only the topic is changing for visitors, even if Publish will also clear a date. The board and the list of all notices go by the new topic.
+- Visitors aren't shown a text's blank lines, so a change to those isn't marked.
 - Publish can be pressed only while the latest wording is on the screen, with neither language open for editing.
 - A notice has to be taken down before it's archived, and is restored with whatever job it had.
 - A translator's unfinished work is kept on their device, and not on the server. If a text changes meanwhile, or while the job's screen is open, they have to say that they've read the change before they can confirm. That holds even if a colleague has confirmed in between.

@@ -48,9 +48,11 @@ h1 { overflow-wrap: anywhere }
 .banner > svg { width: 1.5rem; height: 1.5rem }
 .banner > [role=status] { flex: 1 1 14rem }
 .banner p { max-width: none; margin: 0 }
+.banner .topic-change { margin-top: .5rem; padding: .4rem .7rem; border: 1px solid var(--flag-edge); border-radius: var(--radius); background: var(--flag) }
 .banner button:not(.primary) { border: 1px solid var(--border); background: var(--card) }
 .banner > .row:empty { display: none }
 
+.public-topic { margin: 0 0 .75rem }
 .panes:not([hidden]) { display: grid; grid-template-columns: repeat(2, minmax(0, 1fr)); gap: 1rem }
 @media (max-width: 46rem) { .panes:not([hidden]) { grid-template-columns: minmax(0, 1fr) } }
 .pane { display: flex; flex-direction: column; gap: .75rem; padding: .75rem 1.25rem 1.25rem; border: 1px solid var(--border); border-top: 3px solid var(--english); border-radius: var(--radius); background: var(--card) }

@@ -1,5 +1,6 @@
 // All that the staff see of one notice.
 import server/backend { User }
+import ../share/topics { Topic }
 import ../share/wording { Job, Note, Pair, Texts, Versions }
 import ./access
 import ./account { name_of }
@@ -37,6 +38,7 @@ pub data Detail {
   agreed: Pair?,
   agreement_count: Int,
   published: Pair?,
+  published_topic: Topic?,
   decision: Decision,
   history: HistoryPage,  // the newest page
 }
@@ -55,6 +57,7 @@ export query get(user: User, db: State, id: Text) -> Detail {
     agreed: saved.agreement?.pair,
     agreement_count: saved.agreement_count(),
     published: publication?.pair,
+    published_topic: publication?.topic,
     decision: Decision { id, standing: saved.standing() },
     history: history_page(user, db, id, ""),
   }

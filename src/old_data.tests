@@ -4,9 +4,7 @@ import calls { Edit }
 import test_tabs { css }
 import server/scenarios { anonymous }
 import ../share/wording { Pair, Wording }
-import ./account { signed_in }
 import ./detail
-import ./drafting
 import ./helpers { confirmation, decision, editor, english, officer, translator, welsh }
 import ./main { play_on }
 import ./noticeboard

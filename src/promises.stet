@@ -8,6 +8,7 @@ import ../share/wording { Language, Texts, Wording }
 import ./detail
 import ./drafting { NewNotice }
 import ./notice { Confirmation, Details, Notice }
+import ./noticeboard
 import ./publishing { Decision }
 import ./roles
 import ./rules
@@ -200,6 +201,22 @@ pub fn no_wording_is_confirmed_unread(
 }
 
 // ## Editors
+
+// An editor's screen marks what Publish will change by comparing with these.
+pub fn what_is_sent_as_public_is_what_visitors_get(
+  user: User,
+  db: State,
+  id: Text,
+) -> ProofOnly<Bool> fails nothing {
+  claim result
+
+  shown = detail.get(user, db, id) catch _ { return proof_only(true) }
+  up = noticeboard.get(none, db, id) catch _ {
+    return proof_only(shown.published is none and shown.published_topic is none)
+  }
+
+  proof_only(shown.published == up.pair and shown.published_topic == up.topic)
+}
 
 // Whether this is an editor, whose screen showed the notice as it stands.
 spec fn may_decide(db: State, tx: Tx, seen: Decision) -> Bool {

@@ -205,7 +205,9 @@
   "site/src/notice_header.Say.archived: This notice is off the board, and can't be edited.": "Nid yw'r hysbysiad hwn ar y bwrdd, ac nid oes modd ei olygu.",
   "site/src/notice_header.Say.into_english: The Welsh has new wording, and is waiting for its English.": "Mae geiriad newydd yn y Gymraeg, ac mae'n aros am y Saesneg.",
   "site/src/notice_header.Say.into_welsh: The English has new wording, and is waiting for its Welsh.": "Mae geiriad newydd yn y Saesneg, ac mae'n aros am y Gymraeg.",
+  "site/src/notice_header.Say.new_topic: Visitors see it under {public}. It will go under {next} with the next Publish.": "Mae ymwelwyr yn ei weld o dan ‘{public}’. Bydd yn mynd o dan ‘{next}’ pan gaiff ei gyhoeddi nesaf.",
   "site/src/notice_header.Say.not_public: Not public": "Ddim yn gyhoeddus",
+  "site/src/notice_header.Say.only_topic: Only the topic is changing for visitors.": "Dim ond y pwnc sy'n newid i ymwelwyr.",
   "site/src/notice_header.Say.public: On the public page": "Ar y dudalen gyhoeddus",
   "site/src/notice_header.Say.published: Visitors see the latest wording.": "Mae ymwelwyr yn gweld y geiriad diweddaraf.",
   "site/src/notice_header.Say.ready: A translator has confirmed that both languages agree.": "Mae cyfieithydd wedi cadarnhau bod y ddwy iaith yn cyfateb.",
@@ -218,6 +220,7 @@
   "site/src/notice_screen.Say.change_in: {language, select, welsh {Edit the Welsh} other {Edit the English}}": "{language, select, welsh {Golygu'r Gymraeg} other {Golygu'r Saesneg}}",
   "site/src/notice_screen.Say.latest: Latest wording": "Y geiriad diweddaraf",
   "site/src/notice_screen.Say.not_written: Not written yet.": "Heb ei ysgrifennu eto.",
+  "site/src/notice_screen.Say.public_topic: Topic: {topic}": "Pwnc: {topic}",
   "site/src/notice_screen.Say.since_published: Changes since it was published": "Newidiadau ers ei gyhoeddi",
   "site/src/notice_screen.Say.versions: Versions": "Fersiynau",
   "site/src/people_screen.Say.actions: Actions": "Gweithredoedd",

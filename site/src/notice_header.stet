@@ -7,17 +7,19 @@ import ../../src/detail { Detail }
 import ./marks { NeededBy, StageMark }
 import ./names
 
-table Say              | text: Literal? {
-  public               | `On the public page`
-  not_public           | `Not public`
-  reconcile            | `Both languages have new wording, so a translator has to reconcile them.`
-  into_welsh           | `The English has new wording, and is waiting for its Welsh.`
-  into_english         | `The Welsh has new wording, and is waiting for its English.`
-  ready                | `A translator has confirmed that both languages agree.`
-  published            | `Visitors see the latest wording.`
-  archived             | `This notice is off the board, and can't be edited.`
-  stays_up             | `Visitors still see the last published pair.`
-  taken_by(name: Text) | `{name} has the job.`
+table Say                             | text: Literal? {
+  public                              | `On the public page`
+  not_public                          | `Not public`
+  reconcile                           | `Both languages have new wording, so a translator has to reconcile them.`
+  into_welsh                          | `The English has new wording, and is waiting for its Welsh.`
+  into_english                        | `The Welsh has new wording, and is waiting for its English.`
+  ready                               | `A translator has confirmed that both languages agree.`
+  published                           | `Visitors see the latest wording.`
+  archived                            | `This notice is off the board, and can't be edited.`
+  stays_up                            | `Visitors still see the last published pair.`
+  new_topic(public: Text, next: Text) | `Visitors see it under {public}. It will go under {next} with the next Publish.`
+  only_topic                          | `Only the topic is changing for visitors.`
+  taken_by(name: Text)                | `{name} has the job.`
 }
 
 Say is translated
@@ -31,7 +33,7 @@ pub view NoticeHeader(notice: Detail, children: view() = view() {}) {
     <hgroup>
       <h1 lang={@language.tag()}>{@title}</h1>
       <p class="facts">
-        {names.topic(notice.details.topic)}
+        {names.topic(notice.published_topic else notice.details.topic)}
         if notice.published is none {
           <span class="badge">{say(:not_public)}</span>
         } else {
@@ -58,9 +60,23 @@ pub view StageBanner(notice: Detail, children: view() = view() {}) {
     <div role="status">
       <strong>{names.stage(notice.stage)}</strong>
       <p>{explanation(notice)}</p>
+      <TopicChange notice={notice}/>
     </div>
     <div class="row">children()</div>
   </div>
+}
+
+view TopicChange(notice: Detail) {
+  if notice.published_topic is some(public) and public != notice.details.topic {
+    <p class="topic-change">
+      <span>{say(:new_topic(names.topic(public), names.topic(notice.details.topic)))}</span>
+
+      // While a job is open, the wording that will go up isn't known yet.
+      if notice.stage is :ready and notice.agreed == notice.published {
+        " " <span>{say(:only_topic)}</span>
+      }
+    </p>
+  }
 }
 
 fn explanation(notice: Detail) -> Text {

@@ -10,6 +10,7 @@ import ./editor_buttons { EditorButtons }
 import ./figures { FigureCheck }
 import ./history_list { HistoryList }
 import ./layout { StaffLayout }
+import ./names
 import ./notice_editors { DetailsEditor, WordingEditor, draft_name }
 import ./notice_header { NoticeHeader, StageBanner }
 import ./translator_buttons { TranslatorButtons }
@@ -20,6 +21,7 @@ table Say                       | text: Literal? {
   latest                        | `Latest wording`
   agreed                        | `Last agreed`
   public                        | `On the public page`
+  public_topic(topic: Text)     | `Topic: {topic}`
   details                       | `Topic and date`
   change                        | `Edit`
   change_in(language: Language) | `{language, select, welsh {Edit the Welsh} other {Edit the English}}`
@@ -92,6 +94,9 @@ view NoticeScreen(id: Text) at "/board/{id}" in StaffLayout {
       />
     </div>
     if @shown is :agreed and @notice.agreed is some(pair) { <PairPanes pair={pair}/> }
+    if @shown is :public and @notice.published_topic is some(topic) {
+      <p class="public-topic">{say(:public_topic(names.topic(topic)))}</p>
+    }
     if @shown is :public and @notice.published is some(pair) { <PairPanes pair={pair}/> }
   </tabs.Panel>
   <HistoryList id={id} newest={@notice.history}/>
