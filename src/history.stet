@@ -1,6 +1,6 @@
 // The record of what has happened to a notice, which is only ever added to.
 import ../share/wording { Language, Note, Wording }
-import ./notice { Notice }
+import ./notice { Details, Notice }
 
 pub type Event =
   | drafted
@@ -19,7 +19,16 @@ pub type Event =
 // One language's wording before and after an event. `version` is the one that the event made.
 pub data Change { key language: Language, before: Wording?, after: Wording, version: Int }
 
-pub data Entry { event: Event, user_id: Text, at: Moment, note: Note?, changes: List<Change> }
+pub data DetailsChange { before: Details, after: Details }
+
+pub data Entry {
+  event: Event,
+  user_id: Text,
+  at: Moment,
+  note: Note?,
+  changes: List<Change>,
+  details: DetailsChange? = none,  // An early release's entries have none, whatever they changed.
+}
 
 pub fn changes_between(was: Notice, now: Notice) -> List<Change> {
   // The rules call this too, so only these claims would notice a slip in it.

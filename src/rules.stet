@@ -98,3 +98,9 @@ pub fn allows_details(event: Event, was: Details, now: Details) -> Bool {
     else => now == was
   }
 }
+
+// `was` is none for a new notice, whose first topic and date aren't a change.
+pub fn gives_details(entry: Entry, was: Details?, now: Details) -> Bool {
+  if was is none or was == now { return entry.details is none }
+  entry.details?.before == was and entry.details?.after == now
+}

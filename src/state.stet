@@ -215,6 +215,17 @@ pub State is saved_state.Stored {
     kept_details = tx.keeps_rule("no other work changes a topic or a date", are_left)
     proved require kept_details
 
+    are_given = all_entries(reader, before, after, (id, entry, was, now) => {
+      rules.gives_details(
+        entry,
+        if before.notices.has(id) { was.details } else { none },
+        now.details,
+      )
+    })
+
+    kept_given = tx.keeps_rule("the history has the topic and the date before and after", are_given)
+    proved require kept_given
+
     by_translators = terms.all_changes(before.terms, (_, _, _) => role.may(:translate))
     kept_glossary = tx.keeps_rule("only a translator changes the glossary", by_translators)
     proved require kept_glossary

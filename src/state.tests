@@ -2,7 +2,7 @@
 // would notice if a rule were weakened or removed.
 import time
 import ../share/wording { Language, Pair, Versions, Wording }
-import ./history { Change, Event }
+import ./history { Change, DetailsChange, Event }
 import ./notice { Agreement, Confirmation, Details, Side }
 
 fn words(text: Str) -> Wording { Wording { title: "Notice", body: "{text}" } }
@@ -263,6 +263,26 @@ test "no other work changes a topic or a date" {
 
     is_met = event is :published and details == Details { topic: :roads }
     expect (broken == rule) == not is_met
+  }
+}
+
+test "the history has the topic and the date before and after" {
+  rule = "the history has the topic and the date before and after"
+  (before, after) =
+    (needed_in_march(:roads), each(needed_in_march(:care), Details { topic: :roads }))
+  was = Notice { ..edited_in([]), details: before }
+  now = Notice { ..was, details: after }
+  entry = Entry { ..entry_for(:details_changed), details: DetailsChange { before, after } }
+  expect broken_with(entry, was, now) == ""
+  expect broken_with(entry, was, was) == rule
+  wrong: [DetailsChange?] = [
+    none,
+    DetailsChange { before: after, after },
+    DetailsChange { before, after: before },
+  ]
+
+  for details in wrong {
+    expect broken_with(Entry { ..entry, details }, was, now) == rule
   }
 }
 
