@@ -3,7 +3,6 @@
 ## Open questions
 The brief leaves these open. Each says what the app does today.
 
-- **Should the history keep old topics and dates, and an editor be shown which topic is public?** It says only that someone changed one. A new topic goes up with the next Publish, and the editor sees it under the title, with no mark that it's new.
 - **Should a title or a text of invisible characters be refused?** One that's only a zero-width space is accepted, and shows as blank. The editor would see that before publishing.
 
 ## Rules that must always hold
@@ -19,6 +18,8 @@ The brief leaves these open. Each says what the app does today.
 10. An editor publishes only the pair that they read.
 11. An archived notice is off the public page, and takes comments and nothing else until it's restored.
 12. An editor is shown every change of wording or topic that Publish will make to a public notice.
+13. A topic or a date changes only with an entry in the history that gives it before and after.
+14. Everything that an earlier release saved still opens, and visitors see it as before.
 
 | Who | May |
 |-|-|
@@ -46,6 +47,7 @@ The brief leaves these open. Each says what the app does today.
 - A notice has to be taken down before it's archived, and is restored with whatever job it had.
 - A translator's unfinished work is kept on their device, and not on the server. If a text changes meanwhile, or while the job's screen is open, they have to say that they've read the change before they can confirm. That holds even if a colleague has confirmed in between.
 - A figure that's in only one language gets a warning, for the translator and then the editor. It stops nothing.
+- A draft's first topic and date aren't a change, so its entry doesn't give them. Entries from before rule 13 say only that the topic or date was changed, and so does a card on the board.
 - A notice's history is shown 50 entries at a time, newest first.
 - Dates and times are shown in UK time, wherever the reader is.
 - The app's own words follow the browser's language until the reader picks one. A notice is always shown in both, with the Welsh first.

@@ -4,7 +4,7 @@ import ../share/topics { Topic }
 import ../share/wording { Job, Note, Pair, Texts, Versions }
 import ./access
 import ./account { name_of }
-import ./history { Change, Event }
+import ./history { Change, DetailsChange, Event }
 import ./notice { Details }
 import ./publishing { Decision }
 import ./stage { Stage }
@@ -17,6 +17,7 @@ pub data HistoryItem {
   at: Moment,
   note: Note?,
   changes: List<Change>,
+  details: DetailsChange?,
 }
 
 // Anyone on the staff can add to a history without end, so no reply may hold all of one.
@@ -78,6 +79,7 @@ fn history_page(user: User, db: State, id: Str, cursor: Str) -> HistoryPage {
       at: entry.at,
       note: entry.note,
       changes: entry.changes,
+      details: entry.details,
     }
   })
 

@@ -1,6 +1,9 @@
 import test_tabs { css, open_blank_tab, open_tab }
+import time
 import server/scenarios { wait }
+import ./helpers { change_details }
 import ./main { play }
+import ./notice { Details }
 import ./sample { reword }
 
 with scenarios, test_tabs
@@ -35,5 +38,19 @@ test "a translator who works in Welsh is refused in Welsh" {
     wait(2s)
     tab.click("Cadarnhau bod y ddwy'n cyfateb")
     expect tab.screen().contains("felly ni chadarnhawyd dim")
+  })
+}
+
+test "a change of topic and date is told in Welsh" {
+  play(() => {
+    week = sample.week()
+    details = Details { topic: :housing, needed_by: time.Date.parse("2090-03-12") }
+    change_details(week.owen, week.bridge, details)
+    tab = week.elin.open_tab("/board/{week.bridge}?lang=cy")
+    expect tab.has_text(css(".topic-change"), "Bydd yn mynd o dan ‘Tai’")
+    expect tab.texts(css(".details-change")) == [
+      "Newidiwyd y pwnc o ‘Ffyrdd a thrafnidiaeth’ i ‘Tai’.",
+      "Nid oedd dyddiad ‘angen erbyn’, a gosodwyd 12 Mawrth 2090.",
+    ]
   })
 }

@@ -80,7 +80,10 @@ test "a topic that's changed back isn't marked, and both changes are in the hist
     for topic in [Topic.roads, Topic.waste] { change_details(owen, id, Details { topic }) }
     tab = owen.open_tab("/board/{id}")
     expect tab.texts(css(".banner strong")) == ["Published"] and topic_marks(tab) == []
-    expect tab.texts(css(".history .event")).count(it => it.contains("changed its topic")) == 2
+    expect tab.texts(css(".details-change")) == [
+      "The topic was Roads and transport, and became Bins and recycling.",
+      "The topic was Bins and recycling, and became Roads and transport.",
+    ]
   })
 }
 

@@ -1,6 +1,7 @@
 // Runs generated work through the real server, often from a screen that's out of date, and compares
 // what the staff and visitors then see with a plain model of NOTES.md.
 import calls { Edit, Seen }
+import time
 import server/scenarios { TestClient, anonymous, kill, start }
 import ../share/topics { Topic }
 import ../share/wording { Language, Pair, Texts, Wording }
@@ -23,6 +24,7 @@ fn Day.wording(self, language: Language) -> Wording {
 type Work =
   | revise(Language, Day)
   | change_topic
+  | change_date
   | confirm(Day)
   | publish
   | take_down
@@ -37,7 +39,8 @@ type Steps = List<Step> where it.size <= 30
 // It has no versions or counts, and just remembers what has happened since the screen was opened.
 data Model {
   texts: Pair,
-  topic: Topic = :waste,
+  details: Details = Details { topic: :waste },
+  details_changes: List<(Details, Details)> = [],
   edited: List<Language> = [],
   up: (Pair, Topic)?,
   is_archived: Bool = false,
@@ -48,7 +51,7 @@ data Model {
 
 // Returns whether the work is accepted.
 fn Model.apply(edit self, work: Work, screen: Detail) -> Bool {
-  is_current = not @is_reworded_since and not @is_decided_since and screen.details.topic == @topic
+  is_current = not @is_reworded_since and not @is_decided_since and screen.details == @details
   match work {
     :revise(language, day) => {
       if @is_archived or screen.texts.wording(language) != @texts.wording(language) { return false }
@@ -59,9 +62,9 @@ fn Model.apply(edit self, work: Work, screen: Detail) -> Bool {
       @is_reworded_since = true
       @events.push(:edited)
     }
-    :change_topic => {
-      if @is_archived or screen.details.topic != @topic { return false }
-      @topic = other_topic(@topic)
+    :change_topic | :change_date => {
+      if @is_archived or screen.details != @details { return false }
+      @set_details(typed_details(screen, work))
       @events.push(:details_changed)
     }
     :confirm(day) => {
@@ -73,8 +76,9 @@ fn Model.apply(edit self, work: Work, screen: Detail) -> Bool {
     }
     :publish => {
       if not is_current or @is_archived or not @edited.is_empty() { return false }
-      if @up == some((@texts, @topic)) { return false }
-      @up = (@texts, @topic)
+      if @up == some((@texts, @details.topic)) { return false }
+      @up = (@texts, @details.topic)
+      @set_details(Details { topic: @details.topic })
       @events.push(:published)
     }
     :take_down => {
@@ -90,12 +94,32 @@ fn Model.apply(edit self, work: Work, screen: Detail) -> Bool {
     :comment => @events.push(:commented)
   }
 
-  if work is not :revise(_, _) | :change_topic | :comment { @is_decided_since = true }
+  if work is not :revise(_, _) | :change_topic | :change_date | :comment {
+    @is_decided_since = true
+  }
+
   true
 }
 
-fn other_topic(topic: Topic) -> Topic {
-  if topic is :waste { :roads } else { :waste }
+fn Model.set_details(edit self, details: Details) {
+  if details != @details { @details_changes.push((@details, details)) }
+  @details = details
+}
+
+// The topic swaps between two, and the date is set, moved and removed in turn.
+fn typed_details(screen: Detail, work: Work) -> Details {
+  was = screen.details
+  if work is :change_topic {
+    return Details { ..was, topic: if was.topic is :waste { :roads } else { :waste } }
+  }
+
+  needed_by = match was.needed_by?.day {
+    none => time.Date.parse("2090-03-12")
+    some(12) => time.Date.parse("2090-03-19")
+    else => none
+  }
+
+  Details { ..was, needed_by }
 }
 
 // The translator writes `day` in whichever languages the screen's job lets them.
@@ -118,8 +142,8 @@ fn Staff.status_of(self, work: Work, screen: Detail) -> Int {
       change = Edit.of(screen.texts.wording(language), some(day.wording(language)))
       @elin.post_call(Server.drafting.revise(id, language, change))
     }
-    :change_topic => {
-      change = Edit.of(screen.details, Details { topic: other_topic(screen.details.topic) })
+    :change_topic | :change_date => {
+      change = Edit.of(screen.details, typed_details(screen, work))
       @elin.post_call(Server.drafting.set_details(id, change))
     }
     :confirm(day) => {
@@ -163,12 +187,15 @@ fn compare_with_model(steps: [Step]) {
     shown = staff.owen.send(Server.detail.get(id))
     expect shown.texts == Texts { welsh: model.texts.welsh, english: model.texts.english }
     expect shown.history.items.map(it => it.event).reversed() == model.events
+    expect shown.details == model.details
+    expect shown.history.items.filter_map(it => it.details.map(d => (d.before, d.after))).reversed()
+      == model.details_changes
     expect shown.stage == match (model.edited.has(:welsh), model.edited.has(:english)) {
       _ if model.is_archived => :archived
       (true, true) => :reconcile
       (true, false) => :into_english
       (false, true) => :into_welsh
-      _ => if model.up == some((model.texts, model.topic)) { :published } else { :ready }
+      _ => if model.up == some((model.texts, model.details.topic)) { :published } else { :ready }
     }
 
     listed = anonymous().send(Server.noticeboard.list("", none, 1)).notices
@@ -187,6 +214,7 @@ test "any work, at any point in a notice's life, matches that model" with scenar
   set_time_limit(2m)
   life: List<Work> = [
     :revise(:english, :friday),
+    :change_date,
     :confirm(:friday),
     :publish,
     :revise(:welsh, :monday),

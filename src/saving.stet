@@ -2,7 +2,7 @@
 import server/backend { Tx, User }
 import ../share/wording { Note }
 import ./access
-import ./history { Change, Entry, Event }
+import ./history { Change, DetailsChange, Entry, Event }
 import ./notice { Notice }
 import ./rules
 import ./state { State }
@@ -25,8 +25,15 @@ pub fn save_content(
   event: Event,
   note: Note? = none,
 ) {
-  was = if db.notices.has(id) { access.notice(db, user, id) } else { Notice { author_id: "" } }
-  record(edit db, edit tx, id, event, note, history.changes_between(was, changed))
+  is_new = not db.notices.has(id)
+  was = if is_new { Notice { author_id: "" } } else { access.notice(db, user, id) }
+  details: DetailsChange? = if is_new or was.details == changed.details {
+    none
+  } else {
+    DetailsChange { before: was.details, after: changed.details }
+  }
+
+  record(edit db, edit tx, id, event, note, history.changes_between(was, changed), details: details)
   db.put_notice(id, changed)
 }
 
@@ -37,7 +44,8 @@ pub fn record(
   event: Event,
   note: Note?,
   take changes: List<Change>,
+  details: DetailsChange? = none,
 ) {
-  entry = Entry { event, user_id: tx.user_id, at: tx.now, note, changes }
+  entry = Entry { event, user_id: tx.user_id, at: tx.now, note, changes, details }
   db.history.insert((id, tx.new_id()), state.private(entry))
 }

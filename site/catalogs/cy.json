@@ -127,11 +127,18 @@
   "site/src/glossary_screen.Say.remove_term: Remove {term}": "Dileu {term}",
   "site/src/glossary_screen.Say.title: Glossary": "Geirfa",
   "site/src/glossary_screen.Say.welsh_term: Welsh term": "Term Cymraeg",
+  "site/src/history_list.Say.changed_both: {name} changed its topic and date": "Newidiodd {name} y pwnc a'r dyddiad",
+  "site/src/history_list.Say.changed_date: {name} changed its date": "Newidiodd {name} y dyddiad",
+  "site/src/history_list.Say.changed_topic: {name} changed its topic": "Newidiodd {name} y pwnc",
+  "site/src/history_list.Say.date_cleared: The “needed by” date, {before}, was cleared.": "Cliriwyd y dyddiad ‘angen erbyn’, sef {before}.",
+  "site/src/history_list.Say.date_moved: The “needed by” date was {before}, and became {after}.": "Newidiwyd y dyddiad ‘angen erbyn’ o {before} i {after}.",
+  "site/src/history_list.Say.date_set: It had no “needed by” date, and was given {after}.": "Nid oedd dyddiad ‘angen erbyn’, a gosodwyd {after}.",
   "site/src/history_list.Say.heading: History and comments": "Hanes a sylwadau",
   "site/src/history_list.Say.newer: Newer entries": "Cofnodion mwy diweddar",
   "site/src/history_list.Say.older: Older entries": "Cofnodion hŷn",
   "site/src/history_list.Say.prompt: Ask a question, or explain a change": "Gofynnwch gwestiwn, neu esboniwch newid",
   "site/src/history_list.Say.send: Add comment": "Ychwanegu sylw",
+  "site/src/history_list.Say.topic: The topic was {before}, and became {after}.": "Newidiwyd y pwnc o ‘{before}’ i ‘{after}’.",
   "site/src/history_list.Say.wording: {language, select, welsh {Welsh wording} other {English wording}}": "{language, select, welsh {Y geiriad Cymraeg} other {Y geiriad Saesneg}}",
   "site/src/history_list.Say.your_comment: Your comment": "Eich sylw",
   "site/src/job_changes.Say.advice: Your typing is still here. Read what's new before you confirm.": "Mae'r hyn a deipioch yma o hyd. Darllenwch beth sy'n newydd cyn cadarnhau.",

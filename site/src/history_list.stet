@@ -4,18 +4,26 @@ import messages
 import ../../share/wording { Language }
 import ../../src/detail { HistoryItem, HistoryPage }
 import ../../src/drafting
+import ../../src/history { DetailsChange }
 import ./dates { When }
 import ./names
 import ./wording_views { WordingChanges }
 
-table Say                     | text: Literal? {
-  heading                     | `History and comments`
-  your_comment                | `Your comment`
-  prompt                      | `Ask a question, or explain a change`
-  send                        | `Add comment`
-  newer                       | `Newer entries`
-  older                       | `Older entries`
-  wording(language: Language) | `{language, select, welsh {Welsh wording} other {English wording}}`
+table Say                               | text: Literal? {
+  heading                               | `History and comments`
+  your_comment                          | `Your comment`
+  prompt                                | `Ask a question, or explain a change`
+  send                                  | `Add comment`
+  newer                                 | `Newer entries`
+  older                                 | `Older entries`
+  wording(language: Language)           | `{language, select, welsh {Welsh wording} other {English wording}}`
+  changed_topic(name: Text)             | `{name} changed its topic`
+  changed_date(name: Text)              | `{name} changed its date`
+  changed_both(name: Text)              | `{name} changed its topic and date`
+  topic(before: Text, after: Text)      | `The topic was {before}, and became {after}.`
+  date_set(after: Text)                 | `It had no “needed by” date, and was given {after}.`
+  date_moved(before: Text, after: Text) | `The “needed by” date was {before}, and became {after}.`
+  date_cleared(before: Text)            | `The “needed by” date, {before}, was cleared.`
 }
 
 Say is translated
@@ -78,10 +86,13 @@ view HistoryRow(item: HistoryItem) {
     <Avatar name={item.name}/>
     <div>
       <p>
-        <span class="event">{names.activity(item.event, item.name)}</span>
+        <span class="event">{heading_of(item)}</span>
         <When at={item.at}/>
       </p>
       if item.note is some(note) { <blockquote>{note}</blockquote> }
+      if item.details is some(change) {
+        for line in lines_for(change) { <p class="details-change">{line}</p> }
+      }
       for change in item.changes {
         <details>
           <summary>{say(:wording(change.language))}</summary>
@@ -90,4 +101,29 @@ view HistoryRow(item: HistoryItem) {
       }
     </div>
   </li>
+}
+
+fn heading_of(item: HistoryItem) -> Text {
+  (:details_changed, some(change)) =
+    (item.event, item.details) else return names.activity(item.event, item.name)
+  if change.before.needed_by == change.after.needed_by { return say(:changed_topic(item.name)) }
+  if change.before.topic == change.after.topic { return say(:changed_date(item.name)) }
+  say(:changed_both(item.name))
+}
+
+fn lines_for(change: DetailsChange) -> List<Text> {
+  (was, now) = (change.before, change.after)
+  var lines = List<Text>()
+  if was.topic != now.topic {
+    lines.push(say(:topic(names.topic(was.topic), names.topic(now.topic))))
+  }
+
+  match (was.needed_by.map(dates.in_full), now.needed_by.map(dates.in_full)) {
+    (none, some(after)) => lines.push(say(:date_set(after)))
+    (some(before), none) => lines.push(say(:date_cleared(before)))
+    (some(before), some(after)) if before != after => lines.push(say(:date_moved(before, after)))
+    else => {}
+  }
+
+  lines
 }
