@@ -1,6 +1,5 @@
 import calls { Edit, ExportCall }
-import test_tabs { css }
-import server/scenarios { TestClient }
+import server/scenarios { Call, TestClient }
 import ../share/wording { Pair, Wording }
 import ./account { signed_in }
 import ./detail
@@ -47,5 +46,63 @@ test "invisible characters among visible ones are kept" with scenarios {
     (owen, typed) = (officer(), Wording { title: "Dŵr\u{200b}", body: "\u{feff}Dim dŵ\u{ad}r" })
     id = owen.send(drafting_in(:welsh, typed, Details {}))
     expect owen.send(Server.detail.get(id)).texts.welsh == typed
+  })
+}
+
+const invisible: List<Text> = [
+  " ", "\u{a0}", "\u{3000}", "\u{ad}", "\u{200b}", "\u{200c}", "\u{200d}", "\u{200e}", "\u{200f}",
+  "\u{2060}", "\u{feff}", "\u{202e}", "\u{3164}", "\u{fe0f}", "\u{e0041}", "\u{1}", "\u{7f}",
+]
+
+test "any run of invisible characters looks blank, until one that's visible is put in it" (
+  before: List<u8>,
+  after: List<u8>,
+) {
+  runs = [before, after].map(picks => picks.map(it => invisible[it % invisible.size]).join(""))
+  expect looks_blank(runs.join(""))
+  for visible in ["a", "ŵ", "7", ".", "£", "🐉"] { expect not looks_blank(runs.join(visible)) }
+}
+
+expect looks_blank(invisible.join("\n"))
+
+// Sends `text` in each place that takes one, and returns each reply. It replaces an @ in the
+// request's JSON, since the types wouldn't let a test send an empty one.
+fn replies_to(text: Str, admin: TestClient) -> List<(Int, Text)> {
+  (one_way, both) = (drafted(admin), drafted(admin))
+  write_welsh(admin, both)
+  var requests = List<Call>()
+  for typed in [Wording { title: "@", body: "a" }, Wording { title: "a", body: "@" }] {
+    edited = Edit.of(some(english("Monday")), some(typed))
+    in_welsh = Pair { welsh: typed, english: english("Monday") }
+    in_english = Pair { welsh: welsh("Llun"), english: typed }
+    requests.extend([
+      admin.new_call(drafting_in(:welsh, typed, Details {})),
+      admin.new_call(Server.drafting.revise(one_way, :english, edited)),
+      admin.new_call(Server.translating.confirm(one_way, confirmation(0, 1, in_welsh))),
+      admin.new_call(Server.translating.confirm(both, confirmation(1, 1, in_welsh, note: "a"))),
+      admin.new_call(Server.translating.confirm(both, confirmation(1, 1, in_english, note: "a"))),
+    ])
+  }
+
+  noted = confirmation(1, 1, pair("Llun", "Monday"), note: "@")
+  requests.extend([
+    admin.new_call(Server.translating.confirm(both, noted)),
+    admin.new_call(Server.drafting.comment(both, "@")),
+    admin.new_call(Server.glossary.add("@", "a")),
+    admin.new_call(Server.glossary.add("a", "@")),
+  ])
+
+  requests.map(call => {
+    reply = Call { ..call, body: call.body.replace("@", text) }.send()
+    (reply.status(), copy reply.body)
+  })
+}
+
+test "text that looks blank is refused everywhere, just as an empty one is" with scenarios {
+  play(() => {
+    admin = signed_in("admin")
+    when_empty = replies_to("", admin)
+    expect when_empty.all(((status, _)) => status == 400)
+    expect replies_to(each("\u{200b}", "\u{ad} \u{2060}"), admin) == when_empty
   })
 }

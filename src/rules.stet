@@ -1,6 +1,7 @@
 // How one notice may change, from what it `was` to what it is `now`. `State.rules` holds every
 // change to these. They read the fields themselves, so that they don't share a slip in notice.stet.
 import ../share/wording { Pair }
+import ./blank { has_blank_part, looks_blank }
 import ./history { Entry, Event }
 import ./notice { Details, Notice, Side }
 import ./state { Publication }
@@ -103,4 +104,10 @@ pub fn allows_details(event: Event, was: Details, now: Details) -> Bool {
 pub fn gives_details(entry: Entry, was: Details?, now: Details) -> Bool {
   if was is none or was == now { return entry.details is none }
   entry.details?.before == was and entry.details?.after == now
+}
+
+// Every note and every new wording is in an entry, and what was saved earlier isn't.
+pub fn has_nothing_blank(entry: Entry) -> Bool {
+  not (entry.note is some(note) and looks_blank(note))
+    and entry.changes.all(change => not has_blank_part(change.after))
 }

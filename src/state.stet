@@ -6,6 +6,7 @@ import server/saved_state
 import server/store
 import ../share/topics { Topic }
 import ../share/wording { Pair }
+import ./blank { looks_blank }
 import ./history { Entry, changes_between }
 import ./notice { Notice }
 import ./roles { Role }
@@ -225,6 +226,20 @@ pub State is saved_state.Stored {
 
     kept_given = tx.keeps_rule("the history has the topic and the date before and after", are_given)
     proved require kept_given
+
+    are_visible = all_entries(
+      reader,
+      before,
+      after,
+      (_, entry, _, _) => rules.has_nothing_blank(entry),
+    )
+      and terms.all_changes(before.terms, (_, _, new_row) => {
+        term = new_row else return true
+        not looks_blank(term.welsh) and not looks_blank(term.english)
+      })
+
+    kept_visible = tx.keeps_rule("nothing new looks blank", are_visible)
+    proved require kept_visible
 
     by_translators = terms.all_changes(before.terms, (_, _, _) => role.may(:translate))
     kept_glossary = tx.keeps_rule("only a translator changes the glossary", by_translators)

@@ -397,3 +397,18 @@ test "only a translator changes the glossary" {
   expect broken_rule(State {}, each(:officer, :editor), current => current.terms.put("1", term))
     == "only a translator changes the glossary"
 }
+
+test "nothing new looks blank" {
+  (was, rule) = (edited_in([]), "nothing new looks blank")
+  var now = copy was
+  now.revise(
+    each(:welsh, :english),
+    each(words("\u{200b}"), Wording { title: "\u{ad}", body: "a" }),
+  )
+  expect broken_by(was, now, event: :edited) == rule
+  expect broken_with(entry_for(:commented), now, now) == ""
+  expect broken_with(Entry { ..entry_for(:commented), note: "\u{200b}" }, was, was) == rule
+  for term in [Term { welsh: "\u{200b}", english: "a" }, Term { welsh: "a", english: "\u{200b}" }] {
+    expect broken_rule(State {}, :translator, current => current.terms.put("1", term)) == rule
+  }
+}
