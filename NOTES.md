@@ -1,9 +1,7 @@
 # Notes
 
 ## Open questions
-The brief leaves these open. Each says what the app does today.
-
-- **Should a title or a text of invisible characters be refused?** One that's only a zero-width space is accepted, and shows as blank. The editor would see that before publishing.
+None.
 
 ## Rules that must always hold
 1. Visitors see only a Welsh and an English text that a translator confirmed together, and an editor then published.
@@ -33,6 +31,8 @@ The brief leaves these open. Each says what the app does today.
 - Nobody joins without an invitation.
 - An account has no lower limit on saves than Stet's own, which README.md gives, since staff are invited and an admin can disable them.
 - A title is one line of up to 150 characters, and a text has up to 4,000.
+- A title, text, comment, reconciliation note or glossary term that looks blank is refused, as an empty one is. README.md says which characters count. Among visible ones they're kept.
+- A blank title or text that an earlier release saved has to be corrected whenever its language is next edited or translated into. Until then it can still be translated from, and published.
 - Saving a text as it already is doesn't count as an edit.
 - A translator's update in a job isn't an edit, and is saved with the confirmation. Any other change of wording is one, whoever makes it, so a translator who edits the second language outside the job has edited both sides.
 - Undoing an edit doesn't close its job.

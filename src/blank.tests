@@ -1,4 +1,5 @@
 import calls { Edit, ExportCall }
+import test_tabs { css }
 import server/scenarios { Call, TestClient }
 import ../share/wording { Pair, Wording }
 import ./account { signed_in }
@@ -65,8 +66,8 @@ test "any run of invisible characters looks blank, until one that's visible is p
 
 expect looks_blank(invisible.join("\n"))
 
-// Sends `text` in each place that takes one, and returns each reply. It replaces an @ in the
-// request's JSON, since the types wouldn't let a test send an empty one.
+// Sends `text` in each place that takes one, and returns each status and message. It replaces an @
+// in the request's JSON, since the types wouldn't let a test send an empty one.
 fn replies_to(text: Str, admin: TestClient) -> List<(Int, Text)> {
   (one_way, both) = (drafted(admin), drafted(admin))
   write_welsh(admin, both)
@@ -94,7 +95,7 @@ fn replies_to(text: Str, admin: TestClient) -> List<(Int, Text)> {
 
   requests.map(call => {
     reply = Call { ..call, body: call.body.replace("@", text) }.send()
-    (reply.status(), copy reply.body)
+    (reply.status(), reply.text_at("message"))
   })
 }
 
@@ -104,5 +105,39 @@ test "text that looks blank is refused everywhere, just as an empty one is" with
     when_empty = replies_to("", admin)
     expect when_empty.all(((status, _)) => status == 400)
     expect replies_to(each("\u{200b}", "\u{ad} \u{2060}"), admin) == when_empty
+  })
+}
+
+test "each form says which field looks blank, and saves once it's filled in"
+    with scenarios, test_tabs {
+  (screen, field, button, message) = each(
+    ("/draft", "English title", "Send for translation", no_title),
+    ("/board/ID", "English text", "Save", no_text),
+    ("/board/ID", "Your comment", "Add comment", no_note),
+    ("/board/ID/job", "Welsh title", "Reconcile and confirm", no_title),
+    ("/board/ID/job", "English title", "Reconcile and confirm", no_title),
+    ("/board/ID/job", "How did you reconcile them?", "Reconcile and confirm", no_note),
+  )
+
+  play(() => {
+    admin = signed_in("admin")
+    id = drafted(admin)
+    write_welsh(admin, id)
+    tab = admin.open_tab("{screen.replace("ID", id)}")
+    if screen == "/draft" { tab.click(css("input[value=english]")) }
+    if button == "Save" { tab.click("Edit the English") }
+    for other in ["English text", "How did you reconcile them?"] {
+      if tab.is_visible(other) { tab.type(other, "Something") }
+    }
+
+    before = admin.send(Server.board.open_work())
+    tab.type(field, "\u{200b}")
+    tab.click(button)
+    expect admin.send(Server.board.open_work()) == before
+    expect tab.texts(css(".field-error")) == [message] and tab.is_focused(field)
+
+    tab.type(field, "Something")
+    tab.click(button)
+    expect admin.send(Server.board.open_work()) != before
   })
 }

@@ -3,6 +3,7 @@ import calls { Edit }
 import server/backend { Tx, User }
 import ../share/wording { Language, Note, Wording }
 import ./access
+import ./blank
 import ./council_time
 import ./notice { Details, Notice }
 import ./saving
@@ -15,6 +16,7 @@ pub data NewNotice { language: Language, wording: Wording?, details: Details = D
 export mutation draft(user: User, edit db: State, edit tx: Tx, new: NewNotice) -> Text {
   NewNotice { language, details, .. } = new
   wording = new.wording else fail calls.invalid("Enter a title and a text.")
+  blank.check_wording(wording, "new.wording")
   check_not_past(details, tx.now)
 
   // Visitors will see the id, so it leaves out the 14 digits that say when it was made.
@@ -37,6 +39,7 @@ export mutation revise(
   var saved = access.notice_to_work_on(db, user, id)
   wording =
     change.over(saved.side(language).wording) else fail calls.invalid("Enter a title and a text.")
+  blank.check_wording(wording, "change")
   if saved.side(language).wording != some(wording) {
     saved.revise(language, wording)
     saving.save_content(edit db, edit tx, user, id, saved, :edited)
@@ -72,5 +75,6 @@ fn check_not_past(details: Details, now: Moment) {
 
 export mutation comment(user: User, edit db: State, edit tx: Tx, id: Text, note: Note) {
   _ = access.notice(db, user, id)
+  blank.check_note(note, "note")
   saving.record(edit db, edit tx, id, :commented, note, [])
 }

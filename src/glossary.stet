@@ -4,6 +4,7 @@ import fields
 import server/backend { Tx, User }
 import ../share/wording { Language }
 import ./access
+import ./blank
 import ./state { State }
 import ./terms { Term, TermText, spaced_words }
 
@@ -33,6 +34,8 @@ export query for_job(user: User, db: State, id: Text) -> List<ListedTerm> {
 
 export mutation add(edit db: State, edit tx: Tx, welsh: TermText, english: TermText) {
   access.permit(tx, :translate)
+  blank.check_term(welsh, "welsh")
+  blank.check_term(english, "english")
   term = Term { welsh, english }
   words = words_of(term)
   if words.0.is_blank() or words.1.is_blank() {

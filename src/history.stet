@@ -50,3 +50,7 @@ pub fn changes_between(was: Notice, now: Notice) -> List<Change> {
     Change { language, before: before.wording, after: try after.wording, version: after.version }
   })
 }
+
+pub fn details_between(before: Details, after: Details) -> DetailsChange? {
+  if before == after { none } else { DetailsChange { before, after } }
+}

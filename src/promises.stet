@@ -5,6 +5,7 @@
 import calls { Edit, Seen }
 import server/backend { Tx, User }
 import ../share/wording { Language, Texts, Wording }
+import ./blank
 import ./detail
 import ./drafting { NewNotice }
 import ./notice { Confirmation, Details, Notice }
@@ -74,7 +75,8 @@ pub fn an_edit_is_accepted_just_when_it_began_from_the_saved_words(
   spec is_fit = db.stored(id) is some(was)
     and not was.is_archived
     and sent.stand_in().was == was.side(language).wording
-    and sent.stand_in().now is not none
+    and sent.stand_in().now is some(typed)
+    and not blank.has_blank_part(typed)
 
   _ = drafting.revise(user, edit db, edit tx, id, language, sent) catch _ {
     return proof_only(not is_fit)
@@ -155,6 +157,9 @@ pub fn a_confirmation_is_accepted_just_when_fit(
     and db.stored(id) is some(was)
     and not was.is_archived
     and was.accepts(sent)
+    and not (was.english.is_edited and blank.has_blank_part(sent.pair.welsh))
+    and not (was.welsh.is_edited and blank.has_blank_part(sent.pair.english))
+    and not (sent.reconciliation is some(note) and blank.looks_blank(note))
 
   translating.confirm(user, edit db, edit tx, id, sent) catch _ { return proof_only(not is_fit) }
   proof_only(is_fit)

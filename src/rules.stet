@@ -1,6 +1,6 @@
 // How one notice may change, from what it `was` to what it is `now`. `State.rules` holds every
 // change to these. They read the fields themselves, so that they don't share a slip in notice.stet.
-import ../share/wording { Pair }
+import ../share/wording { Note, Pair }
 import ./blank { has_blank_part, looks_blank }
 import ./history { Entry, Event }
 import ./notice { Details, Notice, Side }
@@ -79,14 +79,13 @@ pub fn names_the_public_change(event: Event, was: Publication?, now: Publication
   }
 }
 
-pub fn names_the_change(entry: Entry, was: Notice, now: Notice) -> Bool {
-  event = entry.event
+pub fn names_the_change(event: Event, note: Note?, was: Notice, now: Notice) -> Bool {
   is_reworded = now.welsh != was.welsh or now.english != was.english
   (event is :confirmed | :reconciled) == is_newly_agreed(was, now)
     and (event is :drafted | :edited) == (is_reworded and not is_newly_agreed(was, now))
     and (event is :reconciled)
       == (is_newly_agreed(was, now) and was.welsh.is_edited and was.english.is_edited)
-    and (event is not :reconciled or entry.note == now.agreement?.reconciliation)
+    and (event is not :reconciled or note == now.agreement?.reconciliation)
     and (event is :archived) == (now.is_archived and not was.is_archived)
     and (event is :restored) == (was.is_archived and not now.is_archived)
 }

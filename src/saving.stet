@@ -25,14 +25,14 @@ pub fn save_content(
   event: Event,
   note: Note? = none,
 ) {
-  is_new = not db.notices.has(id)
-  was = if is_new { Notice { author_id: "" } } else { access.notice(db, user, id) }
-  details: DetailsChange? = if is_new or was.details == changed.details {
-    none
+  // A new notice's first topic and date aren't a change.
+  was = if db.notices.has(id) {
+    access.notice(db, user, id)
   } else {
-    DetailsChange { before: was.details, after: changed.details }
+    Notice { author_id: "", details: changed.details }
   }
 
+  details = history.details_between(was.details, changed.details)
   record(edit db, edit tx, id, event, note, history.changes_between(was, changed), details: details)
   db.put_notice(id, changed)
 }

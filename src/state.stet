@@ -196,7 +196,7 @@ pub State is saved_state.Stored {
     proved require kept_signed
 
     are_true = all_entries(reader, before, after, (_, entry, was, now) => {
-      rules.names_the_change(entry, was, now)
+      rules.names_the_change(entry.event, entry.note, was, now)
     })
 
     kept_true = tx.keeps_rule("the history says what was done to a notice", are_true)

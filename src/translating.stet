@@ -1,9 +1,12 @@
 // What translators do.
 import calls
 import server/backend { Tx, User }
+import ../share/wording { Job }
 import ./access
+import ./blank
 import ./history { Event }
 import ./notice { Confirmation, Notice }
+import ./rules
 import ./saving
 import ./state { State }
 
@@ -17,10 +20,23 @@ export mutation confirm(
 ) {
   access.permit(tx, :translate)
   var saved = access.notice_to_work_on(db, user, id)
+  if saved.job() is some(job) { check_nothing_blank(job, confirmation) }
+  spec was = saved
   saved.confirm(tx.user_id, confirmation)
   note = saved.agreement?.reconciliation
   event: Event = if note is none { :confirmed } else { :reconciled }
+
+  // The proofs of `State.rules` are too long to find without these.
+  prove rules.matches_its_agreement(saved) and rules.is_confirmed_as_opened(was, saved)
+  prove rules.names_the_change(event, note, was, saved)
   saving.save_content(edit db, edit tx, user, id, saved, event, note: note)
+}
+
+// A source that an early release saved may look blank, but the translator can't change that.
+fn check_nothing_blank(job: Job, confirmation: Confirmation) {
+  if job.may_change(:welsh) { blank.check_wording(confirmation.pair.welsh, "welsh") }
+  if job.may_change(:english) { blank.check_wording(confirmation.pair.english, "english") }
+  if confirmation.reconciliation is some(note) { blank.check_note(note, "reconciliation") }
 }
 
 // Taking a job only tells colleagues who is on it, so another translator may take it over. They
