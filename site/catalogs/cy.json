@@ -209,6 +209,7 @@
   "site/src/notice_fields.Say.body: {language, select, welsh {Welsh text} other {English text}}": "{language, select, welsh {Testun Cymraeg} other {Testun Saesneg}}",
   "site/src/notice_fields.Say.needed_by: Needed by (optional)": "Angen erbyn (dewisol)",
   "site/src/notice_fields.Say.title: {language, select, welsh {Welsh title} other {English title}}": "{language, select, welsh {Teitl Cymraeg} other {Teitl Saesneg}}",
+  "site/src/notice_fields.Say.topic: Topic": "Pwnc",
   "site/src/notice_header.Say.archived: This notice is off the board, and can't be edited.": "Nid yw'r hysbysiad hwn ar y bwrdd, ac nid oes modd ei olygu.",
   "site/src/notice_header.Say.into_english: The Welsh has new wording, and is waiting for its English.": "Mae geiriad newydd yn y Gymraeg, ac mae'n aros am y Saesneg.",
   "site/src/notice_header.Say.into_welsh: The English has new wording, and is waiting for its Welsh.": "Mae geiriad newydd yn y Saesneg, ac mae'n aros am y Gymraeg.",
@@ -256,6 +257,7 @@
   "site/src/public_screens.Say.published: Published {day}": "Cyhoeddwyd {day}",
   "site/src/public_screens.Say.search: Search in Welsh or English": "Chwilio yn Gymraeg neu Saesneg",
   "site/src/public_screens.Say.title: Public notices": "Hysbysiadau cyhoeddus",
+  "site/src/public_screens.Say.topic: Topic": "Pwnc",
   "site/src/public_screens.Say.updated: Updated {day}": "Diweddarwyd {day}",
   "site/src/reset_screens.Say.back: Back": "Yn ôl",
   "site/src/reset_screens.Say.choose: Choose a password": "Dewiswch gyfrinair",
