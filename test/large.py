@@ -63,6 +63,20 @@ def check(port):
     assert [card["id"] for card in admin.timed("board/open_work")] == [id]
     assert admin.timed("board/search", query={"search": "dwr", "sort": "welsh_title"})["total"] == NOTICES
 
+    # The check for blank text has to read all of this before it finds the last character.
+    faint = {"title": "\U000e0041" * 149 + "a", "body": "\U000e0041" * 3999 + "a"}
+    faint_id = admin.timed("drafting/draft", new={"language": "welsh", "wording": faint})
+    admin.timed("drafting/revise", id=faint_id, language="english", change={"was": None, "now": faint})
+    note, pair = faint["body"][-1000:], {"welsh": faint, "english": faint}
+    confirmation = {"opened": {"welsh": 1, "english": 1}, "pair": pair, "reconciliation": note}
+    admin.timed("translating/confirm", id=faint_id, confirmation=confirmation)
+    admin.timed("drafting/comment", id=faint_id, note=note)
+    admin.timed("glossary/add", welsh=note[-80:], english=note[-80:])
+    details = {"was": {"topic": "council"}, "now": {"topic": "roads", "needed_by": "9999-12-31"}}
+    admin.timed("drafting/set_details", id=faint_id, change=details)
+    shown = admin.call("detail/get", id=faint_id)
+    assert shown["agreed"] == pair and shown["history"]["items"][0]["details"]["after"] == details["now"]
+
     visitor = Client(port)
     newest = visitor.timed("noticeboard/list", search="", page=1)["notices"][0]
     assert newest["pair"] == {"welsh": largest, "english": largest}
