@@ -2,6 +2,8 @@
 
 A council's editorial board that keeps Welsh and English notices in step. Officers draft and edit in either language. Each edit opens a job on the other one, which shows the wording changed since the two last agreed, and a notice that's edited on both sides is flagged for reconciling. Translators confirm each pair, helped by a glossary and a check on figures, and editors publish it to a page that anyone can read. NOTES.md has the rules.
 
+A title, text, note or term is refused if it looks blank: that is, if it has only white space, control characters and Unicode's default ignorable characters, which include U+00AD, U+200B to U+200F, U+2060 and U+FEFF. That's the limit of the rule. Anything else counts as visible even if it's drawn as nothing, as the blank Braille pattern U+2800 is, and people's names aren't held to it.
+
 The app itself is in both languages too. Its own Welsh, in site/catalogs/cy.json and src/account_mail.stet, hasn't been read by a qualified translator.
 
 ## Starting it
@@ -23,16 +25,19 @@ The numbers are the rules in NOTES.md. The proofs take Stet's store, sign-in and
 - Any edit opens a job, which only a confirmation by a translator or an admin closes (3).
 - Edits to both sides are confirmed only with a note of how they were reconciled, and a one-way job never changes its source (5, 6).
 - No notice is deleted, each change to one adds to its history, and no entry there is ever changed (8).
-- Each entry has who acted, when, and the wording before and after. It says just when wording was written, confirmed or reconciled, and when a notice was published, taken down, archived or restored. Telling a draft from an edit, and the entries for comments, topics and taken jobs, are only tested.
+- Each entry has who acted, when, and the wording before and after. It says just when wording was written, confirmed or reconciled, and when a notice was published, taken down, archived or restored. Telling a draft from an edit, and the entries for comments and taken jobs, are only tested.
+- Once a notice is drafted, its topic or date changes only with an entry that gives both before and after, and no other entry gives them (13). That entry is a change of topic or date, or else a Publish, which only clears the date (7).
+- No new title, text, comment, reconciliation note or glossary term looks blank. Which characters count as blank is only tested.
 - An archived notice is off the public page and stays as it is, and only an editor or an admin archives or restores one (11). The first of those is also checked of the rows that a new release starts with. The other rules don't look at rows that were saved earlier.
 - Only a translator or an admin changes the glossary, and only an admin sets someone else's name.
 
-**Of what each request does,** whatever it sends and whatever is saved (src/promises.stet). No other route can change a text, an agreement, a topic, a date or the public page (src/main.stet), unless src/state.stet gives it a new way to write them.
-- A confirmation is accepted just when it's a translator's or an admin's, names the latest version of both texts, has a job to close, and keeps rules 5, 6 and 11. It saves the pair that was sent. However long ago the server sent those versions, the texts are still the ones that it sent with them (4).
-- An edit is accepted just when it began from the wording that's saved, has wording of its own and isn't to an archived notice. It saves what was typed, and changes no other text. A draft never replaces a notice, and a new topic or date is saved only over the one that its sender saw. Publishing clears only a date that the editor was sent (7).
+**Of what each request does,** whatever it sends and whatever is saved (src/promises.stet). No other route can change a text, an agreement, a topic, a date or the public page (src/main.stet). A new method in src/state.stet can't save a notice's new contents either, but one could write to the public page, and would be held only to the rules above.
+- A confirmation is accepted just when it's a translator's or an admin's, names the latest version of both texts, has a job to close, has nothing blank in what the translator may write, and keeps rules 5, 6 and 11. It saves the pair that was sent. However long ago the server sent those versions, the texts are still the ones that it sent with them (4).
+- An edit is accepted just when it began from the wording that's saved, has wording of its own that doesn't look blank, and isn't to an archived notice. It saves what was typed, and changes no other text. A draft never replaces a notice, and a new topic or date is saved only over the one that its sender saw. Publishing clears only a date that the editor was sent (7).
 - Publish is accepted just when an editor or an admin has seen the notice as it stands, and there's an agreed pair or topic to put up. It puts up the pair and the topic that the server sent them, however long ago (10). Take down is accepted just when they've seen a published notice as it stands. Neither alters what visitors see of another notice.
+- The pair and the topic that a notice's screen is sent as public are the ones that visitors are sent, and it's sent none if they aren't (12).
 
-That the page shows what it was sent, sends back the versions that were read, and allows Publish only while the pair is on the screen, is only tested.
+That the page shows what it was sent, marks what Publish will change, sends back the versions that were read, and allows Publish only while the pair is on the screen, is only tested.
 
 **Of what visitors are sent** (src/privacy.stet and src/noticeboard.stet).
 - The two public queries give the same reply, or the same refusal, whatever drafts, comments, names and glossary there are (9). That doesn't cover how long they take, a public query that's added later, or the sign-in and password forms.
@@ -44,11 +49,12 @@ That the page shows what it was sent, sends back the versions that were read, an
 Everything on the page, including the marked changes, the lanes and the warnings. On the server:
 - That the public list misses no published notice, and searching, ordering and "needed by" dates.
 - That a fair draft, change of topic, comment, archiving or restoring is accepted, and that the last two are refused from a screen that's out of date.
-- That every entry of a long history is on one of its pages.
+- That every entry of a long history is on one of its pages, and is sent as it was saved.
+- That what an earlier release saved still opens and can be corrected (14). src/old_data.tests starts the server on test/old_data, which that release wrote.
 - Taking jobs, the glossary's contents, accounts, and keeping visitors and disabled accounts out of the staff's routes.
 - That the sign-in and password forms don't show who has an account, and that a notice's id doesn't show when it was drafted.
 
-The tests compare generated runs of work with a plain model (src/routes.tests), and all that a visitor is sent with and without unpublished work (src/access.tests). They try runs of events on an open job screen, and of presses on an editor's. They cover races in a few orders each, lost replies and crashes, and run 2,000 notices through the built server.
+The tests compare generated runs of work with a plain model (src/routes.tests), and all that a visitor is sent with and without unpublished work (src/access.tests). They try runs of events on an open job screen, and of presses on an editor's, and compare what a notice's screen marks with what visitors get. They cover races in a few orders each, lost replies and crashes, and run 2,000 notices through the built server.
 
 ## Finding your way
 - src/notice.stet is how a notice changes, and src/state.stet with src/rules.stet is what every change is held to. src/access.stet and src/roles.stet say who may do what.
@@ -64,5 +70,7 @@ For a hosting service, run `stet release --verify --target x86_64-linux-gnu` and
 - DATA is the folder that it saves in, which has to be on a disk that lasts. After the first start, set DATA_THERE=1, so that it won't start empty if that disk is missing. Back it up with `out/backup --from FOLDER --to NEW_FOLDER`, and never with cp.
 - ADMIN_EMAIL and ADMIN_PASSWORD add an admin. Use an address that's yours, since its mail can reset the password. If no admin can sign in, a new address adds another.
 - SMTP is the mail relay's HOST:PORT, and SMTP_LOGIN is user:password@HOST if it needs a login. MAIL_FROM is the sender's address, and SITE_URL is where a mail's links lead.
+
+The history now keeps topics and dates. Once it has one, the release from before that won't start on the data, so take a backup before you upgrade.
 
 One account can save 100,000 times a day, and further saves are refused with 429. At the largest size that could be 3 GB of history, all of which is held in memory and never deleted. Once the disk is full, or three quarters of the memory limit is in use, everyone's saves are refused with 507. Visitors and staff can still read, and a small reserve lets most sign-ins and admins' changes through. Disable the account that filled it, and give the server more disk or memory. STET_MEMORY sets the limit, as in 2G, and otherwise it's the container's or the machine's.
