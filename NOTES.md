@@ -5,7 +5,7 @@ None.
 
 ## Rules that must always hold
 1. Visitors see only a Welsh and an English text that a translator confirmed together, and an editor then published.
-2. The last published pair stays up, word for word, until an editor publishes another or takes it down.
+2. The last published pair stays up, word for word, until an editor publishes another or takes it down, at once or at a time that they set.
 3. Any edit opens a job on the other language, and only a translator's confirmation closes it.
 4. A confirmation is refused if either text has changed since the translator opened it.
 5. A notice that was edited on both sides always has to be reconciled, with a note of how.
@@ -18,13 +18,17 @@ None.
 12. An editor is shown every change of wording or topic that Publish will make to a public notice.
 13. A topic or a date changes only with an entry in the history that gives it before and after.
 14. Everything that an earlier release saved still opens, and visitors see it as before.
+15. No visitor gets a scheduled pair before its time, or a notice from its time to come down, even just after a restart. They're sent neither time in advance.
+16. What goes up at a set time is exactly the confirmed pair and the topic that the editor read when scheduling, and never while a job is open.
+17. The public page changes only by an editor's or an admin's decision, made then or beforehand, and the history shows it.
+18. A time is set, moved, cancelled or dropped only with an entry in the history that gives it before and after.
 
 | Who | May |
 |-|-|
 | Visitor | Read and search the published notices |
 | Officer | Read everything on the board, draft a notice, edit either language of any notice, and comment |
 | Translator | Do what an officer may, and take jobs, confirm, reconcile and keep the glossary |
-| Editor | Do what an officer may, and publish, take down, archive and restore. An editor can't confirm |
+| Editor | Do what an officer may, and publish, take down, set times for those, archive and restore. An editor can't confirm |
 | Admin | Do all of that, and invite people, give roles and disable accounts |
 
 ## Other rules
@@ -51,3 +55,14 @@ None.
 - A notice's history is shown 50 entries at a time, newest first.
 - Dates and times are shown in UK time, wherever the reader is.
 - The app's own words follow the browser's language until the reader picks one. A notice is always shown in both, with the Welsh first.
+
+### Times to go up and come down
+- Setting a time counts as that editor's Publish or Take down, even if they're later disabled or demoted. Its entry names whoever last set that time, and says when it was due. Saving a time as it already is doesn't count as setting it.
+- A time is a date and a minute in UK time, and has to be in the future. One that the clocks skip is refused, and one that they repeat means the first. A notice can't be left to come down at or before its time to go up.
+- A notice can be scheduled wherever it can be published. It goes up within a minute of its time, dated when it really did. Until then it's in the Scheduled lane, soonest first, and counts among the notices that are waiting. An editor may move it, cancel it or publish at once.
+- Any edit, or change of topic or date, cancels a schedule. The forms warn of that as soon as the screen hears of the schedule, and a save from one that hasn't heard is still accepted. The notice is then marked as cancelled until it's next published, scheduled or archived. An editor's own cancelling, Take down and archiving add no mark.
+- A time to come down lasts through edits, jobs and Publishes, and is dropped once the notice is neither public nor scheduled.
+- A notice that comes down at its time is Ended, and leaves the board, unless it has a job, or a pair or topic that's waiting to be published. An edit or a new topic brings it back, and a new date alone doesn't.
+- An Ended notice is Ended again if it's archived and restored, or if an editor schedules it and then cancels that. If its schedule is cancelled with the mark, it's on the board.
+- What fell due while the server was off happens when it starts. If both times have passed, nothing goes up, any earlier pair comes down, and the notice is marked as cancelled.
+- A decision is refused from a screen that didn't show the current times, and in the moment between a time to come down and its entry.
