@@ -1,6 +1,7 @@
 // Who may see and do what. Queries and mutations get their rows from these functions, and don't
 // test the user themselves.
 import calls
+import error
 import server/backend { Tx, User }
 import server/private_rows { Private }
 import ./notice { Notice }
@@ -34,5 +35,16 @@ pub fn notice_to_work_on(db: State, user: User, id: Str) -> Notice {
     fail calls.invalid("This notice is archived. An editor has to restore it first.")
   }
 
+  saved
+}
+
+// For a decision that an editor made beforehand, which nobody is signed in to carry out.
+pub fn notice_that_is_due(db: State, tx: Tx, id: Str) -> Notice {
+  claim if succeeds { db.stored(id) is some(saved) and identical(result, saved) }
+  claim if succeeds { result.times.is_down_due(tx.now) }
+
+  stored = db.notices.get(id) else panic("no notice is ever deleted")
+  saved = stored.read(private_rows.read_as(board)) else panic("the board owns every private row")
+  if not saved.times.is_down_due(tx.now) { fail error.other("nothing is due yet") }
   saved
 }

@@ -5,7 +5,8 @@ import server/scenarios { anonymous }
 import server/two_worlds
 import ./account { signed_in }
 import ./helpers {
-  agreed, confirmation, pair, change_day, decision, drafting_in, english, published,
+  agreed, confirmation, pair, change_day, come_down_at, decision, drafting_in, english, published,
+  uk,
 }
 import ./main { play }
 import ./notice { Details }
@@ -29,12 +30,19 @@ test "only an admin can tell what a member's email address is" with scenarios {
   set_time_limit(5m)
   two_worlds.run(play, worlds => {
     (admin, (bo, _)) = (signed_in("admin"), invited("bo"))
+    seen = decision(admin, agreed(admin, admin))
     _ = worlds.secretly_either(
       owner: admin,
       outsiders: [bo, anonymous()],
       () => admin.post_call(Server.people.invite("Ann", "ann@example.com", :officer)),
       () => admin.post_call(Server.people.invite("Ann", "amy@example.com", :officer)),
     )
+
+    // The test can't make up a time by itself.
+    for outsider in [bo, anonymous()] {
+      _ = outsider.post_call(Server.publishing.publish(seen, down: uk("12-01T18:00")))
+      _ = outsider.post_call(Server.publishing.set_down_time(seen, uk("12-01T18:00")))
+    }
   })
 }
 
@@ -113,7 +121,8 @@ fn set_up_users(name: Str) -> Customer {
   editor.send(Server.publishing.take_down(decision(editor, id)))
   editor.send(Server.publishing.archive(decision(editor, id)))
   editor.send(Server.publishing.restore(decision(editor, id)))
-  editor.send(Server.publishing.publish(decision(editor, id)))
+  editor.send(Server.publishing.publish(decision(editor, id), down: uk("11-01T18:00")))
+  come_down_at(editor, id, "12-01T18:00")
   change_day(officer, id, :english, "Monday", name)
   dated = Details { needed_by: time.Date.parse("2027-06-01") }
   _ = officer.send(Server.drafting.set_details(id, Edit.of(Details { topic: :waste }, dated)))

@@ -35,7 +35,7 @@ pub Card is fields.Fields
 // The notices that wait for a translator or an editor. The soonest needed come first, and then
 // those that have gone longest untouched.
 export query open_work(user: User, db: State) -> List<Card> {
-  var cards = cards_where(user, db, (_, stage) => stage is not :published | :archived)
+  var cards = cards_where(user, db, (_, stage) => stage is not :published | :ended | :archived)
   cards.sort_by(
     card => (card.needed_by is none, card.needed_by else time.date(card.latest.at), card.latest.at)
   )

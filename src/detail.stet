@@ -1,14 +1,15 @@
 // All that the staff see of one notice.
-import server/backend { User }
+import server/backend { Now, User }
 import ../share/topics { Topic }
 import ../share/wording { Job, Note, Pair, Texts, Versions }
 import ./access
 import ./account { name_of }
-import ./history { Change, DetailsChange, Event }
+import ./history { Change, DetailsChange, Event, TimesChange }
 import ./notice { Details }
 import ./publishing { Decision }
 import ./stage { Stage }
 import ./state { State }
+import ./times { Times }
 
 pub data HistoryItem {
   key id: Text,
@@ -18,6 +19,8 @@ pub data HistoryItem {
   note: Note?,
   changes: List<Change>,
   details: DetailsChange?,
+  times: TimesChange?,
+  due: Moment?,
 }
 
 // Anyone on the staff can add to a history without end, so no reply may hold all of one.
@@ -32,6 +35,7 @@ pub data Detail {
   id: Text,
   stage: Stage,
   details: Details,
+  times: Times,
   texts: Texts,
   versions: Versions,
   job: Job?,
@@ -44,13 +48,14 @@ pub data Detail {
   history: HistoryPage,  // the newest page
 }
 
-export query get(user: User, db: State, id: Text) -> Detail {
+export query get(user: User, db: State, now: Now, id: Text) -> Detail {
   saved = access.notice(db, user, id)
-  publication = db.published.get(id)
+  publication = db.public_at(now, id)
   Detail {
     id,
-    stage: stage.of(saved, publication),
+    stage: stage.of(saved, db.published.get(id)),
     details: saved.details,
+    times: saved.times,
     texts: Texts { welsh: saved.welsh.wording, english: saved.english.wording },
     versions: saved.versions(),
     job: saved.job(),
@@ -80,6 +85,8 @@ fn history_page(user: User, db: State, id: Str, cursor: Str) -> HistoryPage {
       note: entry.note,
       changes: entry.changes,
       details: entry.details,
+      times: entry.times,
+      due: entry.due,
     }
   })
 

@@ -5,6 +5,7 @@ import ../share/wording { Language, Note, Wording }
 import ./access
 import ./blank
 import ./council_time
+import ./history { Entry }
 import ./notice { Details, Notice }
 import ./saving
 import ./state { State }
@@ -55,13 +56,14 @@ export mutation set_details(
   id: Text,
   change: Edit<Details>,
 ) -> Details {
-  saved = access.notice_to_work_on(db, user, id)
+  var saved = access.notice_to_work_on(db, user, id)
   details = change.over(saved.details)
 
   // A date that has passed since it was set may stay, so that a late notice's topic can be changed.
   if details.needed_by != saved.details.needed_by { check_not_past(details, tx.now) }
   if details != saved.details {
-    saving.save_content(edit db, edit tx, user, id, Notice { ..saved, details }, :details_changed)
+    saved.set_details(details)
+    saving.save_content(edit db, edit tx, user, id, saved, :details_changed)
   }
 
   details
@@ -76,5 +78,6 @@ fn check_not_past(details: Details, now: Moment) {
 export mutation comment(user: User, edit db: State, edit tx: Tx, id: Text, note: Note) {
   _ = access.notice(db, user, id)
   blank.check_note(note, "note")
-  saving.record(edit db, edit tx, id, :commented, note, [])
+  entry = Entry { event: :commented, user_id: tx.user_id, at: tx.now, note, changes: [] }
+  saving.record(edit db, edit tx, id, entry)
 }

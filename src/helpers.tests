@@ -1,10 +1,13 @@
 // The people and the notice that most scenes use.
 import calls { Edit, ExportCall, Seen }
-import server/scenarios { TestClient }
+import time
+import zone { LocalTime }
+import server/scenarios { TestClient, anonymous, checkpoint, wait }
 import ../share/wording { Language, Note, Pair, Versions, Wording }
 import ./detail
 import ./drafting { NewNotice }
 import ./notice { Confirmation, Details }
+import ./noticeboard { PublicNotice }
 import ./people { invited }
 import ./publishing { Decision }
 import ./translating
@@ -73,4 +76,29 @@ pub fn change_day(person: TestClient, id: Str, language: Language, from: Str, to
 pub fn change_details(person: TestClient, id: Str, to: Details) {
   was = person.send(Server.detail.get(id)).details
   _ = person.send(Server.drafting.set_details(id, Edit.of(was, to)))
+}
+
+// What a visitor gets at the notice's own address, which the list has to agree with.
+pub fn seen_by_visitors(id: Str) -> PublicNotice? {
+  found = some(anonymous().send(Server.noticeboard.get(id))) catch e {
+    expect e.kind is :not_found
+    none
+  }
+
+  listed = anonymous().send(Server.noticeboard.list("", none, 1))
+  expect listed.notices.first_where(it => it.id == id) == found
+  expect listed.total == listed.notices.size
+  found
+}
+
+// A minute of 2027 on the UK's clocks, as in "03-22T09:00".
+pub fn uk(typed: Str) -> LocalTime { LocalTime.read("2027-{typed}") else panic("not a time") }
+
+// A second of 2027 in UTC, as in "03-22T09:00:00".
+pub fn utc(second: Str) -> Moment { time.parse("2027-{second}Z") else panic("not a moment") }
+
+pub fn wait_until(second: Str) { wait(Duration.from_ms(utc(second).ms() - checkpoint().at)) }
+
+pub fn come_down_at(person: TestClient, id: Str, down: Str) {
+  person.send(Server.publishing.set_down_time(decision(person, id), uk(down)))
 }

@@ -1,6 +1,7 @@
 // The record of what has happened to a notice, which is only ever added to.
 import ../share/wording { Language, Note, Wording }
 import ./notice { Details, Notice }
+import ./times { Times }
 
 pub type Event =
   | drafted
@@ -15,11 +16,13 @@ pub type Event =
   | taken_down
   | archived
   | restored
+  | down_time_changed
 
 // One language's wording before and after an event. `version` is the one that the event made.
 pub data Change { key language: Language, before: Wording?, after: Wording, version: Int }
 
 pub data DetailsChange { before: Details, after: Details }
+pub data TimesChange { before: Times, after: Times }
 
 pub data Entry {
   event: Event,
@@ -28,6 +31,8 @@ pub data Entry {
   note: Note?,
   changes: List<Change>,
   details: DetailsChange? = none,  // An early release's entries have none, whatever they changed.
+  times: TimesChange? = none,
+  due: Moment? = none,  // the time that `user_id` had set, if they decided this beforehand
 }
 
 pub fn changes_between(was: Notice, now: Notice) -> List<Change> {
@@ -53,4 +58,8 @@ pub fn changes_between(was: Notice, now: Notice) -> List<Change> {
 
 pub fn details_between(before: Details, after: Details) -> DetailsChange? {
   if before == after { none } else { DetailsChange { before, after } }
+}
+
+pub fn times_between(before: Times, after: Times) -> TimesChange? {
+  if before == after { none } else { TimesChange { before, after } }
 }

@@ -21,18 +21,22 @@ import ./publishing
 import ./routes
 import ./saving
 import ./state { database }
+import ./timers
 import ./translating
 
 // Only these can look inside a draft, and `access.open` takes someone who is signed in.
 claim never uses private_rows.read_as except [
   access.open,
+  access.notice_that_is_due,
   state.State.rules,
   state.State.invariants,
 ]
 
+claim never uses access.notice_that_is_due except [timers.carry_out]
+
 // `State.rules` can't see a request, so these changes are left to the mutations that
 // promises.stet ties to what was sent. package.stet stops other code from calling those mutations.
-claim never uses state.State.put_notice except [saving.save_content]
+claim never uses state.State.put_notice except [saving.save_content, saving.save_timed]
 
 // A saved notice is a private row, so this stops a new method of State from writing one.
 claim never uses private_rows.Private.new except [state.State.put_notice, saving.record]
@@ -46,8 +50,10 @@ claim never uses saving.save_content except [
   translating.confirm,
 ]
 
+claim never uses saving.save_timed except [timers.carry_out]
 claim never uses state.State.put_up except [publishing.publish]
-claim never uses state.State.take_down except [publishing.take_down]
+claim never uses state.State.take_down except [publishing.take_down, timers.carry_out]
+claim never uses state.State.keep_up_until except [publishing.set_down_time]
 
 fn main() {
   system.private_file_modes()  // so that this machine's other users can't read what it saves

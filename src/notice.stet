@@ -4,6 +4,7 @@ import calls
 import time
 import ../share/topics { Topic }
 import ../share/wording { Job, Language, Note, Pair, Versions, Wording, job_for }
+import ./times { Times }
 
 // One language of a notice. Each change of wording adds one to `version`, even a change back, and
 // it's 0 until that language has been written. `is_edited` is since the last agreement.
@@ -30,6 +31,8 @@ pub data Notice {
   taken_by: Text? = none,  // the translator who has said that they're doing its job
   is_archived: Bool = false,
   decision_count: Int = 0,  // so that a late Publish can't undo a newer Take down
+  times: Times = Times {},
+  is_ended: Bool = false,  // It came down at its time, with no work in progress then or since.
 }
 
 // All that an editor's decision depends on.
@@ -38,6 +41,7 @@ pub data Standing {
   agreement_count: Int,
   details: Details,
   decision_count: Int,
+  times: Times,
 }
 
 // A translator's word that `pair` agrees, having opened the job at the versions in `opened`.
@@ -83,7 +87,13 @@ pub fn Notice.revise(edit self, language: Language, wording: Wording) {
   edit side = if language is :welsh { @welsh } else { @english }
   if side.wording != some(wording) {
     side = Side { wording, version: side.version + 1, is_edited: true }
+    @is_ended = false
   }
+}
+
+pub fn Notice.set_details(edit self, details: Details) {
+  if details.topic != @details.topic { @is_ended = false }
+  @details = details
 }
 
 pub spec fn Notice.accepts(self, confirmation: Confirmation) -> Bool {
@@ -126,6 +136,7 @@ pub fn Notice.standing(self) -> Standing {
     agreement_count: @agreement_count(),
     details: @details,
     decision_count: @decision_count,
+    times: @times,
   }
 }
 

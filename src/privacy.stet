@@ -1,6 +1,6 @@
 // Proves that the public page depends on nothing but what's published. Nothing calls these
 // functions. Add one for each new query that says `by anyone`.
-import server/backend { User }
+import server/backend { Now, User }
 import ../share/topics { Topic }
 import ./noticeboard
 import ./state { State }
@@ -17,12 +17,13 @@ pub fn a_notice_shows_nothing_unpublished(
   user: User?,
   db: State,
   other: State,
+  now: Now,
   id: Text,
 ) -> ProofOnly<Bool> fails nothing {
   claim result
 
-  here = outcome(() => noticeboard.get(user, db, id))
-  there = outcome(() => noticeboard.get(user, other, id))
+  here = outcome(() => noticeboard.get(user, db, now, id))
+  there = outcome(() => noticeboard.get(user, other, now, id))
   proof_only(not identical(db.published, other.published) or identical(here, there))
 }
 
@@ -30,13 +31,14 @@ pub fn the_list_shows_nothing_unpublished(
   user: User?,
   db: State,
   other: State,
+  now: Now,
   search: Text,
   topic: Topic?,
   page: Int,
 ) -> ProofOnly<Bool> fails nothing {
   claim result
 
-  here = outcome(() => noticeboard.list(user, db, search, topic, page))
-  there = outcome(() => noticeboard.list(user, other, search, topic, page))
+  here = outcome(() => noticeboard.list(user, db, now, search, topic, page))
+  there = outcome(() => noticeboard.list(user, other, now, search, topic, page))
   proof_only(not identical(db.published, other.published) or identical(here, there))
 }

@@ -3,7 +3,7 @@
 //
 // They aren't claims on the mutations, since the rules' proofs would then know only those claims.
 import calls { Edit, Seen }
-import server/backend { Tx, User }
+import server/backend { Now, Tx, User }
 import ../share/wording { Language, Texts, Wording }
 import ./blank
 import ./detail
@@ -131,11 +131,15 @@ pub fn no_topic_or_date_is_overwritten_unseen(
 
 // ## Translators
 
-pub fn the_job_that_is_sent_follows_the_edits(user: User, db: State, id: Text) -> ProofOnly<Bool>
-    fails nothing {
+pub fn the_job_that_is_sent_follows_the_edits(
+  user: User,
+  db: State,
+  at: Now,
+  id: Text,
+) -> ProofOnly<Bool> fails nothing {
   claim result
 
-  shown = detail.get(user, db, id) catch _ { return proof_only(db.stored(id) is none) }
+  shown = detail.get(user, db, at, id) catch _ { return proof_only(db.stored(id) is none) }
   proof_only(
     db.stored(id) is some(saved)
       and shown.job == saved.job()
@@ -191,6 +195,7 @@ pub fn a_confirmation_saves_what_was_sent(
 pub fn no_wording_is_confirmed_unread(
   user: User,
   earlier: State,
+  at: Now,
   edit db: State,
   edit tx: Tx,
   id: Text,
@@ -198,7 +203,7 @@ pub fn no_wording_is_confirmed_unread(
 ) -> ProofOnly<Bool> fails nothing {
   claim result
 
-  shown = detail.get(user, earlier, id) catch _ { return proof_only(true) }
+  shown = detail.get(user, earlier, at, id) catch _ { return proof_only(true) }
   if sent.opened != shown.versions { return proof_only(true) }
   spec is_as_shown = not is_later(db, earlier, id) or texts(db, id) == shown.texts
   translating.confirm(user, edit db, edit tx, id, sent) catch _ { return proof_only(true) }
@@ -211,12 +216,13 @@ pub fn no_wording_is_confirmed_unread(
 pub fn what_is_sent_as_public_is_what_visitors_get(
   user: User,
   db: State,
+  at: Now,
   id: Text,
 ) -> ProofOnly<Bool> fails nothing {
   claim result
 
-  shown = detail.get(user, db, id) catch _ { return proof_only(true) }
-  up = noticeboard.get(none, db, id) catch _ {
+  shown = detail.get(user, db, at, id) catch _ { return proof_only(true) }
+  up = noticeboard.get(none, db, at, id) catch _ {
     return proof_only(shown.published is none and shown.published_topic is none)
   }
 
@@ -257,6 +263,7 @@ pub fn a_publish_is_accepted_just_when_fit(
 pub fn no_pair_is_published_unread(
   user: User,
   earlier: State,
+  at: Now,
   edit db: State,
   edit tx: Tx,
   id: Text,
@@ -265,7 +272,7 @@ pub fn no_pair_is_published_unread(
   claim result
 
   spec before = db
-  shown = detail.get(user, earlier, id) catch _ { return proof_only(true) }
+  shown = detail.get(user, earlier, at, id) catch _ { return proof_only(true) }
   if sent.value != shown.decision { return proof_only(true) }
   publishing.publish(user, edit db, edit tx, sent) catch _ { return proof_only(true) }
   proof_only(
@@ -282,6 +289,7 @@ pub fn no_pair_is_published_unread(
 pub fn no_date_is_cleared_unseen(
   user: User,
   earlier: State,
+  at: Now,
   edit db: State,
   edit tx: Tx,
   id: Text,
@@ -290,7 +298,7 @@ pub fn no_date_is_cleared_unseen(
   claim result
 
   spec before = db
-  shown = detail.get(user, earlier, id) catch _ { return proof_only(true) }
+  shown = detail.get(user, earlier, at, id) catch _ { return proof_only(true) }
   if sent.value != shown.decision { return proof_only(true) }
   publishing.publish(user, edit db, edit tx, sent) catch _ { return proof_only(true) }
   proof_only(

@@ -12,6 +12,7 @@ import ./people
 import ./publishing
 import ./reset
 import ./state { database }
+import ./timers
 import ./translating
 
 // To keep one user from filling the server, add `calls_per_tenant` (`stet doc OVERLOAD`).
@@ -35,6 +36,7 @@ pub fn add(edit router: backend.Router) {
   translating.add_routes(edit router)
   backend.add_sign_out(edit router, database)
   router.background(() => account_mail.send_links(database))
+  router.background(() => timers.run())
 }
 
 // Says who sent each request.

@@ -5,6 +5,7 @@ import ./blank { has_blank_part, looks_blank }
 import ./history { Entry, Event }
 import ./notice { Details, Notice, Side }
 import ./state { Publication }
+import ./times { Timer, Times }
 
 pub fn is_newly_agreed(was: Notice, now: Notice) -> Bool { now.agreement != was.agreement }
 
@@ -73,11 +74,15 @@ pub fn has_same_texts(was: Notice, now: Notice) -> Bool {
 // What an event in a notice's history means for visitors.
 pub fn names_the_public_change(event: Event, was: Publication?, now: Publication?) -> Bool {
   match event {
-    :published => now is not none and now != was
+    :published => now is not none and as_shown(now) != as_shown(was)
+    :down_time_changed => as_shown(now) == as_shown(was)
     :taken_down => was is not none and now is none
     else => now == was
   }
 }
+
+// A new time to come down doesn't change what visitors see.
+pub fn as_shown(row: Publication?) -> Publication? { Publication { ..try row, until: none } }
 
 pub fn names_the_change(event: Event, note: Note?, was: Notice, now: Notice) -> Bool {
   is_reworded = now.welsh != was.welsh or now.english != was.english
@@ -109,4 +114,42 @@ pub fn gives_details(entry: Entry, was: Details?, now: Details) -> Bool {
 pub fn has_nothing_blank(entry: Entry) -> Bool {
   not (entry.note is some(note) and looks_blank(note))
     and entry.changes.all(change => not has_blank_part(change.after))
+}
+
+// ## Times
+
+fn has_come(timer: Timer?, at: Moment) -> Bool { timer is some(set) and set.at <= at }
+
+// Whether an editor set a time, which has come by `at`, for the public page to have `now`.
+pub fn was_decided_beforehand(was: Notice, now: Publication?, at: Moment) -> Bool {
+  now is none and has_come(was.times.down, at)
+}
+
+pub fn sets_no_time(was: Times, now: Times) -> Bool { now.down is none or now.down == was.down }
+
+pub fn sets_times_as(was: Times, now: Times, user_id: Str, at: Moment) -> Bool {
+  is_set_as(was.down, now.down, user_id, at)
+}
+
+fn is_set_as(was: Timer?, now: Timer?, user_id: Str, at: Moment) -> Bool {
+  timer = now else return true
+  now == was or (timer.editor_id == user_id and timer.at > at)
+}
+
+// An entry names whoever made the change, or else the editor whose time has come.
+pub fn is_signed(entry: Entry, user_id: Str, was: Times) -> Bool {
+  due = entry.due else return entry.user_id == user_id
+  timer = some(Timer { at: due, editor_id: entry.user_id })
+  due <= entry.at and entry.event is :taken_down and was.down == timer
+}
+
+pub fn gives_times(entry: Entry, was: Times, now: Times) -> Bool {
+  if was == now { return entry.times is none }
+  entry.times?.before == was and entry.times?.after == now
+}
+
+// Visitors' queries go by `until`, so that has to be the notice's own time to come down.
+pub fn has_fit_times(notice: Notice, publication: Publication?) -> Bool {
+  up = publication else return notice.times.down is none
+  up.until == notice.times.down?.at
 }

@@ -121,3 +121,11 @@ pub fn reword(person: TestClient, id: Str, language: Language, from: Str, to: St
   now = Wording { ..was, body: was.body.replace(from, to) }
   _ = person.send(Server.drafting.revise(id, language, Edit.of(some(was), some(now))))
 }
+
+// Closes a job into Welsh, having made this change to the Welsh.
+pub fn confirm_with(translator: TestClient, id: Str, from: Str, to: Str) {
+  shown = translator.send(Server.detail.get(id))
+  (some(was), some(english)) = (shown.texts.welsh, shown.texts.english) else panic("not written")
+  pair = Pair { welsh: Wording { ..was, body: was.body.replace(from, to) }, english }
+  translator.send(Server.translating.confirm(id, Confirmation { opened: shown.versions, pair }))
+}

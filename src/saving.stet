@@ -2,10 +2,11 @@
 import server/backend { Tx, User }
 import ../share/wording { Note }
 import ./access
-import ./history { Change, DetailsChange, Entry, Event }
+import ./history { Entry, Event }
 import ./notice { Notice }
 import ./rules
 import ./state { State }
+import ./times { Timer }
 
 // For a change that leaves both texts, the agreement, the topic and the date alone.
 pub fn save(edit db: State, edit tx: Tx, user: User, id: Str, take changed: Notice, event: Event) {
@@ -32,20 +33,37 @@ pub fn save_content(
     Notice { author_id: "", details: changed.details }
   }
 
-  details = history.details_between(was.details, changed.details)
-  record(edit db, edit tx, id, event, note, history.changes_between(was, changed), details: details)
+  record(edit db, edit tx, id, Entry { ..entry_for(tx, event, was, changed), note })
   db.put_notice(id, changed)
 }
 
-pub fn record(
+// For what `timer` has brought about. main.stet lists who may call this too.
+pub fn save_timed(
   edit db: State,
   edit tx: Tx,
   id: Str,
+  was: Notice,
+  take changed: Notice,
   event: Event,
-  note: Note?,
-  take changes: List<Change>,
-  details: DetailsChange? = none,
+  timer: Timer,
 ) {
-  entry = Entry { event, user_id: tx.user_id, at: tx.now, note, changes, details }
+  entry = Entry { ..entry_for(tx, event, was, changed), user_id: timer.editor_id, due: timer.at }
+  record(edit db, edit tx, id, entry)
+  db.put_notice(id, changed)
+}
+
+fn entry_for(tx: Tx, event: Event, was: Notice, now: Notice) -> Entry {
+  Entry {
+    event,
+    user_id: tx.user_id,
+    at: tx.now,
+    note: none,
+    changes: history.changes_between(was, now),
+    details: history.details_between(was.details, now.details),
+    times: history.times_between(was.times, now.times),
+  }
+}
+
+pub fn record(edit db: State, edit tx: Tx, id: Str, take entry: Entry) {
   db.history.insert((id, tx.new_id()), state.private(entry))
 }

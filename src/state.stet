@@ -23,12 +23,33 @@ pub const board = "board"
 pub fn private<T>(take row: T) -> Private<T> { Private(board, row) }
 
 // What visitors see of a notice. It's a copy, so that work on the notice can't disturb it.
-pub data Publication { pair: Pair, topic: Topic, first_at: Moment, at: Moment }
+pub data Publication {
+  pair: Pair,
+  topic: Topic,
+  first_at: Moment,
+  at: Moment,
+  until: Moment? = none,  // its notice's time to come down
+}
+
+// The row is only removed some time after `until`, so visitors' queries have to ask this.
+pub fn Publication.is_up_at(self, now: Moment) -> Bool { not (@until is some(end) and end <= now) }
+
+pub data NoticeIndexes { next_time: store.Due }
+
+pub NoticeIndexes is store.Indexes<Text, Private<Notice>> {
+  fn add_keys(edit self, _id: Text, stored: Private<Notice>) {
+    at = stored.read_for_index(@next_time).times.down?.at
+    @next_time.add(at)
+  }
+}
 
 pub type State {
   // By user id. Show these to others, and not email addresses.
   pub names: store.Table<Text, UserName> = store.Table(),
-  pub readonly notices: store.Table<Text, Private<Notice>> = store.Table(),  // by id
+
+  // By id.
+  pub readonly notices: store.Table<Text, Private<Notice>, store.InMemory, NoticeIndexes> =
+    store.Table(),
 
   // By the notice's id, and then in the order that things happened.
   pub history: store.Table<(Text, Text), Private<Entry>> = store.Table(),
@@ -42,6 +63,18 @@ pub fn State.put_notice(edit self, id: Str, take saved: Notice) { @notices.put(i
 
 pub fn State.put_up(edit self, id: Str, take up: Publication) { @published.put(id, up) }
 pub fn State.take_down(edit self, id: Str) { @published.remove(id) }
+
+// This does nothing if the notice isn't public.
+pub fn State.keep_up_until(edit self, id: Str, until: Moment?) {
+  if @published.get(id) is some(up) and up.until != until {
+    @published.put(id, Publication { ..up, until })
+  }
+}
+
+pub fn State.public_at(self, now: Moment, id: Str) -> Publication? {
+  up = try @published.get(id)
+  if up.is_up_at(now) { up } else { none }
+}
 
 // For claims, which may look inside any notice since they never run.
 pub spec fn State.stored(self, id: Str) -> Notice? {
@@ -139,15 +172,20 @@ pub State is saved_state.Stored {
     kept_archivist = tx.keeps_rule("only an editor archives or restores", by_archivist)
     proved require kept_archivist
 
-    are_agreed = published.all_changes(before.published, (id, _, new_row) => {
+    are_agreed = published.all_changes(before.published, (id, old_row, new_row) => {
       up = new_row else return true
-      rules.is_agreed_as(notice_in(reader, notices.get(id)), up.pair)
+      rules.as_shown(new_row) == rules.as_shown(old_row)
+        or rules.is_agreed_as(notice_in(reader, notices.get(id)), up.pair)
     })
 
     kept_agreed = tx.keeps_rule("only a pair that was confirmed together is published", are_agreed)
     proved require kept_agreed
 
-    by_editor = published.all_changes(before.published, (_, _, _) => role.may(:publish))
+    by_editor = published.all_changes(before.published, (id, _, new_row) => {
+      role.may(:publish)
+        or rules.was_decided_beforehand(notice_in(reader, before.notices.get(id)), new_row, tx.now)
+    })
+
     kept_editor = tx.keeps_rule("only an editor changes the public page", by_editor)
     proved require kept_editor
 
@@ -170,6 +208,14 @@ pub State is saved_state.Stored {
     kept_decided = tx.keeps_rule("the public page changes only by a recorded decision", is_decided)
     proved require kept_decided
 
+    are_set = all_notices(reader, before, after, (was, now) => {
+      rules.sets_no_time(was.times, now.times)
+        or (role.may(:publish) and rules.sets_times_as(was.times, now.times, tx.user_id, tx.now))
+    })
+
+    kept_set = tx.keeps_rule("only an editor sets a time, in their own name and ahead", are_set)
+    proved require kept_set
+
     is_fixed = history.all_old_rows(before.history, _ => false)
     kept_history = tx.keeps_rule("the history is never rewritten", is_fixed)
     proved require kept_history
@@ -188,8 +234,8 @@ pub State is saved_state.Stored {
     kept_named = tx.keeps_rule("the history says Publish or Take down just when it was", is_named)
     proved require kept_named
 
-    are_signed = all_entries(reader, before, after, (id, entry, _, _) => {
-      notices.has(id) and entry.user_id == tx.user_id and entry.at == tx.now
+    are_signed = all_entries(reader, before, after, (id, entry, was, _) => {
+      notices.has(id) and entry.at == tx.now and rules.is_signed(entry, tx.user_id, was.times)
     })
 
     kept_signed = tx.keeps_rule("the history says who acted on a notice, and when", are_signed)
@@ -227,6 +273,13 @@ pub State is saved_state.Stored {
     kept_given = tx.keeps_rule("the history has the topic and the date before and after", are_given)
     proved require kept_given
 
+    are_timed = all_entries(reader, before, after, (_, entry, was, now) => {
+      rules.gives_times(entry, was.times, now.times)
+    })
+
+    kept_timed = tx.keeps_rule("the history has the times before and after", are_timed)
+    proved require kept_timed
+
     are_visible = all_entries(
       reader,
       before,
@@ -260,11 +313,25 @@ pub State is saved_state.Stored {
 
     kept_off = checks.keeps_rule("an archived notice isn't on the public page", is_off)
     proved require kept_off
+
+    are_fit = after.notices.all_changes(before.notices, (id, _, _) => {
+      has_fit_times(reader, after, id) or not has_fit_times(reader, before, id)
+    })
+      and after.published.all_changes(before.published, (id, _, _) => {
+        has_fit_times(reader, after, id) or not has_fit_times(reader, before, id)
+      })
+
+    kept_fit = checks.keeps_rule("a notice's times fit it and the public page", are_fit)
+    proved require kept_fit
   }
 }
 
 fn is_off_if_archived(reader: Reader, db: State, id: Str) -> Bool {
   not (notice_in(reader, db.notices.get(id)).is_archived and db.published.has(id))
+}
+
+fn has_fit_times(reader: Reader, db: State, id: Str) -> Bool {
+  rules.has_fit_times(notice_in(reader, db.notices.get(id)), db.published.get(id))
 }
 
 // Tests each notice that changed, as it was and as it is now.

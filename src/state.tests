@@ -2,8 +2,9 @@
 // would notice if a rule were weakened or removed.
 import time
 import ../share/wording { Language, Pair, Versions, Wording }
-import ./history { Change, DetailsChange, Event }
+import ./history { Change, DetailsChange, Event, TimesChange }
 import ./notice { Agreement, Confirmation, Details, Side }
+import ./times { Timer, Times }
 
 fn words(text: Str) -> Wording { Wording { title: "Notice", body: "{text}" } }
 
@@ -191,7 +192,11 @@ test "the history says what was done to a notice" {
     (both, reconciled, [:reconciled]),
     (agreed, archived, [:archived]),
     (archived, agreed, [:restored]),
-    (agreed, agreed, [:commented, :details_changed, :job_taken, :job_given_back]),
+    (
+      agreed,
+      agreed,
+      [:commented, :details_changed, :job_taken, :job_given_back, :down_time_changed],
+    ),
   ]
 
   for (was, now, fitting) in cases {
@@ -411,4 +416,105 @@ test "nothing new looks blank" {
   for term in [Term { welsh: "\u{200b}", english: "a" }, Term { welsh: "a", english: "\u{200b}" }] {
     expect broken_rule(State {}, :translator, current => current.terms.put("1", term)) == rule
   }
+}
+
+// ## Times
+// Each change is made at the epoch, so a time of 0m has just come.
+
+fn set_by(editor_id: Str, from_now: Duration) -> Timer {
+  Timer { at: Moment.epoch() + from_now, editor_id }
+}
+
+// A notice with these times, which may have Monday's pair on the public page.
+data Timed { times: Times = Times {}, is_public: Bool = false, notice: Notice = edited_in([]) }
+
+fn Timed.save_in(self, edit current: State, decision_count: Int) {
+  current.put_notice("1", Notice { ..@notice, times: @times, decision_count })
+  if @is_public { put_up(edit current, pair("Llun", "Monday")) } else { current.take_down("1") }
+  current.keep_up_until("1", @times.down?.at)
+}
+
+// An entry that tells the truth about this change, and says that it's `timer`'s if there is one.
+fn timed_entry(event: Event, was: Timed, now: Timed, timer: Timer? = none) -> Entry {
+  Entry {
+    ..entry_for(event, changes_between(was.notice, now.notice)),
+    user_id: timer?.editor_id else "tes",
+    due: timer?.at,
+    details: history.details_between(was.notice.details, now.notice.details),
+    times: history.times_between(was.times, now.times),
+  }
+}
+
+fn broken_in_time(entry: Entry, was: Timed, now: Timed, role: Role = :editor) -> Text {
+  var before = holding(was.notice)
+  was.save_in(edit before, 0)
+  broken_rule(before, role, current => {
+    now.save_in(edit current, 1)
+    current.history.put(("1", "b"), private(entry))
+  })
+}
+
+fn broken_by_event(event: Event, was: Timed, now: Timed, role: Role = :editor) -> Text {
+  broken_in_time(timed_entry(event, was, now), was, now, role: role)
+}
+
+fn broken_by_timer(event: Event, timer: Timer, was: Timed, now: Timed) -> Text {
+  broken_in_time(timed_entry(event, was, now, timer: timer), was, now, role: :officer)
+}
+
+fn public_until(down: Timer?) -> Timed { Timed { times: Times { down }, is_public: true } }
+
+test "only an editor sets a time to come down, in their own name and ahead" {
+  rule = "only an editor sets a time, in their own name and ahead"
+  was = public_until(each(none, some(set_by("elin", 2m))))
+  expect broken_by_event(:down_time_changed, was, public_until(set_by("tes", 1m))) == ""
+  wrong = public_until(each(set_by("elin", 1m), set_by("tes", 0m)))
+  expect broken_by_event(:down_time_changed, was, wrong) == rule
+}
+
+test "without an editor, a notice comes down only once its time has come" {
+  rule = "only an editor changes the public page"
+  (due, ahead) = (set_by("elin", 0m), set_by("elin", 1ms))
+  expect broken_by_timer(:taken_down, due, public_until(due), Timed {}) == ""
+  expect broken_by_timer(:taken_down, ahead, public_until(ahead), Timed {}) == rule
+  was = public_until(each(due, ahead))
+  expect broken_by_event(:down_time_changed, was, public_until(none), role: :officer) == rule
+}
+
+test "a timed entry names the editor who set that time, and when it was due" {
+  rule = "the history says who acted on a notice, and when"
+  (due, ahead) = (set_by("elin", 0m), set_by("elin", 1m))
+  wrong = each(set_by("tes", 0m), set_by("elin", -1m))
+  expect broken_by_timer(:taken_down, wrong, public_until(due), Timed {}) == rule
+  expect broken_by_timer(:commented, due, public_until(due), public_until(due)) == rule
+  early = timed_entry(:taken_down, public_until(ahead), Timed {}, timer: ahead)
+  expect broken_in_time(early, public_until(ahead), Timed {}) == rule
+}
+
+test "the history has the times before and after" {
+  (was, now) = (public_until(set_by("tes", 1m)), public_until(set_by("tes", 2m)))
+  times = each(
+    none,
+    some(TimesChange { before: now.times, after: now.times }),
+    some(TimesChange { before: was.times, after: was.times }),
+  )
+
+  expect broken_in_time(Entry { ..entry_for(:down_time_changed), times }, was, now)
+    == "the history has the times before and after"
+}
+
+test "a time to come down is the one that visitors' queries go by" {
+  rule = "a notice's times fit it and the public page"
+  was = public_until(set_by("tes", 1m))
+  expect broken_by_event(:taken_down, was, Timed { times: was.times }) == rule
+
+  var before = holding(was.notice)
+  was.save_in(edit before, 0)
+  broken = broken_rule(before, :editor, current => {
+    was.save_in(edit current, 1)
+    current.keep_up_until("1", each(none, some(Moment.epoch() + 2m)))
+    add_entry(edit current, "b", :down_time_changed)
+  })
+
+  expect broken == rule
 }

@@ -178,9 +178,11 @@
   "site/src/names.Say.confirmed: {name} confirmed that both agree": "Cadarnhaodd {name} fod y ddwy'n cyfateb",
   "site/src/names.Say.council: Council business": "Busnes y cyngor",
   "site/src/names.Say.details_changed: {name} changed its topic or date": "Newidiodd {name} y pwnc neu'r dyddiad",
+  "site/src/names.Say.down_time_changed: {name} changed when it comes down": "Newidiodd {name} pryd y daw i lawr",
   "site/src/names.Say.drafted: {name} drafted it": "Drafftiwyd gan {name}",
   "site/src/names.Say.edited: {name} edited it": "Golygwyd gan {name}",
   "site/src/names.Say.editor: Editor": "Golygydd",
+  "site/src/names.Say.ended: Ended": "Wedi dod i ben",
   "site/src/names.Say.english: English": "Saesneg",
   "site/src/names.Say.housing: Housing": "Tai",
   "site/src/names.Say.into_english: Welsh → English": "Cymraeg → Saesneg",
@@ -211,6 +213,7 @@
   "site/src/notice_fields.Say.title: {language, select, welsh {Welsh title} other {English title}}": "{language, select, welsh {Teitl Cymraeg} other {Teitl Saesneg}}",
   "site/src/notice_fields.Say.topic: Topic": "Pwnc",
   "site/src/notice_header.Say.archived: This notice is off the board, and can't be edited.": "Nid yw'r hysbysiad hwn ar y bwrdd, ac nid oes modd ei olygu.",
+  "site/src/notice_header.Say.ended: It came down at its set time, and has left the board. An edit or a new topic brings it back.": "Daeth i lawr ar yr amser a osodwyd, ac mae wedi gadael y bwrdd. Bydd golygiad neu bwnc newydd yn dod ag ef yn ôl.",
   "site/src/notice_header.Say.into_english: The Welsh has new wording, and is waiting for its English.": "Mae geiriad newydd yn y Gymraeg, ac mae'n aros am y Saesneg.",
   "site/src/notice_header.Say.into_welsh: The English has new wording, and is waiting for its Welsh.": "Mae geiriad newydd yn y Saesneg, ac mae'n aros am y Gymraeg.",
   "site/src/notice_header.Say.new_topic: Visitors see it under {public}. It will go under {next} with the next Publish.": "Mae ymwelwyr yn ei weld o dan ‘{public}’. Bydd yn mynd o dan ‘{next}’ pan gaiff ei gyhoeddi nesaf.",
@@ -298,6 +301,7 @@
   "text: Discard them all": "Dileu'r cyfan",
   "text: Dismiss": "Cau",
   "text: Done": "Wedi gorffen",
+  "text: Enter a date and a time, without seconds.": "Rhowch ddyddiad ac amser, heb eiliadau.",
   "text: Enter a date.": "Rhowch ddyddiad.",
   "text: Enter a name of up to 100 characters.": "Rhowch enw hyd at 100 nod.",
   "text: Enter a note of up to 1,000 characters.": "Rhowch nodyn hyd at 1,000 nod.",
@@ -346,6 +350,7 @@
   "text: That name or email address already has an account.": "Mae cyfrif gan yr enw neu'r cyfeiriad e-bost hwnnw eisoes.",
   "text: That name or email address already has an account. If it's yours, sign in.": "Mae cyfrif gan yr enw neu'r cyfeiriad e-bost hwnnw eisoes. Os mai chi biau ef, mewngofnodwch.",
   "text: That password is too common.": "Mae'r cyfrinair hwnnw'n rhy gyffredin.",
+  "text: That time has already passed.": "Mae'r amser hwnnw wedi mynd heibio.",
   "text: That was saved, but the server's reply was lost. Please reload the page.": "Cadwyd hynny, ond collwyd ateb y gweinydd. Ail-lwythwch y dudalen.",
   "text: That was saved, but this page couldn't be brought up to date. {reason}": "Cadwyd hynny, ond nid oedd modd diweddaru'r dudalen hon. {reason}",
   "text: That was saved, but this page is out of date. Please reload it.": "Cadwyd hynny, ond nid yw'r dudalen hon yn gyfredol. Ail-lwythwch hi.",
@@ -354,6 +359,7 @@
   "text: That wasn't saved, because this has changed since you opened it. Please check it and try again.": "Ni chadwyd hynny, gan fod hwn wedi newid ers i chi ei agor. Gwiriwch ef a rhowch gynnig arall arni.",
   "text: That's already in the glossary.": "Mae hwnnw yn yr eirfa eisoes.",
   "text: The change that this page was checking on was saved after all.": "Cadwyd y newid yr oedd y dudalen hon yn ei wirio wedi'r cyfan.",
+  "text: The clocks go forward that night, and skip that time.": "Mae'r clociau'n mynd ymlaen y noson honno, ac yn neidio dros yr amser hwnnw.",
   "text: The form that you sent before this page loaded was saved.": "Cadwyd y ffurflen a anfonoch cyn i'r dudalen hon lwytho.",
   "text: The form was busy, so it didn't take what you typed: “{text}”": "Roedd y ffurflen yn brysur, felly ni dderbyniodd yr hyn a deipioch: “{text}”",
   "text: The form was busy, so your last press didn't count.": "Roedd y ffurflen yn brysur, felly ni wnaeth eich clic diwethaf gyfrif.",
@@ -385,6 +391,8 @@
   "text: This notice is archived. An editor has to restore it first.": "Mae'r hysbysiad hwn wedi'i archifo. Rhaid i olygydd ei adfer yn gyntaf.",
   "text: This notice isn't archived.": "Nid yw'r hysbysiad hwn wedi'i archifo.",
   "text: This notice isn't on the public page.": "Nid yw'r hysbysiad hwn ar y dudalen gyhoeddus.",
+  "text: This notice isn't public or scheduled.": "Nid yw'r hysbysiad hwn yn gyhoeddus nac wedi'i amserlennu.",
+  "text: This notice's time to come down has just passed, so nothing was done.": "Mae'r amser i dynnu'r hysbysiad hwn i lawr newydd fynd heibio, felly ni wnaed dim.",
   "text: This page changed as it loaded, so nothing was done. Please try again.": "Newidiodd y dudalen hon wrth lwytho, felly ni wnaed dim. Rhowch gynnig arall arni.",
   "text: This page changed before you could answer “{text}”": "Newidiodd y dudalen hon cyn i chi allu ateb “{text}”",
   "text: This page couldn't be brought up to date. It will keep trying.": "Nid oedd modd diweddaru'r dudalen hon. Bydd yn dal i geisio.",

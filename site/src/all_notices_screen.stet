@@ -98,5 +98,5 @@ table tone(stage: Stage) -> Literal {
   :into_welsh or :into_english => "hue-1"
   :ready                       => "primary"
   :published                   => "success"
-  :archived                    => "muted"
+  :ended or :archived          => "muted"
 }

@@ -40,7 +40,7 @@ pub view EditorButtons(notice: Detail, is_pair_showing: Bool) {
       {say(:take_down)}
     </button>
   }
-  if notice.stage is :ready {
+  if can_be_published(notice) {
     <button
       class="primary"
       disabled={not is_pair_showing}
@@ -55,6 +55,8 @@ pub view EditorButtons(notice: Detail, is_pair_showing: Bool) {
     if not is_pair_showing { <p class="aside">{say(:not_showing)}</p> }
   }
 }
+
+pub fn can_be_published(notice: Detail) -> Bool { notice.stage is :ready | :ended }
 
 fn confirm_taking_down() -> Bool {
   await dialog.confirm(

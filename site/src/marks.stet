@@ -26,6 +26,7 @@ pub view StageMark(stage: Stage) {
     :reconcile => <Icon name={icons.git_merge} class="warning"/>
     :ready => <Icon name={icons.circle_check} class="success"/>
     :published => <Icon name={icons.globe} class="success"/>
+    :ended => <Icon name={icons.calendar_x}/>
     :archived => <Icon name={icons.archive}/>
   }
 }

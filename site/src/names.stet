@@ -6,44 +6,46 @@ import ../../src/history { Event }
 import ../../src/roles { Role }
 import ../../src/stage { Stage }
 
-table Say                     | text: Literal? {
-  app                         | `Both Languages Together`
-  welsh                       | `Welsh`
-  english                     | `English`
+table Say                       | text: Literal? {
+  app                           | `Both Languages Together`
+  welsh                         | `Welsh`
+  english                       | `English`
 
-  council                     | `Council business`
-  roads                       | `Roads and transport`
-  waste                       | `Bins and recycling`
-  planning                    | `Planning`
-  schools                     | `Schools`
-  leisure                     | `Libraries and leisure`
-  care                        | `Health and care`
-  housing                     | `Housing`
+  council                       | `Council business`
+  roads                         | `Roads and transport`
+  waste                         | `Bins and recycling`
+  planning                      | `Planning`
+  schools                       | `Schools`
+  leisure                       | `Libraries and leisure`
+  care                          | `Health and care`
+  housing                       | `Housing`
 
-  reconcile                   | `Edited on both sides`
-  into_welsh                  | `English → Welsh`
-  into_english                | `Welsh → English`
-  ready                       | `Ready to publish`
-  published                   | `Published`
-  archived                    | `Archived`
+  reconcile                     | `Edited on both sides`
+  into_welsh                    | `English → Welsh`
+  into_english                  | `Welsh → English`
+  ready                         | `Ready to publish`
+  published                     | `Published`
+  ended                         | `Ended`
+  archived                      | `Archived`
 
-  officer                     | `Officer`
-  translator                  | `Translator`
-  editor                      | `Editor`
-  admin                       | `Admin`
+  officer                       | `Officer`
+  translator                    | `Translator`
+  editor                        | `Editor`
+  admin                         | `Admin`
 
-  drafted(name: Text)         | `{name} drafted it`
-  edited(name: Text)          | `{name} edited it`
-  confirmed(name: Text)       | `{name} confirmed that both agree`
-  reconciled(name: Text)      | `{name} reconciled the two`
-  commented(name: Text)       | `{name} commented`
-  details_changed(name: Text) | `{name} changed its topic or date`
-  job_taken(name: Text)       | `{name} took the job`
-  job_given_back(name: Text)  | `{name} gave the job back`
-  published_by(name: Text)    | `{name} published it`
-  taken_down(name: Text)      | `{name} took it down`
-  archived_by(name: Text)     | `{name} archived it`
-  restored(name: Text)        | `{name} restored it`
+  drafted(name: Text)           | `{name} drafted it`
+  edited(name: Text)            | `{name} edited it`
+  confirmed(name: Text)         | `{name} confirmed that both agree`
+  reconciled(name: Text)        | `{name} reconciled the two`
+  commented(name: Text)         | `{name} commented`
+  details_changed(name: Text)   | `{name} changed its topic or date`
+  job_taken(name: Text)         | `{name} took the job`
+  job_given_back(name: Text)    | `{name} gave the job back`
+  published_by(name: Text)      | `{name} published it`
+  taken_down(name: Text)        | `{name} took it down`
+  archived_by(name: Text)       | `{name} archived it`
+  restored(name: Text)          | `{name} restored it`
+  down_time_changed(name: Text) | `{name} changed when it comes down`
 }
 
 Say is translated
@@ -72,6 +74,7 @@ pub table stage(stage: Stage) -> Text {
   :into_english => say(:into_english)
   :ready        => say(:ready)
   :published    => say(:published)
+  :ended        => say(:ended)
   :archived     => say(:archived)
 }
 
@@ -96,5 +99,6 @@ pub fn activity(event: Event, name: Str) -> Text {
     :taken_down => :taken_down(name)
     :archived => :archived_by(name)
     :restored => :restored(name)
+    :down_time_changed => :down_time_changed(name)
   })
 }

@@ -15,6 +15,7 @@ table Say                             | text: Literal? {
   into_english                        | `The Welsh has new wording, and is waiting for its English.`
   ready                               | `A translator has confirmed that both languages agree.`
   published                           | `Visitors see the latest wording.`
+  ended                               | `It came down at its set time, and has left the board. An edit or a new topic brings it back.`
   archived                            | `This notice is off the board, and can't be edited.`
   stays_up                            | `Visitors still see the last published pair.`
   new_topic(public: Text, next: Text) | `Visitors see it under {public}. It will go under {next} with the next Publish.`
@@ -39,7 +40,8 @@ pub view NoticeHeader(notice: Detail, children: view() = view() {}) {
         } else {
           <span class="badge success"><Icon name={icons.globe}/>{say(:public)}</span>
         }
-        if notice.details.needed_by is some(day) and notice.stage is not :published | :archived {
+        if notice.details.needed_by is some(day)
+            and notice.stage is not :published | :ended | :archived {
           <NeededBy day={day}/>
         }
       </p>
@@ -86,6 +88,7 @@ fn explanation(notice: Detail) -> Text {
     :into_english => :into_english
     :ready => :ready
     :published => :published
+    :ended => :ended
     :archived => :archived
   })
 

@@ -6,7 +6,7 @@ import widgets/tabs
 import ../../share/wording { Language, Pair, Wording }
 import ../../src/account
 import ../../src/detail { Detail }
-import ./editor_buttons { EditorButtons }
+import ./editor_buttons { EditorButtons, can_be_published }
 import ./figures { FigureCheck }
 import ./history_list { HistoryList }
 import ./layout { StaffLayout }
@@ -70,7 +70,7 @@ view NoticeScreen(id: Text) at "/board/{id}" in StaffLayout {
     }
     if @me.duties.has(:translate) { <TranslatorButtons notice={@notice} my_id={@me.id}/> }
   </StageBanner>
-  if @notice.stage is :ready and @notice.agreed is some(pair) {
+  if can_be_published(@notice) and @notice.agreed is some(pair) {
     <FigureCheck welsh={pair.welsh.text()} english={pair.english.text()}/>
   }
   <tabs.Tabs

@@ -1,0 +1,158 @@
+import time
+import server/scenarios { TestClient, move_clock, set_disk_fault, wait }
+import ./detail { Detail }
+import ./helpers {
+  agreed, change_day, change_details, come_down_at, confirmation, decision, editor, officer, pair,
+  published, seen_by_visitors, translator, uk, utc, wait_until,
+}
+import ./main { play }
+import ./notice { Details }
+import ./sample { reword }
+import ./board
+import ./publishing
+import ./drafting
+import ./translating
+
+with scenarios
+
+fn shown(person: TestClient, id: Str) -> Detail { person.send(Server.detail.get(id)) }
+
+fn is_on_the_board(person: TestClient, id: Str) -> Bool {
+  person.send(Server.board.open_work()).any(card => card.id == id)
+}
+
+// ## Coming down
+
+// Published until 18:00 on 2 March, which has since passed.
+fn ended(owen: TestClient, elin: TestClient) -> Text {
+  id = agreed(owen, translator())
+  elin.send(Server.publishing.publish(decision(elin, id), down: uk("03-02T18:00")))
+  wait_until("03-02T17:59:59")
+  expect seen_by_visitors(id)?.pair == pair("Llun", "Monday")
+  wait_until("03-02T18:00:00")
+  expect seen_by_visitors(id) is none
+  wait(2s)
+  id
+}
+
+test "a notice that comes down at its time is Ended, in its editor's name" {
+  play(() => {
+    owen = officer()
+    id = ended(owen, editor())
+    notice = shown(owen, id)
+    expect notice.stage is :ended and notice.times == Times {} and not is_on_the_board(owen, id)
+    entry = notice.history.items[0]
+    expect entry.event is :taken_down and entry.name == "Elin"
+    expect entry.due == utc("03-02T18:00:00") and entry.times?.before.down?.at == entry.due
+  })
+}
+
+test "an edit or a new topic returns an Ended notice to the board, and nothing else does" {
+  play(() => {
+    (owen, elin) = (officer(), editor())
+    id = ended(owen, elin)
+    owen.send(Server.drafting.comment(id, "Over."))
+    change_day(owen, id, :english, "Monday", "Monday")
+    change_details(owen, id, Details { topic: :waste, needed_by: time.Date.parse("2027-04-01") })
+    elin.send(Server.publishing.archive(decision(elin, id)))
+    elin.send(Server.publishing.restore(decision(elin, id)))
+    expect shown(owen, id).stage is :ended
+
+    if each(true, false) {
+      change_details(owen, id, Details { topic: :roads })
+    } else {
+      change_day(owen, id, :english, "Monday", "Friday")
+      sent = confirmation(1, 2, pair("Gwener", "Friday"))
+      translator("Mair").send(Server.translating.confirm(id, sent))
+    }
+
+    expect shown(owen, id).stage is :ready and is_on_the_board(owen, id)
+  })
+}
+
+test "an Ended notice can be published again, and is ready if it's then taken down by hand" {
+  play(() => {
+    elin = editor()
+    id = ended(officer(), elin)
+    elin.send(Server.publishing.publish(decision(elin, id)))
+    expect seen_by_visitors(id)?.is_update == false
+    come_down_at(elin, id, "03-03T18:00")
+    elin.send(Server.publishing.take_down(decision(elin, id)))
+    expect shown(elin, id).stage is :ready and shown(elin, id).times == Times {}
+  })
+}
+
+test "case 4: the old pair comes down at its time, and the work on it stays in its lane" {
+  play(() => {
+    week = sample.week()
+    (id, was) = (week.bridge, shown(week.owen, week.bridge))
+    come_down_at(week.elin, id, "03-12T18:00")
+    reword(week.owen, id, :english, "Chapel", "Church")
+    wait_until("03-12T17:59:59")
+    expect seen_by_visitors(id)?.pair == was.agreed
+    wait_until("03-12T18:00:00")
+    expect seen_by_visitors(id) is none
+    wait(1m)
+    notice = shown(week.owen, id)
+    expect notice.stage is :into_welsh and notice.texts.english?.body.contains("19 March") == true
+
+    sample.confirm_with(week.tesni, id, "12 Mawrth", "19 Mawrth")
+    expect shown(week.owen, id).stage is :ready
+  })
+}
+
+test "a time to come down lasts through a revision, and one that's waiting then isn't Ended" {
+  play(() => {
+    (owen, tesni, elin) = (officer(), translator(), editor())
+    id = published(owen, tesni, elin)
+    come_down_at(elin, id, "03-02T18:00")
+    change_day(owen, id, :english, "Monday", "Friday")
+    tesni.send(Server.translating.confirm(id, confirmation(1, 2, pair("Gwener", "Friday"))))
+    is_published = each(true, false)
+    if is_published { elin.send(Server.publishing.publish(decision(elin, id))) }
+    wait_until("03-02T18:01:00")
+    expect seen_by_visitors(id) is none
+    expect shown(owen, id).stage == if is_published { :ended } else { :ready }
+  })
+}
+
+test "a time to come down can be moved or removed" {
+  play(() => {
+    elin = editor()
+    id = published(officer(), translator(), elin)
+    come_down_at(elin, id, "03-02T18:00")
+    come_down_at(elin, id, "03-03T18:00")
+    wait_until("03-03T17:00:00")
+    elin.send(Server.publishing.set_down_time(decision(elin, id), none))
+    wait_until("03-04T09:00:00")
+    expect seen_by_visitors(id)?.is_update == false
+  })
+}
+
+test "no decision brings a notice back in the moment before its coming down is saved" {
+  play(() => {
+    elin = editor()
+    id = published(officer(), translator(), elin)
+    come_down_at(elin, id, "03-02T18:00")
+    seen = decision(elin, id)
+    move_clock(48h)
+    expect elin.send(Server.publishing.set_down_time(seen, none)) fails e
+      and e.message == "This notice's time to come down has just passed, so nothing was done."
+    expect seen_by_visitors(id) is none
+  })
+}
+
+test "a notice is gone from its time even while that can't be saved" {
+  play(() => {
+    elin = editor()
+    id = published(officer(), translator(), elin)
+    come_down_at(elin, id, "03-01T09:05")
+    set_disk_fault(:full)
+    wait_until("03-01T09:05:30")
+    expect shown(elin, id).history.items[0].event is :down_time_changed
+    expect seen_by_visitors(id) is none and shown(elin, id).published is none
+    set_disk_fault(:ok)
+    wait(2m)
+    expect shown(elin, id).stage is :ended
+  })
+}
