@@ -41,10 +41,15 @@ pub fn notice_to_work_on(db: State, user: User, id: Str) -> Notice {
 // For a decision that an editor made beforehand, which nobody is signed in to carry out.
 pub fn notice_that_is_due(db: State, tx: Tx, id: Str) -> Notice {
   claim if succeeds { db.stored(id) is some(saved) and identical(result, saved) }
-  claim if succeeds { result.times.is_down_due(tx.now) }
+  claim if succeeds {
+    result.times.is_up_due(tx.now) or result.times.is_down_due(tx.now)
+  }
 
   stored = db.notices.get(id) else panic("no notice is ever deleted")
   saved = stored.read(private_rows.read_as(board)) else panic("the board owns every private row")
-  if not saved.times.is_down_due(tx.now) { fail error.other("nothing is due yet") }
+  if not (saved.times.is_up_due(tx.now) or saved.times.is_down_due(tx.now)) {
+    fail error.other("nothing is due yet")
+  }
+
   saved
 }

@@ -1,4 +1,4 @@
-import calls { Edit }
+import calls { Edit, Seen }
 import time
 import server/access_test { Customer }
 import server/scenarios { anonymous }
@@ -6,13 +6,13 @@ import server/two_worlds
 import ./account { signed_in }
 import ./helpers {
   agreed, confirmation, pair, change_day, come_down_at, decision, drafting_in, english, published,
-  uk,
+  schedule, uk,
 }
 import ./main { play }
-import ./notice { Details }
+import ./notice { Details, Notice }
 import ./people { invited }
 import ./drafting
-import ./publishing
+import ./publishing { Decision }
 import ./reset
 import ./translating
 
@@ -30,7 +30,6 @@ test "only an admin can tell what a member's email address is" with scenarios {
   set_time_limit(5m)
   two_worlds.run(play, worlds => {
     (admin, (bo, _)) = (signed_in("admin"), invited("bo"))
-    seen = decision(admin, agreed(admin, admin))
     _ = worlds.secretly_either(
       owner: admin,
       outsiders: [bo, anonymous()],
@@ -39,8 +38,10 @@ test "only an admin can tell what a member's email address is" with scenarios {
     )
 
     // The test can't make up a time by itself.
+    seen = Seen.of(Decision { id: "none", standing: Notice { author_id: "" }.standing() })
     for outsider in [bo, anonymous()] {
       _ = outsider.post_call(Server.publishing.publish(seen, down: uk("12-01T18:00")))
+      _ = outsider.post_call(Server.publishing.schedule(seen, uk("12-01T18:00"), none))
       _ = outsider.post_call(Server.publishing.set_down_time(seen, uk("12-01T18:00")))
     }
   })
@@ -121,6 +122,8 @@ fn set_up_users(name: Str) -> Customer {
   editor.send(Server.publishing.take_down(decision(editor, id)))
   editor.send(Server.publishing.archive(decision(editor, id)))
   editor.send(Server.publishing.restore(decision(editor, id)))
+  schedule(editor, id, "10-01T09:00", down: "11-01T18:00")
+  editor.send(Server.publishing.cancel_schedule(decision(editor, id)))
   editor.send(Server.publishing.publish(decision(editor, id), down: uk("11-01T18:00")))
   come_down_at(editor, id, "12-01T18:00")
   change_day(officer, id, :english, "Monday", name)

@@ -36,6 +36,7 @@ pub data Detail {
   stage: Stage,
   details: Details,
   times: Times,
+  is_cancelled: Bool,
   texts: Texts,
   versions: Versions,
   job: Job?,
@@ -56,6 +57,7 @@ export query get(user: User, db: State, now: Now, id: Text) -> Detail {
     stage: stage.of(saved, db.published.get(id)),
     details: saved.details,
     times: saved.times,
+    is_cancelled: saved.is_cancelled,
     texts: Texts { welsh: saved.welsh.wording, english: saved.english.wording },
     versions: saved.versions(),
     job: saved.job(),

@@ -43,6 +43,7 @@ export mutation revise(
   blank.check_wording(wording, "change")
   if saved.side(language).wording != some(wording) {
     saved.revise(language, wording)
+    saved.lose_any_schedule(db.published.has(id))
     saving.save_content(edit db, edit tx, user, id, saved, :edited)
   }
 
@@ -63,6 +64,7 @@ export mutation set_details(
   if details.needed_by != saved.details.needed_by { check_not_past(details, tx.now) }
   if details != saved.details {
     saved.set_details(details)
+    saved.lose_any_schedule(db.published.has(id))
     saving.save_content(edit db, edit tx, user, id, saved, :details_changed)
   }
 

@@ -102,3 +102,7 @@ pub fn wait_until(second: Str) { wait(Duration.from_ms(utc(second).ms() - checkp
 pub fn come_down_at(person: TestClient, id: Str, down: Str) {
   person.send(Server.publishing.set_down_time(decision(person, id), uk(down)))
 }
+
+pub fn schedule(person: TestClient, id: Str, up: Str, down: Str? = none) {
+  person.send(Server.publishing.schedule(decision(person, id), uk(up), down.map(it => uk(it))))
+}

@@ -16,7 +16,10 @@ pub type Event =
   | taken_down
   | archived
   | restored
+  | scheduled  // or moved
+  | schedule_cancelled
   | down_time_changed
+  | missed  // Both its times passed before it could go up.
 
 // One language's wording before and after an event. `version` is the one that the event made.
 pub data Change { key language: Language, before: Wording?, after: Wording, version: Int }

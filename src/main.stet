@@ -51,9 +51,10 @@ claim never uses saving.save_content except [
 ]
 
 claim never uses saving.save_timed except [timers.carry_out]
-claim never uses state.State.put_up except [publishing.publish]
+claim never uses state.State.put_up except [publishing.put_up]
+claim never uses publishing.put_up except [publishing.publish, timers.carry_out]
 claim never uses state.State.take_down except [publishing.take_down, timers.carry_out]
-claim never uses state.State.keep_up_until except [publishing.set_down_time]
+claim never uses state.State.keep_up_until except [publishing.schedule, publishing.set_down_time]
 
 fn main() {
   system.private_file_modes()  // so that this machine's other users can't read what it saves

@@ -32,7 +32,8 @@ pub data Notice {
   is_archived: Bool = false,
   decision_count: Int = 0,  // so that a late Publish can't undo a newer Take down
   times: Times = Times {},
-  is_ended: Bool = false,  // It came down at its time, with no work in progress then or since.
+  is_cancelled: Bool = false,  // Its schedule was, by something other than an editor's decision.
+  is_ended: Bool = false,      // It came down at its time, with no work in progress then or since.
 }
 
 // All that an editor's decision depends on.
@@ -94,6 +95,18 @@ pub fn Notice.revise(edit self, language: Language, wording: Wording) {
 pub fn Notice.set_details(edit self, details: Details) {
   if details.topic != @details.topic { @is_ended = false }
   @details = details
+}
+
+// For when the notice is no longer as the editor who scheduled it read it.
+pub fn Notice.lose_any_schedule(edit self, is_public: Bool) {
+  if @times.up is none { return }
+  @times = @times.unscheduled(is_public)
+  @is_cancelled = true
+  @is_ended = false
+}
+
+pub fn Notice.with_a_decision(self) -> Notice {
+  Notice { ..self, decision_count: @decision_count + 1 }
 }
 
 pub spec fn Notice.accepts(self, confirmation: Confirmation) -> Bool {

@@ -75,7 +75,7 @@ pub fn has_same_texts(was: Notice, now: Notice) -> Bool {
 pub fn names_the_public_change(event: Event, was: Publication?, now: Publication?) -> Bool {
   match event {
     :published => now is not none and as_shown(now) != as_shown(was)
-    :down_time_changed => as_shown(now) == as_shown(was)
+    :scheduled | :down_time_changed => as_shown(now) == as_shown(was)
     :taken_down => was is not none and now is none
     else => now == was
   }
@@ -122,13 +122,19 @@ fn has_come(timer: Timer?, at: Moment) -> Bool { timer is some(set) and set.at <
 
 // Whether an editor set a time, which has come by `at`, for the public page to have `now`.
 pub fn was_decided_beforehand(was: Notice, now: Publication?, at: Moment) -> Bool {
-  now is none and has_come(was.times.down, at)
+  up = now else return has_come(was.times.down, at)
+  has_come(was.times.up, at)
+    and not has_come(was.times.down, at)
+    and up.topic == was.details.topic
+    and up.until == was.times.down?.at
 }
 
-pub fn sets_no_time(was: Times, now: Times) -> Bool { now.down is none or now.down == was.down }
+pub fn sets_no_time(was: Times, now: Times) -> Bool {
+  (now.up is none or now.up == was.up) and (now.down is none or now.down == was.down)
+}
 
 pub fn sets_times_as(was: Times, now: Times, user_id: Str, at: Moment) -> Bool {
-  is_set_as(was.down, now.down, user_id, at)
+  is_set_as(was.up, now.up, user_id, at) and is_set_as(was.down, now.down, user_id, at)
 }
 
 fn is_set_as(was: Timer?, now: Timer?, user_id: Str, at: Moment) -> Bool {
@@ -140,7 +146,36 @@ fn is_set_as(was: Timer?, now: Timer?, user_id: Str, at: Moment) -> Bool {
 pub fn is_signed(entry: Entry, user_id: Str, was: Times) -> Bool {
   due = entry.due else return entry.user_id == user_id
   timer = some(Timer { at: due, editor_id: entry.user_id })
-  due <= entry.at and entry.event is :taken_down and was.down == timer
+  due <= entry.at and match entry.event {
+    :published | :missed => was.up == timer
+    :taken_down => was.down == timer
+    else => false
+  }
+}
+
+pub fn is_for_editors(event: Event) -> Bool {
+  event is :published | :taken_down | :scheduled | :schedule_cancelled | :down_time_changed
+    | :missed
+}
+
+fn has_job(notice: Notice) -> Bool { notice.welsh.is_edited or notice.english.is_edited }
+
+// `has_fit_times` rules out a scheduled notice that has a job, but a proof starts from any rows.
+pub fn stays_as_scheduled(was: Notice, now: Notice) -> Bool {
+  now.times.up is none
+    or (has_same_texts(was, now) and now.details == was.details)
+    or (was.times.up is not none and has_job(was))
+}
+
+pub fn allows_times(event: Event, was: Times, now: Times) -> Bool {
+  match event {
+    :scheduled => now.up is not none and now.up != was.up
+    :down_time_changed => now.up == was.up
+    :published => now.up is none
+    :schedule_cancelled | :edited | :details_changed => now.up is none and sets_no_time(was, now)
+    :taken_down | :archived | :missed => now == Times {}
+    else => now == was
+  }
 }
 
 pub fn gives_times(entry: Entry, was: Times, now: Times) -> Bool {
@@ -148,8 +183,12 @@ pub fn gives_times(entry: Entry, was: Times, now: Times) -> Bool {
   entry.times?.before == was and entry.times?.after == now
 }
 
-// Visitors' queries go by `until`, so that has to be the notice's own time to come down.
 pub fn has_fit_times(notice: Notice, publication: Publication?) -> Bool {
-  up = publication else return notice.times.down is none
-  up.until == notice.times.down?.at
+  Times { up, down } = notice.times
+  if up is some(timer) and (has_job(notice) or notice.is_archived or has_come(down, timer.at)) {
+    return false
+  }
+
+  // Visitors' queries go by `until`, so that has to be the notice's own time to come down.
+  if publication is some(row) { row.until == down?.at } else { up is not none or down is none }
 }

@@ -2,8 +2,16 @@
 import ./notice { Notice }
 import ./state { Publication }
 
-// A notice at any of the first four may also have an earlier pair on the public page.
-pub type Stage = reconcile | into_welsh | into_english | ready | published | ended | archived
+// A notice at any of the first five may also have an earlier pair on the public page.
+pub type Stage =
+  | reconcile
+  | into_welsh
+  | into_english
+  | ready
+  | scheduled
+  | published
+  | ended
+  | archived
 
 pub fn of(notice: Notice, publication: Publication?) -> Stage {
   // Nothing is called published unless visitors see its latest agreed words.
@@ -17,7 +25,7 @@ pub fn of(notice: Notice, publication: Publication?) -> Stage {
     (true, true) => result is :reconcile
     (true, false) => result is :into_english
     (false, true) => result is :into_welsh
-    (false, false) => result is :ready | :published | :ended
+    (false, false) => result is :ready | :scheduled | :published | :ended
   }
 
   if notice.is_archived { return :archived }
@@ -26,6 +34,7 @@ pub fn of(notice: Notice, publication: Publication?) -> Stage {
     some(:translate(:welsh)) => :into_welsh
     some(:translate(:english)) => :into_english
     none if is_up(notice, publication) => :published
+    none if notice.times.up is not none => :scheduled
     none => if notice.is_ended { :ended } else { :ready }
   }
 }

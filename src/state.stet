@@ -38,7 +38,7 @@ pub data NoticeIndexes { next_time: store.Due }
 
 pub NoticeIndexes is store.Indexes<Text, Private<Notice>> {
   fn add_keys(edit self, _id: Text, stored: Private<Notice>) {
-    at = stored.read_for_index(@next_time).times.down?.at
+    at = stored.read_for_index(@next_time).times.next()
     @next_time.add(at)
   }
 }
@@ -216,6 +216,10 @@ pub State is saved_state.Stored {
     kept_set = tx.keeps_rule("only an editor sets a time, in their own name and ahead", are_set)
     proved require kept_set
 
+    as_read = all_notices(reader, before, after, rules.stays_as_scheduled)
+    kept_as_read = tx.keeps_rule("a scheduled notice stays as its editor read it", as_read)
+    proved require kept_as_read
+
     is_fixed = history.all_old_rows(before.history, _ => false)
     kept_history = tx.keeps_rule("the history is never rewritten", is_fixed)
     proved require kept_history
@@ -240,6 +244,13 @@ pub State is saved_state.Stored {
 
     kept_signed = tx.keeps_rule("the history says who acted on a notice, and when", are_signed)
     proved require kept_signed
+
+    are_decided = all_entries(reader, before, after, (_, entry, _, _) => {
+      role.may(:publish) or entry.due is not none or not rules.is_for_editors(entry.event)
+    })
+
+    kept_theirs = tx.keeps_rule("a decision is an editor's, made then or beforehand", are_decided)
+    proved require kept_theirs
 
     are_true = all_entries(reader, before, after, (_, entry, was, now) => {
       rules.names_the_change(entry.event, entry.note, was, now)
@@ -272,6 +283,13 @@ pub State is saved_state.Stored {
 
     kept_given = tx.keeps_rule("the history has the topic and the date before and after", are_given)
     proved require kept_given
+
+    times_are_left = all_entries(reader, before, after, (_, entry, was, now) => {
+      rules.allows_times(entry.event, was.times, now.times)
+    })
+
+    kept_times = tx.keeps_rule("no other work changes a notice's times", times_are_left)
+    proved require kept_times
 
     are_timed = all_entries(reader, before, after, (_, entry, was, now) => {
       rules.gives_times(entry, was.times, now.times)

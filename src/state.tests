@@ -195,12 +195,15 @@ test "the history says what was done to a notice" {
     (
       agreed,
       agreed,
-      [:commented, :details_changed, :job_taken, :job_given_back, :down_time_changed],
+      [
+        :commented, :details_changed, :job_taken, :job_given_back, :schedule_cancelled,
+        :down_time_changed, :missed,
+      ],
     ),
   ]
 
   for (was, now, fitting) in cases {
-    for event in Event.all.filter(it => it is not :published | :taken_down) {
+    for event in Event.all.filter(it => it is not :published | :taken_down | :scheduled) {
       expect broken_by(was, now, :admin, event: event) == if fitting.has(event) { "" } else { rule }
     }
   }
@@ -506,7 +509,7 @@ test "the history has the times before and after" {
 test "a time to come down is the one that visitors' queries go by" {
   rule = "a notice's times fit it and the public page"
   was = public_until(set_by("tes", 1m))
-  expect broken_by_event(:taken_down, was, Timed { times: was.times }) == rule
+  expect broken_by_event(:down_time_changed, Timed {}, Timed { times: was.times }) == rule
 
   var before = holding(was.notice)
   was.save_in(edit before, 0)
@@ -517,4 +520,82 @@ test "a time to come down is the one that visitors' queries go by" {
   })
 
   expect broken == rule
+}
+
+fn scheduled(up: Timer, down: Timer? = none) -> Timed { Timed { times: Times { up, down } } }
+
+test "only an editor sets a time to go up, in their own name and ahead" {
+  rule = "only an editor sets a time, in their own name and ahead"
+  now = scheduled(set_by("tes", 1m))
+  expect broken_by_event(:scheduled, Timed {}, now, role: each(:editor, :admin)) == ""
+  expect broken_by_event(:scheduled, Timed {}, now, role: each(:officer, :translator)) == rule
+  wrong = scheduled(each(set_by("elin", 1m), set_by("tes", 0m)))
+  expect broken_by_event(:scheduled, Timed {}, wrong) == rule
+}
+
+test "without an editor, a notice goes up only between its two times, with its own topic" {
+  rule = "only an editor changes the public page"
+  (due, ahead, up) = (set_by("elin", 0m), set_by("elin", 1ms), public_until(none))
+  expect broken_by_timer(:published, due, scheduled(due), up) == ""
+  expect broken_by_timer(:published, ahead, scheduled(ahead), up) == rule
+  expect broken_by_timer(:published, due, Timed {}, up) == rule
+  expect broken_by_timer(:published, due, scheduled(due, down: ahead), up) == rule
+
+  late = set_by("elin", -1m)
+  expect broken_by_timer(:published, late, scheduled(late, down: due), public_until(due)) == rule
+  expect broken_by_timer(:missed, late, scheduled(late, down: due), Timed {}) == ""
+
+  notice = Notice { ..edited_in([]), details: Details { topic: :roads } }
+  (was, now) = (Timed { ..scheduled(due), notice }, Timed { ..up, notice })
+  expect broken_by_timer(:published, due, was, now) == rule
+  expect broken_by_timer(:published, set_by("tes", 0m), scheduled(due), up)
+    == "the history says who acted on a notice, and when"
+}
+
+test "a scheduled notice stays as its editor read it" {
+  was = scheduled(set_by("elin", 1m))
+  (event, notice) = each(
+    (Event.edited, edited_in([:welsh])),
+    (Event.details_changed, Notice { ..was.notice, details: Details { topic: :roads } }),
+    (Event.details_changed, Notice { ..was.notice, details: needed_in_march(:council) }),
+  )
+
+  expect broken_by_event(event, was, Timed { notice }, role: :officer) == ""
+  expect broken_by_event(event, was, Timed { ..was, notice }, role: :officer)
+    == "a scheduled notice stays as its editor read it"
+}
+
+test "no other work changes a notice's times" {
+  rule = "no other work changes a notice's times"
+  was = scheduled(set_by("elin", 1m), down: set_by("elin", 2m))
+  now = each(Timed {}, scheduled(set_by("elin", 1m)))
+  expect broken_by_event(each(:commented, :job_taken, :job_given_back, :scheduled), was, now)
+    == rule
+  expect broken_by_event(:down_time_changed, was, Timed {}) == rule
+  expect broken_by_event(each(:schedule_cancelled, :missed), was, was) == rule
+}
+
+test "a schedule has no job, and comes before the time to come down" {
+  rule = "a notice's times fit it and the public page"
+  up = set_by("tes", 2m)
+  expect broken_by_event(:scheduled, Timed {}, scheduled(up, down: set_by("tes", 3m))) == ""
+  too_soon = scheduled(up, down: set_by("tes", each(1m, 2m)))
+  expect broken_by_event(:scheduled, Timed {}, too_soon) == rule
+  notice = edited_in([each(:welsh, :english)])
+  expect broken_by_event(:scheduled, Timed { notice }, Timed { ..scheduled(up), notice }) == rule
+}
+
+test "a decision is an editor's, made then or beforehand" {
+  (due, ahead) = (set_by("elin", 0m), set_by("elin", 1m))
+  (event, was, now) = each(
+    (Event.published, scheduled(due), public_until(none)),
+    (Event.taken_down, public_until(due), Timed {}),
+    (Event.schedule_cancelled, scheduled(ahead), Timed {}),
+    (Event.missed, scheduled(ahead), Timed {}),
+    (Event.down_time_changed, scheduled(ahead, down: set_by("elin", 2m)), scheduled(ahead)),
+  )
+
+  expect broken_by_event(event, was, now) == ""
+  expect broken_by_event(event, was, now, role: each(:officer, :translator))
+    == "a decision is an editor's, made then or beforehand"
 }

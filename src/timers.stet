@@ -4,6 +4,7 @@ import server/backend { Tx }
 import server/jobs
 import ./access
 import ./notice { Notice }
+import ./publishing
 import ./saving
 import ./stage
 import ./state { database, State }
@@ -16,15 +17,39 @@ pub fn run() {
 
 pub fn carry_out(edit db: State, edit tx: Tx, id: Str) {
   was = access.notice_that_is_due(db, tx, id)
-  timer = was.times.down else panic("a notice that's due has a time")
-  if not db.published.has(id) { panic("a notice that has a time to come down is public") }
-  now = Notice {
-    ..was,
-    times: Times {},
-    is_ended: stage.of(was, db.published.get(id)) is :published,
-    decision_count: was.decision_count + 1,
+  if was.times.is_down_due(tx.now) {
+    come_down(edit db, edit tx, id, was)
+  } else {
+    go_up(edit db, edit tx, id, was)
+  }
+}
+
+fn go_up(edit db: State, edit tx: Tx, id: Str, was: Notice) {
+  timer = was.times.up else panic("one of its times is due")
+  if stage.of(was, db.published.get(id)) is not :scheduled {
+    panic("any change cancels a schedule")
   }
 
-  db.take_down(id)
-  saving.save_timed(edit db, edit tx, id, was, now, :taken_down, timer)
+  done = publishing.put_up(edit db, id, was.with_a_decision(), tx.now)
+  saving.save_timed(edit db, edit tx, id, was, done, :published, timer)
+}
+
+// If it's still scheduled, both its times passed while the server was off, and nothing goes up.
+fn come_down(edit db: State, edit tx: Tx, id: Str, was: Notice) {
+  done = Notice {
+    ..was.with_a_decision(),
+    times: Times {},
+    is_cancelled: was.is_cancelled or was.times.up is not none,
+    is_ended: stage.of(was, db.published.get(id)) is :published,
+  }
+
+  if db.published.has(id) {
+    timer = was.times.down else panic("that time is due")
+    db.take_down(id)
+    saving.save_timed(edit db, edit tx, id, was, done, :taken_down, timer)
+  } else {
+    timer = was.times.up else panic("a notice that's to come down is public or scheduled")
+    if timer.at > tx.now { panic("the time to go up is before the time to come down") }
+    saving.save_timed(edit db, edit tx, id, was, done, :missed, timer)
+  }
 }

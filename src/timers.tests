@@ -1,9 +1,10 @@
 import time
 import server/scenarios { TestClient, move_clock, set_disk_fault, wait }
+import ./account { signed_in }
 import ./detail { Detail }
 import ./helpers {
   agreed, change_day, change_details, come_down_at, confirmation, decision, editor, officer, pair,
-  published, seen_by_visitors, translator, uk, utc, wait_until,
+  published, schedule, seen_by_visitors, translator, uk, utc, wait_until,
 }
 import ./main { play }
 import ./notice { Details }
@@ -154,5 +155,67 @@ test "a notice is gone from its time even while that can't be saved" {
     set_disk_fault(:ok)
     wait(2m)
     expect shown(elin, id).stage is :ended
+  })
+}
+
+// ## Going up
+
+test "a scheduled notice goes up at its time, in the name of whoever last set that" {
+  play(() => {
+    (elin, admin) = (editor(), signed_in("admin"))
+    id = agreed(officer(), translator())
+    schedule(elin, id, "03-02T09:00")
+    schedule(admin, id, "03-03T09:00")
+    schedule(elin, id, "03-03T09:00", down: "03-04T09:00")
+    schedule(admin, id, "03-03T09:00", down: "03-04T09:00")
+    wait_until("03-03T08:59:59")
+    expect seen_by_visitors(id) is none and shown(elin, id).stage is :scheduled
+    wait_until("03-03T09:01:00")
+    expect seen_by_visitors(id)?.pair == pair("Llun", "Monday")
+    wait_until("03-04T09:01:00")
+    expect shown(elin, id).history.items[..6].map(it => "{it.name} {it.event.name}") == [
+      "Elin taken_down",
+      "Admin published",
+      "Elin down_time_changed",
+      "Admin scheduled",
+      "Elin scheduled",
+      "Tesni confirmed",
+    ]
+  })
+}
+
+test "an editor's own cancelling, archiving or Publish ends a schedule, without the mark" {
+  play(() => {
+    elin = editor()
+    id = agreed(officer(), translator())
+    schedule(elin, id, "03-02T09:00", down: "03-04T09:00")
+    seen = decision(elin, id)
+    (call, then) = each(
+      (Server.publishing.cancel_schedule(seen), stage.Stage.ready),
+      (Server.publishing.archive(seen), stage.Stage.archived),
+      (Server.publishing.publish(seen), stage.Stage.published),
+    )
+
+    elin.send(call)
+    (notice, public) = (shown(elin, id), seen_by_visitors(id))
+    expect notice.stage == then and not notice.is_cancelled and notice.times.up is none
+    expect (notice.times.down is not none) == (then is :published)
+    wait_until("03-03T09:00:00")
+    expect seen_by_visitors(id) == public and shown(elin, id) == notice
+  })
+}
+
+test "an Ended notice that's scheduled is Ended again only if an editor cancels that" {
+  play(() => {
+    (owen, elin) = (officer(), editor())
+    id = ended(owen, elin)
+    schedule(elin, id, "03-09T09:00")
+    expect shown(owen, id).stage is :scheduled
+    elin.send(Server.publishing.cancel_schedule(decision(elin, id)))
+    expect shown(owen, id).stage is :ended
+
+    schedule(elin, id, "03-09T09:00")
+    change_details(owen, id, Details { topic: :waste, needed_by: time.Date.parse("2027-04-01") })
+    expect shown(owen, id).stage is :ready and shown(owen, id).is_cancelled
   })
 }

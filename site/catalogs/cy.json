@@ -173,6 +173,7 @@
   "site/src/names.Say.app: Both Languages Together": "Y Ddwy Iaith Ynghyd",
   "site/src/names.Say.archived: Archived": "Archifwyd",
   "site/src/names.Say.archived_by: {name} archived it": "Archifwyd gan {name}",
+  "site/src/names.Say.cancelled_by: {name} cancelled its schedule": "Canslodd {name} yr amserlen",
   "site/src/names.Say.care: Health and care": "Iechyd a gofal",
   "site/src/names.Say.commented: {name} commented": "Sylw gan {name}",
   "site/src/names.Say.confirmed: {name} confirmed that both agree": "Cadarnhaodd {name} fod y ddwy'n cyfateb",
@@ -190,6 +191,7 @@
   "site/src/names.Say.job_given_back: {name} gave the job back": "Rhoddodd {name} y dasg yn ôl",
   "site/src/names.Say.job_taken: {name} took the job": "Cymerodd {name} y dasg",
   "site/src/names.Say.leisure: Libraries and leisure": "Llyfrgelloedd a hamdden",
+  "site/src/names.Say.missed: It didn't go up as {name} had scheduled, since both its times had passed": "Nid aeth i fyny fel yr amserlennodd {name}, gan fod y ddau amser wedi mynd heibio",
   "site/src/names.Say.officer: Officer": "Swyddog",
   "site/src/names.Say.planning: Planning": "Cynllunio",
   "site/src/names.Say.published: Published": "Cyhoeddwyd",
@@ -199,6 +201,8 @@
   "site/src/names.Say.reconciled: {name} reconciled the two": "Cysonwyd gan {name}",
   "site/src/names.Say.restored: {name} restored it": "Adferwyd gan {name}",
   "site/src/names.Say.roads: Roads and transport": "Ffyrdd a thrafnidiaeth",
+  "site/src/names.Say.scheduled: Scheduled": "Wedi'i amserlennu",
+  "site/src/names.Say.scheduled_by: {name} scheduled it": "Amserlennwyd gan {name}",
   "site/src/names.Say.schools: Schools": "Ysgolion",
   "site/src/names.Say.taken_down: {name} took it down": "Tynnwyd i lawr gan {name}",
   "site/src/names.Say.translator: Translator": "Cyfieithydd",
@@ -223,6 +227,7 @@
   "site/src/notice_header.Say.published: Visitors see the latest wording.": "Mae ymwelwyr yn gweld y geiriad diweddaraf.",
   "site/src/notice_header.Say.ready: A translator has confirmed that both languages agree.": "Mae cyfieithydd wedi cadarnhau bod y ddwy iaith yn cyfateb.",
   "site/src/notice_header.Say.reconcile: Both languages have new wording, so a translator has to reconcile them.": "Mae geiriad newydd yn y ddwy iaith, felly rhaid i gyfieithydd eu cysoni.",
+  "site/src/notice_header.Say.scheduled: Both languages agree, and will go up by themselves unless the notice is changed first.": "Mae'r ddwy iaith yn cyfateb, a byddant yn mynd i fyny'n awtomatig oni chaiff yr hysbysiad ei newid cyn hynny.",
   "site/src/notice_header.Say.stays_up: Visitors still see the last published pair.": "Mae ymwelwyr yn dal i weld y pâr diwethaf a gyhoeddwyd.",
   "site/src/notice_header.Say.taken_by: {name} has the job.": "Mae'r dasg gan {name}.",
   "site/src/notice_screen.Say.agreed: Last agreed": "Y cytundeb diwethaf",
@@ -311,6 +316,7 @@
   "text: Enter a title of up to 150 characters.": "Rhowch deitl hyd at 150 nod.",
   "text: Enter a whole number.": "Rhowch rif cyfan.",
   "text: Enter the year in full.": "Rhowch y flwyddyn yn llawn.",
+  "text: It has to come down later than it goes up.": "Rhaid iddo ddod i lawr yn hwyrach nag y mae'n mynd i fyny.",
   "text: It was saved": "Cafodd ei gadw",
   "text: It wasn't saved": "Ni chafodd ei gadw",
   "text: It will keep trying.": "Bydd yn dal i geisio.",
@@ -392,6 +398,7 @@
   "text: This notice isn't archived.": "Nid yw'r hysbysiad hwn wedi'i archifo.",
   "text: This notice isn't on the public page.": "Nid yw'r hysbysiad hwn ar y dudalen gyhoeddus.",
   "text: This notice isn't public or scheduled.": "Nid yw'r hysbysiad hwn yn gyhoeddus nac wedi'i amserlennu.",
+  "text: This notice isn't scheduled.": "Nid yw'r hysbysiad hwn wedi'i amserlennu.",
   "text: This notice's time to come down has just passed, so nothing was done.": "Mae'r amser i dynnu'r hysbysiad hwn i lawr newydd fynd heibio, felly ni wnaed dim.",
   "text: This page changed as it loaded, so nothing was done. Please try again.": "Newidiodd y dudalen hon wrth lwytho, felly ni wnaed dim. Rhowch gynnig arall arni.",
   "text: This page changed before you could answer “{text}”": "Newidiodd y dudalen hon cyn i chi allu ateb “{text}”",

@@ -96,7 +96,7 @@ view Title(text: Text?, tag: Literal) {
 table tone(stage: Stage) -> Literal {
   :reconcile                   => "warning"
   :into_welsh or :into_english => "hue-1"
-  :ready                       => "primary"
+  :ready or :scheduled         => "primary"
   :published                   => "success"
   :ended or :archived          => "muted"
 }

@@ -56,7 +56,7 @@ pub view EditorButtons(notice: Detail, is_pair_showing: Bool) {
   }
 }
 
-pub fn can_be_published(notice: Detail) -> Bool { notice.stage is :ready | :ended }
+pub fn can_be_published(notice: Detail) -> Bool { notice.stage is :ready | :scheduled | :ended }
 
 fn confirm_taking_down() -> Bool {
   await dialog.confirm(

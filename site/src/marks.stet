@@ -25,6 +25,7 @@ pub view StageMark(stage: Stage) {
     :into_english => <Direction from={:welsh}/>
     :reconcile => <Icon name={icons.git_merge} class="warning"/>
     :ready => <Icon name={icons.circle_check} class="success"/>
+    :scheduled => <Icon name={icons.calendar_clock} class="success"/>
     :published => <Icon name={icons.globe} class="success"/>
     :ended => <Icon name={icons.calendar_x}/>
     :archived => <Icon name={icons.archive}/>

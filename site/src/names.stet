@@ -24,6 +24,7 @@ table Say                       | text: Literal? {
   into_welsh                    | `English → Welsh`
   into_english                  | `Welsh → English`
   ready                         | `Ready to publish`
+  scheduled                     | `Scheduled`
   published                     | `Published`
   ended                         | `Ended`
   archived                      | `Archived`
@@ -45,7 +46,10 @@ table Say                       | text: Literal? {
   taken_down(name: Text)        | `{name} took it down`
   archived_by(name: Text)       | `{name} archived it`
   restored(name: Text)          | `{name} restored it`
+  scheduled_by(name: Text)      | `{name} scheduled it`
+  cancelled_by(name: Text)      | `{name} cancelled its schedule`
   down_time_changed(name: Text) | `{name} changed when it comes down`
+  missed(name: Text)            | `It didn't go up as {name} had scheduled, since both its times had passed`
 }
 
 Say is translated
@@ -73,6 +77,7 @@ pub table stage(stage: Stage) -> Text {
   :into_welsh   => say(:into_welsh)
   :into_english => say(:into_english)
   :ready        => say(:ready)
+  :scheduled    => say(:scheduled)
   :published    => say(:published)
   :ended        => say(:ended)
   :archived     => say(:archived)
@@ -99,6 +104,9 @@ pub fn activity(event: Event, name: Str) -> Text {
     :taken_down => :taken_down(name)
     :archived => :archived_by(name)
     :restored => :restored(name)
+    :scheduled => :scheduled_by(name)
+    :schedule_cancelled => :cancelled_by(name)
     :down_time_changed => :down_time_changed(name)
+    :missed => :missed(name)
   })
 }

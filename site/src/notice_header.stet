@@ -14,6 +14,7 @@ table Say                             | text: Literal? {
   into_welsh                          | `The English has new wording, and is waiting for its Welsh.`
   into_english                        | `The Welsh has new wording, and is waiting for its English.`
   ready                               | `A translator has confirmed that both languages agree.`
+  scheduled                           | `Both languages agree, and will go up by themselves unless the notice is changed first.`
   published                           | `Visitors see the latest wording.`
   ended                               | `It came down at its set time, and has left the board. An edit or a new topic brings it back.`
   archived                            | `This notice is off the board, and can't be edited.`
@@ -74,7 +75,7 @@ view TopicChange(notice: Detail) {
       <span>{say(:new_topic(names.topic(public), names.topic(notice.details.topic)))}</span>
 
       // While a job is open, the wording that will go up isn't known yet.
-      if notice.stage is :ready and notice.agreed == notice.published {
+      if notice.stage is :ready | :scheduled and notice.agreed == notice.published {
         " " <span>{say(:only_topic)}</span>
       }
     </p>
@@ -87,6 +88,7 @@ fn explanation(notice: Detail) -> Text {
     :into_welsh => :into_welsh
     :into_english => :into_english
     :ready => :ready
+    :scheduled => :scheduled
     :published => :published
     :ended => :ended
     :archived => :archived
