@@ -12,6 +12,7 @@ import ./notice { Notice }
 import ./searching
 import ./stage { Stage }
 import ./state { State }
+import ./times { Times }
 
 pub data Activity { event: Event, name: Text, at: Moment }
 
@@ -24,6 +25,8 @@ pub data Card {
   english_title: Text?,
   topic: Topic,
   needed_by: time.Date?,
+  times: Times,
+  is_cancelled: Bool,
   is_public: Bool,
   is_mine: Bool,
   taken_by: Text?,
@@ -32,13 +35,14 @@ pub data Card {
 
 pub Card is fields.Fields
 
-// The notices that wait for a translator or an editor. The soonest needed come first, and then
-// those that have gone longest untouched.
+// The notices that wait for a translator, an editor or their time. In each lane the soonest to go
+// up come first, then the soonest needed, and then those that have gone longest untouched.
 export query open_work(user: User, db: State) -> List<Card> {
   var cards = cards_where(user, db, (_, stage) => stage is not :published | :ended | :archived)
   cards.sort_by(
     card => (card.needed_by is none, card.needed_by else time.date(card.latest.at), card.latest.at)
   )
+  cards.sort_by(card => card.times.up?.at else Moment.epoch())
   cards
 }
 
@@ -84,6 +88,8 @@ fn card_of(user: User, db: State, id: Str, saved: Notice, at_stage: Stage) -> Ca
     english_title: saved.english.wording?.title,
     topic: saved.details.topic,
     needed_by: saved.details.needed_by,
+    times: saved.times,
+    is_cancelled: saved.is_cancelled,
     is_public: db.published.has(id),
     is_mine: saved.author_id == user.id or saved.taken_by == user.id,
     taken_by: saved.taken_by.map(taker => name_of(db, taker)),

@@ -2,7 +2,10 @@ import test_tabs { BrowserTab, css, open_blank_tab }
 import server/scenarios { becomes_true, wait }
 import ../share/wording { Wording }
 import ./account { sign_in_by_form }
-import ./helpers { drafted, decision, drafting_in, english, officer }
+import ./helpers {
+  change_details, come_down_at, drafted, decision, drafting_in, english, officer, schedule,
+  wait_until,
+}
 import ./main { play }
 import ./notice { Details }
 import ./publishing
@@ -17,8 +20,8 @@ test "each notice that's waiting is in the lane for its job" {
     tab = sample.week().tesni.open_tab("/board")
     expect tab.is_visible("5 notices are waiting.")
     expect tab.texts(css(".lane h2"))
-      == ["To reconcile", "Into Welsh", "Into English", "Ready to publish"]
-    expect tab.texts(css(".lane .count")) == ["1", "2", "1", "1"]
+      == ["To reconcile", "Into Welsh", "Into English", "Ready to publish", "Scheduled"]
+    expect tab.texts(css(".lane .count")) == ["1", "2", "1", "1", "0"]
     expect tab.texts(css(".badge.warning")) == ["Edited on both sides"]
     expect tab.texts(css(".into_welsh .language-mark")) == ["en", "cy"]
     expect tab.texts(css(".into_english .language-mark")) == ["cy", "en"]
@@ -108,5 +111,36 @@ test "All notices has what has left the board too, and can be searched, filtered
       == ["Oriau agor y pwll nofio", "Amser stori yn y llyfrgell"]
     tab.click("Oriau agor y pwll nofio")
     expect tab.address() == "/board/{week.pool}"
+  })
+}
+
+test "the Scheduled lane has the soonest first, and All notices can show it or what has Ended" {
+  play(() => {
+    week = sample.week()
+    sample.confirm_with(week.tesni, week.bridge, "12 Mawrth", "19 Mawrth")
+    change_details(week.owen, week.bins, Details { needed_by: time.Date.parse("2027-03-05") })
+    schedule(week.elin, week.bins, "03-22T09:00", down: "04-03T18:00")
+    schedule(week.elin, week.bridge, "03-10T07:00")
+    come_down_at(week.elin, week.pool, "03-31T00:00")
+    come_down_at(week.elin, week.meeting, "03-03T10:00")
+    wait_until("03-03T10:01:00")
+
+    tab = week.owen.open_tab("/board")
+    expect lane(tab, "scheduled") == ["Cau Pont y Felin dros dro", "Casgliadau biniau dros y Pasg"]
+    expect tab.texts(css(".scheduled .set-times p")) == [
+      "Goes up at 07:00 on 10 March",
+      "Goes up at 09:00 on 22 March",
+      "Comes down at 18:00 on 3 April",
+    ]
+    expect tab.texts(css(".reconcile .set-times p")) == ["Comes down at 00:00 on 31 March"]
+    expect tab.count(css(".card")) == 5
+
+    tab.visit("/all?filter=stage:scheduled&sort=english_title")
+    expect english_titles(tab)
+      == ["Bin collections over Easter", "Temporary closure of Mill Bridge"]
+    expect tab.count(css("td .set-times p")) == 3
+    tab.visit("/all?filter=stage:ended")
+    expect english_titles(tab) == ["Meeting of the Full Council"]
+    expect tab.texts(css("td .badge")) == ["Ended"]
   })
 }

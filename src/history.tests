@@ -2,7 +2,8 @@ import test_tabs { BrowserTab, css }
 import time
 import server/scenarios { anonymous, wait }
 import ./helpers {
-  change_details, confirmation, decision, drafted, editor, officer, pair, translator,
+  agreed, change_details, come_down_at, schedule, wait_until, confirmation, decision, drafted,
+  editor, officer, pair, translator,
 }
 import ./main { play }
 import ./notice { Details }
@@ -12,10 +13,10 @@ import ./translating
 
 with scenarios, test_tabs
 
-// The heading of the newest entry, and then what it says of the topic and the date.
-fn newest_entry(tab: BrowserTab) -> List<Text> {
+// The heading of the newest entry, and then what it says of the topic, the date and the times.
+pub fn newest_entry(tab: BrowserTab) -> List<Text> {
   wait(2s)
-  tab.texts(css(".history li:first-child .event, .history li:first-child .details-change"))
+  tab.texts(css(".history li:first-child :is(.event, .details-change, .times-change)"))
 }
 
 fn roads_by(day: Str) -> Details { Details { topic: :roads, needed_by: time.Date.parse(day) } }
@@ -68,5 +69,38 @@ test "an entry gives a date that was removed, or a topic alone" {
     change_details(owen, id, Details { topic: :care })
     expect newest_entry(tab)
       == ["Owen changed its date", "The “needed by” date, 12 March 2027, was cleared."]
+  })
+}
+
+test "an entry gives each time that's set, moved, cancelled or dropped" {
+  play(() => {
+    elin = editor()
+    id = agreed(officer(), translator())
+    tab = elin.open_tab("/board/{id}")
+    schedule(elin, id, "03-22T09:00", down: "04-03T18:00")
+    expect newest_entry(tab) == [
+      "Elin scheduled it",
+      "It had no time to go up, and was given 09:00 on 22 March 2027.",
+      "It had no time to come down, and was given 18:00 on 3 April 2027.",
+    ]
+
+    schedule(elin, id, "03-23T09:30", down: "04-03T18:00")
+    expect newest_entry(tab) == [
+      "Elin scheduled it",
+      "The time to go up was 09:00 on 22 March 2027, and became 09:30 on 23 March 2027.",
+    ]
+
+    come_down_at(elin, id, "04-04T18:00")
+    expect newest_entry(tab) == [
+      "Elin changed when it comes down",
+      "The time to come down was 18:00 on 3 April 2027, and became 18:00 on 4 April 2027.",
+    ]
+
+    elin.send(Server.publishing.cancel_schedule(decision(elin, id)))
+    expect newest_entry(tab) == [
+      "Elin cancelled its schedule",
+      "The time to go up, 09:30 on 23 March 2027, was cancelled.",
+      "The time to come down, 18:00 on 4 April 2027, was dropped.",
+    ]
   })
 }

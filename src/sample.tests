@@ -13,7 +13,7 @@ import ./people { invited }
 import ./publishing
 import ./translating
 
-// The staff, and the ids of the notices that have work to do on them.
+// The staff, and the ids of the notices that have been agreed.
 pub data Week {
   owen: TestClient,
   tesni: TestClient,
@@ -21,6 +21,7 @@ pub data Week {
   bridge: Text,
   pool: Text,
   bins: Text,
+  meeting: Text,
 }
 
 const bridge = Pair {
@@ -104,7 +105,15 @@ pub fn week() -> Week {
   reword(elin, ids[1], :welsh, "£3", "£4")
   wait(1h)
   _ = elin.send(drafting_in(:welsh, library, needed(:leisure, "2027-03-12")))
-  Week { bins: agree(owen, tesni, bins, :waste), bridge: ids[0], pool: ids[1], owen, tesni, elin }
+  Week {
+    bins: agree(owen, tesni, bins, :waste),
+    bridge: ids[0],
+    pool: ids[1],
+    meeting: ids[2],
+    owen,
+    tesni,
+    elin,
+  }
 }
 
 fn needed(topic: Topic, day: Str) -> Details { Details { topic, needed_by: time.Date.parse(day) } }

@@ -92,12 +92,14 @@
   "site/src/board_screen.Say.no_double_edits: Nothing has been edited on both sides.": "Does dim byd wedi'i olygu ar y ddwy ochr.",
   "site/src/board_screen.Say.no_jobs: Nothing to translate.": "Dim byd i'w gyfieithu.",
   "site/src/board_screen.Say.nothing_ready: Agreed pairs wait here for an editor.": "Mae parau cytunedig yn aros yma am olygydd.",
+  "site/src/board_screen.Say.nothing_scheduled: Nothing is set to go up.": "Does dim byd wedi'i osod i fynd i fyny.",
   "site/src/board_screen.Say.only_mine: Only mine": "Fy rhai i yn unig",
   "site/src/board_screen.Say.reconcile: To reconcile": "I'w cysoni",
   "site/src/board_screen.Say.revision: Revision": "Diwygiad",
   "site/src/board_screen.Say.taken_by: With {name}": "Gyda {name}",
   "site/src/board_screen.Say.title: Board": "Bwrdd",
   "site/src/board_screen.Say.waiting: {count, plural, =0 {Nothing is waiting.} one {# notice is waiting.} other {# notices are waiting.}}": "{count, plural, =0 {Does dim byd yn aros.} other {Mae # hysbysiad yn aros.}}",
+  "site/src/dates.Say.clock_on: {clock} on {day}": "{clock} ar {day}",
   "site/src/dates.Say.day_at: {day} at {clock}": "{day} am {clock}",
   "site/src/dates.Say.months: January February March April May June July August September October November December": "Ionawr Chwefror Mawrth Ebrill Mai Mehefin Gorffennaf Awst Medi Hydref Tachwedd Rhagfyr",
   "site/src/dates.Say.today_at: today at {clock}": "heddiw am {clock}",
@@ -133,12 +135,19 @@
   "site/src/history_list.Say.date_cleared: The “needed by” date, {before}, was cleared.": "Cliriwyd y dyddiad ‘angen erbyn’, sef {before}.",
   "site/src/history_list.Say.date_moved: The “needed by” date was {before}, and became {after}.": "Newidiwyd y dyddiad ‘angen erbyn’ o {before} i {after}.",
   "site/src/history_list.Say.date_set: It had no “needed by” date, and was given {after}.": "Nid oedd dyddiad ‘angen erbyn’, a gosodwyd {after}.",
+  "site/src/history_list.Say.down_dropped: The time to come down, {before}, was dropped.": "Dilëwyd yr amser i ddod i lawr, sef {before}.",
+  "site/src/history_list.Say.down_moved: The time to come down was {before}, and became {after}.": "Newidiwyd yr amser i ddod i lawr o {before} i {after}.",
+  "site/src/history_list.Say.down_set: It had no time to come down, and was given {after}.": "Nid oedd amser i ddod i lawr, a gosodwyd {after}.",
   "site/src/history_list.Say.heading: History and comments": "Hanes a sylwadau",
   "site/src/history_list.Say.newer: Newer entries": "Cofnodion mwy diweddar",
   "site/src/history_list.Say.older: Older entries": "Cofnodion hŷn",
   "site/src/history_list.Say.prompt: Ask a question, or explain a change": "Gofynnwch gwestiwn, neu esboniwch newid",
   "site/src/history_list.Say.send: Add comment": "Ychwanegu sylw",
   "site/src/history_list.Say.topic: The topic was {before}, and became {after}.": "Newidiwyd y pwnc o ‘{before}’ i ‘{after}’.",
+  "site/src/history_list.Say.up_cancelled: The time to go up, {before}, was cancelled.": "Canslwyd yr amser i fynd i fyny, sef {before}.",
+  "site/src/history_list.Say.up_moved: The time to go up was {before}, and became {after}.": "Newidiwyd yr amser i fynd i fyny o {before} i {after}.",
+  "site/src/history_list.Say.up_set: It had no time to go up, and was given {after}.": "Nid oedd amser i fynd i fyny, a gosodwyd {after}.",
+  "site/src/history_list.Say.was_due: This was set beforehand, and was due at {time}.": "Gosodwyd hyn ymlaen llaw, ac roedd i fod i ddigwydd am {time}.",
   "site/src/history_list.Say.wording: {language, select, welsh {Welsh wording} other {English wording}}": "{language, select, welsh {Y geiriad Cymraeg} other {Y geiriad Saesneg}}",
   "site/src/history_list.Say.your_comment: Your comment": "Eich sylw",
   "site/src/job_changes.Say.advice: Your typing is still here. Read what's new before you confirm.": "Mae'r hyn a deipioch yma o hyd. Darllenwch beth sy'n newydd cyn cadarnhau.",
@@ -208,6 +217,7 @@
   "site/src/names.Say.translator: Translator": "Cyfieithydd",
   "site/src/names.Say.waste: Bins and recycling": "Biniau ac ailgylchu",
   "site/src/names.Say.welsh: Welsh": "Cymraeg",
+  "site/src/notice_editors.Say.cancels_schedule: This notice is set to go up at {time}. Saving a change cancels that, and an editor will have to schedule it again.": "Mae'r hysbysiad hwn wedi'i osod i fynd i fyny am {time}. Bydd cadw newid yn canslo hynny, a bydd rhaid i olygydd ei amserlennu eto.",
   "site/src/notice_editors.Say.details: Topic and date": "Pwnc a dyddiad",
   "site/src/notice_editors.Say.needs_reconciling: The other language has new wording too. If you save this, a translator will have to reconcile the two.": "Mae geiriad newydd yn yr iaith arall hefyd. Os byddwch yn cadw hwn, bydd rhaid i gyfieithydd gysoni'r ddwy.",
   "site/src/notice_editors.Say.opens_job: {language, select, welsh {Saving asks a translator to bring the English into line.} other {Saving asks a translator to bring the Welsh into line.}}": "{language, select, welsh {Ar ôl cadw, gofynnir i gyfieithydd ddiweddaru'r Saesneg.} other {Ar ôl cadw, gofynnir i gyfieithydd ddiweddaru'r Gymraeg.}}",
@@ -277,6 +287,9 @@
   "site/src/reset_screens.Say.sent: If that address has an account, a link is on its way. We send at most one every ten minutes. If your invitation has expired, ask to be invited again.": "Os oes cyfrif gan y cyfeiriad hwnnw, mae dolen ar ei ffordd. Rydym yn anfon un bob deng munud ar y mwyaf. Os yw eich gwahoddiad wedi dod i ben, gofynnwch am un arall.",
   "site/src/reset_screens.Say.set: Set password": "Gosod y cyfrinair",
   "site/src/reset_screens.Say.sign_in: Sign in with it": "Mewngofnodi gydag ef",
+  "site/src/set_times.Say.cancelled: Its schedule was cancelled": "Canslwyd ei amserlen",
+  "site/src/set_times.Say.comes_down: Comes down at {time}": "Yn dod i lawr am {time}",
+  "site/src/set_times.Say.goes_up: Goes up at {time}": "Yn mynd i fyny am {time}",
   "site/src/sign_in.Say.again: Sign in again": "Mewngofnodi eto",
   "site/src/sign_in.Say.as_visitor: Continue as a visitor": "Parhau fel ymwelydd",
   "site/src/sign_in.Say.ended: Your session has ended.": "Mae eich sesiwn wedi dod i ben.",

@@ -7,6 +7,7 @@ import ../../src/stage { Stage }
 import ./dates { When }
 import ./layout { StaffLayout }
 import ./names
+import ./set_times { SetTimes }
 
 table Say     | text: Literal? {
   title       | `All notices`
@@ -80,7 +81,10 @@ view Cell(card: Card, field: Str) {
     </a>
     "english_title" => <Title text={card.english_title} tag="en"/>
     "topic" => "{names.topic(card.topic)}"
-    "stage" => <span class="badge {tone(card.stage)}">{names.stage(card.stage)}</span>
+    "stage" => <div>
+      <span class="badge {tone(card.stage)}">{names.stage(card.stage)}</span>
+      <SetTimes times={card.times} is_cancelled={card.is_cancelled}/>
+    </div>
     else => <When at={card.latest.at}/>
   }
 }

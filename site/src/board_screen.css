@@ -1,5 +1,6 @@
-.lanes { display: grid; grid-template-columns: repeat(4, minmax(0, 1fr)); gap: 1rem; align-items: start }
-@media (max-width: 68rem) { .lanes { grid-template-columns: repeat(2, minmax(0, 1fr)) } }
+.lanes { display: grid; grid-template-columns: repeat(5, minmax(0, 1fr)); gap: .75rem; align-items: start }
+@media (max-width: 72rem) { .lanes { grid-template-columns: repeat(3, minmax(0, 1fr)) } }
+@media (max-width: 52rem) { .lanes { grid-template-columns: repeat(2, minmax(0, 1fr)) } }
 @media (max-width: 38rem) { .lanes { grid-template-columns: minmax(0, 1fr) } }
 
 .lane { padding: .75rem; border-radius: calc(var(--radius) * 1.5); background: var(--muted) }

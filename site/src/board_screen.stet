@@ -1,4 +1,4 @@
-// The board, which has every notice that's waiting for a translator or an editor.
+// The board, which has every notice that's waiting for a translator, an editor or its time.
 import icons { Icon }
 import messages
 import ../../share/wording { Language }
@@ -8,6 +8,7 @@ import ./dates { When }
 import ./layout { StaffLayout }
 import ./marks { NeededBy, StageMark }
 import ./names
+import ./set_times { SetTimes }
 
 table Say              | text: Literal? {
   title                | `Board`
@@ -20,13 +21,14 @@ table Say              | text: Literal? {
   no_double_edits      | `Nothing has been edited on both sides.`
   no_jobs              | `Nothing to translate.`
   nothing_ready        | `Agreed pairs wait here for an editor.`
+  nothing_scheduled    | `Nothing is set to go up.`
   revision             | `Revision`
   taken_by(name: Text) | `With {name}`
 }
 
 Say is translated
 
-const lanes: List<Stage> = [:reconcile, :into_welsh, :into_english, :ready]
+const lanes: List<Stage> = [:reconcile, :into_welsh, :into_english, :ready, :scheduled]
 
 view BoardScreen(edit mine: Bool = false) at "/board" in StaffLayout {
   live cards = await Server.board.open_work()
@@ -50,6 +52,7 @@ view Lane(stage: Stage, cards: List<Card>) {
     :reconcile => (say(:reconcile), say(:no_double_edits))
     :into_welsh => (say(:into_welsh), say(:no_jobs))
     :into_english => (say(:into_english), say(:no_jobs))
+    :scheduled => (names.stage(stage), say(:nothing_scheduled))
     else => (names.stage(stage), say(:nothing_ready))
   }
 
@@ -86,6 +89,7 @@ view NoticeCard(card: Card) {
       }
       if card.taken_by is some(name) { <span class="badge primary">{say(:taken_by(name))}</span> }
     </div>
+    <SetTimes times={card.times} is_cancelled={card.is_cancelled}/>
     <footer>
       <div>{names.activity(card.latest.event, card.latest.name)}</div>
       <When at={card.latest.at}/>

@@ -4,10 +4,11 @@ import locale
 import messages
 import time
 
-table Say                        | text: Literal? {
-  months                         | `January February March April May June July August September October November December`
-  today_at(clock: Text)          | `today at {clock}`
-  day_at(day: Text, clock: Text) | `{day} at {clock}`
+table Say                          | text: Literal? {
+  months                           | `January February March April May June July August September October November December`
+  today_at(clock: Text)            | `today at {clock}`
+  day_at(day: Text, clock: Text)   | `{day} at {clock}`
+  clock_on(clock: Text, day: Text) | `{clock} on {day}`
 }
 
 Say is translated
@@ -40,10 +41,17 @@ fn day_and_month(day: time.Date) -> Text {
   "{day.day} {months.words().list()[day.month - 1]}"
 }
 
+fn clock_at(at: Moment) -> Text {
+  minutes = on_council_clocks(at).ms() / 60_000
+  "{(minutes / 60 % 24).zero_pad(2)}:{(minutes % 60).zero_pad(2)}"
+}
+
+pub fn minute_in_full(at: Moment) -> Text { say(:clock_on(clock_at(at), in_full(day_of(at)))) }
+pub fn minute_in_short(at: Moment) -> Text { say(:clock_on(clock_at(at), in_short(day_of(at)))) }
+
 pub view When(at: Moment) {
   live day = day_of(at)
-  live minutes = on_council_clocks(at).ms() / 60_000
-  live clock = "{(@minutes / 60 % 24).zero_pad(2)}:{(@minutes % 60).zero_pad(2)}"
+  live clock = clock_at(at)
 
   <time datetime="{at}">
     {if @day == @today { say(:today_at(@clock)) } else { say(:day_at(in_short(@day), @clock)) }}

@@ -5,6 +5,7 @@ import ../../share/wording { Language }
 import ../../src/detail { HistoryItem, HistoryPage }
 import ../../src/drafting
 import ../../src/history { DetailsChange }
+import ../../src/times { Timer }
 import ./dates { When }
 import ./names
 import ./wording_views { WordingChanges }
@@ -24,6 +25,13 @@ table Say                               | text: Literal? {
   date_set(after: Text)                 | `It had no “needed by” date, and was given {after}.`
   date_moved(before: Text, after: Text) | `The “needed by” date was {before}, and became {after}.`
   date_cleared(before: Text)            | `The “needed by” date, {before}, was cleared.`
+  was_due(time: Text)                   | `This was set beforehand, and was due at {time}.`
+  up_set(after: Text)                   | `It had no time to go up, and was given {after}.`
+  up_moved(before: Text, after: Text)   | `The time to go up was {before}, and became {after}.`
+  up_cancelled(before: Text)            | `The time to go up, {before}, was cancelled.`
+  down_set(after: Text)                 | `It had no time to come down, and was given {after}.`
+  down_moved(before: Text, after: Text) | `The time to come down was {before}, and became {after}.`
+  down_dropped(before: Text)            | `The time to come down, {before}, was dropped.`
 }
 
 Say is translated
@@ -93,6 +101,7 @@ view HistoryRow(item: HistoryItem) {
       if item.details is some(change) {
         for line in lines_for(change) { <p class="details-change">{line}</p> }
       }
+      for line in lines_on_times(item) { <p class="times-change">{line}</p> }
       for change in item.changes {
         <details>
           <summary>{say(:wording(change.language))}</summary>
@@ -127,3 +136,29 @@ fn lines_for(change: DetailsChange) -> List<Text> {
 
   lines
 }
+
+// The time that brought an entry about wasn't cancelled or dropped, but was due.
+fn lines_on_times(item: HistoryItem) -> List<Text> {
+  change = item.times else return []
+  var lines = List<Text>()
+  due = if item.event is :missed { none } else { item.due }
+  if due is some(at) { lines.push(say(:was_due(dates.minute_in_full(at)))) }
+
+  match (written(change.before.up), written(change.after.up)) {
+    (none, some(after)) => lines.push(say(:up_set(after)))
+    (some(before), none) if change.before.up?.at != due => lines.push(say(:up_cancelled(before)))
+    (some(before), some(after)) if before != after => lines.push(say(:up_moved(before, after)))
+    else => {}
+  }
+
+  match (written(change.before.down), written(change.after.down)) {
+    (none, some(after)) => lines.push(say(:down_set(after)))
+    (some(before), none) if change.before.down?.at != due => lines.push(say(:down_dropped(before)))
+    (some(before), some(after)) if before != after => lines.push(say(:down_moved(before, after)))
+    else => {}
+  }
+
+  lines
+}
+
+fn written(timer: Timer?) -> Text? { dates.minute_in_full(try timer?.at) }

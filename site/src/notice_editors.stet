@@ -7,11 +7,13 @@ import widgets/dialog
 import ../../share/wording { Language }
 import ../../src/detail { Detail }
 import ../../src/drafting
+import ./dates
 import ./notice_fields { DetailsFields, WordingFields }
 
 table Say                       | text: Literal? {
   opens_job(language: Language) | `{language, select, welsh {Saving asks a translator to bring the English into line.} other {Saving asks a translator to bring the Welsh into line.}}`
   needs_reconciling             | `The other language has new wording too. If you save this, a translator will have to reconcile the two.`
+  cancels_schedule(time: Text)  | `This notice is set to go up at {time}. Saving a change cancels that, and an editor will have to schedule it again.`
   details                       | `Topic and date`
   save                          | `Save`
   cancel                        | `Cancel`
@@ -38,6 +40,7 @@ pub view WordingEditor(notice: Detail, language: Language, on.close) {
     } else {
       <p class="aside">{say(:opens_job(language))}</p>
     }
+    <ScheduleWarning notice={notice}/>
     <drafts.Autosave name={draft_name(language)}/>
     <footer>
       <button class="primary">{say(:save)}</button>
@@ -68,10 +71,18 @@ pub view DetailsEditor(notice: Detail, on.close) {
     >
       <h2>{say(:details)}</h2>
       <DetailsFields details={edit @draft}/>
+      <ScheduleWarning notice={notice}/>
       <footer>
         <button class="primary">{say(:save)}</button>
         <button type="button" on.click={on.close()}>{say(:cancel)}</button>
       </footer>
     </form>
   </dialog.Dialog>
+}
+
+// It's an alert, since the notice may be scheduled while they're typing.
+view ScheduleWarning(notice: Detail) {
+  if notice.times.up is some(up) {
+    <p class="alert warning" role="alert">{say(:cancels_schedule(dates.minute_in_short(up.at)))}</p>
+  }
 }

@@ -6,6 +6,7 @@ import ../../share/wording { Language }
 import ../../src/detail { Detail }
 import ./marks { NeededBy, StageMark }
 import ./names
+import ./set_times { SetTimes }
 
 table Say                             | text: Literal? {
   public                              | `On the public page`
@@ -64,6 +65,7 @@ pub view StageBanner(notice: Detail, children: view() = view() {}) {
       <strong>{names.stage(notice.stage)}</strong>
       <p>{explanation(notice)}</p>
       <TopicChange notice={notice}/>
+      <SetTimes times={notice.times} is_cancelled={notice.is_cancelled}/>
     </div>
     <div class="row">children()</div>
   </div>
