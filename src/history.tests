@@ -92,7 +92,7 @@ test "an entry gives each time that's set, moved, cancelled or dropped" {
 
     come_down_at(elin, id, "04-04T18:00")
     expect newest_entry(tab) == [
-      "Elin changed when it comes down",
+      "Elin changed its end time",
       "The time to come down was 18:00 on 3 April 2027, and became 18:00 on 4 April 2027.",
     ]
 

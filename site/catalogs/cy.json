@@ -188,7 +188,7 @@
   "site/src/names.Say.confirmed: {name} confirmed that both agree": "Cadarnhaodd {name} fod y ddwy'n cyfateb",
   "site/src/names.Say.council: Council business": "Busnes y cyngor",
   "site/src/names.Say.details_changed: {name} changed its topic or date": "Newidiodd {name} y pwnc neu'r dyddiad",
-  "site/src/names.Say.down_time_changed: {name} changed when it comes down": "Newidiodd {name} pryd y daw i lawr",
+  "site/src/names.Say.down_time_changed: {name} changed its end time": "Newidiodd {name} yr amser gorffen",
   "site/src/names.Say.drafted: {name} drafted it": "Drafftiwyd gan {name}",
   "site/src/names.Say.edited: {name} edited it": "Golygwyd gan {name}",
   "site/src/names.Say.editor: Editor": "Golygydd",
@@ -295,6 +295,19 @@
   "site/src/sign_in.Say.ended: Your session has ended.": "Mae eich sesiwn wedi dod i ben.",
   "site/src/sign_in.Say.heading: Staff sign-in": "Mewngofnodi i staff",
   "site/src/sign_in.Say.sign_in: Sign in": "Mewngofnodi",
+  "site/src/time_controls.Say.cancel_schedule: Cancel the schedule": "Canslo'r amserlen",
+  "site/src/time_controls.Say.change_times: Change the times": "Newid yr amseroedd",
+  "site/src/time_controls.Say.close: Close": "Cau",
+  "site/src/time_controls.Say.comes_down: Comes down (UK time)": "Dod i lawr (amser y DU)",
+  "site/src/time_controls.Say.down_time: Time to come down": "Amser i ddod i lawr",
+  "site/src/time_controls.Say.goes_up: Goes up (UK time)": "Mynd i fyny (amser y DU)",
+  "site/src/time_controls.Say.if_blank: With no time to come down, it stays up until an editor takes it down.": "Heb amser i ddod i lawr, bydd yn aros i fyny nes i olygydd ei dynnu i lawr.",
+  "site/src/time_controls.Say.may_come_down: Comes down (UK time, optional)": "Dod i lawr (amser y DU, dewisol)",
+  "site/src/time_controls.Say.publish_now: Publish now": "Cyhoeddi nawr",
+  "site/src/time_controls.Say.publish_until: Publish until…": "Cyhoeddi tan…",
+  "site/src/time_controls.Say.save: Save the time": "Cadw'r amser",
+  "site/src/time_controls.Say.save_schedule: Save the schedule": "Cadw'r amserlen",
+  "site/src/time_controls.Say.schedule: Schedule": "Amserlennu",
   "site/src/translator_buttons.Say.give_back: Give it back": "Ei rhoi'n ôl",
   "site/src/translator_buttons.Say.reconcile: Reconcile": "Cysoni",
   "site/src/translator_buttons.Say.take_job: Take this job": "Cymryd y dasg hon",

@@ -20,5 +20,6 @@
 .card p { margin: 0; font-size: .875rem; line-height: 1.35 }
 .card footer { display: block; margin-top: .375rem; font-size: .78rem; color: var(--muted-foreground) }
 .badges { display: flex; flex-wrap: wrap; gap: .375rem; margin-top: .25rem }
+.badges :global(.badge) { white-space: normal }
 .badges:empty { display: none }
 label { margin-inline-end: .75rem }

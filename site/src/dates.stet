@@ -41,7 +41,7 @@ fn day_and_month(day: time.Date) -> Text {
   "{day.day} {months.words().list()[day.month - 1]}"
 }
 
-fn clock_at(at: Moment) -> Text {
+pub fn clock_at(at: Moment) -> Text {
   minutes = on_council_clocks(at).ms() / 60_000
   "{(minutes / 60 % 24).zero_pad(2)}:{(minutes % 60).zero_pad(2)}"
 }

@@ -23,8 +23,9 @@ table Say            | text: Literal? {
 Say is translated
 
 // Publish waits while the pair is behind another tab or an open editor, since the words on the
-// screen then aren't the ones that would go up.
-pub view EditorButtons(notice: Detail, is_pair_showing: Bool) {
+// screen then aren't the ones that would go up. It also waits while a time is being chosen, since
+// it would ignore that time.
+pub view EditorButtons(notice: Detail, is_pair_showing: Bool, is_choosing_time: Bool) {
   live decision = calls.deciding_on(notice.decision)
 
   if notice.stage is :archived {
@@ -40,10 +41,12 @@ pub view EditorButtons(notice: Detail, is_pair_showing: Bool) {
       {say(:take_down)}
     </button>
   }
+
+  // Its label is the same once it's scheduled, or a colleague's schedule wouldn't stop a press.
   if can_be_published(notice) {
     <button
-      class="primary"
-      disabled={not is_pair_showing}
+      class.primary={notice.stage is :ready}
+      disabled={not is_pair_showing or is_choosing_time}
       on.click={
         await Server.publishing.publish(@decision.seen)
         toasts.show(say(:published), kind: :success)

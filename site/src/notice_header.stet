@@ -58,16 +58,18 @@ fn title_language(notice: Detail) -> Language {
   if notice.texts.wording(own) is none { own.other() } else { own }
 }
 
-pub view StageBanner(notice: Detail, children: view() = view() {}) {
+// `footer` has a line of its own, under the buttons in `children`.
+pub view StageBanner(notice: Detail, footer: view() = view() {}, children: view() = view() {}) {
   <div class="banner {notice.stage.name}">
     <StageMark stage={notice.stage}/>
     <div role="status">
       <strong>{names.stage(notice.stage)}</strong>
       <p>{explanation(notice)}</p>
       <TopicChange notice={notice}/>
-      <SetTimes times={notice.times} is_cancelled={notice.is_cancelled}/>
     </div>
+    <SetTimes times={notice.times} is_cancelled={notice.is_cancelled}/>
     <div class="row">children()</div>
+    footer()
   </div>
 }
 

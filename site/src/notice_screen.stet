@@ -13,6 +13,7 @@ import ./layout { StaffLayout }
 import ./names
 import ./notice_editors { DetailsEditor, WordingEditor, draft_name }
 import ./notice_header { NoticeHeader, StageBanner }
+import ./time_controls { TimeControls, TimeForm }
 import ./translator_buttons { TranslatorButtons }
 import ./wording_views { Pane, WordingChanges, WordingText }
 
@@ -41,6 +42,7 @@ view NoticeScreen(id: Text) at "/board/{id}" in StaffLayout {
   live me = await Server.account.me()
   live versions = versions_of(@notice)
   var is_changing_details = false
+  var time_form: TimeForm? = none
   var chosen = Version.latest
   live shown = if @versions.has(@chosen) { @chosen } else { Version.latest }
   var is_editing_welsh = drafts.exists(draft_name(:welsh))
@@ -65,8 +67,18 @@ view NoticeScreen(id: Text) at "/board/{id}" in StaffLayout {
     <DetailsEditor notice={@notice} on.close={@is_changing_details = false}/>
   }
   <StageBanner notice={@notice}>
+    view footer() {
+      if @me.duties.has(:publish) {
+        <TimeControls notice={@notice} is_pair_showing={@is_pair_showing} open={edit @time_form}/>
+      }
+    }
+
     if @me.duties.has(:publish) {
-      <EditorButtons notice={@notice} is_pair_showing={@is_pair_showing}/>
+      <EditorButtons
+        notice={@notice}
+        is_pair_showing={@is_pair_showing}
+        is_choosing_time={@time_form is not none}
+      />
     }
     if @me.duties.has(:translate) { <TranslatorButtons notice={@notice} my_id={@me.id}/> }
   </StageBanner>

@@ -1,0 +1,172 @@
+import test_tabs { BrowserTab, css }
+import server/scenarios { wait }
+import ./account { signed_in }
+import ./helpers {
+  agreed, change_day, come_down_at, confirmation, drafted, editor, officer, pair, published,
+  schedule, seen_by_visitors, translator, wait_until,
+}
+import ./main { play }
+import ./translating
+
+with scenarios, test_tabs
+
+pub const up_field = "Goes up (UK time)"
+pub const down_field = "Comes down (UK time, optional)"
+
+// The stage, and then the times and the mark.
+pub fn banner(tab: BrowserTab) -> List<Text> {
+  wait(2s)
+  tab.texts(css(".banner strong, .banner .set-times p"))
+}
+
+fn buttons(tab: BrowserTab) -> List<Text> {
+  wait(2s)
+  tab.texts(css(".banner button"))
+}
+
+test "an editor schedules a notice once, whatever the network does, then moves it and cancels it" {
+  play(() => {
+    id = agreed(officer(), translator())
+    tab = editor().open_tab("/board/{id}")
+    tab.click("Schedule")
+    expect tab.is_disabled("Publish")
+    tab.type(up_field, "2027-03-22T09:00")
+    tab.type(down_field, "2027-04-03T18:00")
+    tab.set_network(each(:ok, :lost_reply(1)))
+    tab.click("Save the schedule")
+    wait(45s)
+    expect banner(tab)
+      == ["Scheduled", "Goes up at 09:00 on 22 March", "Comes down at 18:00 on 3 April"]
+    expect tab.count(css(".history li")) == 3
+
+    tab.click("Change the times")
+    expect tab.value(up_field) == "2027-03-22T09:00" and tab.value(down_field) == "2027-04-03T18:00"
+    tab.type(up_field, "2028-01-02T00:00")
+    tab.click("Save the schedule")
+    expect tab.is_visible("It has to come down later than it goes up.")
+    tab.type(down_field, "")
+    tab.click("Save the schedule")
+    expect banner(tab) == ["Scheduled", "Goes up at 00:00 on 2 January 2028"]
+
+    tab.click("Cancel the schedule")
+    expect banner(tab) == ["Ready to publish"]
+  })
+}
+
+test "an editor publishes until a time, then moves that time and removes it" {
+  play(() => {
+    id = agreed(officer(), translator())
+    tab = editor().open_tab("/board/{id}")
+    tab.click("Publish until…")
+    tab.click("Publish now")
+    expect seen_by_visitors(id) is none
+    tab.type("Comes down (UK time)", "2027-03-12T18:00")
+    tab.click("Publish now")
+    expect banner(tab) == ["Published", "Comes down at 18:00 on 12 March"]
+    expect seen_by_visitors(id)?.pair == pair("Llun", "Monday")
+
+    tab.click("Time to come down")
+    tab.type(down_field, "2027-03-19T18:00")
+    tab.click("Save the time")
+    expect banner(tab) == ["Published", "Comes down at 18:00 on 19 March"]
+    tab.click("Time to come down")
+    tab.type(down_field, "")
+    tab.click("Save the time")
+    expect banner(tab) == ["Published"]
+  })
+}
+
+test "an editor is offered just the times that a notice can have" {
+  play(() => {
+    (owen, tesni, elin) = (officer(), translator(), editor())
+    expect buttons(elin.open_tab("/board/{drafted(owen)}")) == ["Archive"]
+    id = published(owen, tesni, elin)
+    tab = elin.open_tab("/board/{id}")
+    expect buttons(tab) == ["Take down", "Time to come down"]
+    change_day(owen, id, :english, "Monday", "Friday")
+    expect buttons(tab) == ["Take down", "Time to come down"]
+    tesni.send(Server.translating.confirm(id, confirmation(1, 2, pair("Gwener", "Friday"))))
+    expect buttons(tab)
+      == ["Take down", "Publish this revision", "Schedule", "Publish until…", "Time to come down"]
+    schedule(elin, id, "03-02T09:00", down: "03-03T09:00")
+    expect buttons(tab) == [
+      "Take down",
+      "Publish this revision",
+      "Cancel the schedule",
+      "Change the times",
+      "Publish until…",
+    ]
+    expect buttons(owen.open_tab("/board/{id}")) == []
+      and buttons(tesni.open_tab("/board/{id}")) == []
+    wait_until("03-03T09:01:00")
+    expect banner(tab) == ["Ended"]
+    expect buttons(tab) == ["Archive", "Publish", "Schedule", "Publish until…"]
+  })
+}
+
+test "nothing is scheduled or published until a time while the pair is out of sight" {
+  play(() => {
+    id = agreed(officer(), translator())
+    tab = editor().open_tab("/board/{id}")
+    (opener, sender) = each(("Schedule", "Save the schedule"), ("Publish until…", "Publish now"))
+    tab.click("Edit the English")
+    expect tab.is_disabled(opener)
+    tab.click("Cancel")
+    tab.click(opener)
+    expect tab.is_enabled(sender)
+    tab.click("Edit the Welsh")
+    expect tab.is_disabled(sender)
+  })
+}
+
+test "a schedule that was typed for one pair isn't saved for the next without a stop" {
+  play(() => {
+    (owen, tesni) = (officer(), translator())
+    id = agreed(owen, tesni)
+    tab = editor().open_tab("/board/{id}")
+    tab.click("Schedule")
+    tab.type(up_field, "2027-03-22T09:00")
+    change_day(owen, id, :english, "Monday", "Friday")
+    wait(2s)
+    tesni.send(Server.translating.confirm(id, confirmation(1, 2, pair("Gwener", "Friday"))))
+    wait(2s)
+    expect not tab.is_visible("Save the schedule") and tab.is_enabled("Publish")
+    tab.click("Schedule")
+    tab.type(up_field, "2027-03-22T09:00")
+    tab.click("Save the schedule")
+    expect tab.screen().contains("has changed since") and banner(tab) == ["Ready to publish"]
+    tab.click("Save the schedule")
+    expect banner(tab) == ["Scheduled", "Goes up at 09:00 on 22 March"]
+  })
+}
+
+test "Publish is stopped once if a colleague has just scheduled the notice" {
+  play(() => {
+    id = agreed(officer(), translator())
+    tab = editor().open_tab("/board/{id}")
+    schedule(signed_in("admin"), id, "03-22T09:00")
+    wait(2s)
+    tab.click("Publish")
+    expect tab.screen().contains("has changed since") and seen_by_visitors(id) is none
+    tab.click("Publish")
+    expect banner(tab) == ["Published"]
+  })
+}
+
+test "an open form follows a colleague's change to the time that hasn't been typed over" {
+  play(() => {
+    (admin, id) = (signed_in("admin"), agreed(officer(), translator()))
+    schedule(admin, id, "03-22T09:00", down: "04-03T18:00")
+    tab = editor().open_tab("/board/{id}")
+    tab.click("Change the times")
+    tab.type(up_field, "2027-03-23T09:00")
+    come_down_at(admin, id, "04-10T18:00")
+    wait(2s)
+    tab.click("Save the schedule")
+    expect tab.screen().contains("has changed since")
+      and tab.value(down_field) == "2027-04-10T18:00"
+    tab.click("Save the schedule")
+    expect banner(tab)
+      == ["Scheduled", "Goes up at 09:00 on 23 March", "Comes down at 18:00 on 10 April"]
+  })
+}
