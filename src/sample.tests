@@ -24,7 +24,7 @@ pub data Week {
   meeting: Text,
 }
 
-const bridge = Pair {
+pub const bridge = Pair {
   welsh: Wording {
     title: "Cau Pont y Felin dros dro",
     body: "Bydd Pont y Felin ar gau i gerbydau o 8 Mawrth tan 12 Mawrth er mwyn atgyweirio'r wal.\n\nDilynwch y gwyriad ar hyd Stryd y Capel. Bydd y llwybr troed ar agor.",
@@ -46,7 +46,7 @@ const pool = Pair {
   },
 }
 
-const bins = Pair {
+pub const bins = Pair {
   welsh: Wording {
     title: "Casgliadau biniau dros y Pasg",
     body: "Ni fydd casgliadau ddydd Llun 29 Mawrth. Rhowch eich biniau allan ddiwrnod yn hwyrach yr wythnos honno.",
@@ -118,7 +118,7 @@ pub fn week() -> Week {
 
 fn needed(topic: Topic, day: Str) -> Details { Details { topic, needed_by: time.Date.parse(day) } }
 
-fn agree(author: TestClient, translator: TestClient, pair: Pair, topic: Topic) -> Text {
+pub fn agree(author: TestClient, translator: TestClient, pair: Pair, topic: Topic) -> Text {
   id = author.send(drafting_in(:english, pair.english, Details { topic }))
   opened = translator.send(Server.detail.get(id)).versions
   translator.send(Server.translating.confirm(id, Confirmation { opened, pair }))

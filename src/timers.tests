@@ -83,7 +83,7 @@ test "an Ended notice can be published again, and is ready if it's then taken do
   })
 }
 
-test "case 4: the old pair comes down at its time, and the work on it stays in its lane" {
+test "a time to come down can be set while a job is open, and lasts through more edits" {
   play(() => {
     week = sample.week()
     (id, was) = (week.bridge, shown(week.owen, week.bridge))
