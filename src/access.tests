@@ -5,8 +5,8 @@ import server/scenarios { anonymous }
 import server/two_worlds
 import ./account { signed_in }
 import ./helpers {
-  agreed, confirmation, pair, change_day, come_down_at, decision, drafting_in, english, published,
-  schedule, uk,
+  agreed, confirmation, pair, change_day, change_details, come_down_at, decision, drafting_in,
+  english, published, schedule, uk,
 }
 import ./main { play }
 import ./notice { Details, Notice }
@@ -15,6 +15,7 @@ import ./drafting
 import ./publishing { Decision }
 import ./reset
 import ./translating
+import ./noticeboard
 
 // All the staff work on one board, so this checks that each role is kept to its own routes, and
 // that visitors and leavers are kept out. It finds each export by itself.
@@ -59,6 +60,23 @@ test "a visitor can't tell what has been drafted, edited, confirmed or said" wit
       change_day(owen, id, :welsh, "Gwener", "Sul")
       owen.post_call(Server.drafting.comment(id, "Embargoed"))
     })
+  })
+}
+
+test "a visitor can't tell what's set to go up or come down" with scenarios {
+  set_time_limit(5m)
+  two_worlds.run(play, worlds => {
+    admin = invited("owen", :admin).0
+    (new, public) = (agreed(admin, admin), published(admin, admin, admin))
+    change_details(admin, public, Details { topic: :roads })
+    visitor = anonymous()
+    _ = worlds.secretly(owner: admin, outsiders: [visitor], () => {
+      schedule(admin, new, "11-01T09:00", down: "12-01T18:00")
+      schedule(admin, public, "11-01T09:00")
+      admin.post_call(Server.publishing.set_down_time(decision(admin, public), uk("12-01T18:00")))
+    })
+
+    for id in [new, public] { _ = visitor.post_call(Server.noticeboard.get(id)) }
   })
 }
 

@@ -54,3 +54,21 @@ test "a change of topic and date is told in Welsh" {
     ]
   })
 }
+
+test "a notice is scheduled in Welsh, and refused in Welsh" {
+  play(() => {
+    week = sample.week()
+    tab = week.elin.open_tab("/board/{week.bins}?lang=cy")
+    tab.click("Amserlennu")
+    tab.type("Mynd i fyny (amser y DU)", "2027-03-28T01:30")
+    tab.click("Cadw'r amserlen")
+    expect tab.screen().contains("Mae'r clociau'n mynd ymlaen")
+    tab.type("Mynd i fyny (amser y DU)", "2027-03-28T02:30")
+    tab.click("Cadw'r amserlen")
+    expect tab.texts(css(".banner strong, .set-times p, .times-change")) == [
+      "Wedi'i amserlennu",
+      "Yn mynd i fyny am 02:30 ar 28 Mawrth",
+      "Nid oedd amser i fynd i fyny, a gosodwyd 02:30 ar 28 Mawrth 2027.",
+    ]
+  })
+}

@@ -5,10 +5,14 @@ import test_tabs { css }
 import server/scenarios { anonymous }
 import ../share/wording { Pair, Wording }
 import ./detail
-import ./helpers { confirmation, decision, editor, english, officer, translator, welsh }
+import ./helpers {
+  come_down_at, confirmation, decision, editor, english, officer, seen_by_visitors, translator,
+  wait_until, welsh,
+}
 import ./main { play_on }
 import ./noticeboard
 import ./publishing
+import ./times { Times }
 import ./translating
 
 with scenarios, test_tabs
@@ -72,5 +76,21 @@ test "old blank notes still open, and a job whose source is blank can still be c
     typed = Pair { welsh: welsh("Mawrth"), english: source }
     tesni.send(Server.translating.confirm(waiting_id, confirmation(1, 2, typed)))
     expect tesni.send(Server.detail.get(waiting_id)).agreed == typed
+  })
+}
+
+test "an old notice has no times, and can be given one" {
+  play_on_old_data(() => {
+    elin = editor()
+    for (id, stage) in [(public_id, "published"), (waiting_id, "into_welsh")] {
+      shown = elin.send(Server.detail.get(id))
+      expect shown.stage.name == stage and shown.times == Times {} and not shown.is_cancelled
+    }
+
+    up = seen_by_visitors(public_id)
+    come_down_at(elin, public_id, "03-01T09:05")
+    expect up is not none and seen_by_visitors(public_id) == up
+    wait_until("03-01T09:05:00")
+    expect seen_by_visitors(public_id) is none
   })
 }

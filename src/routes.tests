@@ -2,11 +2,12 @@
 // what the staff and visitors then see with a plain model of NOTES.md.
 import calls { Edit, Seen }
 import time
-import server/scenarios { TestClient, anonymous, kill, start }
+import zone { LocalTime }
+import server/scenarios { TestClient, anonymous, kill, start, wait }
 import ../share/topics { Topic }
 import ../share/wording { Language, Pair, Texts, Wording }
 import ./detail { Detail }
-import ./helpers { editor, english, officer, pair, published, translator, welsh }
+import ./helpers { editor, english, officer, pair, published, translator, uk, utc, welsh }
 import ./history { Event }
 import ./main { play }
 import ./notice { Confirmation, Details }
@@ -31,9 +32,16 @@ type Work =
   | archive
   | restore
   | comment
+  | publish_until(Hours)
+  | schedule(up: Hours, down: Hours?)
+  | cancel_schedule
+  | set_down_time(Hours?)
+
+// From the start of this hour, so a time of 0 has passed.
+type Hours = Int where 0 <= it <= 3
 
 // Each piece of work is done from the screen that was last opened.
-type Step = work(Work) | open_and_work(Work) | restart
+type Step = work(Work) | open_and_work(Work) | restart | wait_an_hour | switch_off(Hours)
 type Steps = List<Step> where it.size <= 30
 
 // It has no versions or counts, and just remembers what has happened since the screen was opened.
@@ -47,6 +55,11 @@ data Model {
   events: List<Event> = [:drafted, :confirmed, :published],
   is_reworded_since: Bool = false,
   is_decided_since: Bool = false,
+  hour: Int = 0,  // since the scene began
+  goes_up: Int? = none,
+  comes_down: Int? = none,
+  is_cancelled: Bool = false,
+  is_ended: Bool = false,
 }
 
 // Returns whether the work is accepted.
@@ -60,11 +73,15 @@ fn Model.apply(edit self, work: Work, screen: Detail) -> Bool {
       if language is :english { @texts.english = day.wording(:english) }
       @edited.push(language)
       @is_reworded_since = true
+      @is_ended = false
+      @cancel_with_mark()
       @events.push(:edited)
     }
     :change_topic | :change_date => {
       if @is_archived or screen.details != @details { return false }
       @set_details(typed_details(screen, work))
+      if work is :change_topic { @is_ended = false }
+      @cancel_with_mark()
       @events.push(:details_changed)
     }
     :confirm(day) => {
@@ -75,20 +92,43 @@ fn Model.apply(edit self, work: Work, screen: Detail) -> Bool {
       @edited.clear()
     }
     :publish => {
-      if not is_current or @is_archived or not @edited.is_empty() { return false }
-      if @up == some((@texts, @details.topic)) { return false }
-      @up = (@texts, @details.topic)
-      @set_details(Details { topic: @details.topic })
-      @events.push(:published)
+      if not is_current or not @can_publish() { return false }
+      @publish()
+    }
+    :publish_until(down) => {
+      if not is_current or not @can_publish() or down == 0 { return false }
+      @comes_down = @hour + down
+      @publish()
+    }
+    :schedule(up, down) => {
+      if not is_current or not @can_publish() or up == 0 { return false }
+      if down is some(hours) and hours <= up { return false }
+      (goes_up, comes_down) = (some(@hour + up), down.map(it => @hour + it))
+      if (goes_up, comes_down) == (@goes_up, @comes_down) { return true }
+      @events.push(if goes_up == @goes_up { :down_time_changed } else { :scheduled })
+      (@goes_up, @comes_down, @is_cancelled) = (goes_up, comes_down, false)
+    }
+    :cancel_schedule => {
+      if not is_current or @goes_up is none { return false }
+      @goes_up = none
+      @events.push(:schedule_cancelled)
+    }
+    :set_down_time(down) => {
+      if not is_current or (@up is none and @goes_up is none) { return false }
+      comes_down = down.map(it => @hour + it)
+      if comes_down is some(at) and at <= (@goes_up else @hour) { return false }
+      if comes_down == @comes_down { return true }
+      @comes_down = comes_down
+      @events.push(:down_time_changed)
     }
     :take_down => {
       if not is_current or @up is none { return false }
-      @up = none
+      (@up, @goes_up) = (none, none)
       @events.push(:taken_down)
     }
     :archive | :restore => {
       if not is_current or @up is not none or @is_archived == (work is :archive) { return false }
-      @is_archived = work is :archive
+      (@is_archived, @goes_up, @is_cancelled) = (work is :archive, none, false)
       @events.push(if @is_archived { :archived } else { :restored })
     }
     :comment => @events.push(:commented)
@@ -98,8 +138,47 @@ fn Model.apply(edit self, work: Work, screen: Detail) -> Bool {
     @is_decided_since = true
   }
 
+  if @up is none and @goes_up is none { @comes_down = none }
   true
 }
+
+fn Model.is_all_public(self) -> Bool {
+  @edited.is_empty() and @up == some((@texts, @details.topic))
+}
+
+fn Model.can_publish(self) -> Bool {
+  not @is_archived and @edited.is_empty() and not @is_all_public()
+}
+
+fn Model.publish(edit self) {
+  @up = (@texts, @details.topic)
+  @set_details(Details { topic: @details.topic })
+  (@goes_up, @is_cancelled, @is_ended) = (none, false, false)
+  @events.push(:published)
+}
+
+fn Model.cancel_with_mark(edit self) {
+  if @goes_up is none { return }
+  (@goes_up, @is_cancelled, @is_ended, @is_decided_since) = (none, true, false, true)
+}
+
+// The server sees none of the time in between.
+fn Model.skip(edit self, hours: Int) {
+  @hour += hours
+  if @comes_down is some(at) and at <= @hour {
+    @events.push(if @up is none { :missed } else { :taken_down })
+    @is_ended = @is_all_public()
+    @cancel_with_mark()
+    (@up, @comes_down, @is_decided_since) = (none, none, true)
+  } else if @goes_up is some(at) and at <= @hour {
+    @publish()
+    @is_decided_since = true
+  }
+}
+
+fn moment_of(hour: Int) -> Moment { utc("03-01T09:00:00") + 1h * hour }
+
+fn typed_time(hour: Int) -> LocalTime { uk("03-01T09:00").plus(1h * hour) else panic("too late") }
 
 fn Model.set_details(edit self, details: Details) {
   if details != @details { @details_changes.push((@details, details)) }
@@ -135,7 +214,7 @@ fn typed_pair(screen: Detail, day: Day) -> Pair {
 
 data Staff { owen: TestClient, tesni: TestClient, elin: TestClient }
 
-fn Staff.status_of(self, work: Work, screen: Detail) -> Int {
+fn Staff.status_of(self, work: Work, screen: Detail, hour: Int) -> Int {
   (id, seen) = (screen.id, Seen.of(screen.decision))
   reply = match work {
     :revise(language, day) => {
@@ -156,6 +235,14 @@ fn Staff.status_of(self, work: Work, screen: Detail) -> Int {
     :archive => @elin.post_call(Server.publishing.archive(seen))
     :restore => @elin.post_call(Server.publishing.restore(seen))
     :comment => @owen.post_call(Server.drafting.comment(id, "Noted."))
+    :publish_until(down) =>
+      @elin.post_call(Server.publishing.publish(seen, down: typed_time(hour + down)))
+    :schedule(up, down) => @elin.post_call(
+      Server.publishing.schedule(seen, typed_time(hour + up), down.map(it => typed_time(hour + it)))
+    )
+    :cancel_schedule => @elin.post_call(Server.publishing.cancel_schedule(seen))
+    :set_down_time(down) =>
+      @elin.post_call(Server.publishing.set_down_time(seen, down.map(it => typed_time(hour + it))))
   }
 
   reply.status()
@@ -175,12 +262,23 @@ fn compare_with_model(steps: [Step]) {
 
     match step {
       :work(work) | :open_and_work(work) => {
-        status = staff.status_of(work, screen)
+        status = staff.status_of(work, screen, model.hour)
         if model.apply(work, screen) { expect status == 200 } else { expect 400 <= status < 500 }
       }
       :restart => {
         kill()
         start([])
+      }
+      :wait_an_hour => {
+        wait(1h, jumps: 2)
+        model.skip(1)
+      }
+      :switch_off(hours) => {
+        kill()
+        wait(1h * hours, jumps: 1)
+        start([])
+        wait(2s)
+        model.skip(hours)
       }
     }
 
@@ -195,8 +293,14 @@ fn compare_with_model(steps: [Step]) {
       (true, true) => :reconcile
       (true, false) => :into_english
       (false, true) => :into_welsh
-      _ => if model.up == some((model.texts, model.details.topic)) { :published } else { :ready }
+      _ if model.is_all_public() => :published
+      _ if model.goes_up is not none => :scheduled
+      _ => if model.is_ended { :ended } else { :ready }
     }
+
+    expect shown.times.up?.at == model.goes_up.map(moment_of)
+    expect shown.times.down?.at == model.comes_down.map(moment_of)
+    expect shown.is_cancelled == model.is_cancelled
 
     listed = anonymous().send(Server.noticeboard.list("", none, 1)).notices
     expect listed.first_where(it => it.id == id).map(it => (it.pair, it.topic)) == model.up
@@ -229,4 +333,40 @@ test "any work, at any point in a notice's life, matches that model" with scenar
   (done, late) = (each(1..=life.size), life[each(0..life.size)])
   steps = life[..done].map(work => Step.open_and_work(work)) + [:work(late), :open_and_work(late)]
   play(() => compare_with_model(steps))
+}
+
+test "any step, at any point in a life with set times, matches that model" with scenarios {
+  set_time_limit(4m)
+  life: List<Step> = [
+    :open_and_work(:set_down_time(3)),
+    :open_and_work(:change_topic),
+    :open_and_work(:schedule(1, 2)),
+    :wait_an_hour,
+    :wait_an_hour,
+    :open_and_work(:schedule(1, 2)),
+    :open_and_work(:change_date),
+    :open_and_work(:publish_until(2)),
+  ]
+
+  works: List<Work> = [
+    :revise(:english, :friday),
+    :change_topic,
+    :change_date,
+    :publish,
+    :take_down,
+    :archive,
+    :cancel_schedule,
+    :schedule(2, none),
+    :set_down_time(1),
+    :set_down_time(none),
+  ]
+
+  (done, late) = (each(1..=life.size), works[each(0..works.size)])
+  then: List<Step> = [
+    :work(late),
+    :open_and_work(late),
+    :switch_off(each(1, 3)),
+    :open_and_work(:restore),
+  ]
+  play(() => compare_with_model(life[..done] + then))
 }

@@ -1,10 +1,12 @@
+import calls { Edit }
+import tasks
 import time
-import server/scenarios { TestClient, move_clock, set_disk_fault, wait }
+import server/scenarios { TestClient, kill, move_clock, set_disk_fault, start, wait }
 import ./account { signed_in }
 import ./detail { Detail }
 import ./helpers {
-  agreed, change_day, change_details, come_down_at, confirmation, decision, editor, officer, pair,
-  published, schedule, seen_by_visitors, translator, uk, utc, wait_until,
+  agreed, change_day, change_details, come_down_at, confirmation, decision, editor, english,
+  officer, pair, published, schedule, seen_by_visitors, translator, uk, utc, wait_until,
 }
 import ./main { play }
 import ./notice { Details }
@@ -217,5 +219,82 @@ test "an Ended notice that's scheduled is Ended again only if an editor cancels 
     schedule(elin, id, "03-09T09:00")
     change_details(owen, id, Details { topic: :waste, needed_by: time.Date.parse("2027-04-01") })
     expect shown(owen, id).stage is :ready and shown(owen, id).is_cancelled
+  })
+}
+
+test "the mark lasts until a notice is next published, scheduled or archived" {
+  play(() => {
+    (owen, elin) = (officer(), editor())
+    id = published(owen, translator(), elin)
+    change_details(owen, id, Details { topic: :roads })
+    schedule(elin, id, "03-02T09:00")
+    change_details(owen, id, Details { topic: :care })
+    come_down_at(elin, id, "03-03T09:00")
+    elin.send(Server.publishing.take_down(decision(elin, id)))
+    expect shown(owen, id).is_cancelled
+
+    seen = decision(elin, id)
+    elin.send(
+      each(
+        Server.publishing.publish(seen),
+        Server.publishing.schedule(seen, uk("03-02T09:00"), none),
+        Server.publishing.archive(seen),
+      )
+    )
+
+    expect not shown(owen, id).is_cancelled
+  })
+}
+
+// ## Races and crashes
+
+test "whoever wins a race with the time to go up, only the scheduled pair goes up, and only once" {
+  play(() => {
+    (owen, elin) = (officer(), editor())
+    id = agreed(owen, translator())
+    schedule(elin, id, "03-01T09:05")
+    (seen, to_friday) =
+      (decision(elin, id), Edit.of(some(english("Monday")), some(english("Friday"))))
+    wait_until(each("03-01T09:04:59.990", "03-01T09:04:59.999", "03-01T09:05:00"))
+    simulate(only: [], () => {
+      statuses = tasks.map_index(3, i => match i {
+        0 => owen.post_call(Server.drafting.revise(id, :english, to_friday)).status()
+        1 => elin.post_call(Server.publishing.cancel_schedule(seen)).status()
+        else => elin.post_call(Server.publishing.publish(seen)).status()
+      })
+
+      wait(5s)
+      notice = shown(owen, id)
+      expect statuses[0] == 200 and notice.stage is :into_welsh and notice.times == Times {}
+
+      // Whatever came first ended the schedule, and the editor's other decision was then too late.
+      events = notice.history.items.reversed()[3..].map(it => (it.event, it.due is not none))
+      expect events == match (statuses[1] == 200, statuses[2] == 200) {
+        (true, false) => [(:schedule_cancelled, false), (:edited, false)]
+        (false, true) => [(:published, false), (:edited, false)]
+        (false, false) if notice.is_cancelled => [(:edited, false)]
+        (false, false) => [(:published, true), (:edited, false)]
+        (true, true) => panic("both were made from the same screen")
+      }
+
+      expect seen_by_visitors(id)?.pair
+        == if events[0].0 is :published { pair("Llun", "Monday") } else { none }
+    })
+  })
+}
+
+test "a notice goes up once, even if the server crashes or its disk fails just then" {
+  play(() => {
+    elin = editor()
+    id = agreed(officer(), translator())
+    schedule(elin, id, "03-01T09:05")
+    wait_until("03-01T09:04:59")
+    simulate(() => wait(3s))
+    kill()
+    start([])
+    wait(1m)
+    expect seen_by_visitors(id)?.is_update == false
+    expect shown(elin, id).history.items.map(it => it.event)
+      == [:published, :scheduled, :confirmed, :drafted]
   })
 }
