@@ -3,6 +3,7 @@
 //
 // They aren't claims on the mutations, since the rules' proofs would then know only those claims.
 import calls { Edit, Seen }
+import zone { LocalTime }
 import server/backend { Now, Tx, User }
 import ../share/wording { Language, Texts, Wording }
 import ./blank
@@ -15,6 +16,8 @@ import ./roles
 import ./rules
 import ./stage
 import ./state { State }
+import ./timers
+import ./times { Times }
 import ./translating
 
 // ## Screens that are out of date
@@ -229,7 +232,8 @@ pub fn what_is_sent_as_public_is_what_visitors_get(
   proof_only(shown.published == up.pair and shown.published_topic == up.topic)
 }
 
-// Whether this is an editor, whose screen showed the notice as it stands.
+// Whether this is an editor, whose screen showed the notice as it stands, and it hasn't just come
+// down.
 spec fn may_decide(db: State, tx: Tx, seen: Decision) -> Bool {
   roles.with_rank(tx.role).may(:publish)
     and db.stored(seen.id) is some(saved)
@@ -237,6 +241,8 @@ spec fn may_decide(db: State, tx: Tx, seen: Decision) -> Bool {
     and seen.standing.agreement_count == (saved.agreement?.number else 0)
     and seen.standing.details == saved.details
     and seen.standing.decision_count == saved.decision_count
+    and seen.standing.times == saved.times
+    and not (saved.times.down is some(down) and down.at <= tx.now)
 }
 
 pub fn a_publish_is_accepted_just_when_fit(
@@ -244,6 +250,7 @@ pub fn a_publish_is_accepted_just_when_fit(
   edit db: State,
   edit tx: Tx,
   sent: Seen<Decision>,
+  down: LocalTime?,
 ) -> ProofOnly<Bool> fails nothing {
   claim result
 
@@ -254,7 +261,11 @@ pub fn a_publish_is_accepted_just_when_fit(
     and was.job() is none
     and (up is none or up?.pair != was.agreement?.pair or up?.topic != was.details.topic)
 
-  publishing.publish(user, edit db, edit tx, sent) catch _ { return proof_only(not is_fit) }
+  // A time that's sent with it may be refused too.
+  publishing.publish(user, edit db, edit tx, sent, down: down) catch _ {
+    return proof_only(not is_fit or down is not none)
+  }
+
   proof_only(is_fit)
 }
 
@@ -268,13 +279,14 @@ pub fn no_pair_is_published_unread(
   edit tx: Tx,
   id: Text,
   sent: Seen<Decision>,
+  down: LocalTime?,
 ) -> ProofOnly<Bool> fails nothing {
   claim result
 
   spec before = db
   shown = detail.get(user, earlier, at, id) catch _ { return proof_only(true) }
   if sent.value != shown.decision { return proof_only(true) }
-  publishing.publish(user, edit db, edit tx, sent) catch _ { return proof_only(true) }
+  publishing.publish(user, edit db, edit tx, sent, down: down) catch _ { return proof_only(true) }
   proof_only(
     not is_later(before, earlier, id)
       or (db.published.differs_only_at(before.published, id)
@@ -294,13 +306,14 @@ pub fn no_date_is_cleared_unseen(
   edit tx: Tx,
   id: Text,
   sent: Seen<Decision>,
+  down: LocalTime?,
 ) -> ProofOnly<Bool> fails nothing {
   claim result
 
   spec before = db
   shown = detail.get(user, earlier, at, id) catch _ { return proof_only(true) }
   if sent.value != shown.decision { return proof_only(true) }
-  publishing.publish(user, edit db, edit tx, sent) catch _ { return proof_only(true) }
+  publishing.publish(user, edit db, edit tx, sent, down: down) catch _ { return proof_only(true) }
   proof_only(
     db.notices.differs_only_at(before.notices, id)
       and before.stored(id) is some(was)
@@ -335,13 +348,123 @@ pub fn a_publication_is_dated_by_publishing_alone(
   edit db: State,
   edit tx: Tx,
   sent: Seen<Decision>,
+  down: LocalTime?,
 ) -> ProofOnly<Bool> fails nothing {
   claim result
 
   spec first_at = db.published.row(sent.value.id)?.first_at else tx.now
   spec now = tx.now
-  publishing.publish(user, edit db, edit tx, sent) catch _ { return proof_only(true) }
+  publishing.publish(user, edit db, edit tx, sent, down: down) catch _ { return proof_only(true) }
   proof_only(
     db.published.row(sent.value.id) is some(up) and up.at == now and up.first_at == first_at
+  )
+}
+
+// ## Times
+
+// However long ago an editor was sent a notice, they schedule the pair and the topic that it
+// showed, over the times that it showed. `State.rules` then keeps those as they are while it's
+// scheduled.
+pub fn no_pair_is_scheduled_unread(
+  user: User,
+  earlier: State,
+  at: Now,
+  edit db: State,
+  edit tx: Tx,
+  id: Text,
+  sent: Seen<Decision>,
+  up: LocalTime,
+  down: LocalTime?,
+) -> ProofOnly<Bool> fails nothing {
+  claim result
+
+  spec before = db
+  shown = detail.get(user, earlier, at, id) catch _ { return proof_only(true) }
+  if sent.value != shown.decision { return proof_only(true) }
+  publishing.schedule(user, edit db, edit tx, sent, up, down) catch _ { return proof_only(true) }
+  proof_only(
+    not is_later(before, earlier, id)
+      or (before.stored(id)?.times == shown.times
+        and db.stored(id) is some(now)
+        and now.times.up is not none
+        and now.job() is none
+        and now.agreement?.pair == shown.agreed
+        and now.details == shown.details)
+  )
+}
+
+pub type TimeRequest = schedule(up: LocalTime, down: LocalTime?) | cancel | set_down(LocalTime?)
+
+pub fn no_time_is_changed_unseen(
+  user: User,
+  edit db: State,
+  edit tx: Tx,
+  sent: Seen<Decision>,
+  request: TimeRequest,
+) -> ProofOnly<Bool> fails nothing {
+  claim result
+
+  spec before = db
+  spec is_fit = may_decide(db, tx, sent.value)
+  match request {
+    :schedule(up, down) => publishing.schedule(user, edit db, edit tx, sent, up, down)
+    :cancel => publishing.cancel_schedule(user, edit db, edit tx, sent)
+    :set_down(down) => publishing.set_down_time(user, edit db, edit tx, sent, down)
+  } catch _ {
+    return proof_only(true)
+  }
+
+  proof_only(
+    is_fit
+      and db.notices.differs_only_at(before.notices, sent.value.id)
+      and db.published.differs_only_at(before.published, sent.value.id)
+  )
+}
+
+pub fn a_time_to_come_down_lasts_through_a_publish(
+  user: User,
+  edit db: State,
+  edit tx: Tx,
+  sent: Seen<Decision>,
+) -> ProofOnly<Bool> fails nothing {
+  claim result
+
+  spec down = db.stored(sent.value.id)?.times.down
+  publishing.publish(user, edit db, edit tx, sent) catch _ { return proof_only(true) }
+  proof_only(
+    db.stored(sent.value.id)?.times == Times { down }
+      and db.published.row(sent.value.id)?.until == down?.at
+  )
+}
+
+// The timers do nothing early, and when they're run they do all that's due.
+pub fn a_timer_does_just_what_is_due(edit db: State, edit tx: Tx, id: Text) -> ProofOnly<Bool>
+    fails nothing {
+  claim result
+
+  spec before = db
+  spec now = tx.now
+  spec is_up_due = db.stored(id)?.times.up is some(timer) and timer.at <= tx.now
+  spec is_down_due = db.stored(id)?.times.down is some(timer) and timer.at <= tx.now
+  timers.carry_out(edit db, edit tx, id) catch _ {
+    return proof_only(not is_up_due and not is_down_due)
+  }
+
+  proof_only(
+    db.notices.differs_only_at(before.notices, id)
+      and db.published.differs_only_at(before.published, id)
+      and before.stored(id) is some(was)
+      and if is_down_due {
+        db.published.row(id) is none
+      } else {
+        is_up_due
+          and was.job() is none
+          and db.published.row(id) is some(up)
+          and up.pair == was.agreement?.pair
+          and up.topic == was.details.topic
+          and up.at == now
+          and up.first_at == (before.published.row(id)?.first_at else now)
+          and up.until == was.times.down?.at
+      }
   )
 }

@@ -7,6 +7,7 @@ import ./access
 import ./council_time
 import ./history { Event }
 import ./notice { Details, Notice, Standing }
+import ./rules
 import ./saving
 import ./stage
 import ./state { Publication, State }
@@ -65,6 +66,7 @@ export mutation take_down(user: User, edit db: State, edit tx: Tx, seen: Seen<De
   id = seen.value.id
   decided = decide(db, tx, user, seen)
   if not db.published.has(id) { fail calls.invalid("This notice isn't on the public page.") }
+  if decided.is_archived { panic("an archived notice isn't public") }
   db.take_down(id)
   saving.save(edit db, edit tx, user, id, Notice { ..decided, times: Times {} }, :taken_down)
 }
@@ -93,6 +95,7 @@ export mutation cancel_schedule(user: User, edit db: State, edit tx: Tx, seen: S
   id = seen.value.id
   decided = decide(db, tx, user, seen)
   if decided.times.up is none { fail calls.invalid("This notice isn't scheduled.") }
+  if decided.is_archived { panic("archiving cancels a schedule") }
   cancelled = Notice { ..decided, times: decided.times.unscheduled(db.published.has(id)) }
   saving.save(edit db, edit tx, user, id, cancelled, :schedule_cancelled)
 }
@@ -111,6 +114,7 @@ export mutation set_down_time(
     fail calls.invalid("This notice isn't public or scheduled.")
   }
 
+  if decided.is_archived { panic("an archived notice isn't public or scheduled") }
   chosen = Times { ..decided.times, down: timer_for(tx, down, decided.times.down, "down") }
   save_times(edit db, edit tx, user, id, decided, chosen)
 }
@@ -122,6 +126,9 @@ fn timer_for(tx: Tx, typed: LocalTime?, was: Timer?, field: Str) -> Timer? {
 }
 
 fn save_times(edit db: State, edit tx: Tx, user: User, id: Str, decided: Notice, chosen: Times) {
+  proved require db.stored(id) is some(was) and rules.has_same_texts(was, decided)
+  proved require db.stored(id)?.details == decided.details
+
   if chosen.up is some(up) and chosen.down is some(down) and down.at <= up.at {
     fail calls.invalid("It has to come down later than it goes up.", field: "down")
   }

@@ -33,6 +33,8 @@ pub fn save_content(
     Notice { author_id: "", details: changed.details }
   }
 
+  // The proofs of `State.rules` are too long to find without this.
+  prove if db.notices.has(id) { db.stored(id) is some(saved) and identical(saved, was) }
   record(edit db, edit tx, id, Entry { ..entry_for(tx, event, was, changed), note })
   db.put_notice(id, changed)
 }
@@ -65,5 +67,11 @@ fn entry_for(tx: Tx, event: Event, was: Notice, now: Notice) -> Entry {
 }
 
 pub fn record(edit db: State, edit tx: Tx, id: Str, take entry: Entry) {
-  db.history.insert((id, tx.new_id()), state.private(entry))
+  spec written = entry
+  key = (Text(id), tx.new_id())
+  spec at = key
+  db.history.insert(key, state.private(entry))
+
+  // The proofs of `State.rules` are too long to find without this.
+  prove db.stored_entry(at) is some(saved) and identical(saved, written)
 }

@@ -59,7 +59,13 @@ pub type State {
 
 pub State is store.Tables
 
-pub fn State.put_notice(edit self, id: Str, take saved: Notice) { @notices.put(id, private(saved)) }
+pub fn State.put_notice(edit self, id: Str, take saved: Notice) {
+  spec written = saved
+  @notices.put(id, private(saved))
+
+  // The proofs of `rules` are too long to find without this.
+  prove @stored(id) is some(row) and identical(row, written)
+}
 
 pub fn State.put_up(edit self, id: Str, take up: Publication) { @published.put(id, up) }
 pub fn State.take_down(edit self, id: Str) { @published.remove(id) }
@@ -79,6 +85,10 @@ pub fn State.public_at(self, now: Moment, id: Str) -> Publication? {
 // For claims, which may look inside any notice since they never run.
 pub spec fn State.stored(self, id: Str) -> Notice? {
   (try @notices.row(id)).read(private_rows.read_as(board))
+}
+
+pub spec fn State.stored_entry(self, key: (Text, Text)) -> Entry? {
+  (try @history.row(key)).read(private_rows.read_as(board))
 }
 
 pub const database = saved_state.Database<State>.new()

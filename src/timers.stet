@@ -17,6 +17,7 @@ pub fn run() {
 
 pub fn carry_out(edit db: State, edit tx: Tx, id: Str) {
   was = access.notice_that_is_due(db, tx, id)
+  if was.is_archived { panic("archiving drops both times") }
   if was.times.is_down_due(tx.now) {
     come_down(edit db, edit tx, id, was)
   } else {
