@@ -88,7 +88,7 @@ test "an editor is offered just the times that a notice can have" {
     tesni.send(Server.translating.confirm(id, confirmation(1, 2, pair("Gwener", "Friday"))))
     expect buttons(tab)
       == ["Take down", "Publish this revision", "Schedule", "Publish until…", "Time to come down"]
-    schedule(elin, id, "03-02T09:00", down: "03-03T09:00")
+    schedule(elin, id, "03-01T09:03", down: "03-01T09:04")
     expect buttons(tab) == [
       "Take down",
       "Publish this revision",
@@ -98,7 +98,7 @@ test "an editor is offered just the times that a notice can have" {
     ]
     expect buttons(owen.open_tab("/board/{id}")) == []
       and buttons(tesni.open_tab("/board/{id}")) == []
-    wait_until("03-03T09:01:00")
+    wait_until("03-01T09:05:00")
     expect banner(tab) == ["Ended"]
     expect buttons(tab) == ["Archive", "Publish", "Schedule", "Publish until…"]
   })
@@ -168,5 +168,20 @@ test "an open form follows a colleague's change to the time that hasn't been typ
     tab.click("Save the schedule")
     expect banner(tab)
       == ["Scheduled", "Goes up at 09:00 on 23 March", "Comes down at 18:00 on 10 April"]
+  })
+}
+
+test "a time to come down that's half typed isn't taken as none" {
+  play(() => {
+    elin = editor()
+    id = published(officer(), translator(), elin)
+    come_down_at(elin, id, "03-12T18:00")
+    tab = elin.open_tab("/board/{id}")
+    tab.click("Time to come down")
+    tab.press("backspace")
+    expect tab.value(down_field) == ""
+    tab.click("Save the time")
+    expect tab.count(css(".field-error")) == 1
+    expect banner(tab) == ["Published", "Comes down at 18:00 on 12 March"]
   })
 }

@@ -305,6 +305,7 @@
   "site/src/time_controls.Say.may_come_down: Comes down (UK time, optional)": "Dod i lawr (amser y DU, dewisol)",
   "site/src/time_controls.Say.publish_now: Publish now": "Cyhoeddi nawr",
   "site/src/time_controls.Say.publish_until: Publish until…": "Cyhoeddi tan…",
+  "site/src/time_controls.Say.published: Both languages are on the public page.": "Mae'r ddwy iaith ar y dudalen gyhoeddus.",
   "site/src/time_controls.Say.save: Save the time": "Cadw'r amser",
   "site/src/time_controls.Say.save_schedule: Save the schedule": "Cadw'r amserlen",
   "site/src/time_controls.Say.schedule: Schedule": "Amserlennu",
