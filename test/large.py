@@ -40,10 +40,15 @@ class Client:
         return result
 
 
-def publish(admin, welsh, english):
+def agree(admin, welsh, english):
     id = admin.call("drafting/draft", new={"language": "welsh", "wording": welsh})
     confirmation = {"opened": {"welsh": 1, "english": 0}, "pair": {"welsh": welsh, "english": english}}
     admin.call("translating/confirm", id=id, confirmation=confirmation)
+    return id
+
+
+def publish(admin, welsh, english):
+    id = agree(admin, welsh, english)
     admin.call("publishing/publish", seen=admin.call("detail/get", id=id)["decision"])
     return id
 
@@ -90,16 +95,30 @@ def check(port):
         opened = admin.timed("detail/get", id=id)
         sizes.append(len(json.dumps(opened)))
     assert sizes[1] < sizes[0] * 1.01, sizes
-    admin.call("publishing/take_down", seen=opened["decision"])
+    admin.timed("publishing/set_down_time", seen=opened["decision"], down="9999-12-31T23:59")
+    admin.call("publishing/take_down", seen=admin.call("detail/get", id=id)["decision"])
+
+    times = {"up": "9999-12-31T23:58", "down": "9999-12-31T23:59"}
+    admin.timed("publishing/schedule", seen=shown["decision"], **times)
+    scheduled = admin.timed("board/search", query={"filter": "stage:scheduled"})["rows"]
+    assert [card["times"]["up"]["at"] for card in scheduled] == ["9999-12-31T23:58:00.000Z"]
+    admin.timed("publishing/cancel_schedule", seen=admin.call("detail/get", id=faint_id)["decision"])
+    admin.timed("publishing/publish", seen=admin.call("detail/get", id=faint_id)["decision"], down=times["down"])
+    assert visitor.timed("noticeboard/get", id=faint_id)["pair"] == pair
 
 
-with socket.socket() as probe:
-    probe.bind(("127.0.0.1", 0))
-    free_port = probe.getsockname()[1]
+def run(scene):
+    with socket.socket() as probe:
+        probe.bind(("127.0.0.1", 0))
+        free_port = probe.getsockname()[1]
 
-running = start(free_port)
-try:
-    check(free_port)
-finally:
-    running.terminate()
-    running.wait()
+    running = start(free_port)
+    try:
+        scene(free_port)
+    finally:
+        running.terminate()
+        running.wait()
+
+
+if __name__ == "__main__":
+    run(check)
