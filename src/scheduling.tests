@@ -44,7 +44,7 @@ fn Office.entry(self) -> List<Text> { read_at("/board/{@id}", newest_entry) }
 fn Office.history_size(self) -> Int { @owen.send(Server.detail.get(@id)).history.items.size }
 
 fn schedule_by_form(tab: BrowserTab, up: Str, down: Str? = none) {
-  if tab.is_visible("Schedule") { tab.click("Schedule") }
+  if not tab.is_visible("Save the schedule") { tab.click("Schedule") }
   tab.type(up_field, "2027-{up}")
   if down is some(typed) { tab.type(down_field, "2027-{typed}") }
   tab.click("Save the schedule")
