@@ -45,9 +45,9 @@ None.
 - A notice's topic and its "needed by" date belong to neither language, so changing them opens no job. A new date can't be in the past, by UK time.
 - Taking a job tells colleagues who is on it, and locks nothing. Another translator may take it over or confirm it.
 - A new topic reaches visitors only when an editor publishes it. Publishing clears the "needed by" date, so an editor is stopped once if that has changed since they looked.
-- A public notice's heading and its "On the public page" tab name the topic that visitors see. If it has a new one, its screen and its job's name both. Once it's ready with the same wording, they say that only the topic is changing for visitors, even if Publish will also clear a date. The board and the list of all notices go by the new topic.
+- A public notice's heading and its "On the public page" tab name the topic that visitors see. If it has a new one, its screen and its job's name both. Once it's ready or scheduled with the same wording, they say that only the topic is changing for visitors, even if Publish will also clear a date. The board and the list of all notices go by the new topic.
 - Visitors aren't shown a text's blank lines, so a change to those isn't marked.
-- Publish can be pressed only while the latest wording is on the screen, with neither language open for editing.
+- Publish can be pressed, and a schedule saved, only while the latest wording is on the screen, with neither language open for editing. Publish also waits while a form for the times is open.
 - A notice has to be taken down before it's archived, and is restored with whatever job it had.
 - A translator's unfinished work is kept on their device, and not on the server. If a text changes meanwhile, or while the job's screen is open, they have to say that they've read the change before they can confirm. That holds even if a colleague has confirmed in between.
 - A figure that's in only one language gets a warning, for the translator and then the editor. It stops nothing.
