@@ -1,7 +1,7 @@
 # Notes
 
 ## Open questions
-None.
+- **Should a notice with an open job be copied at all?** The ticket on copies starts each one in Ready to publish, since "the translating has already been done". With a job open it hasn't, and a ready copy would let an editor publish a pair that nobody confirmed (rules 1, 3 and 5). So that copy has the latest wording and the same job. Refusing to copy it would keep the rules too.
 
 ## Rules that must always hold
 1. Visitors see only a Welsh and an English text that a translator confirmed together, and an editor then published.
@@ -22,11 +22,13 @@ None.
 16. What goes up at a set time is exactly the confirmed pair and the topic that the editor read when scheduling, and never while a job is open.
 17. The public page changes only by an editor's or an admin's decision, made then or beforehand, and the history shows it.
 18. A time is set, moved, cancelled or dropped only with an entry in the history that gives it before and after.
+19. Copying changes nothing in the original, not even its history, and later work on either never changes the other.
+20. Visitors can't tell that a notice is a copy, or that it has been copied.
 
 | Who | May |
 |-|-|
 | Visitor | Read and search the published notices |
-| Officer | Read everything on the board, draft a notice, edit either language of any notice, and comment |
+| Officer | Read everything on the board, draft or copy a notice, edit either language of any notice, and comment |
 | Translator | Do what an officer may, and take jobs, confirm, reconcile and keep the glossary |
 | Editor | Do what an officer may, and publish, take down, set times for those, archive and restore. An editor can't confirm |
 | Admin | Do all of that, and invite people, give roles and disable accounts |
@@ -36,7 +38,7 @@ None.
 - An account has no lower limit on saves than Stet's own, which README.md gives, since staff are invited and an admin can disable them.
 - A title is one line of up to 150 characters, and a text has up to 4,000.
 - A title, text, comment, reconciliation note or glossary term that looks blank is refused, as an empty one is. README.md says which characters count. Among visible ones they're kept.
-- A blank title or text that an earlier release saved has to be corrected whenever its language is next edited or translated into. Until then it can still be translated from, and published.
+- A blank title or text that an earlier release saved has to be corrected whenever its language is next edited or translated into. Until then it can still be translated from, and published, but its notice can't be copied.
 - Saving a text as it already is doesn't count as an edit.
 - A translator's update in a job isn't an edit, and is saved with the confirmation. Any other change of wording is one, whoever makes it, so a translator who edits the second language outside the job has edited both sides.
 - Undoing an edit doesn't close its job.
@@ -51,15 +53,23 @@ None.
 - A notice has to be taken down before it's archived, and is restored with whatever job it had.
 - A translator's unfinished work is kept on their device, and not on the server. If a text changes meanwhile, or while the job's screen is open, they have to say that they've read the change before they can confirm. That holds even if a colleague has confirmed in between.
 - A figure that's in only one language gets a warning, for the translator and then the editor. It stops nothing.
-- A draft's first topic and date aren't a change, so its entry doesn't give them. Entries from before rule 13 say only that the topic or date was changed, and so does a card on the board.
+- A draft's or a copy's first topic and date aren't a change, so its entry doesn't give them. Entries from before rule 13 say only that the topic or date was changed, and so does a card on the board.
 - A notice's history is shown 50 entries at a time, newest first.
 - Dates and times are shown in UK time, wherever the reader is.
 - The app's own words follow the browser's language until the reader picks one. A notice is always shown in both, with the Welsh first.
+
+### Copies
+- Any notice can be copied, including a copy and one that's public, scheduled, Ended or archived. The copy has the latest saved wording and topic, even if visitors see earlier ones, and is then like any other notice.
+- A copy starts in Ready to publish, unless the original has a job. It then has the same job, with the same words marked and nobody on it, and each of the two needs its own confirmation.
+- A copy has its own address, and counts as drafted by whoever copied it. It isn't public, Ended or archived, and has no "needed by" date, times, cancelled mark or comments. So the original's schedule doesn't hold it back.
+- Its history begins with one entry, which says who copied it, links to the original and gives the wording. Its card says that it was copied, until something else happens to it.
+- Copy is refused from a screen that doesn't show the latest topic or the latest edit, even an edit that was undone. No other change stops it.
 
 ### Times to go up and come down
 - Setting a time counts as that editor's Publish or Take down, even if they're later disabled or demoted. Its entry names whoever last set that time, and says when it was due. Saving a time as it already is doesn't count as setting it.
 - A time is a date and a minute in UK time, and has to be in the future. One that the clocks skip is refused, and one that they repeat means the first. A notice can't be left to come down at or before its time to go up.
 - A notice can be scheduled wherever it can be published. It goes up within a minute of its time, dated when it really did. Until then it's in the Scheduled lane, soonest first, and counts among the notices that are waiting. An editor may move it, cancel it or publish at once.
+- On a scheduled notice, Publish asks first, and names the time to go up. "Publish until…" doesn't ask again, since it opens a form whose button says "Publish now".
 - Any edit, or change of topic or date, cancels a schedule. The forms warn of that as soon as the screen hears of the schedule, and a save from one that hasn't heard is still accepted. The notice is then marked as cancelled until it's next published, scheduled or archived. An editor's own cancelling, Take down and archiving add no mark.
 - A time to come down lasts through edits, jobs and Publishes, and is dropped once the notice is neither public nor scheduled.
 - A notice that comes down at its time is Ended, and leaves the board, unless it has a job, or a pair or topic that's waiting to be published. An edit or a new topic brings it back, and a new date alone doesn't.
