@@ -92,9 +92,13 @@ test "an entry gives each time that's set, moved, cancelled or dropped" {
 
     come_down_at(elin, id, "04-04T18:00")
     expect newest_entry(tab) == [
-      "Elin changed its end time",
+      "Elin changed its time to come down",
       "The time to come down was 18:00 on 3 April 2027, and became 18:00 on 4 April 2027.",
     ]
+
+    expect ["en-GB", "cy"].flat_map(
+      language => elin.open_tab("/board?lang={language}").texts(css(".card footer div"))
+    ) == ["Elin changed its time to come down", "Newidiodd Elin yr amser i ddod i lawr"]
 
     elin.send(Server.publishing.cancel_schedule(decision(elin, id)))
     expect newest_entry(tab) == [

@@ -188,7 +188,7 @@
   "site/src/names.Say.confirmed: {name} confirmed that both agree": "Cadarnhaodd {name} fod y ddwy'n cyfateb",
   "site/src/names.Say.council: Council business": "Busnes y cyngor",
   "site/src/names.Say.details_changed: {name} changed its topic or date": "Newidiodd {name} y pwnc neu'r dyddiad",
-  "site/src/names.Say.down_time_changed: {name} changed its end time": "Newidiodd {name} yr amser gorffen",
+  "site/src/names.Say.down_time_changed: {name} changed its time to come down": "Newidiodd {name} yr amser i ddod i lawr",
   "site/src/names.Say.drafted: {name} drafted it": "Drafftiwyd gan {name}",
   "site/src/names.Say.edited: {name} edited it": "Golygwyd gan {name}",
   "site/src/names.Say.editor: Editor": "Golygydd",

@@ -48,7 +48,7 @@ table Say                       | text: Literal? {
   restored(name: Text)          | `{name} restored it`
   scheduled_by(name: Text)      | `{name} scheduled it`
   cancelled_by(name: Text)      | `{name} cancelled its schedule`
-  down_time_changed(name: Text) | `{name} changed its end time`
+  down_time_changed(name: Text) | `{name} changed its time to come down`
   missed(name: Text)            | `It didn't go up as {name} had scheduled, since both its times had passed`
 }
 
