@@ -70,5 +70,9 @@ test "a notice is scheduled in Welsh, and refused in Welsh" {
       "Yn mynd i fyny am 02:30 ar 28 Mawrth",
       "Nid oedd amser i fynd i fyny, a gosodwyd 02:30 ar 28 Mawrth 2027.",
     ]
+
+    tab.click("Cyhoeddi")
+    expect tab.is_visible("Cyhoeddi hwn cyn 02:30 ar 28 Mawrth?")
+    expect tab.texts(css("dialog button")) == ["Glynu wrth yr amserlen", "Cyhoeddi nawr"]
   })
 }

@@ -147,9 +147,86 @@ test "Publish is stopped once if a colleague has just scheduled the notice" {
     schedule(signed_in("admin"), id, "03-22T09:00")
     wait(2s)
     tab.click("Publish")
+    tab.click("Publish now")
     expect tab.screen().contains("has changed since") and seen_by_visitors(id) is none
     tab.click("Publish")
+    tab.click("Publish now")
     expect banner(tab) == ["Published"]
+  })
+}
+
+const early_question = "Publish this before 09:00 on 22 March?"
+
+test "Publish asks first on a scheduled notice, and does nothing if the editor declines" {
+  play(() => {
+    wait_until("03-03T09:00:00")
+    (elin, id) = (editor(), agreed(officer(), translator()))
+    schedule(elin, id, "03-22T09:00")
+    tab = elin.open_tab("/board/{id}")
+    tab.click("Publish")
+    expect tab.is_visible(early_question) and seen_by_visitors(id) is none
+
+    // A second press of Enter mustn't be taken for yes.
+    expect tab.is_focused("Keep the schedule")
+    if each(true, false) { tab.click("Keep the schedule") } else { tab.press("escape") }
+    expect banner(tab) == ["Scheduled", "Goes up at 09:00 on 22 March"]
+    expect tab.count(css(".history li")) == 3 and seen_by_visitors(id) is none
+
+    tab.click("Publish")
+    tab.click("Publish now")
+    expect seen_by_visitors(id)?.pair == pair("Llun", "Monday") and banner(tab) == ["Published"]
+  })
+}
+
+test "Publish takes one press on a notice that's only ready, and then it can be given a time" {
+  play(() => {
+    wait_until("03-03T09:00:00")
+    id = agreed(officer(), translator())
+    tab = editor().open_tab("/board/{id}")
+    tab.click("Publish")
+    expect seen_by_visitors(id)?.pair == pair("Llun", "Monday")
+    tab.click("Time to come down")
+    tab.type(down_field, "2027-03-12T18:00")
+    tab.click("Save the time")
+    expect tab.texts(css(".history .event"))[0] == "Elin changed its time to come down"
+    expect not tab.screen().contains("end time")
+  })
+}
+
+test "a yes to publishing a revision early doesn't cover a time that was set after the question" {
+  play(() => {
+    (admin, elin) = (signed_in("admin"), editor())
+    id = published(admin, admin, admin)
+    change_day(admin, id, :english, "Monday", "Friday")
+    admin.send(Server.translating.confirm(id, confirmation(1, 2, pair("Gwener", "Friday"))))
+    schedule(admin, id, "03-22T09:00")
+    tab = elin.open_tab("/board/{id}")
+    tab.click("Publish this revision")
+    expect tab.is_visible(early_question)
+    schedule(admin, id, "03-29T09:00")
+    wait(2s)
+    tab.click("Publish now")
+    expect tab.screen().contains("has changed since")
+    expect seen_by_visitors(id)?.pair == pair("Llun", "Monday")
+    tab.click("Publish this revision")
+    expect tab.is_visible("Publish this before 09:00 on 29 March?")
+  })
+}
+
+test "a yes to publishing early doesn't cover a pair that was agreed after the question" {
+  play(() => {
+    admin = signed_in("admin")
+    id = agreed(admin, admin)
+    schedule(admin, id, "03-22T09:00")
+    tab = editor().open_tab("/board/{id}")
+    tab.click("Publish")
+    change_day(admin, id, :english, "Monday", "Friday")
+    wait(each(0s, 2s))
+    admin.send(Server.translating.confirm(id, confirmation(1, 2, pair("Gwener", "Friday"))))
+    wait(2s)
+    if tab.is_visible("Publish now") { tab.click("Publish now") }
+    expect banner(tab) == ["Ready to publish", "Its schedule was cancelled"]
+    expect seen_by_visitors(id) is none
   })
 }
 

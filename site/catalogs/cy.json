@@ -109,8 +109,12 @@
   "site/src/draft_screen.Say.title: Draft a notice": "Drafftio hysbysiad",
   "site/src/draft_screen.Say.which_language: Which language are you writing in?": "Ym mha iaith ydych chi'n ysgrifennu?",
   "site/src/editor_buttons.Say.archive: Archive": "Archifo",
+  "site/src/editor_buttons.Say.early_detail: It's scheduled to go up by itself at that time. If you publish it now, visitors will see it at once.": "Mae wedi'i amserlennu i fynd i fyny'n awtomatig bryd hynny. Os byddwch yn ei gyhoeddi nawr, bydd ymwelwyr yn ei weld ar unwaith.",
+  "site/src/editor_buttons.Say.early_question: Publish this before {time}?": "Cyhoeddi hwn cyn {time}?",
+  "site/src/editor_buttons.Say.keep_schedule: Keep the schedule": "Glynu wrth yr amserlen",
   "site/src/editor_buttons.Say.not_showing: To publish, go to the latest wording, and save or cancel any edit.": "I gyhoeddi, ewch i'r geiriad diweddaraf, a chadwch neu canslwch unrhyw olygiad.",
   "site/src/editor_buttons.Say.publish: Publish": "Cyhoeddi",
+  "site/src/editor_buttons.Say.publish_now: Publish now": "Cyhoeddi nawr",
   "site/src/editor_buttons.Say.publish_revision: Publish this revision": "Cyhoeddi'r diwygiad hwn",
   "site/src/editor_buttons.Say.published: Both languages are on the public page.": "Mae'r ddwy iaith ar y dudalen gyhoeddus.",
   "site/src/editor_buttons.Say.restore: Restore": "Adfer",

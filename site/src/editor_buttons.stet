@@ -7,11 +7,17 @@ import widgets/dialog
 import widgets/toasts
 import ../../src/detail { Detail }
 import ../../src/publishing
+import ../../src/times { Times }
+import ./dates
 
 table Say            | text: Literal? {
   publish            | `Publish`
   publish_revision   | `Publish this revision`
   not_showing        | `To publish, go to the latest wording, and save or cancel any edit.`
+  early_question(time: Text) | `Publish this before {time}?`
+  early_detail | `It's scheduled to go up by itself at that time. If you publish it now, visitors will see it at once.`
+  publish_now | `Publish now`
+  keep_schedule | `Keep the schedule`
   published          | `Both languages are on the public page.`
   take_down          | `Take down`
   take_down_question | `Take this notice down?`
@@ -48,8 +54,10 @@ pub view EditorButtons(notice: Detail, is_pair_showing: Bool, is_choosing_time: 
       class.primary={notice.stage is :ready}
       disabled={not is_pair_showing or is_choosing_time}
       on.click={
-        await Server.publishing.publish(@decision.seen)
-        toasts.show(say(:published), kind: :success)
+        if await confirm_if_scheduled(notice.times) {
+          await Server.publishing.publish(@decision.seen)
+          toasts.show(say(:published), kind: :success)
+        }
       }
     >
       <Icon name={icons.globe}/>
@@ -60,6 +68,17 @@ pub view EditorButtons(notice: Detail, is_pair_showing: Bool, is_choosing_time: 
 }
 
 pub fn can_be_published(notice: Detail) -> Bool { notice.stage is :ready | :scheduled | :ended }
+
+fn confirm_if_scheduled(times: Times) -> Bool {
+  at = times.up?.at else return true
+  await dialog.confirm(
+    say(:early_question(dates.minute_in_short(at))),
+    detail: say(:early_detail),
+    accept: say(:publish_now),
+    decline: say(:keep_schedule),
+    is_destructive: true,
+  )
+}
 
 fn confirm_taking_down() -> Bool {
   await dialog.confirm(
