@@ -9,6 +9,7 @@ limits src/main.stet
   may edit ($DATA or data) including $MORE_DATA
   // A mutation that called one of these could make up what its user had seen.
   only src/promises may use src/drafting.revise, src/drafting.set_details, src/translating.confirm
+  only src/promises may use src/drafting.make_copy
   only src/promises may use src/publishing.publish, src/publishing.take_down
   only src/promises may use src/publishing.schedule, src/publishing.cancel_schedule, src/publishing.set_down_time
   nobody may use server/saved_state.Tx.skip_proof

@@ -5,8 +5,8 @@ import server/scenarios { anonymous }
 import server/two_worlds
 import ./account { signed_in }
 import ./helpers {
-  agreed, confirmation, pair, change_day, change_details, come_down_at, decision, drafting_in,
-  english, published, schedule, uk,
+  agreed, confirmation, pair, change_day, change_details, come_down_at, copied, decision,
+  drafting_in, english, published, schedule, uk,
 }
 import ./main { play }
 import ./notice { Details, Notice }
@@ -137,6 +137,7 @@ fn set_up_users(name: Str) -> Customer {
   expect signed_out.post("/_calls/sign_out", "").status() == 204
 
   id = published(officer, translator, editor)
+  _ = copied(officer, id)
   editor.send(Server.publishing.take_down(decision(editor, id)))
   editor.send(Server.publishing.archive(decision(editor, id)))
   editor.send(Server.publishing.restore(decision(editor, id)))

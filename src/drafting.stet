@@ -1,12 +1,13 @@
-// What all the staff may do: draft a notice, edit it and discuss it.
-import calls { Edit }
+// What all the staff may do: draft or copy a notice, edit it and discuss it.
+import calls { Edit, Seen }
 import server/backend { Tx, User }
-import ../share/wording { Language, Note, Wording }
+import ../share/topics { Topic }
+import ../share/wording { Language, Note, Versions, Wording }
 import ./access
 import ./blank
 import ./council_time
 import ./history { Entry }
-import ./notice { Details, Notice }
+import ./notice { Details, Notice, Side }
 import ./saving
 import ./state { State }
 
@@ -20,11 +21,40 @@ export mutation draft(user: User, edit db: State, edit tx: Tx, new: NewNotice) -
   blank.check_wording(wording, "new.wording")
   check_not_past(details, tx.now)
 
-  // Visitors will see the id, so it leaves out the 14 digits that say when it was made.
-  id = Text(tx.new_id()[14..])
-  if db.notices.has(id) { panic("a new id is never one that's in use") }
+  id = new_notice_id(db, edit tx)
   drafted = Notice { ..Notice.drafted(tx.user_id, language, wording), details }
   saving.save_content(edit db, edit tx, user, id, drafted, :drafted)
+  id
+}
+
+// All that the decision to copy a notice depends on.
+pub data Original { id: Text, versions: Versions, topic: Topic }
+
+// Returns the copy's id.
+export mutation make_copy(user: User, edit db: State, edit tx: Tx, seen: Seen<Original>) -> Text {
+  original_id = seen.value.id
+  saved = access.notice(db, user, original_id)
+  seen.check_unchanged(
+    Original { id: original_id, versions: saved.versions(), topic: saved.details.topic }
+  )
+
+  if is_blank(saved.welsh) or is_blank(saved.english) {
+    fail calls.invalid("This notice has a blank title or text. Correct that before you copy it.")
+  }
+
+  id = new_notice_id(db, edit tx)
+  copied = Notice.copied(tx.user_id, original_id, saved)
+  saving.save_content(edit db, edit tx, user, id, copied, :copied)
+  id
+}
+
+// Only an early release can have saved such a text.
+fn is_blank(side: Side) -> Bool { side.wording is some(wording) and blank.has_blank_part(wording) }
+
+// Visitors will see the id, so it leaves out the 14 digits that say when it was made.
+fn new_notice_id(db: State, edit tx: Tx) -> Text {
+  id = Text(tx.new_id()[14..])
+  if db.notices.has(id) { panic("a new id is never one that's in use") }
   id
 }
 

@@ -5,7 +5,7 @@ import zone { LocalTime }
 import server/scenarios { TestClient, anonymous, checkpoint, wait }
 import ../share/wording { Language, Note, Pair, Versions, Wording }
 import ./detail
-import ./drafting { NewNotice }
+import ./drafting { NewNotice, Original }
 import ./notice { Confirmation, Details }
 import ./noticeboard { PublicNotice }
 import ./people { invited }
@@ -62,6 +62,17 @@ pub fn published(author: TestClient, by_translator: TestClient, by_editor: TestC
 // The notice as this person sees it now.
 pub fn decision(person: TestClient, id: Str) -> Seen<Decision> {
   Seen.of(person.send(Server.detail.get(id)).decision)
+}
+
+// The notice as this person would copy it now.
+pub fn original(person: TestClient, id: Str) -> Seen<Original> {
+  shown = person.send(Server.detail.get(id))
+  Seen.of(Original { id, versions: shown.versions, topic: shown.details.topic })
+}
+
+// Returns the copy's id.
+pub fn copied(person: TestClient, id: Str) -> Text {
+  person.send(Server.drafting.make_copy(original(person, id)))
 }
 
 pub fn change_day(person: TestClient, id: Str, language: Language, from: Str, to: Str) {

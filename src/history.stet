@@ -20,6 +20,7 @@ pub type Event =
   | schedule_cancelled
   | down_time_changed
   | missed  // Both its times passed before it could go up.
+  | copied  // It began as a copy. The original gets no entry.
 
 // One language's wording before and after an event. `version` is the one that the event made.
 pub data Change { key language: Language, before: Wording?, after: Wording, version: Int }

@@ -44,6 +44,7 @@ claim never uses private_rows.Private.new except [state.State.put_notice, saving
 claim never uses saving.save_content except [
   saving.save,
   drafting.draft,
+  drafting.make_copy,
   drafting.revise,
   drafting.set_details,
   publishing.publish,

@@ -10,7 +10,8 @@ import ./times { Times }
 // it's 0 until that language has been written. `is_edited` is since the last agreement.
 pub data Side { wording: Wording? = none, version: Int = 0, is_edited: Bool = false }
 
-// A pair that a translator has confirmed. A notice's agreements are numbered from 1.
+// A pair that a translator has confirmed. A notice's agreements are numbered from 1, and a copy's
+// go on from its original's.
 pub data Agreement {
   number: Int,
   pair: Pair,
@@ -34,6 +35,7 @@ pub data Notice {
   times: Times = Times {},
   is_cancelled: Bool = false,  // Its schedule was, by something other than an editor's decision.
   is_ended: Bool = false,      // It came down at its time, with no work in progress then or since.
+  copied_from: Text? = none,  // the original's id
 }
 
 // All that an editor's decision depends on.
@@ -54,6 +56,18 @@ pub fn Notice.drafted(author_id: Str, language: Language, wording: Wording) -> N
   var notice = Notice { author_id }
   notice.revise(language, wording)
   notice
+}
+
+// Any job comes with the wording, or a copy would be a way to publish an edit unconfirmed.
+pub fn Notice.copied(author_id: Str, original_id: Str, original: Notice) -> Notice {
+  Notice {
+    author_id,
+    details: Details { topic: original.details.topic },
+    welsh: original.welsh,
+    english: original.english,
+    agreement: original.agreement,
+    copied_from: original_id,
+  }
 }
 
 pub fn Notice.side(self, language: Language) -> read Side {

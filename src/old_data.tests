@@ -6,14 +6,15 @@ import server/scenarios { anonymous }
 import ../share/wording { Pair, Wording }
 import ./detail
 import ./helpers {
-  come_down_at, confirmation, decision, editor, english, officer, seen_by_visitors, translator,
-  wait_until, welsh,
+  come_down_at, confirmation, copied, decision, editor, english, officer, seen_by_visitors,
+  translator, wait_until, welsh,
 }
 import ./main { play_on }
 import ./noticeboard
 import ./publishing
 import ./times { Times }
 import ./translating
+import ./drafting
 
 with scenarios, test_tabs
 
@@ -92,5 +93,16 @@ test "an old notice has no times, and can be given one" {
     expect up is not none and seen_by_visitors(public_id) == up
     wait_until("03-01T09:05:00")
     expect seen_by_visitors(public_id) is none
+  })
+}
+
+test "an old notice with a blank title is copied only once that's corrected" {
+  play_on_old_data(() => {
+    owen = officer()
+    expect copied(owen, each(public_id, waiting_id)) fails e
+      and e.message == "This notice has a blank title or text. Correct that before you copy it."
+    corrected = Edit.of(some(untitled()), some(english("Monday")))
+    _ = owen.send(Server.drafting.revise(public_id, :english, corrected))
+    expect owen.send(Server.detail.get(copied(owen, public_id))).texts.english == english("Monday")
   })
 }

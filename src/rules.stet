@@ -85,8 +85,10 @@ pub fn names_the_public_change(event: Event, was: Publication?, now: Publication
 pub fn as_shown(row: Publication?) -> Publication? { Publication { ..try row, until: none } }
 
 pub fn names_the_change(event: Event, note: Note?, was: Notice, now: Notice) -> Bool {
+  if is_newly_copied(was, now) { return event is :copied and note is none }
   is_reworded = now.welsh != was.welsh or now.english != was.english
-  (event is :confirmed | :reconciled) == is_newly_agreed(was, now)
+  event is not :copied
+    and (event is :confirmed | :reconciled) == is_newly_agreed(was, now)
     and (event is :drafted | :edited) == (is_reworded and not is_newly_agreed(was, now))
     and (event is :reconciled)
       == (is_newly_agreed(was, now) and was.welsh.is_edited and was.english.is_edited)
@@ -114,6 +116,23 @@ pub fn gives_details(entry: Entry, was: Details?, now: Details) -> Bool {
 pub fn has_nothing_blank(entry: Entry) -> Bool {
   not (entry.note is some(note) and looks_blank(note))
     and entry.changes.all(change => not has_blank_part(change.after))
+}
+
+// ## Copies
+
+pub fn is_newly_copied(was: Notice, now: Notice) -> Bool { now.copied_from != was.copied_from }
+
+// A copy has its original's texts, with their agreement and any job, and its topic. It has nothing
+// else of the original's, even a field that's added later.
+pub fn starts_as_a_copy(original: Notice, now: Notice) -> Bool {
+  now == Notice {
+    author_id: now.author_id,
+    details: Details { topic: original.details.topic },
+    welsh: original.welsh,
+    english: original.english,
+    agreement: original.agreement,
+    copied_from: now.copied_from,
+  }
 }
 
 // ## Times

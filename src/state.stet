@@ -132,6 +132,18 @@ pub State is saved_state.Stored {
     kept_notices = tx.keeps_rule("a notice is never deleted, or put in another's name", are_kept)
     proved require kept_notices
 
+    are_copies = notices.all_changes(before.notices, (_, old_row, new_row) => {
+      now = notice_in(reader, new_row)
+      if not rules.is_newly_copied(notice_in(reader, old_row), now) { return true }
+      old_row is none
+        and now.copied_from is some(id)
+        and before.notices.has(id)
+        and rules.starts_as_a_copy(notice_in(reader, before.notices.get(id)), now)
+    })
+
+    kept_copies = tx.keeps_rule("a copy is new, with its original's texts and job", are_copies)
+    proved require kept_copies
+
     opens_jobs = all_notices(reader, before, after, rules.edits_open_a_job)
     kept_jobs = tx.keeps_rule("any edit opens a job, which only a confirmation closes", opens_jobs)
     proved require kept_jobs
@@ -362,7 +374,8 @@ fn has_fit_times(reader: Reader, db: State, id: Str) -> Bool {
   rules.has_fit_times(notice_in(reader, db.notices.get(id)), db.published.get(id))
 }
 
-// Tests each notice that changed, as it was and as it is now.
+// Tests each notice that changed, as it was and as it is now. That leaves out a new copy, whose own
+// rule allows just the texts and the agreement that its original had.
 fn all_notices(
   reader: Reader,
   before: State,
@@ -370,7 +383,8 @@ fn all_notices(
   rule: fn(Notice, Notice) -> Bool,
 ) -> Bool {
   after.notices.all_changes(before.notices, (_, old_row, new_row) => {
-    rule(notice_in(reader, old_row), notice_in(reader, new_row))
+    (was, now) = (notice_in(reader, old_row), notice_in(reader, new_row))
+    rules.is_newly_copied(was, now) or rule(was, now)
   })
 }
 

@@ -599,3 +599,71 @@ test "a decision is an editor's, made then or beforehand" {
   expect broken_by_event(event, was, now, role: each(:officer, :translator))
     == "a decision is an editor's, made then or beforehand"
 }
+
+// ## Copies
+
+const copy_rule = "a copy is new, with its original's texts and job"
+
+// Returns the first rule that an officer breaks by saving `now` as a new notice, beside `original`.
+fn broken_by_copy(original: Notice, now: Notice, event: Event = :copied) -> Text {
+  broken_rule(holding(original), :officer, current => {
+    current.put_notice("2", now)
+    entry = entry_for(event, changes_between(Notice { author_id: "" }, now))
+    current.history.put(("2", "a"), private(entry))
+  })
+}
+
+test "a copy can't shed its original's job, or have other words" {
+  original = edited_in(each([Language.welsh], [Language.english], Language.all))
+  fair = Notice.copied("tes", "1", original)
+  expect broken_by_copy(original, fair) == ""
+  wrong = each(
+    forced(fair, pair("edited", "edited")),
+    Notice.copied("tes", "1", edited_in([])),
+    Notice { ..fair, agreement: none },
+    Notice { ..fair, welsh: Side { ..fair.welsh, wording: words("other") } },
+    Notice { ..fair, english: Side { ..fair.english, is_edited: not fair.english.is_edited } },
+  )
+
+  expect broken_by_copy(original, wrong) == copy_rule
+}
+
+test "a copy has its original's topic, and nothing else of its" {
+  original = Notice {
+    ..edited_in([]),
+    details: needed_in_march(:roads),
+    times: Times { up: set_by("elin", 1m) },
+    is_cancelled: true,
+  }
+
+  fair = Notice.copied("tes", "1", original)
+  expect broken_by_copy(original, fair) == ""
+  wrong = each(
+    Notice { ..fair, details: Details {} },
+    Notice { ..fair, details: original.details },
+    Notice { ..fair, times: original.times },
+    Notice { ..fair, is_cancelled: true },
+    Notice { ..fair, is_ended: true },
+    Notice { ..fair, is_archived: true },
+    Notice { ..fair, taken_by: "tes" },
+    Notice { author_id: "tes", copied_from: "3" },
+  )
+
+  expect broken_by_copy(original, wrong) == copy_rule
+  expect broken_by_copy(original, Notice { ..fair, author_id: "owen" })
+    == "a notice is never deleted, or put in another's name"
+}
+
+test "a notice can't become a copy, stop being one, or change its original" {
+  (from, to) = each((none, some("1")), (some("1"), none), (some("2"), some("1")))
+  was = Notice { ..edited_in([]), copied_from: from.map(it => Text(it)) }
+  expect broken_by(was, Notice { ..was, copied_from: to.map(it => Text(it)) }) == copy_rule
+}
+
+test "a copy's first entry says that it was copied, and a copy is then held to every rule" {
+  fair = Notice.copied("tes", "1", edited_in([]))
+  expect broken_by_copy(edited_in([]), fair, event: each(:drafted, :confirmed, :commented))
+    == "the history says what was done to a notice"
+  expect broken_by(fair, Notice { ..fair, welsh: Side { wording: words("quietly"), version: 9 } })
+    == "any edit opens a job, which only a confirmation closes"
+}

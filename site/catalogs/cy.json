@@ -190,6 +190,7 @@
   "site/src/names.Say.care: Health and care": "Iechyd a gofal",
   "site/src/names.Say.commented: {name} commented": "Sylw gan {name}",
   "site/src/names.Say.confirmed: {name} confirmed that both agree": "Cadarnhaodd {name} fod y ddwy'n cyfateb",
+  "site/src/names.Say.copied: {name} copied it from another notice": "Copïwyd o hysbysiad arall gan {name}",
   "site/src/names.Say.council: Council business": "Busnes y cyngor",
   "site/src/names.Say.details_changed: {name} changed its topic or date": "Newidiodd {name} y pwnc neu'r dyddiad",
   "site/src/names.Say.down_time_changed: {name} changed its time to come down": "Newidiodd {name} yr amser i ddod i lawr",
@@ -424,6 +425,7 @@
   "text: This link has been used or has expired.": "Mae'r ddolen hon wedi'i defnyddio neu wedi dod i ben.",
   "text: This may already have been saved. Please check once you have a connection, and then say which.": "Efallai fod hyn wedi'i gadw eisoes. Gwiriwch pan fydd gennych gysylltiad, ac yna nodwch pa un.",
   "text: This may or may not have been saved. Please check.": "Nid yw'n sicr a gadwyd hyn. Gwiriwch.",
+  "text: This notice has a blank title or text. Correct that before you copy it.": "Mae teitl neu destun yr hysbysiad hwn yn wag. Cywirwch hynny cyn ei gopïo.",
   "text: This notice is already archived.": "Mae'r hysbysiad hwn wedi'i archifo eisoes.",
   "text: This notice is archived. An editor has to restore it first.": "Mae'r hysbysiad hwn wedi'i archifo. Rhaid i olygydd ei adfer yn gyntaf.",
   "text: This notice isn't archived.": "Nid yw'r hysbysiad hwn wedi'i archifo.",

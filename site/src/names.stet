@@ -35,6 +35,7 @@ table Say                       | text: Literal? {
   admin                         | `Admin`
 
   drafted(name: Text)           | `{name} drafted it`
+  copied(name: Text) | `{name} copied it from another notice`
   edited(name: Text)            | `{name} edited it`
   confirmed(name: Text)         | `{name} confirmed that both agree`
   reconciled(name: Text)        | `{name} reconciled the two`
@@ -93,6 +94,7 @@ pub table role(role: Role) -> Text {
 pub fn activity(event: Event, name: Str) -> Text {
   say(match event {
     :drafted => :drafted(name)
+    :copied => :copied(name)
     :edited => :edited(name)
     :confirmed => :confirmed(name)
     :reconciled => :reconciled(name)
