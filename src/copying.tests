@@ -1,23 +1,28 @@
 // Starting a notice from a copy of another.
 import calls { Seen }
+import test_tabs { BrowserTab, css }
 import time
-import server/scenarios { TestClient }
+import server/scenarios { TestClient, anonymous, kill, start, wait }
 import ../share/topics { Topic }
 import ../share/wording { Language, Pair }
 import ./board
 import ./detail
-import ./drafting
+import ./drafting { Original }
 import ./helpers {
-  agreed, change_day, change_details, confirmation, copied, decision, drafted, editor, officer,
+  agreed, change_day, change_details, come_down_at, copied, decision, drafted, editor, officer,
   original, pair, published, schedule, seen_by_visitors, translator, wait_until,
 }
 import ./main { play }
 import ./notice { Confirmation, Details }
+import ./noticeboard
+import ./people { invited }
 import ./publishing
+import ./sample { agree }
+import ./time_controls { banner, up_field }
 import ./times { Times }
 import ./translating
 
-with scenarios
+with scenarios, test_tabs
 
 test "a copy of a notice with a job has that job, and can't go up until it's confirmed itself" {
   play(() => {
@@ -98,6 +103,233 @@ test "Copy is stopped by an edit or a topic that its screen lacks, and by nothin
     }
 
     expect owen.send(Server.drafting.make_copy(seen)) fails e and e.code == "changed_elsewhere"
+    expect cards(owen) == 2
+  })
+}
+
+// ## Through the page
+
+// Returns the id of the notice that's then on the screen.
+fn press_copy(tab: BrowserTab) -> Text {
+  tab.click("Copy")
+  tab.address().strip_prefix("/board/") else panic("it's on a notice's screen")
+}
+
+fn original_link(tab: BrowserTab) -> Text? { tab.attribute("See the original", "href") }
+fn entries(tab: BrowserTab) -> List<Text> { tab.texts(css(".history .event")) }
+fn texts_on(tab: BrowserTab) -> List<Text> { tab.texts(css(".panes .wording :is(h3, p)")) }
+
+// A tab that's left open for days is slow to simulate.
+fn read_at(person: TestClient, address: Str, selector: Str) -> List<Text> {
+  tab = person.open_tab(address)
+  lines = tab.texts(css(selector))
+  tab.close()
+  lines
+}
+
+data Office { owen: TestClient, mair: TestClient, tesni: TestClient, elin: TestClient, id: Text }
+
+// It's 3 March, and Owen's notice has been agreed. Mair is an officer too.
+fn office_with(both: Pair, topic: Topic) -> Office {
+  wait_until("03-03T09:00:00")
+  (owen, tesni) = (officer(), translator())
+  id = agree(owen, tesni, both, topic)
+  Office { owen, mair: invited("Mair").0, tesni, elin: editor(), id }
+}
+
+fn Office.publish_until(self, down: Str) {
+  @elin.send(Server.publishing.publish(decision(@elin, @id)))
+  come_down_at(@elin, @id, down)
+}
+
+fn public_bridge() -> Office {
+  office = office_with(sample.bridge, :roads)
+  office.publish_until("03-12T18:00")
+  office.tesni.send(Server.drafting.comment(office.id, "Does the school bus use it?"))
+  office
+}
+
+test "case 1: an officer copies a public notice once, whatever the network does" {
+  play(() => {
+    Office { owen, mair, id, .. } = public_bridge()
+    was = owen.send(Server.detail.get(id))
+    listed = anonymous().send(Server.noticeboard.list("", none, 1))
+    tab = mair.open_tab("/board/{id}")
+    texts = texts_on(tab)
+    tab.set_network(each(:ok, :lost_reply(1), :repeat(5s)))
+    tab.click("Copy")
+    wait(45s)
+    [card] = owen.send(Server.board.open_work()) else panic("there's one copy")
+    expect card.id != id and tab.address() == "/board/{card.id}"
+
+    expect texts.size == 6 and texts_on(tab) == texts
+    expect tab.has_text(css(".facts"), "Roads and transport") and tab.is_visible("Not public")
+    expect banner(tab) == ["Ready to publish"]
+    expect entries(tab) == ["Mair copied it from another notice"]
+    expect original_link(tab) == "/board/{id}"
+    tab.click("Welsh wording")
+    tab.click("English wording")
+    expect tab.texts(css(".history .wording :is(h3, p)")) == texts
+
+    expect read_at(mair, "/board?mine=true", ".lane.has-work h2, .card footer div")
+      == ["Ready to publish", "Mair copied it from another notice"]
+    expect read_at(owen, "/board?mine=true", ".card") == []
+
+    expect owen.send(Server.detail.get(id)) == was
+    expect anonymous().send(Server.noticeboard.list("", none, 1)) == listed
+    replies =
+      [card.id, "0123456789abcdef01"].map(it => anonymous().post_call(Server.noticeboard.get(it)))
+
+    expect replies.all(reply => reply.status() == 404)
+    expect replies[0].json_at("") == replies[1].json_at("")
+
+    tab.click("See the original")
+    expect banner(tab) == ["Published", "Comes down at 18:00 on 12 March"]
+  })
+}
+
+fn replace_in(tab: BrowserTab, fields: [Str], from: Str, to: Str) {
+  for field in fields { tab.type(field, tab.value(field).replace(from, to)) }
+}
+
+test "case 2: a copy's job marks only what changed, and it's published as a new notice" {
+  play(() => {
+    Office { mair, tesni, elin, id, .. } = public_bridge()
+    tab = mair.open_tab("/board/{id}")
+    new = press_copy(tab)
+    tab.click("Edit the English")
+    replace_in(tab, ["English title", "English text"], "Mill", "Church")
+    tab.click("Save")
+    tab.close()
+    expect read_at(mair, "/board", ".lane.has-work h2, .card footer div")
+      == ["Into Welsh", "Mair edited it"]
+
+    job = tesni.open_tab("/board/{new}/job")
+    expect job.texts(css(".pane del")) == ["Mill", "Mill"]
+    expect job.texts(css(".pane ins")) == ["Church", "Church"]
+    expect job.value("Welsh title") == sample.bridge.welsh.title
+    expect job.value("Welsh text") == sample.bridge.welsh.body
+    replace_in(job, ["Welsh title", "Welsh text"], "Pont y Felin", "Pont yr Eglwys")
+    job.click("Confirm that both agree")
+    expect job.count("See the original") == 1
+    job.close()
+
+    wait_until("03-04T09:00:00")
+    elin.send(Server.publishing.publish(decision(elin, new)))
+    church: List<Text> = [
+      "Published 4 March 2027",
+      "Cau Pont yr Eglwys dros dro",
+      "Temporary closure of Church Bridge",
+    ]
+
+    mill: List<Text> = [
+      "Published 3 March 2027",
+      "Cau Pont y Felin dros dro",
+      "Temporary closure of Mill Bridge",
+    ]
+    wait_until("03-12T17:59:00")
+    expect read_at(anonymous(), "/", "article :is(header span, h2)") == church + mill
+    expect seen_by_visitors(id)?.pair == sample.bridge
+    wait_until("03-12T18:00:00")
+    expect read_at(anonymous(), "/", "article :is(header span, h2)") == church
+  })
+}
+
+test "case 3: a copy of an Ended notice, archived or not, is ready, and can be scheduled" {
+  play(() => {
+    office = office_with(sample.bins, :waste)
+    Office { tesni, elin, id, .. } = copy office
+    office.publish_until("03-03T09:05")
+    wait_until("03-03T09:06:00")
+    expect elin.send(Server.detail.get(id)).stage is :ended
+    if each(true, false) { elin.send(Server.publishing.archive(decision(elin, id))) }
+    was = elin.send(Server.detail.get(id))
+
+    tab = tesni.open_tab("/board/{id}")
+    new = press_copy(tab)
+    expect banner(tab) == ["Ready to publish"] and elin.send(Server.detail.get(id)) == was
+    tab.close()
+    editors = elin.open_tab("/board/{new}")
+    editors.click("Schedule")
+    editors.type(up_field, "2027-03-22T09:00")
+    editors.click("Save the schedule")
+    editors.close()
+    wait_until("03-22T08:59:59")
+    expect seen_by_visitors(new) is none
+    wait_until("03-22T09:01:00")
+    expect seen_by_visitors(new)?.pair == sample.bins
+
+    kill()
+    start([])
+    reopened = tesni.open_tab("/board/{new}")
+    expect entries(reopened)
+      == ["Elin published it", "Elin scheduled it", "Tesni copied it from another notice"]
+    expect original_link(reopened) == "/board/{id}"
+  })
+}
+
+test "case 4: a copy can be copied, and an edit to it changes neither of the others" {
+  play(() => {
+    Office { owen, elin, id, .. } = office_with(sample.bins, :waste)
+    change_details(owen, id, by_22_march(:waste))
+    tab = elin.open_tab("/board/{id}")
+    second = press_copy(tab)
+    third = press_copy(tab)
+    expect original_link(tab) == "/board/{second}"
+    before = [id, second, third].map(it => owen.send(Server.detail.get(it)))
+    expect before.all(it => it.stage is :ready and it.agreed == sample.bins)
+    expect before.map(it => it.details.needed_by?.day) == [some(22), none, none]
+
+    sample.reword(owen, second, :welsh, "Llun", "Mawrth")
+    after = [id, second, third].map(it => owen.send(Server.detail.get(it)))
+    expect after[1].stage is :into_english and (after[0], after[2]) == (before[0], before[2])
+  })
+}
+
+test "case 5: nothing is copied for a visitor, from nowhere, or from a screen that's out of date" {
+  play(() => {
+    Office { owen, mair, tesni, id, .. } = public_bridge()
+    seen = original(owen, id)
+    expect anonymous().send(Server.drafting.make_copy(seen)) fails e and e.kind is :signed_out
+    unknown = Seen.of(Original { ..seen.value, id: "0123456789abcdef01" })
+    expect owen.send(Server.drafting.make_copy(unknown)) fails e and e.kind is :not_found
+    expect cards(owen) == 0
+
+    ready = agree(owen, tesni, sample.bins, :waste)
+    tab = mair.open_tab("/board/{ready}")
+    tab.set_network(:late_request(5s))
+    tab.click("Copy")
+    change_details(owen, ready, Details { topic: :housing })
+    tab.set_network(:ok)
+    wait(10s)
+    expect tab.screen().contains("has changed since") and cards(owen) == 1
+
+    expect tab.has_text(css(".facts"), "Housing") and press_copy(tab) != ready
+    expect tab.has_text(css(".facts"), "Housing") and cards(owen) == 2
+  })
+}
+
+test "typing that hasn't been saved stays with the original" {
+  play(() => {
+    owen = officer()
+    id = agreed(owen, translator())
+    tab = owen.open_tab("/board/{id}")
+    tab.click("Edit the English")
+    tab.type("English text", "Bins go out on Sunday.")
+    expect press_copy(tab) != id and not tab.is_visible("English text")
+    tab.click("Edit the English")
+    expect tab.value("English text") == "Bins go out on Monday."
+    tab.click("See the original")
+    expect tab.value("English text") == "Bins go out on Sunday."
+  })
+}
+
+// The copy's own button comes up under the pointer, and no notice can be deleted.
+test "a double click makes one copy" {
+  play(() => {
+    owen = officer()
+    owen.open_tab("/board/{drafted(owen)}").double_click("Copy")
+    wait(2s)
     expect cards(owen) == 2
   })
 }

@@ -5,7 +5,7 @@ import ../share/wording { Job, Note, Pair, Texts, Versions }
 import ./access
 import ./account { name_of }
 import ./history { Change, DetailsChange, Event, TimesChange }
-import ./notice { Details }
+import ./notice { Details, Notice }
 import ./publishing { Decision }
 import ./stage { Stage }
 import ./state { State }
@@ -21,6 +21,7 @@ pub data HistoryItem {
   details: DetailsChange?,
   times: TimesChange?,
   due: Moment?,
+  original_id: Text?,  // in the entry that begins a copy's history
 }
 
 // Anyone on the staff can add to a history without end, so no reply may hold all of one.
@@ -67,16 +68,15 @@ export query get(user: User, db: State, now: Now, id: Text) -> Detail {
     published: publication?.pair,
     published_topic: publication?.topic,
     decision: Decision { id, standing: saved.standing() },
-    history: history_page(user, db, id, ""),
+    history: history_page(user, db, id, saved, ""),
   }
 }
 
 export query older_history(user: User, db: State, id: Text, cursor: Text) -> HistoryPage {
-  _ = access.notice(db, user, id)
-  history_page(user, db, id, cursor)
+  history_page(user, db, id, access.notice(db, user, id), cursor)
 }
 
-fn history_page(user: User, db: State, id: Str, cursor: Str) -> HistoryPage {
+fn history_page(user: User, db: State, id: Str, saved: Notice, cursor: Str) -> HistoryPage {
   page = db.history.all().under(id).reversed().page(cursor, 50, ((_, entry_id), stored) => {
     entry = access.open(user, stored)
     HistoryItem {
@@ -89,6 +89,7 @@ fn history_page(user: User, db: State, id: Str, cursor: Str) -> HistoryPage {
       details: entry.details,
       times: entry.times,
       due: entry.due,
+      original_id: if entry.event is :copied { saved.copied_from } else { none },
     }
   })
 

@@ -76,3 +76,14 @@ test "a notice is scheduled in Welsh, and refused in Welsh" {
     expect tab.texts(css("dialog button")) == ["Glynu wrth yr amserlen", "Cyhoeddi nawr"]
   })
 }
+
+test "a notice is copied in Welsh" {
+  play(() => {
+    week = sample.week()
+    tab = week.tesni.open_tab("/board/{week.bins}?lang=cy")
+    tab.click("Copïo")
+    expect tab.is_visible("Mae copi wedi'i wneud.")
+    expect tab.texts(css(".history :is(.event, a)"))
+      == ["Copïwyd o hysbysiad arall gan Tesni Rhys", "Gweld y gwreiddiol"]
+  })
+}

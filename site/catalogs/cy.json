@@ -145,6 +145,7 @@
   "site/src/history_list.Say.heading: History and comments": "Hanes a sylwadau",
   "site/src/history_list.Say.newer: Newer entries": "Cofnodion mwy diweddar",
   "site/src/history_list.Say.older: Older entries": "Cofnodion hŷn",
+  "site/src/history_list.Say.original: See the original": "Gweld y gwreiddiol",
   "site/src/history_list.Say.prompt: Ask a question, or explain a change": "Gofynnwch gwestiwn, neu esboniwch newid",
   "site/src/history_list.Say.send: Add comment": "Ychwanegu sylw",
   "site/src/history_list.Say.topic: The topic was {before}, and became {after}.": "Newidiwyd y pwnc o ‘{before}’ i ‘{after}’.",
@@ -249,7 +250,9 @@
   "site/src/notice_screen.Say.as_agreed: As last agreed": "Fel y cytunwyd ddiwethaf",
   "site/src/notice_screen.Say.change: Edit": "Golygu",
   "site/src/notice_screen.Say.change_in: {language, select, welsh {Edit the Welsh} other {Edit the English}}": "{language, select, welsh {Golygu'r Gymraeg} other {Golygu'r Saesneg}}",
+  "site/src/notice_screen.Say.copied: A copy has been made.": "Mae copi wedi'i wneud.",
   "site/src/notice_screen.Say.latest: Latest wording": "Y geiriad diweddaraf",
+  "site/src/notice_screen.Say.make_copy: Copy": "Copïo",
   "site/src/notice_screen.Say.not_written: Not written yet.": "Heb ei ysgrifennu eto.",
   "site/src/notice_screen.Say.public_topic: Topic: {topic}": "Pwnc: {topic}",
   "site/src/notice_screen.Say.since_published: Changes since it was published": "Newidiadau ers ei gyhoeddi",

@@ -17,6 +17,7 @@ table Say                               | text: Literal? {
   send                                  | `Add comment`
   newer                                 | `Newer entries`
   older                                 | `Older entries`
+  original | `See the original`
   wording(language: Language)           | `{language, select, welsh {Welsh wording} other {English wording}}`
   changed_topic(name: Text)             | `{name} changed its topic`
   changed_date(name: Text)              | `{name} changed its date`
@@ -97,6 +98,9 @@ view HistoryRow(item: HistoryItem) {
         <span class="event">{heading_of(item)}</span>
         <When at={item.at}/>
       </p>
+      if item.original_id is some(id) {
+        <p class="original"><a href="/board/{id}">{say(:original)}</a></p>
+      }
       if item.note is some(note) { <blockquote>{note}</blockquote> }
       if item.details is some(change) {
         for line in lines_for(change) { <p class="details-change">{line}</p> }

@@ -1,11 +1,15 @@
 // One notice: both its languages, what it's waiting for, and its history.
+import calls { Seen }
 import drafts
 import icons { Icon }
 import messages
+import router
 import widgets/tabs
+import widgets/toasts
 import ../../share/wording { Language, Pair, Wording }
 import ../../src/account
 import ../../src/detail { Detail }
+import ../../src/drafting { Original }
 import ./editor_buttons { EditorButtons, can_be_published }
 import ./figures { FigureCheck }
 import ./history_list { HistoryList }
@@ -24,6 +28,8 @@ table Say                       | text: Literal? {
   public                        | `On the public page`
   public_topic(topic: Text)     | `Topic: {topic}`
   details                       | `Topic and date`
+  make_copy | `Copy`
+  copied | `A copy has been made.`
   change                        | `Edit`
   change_in(language: Language) | `{language, select, welsh {Edit the Welsh} other {Edit the English}}`
   not_written                   | `Not written yet.`
@@ -62,6 +68,7 @@ view NoticeScreen(id: Text) at "/board/{id}" in StaffLayout {
         <Icon name={icons.tag}/>{say(:details)}
       </button>
     }
+    <CopyButton notice={@notice}/>
   </NoticeHeader>
   if @is_changing_details {
     <DetailsEditor notice={@notice} on.close={@is_changing_details = false}/>
@@ -112,6 +119,23 @@ view NoticeScreen(id: Text) at "/board/{id}" in StaffLayout {
     if @shown is :public and @notice.published is some(pair) { <PairPanes pair={pair}/> }
   </tabs.Panel>
   <HistoryList id={id} newest={@notice.history}/>
+}
+
+// Unlike an editor's decision, it isn't stopped by a change that the screen already shows. The
+// copy's screen looks much like the original's, so a toast says that the press worked.
+view CopyButton(notice: Detail) {
+  live original = Original { id: notice.id, versions: notice.versions, topic: notice.details.topic }
+
+  <button
+    class="ghost"
+    on.click={
+      id = await Server.drafting.make_copy(Seen.of(@original))
+      toasts.show(say(:copied), kind: :success)
+      router.push("/board/{id}")
+    }
+  >
+    <Icon name={icons.copy_plus}/>{say(:make_copy)}
+  </button>
 }
 
 // A translator writes the language that's waiting in its job. Here it would count as a second edit.
