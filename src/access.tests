@@ -6,7 +6,7 @@ import server/two_worlds
 import ./account { signed_in }
 import ./helpers {
   agreed, confirmation, pair, change_day, change_details, come_down_at, copied, decision,
-  drafting_in, english, published, schedule, uk,
+  drafting_in, english, original, published, schedule, uk,
 }
 import ./main { play }
 import ./notice { Details, Notice }
@@ -77,6 +77,19 @@ test "a visitor can't tell what's set to go up or come down" with scenarios {
     })
 
     for id in [new, public] { _ = visitor.post_call(Server.noticeboard.get(id)) }
+  })
+}
+
+test "a visitor can't tell that a notice has been copied, even with the copy's id" with scenarios {
+  set_time_limit(5m)
+  two_worlds.run(play, worlds => {
+    (admin, visitor) = (invited("owen", :admin).0, anonymous())
+    id = published(admin, admin, admin)
+    _ = worlds.secretly(owner: admin, outsiders: [visitor], () => {
+      admin.post_call(Server.drafting.make_copy(original(admin, id)))
+    })
+
+    _ = visitor.post_call(Server.noticeboard.get(id))
   })
 }
 

@@ -1,16 +1,18 @@
 // Starting a notice from a copy of another.
-import calls { Seen }
+import calls { Edit, Seen }
+import tasks
 import test_tabs { BrowserTab, css }
 import time
 import server/scenarios { TestClient, anonymous, kill, start, wait }
 import ../share/topics { Topic }
 import ../share/wording { Language, Pair }
+import ./account { signed_in }
 import ./board
 import ./detail
 import ./drafting { Original }
 import ./helpers {
-  agreed, change_day, change_details, come_down_at, copied, decision, drafted, editor, officer,
-  original, pair, published, schedule, seen_by_visitors, translator, wait_until,
+  agreed, change_day, change_details, come_down_at, copied, decision, drafted, editor, english,
+  officer, original, pair, published, schedule, seen_by_visitors, translator, wait_until,
 }
 import ./main { play }
 import ./notice { Confirmation, Details }
@@ -104,6 +106,49 @@ test "Copy is stopped by an edit or a topic that its screen lacks, and by nothin
 
     expect owen.send(Server.drafting.make_copy(seen)) fails e and e.code == "changed_elsewhere"
     expect cards(owen) == 2
+  })
+}
+
+test "visitors are sent a copy just as they would be a notice that was written afresh" {
+  play(() => {
+    (owen, tesni, elin) = (officer(), translator(), editor())
+    id = published(owen, tesni, elin)
+    come_down_at(elin, id, "03-12T18:00")
+    wait(48h)
+    (new, fresh) = (copied(owen, id), agreed(owen, tesni))
+    replies = [new, fresh].map(it => {
+      elin.send(Server.publishing.publish(decision(elin, it)))
+      at = seen_by_visitors(it)?.at else panic("it's public")
+      expect "{time.date(at)}" == "2027-03-03"
+      reply = anonymous().post_call(Server.noticeboard.get(it)).json_at("")
+      reply.replace(it, "its id").replace("{at}", "its time")
+    })
+
+    expect replies[0] == replies[1] and new.size == fresh.size and new[..6] != id[..6]
+  })
+}
+
+// One person in three tabs makes for a short scene, so that more orders are tried.
+test "of two copies and an edit at once, each copy is refused or has the pair that was seen" {
+  play(() => {
+    admin = signed_in("admin")
+    id = agreed(admin, admin)
+    seen = original(admin, id)
+    simulate(only: [], () => {
+      replies = tasks.map_index(3, i => {
+        if i != 1 { return admin.post_call(Server.drafting.make_copy(seen)) }
+        change = Edit.of(some(english("Monday")), some(english("Friday")))
+        admin.post_call(Server.drafting.revise(id, :english, change))
+      })
+
+      expect replies[1].status() == 200
+      made = [0, 2].filter(i => not replies[i].contains("changed_elsewhere"))
+      expect cards(admin) == 1 + made.size
+      for i in made {
+        shown = admin.send(Server.detail.get(replies[i].text_at("")))
+        expect shown.stage is :ready and shown.texts.english == english("Monday")
+      }
+    })
   })
 }
 

@@ -7,6 +7,7 @@ import server/scenarios { TestClient, anonymous, kill, start, wait }
 import ../share/topics { Topic }
 import ../share/wording { Language, Pair, Texts, Wording }
 import ./detail { Detail }
+import ./drafting { Original }
 import ./helpers { editor, english, officer, pair, published, translator, uk, utc, welsh }
 import ./history { Event }
 import ./main { play }
@@ -40,8 +41,16 @@ type Work =
 // From the start of this hour, so a time of 0 has passed.
 type Hours = Int where 0 <= it <= 3
 
-// Each piece of work is done from the screen that was last opened.
-type Step = work(Work) | open_and_work(Work) | restart | wait_an_hour | switch_off(Hours)
+// Each piece of work is done from the screen that was last opened. So is a copy, after which the
+// run goes on with either that or the original.
+type Step =
+  | work(Work)
+  | open_and_work(Work)
+  | restart
+  | wait_an_hour
+  | switch_off(Hours)
+  | make_copy(is_opened_first: Bool, follows_the_copy: Bool)
+
 type Steps = List<Step> where it.size <= 30
 
 // It has no versions or counts, and just remembers what has happened since the screen was opened.
@@ -140,6 +149,19 @@ fn Model.apply(edit self, work: Work, screen: Detail) -> Bool {
 
   if @up is none and @goes_up is none { @comes_down = none }
   true
+}
+
+// Returns none if Copy is refused.
+fn Model.copied(self, screen: Detail) -> Model? {
+  if @is_reworded_since or screen.details.topic != @details.topic { return none }
+  Model {
+    texts: @texts,
+    details: Details { topic: @details.topic },
+    edited: @edited,
+    up: none,
+    events: [:copied],
+    hour: @hour,
+  }
 }
 
 fn Model.is_all_public(self) -> Bool {
@@ -248,14 +270,43 @@ fn Staff.status_of(self, work: Work, screen: Detail, hour: Int) -> Int {
   reply.status()
 }
 
+fn Staff.expect_as(self, model: Model, id: Str, bystander: Str) {
+  shown = @owen.send(Server.detail.get(id))
+  expect shown.texts == Texts { welsh: model.texts.welsh, english: model.texts.english }
+  expect shown.history.items.map(it => it.event).reversed() == model.events
+  expect shown.details == model.details
+  expect shown.history.items.filter_map(it => it.details.map(d => (d.before, d.after))).reversed()
+    == model.details_changes
+  expect shown.stage == match (model.edited.has(:welsh), model.edited.has(:english)) {
+    _ if model.is_archived => :archived
+    (true, true) => :reconcile
+    (true, false) => :into_english
+    (false, true) => :into_welsh
+    _ if model.is_all_public() => :published
+    _ if model.goes_up is not none => :scheduled
+    _ => if model.is_ended { :ended } else { :ready }
+  }
+
+  expect shown.times.up?.at == model.goes_up.map(moment_of)
+  expect shown.times.down?.at == model.comes_down.map(moment_of)
+  expect shown.is_cancelled == model.is_cancelled
+
+  listed = anonymous().send(Server.noticeboard.list("", none, 1)).notices
+  expect listed.first_where(it => it.id == id).map(it => (it.pair, it.topic)) == model.up
+  expect listed.first_where(it => it.id == bystander)?.pair == pair("Llun", "Monday")
+}
+
 fn compare_with_model(steps: [Step]) {
   staff = Staff { owen: officer(), tesni: translator(), elin: editor() }
   ids = List.filled_by(2, _ => published(staff.owen, staff.tesni, staff.elin))
-  (id, bystander, monday) = (ids[0], ids[1], pair("Llun", "Monday"))
-  var model = Model { texts: monday, up: (monday, :waste) }
+  (bystander, monday) = (ids[1], pair("Llun", "Monday"))
+  var id = ids[0], model = Model { texts: monday, up: (monday, :waste) }
   var screen = staff.owen.send(Server.detail.get(id))
+
+  // The copies and originals that the run has left, which only their own times may change.
+  var left = Map<Text, Model>()
   for step in steps {
-    if step is :open_and_work(_) {
+    if step is :open_and_work(_) | :make_copy(true, _) {
       screen = staff.owen.send(Server.detail.get(id))
       (model.is_reworded_since, model.is_decided_since) = (false, false)
     }
@@ -265,6 +316,19 @@ fn compare_with_model(steps: [Step]) {
         status = staff.status_of(work, screen, model.hour)
         if model.apply(work, screen) { expect status == 200 } else { expect 400 <= status < 500 }
       }
+      :make_copy(_, follows_the_copy) => {
+        seen = Seen.of(Original { id, versions: screen.versions, topic: screen.details.topic })
+        reply = staff.owen.post_call(Server.drafting.make_copy(seen))
+        match model.copied(screen) {
+          none => expect reply.status() == 400 and reply.contains("changed_elsewhere")
+          some(new) if follows_the_copy => {
+            left[id] = model
+            (id, model) = (reply.text_at(""), new)
+            screen = staff.owen.send(Server.detail.get(id))
+          }
+          some(new) => left[reply.text_at("")] = new
+        }
+      }
       :restart => {
         kill()
         start([])
@@ -272,6 +336,7 @@ fn compare_with_model(steps: [Step]) {
       :wait_an_hour => {
         wait(1h, jumps: 2)
         model.skip(1)
+        for _, edit other in left { other.skip(1) }
       }
       :switch_off(hours) => {
         kill()
@@ -279,33 +344,14 @@ fn compare_with_model(steps: [Step]) {
         start([])
         wait(2s)
         model.skip(hours)
+        for _, edit other in left { other.skip(hours) }
       }
     }
 
-    shown = staff.owen.send(Server.detail.get(id))
-    expect shown.texts == Texts { welsh: model.texts.welsh, english: model.texts.english }
-    expect shown.history.items.map(it => it.event).reversed() == model.events
-    expect shown.details == model.details
-    expect shown.history.items.filter_map(it => it.details.map(d => (d.before, d.after))).reversed()
-      == model.details_changes
-    expect shown.stage == match (model.edited.has(:welsh), model.edited.has(:english)) {
-      _ if model.is_archived => :archived
-      (true, true) => :reconcile
-      (true, false) => :into_english
-      (false, true) => :into_welsh
-      _ if model.is_all_public() => :published
-      _ if model.goes_up is not none => :scheduled
-      _ => if model.is_ended { :ended } else { :ready }
-    }
-
-    expect shown.times.up?.at == model.goes_up.map(moment_of)
-    expect shown.times.down?.at == model.comes_down.map(moment_of)
-    expect shown.is_cancelled == model.is_cancelled
-
-    listed = anonymous().send(Server.noticeboard.list("", none, 1)).notices
-    expect listed.first_where(it => it.id == id).map(it => (it.pair, it.topic)) == model.up
-    expect listed.first_where(it => it.id == bystander)?.pair == monday
+    staff.expect_as(model, id, bystander)
   }
+
+  for other_id, other in left { staff.expect_as(other, other_id, bystander) }
 }
 
 test "any run of work matches a plain model" (steps: Steps) with scenarios {
@@ -369,4 +415,26 @@ test "any step, at any point in a life with set times, matches that model" with 
     :open_and_work(:restore),
   ]
   play(() => compare_with_model(life[..done] + then))
+}
+
+test "a copy made at any point in a notice's life, and the rest of either's, match that model"
+    with scenarios {
+  set_time_limit(4m)
+  life: List<Step> = [
+    :open_and_work(:set_down_time(1)),
+    :wait_an_hour,
+    :open_and_work(:archive),
+    :open_and_work(:restore),
+    :open_and_work(:schedule(1, 2)),
+    :open_and_work(:change_date),
+    :open_and_work(:change_topic),
+    :open_and_work(:revise(:english, :friday)),
+    :open_and_work(:revise(:welsh, :friday)),
+    :open_and_work(:confirm(:monday)),
+    :open_and_work(:publish),
+  ]
+
+  done = each(0..=life.size)
+  copies: List<Step> = [:make_copy(false, false), :make_copy(true, each(true, false))]
+  play(() => compare_with_model(life[..done] + copies + life[done..]))
 }
