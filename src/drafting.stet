@@ -34,9 +34,11 @@ pub data Original { id: Text, versions: Versions, topic: Topic }
 export mutation make_copy(user: User, edit db: State, edit tx: Tx, seen: Seen<Original>) -> Text {
   original_id = seen.value.id
   saved = access.notice(db, user, original_id)
-  seen.check_unchanged(
-    Original { id: original_id, versions: saved.versions(), topic: saved.details.topic }
-  )
+  seen.check_unchanged(Original {
+    id: original_id,
+    versions: saved.versions(),
+    topic: saved.details.topic,
+  })
 
   if is_blank(saved.welsh) or is_blank(saved.english) {
     fail calls.invalid("This notice has a blank title or text. Correct that before you copy it.")
@@ -49,7 +51,9 @@ export mutation make_copy(user: User, edit db: State, edit tx: Tx, seen: Seen<Or
 }
 
 // Only an early release can have saved such a text.
-fn is_blank(side: Side) -> Bool { side.wording is some(wording) and blank.has_blank_part(wording) }
+fn is_blank(side: Side) -> Bool {
+  side.wording is some(wording) and blank.has_blank_part(wording)
+}
 
 // Visitors will see the id, so it leaves out the 14 digits that say when it was made.
 fn new_notice_id(db: State, edit tx: Tx) -> Text {

@@ -35,7 +35,7 @@ pub data Notice {
   times: Times = Times {},
   is_cancelled: Bool = false,  // Its schedule was, by something other than an editor's decision.
   is_ended: Bool = false,      // It came down at its time, with no work in progress then or since.
-  copied_from: Text? = none,  // the original's id
+  copied_from: Text? = none,   // the original's id
 }
 
 // All that an editor's decision depends on.

@@ -10,20 +10,20 @@ import ../../src/publishing
 import ../../src/times { Times }
 import ./dates
 
-table Say            | text: Literal? {
-  publish            | `Publish`
-  publish_revision   | `Publish this revision`
-  not_showing        | `To publish, go to the latest wording, and save or cancel any edit.`
+table Say                    | text: Literal? {
+  publish                    | `Publish`
+  publish_revision           | `Publish this revision`
+  not_showing                | `To publish, go to the latest wording, and save or cancel any edit.`
   early_question(time: Text) | `Publish this before {time}?`
-  early_detail | `It's scheduled to go up by itself at that time. If you publish it now, visitors will see it at once.`
-  publish_now | `Publish now`
-  keep_schedule | `Keep the schedule`
-  published          | `Both languages are on the public page.`
-  take_down          | `Take down`
-  take_down_question | `Take this notice down?`
-  take_down_detail   | `Visitors will stop seeing it in both languages. It stays on the board until it's archived.`
-  archive            | `Archive`
-  restore            | `Restore`
+  early_detail               | `It's scheduled to go up by itself at that time. If you publish it now, visitors will see it at once.`
+  publish_now                | `Publish now`
+  keep_schedule              | `Keep the schedule`
+  published                  | `Both languages are on the public page.`
+  take_down                  | `Take down`
+  take_down_question         | `Take this notice down?`
+  take_down_detail           | `Visitors will stop seeing it in both languages. It stays on the board until it's archived.`
+  archive                    | `Archive`
+  restore                    | `Restore`
 }
 
 Say is translated

@@ -17,7 +17,7 @@ table Say                               | text: Literal? {
   send                                  | `Add comment`
   newer                                 | `Newer entries`
   older                                 | `Older entries`
-  original | `See the original`
+  original                              | `See the original`
   wording(language: Language)           | `{language, select, welsh {Welsh wording} other {English wording}}`
   changed_topic(name: Text)             | `{name} changed its topic`
   changed_date(name: Text)              | `{name} changed its date`

@@ -35,7 +35,7 @@ table Say                       | text: Literal? {
   admin                         | `Admin`
 
   drafted(name: Text)           | `{name} drafted it`
-  copied(name: Text) | `{name} copied it from another notice`
+  copied(name: Text)            | `{name} copied it from another notice`
   edited(name: Text)            | `{name} edited it`
   confirmed(name: Text)         | `{name} confirmed that both agree`
   reconciled(name: Text)        | `{name} reconciled the two`

@@ -28,8 +28,8 @@ table Say                       | text: Literal? {
   public                        | `On the public page`
   public_topic(topic: Text)     | `Topic: {topic}`
   details                       | `Topic and date`
-  make_copy | `Copy`
-  copied | `A copy has been made.`
+  make_copy                     | `Copy`
+  copied                        | `A copy has been made.`
   change                        | `Edit`
   change_in(language: Language) | `{language, select, welsh {Edit the Welsh} other {Edit the English}}`
   not_written                   | `Not written yet.`
