@@ -5,10 +5,10 @@
 import calls { Edit, Seen }
 import zone { LocalTime }
 import server/backend { Now, Tx, User }
-import ../share/wording { Language, Texts, Wording }
+import ../share/wording { Language, Note, Texts, Wording }
 import ./blank
 import ./detail
-import ./drafting { NewNotice }
+import ./drafting { NewNotice, Original }
 import ./notice { Confirmation, Details, Notice }
 import ./noticeboard
 import ./publishing { Decision }
@@ -467,4 +467,156 @@ pub fn a_timer_does_just_what_is_due(edit db: State, edit tx: Tx, id: Text) -> P
           and up.until == was.times.down?.at
       }
   )
+}
+
+// ## Copies
+
+spec fn has_blank_text(notice: Notice) -> Bool {
+  any language: Language {
+    notice.side(language).wording is some(wording) and blank.has_blank_part(wording)
+  }
+}
+
+// Whoever sends it, and whether the notice is public, Ended, archived or itself a copy.
+pub fn a_copy_is_accepted_just_when_fit(
+  user: User,
+  edit db: State,
+  edit tx: Tx,
+  sent: Seen<Original>,
+) -> ProofOnly<Bool> fails nothing {
+  claim result
+
+  spec is_fit = db.stored(sent.value.id) is some(saved)
+    and sent.value.versions == saved.versions()
+    and sent.value.topic == saved.details.topic
+    and not has_blank_text(saved)
+
+  _ = drafting.make_copy(user, edit db, edit tx, sent) catch _ { return proof_only(not is_fit) }
+  proof_only(is_fit)
+}
+
+// However long ago someone was sent a notice, their copy has the wording and the topic that it
+// showed.
+pub fn no_notice_is_copied_unread(
+  user: User,
+  earlier: State,
+  at: Now,
+  edit db: State,
+  edit tx: Tx,
+  id: Text,
+  sent: Seen<Original>,
+) -> ProofOnly<Bool> fails nothing {
+  claim result
+
+  spec before = db
+  shown = detail.get(user, earlier, at, id) catch _ { return proof_only(true) }
+  if sent.value != (Original { id, versions: shown.versions, topic: shown.details.topic }) {
+    return proof_only(true)
+  }
+
+  new_id = drafting.make_copy(user, edit db, edit tx, sent) catch _ { return proof_only(true) }
+  proof_only(
+    not is_later(before, earlier, id)
+      or (texts(db, new_id) == shown.texts
+        and db.stored(new_id)?.details == Details { topic: shown.details.topic }
+        and db.stored(new_id)?.copied_from == id)
+  )
+}
+
+// Copying is no way around a translator.
+pub fn a_copy_is_ready_just_when_its_original_has_no_job(
+  user: User,
+  edit db: State,
+  edit tx: Tx,
+  sent: Seen<Original>,
+) -> ProofOnly<Bool> fails nothing {
+  claim result
+
+  spec before = db
+  id = drafting.make_copy(user, edit db, edit tx, sent) catch _ { return proof_only(true) }
+  proof_only(
+    before.stored(sent.value.id) is some(original)
+      and db.stored(id) is some(new)
+      and new.job() == original.job()
+      and new.agreement?.pair == original.agreement?.pair
+      and (stage.of(new, none) is :ready) == (original.job() is none)
+  )
+}
+
+// Whether every other notice is as it was, along with its history and what visitors see of it.
+spec fn changes_only(db: State, before: State, id: Str) -> Bool {
+  db.notices.differs_only_at(before.notices, id)
+    and db.published.differs_only_at(before.published, id)
+    and every key: (Text, Text) {
+      key.0 == id or identical(db.history.row(key), before.history.row(key))
+    }
+}
+
+// Visitors' queries depend on `published` alone (privacy.stet), so they can't tell either.
+pub fn copying_changes_nothing_that_was_there(
+  user: User,
+  edit db: State,
+  edit tx: Tx,
+  sent: Seen<Original>,
+) -> ProofOnly<Bool> fails nothing {
+  claim result
+
+  spec before = db
+  id = drafting.make_copy(user, edit db, edit tx, sent) catch _ { return proof_only(true) }
+  proof_only(
+    before.stored(id) is none
+      and id != sent.value.id
+      and changes_only(db, before, id)
+      and identical(db.published, before.published)
+  )
+}
+
+pub type Work =
+  | revise(Language, Edit<Wording?>)
+  | set_details(Edit<Details>)
+  | comment(Note)
+  | confirm(Confirmation)
+  | take_job(Text?)
+  | give_back
+  | publish(LocalTime?)
+  | take_down
+  | schedule(up: LocalTime, down: LocalTime?)
+  | cancel_schedule
+  | set_down_time(LocalTime?)
+  | archive
+  | restore
+  | timer
+
+// So neither a copy nor its original is changed by work on the other. List any new work above.
+pub fn work_on_one_notice_changes_no_other(
+  user: User,
+  edit db: State,
+  edit tx: Tx,
+  seen: Seen<Decision>,
+  work: Work,
+) -> ProofOnly<Bool> fails nothing {
+  claim result
+
+  spec before = db
+  id = seen.value.id
+  match work {
+    :revise(language, change) => _ = drafting.revise(user, edit db, edit tx, id, language, change)
+    :set_details(change) => _ = drafting.set_details(user, edit db, edit tx, id, change)
+    :comment(note) => drafting.comment(user, edit db, edit tx, id, note)
+    :confirm(sent) => translating.confirm(user, edit db, edit tx, id, sent)
+    :take_job(taker) => translating.take_job(user, edit db, edit tx, id, taker)
+    :give_back => translating.give_back(user, edit db, edit tx, id)
+    :publish(down) => publishing.publish(user, edit db, edit tx, seen, down: down)
+    :take_down => publishing.take_down(user, edit db, edit tx, seen)
+    :schedule(up, down) => publishing.schedule(user, edit db, edit tx, seen, up, down)
+    :cancel_schedule => publishing.cancel_schedule(user, edit db, edit tx, seen)
+    :set_down_time(down) => publishing.set_down_time(user, edit db, edit tx, seen, down)
+    :archive => publishing.archive(user, edit db, edit tx, seen)
+    :restore => publishing.restore(user, edit db, edit tx, seen)
+    :timer => timers.carry_out(edit db, edit tx, id)
+  } catch _ {
+    return proof_only(true)
+  }
+
+  proof_only(changes_only(db, before, id))
 }
