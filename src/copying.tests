@@ -354,6 +354,18 @@ test "case 5: nothing is copied for a visitor, from nowhere, or from a screen th
   })
 }
 
+test "a change that the screen already shows doesn't stop Copy" {
+  play(() => {
+    owen = officer()
+    id = agreed(owen, translator())
+    tab = owen.open_tab("/board/{id}")
+    change_day(editor(), id, :english, "Monday", "Friday")
+    wait(2s)
+    expect press_copy(tab) != id and banner(tab) == ["English → Welsh"]
+    expect tab.texts(css(".pane ins")) == ["Friday"]
+  })
+}
+
 test "typing that hasn't been saved stays with the original" {
   play(() => {
     owen = officer()

@@ -121,14 +121,14 @@ view NoticeScreen(id: Text) at "/board/{id}" in StaffLayout {
   <HistoryList id={id} newest={@notice.history}/>
 }
 
-// Unlike an editor's decision, it isn't stopped by a change that the screen already shows. The
-// copy's screen looks much like the original's, so a toast says that the press worked.
+// The copy's screen looks much like the original's, so a toast says that the press worked.
 view CopyButton(notice: Detail) {
   live original = Original { id: notice.id, versions: notice.versions, topic: notice.details.topic }
 
   <button
     class="ghost"
     on.click={
+      // allow(unchecked-edit): only a screen that's out of date is refused, and the copy opens.
       id = await Server.drafting.make_copy(Seen.of(@original))
       toasts.show(say(:copied), kind: :success)
       router.push("/board/{id}")
