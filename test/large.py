@@ -106,6 +106,15 @@ def check(port):
     admin.timed("publishing/publish", seen=admin.call("detail/get", id=faint_id)["decision"], down=times["down"])
     assert visitor.timed("noticeboard/get", id=faint_id)["pair"] == pair
 
+    # One has the longest history and a job, and the other is the slowest to check for blank text.
+    for original, stage in [(id, "into_english"), (faint_id, "ready")]:
+        was = admin.call("detail/get", id=original)
+        seen = {"id": original, "versions": was["versions"], "topic": was["details"]["topic"]}
+        made = admin.timed("detail/get", id=admin.timed("drafting/make_copy", seen=seen))
+        assert (made["stage"], made["texts"]) == (stage, was["texts"])
+        assert [item["original_id"] for item in made["history"]["items"]] == [original]
+        assert admin.call("detail/get", id=original) == was
+
 
 def run(scene):
     with socket.socket() as probe:
