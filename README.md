@@ -1,6 +1,6 @@
 # Both Languages Together
 
-A council's editorial board that keeps Welsh and English notices in step. Officers draft and edit in either language. Each edit opens a job on the other one, which shows the wording changed since the two last agreed, and a notice that's edited on both sides is flagged for reconciling. Translators confirm each pair, helped by a glossary and a check on figures, and editors publish it to a page that anyone can read. An editor can also set a time for a notice to go up, and one for it to come down. NOTES.md has the rules.
+A council's editorial board that keeps Welsh and English notices in step. Officers draft and edit in either language. Each edit opens a job on the other one, which shows the wording changed since the two last agreed, and a notice that's edited on both sides is flagged for reconciling. Translators confirm each pair, helped by a glossary and a check on figures, and editors publish it to a page that anyone can read. An editor can also set a time for a notice to go up, and one for it to come down. Anyone on the staff can start a notice from a copy of another. NOTES.md has the rules.
 
 A title, text, note or term is refused if it looks blank: that is, if it has only white space, control characters and Unicode's default ignorable characters, which include U+00AD, U+200B to U+200F, U+2060 and U+FEFF. That's the limit of the rule. Anything else counts as visible even if it's drawn as nothing, as the blank Braille pattern U+2800 is, and people's names aren't held to it.
 
@@ -22,7 +22,8 @@ slow/same_minute.py isn't part of those, since it waits for the real clock. Its 
 The numbers are the rules in NOTES.md. The proofs take Stet's store, sign-in and sending of requests on trust, and say nothing of a call that panics, which saves nothing.
 
 **Of every change that the server can save,** including by a route that's added later (src/state.stet). These are also checked as each change is made.
-- A pair goes on the public page only if it's the one that a translator last confirmed, and neither text has been edited since (1).
+- A pair goes on the public page only if it's the one that a translator last confirmed, for that notice or before it was copied, and neither text has been edited since (1).
+- A copy starts with just its original's texts, agreement, job and topic, in the name of whoever copied it. It has no date, times or marks, and isn't archived (1, 3, 5). Which notice it was copied from never changes.
 - What's on the public page changes only by an editor's or an admin's decision, made then or beforehand, which is in the notice's history as a Publish or a Take down. No edit, confirmation or change of topic alters it (2, 17).
 - Only an editor or an admin sets a time, in their own name, and it's then in the future. Without one of them, a notice goes up only from its time to go up and before its time to come down, and comes down only from that time (15).
 - While a notice stays scheduled, its texts, agreement, topic and date don't change (16).
@@ -31,7 +32,7 @@ The numbers are the rules in NOTES.md. The proofs take Stet's store, sign-in and
 - Any edit opens a job, which only a confirmation by a translator or an admin closes (3).
 - Edits to both sides are confirmed only with a note of how they were reconciled, and a one-way job never changes its source (5, 6).
 - No notice is deleted, each change to one adds to its history, and no entry there is ever changed (8).
-- Each entry has who acted, when, and the wording before and after. A timed one names the editor in whose name the time was set, and has that time. It says just when wording was written, confirmed or reconciled, and when a notice was published, taken down, archived or restored. Telling a draft from an edit, and the entries for comments and taken jobs, are only tested.
+- Each entry has who acted, when, and the wording before and after. A timed one names the editor in whose name the time was set, and has that time. It says just when wording was written, confirmed or reconciled, and when a notice was copied, published, taken down, archived or restored. Telling a draft from an edit, and the entries for comments and taken jobs, are only tested.
 - Once a notice is drafted, its topic or date changes only with an entry that gives both before and after, and no other entry gives them (13). That entry is a change of topic or date, or else a Publish, which only clears the date (7).
 - No new title, text, comment, reconciliation note or glossary term looks blank. Which characters count as blank is only tested.
 - An archived notice is off the public page and stays as it is, and only an editor or an admin archives or restores one (11). The first of those is also checked of the rows that a new release starts with. The other rules don't look at rows that were saved earlier.
@@ -40,12 +41,14 @@ The numbers are the rules in NOTES.md. The proofs take Stet's store, sign-in and
 **Of what each request does,** whatever it sends and whatever is saved (src/promises.stet). No other route can change a text, an agreement, a topic, a date or the public page, and the only other code that can is the timers' (src/main.stet). A new method in src/state.stet can't save a notice's new contents either, but one could write to the public page, and would be held only to the rules above.
 - A confirmation is accepted just when it's a translator's or an admin's, names the latest version of both texts, has a job to close, has nothing blank in what the translator may write, and keeps rules 5, 6 and 11. It saves the pair that was sent. However long ago the server sent those versions, the texts are still the ones that it sent with them (4).
 - An edit is accepted just when it began from the wording that's saved, has wording of its own that doesn't look blank, and isn't to an archived notice. It saves what was typed, and changes no other text. A draft never replaces a notice, and a new topic or date is saved only over the one that its sender saw. Publishing clears only a date that the editor was sent (7).
+- Copy is accepted just when the notice exists, its latest versions and topic were sent, and neither title nor text looks blank. The copy is a new notice, with the wording and the topic that the server sent, however long ago. It's ready just if the original has no job. Copying changes no other notice or history, and nothing on the public page (19, 20).
+- No edit, change of topic or date, comment, confirmation, taken or returned job, editor's decision or timer changes another notice, its history or what visitors see of it (19). A route that's added later has to be listed in that proof.
 - Publish is accepted just when an editor or an admin has seen the notice and its times as they stand, its time to come down hasn't passed, and there's an agreed pair or topic to put up. If it's sent with a time, it may be refused for that too, and otherwise it keeps the notice's time to come down. It puts up the pair and the topic that the server sent them, however long ago (10). Take down is accepted just when they've seen a published notice as it stands, before its time to come down. Neither alters what visitors see of another notice.
 - An editor's change to a time is accepted only if they've seen the notice and its times as they stand. They schedule the pair and the topic that the server sent them, however long ago, and never with a job open (16).
 - When a notice's timer runs, it's refused just if nothing is due. If the time to come down has come, the notice is then off the public page. Otherwise its confirmed pair and its topic go up, dated then, with no job open (15, 16). That the timers do run, within a minute and after a restart, is only tested.
 - The pair and the topic that a notice's screen is sent as public are the ones that visitors are sent, and it's sent none if they aren't (12).
 
-That the page shows what it was sent, marks what Publish will change, sends back the versions that were read, and allows Publish only while the pair is on the screen, is only tested.
+That the page shows what it was sent, marks what Publish will change, sends back the versions that were read, allows Publish only while the pair is on the screen, and asks before publishing a scheduled notice, is only tested.
 
 **Of what visitors are sent** (src/privacy.stet and src/noticeboard.stet).
 - The two public queries give the same reply, or the same refusal, at any one moment, whatever drafts, schedules, comments, names and glossary there are (9, 15). That doesn't cover how long they take, a public query that's added later, or the sign-in and password forms.
@@ -58,12 +61,13 @@ Everything on the page, including the marked changes, the lanes and the warnings
 - That the public list misses no published notice, and searching, ordering and "needed by" dates.
 - That a fair draft, change of topic, comment, archiving or restoring is accepted, and that the last two are refused from a screen that's out of date.
 - That a fair time is accepted and saved as it was typed, reading it by the UK's clocks, the mark on a cancelled schedule, and which notices are Scheduled or Ended.
+- That a copy's history begins with just one entry, which links to the original, and that a published copy looks to visitors like any new notice (20).
 - That every entry of a long history is on one of its pages, and is sent as it was saved.
 - That what an earlier release saved still opens and can be corrected (14). src/old_data.tests starts the server on test/old_data, which that release wrote.
 - Taking jobs, the glossary's contents, accounts, and keeping visitors and disabled accounts out of the staff's routes.
 - That the sign-in and password forms don't show who has an account, and that a notice's id doesn't show when it was drafted.
 
-The tests compare generated runs of work, waits and outages with a plain model (src/routes.tests), and all that a visitor is sent with and without unpublished work (src/access.tests). They try runs of events on an open job screen, and of presses on an editor's, and compare what a notice's screen marks with what visitors get. They cover races in a few orders each, lost replies and crashes, and run 2,000 notices through the built server. src/scheduling.tests follows notices through their set times, on a simulated clock.
+The tests compare generated runs of work, copies, waits and outages with a plain model (src/routes.tests), and all that a visitor is sent with and without unpublished work (src/access.tests). They try runs of events on an open job screen, and of presses on an editor's, and compare what a notice's screen marks with what visitors get. They cover races in a few orders each, lost replies and crashes, and run 2,000 notices through the built server. src/scheduling.tests follows notices through their set times, on a simulated clock, and src/copying.tests follows copies.
 
 ## Finding your way
 - src/notice.stet is how a notice changes, and src/state.stet with src/rules.stet is what every change is held to. src/access.stet and src/roles.stet say who may do what. src/publishing.stet sets a notice's times, and src/timers.stet carries them out.
@@ -80,7 +84,7 @@ For a hosting service, run `stet release --verify --target x86_64-linux-gnu` and
 - ADMIN_EMAIL and ADMIN_PASSWORD add an admin. Use an address that's yours, since its mail can reset the password. If no admin can sign in, a new address adds another.
 - SMTP is the mail relay's HOST:PORT, and SMTP_LOGIN is user:password@HOST if it needs a login. MAIL_FROM is the sender's address, and SITE_URL is where a mail's links lead.
 
-Notices and their history now keep times. A release from before that may not start on what this one saves, so take a backup before you upgrade.
+Notices and their history now keep times, and which notices are copies. A release from before that may not start on what this one saves, so take a backup before you upgrade.
 
 Set times go by the server's clock, so keep that right. Nothing goes up while the server is off or can't save, but visitors stop getting a notice at its time to come down regardless. The UK's changes of clocks are built into the program, so if the law on those changes, build it again with a newer Stet and check the times that are already set.
 
