@@ -19,50 +19,62 @@ The public page is at http://127.0.0.1:8081, and Staff leads to the board. The a
 slow/same_minute.py isn't part of those, since it waits for the real clock. Its first lines say how to run it.
 
 ## What's proved
-The numbers are the rules in NOTES.md. The proofs take Stet's store, sign-in and sending of requests on trust, and say nothing of a call that panics, which saves nothing.
+The numbers are the rules in NOTES.md. An admin counts as both a translator and an editor, "wording" is a title and its text, and a "date" is a "needed by" date.
 
-**Of every change that the server can save,** including by a route that's added later (src/state.stet). These are also checked as each change is made.
-- A pair goes on the public page only if it's the one that a translator last confirmed, for that notice or before it was copied, and neither text has been edited since (1).
-- A copy starts with just its original's texts, agreement, job and topic, in the name of whoever copied it. It has no date, times or marks, and isn't archived (1, 3, 5). Which notice it was copied from never changes.
-- What's on the public page changes only by an editor's or an admin's decision, made then or beforehand, which is in the notice's history as a Publish or a Take down. No edit, confirmation or change of topic alters it (2, 17).
-- Only an editor or an admin sets a time, in their own name, and it's then in the future. Without one of them, a notice goes up only from its time to go up and before its time to come down, and comes down only from that time (15).
-- While a notice stays scheduled, its texts, agreement, topic and date don't change (16).
-- No change leaves a scheduled notice with a job, archived, or coming down at or before its time to go up. None leaves a time to come down on a notice that's neither public nor scheduled, and a public notice's is the one that visitors' queries go by (15). These are also checked of the rows that a new release starts with.
-- A time changes only with an entry that gives it before and after (18). No comment, confirmation or taken job changes one, and Take down and archiving leave none.
-- Any edit opens a job, which only a confirmation by a translator or an admin closes (3).
-- Edits to both sides are confirmed only with a note of how they were reconciled, and a one-way job never changes its source (5, 6).
-- No notice is deleted, each change to one adds to its history, and no entry there is ever changed (8).
-- Each entry has who acted, when, and the wording before and after. A timed one names the editor in whose name the time was set, and has that time. It says just when wording was written, confirmed or reconciled, and when a notice was copied, published, taken down, archived or restored. Telling a draft from an edit, and the entries for comments and taken jobs, are only tested.
-- Once a notice is drafted, its topic or date changes only with an entry that gives both before and after, and no other entry gives them (13). That entry is a change of topic or date, or else a Publish, which only clears the date (7).
-- No new title, text, comment, reconciliation note or glossary term looks blank. Which characters count as blank is only tested.
-- An archived notice is off the public page and stays as it is, and only an editor or an admin archives or restores one (11). The first of those is also checked of the rows that a new release starts with. The other rules don't look at rows that were saved earlier.
-- Only a translator or an admin changes the glossary, and only an admin sets someone else's name.
+The proofs are about the server, and none covers the page. They take Stet's store, sign-in and sending of requests on trust. They say nothing of a request or a timer that panics, which saves nothing.
 
-**Of what each request does,** whatever it sends and whatever is saved (src/promises.stet). No other route can change a text, an agreement, a topic, a date or the public page, and the only other code that can is the timers' (src/main.stet). A new method in src/state.stet can't save a notice's new contents either, but one could write to the public page, and would be held only to the rules above.
-- A confirmation is accepted just when it's a translator's or an admin's, names the latest version of both texts, has a job to close, has nothing blank in what the translator may write, and keeps rules 5, 6 and 11. It saves the pair that was sent. However long ago the server sent those versions, the texts are still the ones that it sent with them (4).
-- An edit is accepted just when it began from the wording that's saved, has wording of its own that doesn't look blank, and isn't to an archived notice. It saves what was typed, and changes no other text. A draft never replaces a notice, and a new topic or date is saved only over the one that its sender saw. Publishing clears only a date that the editor was sent (7).
-- Copy is accepted just when the notice exists, its latest versions and topic were sent, and neither title nor text looks blank. The copy is a new notice, with the wording and the topic that the server sent, however long ago. It's ready just if the original has no job. Copying changes no other notice or history, and nothing on the public page (19, 20).
-- No edit, change of topic or date, comment, confirmation, taken or returned job, editor's decision or timer changes another notice, its history or what visitors see of it (19). A route that's added later has to be listed in that proof.
-- Publish is accepted just when an editor or an admin has seen the notice and its times as they stand, its time to come down hasn't passed, and there's an agreed pair or topic to put up. If it's sent with a time, it may be refused for that too, and otherwise it keeps the notice's time to come down. It puts up the pair and the topic that the server sent them, however long ago (10). Take down is accepted just when they've seen a published notice as it stands, before its time to come down. Neither alters what visitors see of another notice.
-- An editor's change to a time is accepted only if they've seen the notice and its times as they stand. They schedule the pair and the topic that the server sent them, however long ago, and never with a job open (16).
-- When a notice's timer runs, it's refused just if nothing is due. If the time to come down has come, the notice is then off the public page. Otherwise its confirmed pair and its topic go up, dated then, with no job open (15, 16). That the timers do run, within a minute and after a restart, is only tested.
-- The pair and the topic that a notice's screen is sent as public are the ones that visitors are sent, and it's sent none if they aren't (12).
+**Of every change that the server can save,** even by a route that's added later (src/state.stet). These are also checked as each change is made.
+- A pair goes on the public page only if a translator confirmed it, and neither language has been edited since. For a copy, the original's confirmation counts (1).
+- What's on the public page changes only when an editor publishes or takes down, at once or at a time that they set, and the history shows it. No edit, confirmation or change of topic alters it (2, 17).
+- Any edit opens a job, which only a translator's confirmation closes (3).
+- Edits to both sides are confirmed only with a note of how they were reconciled. A translation never changes the wording that it was made from (5, 6).
+- A copy starts with its original's wording, agreement, job and topic, in the name of whoever copied it. It has no date, times or cancelled mark, and isn't Ended or archived. So the original's schedule doesn't hold it back. Which notice it came from never changes.
+- Only an editor sets a time, in their own name, and it has to be in the future. A notice goes up by itself only between its two times, and comes down by itself only once that time has come (15).
+- While a notice stays scheduled, its wording, agreement, topic and date don't change (16).
+- A scheduled notice has no job, isn't archived, and can't be set to come down at or before its time to go up. Only a public or a scheduled notice has a time to come down, and visitors' queries go by that same time (15).
+- No comment, confirmation or taken job changes a time. Take down and archiving drop both.
+- An archived notice is off the public page, and stays as it is, apart from comments. Only an editor archives or restores one (11).
+- No notice is deleted, each change to one adds to its history, and no entry is ever changed (8).
+- Each entry says who acted and when, and gives any change of wording, topic, date or times, before and after (13, 18). One that a timer made names the editor who set it, and when it was due.
+- An entry says that wording was written, confirmed or reconciled just when it was. The same goes for a notice being copied, published, taken down, archived or restored.
+- A topic or a date changes only when someone saves a new one, or Publish clears the date (7).
+- No new wording, comment, reconciliation note or glossary term looks blank.
+- Only a translator changes the glossary, and only an admin sets someone else's name.
 
-That the page shows what it was sent, marks what Publish will change, sends back the versions that were read, allows Publish only while the pair is on the screen, and asks before publishing a scheduled notice, is only tested.
+A new release checks only two of these on what an earlier one saved: that archived notices are off the public page, and the point that begins "A scheduled notice has no job".
+
+**Of what each request does,** whatever it sends and however old the sender's screen is (src/promises.stet).
+- A translator can't confirm if either language has changed since the server sent it to them (4). A confirmation saves the pair that they sent. It's otherwise refused only if there's no job, it has blank text, or it would break rule 5, 6 or 11.
+- An edit is accepted just when it began from the saved wording, doesn't look blank, and isn't to an archived notice. It saves what was typed, and leaves the other language alone (7).
+- A new topic or date is saved only over the one that its sender saw, and Publish clears only a date that the editor was sent (7).
+- Copy is accepted just when the sender had the notice's latest edit and topic, and no title or text looks blank. The copy has that wording and topic, and is ready just if the original has no job.
+- Copying changes no other notice or history, and nothing on the public page (19, 20). That a draft or a copy never replaces another notice is checked on every call.
+- No other work on a notice, by the staff or a timer, changes another notice, its history or what visitors see of it (19).
+- An editor can publish, take down or change a time only if they were sent the notice as it now stands, and its time to come down hasn't passed. Take down then always works on a public notice, and so does a plain Publish if there's an agreed pair or a topic to put up.
+- An editor publishes or schedules exactly the pair and the topic that the server sent them, and never with a job open (10, 16). A plain Publish keeps the time to come down.
+- When a notice's timer runs, it does what's due, and nothing early. If the time to come down has come, the notice is then off the public page. Otherwise its confirmed pair and its topic go up, dated then (15, 16).
+- What the staff are sent as a notice's public pair and topic is what visitors are sent (12).
+- The job that a notice's screen is sent runs away from the edited language, and is a reconciliation just when both were edited. Its stage says the same, unless it's archived (src/notice.stet and src/stage.stet).
+
+These cover today's routes. A new one can't change wording, an agreement, a topic, a date or the public page until it's listed in src/main.stet. But it could set a notice's times, or reach the public page by a new method in src/state.stet, and would then be held only to the first list.
 
 **Of what visitors are sent** (src/privacy.stet and src/noticeboard.stet).
-- The two public queries give the same reply, or the same refusal, at any one moment, whatever drafts, schedules, comments, names and glossary there are (9, 15). That doesn't cover how long they take, a public query that's added later, or the sign-in and password forms.
-- Each pair and topic that they send is the published one for its notice, with the date that it was last published, and neither sends a notice from its time to come down (15). Until then, a published notice can always be read at its own address. Whether it's called an update, that the list's count leaves out what has come down, and that a time to come down can't be told in advance, are only tested.
-
-**Of the job and the stage that a notice's screen is sent** (src/notice.stet, src/stage.stet and src/promises.stet): the job runs away from the edited language, and is a reconciliation exactly when both were edited. That the board's cards carry that stage is only tested.
+- The two public queries depend only on what's published and its time to come down. No draft, waiting revision, comment, name or glossary term makes any difference to a reply or a refusal (9, 15). That doesn't cover how long they take, the sign-in and password forms, or a query that's added later.
+- Each notice that they send has its published pair and topic, and the day that it was last published.
+- A published notice can be read at its own address until its time to come down, and from then on neither query sends it (15). A page that's already open can go on showing it.
 
 ## What's only tested
-Everything on the page, including the marked changes, the lanes and the warnings. On the server:
-- That the public list misses no published notice, and searching, ordering and "needed by" dates.
+Everything on the page. That includes showing what it was sent, marking what has changed, sending back the versions that were read, allowing Publish only while the pair is on the screen, and asking before it publishes a scheduled notice.
+
+On the server:
+- That the public list misses no published notice, counts only those that are up, and says which are updates. That visitors can't tell a time to come down in advance.
+- Searching, ordering, "needed by" dates, and that the board's cards carry the right stage.
+- That the timers do run, within a minute and after a restart.
+- Which characters count as blank.
 - That a fair draft, change of topic, comment, archiving or restoring is accepted, and that the last two are refused from a screen that's out of date.
-- That a fair time is accepted and saved as it was typed, reading it by the UK's clocks, the mark on a cancelled schedule, and which notices are Scheduled or Ended.
+- That a fair time, including one for "Publish until…", is accepted and saved as it was typed, reading it by the UK's clocks, the mark on a cancelled schedule, and which notices are Scheduled or Ended.
 - That a copy's history begins with just one entry, which links to the original, and that a published copy looks to visitors like any new notice (20).
-- That every entry of a long history is on one of its pages, and is sent as it was saved.
+- That every entry of a long history is on one of its pages, and is sent as it was saved. That an entry tells a draft from an edit, and what it says of comments and taken jobs.
 - That what an earlier release saved still opens and can be corrected (14). src/old_data.tests starts the server on test/old_data, which that release wrote.
 - Taking jobs, the glossary's contents, accounts, and keeping visitors and disabled accounts out of the staff's routes.
 - That the sign-in and password forms don't show who has an account, and that a notice's id doesn't show when it was drafted.
