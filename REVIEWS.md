@@ -39,3 +39,41 @@ All of it ran against the built server, with the page in Chromium.
 - The page: double clicks on Copy, Publish and Archive, Back during a question, clashing edits with and without a reload, a job that changes while it's open or in a second tab, a half-typed date, and eight screens at a phone's width in Welsh.
 - Text: 13 small revisions, such as an accent, a space or a moved line, which were all marked but for a blank line. Also searches with accents and apostrophes, and odd page numbers, filters and cursors.
 - Size: a job with 50 edits of 4,000 characters opens in 1 to 2 s, as prose or as a list of 230 streets. It took 30 s when every line was one character, which no real notice is.
+
+## 9 January 2027, a second review, at c3496e4
+
+Two more bugs, both small and both on the Welsh page. I found none that loses work, or touches a saved notice or what visitors see. The code hasn't changed since the review above, so its three bugs are still open.
+
+### Bugs, worst first
+
+**4. Some of a form's refusals are in English on the Welsh page.**
+- Input: in a browser that's set to English, an editor presses "Cymraeg", and then "Amserlennu" on a ready notice. She types a date but no time, and presses "Cadw'r amserlen".
+- Right answer: a refusal in Welsh, since NOTES.md lets a reader pick their language. The same field says "Mae angen hwn." when it's left empty.
+- What it did: it wrote "Please enter a valid value. The field is incomplete or has an invalid date." on the page. An address with no @, on the sign-in or the invitation form, gets "Please include an '@' in the email address." Those are Chromium's words, so another browser's may differ.
+
+**5. On the Welsh page, People can't be searched by the roles that it shows.**
+- Input: an admin opens "Pobl", where Tesni's role is "Cyfieithydd", and types that word in the search box.
+- Right answer: Tesni's row, as "Translator" gives on the English page.
+- What it did: it said "Dim canlyniadau" ("No results"). "Golygydd" finds no editors either. The English words do find them, though they're nowhere on the screen.
+
+### For the owner to decide
+Each of these was seen. They follow the notes, or aren't ruled out by them, but could hurt someone.
+- **Disabling an admin leaves their invitations working.** An admin invited a second address as an admin, and was then disabled. That link still set a password, and gave a full admin.
+- **Cancel throws away an edit or a new draft in one press.** It's next to Save, it doesn't ask, and the words can't be got back. A job's "Start again" does ask.
+- **Take down drops a scheduled revision without saying so.** Its question speaks only of visitors and the board. The revision is then only ready, with no cancelled mark.
+- **A table that's pasted with tabs runs together for visitors.** They get "Monday 29 March Wednesday 31 March" with one space. An editor who reads a revision sees the tabs kept, so has no reason to expect that. A vertical tab is drawn as an empty box.
+- **An admin isn't told that an invitation bounced.** The relay refused the address, and the server gave up, which only its log said. The person is listed as invited, like any other.
+- **Visitors' search misses some ordinary tries.** "Caerfyrddin" doesn't find "yng Nghaerfyrddin", though the glossary knows such changes. Words in quotation marks, or followed by a question mark, find nothing.
+- **A job misses glossary terms with some English plurals.** It found "council" in "Councils", but not "library" in "libraries" or "bus" in "buses".
+- **A "needed by" date on a published notice is saved, but only its history shows it.** Nothing in the heading changes.
+
+### What was tried, and was sound
+All of it ran against the built server, with the page in Chromium.
+- The first screen, which the server draws: markup and script in a notice, cache headers, a draft's address, a notice just taken down, Welsh, and summer times. With the script held back, an early Publish or Confirm on wording that had since changed did nothing, and early typing didn't replace a kept translation.
+- Strangers: waiting on the live updates while a draft is saved, and a request from another site in a signed-in browser.
+- Accounts: two admins demoting each other at once, 30 times, and a restart with the first admin demoted or disabled. Also withdrawn and outdated links, odd addresses, and a relay that was down through a kill.
+- Kept typing: a closed browser, a session that ends, someone else signing in, a demotion, a change of language, two new drafts in two tabs, and both languages open at once.
+- Clashes: an officer and a translator both writing a notice's first Welsh, and a pair replaced before Publish, Schedule or "Publish until…".
+- Marking: 900 random revisions, with lines moved, split, joined and repeated. Spaces aside, the marks gave back the old and the new wording every time.
+- Data: a journal cut short, a second server on one folder, and a missing folder were each refused at the start. The earlier release's data opened. After one account had filled the memory until it got 507, Take down, disabling it and a set time still worked.
+- Size: with 5,000 public notices of nearly the largest length, 1,000 open jobs and 3,000 terms, the board and the glossary each opened in under 2 s, and a search took 0.1 s. Paging a long history, or a list with many ties, lost no row.
