@@ -1,7 +1,7 @@
 # Notes
 
 ## Open questions
-- **Should a notice with an open job be copied at all?** The ticket on copies starts each one in Ready to publish, since "the translating has already been done". With a job open it hasn't, and a ready copy would let an editor publish a pair that nobody confirmed (rules 1, 3 and 5). So that copy has the latest wording and the same job. Refusing to copy it would keep the rules too.
+None.
 
 ## Rules that must always hold
 1. Visitors see only a Welsh and an English text that a translator confirmed together, and an editor then published.
