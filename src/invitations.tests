@@ -2,7 +2,7 @@
 import server/scenarios { TestClient, anonymous, checkpoint, kill, start, wait }
 import ./account { mailed_code, signed_in }
 import ./main { play }
-import ./people { invited }
+import ./people { id_of, invited }
 import ./reset
 import ./roles { Role }
 
@@ -73,4 +73,134 @@ test "case 2: a demotion ends just the unused invitations that the admin was the
     expect accept(huws_newer)
     expect accept(ifans) == (role is :admin)
   })
+}
+
+// ## Any run of changes to accounts
+
+type Who = ann | bo | cy | di
+
+type Change = invite(Role) | set_role(Role) | set_disabled(Bool) | withdraw
+
+// `admin` picks one of those who are admins at that point.
+type Step = change(admin: u8, Who, Change) | accept(Who) | restart
+
+type Steps = List<Step> where it.size <= 12
+
+// `sender` is none once they've accepted.
+data Account { role: Role, is_disabled: Bool = false, sender: Text? = none, link: Text? = none }
+
+fn Account.is_admin(self) -> Bool { @role is :admin and not @is_disabled and @sender is none }
+
+// A plain model of NOTES.md, which makes each change on the server too.
+data Office { accounts: Map<Text, Account>, links: List<Text> = [] }
+
+fn Office.change(edit self, by: Str, name: Str, change: Change) {
+  (admin, was) = (signed_in(by), copy @accounts.get(name))
+  if change is :invite(role) {
+    if was is some(account) and (account.sender is none or account.is_disabled) { return }
+    link = invite(admin, name, role)
+    @accounts[name] = Account { role, sender: by, link }
+    @links.push(link)
+    return
+  }
+
+  if was is none or name == by { return }
+  id = id_of(admin, name)
+  match change {
+    :set_role(role) => {
+      admin.send(Server.people.set_role(id, role))
+      @accounts[name].role = role
+    }
+    :set_disabled(is_disabled) => {
+      admin.send(Server.people.set_disabled(id, is_disabled))
+      @accounts[name].is_disabled = is_disabled
+      if is_disabled { @accounts[name].link = none }
+    }
+    :withdraw if was?.sender is not none => {
+      admin.send(Server.people.withdraw(id))
+      @accounts.swap_remove(name)
+    }
+    else => {}
+  }
+}
+
+fn Office.admins(self) -> List<Text> { @accounts.keys().filter(it => @accounts[it].is_admin()) }
+
+fn compare_with_model(steps: [Step]) {
+  var office = Office { accounts: Map() }
+  for name in ["admin", "ann", "bo"] {
+    if name != "admin" { _ = invited(name, :admin) }
+    office.accounts[name] = Account { role: :admin }
+  }
+
+  for step in steps {
+    match step {
+      :change(pick, who, change) => {
+        admins = office.admins()
+        office.change(admins[pick % admins.size], who.name, change)
+      }
+      :accept(who) => if edit office.accounts.get(who.name) is some(account) {
+        if account.link.take() is some(link) {
+          expect accept(link)
+          account.sender = none
+        }
+      }
+      :restart => {
+        wait(2s)
+        kill()
+        start([])
+      }
+    }
+
+    // An invitation lasts only while its sender is an admin, however they came to stop being one.
+    admins = office.admins()
+    office.accounts.retain((_, it) => not (it.sender is some(sender) and not admins.has(sender)))
+    listed = signed_in("admin").send(Server.people.list())
+    expect listed
+        .map(it => (it.email, it.role, it.is_disabled, it.is_invited))
+        .sorted_by(it => it.0)
+      == office.accounts
+        .map((name, it) => ("{name}@example.com", it.role, it.is_disabled, it.sender is not none))
+        .sorted_by(it => it.0)
+  }
+
+  for link in office.links {
+    expect accept(link) == office.accounts.any((_, it) => it.link == link)
+  }
+}
+
+// Ann has invited Cy, and Bo has invited Di. Few generated runs would get this far.
+fn two_invitations(cys_role: Role, dis_role: Role) -> List<Step> {
+  [:change(1, :cy, :invite(cys_role)), :change(2, :di, :invite(dis_role))]
+}
+
+test "after any changes to accounts, a link works only if its sender has been an admin throughout" (
+  roles: (Role, Role),
+  steps: Steps,
+) {
+  set_time_limit(2m)
+  play(() => compare_with_model(two_invitations(roles.0, roles.1) + steps))
+}
+
+test "that holds for each way to change an admin, whatever has become of their invitation" {
+  set_time_limit(2m)
+  to_invitation: List<Step> = [
+    :restart,
+    :accept(:cy),
+    :change(2, :cy, :invite(:editor)),
+    :change(1, :di, :invite(:editor)),
+    :change(2, :cy, :set_role(:editor)),
+    :change(2, :cy, :set_disabled(true)),
+    :change(2, :cy, :withdraw),
+  ]
+
+  to_admin = Role.all.map(it => Change.set_role(it)) + [:set_disabled(true), :set_disabled(false)]
+  steps: List<Step> = [
+    to_invitation[each(0..to_invitation.size)],
+    :change(0, :ann, to_admin[each(0..to_admin.size)]),
+    :change(0, :ann, :set_disabled(false)),
+    :change(0, :ann, :set_role(:admin)),
+  ]
+
+  play(() => compare_with_model(two_invitations(:admin, :officer) + steps))
 }
