@@ -24,6 +24,7 @@ None.
 18. A time is set, moved, cancelled or dropped only with an entry in the history that gives it before and after.
 19. Copying changes nothing in the original, not even its history, and later work on either never changes the other.
 20. Visitors can't tell that a notice is a copy, or that it has been copied.
+21. Nobody joins by an invitation whose sender has since been disabled or has stopped being an admin. The one exception is an invitation from before senders were kept, which README.md describes.
 
 | Who | May |
 |-|-|
@@ -35,6 +36,7 @@ None.
 
 ## Other rules
 - Nobody joins without an invitation.
+- When an admin is disabled or given another role, each unused invitation that they were the last to send is withdrawn, whatever role it gives. Enabling or promoting them doesn't bring it back, but any admin can invite that address afresh. People who have accepted keep their accounts.
 - An account has no lower limit on saves than Stet's own, which README.md gives, since staff are invited and an admin can disable them.
 - A title is one line of up to 150 characters, and a text has up to 4,000.
 - A title, text, comment, reconciliation note or glossary term that looks blank is refused, as an empty one is. README.md says which characters count. Among visible ones they're kept.

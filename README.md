@@ -10,7 +10,7 @@ The app itself is in both languages too. Its own Welsh, in site/catalogs/cy.json
 
     ADMIN_EMAIL=you@example.com ADMIN_PASSWORD=a-long-password stet run --watch
 
-The public page is at http://127.0.0.1:8081, and Staff leads to the board. The admin can do every step, and invites the others from People. Admins can demote or disable each other. `stet run` prints each invitation in place of mailing it. It needs Node 22.15 or later, and test/large.py needs Python.
+The public page is at http://127.0.0.1:8081, and Staff leads to the board. The admin can do every step, and invites the others from People. Admins can demote or disable each other, which withdraws the other's unused invitations. `stet run` prints each invitation in place of mailing it. It needs Node 22.15 or later, and test/large.py needs Python.
 
     stet test     # add --scripts to run the built server too
     stet prove
@@ -40,6 +40,7 @@ The proofs are about the server, and none covers the page. They take Stet's stor
 - A topic or a date changes only when someone saves a new one, or Publish clears the date (7).
 - No new wording, comment, reconciliation note or glossary term looks blank.
 - Only a translator changes the glossary, and only an admin sets someone else's name.
+- Whoever is recorded as an invitation's sender is the admin who made that change.
 
 A new release checks only two of these on what an earlier one saved: that archived notices are off the public page, and the point that begins "A scheduled notice has no job".
 
@@ -55,6 +56,7 @@ A new release checks only two of these on what an earlier one saved: that archiv
 - When a notice's timer runs, it does what's due, and nothing early. If the time to come down has come, the notice is then off the public page. Otherwise its confirmed pair and its topic go up, dated then (15, 16).
 - What the staff are sent as a notice's public pair and topic is what visitors are sent (12).
 - The job that a notice's screen is sent runs away from the edited language, and is a reconciliation just when both were edited. Its stage says the same, unless it's archived (src/notice.stet and src/stage.stet).
+- An admin who is disabled or given another role is left as the recorded sender of no invitation (21). That a record goes only once its invitation has been accepted or withdrawn is checked on every call. That inviting makes the record, and that a withdrawn link is refused, are only tested.
 
 These cover today's routes. A new one can't change wording, an agreement, a topic, a date or the public page until it's listed in src/main.stet. But it could set a notice's times, or reach the public page by a new method in src/state.stet, and would then be held only to the first list.
 
@@ -75,11 +77,11 @@ On the server:
 - That a fair time, including one for "Publish until…", is accepted and saved as it was typed, reading it by the UK's clocks, the mark on a cancelled schedule, and which notices are Scheduled or Ended.
 - That a copy's history begins with just one entry, which links to the original, and that a published copy looks to visitors like any new notice (20).
 - That every entry of a long history is on one of its pages, and is sent as it was saved. That an entry tells a draft from an edit, and what it says of comments and taken jobs.
-- That what an earlier release saved still opens and can be corrected (14). src/old_data.tests starts the server on test/old_data, which that release wrote.
+- That what an earlier release saved still opens and can be corrected (14). src/old_data.tests and src/later_data.tests start the server on what two of them wrote.
 - Taking jobs, the glossary's contents, accounts, and keeping visitors and disabled accounts out of the staff's routes.
 - That the sign-in and password forms don't show who has an account, and that a notice's id doesn't show when it was drafted.
 
-The tests compare generated runs of work, copies, waits and outages with a plain model (src/routes.tests), and all that a visitor is sent with and without unpublished work (src/access.tests). They try runs of events on an open job screen, and of presses on an editor's, and compare what a notice's screen marks with what visitors get. They cover races in a few orders each, lost replies and crashes, and run 2,000 notices through the built server. src/scheduling.tests follows notices through their set times, on a simulated clock, and src/copying.tests follows copies.
+The tests compare generated runs of work, copies, waits and outages with a plain model (src/routes.tests), and all that a visitor is sent with and without unpublished work (src/access.tests). They try runs of events on an open job screen, and of presses on an editor's, and compare what a notice's screen marks with what visitors get. They cover races in a few orders each, lost replies and crashes, and run 2,000 notices through the built server. src/scheduling.tests follows notices through their set times, on a simulated clock, and src/copying.tests follows copies. src/invitations.tests compares runs of changes to accounts with a model of its own.
 
 ## Finding your way
 - src/notice.stet is how a notice changes, and src/state.stet with src/rules.stet is what every change is held to. src/access.stet and src/roles.stet say who may do what. src/publishing.stet sets a notice's times, and src/timers.stet carries them out.
@@ -96,7 +98,9 @@ For a hosting service, run `stet release --verify --target x86_64-linux-gnu` and
 - ADMIN_EMAIL and ADMIN_PASSWORD add an admin. Use an address that's yours, since its mail can reset the password. If no admin can sign in, a new address adds another.
 - SMTP is the mail relay's HOST:PORT, and SMTP_LOGIN is user:password@HOST if it needs a login. MAIL_FROM is the sender's address, and SITE_URL is where a mail's links lead.
 
-Notices and their history now keep times, and which notices are copies. A release from before that may not start on what this one saves, so take a backup before you upgrade.
+Notices and their history now keep times, and which notices are copies, and invitations keep their sender. A release from before that may not start on what this one saves, so take a backup before you upgrade.
+
+An invitation that an earlier release sent has no known sender, so it goes on working for the rest of its week, whoever is disabled or demoted. After you upgrade, look through those who are marked Invited in People. Withdraw any that you don't expect, or invite them again, which gives the invitation a sender.
 
 Set times go by the server's clock, so keep that right. Nothing goes up while the server is off or can't save, but visitors stop getting a notice at its time to come down regardless. The UK's changes of clocks are built into the program, so if the law on those changes, build it again with a newer Stet and check the times that are already set.
 

@@ -1,4 +1,5 @@
 // What becomes of an invitation when its sender stops being an admin.
+import tasks
 import server/scenarios { TestClient, anonymous, checkpoint, kill, start, wait }
 import ./account { mailed_code, signed_in }
 import ./main { play }
@@ -9,7 +10,7 @@ import ./roles { Role }
 with scenarios
 
 // Returns the code in the link that they're mailed.
-fn invite(sender: TestClient, name: Str, role: Role = :officer) -> Text {
+pub fn invite(sender: TestClient, name: Str, role: Role = :officer) -> Text {
   since = checkpoint()
   sender.send(Server.people.invite(name, "{name}@example.com", role))
   mailed_code(name, since)
@@ -25,7 +26,7 @@ fn ask_for_link(name: Str) -> Text? {
 }
 
 // Returns false if the link is refused as expired.
-fn accept(code: Str) -> Bool {
+pub fn accept(code: Str) -> Bool {
   anonymous().send(Server.reset.set_password(code, "a-password")) catch e {
     expect e.message == "This link has been used or has expired."
     return false
@@ -72,6 +73,30 @@ test "case 2: a demotion ends just the unused invitations that the admin was the
     expect signed_in("gwen").send(Server.account.me()).name == "gwen"
     expect accept(huws_newer)
     expect accept(ifans) == (role is :admin)
+  })
+}
+
+test "an admin who invites just as they're removed leaves no invitation, unless it was accepted" {
+  play(() => {
+    (admin, (ann, ann_id)) = (signed_in("admin"), invited("Ann", :admin))
+    gwens = invite(ann, "gwen")
+    removing = if each(true, false) {
+      Server.people.set_disabled(ann_id, true)
+    } else {
+      Server.people.set_role(ann_id, :editor)
+    }
+
+    simulate(only: [], () => {
+      replies = tasks.map_index(3, i => match i {
+        0 => ann.post_call(Server.people.invite("spare", "spare@example.com", :admin))
+        1 => admin.post_call(removing)
+        else => anonymous().post_call(Server.reset.set_password(gwens, "a-password"))
+      })
+
+      expect replies[1].status() == 200
+      expect names_in_people(admin)
+        == if replies[2].status() == 200 { ["Admin", "Ann", "gwen"] } else { ["Admin", "Ann"] }
+    })
   })
 }
 

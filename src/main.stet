@@ -10,6 +10,8 @@ import server/compression
 import server/config
 import server/earlier_pages
 import server/http
+import server/members
+import server/password_reset
 import server/private_rows
 import server/saved_state
 import ./access
@@ -56,6 +58,12 @@ claim never uses state.State.put_up except [publishing.put_up]
 claim never uses publishing.put_up except [publishing.publish, timers.carry_out]
 claim never uses state.State.take_down except [publishing.take_down, timers.carry_out]
 claim never uses state.State.keep_up_until except [publishing.schedule, publishing.set_down_time]
+
+// Only these record who sent an invitation, or withdraw those of someone who stops being an admin.
+claim never uses password_reset.invite except [people.Invitation.save]
+claim never uses members.set_role except [people.Invitation.save, people.set_role]
+claim never uses members.disable except [people.set_disabled]
+claim never uses members.remove_account
 
 fn main() {
   system.private_file_modes()  // so that this machine's other users can't read what it saves

@@ -65,6 +65,7 @@ Invitation is backend.Change {
     member = password_reset.invite(edit tx, @email, members.as_staff(staff), database)
     members.set_role(edit tx, member.id, @role.rank(), members.as_staff(staff), database)
     db.names.put(member.id, @name)
+    db.invited_by.put(member.id, tx.user_id)
   }
 }
 
@@ -72,22 +73,39 @@ Invitation is backend.Change {
 export mutation withdraw(staff: Staff, edit db: State, edit tx: Tx, id: Text) {
   members.withdraw_invitation(edit tx, id, members.as_staff(staff), database)
   db.names.remove(id)
+  db.invited_by.remove(id)
 }
 
-export mutation set_role(staff: Staff, edit _db: State, edit tx: Tx, id: Text, role: Role) {
+// Otherwise a former admin could get back in, by a link that they had sent to a spare address.
+fn withdraw_all_sent_by(staff: Staff, edit db: State, edit tx: Tx, sender_id: Str) {
+  ids = db.invited_by.all().keys()
+  for done, id in ids {
+    invariant every left: Text {
+      if db.invited_by.row(left) == sender_id { any i in done..ids.size { ids[i] == left } }
+    }
+
+    if db.invited_by.get(id) != sender_id { continue }
+    if tx.members.get(id)?.invited == true { withdraw(staff, edit db, edit tx, id) }
+    db.invited_by.remove(id)
+  }
+}
+
+export mutation set_role(staff: Staff, edit db: State, edit tx: Tx, id: Text, role: Role) {
   members.set_role(edit tx, id, role.rank(), members.as_staff(staff), database)
+  if role is not :admin { withdraw_all_sent_by(staff, edit db, edit tx, id) }
 }
 
 // For someone who has left. They're signed out and can't sign in, and their rows stay.
 export mutation set_disabled(
   staff: Staff,
-  edit _db: State,
+  edit db: State,
   edit tx: Tx,
   id: Text,
   is_disabled: Bool,
 ) {
   if is_disabled {
     members.disable(edit tx, id, members.as_staff(staff), database)
+    withdraw_all_sent_by(staff, edit db, edit tx, id)
   } else {
     members.enable(edit tx, id, members.as_staff(staff), database)
   }

@@ -4,15 +4,16 @@
 // They aren't claims on the mutations, since the rules' proofs would then know only those claims.
 import calls { Edit, Seen }
 import zone { LocalTime }
-import server/backend { Now, Tx, User }
+import server/backend { Now, Staff, Tx, User }
 import ../share/wording { Language, Note, Texts, Wording }
 import ./blank
 import ./detail
 import ./drafting { NewNotice, Original }
 import ./notice { Confirmation, Details, Notice }
 import ./noticeboard
+import ./people
 import ./publishing { Decision }
-import ./roles
+import ./roles { Role }
 import ./rules
 import ./stage
 import ./state { State }
@@ -619,4 +620,36 @@ pub fn work_on_one_notice_changes_no_other(
   }
 
   proof_only(changes_only(db, before, id))
+}
+
+// ## Admins
+// `State.rules` keeps an invitation's sender for as long as it's waiting, so none of theirs is.
+
+spec fn has_invited_nobody(db: State, sender_id: Str) -> Bool {
+  every id: Text { db.invited_by.row(id) != sender_id }
+}
+
+pub fn a_disabled_admin_has_no_invitations(
+  staff: Staff,
+  edit db: State,
+  edit tx: Tx,
+  id: Text,
+) -> ProofOnly<Bool> fails nothing {
+  claim result
+
+  people.set_disabled(staff, edit db, edit tx, id, true) catch _ { return proof_only(true) }
+  proof_only(has_invited_nobody(db, id))
+}
+
+pub fn a_demoted_admin_has_no_invitations(
+  staff: Staff,
+  edit db: State,
+  edit tx: Tx,
+  id: Text,
+  role: Role,
+) -> ProofOnly<Bool> fails nothing {
+  claim result
+
+  people.set_role(staff, edit db, edit tx, id, role) catch _ { return proof_only(true) }
+  proof_only(role is :admin or has_invited_nobody(db, id))
 }

@@ -47,6 +47,9 @@ pub type State {
   // By user id. Show these to others, and not email addresses.
   pub names: store.Table<Text, UserName> = store.Table(),
 
+  // By user id, the admin who last invited them. An earlier release didn't keep this.
+  pub invited_by: store.Table<Text, Text> = store.Table(),
+
   // By id.
   pub readonly notices: store.Table<Text, Private<Notice>, store.InMemory, NoticeIndexes> =
     store.Table(),
@@ -112,7 +115,7 @@ pub State is saved_state.Stored {
   // nothing is saved. Each `proved require` shows that no mutation can break its rule.
   fn rules(before: State, after: State, edit tx: saved_state.Tx) {
     // A new table won't compile until it's listed here. Give it a rule, or write `name: _`.
-    State { names, notices, history, published, terms } = after
+    State { names, invited_by, notices, history, published, terms } = after
 
     only_own_name = names.all_changes(before.names, (member_id, _, _) => member_id == tx.user_id)
     kept_names = tx.keeps_rule(
@@ -123,6 +126,20 @@ pub State is saved_state.Stored {
 
     role = roles.with_rank(tx.role)
     reader = private_rows.read_as(board)
+
+    by_sender = invited_by.all_changes(before.invited_by, (_, _, new_row) => {
+      new_row is none or (new_row == tx.user_id and tx.role >= Role.admin.rank())
+    })
+
+    kept_sender = tx.keeps_rule("only an admin invites, in their own name", by_sender)
+    proved require kept_sender
+
+    // This is only guarded, since a proof can't see into `tx.members`.
+    are_ended = invited_by.all_changes(before.invited_by, (id, _, new_row) => {
+      new_row is not none or tx.members.get(id)?.invited != true
+    })
+
+    tx.guard_rule("an invitation's sender is known for as long as it's waiting", are_ended)
 
     are_kept = notices.all_changes(before.notices, (_, old_row, new_row) => {
       author_id = if old_row is none { tx.user_id } else { notice_in(reader, old_row).author_id }

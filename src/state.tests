@@ -85,6 +85,24 @@ test "only an admin can set someone else's name" {
     == "only an admin can set someone else's name"
 }
 
+test "only an admin invites, in their own name" {
+  rule = "only an admin invites, in their own name"
+  expect broken_rule(State {}, :admin, current => current.invited_by.put("gwen", "tes")) == ""
+  expect broken_rule(State {}, :admin, current => current.invited_by.put("gwen", "ann")) == rule
+  expect broken_rule(State {}, :editor, current => current.invited_by.put("gwen", "tes")) == rule
+}
+
+test "an invitation's sender is known for as long as it's waiting" {
+  var before = State {}, tx = saved_state.fake_tx("tes", Moment.epoch(), Role.admin.rank())
+  gwen = members.add_account(edit tx, "gwen@example.com", members.no_password(), database)
+  before.invited_by.put(gwen.id, "tes")
+  saved_state.run_rules(before, State {}, edit tx)
+  expect tx.broken_rule?.text() == "an invitation's sender is known for as long as it's waiting"
+
+  // This transaction has no such member.
+  expect broken_rule(before, :admin, current => { current.invited_by.remove(gwen.id) }) == ""
+}
+
 test "a notice is never deleted, or put in another's name" {
   (was, rule) = (edited_in([]), "a notice is never deleted, or put in another's name")
   owens = Notice.drafted("owen", :welsh, words("Llun"))
