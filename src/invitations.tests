@@ -17,7 +17,7 @@ pub fn invite(sender: TestClient, name: Str, role: Role = :officer) -> Text {
 }
 
 // Uses "Forgot your password?", once the ten minutes between mails have passed.
-fn ask_for_link(name: Str) -> Text? {
+pub fn ask_for_link(name: Str) -> Text? {
   wait(11m, jumps: 1)
   since = checkpoint()
   anonymous().send(Server.reset.send_link("{name}@example.com"))
