@@ -1,7 +1,8 @@
-import test_tabs { css, open_blank_tab, open_tab }
+import test_tabs { BrowserTab, css, open_blank_tab, open_tab }
 import time
 import server/scenarios { wait }
-import ./helpers { change_details }
+import ./account { signed_in }
+import ./helpers { change_day, change_details, published }
 import ./main { play }
 import ./notice { Details }
 import ./sample { reword }
@@ -18,6 +19,54 @@ test "a visitor switches to Welsh and back, and keeps their search and both text
       == ["Oriau agor y pwll nofio", "Swimming pool opening hours"]
     tab.click("English")
     expect tab.is_visible("1 notice")
+  })
+}
+
+// Each screen's address, and a field to type in. List any new screen here.
+const screens: [(Str, Str)] = [
+  ("/?topic=waste", "input[type=search]"),
+  ("/notices/ID", ""),
+  ("/forgot-password", "input"),
+  ("/reset", "input"),
+  ("/board?mine=true", ""),
+  ("/all?sort=topic", "input[type=search]"),
+  ("/draft", ""),
+  ("/board/ID", "textarea"),
+  ("/board/ID/job", "input.title"),
+  ("/glossary", "input[name=welsh]"),
+  ("/people", "input[name=email]"),
+  ("/account", "input[name=old_password]"),
+  ("/nowhere", ""),
+]
+
+// All of the address apart from the language, and all that's on the screen.
+fn state_of(tab: BrowserTab) -> (List<Text>, Text?, Text?) {
+  wait(2s)
+  address = tab.address()
+  (place, fragment) = address.cut('#')
+  parts = place.replace("?", "&").split('&').list().map(it => Text(it))
+  (
+    parts.filter(it => not it.starts_with("lang=")).sorted(),
+    fragment.map(it => Text(it)),
+    tab.screen().cut('\n').1.map(it => Text(it)),
+  )
+}
+
+test "on every screen, a change of language changes only the words" {
+  set_time_limit(2m)
+  (screen, field) = screens[each(0..screens.size)]
+  play(() => {
+    admin = signed_in("admin")
+    id = published(admin, admin, admin)
+    change_day(admin, id, :english, "Monday", "Friday")
+    tab = admin.open_tab("{screen.replace("ID", id)}{each("", "#a-code")}")
+    if field != "" { tab.type(css(field), "Bins") }
+    before = state_of(tab)
+    tab.click("Cymraeg")
+    in_welsh = state_of(tab)
+    expect (in_welsh.0, in_welsh.1) == (before.0, before.1) and in_welsh.2 != before.2
+    tab.click("English")
+    expect state_of(tab) == before
   })
 }
 
