@@ -25,6 +25,7 @@ None.
 19. Copying changes nothing in the original, not even its history, and later work on either never changes the other.
 20. Visitors can't tell that a notice is a copy, or that it has been copied.
 21. Nobody joins by an invitation whose sender has since been disabled or has stopped being an admin. The one exception is an invitation from before senders were kept, which README.md describes.
+22. Changing the page's language changes only its words.
 
 | Who | May |
 |-|-|

@@ -81,7 +81,9 @@ fn withdraw_all_sent_by(staff: Staff, edit db: State, edit tx: Tx, sender_id: St
   ids = db.invited_by.all().keys()
   for done, id in ids {
     invariant every left: Text {
-      if db.invited_by.row(left) == sender_id { any i in done..ids.size { ids[i] == left } }
+      if db.invited_by.row(left) == sender_id {
+        any i in done..ids.size { ids[i] == left }
+      }
     }
 
     if db.invited_by.get(id) != sender_id { continue }

@@ -102,11 +102,23 @@ pub view StaffLayout(children: view()) in Layout {
 
 // It's in the language that it leads to, so that whoever needs it can read it.
 view LanguageLink() {
+  // The server draws the first screen without its fragment, so a link there would lose the code.
+  var is_in_browser = false
+
+  task notice_the_browser { @is_in_browser = true }
+
+  if router.segments().first() == "reset" and not @is_in_browser { return }
   if locale.language() == "cy" {
-    <a href={router.with_current_query("?lang=en-GB")} lang="en" hreflang="en">"English"</a>
+    <a href={here_in("en-GB")} lang="en" hreflang="en">"English"</a>
   } else {
-    <a href={router.with_current_query("?lang=cy")} lang="cy" hreflang="cy">"Cymraeg"</a>
+    <a href={here_in("cy")} lang="cy" hreflang="cy">"Cymraeg"</a>
   }
+}
+
+// The whole of this address, since a mailed link's code is in its fragment.
+fn here_in(language: Str) -> Href {
+  (here, fragment) = (router.with_current_query("?lang={language}"), router.fragment())
+  if fragment.is_empty() { here } else { "{here}#{fragment}" }
 }
 
 view NavLink(section: Str, icon: icons.Drawing, label: Str) {
