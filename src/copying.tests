@@ -381,6 +381,28 @@ test "typing that hasn't been saved stays with the original" {
   })
 }
 
+test "a comment that's being typed stays with the original, unsent, until it's added" {
+  play(() => {
+    (owen, typed) = (officer(), "Check the bus route.")
+    id = agree(owen, translator(), sample.bins, :waste)
+    tab = owen.open_tab("/board/{id}")
+    before = entries(tab)
+    tab.type("Your comment", typed)
+    new = press_copy(tab)
+    expect tab.value("Your comment") == "" and entries(tab).size == 1
+    expect not tab.screen().contains(typed)
+
+    if each(true, false) { tab.back() } else { tab.click("See the original") }
+    expect tab.value("Your comment") == typed and entries(tab) == before
+    tab.click("Add comment")
+    expect tab.value("Your comment") == "" and tab.texts(css("blockquote")) == [typed]
+    expect entries(tab) == ["Owen commented"] + before
+    expect owen.send(Server.detail.get(new)).history.items.size == 1
+    tab.reload()
+    expect tab.value("Your comment") == ""
+  })
+}
+
 // The copy's own button comes up under the pointer, and no notice can be deleted.
 test "a double click makes one copy" {
   play(() => {
