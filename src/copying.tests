@@ -20,7 +20,7 @@ import ./noticeboard
 import ./people { invited }
 import ./publishing
 import ./sample { agree }
-import ./time_controls { banner, up_field }
+import ./time_controls { banner, down_field, up_field }
 import ./times { Times }
 import ./translating
 
@@ -400,6 +400,70 @@ test "a comment that's being typed stays with the original, unsent, until it's a
     expect owen.send(Server.detail.get(new)).history.items.size == 1
     tab.reload()
     expect tab.value("Your comment") == ""
+  })
+}
+
+// Each button that opens a form on a notice's screen, and what can then be typed. List any new one.
+const forms: [(Str, [(Str, Str)])] = [
+  ("Edit the Welsh", [("Welsh title", "Ailgylchu"), ("Welsh text", "")]),
+  ("Edit the English", [("English title", ""), ("English text", "Bins go out on Sunday.")]),
+  ("Schedule", [(up_field, "2027-03-22T09:00")]),
+  ("Schedule", [(up_field, "2027-03-22T09:00"), (down_field, "")]),
+  ("Publish until…", [("Comes down (UK time)", "2027-04-10T18:00")]),
+  ("Time to come down", [(down_field, "2027-04-10T18:00")]),
+  ("Topic and date", [("Needed by (optional)", "2027-03-22")]),
+]
+
+test "whatever is being typed on a notice's screen is still there after Copy, and isn't on the copy" {
+  set_time_limit(2m)
+  (button, in_form) = forms[each(0..forms.size)]
+
+  // A dialog covers Copy, so it can only be opened while a slow copy is on its way.
+  is_slow = button == "Topic and date" or each(false, true)
+  play(() => {
+    admin = signed_in("admin")
+    id = published(admin, admin, admin)
+    change_details(admin, id, Details { topic: :roads })
+    come_down_at(admin, id, "04-03T18:00")
+    was = admin.send(Server.detail.get(id))
+    tab = admin.open_tab("/board/{id}")
+    if is_slow {
+      tab.set_network(:late_request(20s))
+      tab.click("Copy")
+      tab.set_network(:ok)
+    }
+
+    tab.type("Your comment", "Check the bus route.")
+    tab.click(button)
+    for (field, text) in in_form { tab.type(field, text) }
+    if not is_slow { tab.click("Copy") }
+    wait(30s)
+    expect cards(admin) == 2
+
+    if button != "Topic and date" {
+      expect tab.address() != "/board/{id}"
+      expect tab.count(css("main :is(input, textarea)")) == 1 and tab.value("Your comment") == ""
+      if each(true, false) { tab.back() } else { tab.click("See the original") }
+    }
+
+    expect tab.value("Your comment") == "Check the bus route."
+    for (field, text) in in_form { expect tab.value(field) == text }
+    expect admin.send(Server.detail.get(id)) == was
+  })
+}
+
+// No script can read such a field, so the test finishes the time to see what was in it.
+test "a time that's half typed is still there after Copy" {
+  play(() => {
+    admin = signed_in("admin")
+    id = agreed(admin, admin)
+    schedule(admin, id, "03-22T09:00")
+    tab = admin.open_tab("/board/{id}")
+    tab.click("Change the times")
+    tab.press("backspace")
+    expect press_copy(tab) == id and cards(admin) == 2
+    tab.press_in(up_field, "4")
+    expect tab.value(up_field) == "2027-04-22T09:00"
   })
 }
 
