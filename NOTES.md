@@ -26,6 +26,7 @@ None.
 20. Visitors can't tell that a notice is a copy, or that it has been copied.
 21. Nobody joins by an invitation whose sender has since been disabled or has stopped being an admin. The one exception is an invitation from before senders were kept, which README.md describes.
 22. Changing the page's language changes only its words.
+23. Copying a notice loses nothing that was being typed on its screen.
 
 | Who | May |
 |-|-|
@@ -55,6 +56,7 @@ None.
 - Publish can be pressed, and a schedule saved, only while the latest wording is on the screen, with neither language open for editing. Publish also waits while a form for the times is open.
 - A notice has to be taken down before it's archived, and is restored with whatever job it had.
 - A translator's unfinished work is kept on their device, and not on the server. If a text changes meanwhile, or while the job's screen is open, they have to say that they've read the change before they can confirm. That holds even if a colleague has confirmed in between.
+- A comment that hasn't been added is kept on its author's device too, and is in the box on both the notice's screen and its job's.
 - A figure that's in only one language gets a warning, for the translator and then the editor. It stops nothing.
 - A draft's or a copy's first topic and date aren't a change, so its entry doesn't give them. Entries from before rule 13 say only that the topic or date was changed, and so does a card on the board.
 - A notice's history is shown 50 entries at a time, newest first.
@@ -67,6 +69,7 @@ None.
 - A copy has its own address, and counts as drafted by whoever copied it. It isn't public, Ended or archived, and has no "needed by" date, times, cancelled mark or comments. So the original's schedule doesn't hold it back.
 - Its history begins with one entry, which says who copied it, links to the original and gives the wording. Its card says that it was copied, until something else happens to it.
 - Copy is refused from a screen that doesn't show the latest topic or the latest edit, even an edit that was undone. No other change stops it.
+- What was being typed stays with the original, unsent, and is there on return. An open form for the times is kept only until the page is reloaded or closed. If a time is half typed, or "Topic and date" was opened meanwhile, the copy is made but the original stays on the screen, and says so.
 
 ### Times to go up and come down
 - Setting a time counts as that editor's Publish or Take down, even if they're later disabled or demoted. Its entry names whoever last set that time, and says when it was due. Saving a time as it already is doesn't count as setting it.

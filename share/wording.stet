@@ -19,6 +19,15 @@ pub fn has_words(text: Str, most: Int) -> Bool {
   not unicode.trim(text).is_empty() and text.char_count() <= most
 }
 
+// The ranges are the control characters. `unicode.category` would add 7 KB to the page.
+pub fn looks_blank(text: Str) -> Bool {
+  text.chars.all(
+    char => char.is_space()
+      or char is '\u{0}'..='\u{1f}' | '\u{7f}'..='\u{9f}'
+      or unicode.is_default_ignorable(char)
+  )
+}
+
 // A form shows the message that follows each `where`.
 pub type Title = Text
   where has_words(it, 150) and not it.has('\n'), "Enter a title of up to 150 characters."

@@ -1,5 +1,6 @@
 import calls { Edit, ExportCall }
 import test_tabs { css }
+import unicode
 import server/scenarios { Call, TestClient }
 import ../share/wording { Pair, Wording }
 import ./account { signed_in }
@@ -65,6 +66,12 @@ test "any run of invisible characters looks blank, until one that's visible is p
 }
 
 expect looks_blank(invisible.join("\n"))
+
+test "of the first 256 characters, just the controls, the spaces and the soft hyphen look blank" {
+  char = Char(u8(each(0..256)))
+  expect looks_blank("{char}")
+    == (unicode.category(char) is :control or " \u{a0}\u{ad}".contains("{char}"))
+}
 
 // Sends `text` in each place that takes one, and returns each status and message. It replaces an @
 // in the request's JSON, since the types wouldn't let a test send an empty one.

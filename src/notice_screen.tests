@@ -93,6 +93,30 @@ test "a comment goes at the top of the history, once, whatever the network does"
   })
 }
 
+test "a comment whose reply is lost isn't offered again after a reload" {
+  play(() => {
+    owen = officer()
+    tab = owen.open_tab("/board/{drafted(owen)}")
+    tab.type("Your comment", "Thank you")
+    tab.set_network(:lost_reply(1))
+    tab.click("Add comment")
+    tab.reload()
+    wait(45s)
+    expect tab.value("Your comment") == "" and tab.texts(css("blockquote")) == ["Thank you"]
+  })
+}
+
+test "a comment that's being typed on a job's screen outlasts the confirmation" {
+  play(() => {
+    tab = translator().open_tab("/board/{drafted(officer())}/job")
+    tab.type("Your comment", "Is it Monday?")
+    tab.type("Welsh title", "Biniau")
+    tab.type("Welsh text", "Biniau allan ddydd Llun.")
+    tab.click("Confirm that both agree")
+    expect tab.is_visible("Ready to publish") and tab.value("Your comment") == "Is it Monday?"
+  })
+}
+
 fn chosen_tab(tab: BrowserTab) -> Text { tab.texts(css("[role=tab][aria-selected=true]")).join("") }
 
 test "a saved edit stays on the screen, for someone who earlier looked at the last agreement" {

@@ -5,7 +5,7 @@
 import calls { Edit, Seen }
 import zone { LocalTime }
 import server/backend { Now, Staff, Tx, User }
-import ../share/wording { Language, Note, Texts, Wording }
+import ../share/wording { Language, Note, Texts, Wording, looks_blank }
 import ./blank
 import ./detail
 import ./drafting { NewNotice, Original }
@@ -167,7 +167,7 @@ pub fn a_confirmation_is_accepted_just_when_fit(
     and was.accepts(sent)
     and not (was.english.is_edited and blank.has_blank_part(sent.pair.welsh))
     and not (was.welsh.is_edited and blank.has_blank_part(sent.pair.english))
-    and not (sent.reconciliation is some(note) and blank.looks_blank(note))
+    and not (sent.reconciliation is some(note) and looks_blank(note))
 
   translating.confirm(user, edit db, edit tx, id, sent) catch _ { return proof_only(not is_fit) }
   proof_only(is_fit)

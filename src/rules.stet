@@ -1,7 +1,7 @@
 // How one notice may change, from what it `was` to what it is `now`. `State.rules` holds every
 // change to these. They read the fields themselves, so that they don't share a slip in notice.stet.
-import ../share/wording { Note, Pair }
-import ./blank { has_blank_part, looks_blank }
+import ../share/wording { Note, Pair, looks_blank }
+import ./blank { has_blank_part }
 import ./history { Entry, Event }
 import ./notice { Details, Notice, Side }
 import ./state { Publication }

@@ -5,8 +5,7 @@ import server/private_rows { Private, Reader }
 import server/saved_state
 import server/store
 import ../share/topics { Topic }
-import ../share/wording { Pair }
-import ./blank { looks_blank }
+import ../share/wording { Pair, looks_blank }
 import ./history { Entry, changes_between }
 import ./notice { Notice }
 import ./roles { Role }

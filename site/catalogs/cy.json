@@ -251,6 +251,7 @@
   "site/src/notice_screen.Say.change: Edit": "Golygu",
   "site/src/notice_screen.Say.change_in: {language, select, welsh {Edit the Welsh} other {Edit the English}}": "{language, select, welsh {Golygu'r Gymraeg} other {Golygu'r Saesneg}}",
   "site/src/notice_screen.Say.copied: A copy has been made.": "Mae copi wedi'i wneud.",
+  "site/src/notice_screen.Say.copied_but_typing: A copy has been made, and is on the board. This is still the original, since you were typing.": "Mae copi wedi'i wneud, ac mae ar y bwrdd. Y gwreiddiol yw hwn o hyd, gan eich bod wrthi'n teipio.",
   "site/src/notice_screen.Say.latest: Latest wording": "Y geiriad diweddaraf",
   "site/src/notice_screen.Say.make_copy: Copy": "Copïo",
   "site/src/notice_screen.Say.not_written: Not written yet.": "Heb ei ysgrifennu eto.",

@@ -1,5 +1,6 @@
-form { display: flex; flex-direction: row; align-items: start; gap: .5rem; max-width: 46rem }
+form { display: flex; flex-flow: row wrap; align-items: start; gap: .5rem; max-width: 46rem }
 form > div { flex: 1 }
+form > button ~ :global(*) { flex-basis: 100% }
 textarea { min-height: 0 }
 ol { display: grid; gap: 1rem; max-width: 46rem; margin: 1.25rem 0 0; padding: 0; list-style: none }
 li { display: flex; gap: .75rem; margin: 0 }

@@ -1,7 +1,9 @@
 // What has happened to a notice, newest first, under a form for commenting on it.
 import avatar { Avatar }
+import drafts
+import editing { Draft }
 import messages
-import ../../share/wording { Language }
+import ../../share/wording { Language, Note, looks_blank }
 import ../../src/detail { HistoryItem, HistoryPage }
 import ../../src/drafting
 import ../../src/history { DetailsChange }
@@ -40,10 +42,12 @@ Say is translated
 pub view HistoryList(id: Str, newest: HistoryPage) {
   // One for each older page that has been turned to.
   var cursors = List<Text>()
+  var draft = Draft<Note>.blank()
 
   <section class="history">
     <h2>{say(:heading)}</h2>
     <form
+      edits={edit @draft}
       key={id}
       on.submit={
         await Server.drafting.comment(id, form)
@@ -53,7 +57,8 @@ pub view HistoryList(id: Str, newest: HistoryPage) {
     >
       <div>
         <textarea
-          name="note"
+          value={edit @draft}
+          form-problem={problem_with(@draft.text())}
           aria-label={say(:your_comment)}
           placeholder={say(:prompt)}
           rows="1"
@@ -61,6 +66,9 @@ pub view HistoryList(id: Str, newest: HistoryPage) {
         ></textarea>
       </div>
       <button>{say(:send)}</button>
+
+      // The slash makes it one draft for the notice's screen and its job's.
+      <drafts.Autosave name="/comment {id}"/>
     </form>
     if @cursors.last() is some(cursor) {
       <OlderEntries id={id} cursor={cursor} cursors={edit @cursors}/>
@@ -68,6 +76,12 @@ pub view HistoryList(id: Str, newest: HistoryPage) {
       <Entries page={newest} cursors={edit @cursors}/>
     }
   </section>
+}
+
+// The server refuses this too, but its message wouldn't be put beside a draft of just one field.
+fn problem_with(comment: Str) -> Text? {
+  if comment.is_empty() or not looks_blank(comment) { return none }
+  messages.translate("Enter a note of up to 1,000 characters.")
 }
 
 view OlderEntries(id: Str, cursor: Str, edit cursors: List<Text>) {

@@ -17,7 +17,7 @@ import ./layout { StaffLayout }
 import ./names
 import ./notice_editors { DetailsEditor, WordingEditor, draft_name }
 import ./notice_header { NoticeHeader, StageBanner }
-import ./time_controls { TimeControls, TimeForm }
+import ./time_controls { TimeControls, TimeForm, keep_for_return }
 import ./translator_buttons { TranslatorButtons }
 import ./wording_views { Pane, WordingChanges, WordingText }
 
@@ -30,6 +30,7 @@ table Say                       | text: Literal? {
   details                       | `Topic and date`
   make_copy                     | `Copy`
   copied                        | `A copy has been made.`
+  copied_but_typing             | `A copy has been made, and is on the board. This is still the original, since you were typing.`
   change                        | `Edit`
   change_in(language: Language) | `{language, select, welsh {Edit the Welsh} other {Edit the English}}`
   not_written                   | `Not written yet.`
@@ -62,13 +63,24 @@ view NoticeScreen(id: Text) at "/board/{id}" in StaffLayout {
     @chosen = @shown
   }
 
+  // The copy's screen looks much like the original's, so a toast says that the press worked. This
+  // screen is left only if all that's being typed will be here on return.
+  fn open_copy(copy_id: Str) {
+    if @is_changing_details or (@time_form is some(kind) and not keep_for_return(@notice, kind)) {
+      toasts.show(say(:copied_but_typing), kind: :success, duration: 10s)
+    } else {
+      toasts.show(say(:copied), kind: :success)
+      router.push("/board/{copy_id}")
+    }
+  }
+
   <NoticeHeader notice={@notice}>
     if @notice.stage is not :archived {
       <button class="ghost" on.click={@is_changing_details = true}>
         <Icon name={icons.tag}/>{say(:details)}
       </button>
     }
-    <CopyButton notice={@notice}/>
+    <CopyButton notice={@notice} on.copied={open_copy(value)}/>
   </NoticeHeader>
   if @is_changing_details {
     <DetailsEditor notice={@notice} on.close={@is_changing_details = false}/>
@@ -121,8 +133,7 @@ view NoticeScreen(id: Text) at "/board/{id}" in StaffLayout {
   <HistoryList id={id} newest={@notice.history}/>
 }
 
-// The copy's screen looks much like the original's, so a toast says that the press worked.
-view CopyButton(notice: Detail) {
+view CopyButton(notice: Detail, on.copied: Text) {
   live original = Original { id: notice.id, versions: notice.versions, topic: notice.details.topic }
 
   <button
@@ -130,8 +141,7 @@ view CopyButton(notice: Detail) {
     on.click={
       // allow(unchecked-edit): only a screen that's out of date is refused, and the copy opens.
       id = await Server.drafting.make_copy(Seen.of(@original))
-      toasts.show(say(:copied), kind: :success)
-      router.push("/board/{id}")
+      await on.copied(id)
     }
   >
     <Icon name={icons.copy_plus}/>{say(:make_copy)}

@@ -1,5 +1,7 @@
 // Where an editor sets a notice's times. The forms aren't dialogs, so that the pair stays in view.
+import browser
 import calls
+import form_state
 import icons { Icon }
 import messages
 import widgets/toasts
@@ -47,6 +49,26 @@ fn label_of(kind: TimeForm, notice: Detail) -> Text {
   })
 }
 
+// `typed` has the name and the text of each field that was changed.
+data LeftForm { kind: TimeForm, typed: List<(Text, Text)> }
+
+// By notice. They're only in memory, since a time that's being typed is never stored.
+var left_forms = Map<Text, LeftForm>()
+
+// Keeps the open form until its screen is next opened. Returns false if a time is half typed, since
+// no script can read that.
+pub fn keep_for_return(notice: Detail, kind: TimeForm) -> Bool {
+  var typed = List<(Text, Text)>()
+  for (name, saved) in [("up", notice.times.up), ("down", notice.times.down)] {
+    field = document.get_element_by_id("{name}-time")?.as<HTMLInputElement>() else continue
+    if field.validity.bad_input { return false }
+    if field.value != as_typed(saved) { typed.push((name, field.value)) }
+  }
+
+  @left_forms[notice.id] = LeftForm { kind, typed }
+  true
+}
+
 pub view TimeControls(notice: Detail, is_pair_showing: Bool, edit open: TimeForm?) {
   live decision = calls.deciding_on(notice.decision)
   live offered = TimeForm.all.filter(kind => is_offered(kind, notice))
@@ -58,8 +80,16 @@ pub view TimeControls(notice: Detail, is_pair_showing: Bool, edit open: TimeForm
     if @open is some(kind) and not @offered.has(kind) { @open = none }
   }
 
+  task bring_back_a_form_that_was_left {
+    left = @left_forms.swap_remove(notice.id) else return
+    if not @offered.has(left.kind) { return }
+    @open = left.kind
+    for (name, text) in left.typed { await form_state.enter("times", name, text) }
+  }
+
   if @open is some(kind) and @offered.has(kind) {
     <form
+      id="times"
       key={kind}
       aria-label={label_of(kind, notice)}
       data-never-store=""
@@ -110,6 +140,7 @@ view TimeFields(kind: TimeForm, notice: Detail) {
     if kind is :schedule {
       <Field
         label={say(:goes_up)}
+        id="up-time"
         name="up"
         type="datetime-local"
         value={as_typed(notice.times.up)}
@@ -119,6 +150,7 @@ view TimeFields(kind: TimeForm, notice: Detail) {
     }
     <Field
       label={if kind is :publish_until { say(:comes_down) } else { say(:may_come_down) }}
+      id="down-time"
       name="down"
       type="datetime-local"
       value={as_typed(notice.times.down)}
