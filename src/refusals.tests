@@ -1,11 +1,14 @@
 // Every refusal is in the page's language, whatever the browser's is.
+import json
 import test_tabs { BrowserTab, css, open_blank_tab }
 import server/scenarios { checkpoint, wait }
 import ./account { signed_in }
 import ./detail
-import ./helpers { agreed }
+import ./helpers { agreed, change_day, change_details, decision }
 import ./main { play }
-import ./people { invited }
+import ./invitations { accept, invite }
+import ./notice { Details }
+import ./people { id_of, invited }
 
 with scenarios, test_tabs
 
@@ -26,8 +29,9 @@ fn open_in(language: Str, name: Str, path: Str) -> BrowserTab {
 
 fn submit(tab: BrowserTab) { tab.click(css("form button.primary")) }
 
+// A field's message that has buttons is a question about someone else's change.
 fn refusals_on(tab: BrowserTab) -> List<Text> {
-  tab.texts(css(".field-error, .form-error, #notices, .empty h2"))
+  tab.texts(css(".field-error:not(:has(button)), .form-error, #notices, .empty h2"))
 }
 
 // Opens the form for a schedule, and leaves the focus in its first field.
@@ -90,5 +94,130 @@ test "case 5: People is refused in the page's language to anyone but an admin" {
   play(() => {
     _ = invited("ann", each(:officer, :translator, :editor))
     expect refusals_on(open_in(language, "ann", "/people")) == [message]
+  })
+}
+
+// ## Each source of refusals
+
+const catalog: Str = embed "../site/catalogs/cy.json"
+
+// Whether it's one of the catalog's sentences, on that language's side. No browser's own is.
+fn is_in(language: Str, refusal: Str) -> Bool {
+  json.decode<Map<Text, Text>>(catalog).any((key, welsh) => {
+    sentence = if language == "cy" { welsh } else { key.cut_text(": ").1 else key }
+    refusal.starts_with(sentence.replace("\{count\}", "8")) and sentence.ends_with(".")
+  })
+}
+
+// The browser's tests of a field, Stet's, the app's own, and those of Stet's accounts and server.
+type Mistake =
+  | empty_address
+  | half_an_address
+  | address_with_a_space
+  | address_that_is_taken
+  | address_that_is_huge
+  | short_password
+  | used_link
+  | half_a_date
+  | short_year_in_a_date
+  | short_year_in_a_time
+  | long_year_in_a_time
+  | time_that_has_passed
+  | blank_comment
+  | archiving_what_has_changed
+  | editing_what_has_changed
+  | withdrawing_what_was_accepted
+  | withdrawing_what_has_gone
+
+fn refused_for(mistake: Mistake, language: Str) -> BrowserTab {
+  admin = signed_in("admin")
+  (id, code) = (agreed(admin, admin), invite(admin, "gwen"))
+  tab = open_in(language, "admin", "/board/{id}")
+  match mistake {
+    :empty_address => invite_by_form(tab, "")
+    :half_an_address => invite_by_form(tab, "mair@")
+    :address_with_a_space => invite_by_form(tab, "mair jones@example.com")
+    :address_that_is_taken => invite_by_form(tab, "admin@example.com")
+    :address_that_is_huge => invite_by_form(tab, "{"m".repeat(3_000_000)}@example.com")
+    :short_password | :used_link => {
+      if mistake is :used_link { expect accept(code) }
+      tab.visit("/reset#{code}")
+      tab.type(css("[name=password]"), if mistake is :used_link { "a-password" } else { "a" })
+      submit(tab)
+    }
+    :half_a_date | :short_year_in_a_date => {
+      tab.click(if language == "cy" { "Pwnc a dyddiad" } else { "Topic and date" })
+      if mistake is :half_a_date {
+        tab.press_in(css("[type=date]"), "3")
+      } else {
+        tab.type(css("[type=date]"), "0027-03-22")
+      }
+
+      submit(tab)
+    }
+    :short_year_in_a_time => schedule_by_form(tab, "0027-03-22T09:00")
+    :long_year_in_a_time => schedule_by_form(tab, "20277-03-22T09:00")
+    :time_that_has_passed => schedule_by_form(tab, "2026-03-22T09:00")
+    :blank_comment => {
+      tab.type(css(".history textarea"), "\u{200b}")
+      tab.click(css(".history form > button"))
+    }
+    :archiving_what_has_changed => {
+      change_details(admin, id, Details { topic: :roads })
+      wait(2s)
+      tab.click(if language == "cy" { "Archifo" } else { "Archive" })
+    }
+    :editing_what_has_changed => {
+      tab.click(css(".pane.english button"))
+      tab.type(css("textarea.body"), "Bins go out on Sunday.")
+      change_day(admin, id, :english, "Monday", "Friday")
+      wait(2s)
+      submit(tab)
+    }
+    :withdrawing_what_was_accepted | :withdrawing_what_has_gone => {
+      tab.visit("/people")
+      tab.click(css("[aria-label*='gwen@']"))
+      tab.set_network(:late_request(2s))
+      tab.click(if language == "cy" { "Tynnu'r gwahoddiad yn ôl" } else { "Withdraw invitation" })
+      if mistake is :withdrawing_what_was_accepted {
+        expect accept(code)
+      } else {
+        admin.send(Server.people.withdraw(id_of(admin, "gwen")))
+      }
+
+      tab.set_network(:ok)
+    }
+  }
+
+  wait(5s)
+  tab
+}
+
+fn invite_by_form(tab: BrowserTab, address: Str) {
+  tab.visit("/people")
+  tab.type(css("[name=name]"), "Mair")
+  tab.paste(css("[name=email]"), address)
+  submit(tab)
+}
+
+fn schedule_by_form(tab: BrowserTab, up: Str) {
+  open_schedule(tab)
+  tab.type(css("[name=up]"), up)
+  submit(tab)
+}
+
+test "each kind of refusal is in the page's language, even once that has been changed" {
+  set_time_limit(4m)
+  mistake = Mistake.all[each(0..Mistake.all.size)]
+  (language, link, other) = each(("cy", "English", "en-GB"), ("en-GB", "Cymraeg", "cy"))
+  play(() => {
+    tab = refused_for(mistake, language)
+    expect not refusals_on(tab).is_empty()
+    for refusal in refusals_on(tab) { expect is_in(language, refusal) }
+
+    // A dialog covers the link.
+    if tab.count(css("dialog")) > 0 { return }
+    tab.click(link)
+    for refusal in refusals_on(tab) { expect is_in(other, refusal) }
   })
 }
