@@ -25,7 +25,7 @@ None.
 19. Copying changes nothing in the original, not even its history, and later work on either never changes the other.
 20. Visitors can't tell that a notice is a copy, or that it has been copied.
 21. Nobody joins by an invitation whose sender has since been disabled or has stopped being an admin. The one exception is an invitation from before senders were kept, which README.md describes.
-22. Changing the page's language changes only its words.
+22. Changing the page's language changes only its words, and every refusal on it is in that language. README.md gives the limits.
 23. Copying a notice loses nothing that was being typed on its screen.
 
 | Who | May |
@@ -62,6 +62,7 @@ None.
 - A notice's history is shown 50 entries at a time, newest first.
 - Dates and times are shown in UK time, wherever the reader is.
 - The app's own words follow the browser's language until the reader picks one. A notice is always shown in both, with the Welsh first.
+- A refusal that's showing goes when the language is changed, and the next press gives it in the new one.
 
 ### Copies
 - Any notice can be copied, including a copy and one that's public, scheduled, Ended or archived. The copy has the latest saved wording and topic, even if visitors see earlier ones, and is then like any other notice.

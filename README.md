@@ -4,7 +4,7 @@ A council's editorial board that keeps Welsh and English notices in step. Office
 
 A title, text, note or term is refused if it looks blank: that is, if it has only white space, control characters and Unicode's default ignorable characters, which include U+00AD, U+200B to U+200F, U+2060 and U+FEFF. That's the limit of the rule. Anything else counts as visible even if it's drawn as nothing, as the blank Braille pattern U+2800 is, and people's names aren't held to it.
 
-The app itself is in both languages too. Its own Welsh, in site/catalogs/cy.json and src/account_mail.stet, hasn't been read by a qualified translator.
+The app itself is in both languages too. Its own Welsh, in site/catalogs/cy.json and src/account_mail.stet, hasn't been read by a qualified translator. Its refusals are in the page's language, whatever the browser's is, except that the browser itself checks a form that's sent before the page's script has loaded. A change of language doesn't translate a toast, a question about a colleague's edit or a warning about a save that's already showing.
 
 ## Starting it
 

@@ -103,9 +103,13 @@ const catalog: Str = embed "../site/catalogs/cy.json"
 
 // Whether it's one of the catalog's sentences, on that language's side. No browser's own is.
 fn is_in(language: Str, refusal: Str) -> Bool {
+  // Stet words this one itself, and has "This isn't valid." for it in any other language.
+  if refusal.starts_with("This must be a date and time") { return language != "cy" }
+
+  words = refusal.strip_suffix(if language == "cy" { " Cau" } else { " Dismiss" }) else refusal
   json.decode<Map<Text, Text>>(catalog).any((key, welsh) => {
     sentence = if language == "cy" { welsh } else { key.cut_text(": ").1 else key }
-    refusal.starts_with(sentence.replace("\{count\}", "8")) and sentence.ends_with(".")
+    words == sentence.replace("\{count\}", "8")
   })
 }
 
@@ -218,6 +222,16 @@ test "each kind of refusal is in the page's language, even once that has been ch
     // A dialog covers the link.
     if tab.count(css("dialog")) > 0 { return }
     tab.click(link)
-    for refusal in refusals_on(tab) { expect is_in(other, refusal) }
+    expect refusals_on(tab).all(refusal => is_in(other, refusal))
+  })
+}
+
+test "a question about a colleague's edit still has to be answered after a change of language" {
+  play(() => {
+    tab = refused_for(:editing_what_has_changed, "en-GB")
+    tab.click("Cymraeg")
+    submit(tab)
+    expect tab.count(css(".field-error button")) == 2
+    expect signed_in("admin").open_tab(tab.address()).texts(css(".pane ins")) == ["Friday"]
   })
 }

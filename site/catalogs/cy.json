@@ -286,6 +286,10 @@
   "site/src/public_screens.Say.title: Public notices": "Hysbysiadau cyhoeddus",
   "site/src/public_screens.Say.topic: Topic": "Pwnc",
   "site/src/public_screens.Say.updated: Updated {day}": "Diweddarwyd {day}",
+  "site/src/refusals.Say.bad_date: Enter a full date.": "Rhowch ddyddiad llawn.",
+  "site/src/refusals.Say.bad_email: Enter an email address, such as name@example.com.": "Rhowch gyfeiriad e-bost, fel enw@example.com.",
+  "site/src/refusals.Say.bad_other: This isn't valid.": "Nid yw hyn yn ddilys.",
+  "site/src/refusals.Say.bad_time: Enter a full date and a time.": "Rhowch ddyddiad llawn ac amser.",
   "site/src/reset_screens.Say.back: Back": "Yn ôl",
   "site/src/reset_screens.Say.choose: Choose a password": "Dewiswch gyfrinair",
   "site/src/reset_screens.Say.forgot: Forgot your password?": "Wedi anghofio eich cyfrinair?",
@@ -378,6 +382,7 @@
   "text: Something went wrong.": "Aeth rhywbeth o'i le.",
   "text: Take this notice off the public page first.": "Tynnwch yr hysbysiad hwn oddi ar y dudalen gyhoeddus yn gyntaf.",
   "text: That account has been disabled.": "Mae'r cyfrif hwnnw wedi'i analluogi.",
+  "text: That account may be in use, so it can't be withdrawn.": "Efallai fod y cyfrif hwnnw'n cael ei ddefnyddio, felly ni ellir ei dynnu'n ôl.",
   "text: That account needs a code to sign in, and this page can't take one.": "Mae angen cod i fewngofnodi i'r cyfrif hwnnw, ac ni all y dudalen hon dderbyn un.",
   "text: That changed just as you pressed it, so nothing was done. Please check it and press again.": "Newidiodd hynny wrth i chi ei bwyso, felly ni wnaed dim. Gwiriwch ef a phwyswch eto.",
   "text: That could be two numbers. Write {whole} or {decimal}.": "Gallai hynny fod yn ddau rif. Ysgrifennwch {whole} neu {decimal}.",
@@ -418,6 +423,7 @@
   "text: There have been too many tries. Please wait a while, and try again.": "Bu gormod o ymgeisiau. Arhoswch ychydig, a rhowch gynnig arall arni.",
   "text: There's no such notice.": "Does dim hysbysiad o'r fath.",
   "text: There's nothing at this address.": "Does dim byd yn y cyfeiriad hwn.",
+  "text: There's nothing here.": "Does dim byd yma.",
   "text: These couldn't be put back:": "Nid oedd modd rhoi'r rhain yn ôl:",
   "text: This browser is too old for this page, so parts of it may not work.": "Mae'r porwr hwn yn rhy hen i'r dudalen hon, felly efallai na fydd rhannau ohoni'n gweithio.",
   "text: This changed to “{text}” while you were editing.": "Newidiodd hyn i “{text}” tra oeddech yn golygu.",
@@ -457,6 +463,7 @@
   "text: What you had typed here has been put back.": "Mae'r hyn a deipioch yma wedi'i roi'n ôl.",
   "text: You aren't allowed to do that.": "Does gennych chi ddim hawl i wneud hynny.",
   "text: You don't have enough storage left for that.": "Does gennych chi ddim digon o le storio ar ôl ar gyfer hynny.",
+  "text: You don't have permission to do that.": "Does gennych chi ddim caniatâd i wneud hynny.",
   "text: You no longer have this job.": "Nid yw'r dasg hon gennych mwyach.",
   "text: You removed a row.": "Rydych wedi dileu rhes.",
   "text: You sign in with your organization's account, so you can't add another way to sign in.": "Rydych yn mewngofnodi gyda chyfrif eich sefydliad, felly ni allwch ychwanegu ffordd arall o fewngofnodi.",
@@ -468,5 +475,6 @@
   "text: Your earlier try was saved, so this one wasn't sent. Please check.": "Cadwyd eich ymgais gynharach, felly ni anfonwyd hon. Gwiriwch.",
   "text: Your last change may not have been saved before you left. Please check.": "Efallai na chadwyd eich newid diwethaf cyn i chi adael. Gwiriwch.",
   "text: Your last change wasn't saved before you left.": "Ni chadwyd eich newid diwethaf cyn i chi adael.",
+  "text: the request is too large": "Mae'r cais yn rhy fawr.",
   "text: {reason} An earlier try may have been saved, so please check.": "{reason} Efallai fod ymgais gynharach wedi'i chadw, felly gwiriwch."
 }

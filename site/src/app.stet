@@ -13,6 +13,7 @@ import ./job_screen
 import ./notice_screen
 import ./people_screen
 import ./public_screens
+import ./refusals
 import ./reset_screens
 import ./sign_in { SignInForm }
 
