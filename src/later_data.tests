@@ -1,14 +1,22 @@
 // Starts the server on test/later_data, which a later release than old_data.tests' saved. It didn't
 // keep an invitation's sender, and took a title with a line break. An earlier admin did the work.
-import test_tabs
+import calls { Edit }
 import server/scenarios { anonymous, checkpoint, move_clock }
+import ../share/wording { Pair, Wording }
 import ./account { signed_in }
-import ./helpers { utc }
+import ./detail
+import ./drafting
+import ./helpers {
+  confirmation, copied, decision, editor, officer, seen_by_visitors, translator, utc,
+}
 import ./invitations { accept, invite }
 import ./main { play_on }
 import ./people { id_of, invited }
+import ./publishing
+import ./titles { one_line }
+import ./translating
 
-with scenarios, test_tabs
+with scenarios
 
 const header: [u8] = embed "../test/later_data/state.0"
 const journal: [u8] = embed "../test/later_data/state.1"
@@ -39,5 +47,59 @@ test "it has a sender once it's sent again" {
     code = invite(ann, "gwen")
     signed_in("admin").send(Server.people.set_disabled(ann_id, true))
     expect not accept(code)
+  })
+}
+
+// Published with U+2028 in its English title.
+const public_id = "6abd0d0892091738d7"
+
+// Drafted with U+000B in its English title, and waiting for its Welsh.
+const waiting_id = "7d44157ca3fe96b13e"
+
+fn closure(between: Str, day: Str = "Monday") -> Wording {
+  Wording { title: "Road closure{between}Mill Bridge", body: "Closed on {day}." }
+}
+
+const in_welsh = Wording { title: "Cau ffordd Pont y Felin", body: "Ar gau ddydd Llun." }
+
+test "case 7: an old title with a line break stays up, and is corrected before an edit or a copy" {
+  play_on_later_data(() => {
+    (owen, saved) = (officer(), closure("\u{2028}"))
+    up = seen_by_visitors(public_id)
+    expect up?.pair == Pair { welsh: in_welsh, english: saved }
+    before = owen.send(Server.detail.get(public_id))
+    expect copied(owen, each(public_id, waiting_id)) fails e
+      and e.message
+        == "A title is one line, and this notice's isn't. Correct that before you copy it."
+    text_alone = Edit.of(some(saved), some(closure("\u{2028}", "Friday")))
+    expect owen.send(Server.drafting.revise(public_id, :english, text_alone)) fails e
+      and e.message == one_line
+    expect owen.send(Server.detail.get(public_id)) == before
+
+    corrected = closure(" ", "Friday")
+    _ = owen.send(
+      Server.drafting.revise(public_id, :english, Edit.of(some(saved), some(corrected)))
+    )
+    expect owen.send(Server.detail.get(public_id)).stage is :into_welsh
+    expect seen_by_visitors(public_id) == up
+    expect owen.send(Server.detail.get(copied(owen, public_id))).texts.english == corrected
+  })
+}
+
+test "such a title can be translated from and published, and is corrected when translated into" {
+  play_on_later_data(() => {
+    (tesni, elin) = (translator(), editor())
+    typed = Pair { welsh: in_welsh, english: closure("\u{b}") }
+    tesni.send(Server.translating.confirm(waiting_id, confirmation(0, 1, typed)))
+    elin.send(Server.publishing.publish(decision(elin, waiting_id)))
+    expect seen_by_visitors(waiting_id)?.pair == typed
+
+    welsh = Wording { ..in_welsh, body: "Ar gau ddydd Llun nesaf." }
+    _ = elin.send(Server.drafting.revise(waiting_id, :welsh, Edit.of(some(in_welsh), some(welsh))))
+    as_it_was = confirmation(2, 1, Pair { ..typed, welsh })
+    expect tesni.send(Server.translating.confirm(waiting_id, as_it_was)) fails e
+      and e.message == one_line
+    corrected = confirmation(2, 1, Pair { welsh, english: closure(" ") })
+    tesni.send(Server.translating.confirm(waiting_id, corrected))
   })
 }
