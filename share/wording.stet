@@ -28,6 +28,10 @@ pub fn looks_blank(text: Str) -> Bool {
   )
 }
 
+pub fn is_one_line(text: Str) -> Bool {
+  text.chars.all(char => char is not '\u{a}'..='\u{d}' | '\u{85}' | '\u{2028}' | '\u{2029}')
+}
+
 // A form shows the message that follows each `where`.
 pub type Title = Text
   where has_words(it, 150) and not it.has('\n'), "Enter a title of up to 150 characters."

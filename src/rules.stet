@@ -1,6 +1,6 @@
 // How one notice may change, from what it `was` to what it is `now`. `State.rules` holds every
 // change to these. They read the fields themselves, so that they don't share a slip in notice.stet.
-import ../share/wording { Note, Pair, looks_blank }
+import ../share/wording { Note, Pair, is_one_line, looks_blank }
 import ./blank { has_blank_part }
 import ./history { Entry, Event }
 import ./notice { Details, Notice, Side }
@@ -116,6 +116,10 @@ pub fn gives_details(entry: Entry, was: Details?, now: Details) -> Bool {
 pub fn has_nothing_blank(entry: Entry) -> Bool {
   not (entry.note is some(note) and looks_blank(note))
     and entry.changes.all(change => not has_blank_part(change.after))
+}
+
+pub fn has_one_line_titles(entry: Entry) -> Bool {
+  entry.changes.all(change => is_one_line(change.after.title))
 }
 
 // ## Copies

@@ -350,6 +350,12 @@ pub State is saved_state.Stored {
     kept_visible = tx.keeps_rule("nothing new looks blank", are_visible)
     proved require kept_visible
 
+    are_lines =
+      all_entries(reader, before, after, (_, entry, _, _) => { rules.has_one_line_titles(entry) })
+
+    kept_lines = tx.keeps_rule("a new title is one line", are_lines)
+    proved require kept_lines
+
     by_translators = terms.all_changes(before.terms, (_, _, _) => role.may(:translate))
     kept_glossary = tx.keeps_rule("only a translator changes the glossary", by_translators)
     proved require kept_glossary

@@ -424,6 +424,17 @@ test "only a translator changes the glossary" {
     == "only a translator changes the glossary"
 }
 
+test "a new title is one line" {
+  was = edited_in([])
+  var now = copy was, in_text = copy was
+  (language, text) = (each(Language.welsh, Language.english), each("a\u{b}b", "a\u{2029}"))
+  now.revise(language, Wording { title: text, body: "a" })
+  in_text.revise(language, words(text))
+  expect broken_by(was, now, event: :edited) == "a new title is one line"
+  expect broken_by(was, in_text, event: :edited) == ""
+  expect broken_with(entry_for(:commented), now, now) == ""
+}
+
 test "nothing new looks blank" {
   (was, rule) = (edited_in([]), "nothing new looks blank")
   var now = copy was
