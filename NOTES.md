@@ -40,9 +40,9 @@ None.
 - Nobody joins without an invitation.
 - When an admin is disabled or given another role, each unused invitation that they were the last to send is withdrawn, whatever role it gives. Enabling or promoting them doesn't bring it back, but any admin can invite that address afresh. People who have accepted keep their accounts.
 - An account has no lower limit on saves than Stet's own, which README.md gives, since staff are invited and an admin can disable them.
-- A title is one line of up to 150 characters, and a text has up to 4,000.
+- A title is one line of up to 150 characters, and a text has up to 4,000. A title with any of U+000A to U+000D, U+0085, U+2028 or U+2029 is refused, and a text may have them all.
 - A title, text, comment, reconciliation note or glossary term that looks blank is refused, as an empty one is. README.md says which characters count. Among visible ones they're kept.
-- A blank title or text that an earlier release saved has to be corrected whenever its language is next edited or translated into. Until then it can still be translated from, and published, but its notice can't be copied.
+- A blank title or text that an earlier release saved, or a title with a line break, has to be corrected whenever its language is next edited or translated into. Until then it can still be translated from, and published, but its notice can't be copied.
 - Saving a text as it already is doesn't count as an edit.
 - A translator's update in a job isn't an edit, and is saved with the confirmation. Any other change of wording is one, whoever makes it, so a translator who edits the second language outside the job has edited both sides.
 - Undoing an edit doesn't close its job.

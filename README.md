@@ -38,17 +38,17 @@ The proofs are about the server, and none covers the page. They take Stet's stor
 - Each entry says who acted and when, and gives any change of wording, topic, date or times, before and after (13, 18). One that a timer made names the editor who set it, and when it was due.
 - An entry says that wording was written, confirmed or reconciled just when it was. The same goes for a notice being copied, published, taken down, archived or restored.
 - A topic or a date changes only when someone saves a new one, or Publish clears the date (7).
-- No new wording, comment, reconciliation note or glossary term looks blank.
+- No new wording, comment, reconciliation note or glossary term looks blank. No new title has a line break.
 - Only a translator changes the glossary, and only an admin sets someone else's name.
 - Whoever is recorded as an invitation's sender is the admin who made that change.
 
 A new release checks only two of these on what an earlier one saved: that archived notices are off the public page, and the point that begins "A scheduled notice has no job".
 
 **Of what each request does,** whatever it sends and however old the sender's screen is (src/promises.stet).
-- A translator can't confirm if either language has changed since the server sent it to them (4). A confirmation saves the pair that they sent. It's otherwise refused only if there's no job, it has blank text, or it would break rule 5, 6 or 11.
-- An edit is accepted just when it began from the saved wording, doesn't look blank, and isn't to an archived notice. It saves what was typed, and leaves the other language alone (7).
+- A translator can't confirm if either language has changed since the server sent it to them (4). A confirmation saves the pair that they sent. It's otherwise refused only if there's no job, it has blank text or a title with a line break, or it would break rule 5, 6 or 11.
+- An edit is accepted just when it began from the saved wording, doesn't look blank, has a title of one line, and isn't to an archived notice. It saves what was typed, and leaves the other language alone (7).
 - A new topic or date is saved only over the one that its sender saw, and Publish clears only a date that the editor was sent (7).
-- Copy is accepted just when the sender had the notice's latest edit and topic, and no title or text looks blank. The copy has that wording and topic, and is ready just if the original has no job.
+- Copy is accepted just when the sender had the notice's latest edit and topic, no title or text looks blank, and each title is one line. The copy has that wording and topic, and is ready just if the original has no job.
 - Copying changes no other notice or history, and nothing on the public page (19, 20). That a draft or a copy never replaces another notice is checked on every call.
 - No other work on a notice, by the staff or a timer, changes another notice, its history or what visitors see of it (19).
 - An editor can publish, take down or change a time only if they were sent the notice as it now stands, and its time to come down hasn't passed. Take down then always works on a public notice, and so does a plain Publish if there's an agreed pair or a topic to put up.
@@ -72,7 +72,7 @@ On the server:
 - That the public list misses no published notice, counts only those that are up, and says which are updates. That visitors can't tell a time to come down in advance.
 - Searching, ordering, "needed by" dates, and that the board's cards carry the right stage.
 - That the timers do run, within a minute and after a restart.
-- Which characters count as blank.
+- Which characters count as blank, and which as line breaks.
 - That a fair draft, change of topic, comment, archiving or restoring is accepted, and that the last two are refused from a screen that's out of date.
 - That a fair time, including one for "Publish until…", is accepted and saved as it was typed, reading it by the UK's clocks, the mark on a cancelled schedule, and which notices are Scheduled or Ended.
 - That a copy's history begins with just one entry, which links to the original, and that a published copy looks to visitors like any new notice (20).

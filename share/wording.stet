@@ -32,9 +32,12 @@ pub fn is_one_line(text: Str) -> Bool {
   text.chars.all(char => char is not '\u{a}'..='\u{d}' | '\u{85}' | '\u{2028}' | '\u{2029}')
 }
 
-// A form shows the message that follows each `where`.
+// A form shows the message that follows each `where`. An earlier release saved titles with the
+// other line breaks, so the server refuses those, unless the title is being refused here anyway.
 pub type Title = Text
-  where has_words(it, 150) and not it.has('\n'), "Enter a title of up to 150 characters."
+  where not it.has('\n') and (is_one_line(it) or has_words(it, 150)),
+    "A title is one line. Take out the line break.",
+    has_words(it, 150), "Enter a title of up to 150 characters."
 
 pub type Body = Text where has_words(it, 4_000), "Enter a text of up to 4,000 characters."
 

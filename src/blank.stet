@@ -1,14 +1,18 @@
-// Text that looks blank. The saved types can't rule it out, since an early release saved some,
-// which has to open and be corrected.
+// Text that looks blank, and titles with a line break. The saved types can't rule those out, since
+// earlier releases saved some, which have to open and be corrected.
 import calls
-import ../share/wording { Wording, looks_blank }
+import ../share/wording { Wording, is_one_line, looks_blank }
 
 pub fn has_blank_part(wording: Wording) -> Bool {
   looks_blank(wording.title) or looks_blank(wording.body)
 }
 
-// These give the message that an empty one gets from its type, which a form shows at `field`.
+// These give the message that the type would, which a form shows at `field`.
 pub fn check_wording(wording: Wording, field: Str) {
+  if not is_one_line(wording.title) {
+    fail calls.invalid("A title is one line. Take out the line break.", field: "{field}.title")
+  }
+
   refuse_if_blank(wording.title, "Enter a title of up to 150 characters.", "{field}.title")
   refuse_if_blank(wording.body, "Enter a text of up to 4,000 characters.", "{field}.body")
 }

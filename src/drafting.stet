@@ -2,7 +2,7 @@
 import calls { Edit, Seen }
 import server/backend { Tx, User }
 import ../share/topics { Topic }
-import ../share/wording { Language, Note, Versions, Wording }
+import ../share/wording { Language, Note, Versions, Wording, is_one_line }
 import ./access
 import ./blank
 import ./council_time
@@ -44,15 +44,23 @@ export mutation make_copy(user: User, edit db: State, edit tx: Tx, seen: Seen<Or
     fail calls.invalid("This notice has a blank title or text. Correct that before you copy it.")
   }
 
+  if has_broken_title(saved.welsh) or has_broken_title(saved.english) {
+    fail calls.invalid("A title is one line, and this notice's isn't. Correct that before you copy it.")
+  }
+
   id = new_notice_id(db, edit tx)
   copied = Notice.copied(tx.user_id, original_id, saved)
   saving.save_content(edit db, edit tx, user, id, copied, :copied)
   id
 }
 
-// Only an early release can have saved such a text.
+// Only an earlier release can have saved either of these.
 fn is_blank(side: Side) -> Bool {
   side.wording is some(wording) and blank.has_blank_part(wording)
+}
+
+fn has_broken_title(side: Side) -> Bool {
+  side.wording is some(wording) and not is_one_line(wording.title)
 }
 
 // Visitors will see the id, so it leaves out the 14 digits that say when it was made.

@@ -5,7 +5,7 @@
 import calls { Edit, Seen }
 import zone { LocalTime }
 import server/backend { Now, Staff, Tx, User }
-import ../share/wording { Language, Note, Texts, Wording, looks_blank }
+import ../share/wording { Language, Note, Texts, Wording, is_one_line, looks_blank }
 import ./blank
 import ./detail
 import ./drafting { NewNotice, Original }
@@ -39,6 +39,10 @@ spec fn is_later(db: State, earlier: State, id: Str) -> Bool {
 
 spec fn texts(db: State, id: Str) -> Texts {
   Texts { welsh: db.stored(id)?.welsh.wording, english: db.stored(id)?.english.wording }
+}
+
+spec fn may_be_saved(wording: Wording) -> Bool {
+  not blank.has_blank_part(wording) and is_one_line(wording.title)
 }
 
 // ## Officers
@@ -80,7 +84,7 @@ pub fn an_edit_is_accepted_just_when_it_began_from_the_saved_words(
     and not was.is_archived
     and sent.stand_in().was == was.side(language).wording
     and sent.stand_in().now is some(typed)
-    and not blank.has_blank_part(typed)
+    and may_be_saved(typed)
 
   _ = drafting.revise(user, edit db, edit tx, id, language, sent) catch _ {
     return proof_only(not is_fit)
@@ -165,8 +169,8 @@ pub fn a_confirmation_is_accepted_just_when_fit(
     and db.stored(id) is some(was)
     and not was.is_archived
     and was.accepts(sent)
-    and not (was.english.is_edited and blank.has_blank_part(sent.pair.welsh))
-    and not (was.welsh.is_edited and blank.has_blank_part(sent.pair.english))
+    and (not was.english.is_edited or may_be_saved(sent.pair.welsh))
+    and (not was.welsh.is_edited or may_be_saved(sent.pair.english))
     and not (sent.reconciliation is some(note) and looks_blank(note))
 
   translating.confirm(user, edit db, edit tx, id, sent) catch _ { return proof_only(not is_fit) }
@@ -472,9 +476,9 @@ pub fn a_timer_does_just_what_is_due(edit db: State, edit tx: Tx, id: Text) -> P
 
 // ## Copies
 
-spec fn has_blank_text(notice: Notice) -> Bool {
+spec fn needs_correcting(notice: Notice) -> Bool {
   any language: Language {
-    notice.side(language).wording is some(wording) and blank.has_blank_part(wording)
+    notice.side(language).wording is some(wording) and not may_be_saved(wording)
   }
 }
 
@@ -490,7 +494,7 @@ pub fn a_copy_is_accepted_just_when_fit(
   spec is_fit = db.stored(sent.value.id) is some(saved)
     and sent.value.versions == saved.versions()
     and sent.value.topic == saved.details.topic
-    and not has_blank_text(saved)
+    and not needs_correcting(saved)
 
   _ = drafting.make_copy(user, edit db, edit tx, sent) catch _ { return proof_only(not is_fit) }
   proof_only(is_fit)

@@ -20,7 +20,7 @@ export mutation confirm(
 ) {
   access.permit(tx, :translate)
   var saved = access.notice_to_work_on(db, user, id)
-  if saved.job() is some(job) { check_nothing_blank(job, confirmation) }
+  if saved.job() is some(job) { check_what_was_typed(job, confirmation) }
   spec was = saved
   saved.confirm(tx.user_id, confirmation)
   note = saved.agreement?.reconciliation
@@ -32,8 +32,8 @@ export mutation confirm(
   saving.save_content(edit db, edit tx, user, id, saved, event, note: note)
 }
 
-// A source that an early release saved may look blank, but the translator can't change that.
-fn check_nothing_blank(job: Job, confirmation: Confirmation) {
+// A source that an earlier release saved may not pass, but the translator can't change that.
+fn check_what_was_typed(job: Job, confirmation: Confirmation) {
   if job.may_change(:welsh) { blank.check_wording(confirmation.pair.welsh, "welsh") }
   if job.may_change(:english) { blank.check_wording(confirmation.pair.english, "english") }
   if confirmation.reconciliation is some(note) { blank.check_note(note, "reconciliation") }

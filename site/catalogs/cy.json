@@ -334,6 +334,8 @@
   "text: A password has to be 1 to 4,096 bytes.": "Rhaid i gyfrinair fod rhwng 1 a 4,096 beit.",
   "text: A service that this site needs isn't available. Please try again.": "Nid yw gwasanaeth sydd ei angen ar y wefan hon ar gael. Rhowch gynnig arall arni.",
   "text: A term needs a word in each language.": "Mae angen gair yn y ddwy iaith ar gyfer term.",
+  "text: A title is one line, and this notice's isn't. Correct that before you copy it.": "Un llinell yw teitl, ond mae toriad llinell yn nheitl yr hysbysiad hwn. Cywirwch hynny cyn ei gopïo.",
+  "text: A title is one line. Take out the line break.": "Un llinell yw teitl. Tynnwch y toriad llinell.",
   "text: A translation can't change the text that it's made from.": "Ni all cyfieithiad newid y testun gwreiddiol.",
   "text: A translator has to confirm the latest wording first.": "Rhaid i gyfieithydd gadarnhau'r geiriad diweddaraf yn gyntaf.",
   "text: Another tab is sending this.": "Mae tab arall yn anfon hwn.",
