@@ -10,7 +10,7 @@ The app itself is in both languages too. Its own Welsh, in site/catalogs/cy.json
 
     ADMIN_EMAIL=you@example.com ADMIN_PASSWORD=a-long-password stet run --watch
 
-The public page is at http://127.0.0.1:8081, and Staff leads to the board. The admin can do every step, and invites the others from People. Admins can demote or disable each other, which withdraws the other's unused invitations. `stet run` prints each invitation in place of mailing it. It needs Node 22.15 or later, and test/large.py needs Python.
+The public page is at http://127.0.0.1:8081, and Staff leads to the board. The admin can do every step, and invites the others from People. Admins can demote or disable each other, which withdraws the other's unused invitations. `stet run` prints each invitation in place of mailing it. It needs Node 22.15 or later, and the scripts in test/ need Python.
 
     stet test     # add --scripts to run the built server too
     stet prove
@@ -40,7 +40,7 @@ The proofs are about the server, and none covers the page. They take Stet's stor
 - A topic or a date changes only when someone saves a new one, or Publish clears the date (7).
 - No new wording, comment, reconciliation note or glossary term looks blank. No new title has a line break.
 - Only a translator changes the glossary, and only an admin sets someone else's name.
-- Whoever is recorded as an invitation's sender is the admin who made that change.
+- Only an admin is recorded as an invitation's sender, and only by their own request.
 
 A new release checks only two of these on what an earlier one saved: that archived notices are off the public page, and the point that begins "A scheduled notice has no job".
 
@@ -66,7 +66,7 @@ These cover today's routes. A new one can't change wording, an agreement, a topi
 - A published notice can be read at its own address until its time to come down, and from then on neither query sends it (15). A page that's already open can go on showing it.
 
 ## What's only tested
-Everything on the page. That includes showing what it was sent, marking what has changed, sending back the versions that were read, allowing Publish only while the pair is on the screen, and asking before it publishes a scheduled notice.
+Everything on the page. That includes showing what it was sent, marking what has changed, sending back the versions that were read, allowing Publish only while the pair is on the screen, asking before it publishes a scheduled notice, what a change of language does and the language of its refusals (22), and keeping what's being typed through Copy (23).
 
 On the server:
 - That the public list misses no published notice, counts only those that are up, and says which are updates. That visitors can't tell a time to come down in advance.
@@ -81,7 +81,7 @@ On the server:
 - Taking jobs, the glossary's contents, accounts, and keeping visitors and disabled accounts out of the staff's routes.
 - That the sign-in and password forms don't show who has an account, and that a notice's id doesn't show when it was drafted.
 
-The tests compare generated runs of work, copies, waits and outages with a plain model (src/routes.tests), and all that a visitor is sent with and without unpublished work (src/access.tests). They try runs of events on an open job screen, and of presses on an editor's, and compare what a notice's screen marks with what visitors get. They cover races in a few orders each, lost replies and crashes, and run 2,000 notices through the built server. src/scheduling.tests follows notices through their set times, on a simulated clock, and src/copying.tests follows copies. src/invitations.tests compares runs of changes to accounts with a model of its own.
+The tests compare generated runs of work, copies, waits and outages with a plain model (src/routes.tests), and all that a visitor is sent with and without unpublished work (src/access.tests). They try runs of events on an open job screen, and of presses on an editor's, and compare what a notice's screen marks with what visitors get. They cover races in a few orders each, lost replies and crashes, and run 2,000 notices and 2,000 invitations through the built server. src/scheduling.tests follows notices through their set times, on a simulated clock, and src/copying.tests follows copies. src/invitations.tests compares runs of changes to accounts with a model of its own.
 
 ## Finding your way
 - src/notice.stet is how a notice changes, and src/state.stet with src/rules.stet is what every change is held to. src/access.stet and src/roles.stet say who may do what. src/publishing.stet sets a notice's times, and src/timers.stet carries them out.

@@ -1,12 +1,14 @@
 #!/usr/bin/env python3
 """Fills the built server with years of notices and one of the largest size, and reads them back."""
-import http.client, json, os, socket, subprocess, time, uuid
+import http.client, json, os, re, socket, subprocess, time, uuid
 
 NOTICES = 2000
+INVITATIONS = 2000
 
 
 def start(port):
     settings = {"PORT": str(port), "ADMIN_EMAIL": "admin@example.com", "ADMIN_PASSWORD": "a-password"}
+    settings |= {"SMTP": "log", "SITE_URL": "https://app.example"}
     server = subprocess.Popen([os.environ["PROGRAM"]], env=os.environ | settings, stderr=open("log", "a"))
     for _ in range(300):
         try:
@@ -114,6 +116,27 @@ def check(port):
         assert (made["stage"], made["texts"]) == (stage, was["texts"])
         assert [item["original_id"] for item in made["history"]["items"]] == [original]
         assert admin.call("detail/get", id=original) == was
+
+    check_invitations(port, admin)
+
+
+def first_mailed_code():
+    for _ in range(300):
+        if link := re.search(r"/reset#(\w+)", open("log").read()):
+            return link[1]
+        time.sleep(0.1)
+    raise SystemExit("no link was mailed")
+
+
+def check_invitations(port, admin):
+    ann = Client(port)
+    admin.call("people/invite", name="Ann", email="ann@example.com", role="admin")
+    ann.call("reset/set_password", code=first_mailed_code(), password="a-password")
+    ann.call("account/sign_in", email="ann@example.com", password="a-password")
+    for number in range(INVITATIONS):
+        ann.call("people/invite", name="🐉" * 100, email=f"{number}@example.com", role="admin")
+    admin.timed("people/set_disabled", id=ann.call("account/me")["id"], is_disabled=True)
+    assert [person["name"] for person in admin.call("people/list")] == ["Admin", "Ann"]
 
 
 def run(scene):
