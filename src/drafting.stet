@@ -45,7 +45,9 @@ export mutation make_copy(user: User, edit db: State, edit tx: Tx, seen: Seen<Or
   }
 
   if has_broken_title(saved.welsh) or has_broken_title(saved.english) {
-    fail calls.invalid("A title is one line, and this notice's isn't. Correct that before you copy it.")
+    fail calls.invalid(
+      "A title is one line, and this notice's isn't. Correct that before you copy it."
+    )
   }
 
   id = new_notice_id(db, edit tx)
