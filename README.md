@@ -77,7 +77,7 @@ On the server:
 - That a fair time, including one for "Publish until…", is accepted and saved as it was typed, reading it by the UK's clocks, the mark on a cancelled schedule, and which notices are Scheduled or Ended.
 - That a copy's history begins with just one entry, which links to the original, and that a published copy looks to visitors like any new notice (20).
 - That every entry of a long history is on one of its pages, and is sent as it was saved. That an entry tells a draft from an edit, and what it says of comments and taken jobs.
-- That what an earlier release saved still opens and can be corrected (14). src/old_data.tests and src/later_data.tests start the server on what two of them wrote.
+- That what an earlier release saved still opens and can be corrected (14). src/saved_blank_text.tests and src/saved_invitations_and_line_breaks.tests start the server on what two of them wrote.
 - Taking jobs, the glossary's contents, accounts, and keeping visitors and disabled accounts out of the staff's routes.
 - That the sign-in and password forms don't show who has an account, and that a notice's id doesn't show when it was drafted.
 

@@ -194,7 +194,7 @@ fn public_bridge() -> Office {
   office
 }
 
-test "case 1: an officer copies a public notice once, whatever the network does" {
+test "an officer copies a public notice once, whatever the network does" {
   play(() => {
     Office { owen, mair, id, .. } = public_bridge()
     was = owen.send(Server.detail.get(id))
@@ -237,7 +237,7 @@ fn replace_in(tab: BrowserTab, fields: [Str], from: Str, to: Str) {
   for field in fields { tab.type(field, tab.value(field).replace(from, to)) }
 }
 
-test "case 2: a copy's job marks only what changed, and it's published as a new notice" {
+test "a copy's job marks only what changed, and it's published as a new notice" {
   play(() => {
     Office { mair, tesni, elin, id, .. } = public_bridge()
     tab = mair.open_tab("/board/{id}")
@@ -280,7 +280,7 @@ test "case 2: a copy's job marks only what changed, and it's published as a new 
   })
 }
 
-test "case 3: a copy of an Ended notice, archived or not, is ready, and can be scheduled" {
+test "a copy of an Ended notice, archived or not, is ready, and can be scheduled" {
   play(() => {
     office = office_with(sample.bins, :waste)
     Office { tesni, elin, id, .. } = copy office
@@ -313,7 +313,7 @@ test "case 3: a copy of an Ended notice, archived or not, is ready, and can be s
   })
 }
 
-test "case 4: a copy can be copied, and an edit to it changes neither of the others" {
+test "a copy can be copied, and an edit to it changes neither its original nor its own copy" {
   play(() => {
     Office { owen, elin, id, .. } = office_with(sample.bins, :waste)
     change_details(owen, id, by_22_march(:waste))
@@ -331,7 +331,7 @@ test "case 4: a copy can be copied, and an edit to it changes neither of the oth
   })
 }
 
-test "case 5: nothing is copied for a visitor, from nowhere, or from a screen that's out of date" {
+test "nothing is copied for a visitor, from nowhere, or from a screen that's out of date" {
   play(() => {
     Office { owen, mair, tesni, id, .. } = public_bridge()
     seen = original(owen, id)
@@ -366,7 +366,7 @@ test "a change that the screen already shows doesn't stop Copy" {
   })
 }
 
-test "typing that hasn't been saved stays with the original" {
+test "after Copy, an edit that hasn't been saved stays with the original" {
   play(() => {
     owen = officer()
     id = agreed(owen, translator())
@@ -468,7 +468,7 @@ test "a time that's half typed is still there after Copy" {
 }
 
 // The copy's own button comes up under the pointer, and no notice can be deleted.
-test "a double click makes one copy" {
+test "a double click on Copy makes one copy" {
   play(() => {
     owen = officer()
     owen.open_tab("/board/{drafted(owen)}").double_click("Copy")

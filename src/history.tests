@@ -21,7 +21,7 @@ pub fn newest_entry(tab: BrowserTab) -> List<Text> {
 
 fn roads_by(day: Str) -> Details { Details { topic: :roads, needed_by: time.Date.parse(day) } }
 
-test "an entry gives the old and the new topic and date, and Publish the date that it cleared" {
+test "the history gives the old and the new topic and date, and the date that Publish cleared" {
   play(() => {
     (owen, elin) = (officer(), editor())
     id = drafted(owen)
@@ -54,7 +54,7 @@ test "an entry gives the old and the new topic and date, and Publish the date th
   })
 }
 
-test "an entry gives a date that was removed, or a topic alone" {
+test "the history gives a date that was removed, or a topic alone" {
   play(() => {
     owen = officer()
     id = drafted(owen)
@@ -72,7 +72,7 @@ test "an entry gives a date that was removed, or a topic alone" {
   })
 }
 
-test "an entry gives each time that's set, moved, cancelled or dropped" {
+test "the history gives each time that's set, moved, cancelled or dropped" {
   play(() => {
     elin = editor()
     id = agreed(officer(), translator())

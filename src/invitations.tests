@@ -39,7 +39,7 @@ fn names_in_people(admin: TestClient) -> List<Text> {
   admin.send(Server.people.list()).map(it => it.name)
 }
 
-test "case 1: a disabled admin's invitations end for good, and can be sent afresh" {
+test "a disabled admin's invitations end for good, and can be sent afresh" {
   play(() => {
     (admin, (ann, ann_id)) = (signed_in("admin"), invited("Ann", :admin))
     (spares, gwens) = (invite(ann, "spare", :admin), invite(ann, "gwen"))
@@ -58,7 +58,7 @@ test "case 1: a disabled admin's invitations end for good, and can be sent afres
   })
 }
 
-test "case 2: a demotion ends just the unused invitations that the admin was the last to send" {
+test "a demotion ends just the unused invitations that the admin was the last to send" {
   play(() => {
     (admin, (ann, ann_id)) = (signed_in("admin"), invited("Ann", :admin))
     (gwens, _, ifans) = (invite(ann, "gwen"), invite(ann, "huw"), invite(ann, "ifan"))
@@ -207,7 +207,7 @@ test "after any changes to accounts, a link works only if its sender has been an
   play(() => compare_with_model(two_invitations(roles.0, roles.1) + steps))
 }
 
-test "that holds for each way to change an admin, whatever has become of their invitation" {
+test "however an admin and their invitation are changed, its link works only if they've stayed an admin" {
   set_time_limit(2m)
   to_invitation: List<Step> = [
     :restart,

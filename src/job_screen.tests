@@ -65,7 +65,7 @@ test "a job into English offers only the English, which can be confirmed as it s
   })
 }
 
-test "an edit made meanwhile is refused until it's read, even after a reload" {
+test "a confirmation is refused until an edit made meanwhile is read, even after a reload" {
   play(() => {
     (owen, id, tab) = job_under_way()
     change_day(owen, id, :english, "Tuesday", "Friday")
@@ -86,7 +86,7 @@ test "an edit made meanwhile is refused until it's read, even after a reload" {
   })
 }
 
-test "an edit that comes before the first keystroke has to be read too" {
+test "a translator has to read an edit that comes before their first keystroke" {
   play(() => {
     (owen, tesni) = (officer(), translator())
     id = agreed(owen, tesni)
@@ -113,7 +113,7 @@ test "an edit is shown whole if the wording that was read has left the history's
   })
 }
 
-test "reading one edit doesn't excuse the next" {
+test "a translator who has read one edit still has to read the next" {
   play(() => {
     (owen, id, tab) = job_under_way()
     change_day(owen, id, :english, "Tuesday", "Friday")
@@ -189,7 +189,7 @@ test "a job that ends and is followed by one the other way, while its tab is hid
   })
 }
 
-test "an edit that follows a colleague's confirmation has to be read too" {
+test "a translator has to read an edit that follows a colleague's confirmation" {
   play(() => {
     (owen, id, tab) = job_under_way()
     tab.hide()
@@ -260,8 +260,8 @@ test "a confirmation is accepted just when no wording has changed since it was o
   play(() => confirm_after(happenings))
 }
 
-// Few runs are generated, so this tries every pair.
-test "that holds after any two happenings" {
+// The test above generates few runs, so this tries every pair.
+test "after any two happenings, a confirmation is accepted just when no change of wording is unread" {
   set_time_limit(2m)
   kinds: List<Happening> = [
     :an_edit(:welsh),

@@ -138,7 +138,7 @@ fn Work.carry_out(self, admin: TestClient, id: Str) {
   }
 }
 
-test "the screen shows just what Publish would change for visitors" (works: Works) {
+test "a notice's screen shows just what Publish would change for visitors" (works: Works) {
   set_time_limit(2m)
   play(() => {
     admin = signed_in("admin")

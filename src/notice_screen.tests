@@ -135,7 +135,7 @@ test "a saved edit stays on the screen, for someone who earlier looked at the la
   })
 }
 
-test "the tab changes only when the reader picks one, or theirs goes" {
+test "the tab of a notice's versions changes only when the reader picks one, or theirs goes" {
   (picked_at, picked) = (each(0..4), each("Last agreed", "On the public page"))
   play(() => {
     (owen, tesni, elin) = (officer(), translator(), editor())

@@ -67,7 +67,7 @@ test "a notice that's published again goes to the top, as an update" {
   })
 }
 
-test "the list comes twenty at a time, and a page that isn't there gives the nearest" {
+test "the public list comes twenty at a time, and a page that isn't there gives the nearest" {
   play(() => {
     tab = open_tab("/")
     expect tab.is_visible("There are no notices at the moment.")

@@ -157,7 +157,7 @@ test "Publish doesn't clear a date that the editor hasn't seen" {
   })
 }
 
-test "only an editor decides" {
+test "only an editor publishes, takes down, archives or restores" {
   play(() => {
     (owen, tesni) = (officer(), translator())
     seen = decision(owen, agreed(owen, tesni))

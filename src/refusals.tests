@@ -42,7 +42,7 @@ fn type_date_alone(tab: BrowserTab, field: Str) {
   for key in "03032090".chars { tab.press("{key}") }
 }
 
-test "case 5: an address with no @ is refused in the page's language, and nothing is sent" {
+test "an address with no @ is refused in the page's language, and nothing is sent" {
   (language, message) = each(
     ("cy", "Rhowch gyfeiriad e-bost, fel enw@example.com."),
     ("en-GB", "Enter an email address, such as name@example.com."),
@@ -62,7 +62,7 @@ test "case 5: an address with no @ is refused in the page's language, and nothin
   })
 }
 
-test "case 5: a date with no time is refused in the page's language, even where it's optional" {
+test "a date with no time is refused in the page's language, even where it's optional" {
   set_time_limit(2m)
   (language, message) =
     each(("cy", "Rhowch ddyddiad llawn ac amser."), ("en-GB", "Enter a full date and a time."))
@@ -85,7 +85,7 @@ test "case 5: a date with no time is refused in the page's language, even where 
   })
 }
 
-test "case 5: People is refused in the page's language to anyone but an admin" {
+test "People is refused in the page's language to anyone but an admin" {
   (language, message) = each(
     ("cy", "Does gennych chi ddim caniatâd i wneud hynny."),
     ("en-GB", "You don't have permission to do that."),

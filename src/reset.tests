@@ -24,7 +24,7 @@ test "a mailed link replaces a forgotten password, and works once" with scenario
   })
 }
 
-test "case 3: an invitation sets a password after a change to Welsh, and works once"
+test "an invitation sets a password after a change to Welsh, and works once"
     with scenarios, test_tabs {
   play(() => {
     code = invite(signed_in("admin"), "mair")
@@ -38,7 +38,7 @@ test "case 3: an invitation sets a password after a change to Welsh, and works o
   })
 }
 
-test "case 3: a reset link sets a password however often the language is changed"
+test "a reset link sets a password however often the language is changed"
     with scenarios, test_tabs {
   play(() => {
     _ = invited("mair")

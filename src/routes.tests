@@ -360,7 +360,7 @@ test "any run of work matches a plain model" (steps: Steps) with scenarios {
 }
 
 // Generated runs seldom get far, so this tries each kind of work at each point of a long one.
-test "any work, at any point in a notice's life, matches that model" with scenarios {
+test "any work, at any point in a notice's life, matches a plain model" with scenarios {
   set_time_limit(2m)
   life: List<Work> = [
     :revise(:english, :friday),
@@ -381,7 +381,8 @@ test "any work, at any point in a notice's life, matches that model" with scenar
   play(() => compare_with_model(steps))
 }
 
-test "any step, at any point in a life with set times, matches that model" with scenarios {
+test "any work, at any point in the life of a notice with set times, matches a plain model"
+    with scenarios {
   set_time_limit(4m)
   life: List<Step> = [
     :open_and_work(:set_down_time(3)),
@@ -417,7 +418,7 @@ test "any step, at any point in a life with set times, matches that model" with 
   play(() => compare_with_model(life[..done] + then))
 }
 
-test "a copy made at any point in a notice's life, and the rest of either's, match that model"
+test "a copy made at any point in a notice's life, and the rest of either's, match a plain model"
     with scenarios {
   set_time_limit(4m)
   life: List<Step> = [

@@ -102,7 +102,7 @@ fn public_replies(id: Str) -> List<(Int, Text)> {
   replies.map(reply => (reply.status(), reply.json_at("")))
 }
 
-test "case 1: a notice goes up at its time with no sign beforehand, comes down, and is Ended" {
+test "a notice goes up at its time with no sign beforehand, comes down, and is Ended" {
   play(() => {
     office = bins()
     _ = published(office.owen, office.tesni, office.elin)
@@ -136,7 +136,7 @@ test "case 1: a notice goes up at its time with no sign beforehand, comes down, 
 
 const warning = "This notice is set to go up at 09:00 on 22 March. Saving a change cancels that, and an editor will have to schedule it again."
 
-test "case 2: an edit cancels a schedule, after a warning, and no confirmation brings it back" {
+test "an edit cancels a schedule, after a warning, and no confirmation brings it back" {
   play(() => {
     office = scheduled_bins()
     wait_until("03-10T09:00:00")
@@ -167,7 +167,7 @@ test "case 2: an edit cancels a schedule, after a warning, and no confirmation b
   })
 }
 
-test "case 2: so does a new topic or date" {
+test "a new topic or date cancels a schedule, after a warning" {
   play(() => {
     office = scheduled_bins()
     tab = office.owen.open_tab("/board/{office.id}")
@@ -195,7 +195,7 @@ test "someone who is already typing is warned once the notice is scheduled" {
   })
 }
 
-test "case 3: a revision is shown the time that it would inherit, and goes up as an update" {
+test "a revision is shown the time that it would inherit, and goes up as an update" {
   play(() => {
     office = edited_bridge()
     confirm_with(office.tesni, office.id, "12 Mawrth", "19 Mawrth")
@@ -221,7 +221,7 @@ test "case 3: a revision is shown the time that it would inherit, and goes up as
   })
 }
 
-test "case 4: the old pair comes down at its time, and an open job stays in its lane" {
+test "a public pair comes down at its time, and its notice's open job stays in its lane" {
   play(() => {
     office = edited_bridge()
     wait_until("03-12T17:59:59")
@@ -236,7 +236,7 @@ test "case 4: the old pair comes down at its time, and an open job stays in its 
   })
 }
 
-test "case 5: Take down ends both times, without the mark" {
+test "Take down drops both times, without marking the schedule as cancelled" {
   play(() => {
     office = scheduled_bridge()
     wait_until("03-09T09:00:00")
@@ -252,7 +252,7 @@ test "case 5: Take down ends both times, without the mark" {
   })
 }
 
-test "case 5: an edit to a public notice cancels only its time to go up" {
+test "an edit to a public notice cancels only its time to go up" {
   play(() => {
     office = scheduled_bridge()
     wait_until("03-09T09:00:00")
@@ -272,7 +272,7 @@ fn switch_off(from: Str, to: Str) {
   start([])
 }
 
-test "case 6: a notice that fell due while the server was off goes up when it starts" {
+test "a notice that fell due while the server was off goes up when it starts" {
   play(() => {
     office = scheduled_bins()
     switch_off("03-22T08:00:00", "03-23T10:00:00")
@@ -282,7 +282,7 @@ test "case 6: a notice that fell due while the server was off goes up when it st
   })
 }
 
-test "case 6: if both times have passed, it doesn't go up, and is marked" {
+test "a notice whose times both passed while the server was off doesn't go up, and is marked" {
   play(() => {
     office = scheduled_bins()
     switch_off("03-22T08:00:00", "04-04T10:00:00")
@@ -300,7 +300,7 @@ test "case 6: if both times have passed, it doesn't go up, and is marked" {
   })
 }
 
-test "if both of a revision's times have passed, the old pair comes down too" {
+test "if both of a revision's times passed while the server was off, the old pair comes down" {
   play(() => {
     office = scheduled_bridge()
     switch_off("03-10T06:00:00", "03-20T10:00:00")
@@ -315,7 +315,7 @@ test "if both of a revision's times have passed, the old pair comes down too" {
   })
 }
 
-test "case 6: the very first visitor after a start doesn't get a notice whose time has passed" {
+test "the very first visitor after a start doesn't get a notice whose time has passed" {
   play(() => {
     office = scheduled_bins()
     switch_off("04-03T16:00:00", "04-04T10:00:00")
@@ -324,7 +324,7 @@ test "case 6: the very first visitor after a start doesn't get a notice whose ti
   })
 }
 
-test "case 7: only an editor sets a time" {
+test "only an editor sets a time" {
   play(() => {
     office = scheduled_bins()
     (seen, size) = (decision(office.elin, office.id), office.history_size())
@@ -342,7 +342,7 @@ test "case 7: only an editor sets a time" {
   })
 }
 
-test "case 7: a time that doesn't fit the notice or the clocks is refused" {
+test "a time that doesn't fit the notice or the clocks is refused" {
   play(() => {
     office = bins()
     (elin, id, size) = (office.elin, office.id, office.history_size())
@@ -369,7 +369,7 @@ test "case 7: a time that doesn't fit the notice or the clocks is refused" {
   })
 }
 
-test "case 7: a decision from a screen that doesn't show a colleague's change of time is refused" {
+test "a decision from a screen that doesn't show a colleague's change of time is refused" {
   play(() => {
     office = scheduled_bins()
     (late, admin) = (decision(office.elin, office.id), signed_in("admin"))
@@ -394,7 +394,7 @@ test "case 7: a decision from a screen that doesn't show a colleague's change of
   })
 }
 
-test "case 8: a time is the UK's, the first of two, and outlasts its editor's account" {
+test "a time is the UK's, the first of two, and outlasts its editor's account" {
   play(() => {
     (office, (_, nia_id)) = (bins(), invited("Nia", :editor))
     id = office.id

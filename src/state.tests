@@ -251,7 +251,7 @@ test "giving a job back can't wipe a deadline" {
   expect broken_by(was, wiped, event: :job_given_back) == "no other work changes a topic or a date"
 }
 
-test "no other work changes a topic or a date" {
+test "only saving new ones or publishing changes a topic or a date" {
   rule = "no other work changes a topic or a date"
   dated = needed_in_march(:roads)
   details = each(
@@ -594,7 +594,7 @@ test "a scheduled notice stays as its editor read it" {
     == "a scheduled notice stays as its editor read it"
 }
 
-test "no other work changes a notice's times" {
+test "a notice's times change only as the event in its history allows" {
   rule = "no other work changes a notice's times"
   was = scheduled(set_by("elin", 1m), down: set_by("elin", 2m))
   now = each(Timed {}, scheduled(set_by("elin", 1m)))
@@ -657,7 +657,7 @@ test "a copy can't shed its original's job, or have other words" {
   expect broken_by_copy(original, wrong) == copy_rule
 }
 
-test "a copy has its original's topic, and nothing else of its" {
+test "a copy has its original's topic, and not its date, times, marks or author" {
   original = Notice {
     ..edited_in([]),
     details: needed_in_march(:roads),

@@ -186,7 +186,7 @@ test "a scheduled notice goes up at its time, in the name of whoever last set th
   })
 }
 
-test "an editor's own cancelling, archiving or Publish ends a schedule, without the mark" {
+test "an editor's own cancelling, archiving or Publish ends a schedule, without the cancelled mark" {
   play(() => {
     elin = editor()
     id = agreed(officer(), translator())
@@ -222,7 +222,7 @@ test "an Ended notice that's scheduled is Ended again only if an editor cancels 
   })
 }
 
-test "the mark lasts until a notice is next published, scheduled or archived" {
+test "the cancelled mark lasts until a notice is next published, scheduled or archived" {
   play(() => {
     (owen, elin) = (officer(), editor())
     id = published(owen, translator(), elin)

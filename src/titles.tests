@@ -50,7 +50,7 @@ fn everything(person: TestClient) -> List<detail.Detail> {
   person.send(Server.board.open_work()).map(card => person.send(Server.detail.get(card.id)))
 }
 
-test "case 6: a title with a line break is refused everywhere, and adds to no history" {
+test "a title with a line break is refused everywhere, and adds to no history" {
   title = each("Road closure@Mill Bridge", "Road closure@", "@")
   play(() => {
     typed = Wording { title, body: "Closed." }
@@ -60,7 +60,7 @@ test "case 6: a title with a line break is refused everywhere, and adds to no hi
   })
 }
 
-test "case 6: a title may have a space or a tab, and a text may have any line break" {
+test "a title may have a space or a tab, and a text may have any line break" {
   play(() => {
     typed = Wording { title: each("Road closure Mill Bridge", "Road closure\tMill"), body: "A@B" }
     expect messages_for(signed_in("admin"), typed, breaks.join("")).all(it => it == "saved")

@@ -1,5 +1,6 @@
-// Starts the server on test/later_data, which a later release than old_data.tests' saved. It didn't
-// keep an invitation's sender, and took a title with a line break. An earlier admin did the work.
+// Starts the server on test/saved_invitations_and_line_breaks, whose bytes have to stay as they
+// are. The release that saved them didn't keep an invitation's sender, and took a title with a line
+// break. An earlier admin did the work.
 import calls { Edit }
 import server/scenarios { anonymous, checkpoint, move_clock }
 import ../share/wording { Pair, Wording }
@@ -18,11 +19,11 @@ import ./translating
 
 with scenarios
 
-const header: [u8] = embed "../test/later_data/state.0"
-const journal: [u8] = embed "../test/later_data/state.1"
-const journal_end: [u8] = embed "../test/later_data/state.end"
+const header: [u8] = embed "../test/saved_invitations_and_line_breaks/state.0"
+const journal: [u8] = embed "../test/saved_invitations_and_line_breaks/state.1"
+const journal_end: [u8] = embed "../test/saved_invitations_and_line_breaks/state.end"
 
-fn play_on_later_data(scene: fn()) {
+fn play_on_saved_data(scene: fn()) {
   play_on(
     [("data/state.0", header), ("data/state.1", journal), ("data/state.end", journal_end)],
     scene,
@@ -33,7 +34,7 @@ fn play_on_later_data(scene: fn()) {
 const gwens_code = "8b67b3e7e98cebaa981a73f243d5b69n"
 
 test "an invitation with no known sender goes on working, whoever is disabled" {
-  play_on_later_data(() => {
+  play_on_saved_data(() => {
     move_clock(Duration.from_ms(utc("01-10T09:00:00").ms() - checkpoint().at))
     admin = signed_in("admin")
     admin.send(Server.people.set_disabled(id_of(admin, "earlier"), true))
@@ -41,8 +42,8 @@ test "an invitation with no known sender goes on working, whoever is disabled" {
   })
 }
 
-test "it has a sender once it's sent again" {
-  play_on_later_data(() => {
+test "an invitation with no known sender has one once it's sent again" {
+  play_on_saved_data(() => {
     (ann, ann_id) = invited("Ann", :admin)
     code = invite(ann, "gwen")
     signed_in("admin").send(Server.people.set_disabled(ann_id, true))
@@ -62,8 +63,8 @@ fn closure(between: Str, day: Str = "Monday") -> Wording {
 
 const in_welsh = Wording { title: "Cau ffordd Pont y Felin", body: "Ar gau ddydd Llun." }
 
-test "case 7: an old title with a line break stays up, and is corrected before an edit or a copy" {
-  play_on_later_data(() => {
+test "an old title with a line break stays up, and is corrected before an edit or a copy" {
+  play_on_saved_data(() => {
     (owen, saved) = (officer(), closure("\u{2028}"))
     up = seen_by_visitors(public_id)
     expect up?.pair == Pair { welsh: in_welsh, english: saved }
@@ -86,8 +87,8 @@ test "case 7: an old title with a line break stays up, and is corrected before a
   })
 }
 
-test "such a title can be translated from and published, and is corrected when translated into" {
-  play_on_later_data(() => {
+test "an old title with a line break is translated from and published, but corrected if translated into" {
+  play_on_saved_data(() => {
     (tesni, elin) = (translator(), editor())
     typed = Pair { welsh: in_welsh, english: closure("\u{b}") }
     tesni.send(Server.translating.confirm(waiting_id, confirmation(0, 1, typed)))

@@ -1,5 +1,6 @@
-// Starts the server on test/old_data, which the release of 9 January 2027 saved. That release took
-// text that looks blank, and kept no topics or dates in a history. An earlier admin did the work.
+// Starts the server on test/saved_blank_text, whose bytes have to stay as they are. The release
+// that saved them took text that looks blank, and kept no times, nor topics or dates in a history.
+// An earlier admin did the work.
 import calls { Edit }
 import test_tabs { css }
 import server/scenarios { anonymous }
@@ -18,11 +19,11 @@ import ./drafting
 
 with scenarios, test_tabs
 
-const header: [u8] = embed "../test/old_data/state.0"
-const journal: [u8] = embed "../test/old_data/state.1"
-const journal_end: [u8] = embed "../test/old_data/state.end"
+const header: [u8] = embed "../test/saved_blank_text/state.0"
+const journal: [u8] = embed "../test/saved_blank_text/state.1"
+const journal_end: [u8] = embed "../test/saved_blank_text/state.end"
 
-fn play_on_old_data(scene: fn()) {
+fn play_on_saved_data(scene: fn()) {
   play_on(
     [("data/state.0", header), ("data/state.1", journal), ("data/state.end", journal_end)],
     scene,
@@ -41,7 +42,7 @@ const waiting_id = "77d696c0ee53cf1f28"
 fn untitled() -> Wording { Wording { ..english("Monday"), title: blank } }
 
 test "an old notice with a blank title stays up, and can be corrected and taken down" {
-  play_on_old_data(() => {
+  play_on_saved_data(() => {
     up = anonymous().send(Server.noticeboard.get(public_id))
     expect up.pair == Pair { welsh: welsh("Llun"), english: untitled() }
     expect up.topic is :roads and "{up.at}" == "2027-01-09T06:29:40.785Z"
@@ -68,7 +69,7 @@ test "an old notice with a blank title stays up, and can be corrected and taken 
 }
 
 test "old blank notes still open, and a job whose source is blank can still be closed" {
-  play_on_old_data(() => {
+  play_on_saved_data(() => {
     (tesni, source) = (translator(), Wording { title: blank, body: blank })
     shown = tesni.send(Server.detail.get(waiting_id))
     expect shown.texts.english == source
@@ -81,7 +82,7 @@ test "old blank notes still open, and a job whose source is blank can still be c
 }
 
 test "an old notice has no times, and can be given one" {
-  play_on_old_data(() => {
+  play_on_saved_data(() => {
     elin = editor()
     for (id, stage) in [(public_id, "published"), (waiting_id, "into_welsh")] {
       shown = elin.send(Server.detail.get(id))
@@ -97,7 +98,7 @@ test "an old notice has no times, and can be given one" {
 }
 
 test "an old notice with a blank title is copied only once that's corrected" {
-  play_on_old_data(() => {
+  play_on_saved_data(() => {
     owen = officer()
     expect copied(owen, each(public_id, waiting_id)) fails e
       and e.message == "This notice has a blank title or text. Correct that before you copy it."
