@@ -3,19 +3,20 @@ import time
 import server/access_test { Customer }
 import server/scenarios { anonymous }
 import server/two_worlds
-import ./account { signed_in }
-import ./helpers {
-  agreed, confirmation, pair, change_day, change_details, come_down_at, copied, decision,
-  drafting_in, english, original, published, schedule, uk,
+import ./account
+import ./drafting
+import ./helpers/accounts { joined, signed_in }
+import ./helpers/notices {
+  agreed, change_day, change_details, come_down_at, confirmation, copied, decision, drafting_in,
+  english, original, pair, published, schedule, uk,
 }
 import ./main { play }
 import ./notice { Details, Notice }
-import ./people { invited }
-import ./drafting
+import ./noticeboard
+import ./people
 import ./publishing { Decision }
 import ./reset
 import ./translating
-import ./noticeboard
 
 // All the staff work on one board, so this checks that each role is kept to its own routes, and
 // that visitors and leavers are kept out. It finds each export by itself.
@@ -30,7 +31,7 @@ test "each route is only for the roles that need it" with scenarios {
 test "only an admin can tell what a member's email address is" with scenarios {
   set_time_limit(5m)
   two_worlds.run(play, worlds => {
-    (admin, (bo, _)) = (signed_in("admin"), invited("bo"))
+    (admin, (bo, _)) = (signed_in("admin"), joined("bo"))
     _ = worlds.secretly_either(
       owner: admin,
       outsiders: [bo, anonymous()],
@@ -51,7 +52,7 @@ test "only an admin can tell what a member's email address is" with scenarios {
 test "a visitor can't tell what has been drafted, edited, confirmed or said" with scenarios {
   set_time_limit(5m)
   two_worlds.run(play, worlds => {
-    (owen, tesni) = (invited("owen").0, invited("tesni", :translator).0)
+    (owen, tesni) = (joined("owen").0, joined("tesni", :translator).0)
     id = published(owen, tesni, signed_in("admin"))
     _ = worlds.secretly(owner: owen, outsiders: [anonymous()], () => {
       _ = agreed(owen, tesni)
@@ -66,7 +67,7 @@ test "a visitor can't tell what has been drafted, edited, confirmed or said" wit
 test "a visitor can't tell what's set to go up or come down" with scenarios {
   set_time_limit(5m)
   two_worlds.run(play, worlds => {
-    admin = invited("owen", :admin).0
+    admin = joined("owen", :admin).0
     (new, public) = (agreed(admin, admin), published(admin, admin, admin))
     change_details(admin, public, Details { topic: :roads })
     visitor = anonymous()
@@ -83,7 +84,7 @@ test "a visitor can't tell what's set to go up or come down" with scenarios {
 test "a visitor can't tell that a notice has been copied, even with the copy's id" with scenarios {
   set_time_limit(5m)
   two_worlds.run(play, worlds => {
-    (admin, visitor) = (invited("owen", :admin).0, anonymous())
+    (admin, visitor) = (joined("owen", :admin).0, anonymous())
     id = published(admin, admin, admin)
     _ = worlds.secretly(owner: admin, outsiders: [visitor], () => {
       admin.post_call(Server.drafting.make_copy(original(admin, id)))
@@ -99,7 +100,7 @@ test "a visitor who has a draft's id can't tell that it exists, however far it h
   set_time_limit(5m)
   last_step = each(0..3)
   two_worlds.run(play, worlds => {
-    (admin, visitor) = (invited("owen", :admin).0, anonymous())
+    (admin, visitor) = (joined("owen", :admin).0, anonymous())
     _ = published(admin, admin, admin)
     _ = worlds.secretly(owner: admin, outsiders: [visitor], () => {
       reply = admin.post_call(drafting_in(:english, english("Monday"), Details {}))
@@ -117,7 +118,7 @@ test "a visitor who has a draft's id can't tell that it exists, however far it h
 test "a visitor can't tell who has an account, even by trying their address" with scenarios {
   set_time_limit(5m)
   two_worlds.run(play, worlds => {
-    (admin, visitor) = (invited("owen", :admin).0, anonymous())
+    (admin, visitor) = (joined("owen", :admin).0, anonymous())
     _ = worlds.secretly_either(
       owner: admin,
       outsiders: [visitor],
@@ -143,10 +144,10 @@ const for_translators = "/_calls/translating/* /_calls/glossary/add /_calls/glos
 // This is called for each of two teams, on one server. It sends one call that works to each route
 // whose arguments the test couldn't guess.
 fn set_up_users(name: Str) -> Customer {
-  (officer, signed_out, admin) = (invited(name).0, invited("old-{name}").0, signed_in("admin"))
-  (translator, editor) = (invited("t-{name}", :translator).0, invited("e-{name}", :editor).0)
-  (leaver, leaver_id) = invited("left-{name}", :editor)
-  (demoted, demoted_id) = invited("demoted-{name}", :admin)
+  (officer, signed_out, admin) = (joined(name).0, joined("old-{name}").0, signed_in("admin"))
+  (translator, editor) = (joined("t-{name}", :translator).0, joined("e-{name}", :editor).0)
+  (leaver, leaver_id) = joined("left-{name}", :editor)
+  (demoted, demoted_id) = joined("demoted-{name}", :admin)
   expect signed_out.post("/_calls/sign_out", "").status() == 204
 
   id = published(officer, translator, editor)

@@ -1,19 +1,17 @@
-import calls { Edit, ExportCall }
+import calls { Edit }
 import test_tabs { css }
 import unicode
 import server/scenarios { Call, TestClient }
 import ../share/wording { Pair, Wording }
-import ./account { signed_in }
+import ./board
 import ./detail
 import ./drafting
 import ./glossary
-import ./helpers {
-  change_day, confirmation, drafted, drafting_in, english, officer, pair, translator, welsh,
-}
+import ./helpers/accounts { officer, signed_in, translator }
+import ./helpers/notices { confirmation, drafted, drafting_in, english, pair, welsh }
 import ./main { play }
 import ./notice { Details }
 import ./translating
-import ./board
 
 const no_title = "Enter a title of up to 150 characters."
 const no_text = "Enter a text of up to 4,000 characters."

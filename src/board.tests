@@ -1,15 +1,14 @@
 import test_tabs { BrowserTab, css, open_blank_tab }
 import server/scenarios { becomes_true, wait }
 import ../share/wording { Wording }
-import ./account { sign_in_by_form }
-import ./helpers {
-  change_details, come_down_at, drafted, decision, drafting_in, english, officer, schedule,
-  wait_until,
+import ./helpers/accounts { officer, sign_in_by_form }
+import ./helpers/notices {
+  change_details, come_down_at, decision, drafted, drafting_in, english, schedule, wait_until,
 }
+import ./helpers/sample
 import ./main { play }
 import ./notice { Details }
 import ./publishing
-import ./sample
 
 with scenarios, test_tabs
 

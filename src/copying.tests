@@ -6,21 +6,20 @@ import time
 import server/scenarios { TestClient, anonymous, kill, start, wait }
 import ../share/topics { Topic }
 import ../share/wording { Language, Pair }
-import ./account { signed_in }
 import ./board
 import ./detail
 import ./drafting { Original }
-import ./helpers {
-  agreed, change_day, change_details, come_down_at, copied, decision, drafted, editor, english,
-  officer, original, pair, published, schedule, seen_by_visitors, translator, wait_until,
+import ./helpers/accounts { editor, joined, officer, signed_in, translator }
+import ./helpers/notices {
+  agreed, change_day, change_details, come_down_at, copied, decision, drafted, english, original,
+  pair, published, schedule, seen_by_visitors, wait_until,
 }
+import ./helpers/sample { agree }
+import ./helpers/screens { banner, down_field, up_field }
 import ./main { play }
 import ./notice { Confirmation, Details }
 import ./noticeboard
-import ./people { invited }
 import ./publishing
-import ./sample { agree }
-import ./time_controls { banner, down_field, up_field }
 import ./times { Times }
 import ./translating
 
@@ -179,7 +178,7 @@ fn office_with(both: Pair, topic: Topic) -> Office {
   wait_until("03-03T09:00:00")
   (owen, tesni) = (officer(), translator())
   id = agree(owen, tesni, both, topic)
-  Office { owen, mair: invited("Mair").0, tesni, elin: editor(), id }
+  Office { owen, mair: joined("Mair").0, tesni, elin: editor(), id }
 }
 
 fn Office.publish_until(self, down: Str) {

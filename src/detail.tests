@@ -1,9 +1,8 @@
 import server/scenarios { kill, start }
-import ./helpers {
-  agreed, change_day, confirmation, drafted, english, officer, pair, translator, welsh,
-}
-import ./main { play }
 import ./drafting
+import ./helpers/accounts { officer, translator }
+import ./helpers/notices { agreed, change_day, confirmation, drafted, english, pair, welsh }
+import ./main { play }
 import ./translating
 
 with scenarios

@@ -1,21 +1,19 @@
 import tasks
 import test_tabs { css }
 import time
-import server/scenarios { anonymous, becomes_true, wait }
-import ./account { signed_in }
+import server/scenarios { anonymous, wait }
 import ./detail
-import ./helpers {
-  agreed, change_day, confirmation, decision, drafted, drafting_in, editor, english, officer, pair,
-  translator,
+import ./helpers/accounts { editor, joined, officer, signed_in, translator }
+import ./helpers/notices {
+  agreed, change_day, confirmation, decision, drafted, drafting_in, english, pair,
 }
 import ./main { play }
-import ./people { invited }
 import ./publishing
 import ./translating
 
 test "a notice can be drafted in either language, but not by a visitor" with scenarios, test_tabs {
   play(() => {
-    (owen, bins) = (invited("owen").0, Wording { title: "Bins", body: "On Monday." })
+    (owen, bins) = (joined("owen").0, Wording { title: "Bins", body: "On Monday." })
     _ = owen.send(drafting_in(:english, bins, Details {}))
     _ = owen.send(drafting_in(:welsh, Wording { title: "Ffyrdd", body: "Ar gau." }, Details {}))
     expect anonymous().send(drafting_in(:english, bins, Details {})) fails e

@@ -1,8 +1,8 @@
 import test_tabs { css }
 import server/scenarios
-import ./helpers { officer, translator }
+import ./helpers/accounts { officer, translator }
+import ./helpers/sample
 import ./main { play }
-import ./sample
 
 with scenarios, test_tabs
 

@@ -1,10 +1,11 @@
-import test_tabs { BrowserTab, css }
+import test_tabs { css }
 import time
-import server/scenarios { anonymous, wait }
-import ./helpers {
-  agreed, change_details, come_down_at, schedule, wait_until, confirmation, decision, drafted,
-  editor, officer, pair, translator,
+import server/scenarios { anonymous }
+import ./helpers/accounts { editor, officer, translator }
+import ./helpers/notices {
+  agreed, change_details, come_down_at, confirmation, decision, drafted, pair, schedule,
 }
+import ./helpers/screens { newest_entry }
 import ./main { play }
 import ./notice { Details }
 import ./noticeboard
@@ -12,12 +13,6 @@ import ./publishing
 import ./translating
 
 with scenarios, test_tabs
-
-// The heading of the newest entry, and then what it says of the topic, the date and the times.
-pub fn newest_entry(tab: BrowserTab) -> List<Text> {
-  wait(2s)
-  tab.texts(css(".history li:first-child :is(.event, .details-change, .times-change)"))
-}
 
 fn roads_by(day: Str) -> Details { Details { topic: :roads, needed_by: time.Date.parse(day) } }
 

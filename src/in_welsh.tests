@@ -1,11 +1,11 @@
 import test_tabs { BrowserTab, css, open_blank_tab, open_tab }
 import time
 import server/scenarios { wait }
-import ./account { signed_in }
-import ./helpers { change_day, change_details, published }
+import ./helpers/accounts { signed_in }
+import ./helpers/notices { change_day, change_details, published }
+import ./helpers/sample { reword }
 import ./main { play }
 import ./notice { Details }
-import ./sample { reword }
 
 with scenarios, test_tabs
 

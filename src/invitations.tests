@@ -1,39 +1,14 @@
 // What becomes of an invitation when its sender stops being an admin.
 import tasks
-import server/scenarios { TestClient, anonymous, checkpoint, kill, start, wait }
-import ./account { mailed_code, signed_in }
+import server/scenarios { TestClient, anonymous, kill, start, wait }
+import ./account
+import ./helpers/accounts { accept, ask_for_link, id_of, joined, send_invitation, signed_in }
 import ./main { play }
-import ./people { id_of, invited }
+import ./people
 import ./reset
 import ./roles { Role }
 
 with scenarios
-
-// Returns the code in the link that they're mailed.
-pub fn invite(sender: TestClient, name: Str, role: Role = :officer) -> Text {
-  since = checkpoint()
-  sender.send(Server.people.invite(name, "{name}@example.com", role))
-  mailed_code(name, since)
-}
-
-// Uses "Forgot your password?", once the ten minutes between mails have passed.
-pub fn ask_for_link(name: Str) -> Text? {
-  wait(11m, jumps: 1)
-  since = checkpoint()
-  anonymous().send(Server.reset.send_link("{name}@example.com"))
-  wait(20s)
-  if since.outgoing_calls("MAIL").is_empty() { none } else { mailed_code(name, since) }
-}
-
-// Returns false if the link is refused as expired.
-pub fn accept(code: Str) -> Bool {
-  anonymous().send(Server.reset.set_password(code, "a-password")) catch e {
-    expect e.message == "This link has been used or has expired."
-    return false
-  }
-
-  true
-}
 
 fn names_in_people(admin: TestClient) -> List<Text> {
   admin.send(Server.people.list()).map(it => it.name)
@@ -41,8 +16,8 @@ fn names_in_people(admin: TestClient) -> List<Text> {
 
 test "a disabled admin's invitations end for good, and can be sent afresh" {
   play(() => {
-    (admin, (ann, ann_id)) = (signed_in("admin"), invited("Ann", :admin))
-    (spares, gwens) = (invite(ann, "spare", :admin), invite(ann, "gwen"))
+    (admin, (ann, ann_id)) = (signed_in("admin"), joined("Ann", :admin))
+    (spares, gwens) = (send_invitation(ann, "spare", :admin), send_invitation(ann, "gwen"))
     spares_second = ask_for_link("spare") else panic("an invitee can ask for another link")
 
     for is_disabled in [true, false] {
@@ -52,7 +27,7 @@ test "a disabled admin's invitations end for good, and can be sent afresh" {
       expect ask_for_link("spare") is none and ask_for_link("gwen") is none
     }
 
-    afresh = invite(admin, "gwen")
+    afresh = send_invitation(admin, "gwen")
     expect not accept(gwens) and accept(afresh)
     expect signed_in("gwen").send(Server.account.me()).role is :officer
   })
@@ -60,10 +35,11 @@ test "a disabled admin's invitations end for good, and can be sent afresh" {
 
 test "a demotion ends just the unused invitations that the admin was the last to send" {
   play(() => {
-    (admin, (ann, ann_id)) = (signed_in("admin"), invited("Ann", :admin))
-    (gwens, _, ifans) = (invite(ann, "gwen"), invite(ann, "huw"), invite(ann, "ifan"))
+    (admin, (ann, ann_id)) = (signed_in("admin"), joined("Ann", :admin))
+    (gwens, _, ifans) =
+      (send_invitation(ann, "gwen"), send_invitation(ann, "huw"), send_invitation(ann, "ifan"))
     expect accept(gwens)
-    huws_newer = invite(admin, "huw")
+    huws_newer = send_invitation(admin, "huw")
     wait(2s)
     kill()
     start([])
@@ -78,8 +54,8 @@ test "a demotion ends just the unused invitations that the admin was the last to
 
 test "an admin who invites just as they're removed leaves no invitation, unless it was accepted" {
   play(() => {
-    (admin, (ann, ann_id)) = (signed_in("admin"), invited("Ann", :admin))
-    gwens = invite(ann, "gwen")
+    (admin, (ann, ann_id)) = (signed_in("admin"), joined("Ann", :admin))
+    gwens = send_invitation(ann, "gwen")
     removing = if each(true, false) {
       Server.people.set_disabled(ann_id, true)
     } else {
@@ -123,7 +99,7 @@ fn Office.change(edit self, by: Str, name: Str, change: Change) {
   (admin, was) = (signed_in(by), copy @accounts.get(name))
   if change is :invite(role) {
     if was is some(account) and (account.sender is none or account.is_disabled) { return }
-    link = invite(admin, name, role)
+    link = send_invitation(admin, name, role)
     @accounts[name] = Account { role, sender: by, link }
     @links.push(link)
     return
@@ -154,7 +130,7 @@ fn Office.admins(self) -> List<Text> { @accounts.keys().filter(it => @accounts[i
 fn compare_with_model(steps: [Step]) {
   var office = Office { accounts: Map() }
   for name in ["admin", "ann", "bo"] {
-    if name != "admin" { _ = invited(name, :admin) }
+    if name != "admin" { _ = joined(name, :admin) }
     office.accounts[name] = Account { role: :admin }
   }
 

@@ -3,12 +3,11 @@ import server/scenarios { TestClient, becomes_true, wait }
 import ../share/wording { Language, Pair }
 import ./detail
 import ./drafting
-import ./helpers {
-  agreed, change_day, confirmation, decision, drafted, editor, officer, pair, translator, welsh,
-}
+import ./helpers/accounts { editor, officer, translator }
+import ./helpers/notices { agreed, change_day, confirmation, decision, drafted, pair, welsh }
+import ./helpers/sample { reword }
 import ./main { play }
 import ./publishing
-import ./sample { reword }
 import ./translating
 
 with scenarios, test_tabs

@@ -4,16 +4,15 @@ import test_tabs { BrowserTab, css }
 import server/scenarios { TestClient, anonymous, wait }
 import ../share/topics { Topic }
 import ../share/wording { Language, Pair, Wording }
-import ./account { signed_in }
 import ./detail
 import ./drafting
-import ./helpers {
-  agreed, change_day, change_details, confirmation, decision, editor, officer, pair, published,
-  translator,
+import ./helpers/accounts { editor, officer, signed_in, translator }
+import ./helpers/notices {
+  agreed, change_day, change_details, confirmation, decision, pair, published,
 }
+import ./helpers/screens { marked }
 import ./main { play }
 import ./notice { Confirmation, Details }
-import ./notice_screen { marked }
 import ./noticeboard
 import ./publishing
 import ./translating

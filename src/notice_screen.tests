@@ -1,20 +1,15 @@
 import test_tabs { BrowserTab, css }
 import server/scenarios { becomes_true, wait }
 import ./drafting
-import ./helpers {
-  agreed, change_day, confirmation, decision, drafted, editor, officer, pair, published, translator,
-}
+import ./helpers/accounts { editor, officer, translator }
+import ./helpers/notices { agreed, change_day, confirmation, decision, drafted, pair, published }
+import ./helpers/sample { reword }
+import ./helpers/screens { marked }
 import ./main { play }
 import ./publishing
-import ./sample { reword }
 import ./translating
 
 with scenarios, test_tabs
-
-// The words that are struck out and the words that are added, in one language's pane.
-pub fn marked(tab: BrowserTab, language: Str) -> (List<Text>, List<Text>) {
-  (tab.texts(css(".pane.{language} del")), tab.texts(css(".pane.{language} ins")))
-}
 
 test "a job shows all that has changed since the agreement, and not just the latest edit" {
   play(() => {

@@ -1,11 +1,10 @@
 import test_tabs { BrowserTab, css, open_tab }
 import server/scenarios { anonymous, wait }
-import ./helpers {
-  change_day, confirmation, decision, drafted, editor, officer, pair, published, translator,
-}
+import ./helpers/accounts { editor, officer, translator }
+import ./helpers/notices { change_day, confirmation, decision, drafted, pair, published }
+import ./helpers/sample
 import ./main { play }
 import ./publishing
-import ./sample
 import ./translating
 
 with scenarios, test_tabs

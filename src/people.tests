@@ -1,24 +1,9 @@
 import test_tabs { open_tab }
-import server/scenarios { TestClient, anonymous, checkpoint }
-import ./account { mailed_code, signed_in }
+import server/scenarios { anonymous, checkpoint }
+import ./helpers/accounts { id_of, joined, mailed_code, signed_in }
 import ./main { play }
 import ./people
 import ./reset
-import ./roles { Role }
-
-// Returns someone whom the admin has invited, and their account's id.
-pub fn invited(name: Str, role: Role = :officer) -> (TestClient, Text) {
-  (admin, since) = (signed_in("admin"), checkpoint())
-  login = name.cut(' ').0.lower_ascii()
-  admin.send(Server.people.invite(name, "{login}@example.com", role))
-  anonymous().send(Server.reset.set_password(mailed_code(login, since), "a-password"))
-  (signed_in(login), id_of(admin, login))
-}
-
-pub fn id_of(staff: TestClient, name: Str) -> Text {
-  everyone = staff.send(Server.people.list())
-  copy (everyone.first_where(it => it.email == "{name}@example.com") else panic("not listed")).id
-}
 
 test "an admin invites someone as an admin, demotes them, and disables them"
     with scenarios, test_tabs {
@@ -45,7 +30,7 @@ test "an admin invites someone as an admin, demotes them, and disables them"
 test "only an admin can see, invite or change people" with scenarios {
   play(() => {
     ((ann, ann_id), (_, bo_id)) =
-      (invited("ann", each(:officer, :translator, :editor)), invited("bo"))
+      (joined("ann", each(:officer, :translator, :editor)), joined("bo"))
     expect ann.send(Server.people.list()) fails e and e.kind is :forbidden
     expect ann.send(Server.people.invite("cy", "cy@example.com", :officer)) fails e
       and e.kind is :forbidden
@@ -56,7 +41,7 @@ test "only an admin can see, invite or change people" with scenarios {
 
 test "an admin can disable another, even the first, but not themselves" with scenarios {
   play(() => {
-    ((ann, ann_id), first) = (invited("ann", :admin), signed_in("admin"))
+    ((ann, ann_id), first) = (joined("ann", :admin), signed_in("admin"))
     ann.send(Server.people.set_disabled(id_of(ann, "admin"), true))
     expect first.send(Server.people.list()) fails e and e.kind is :signed_out
     expect ann.send(Server.people.set_disabled(ann_id, true)) fails e and e.kind is :forbidden

@@ -3,12 +3,11 @@ import tasks
 import test_tabs { BrowserTab, css }
 import time
 import server/scenarios { anonymous, kill, start, wait }
-import ./account { signed_in }
 import ./detail
 import ./drafting
-import ./helpers {
-  agreed, change_day, confirmation, decision, drafted, editor, english, officer, pair, published,
-  translator,
+import ./helpers/accounts { editor, officer, signed_in, translator }
+import ./helpers/notices {
+  agreed, change_day, confirmation, decision, drafted, english, pair, published,
 }
 import ./main { play }
 import ./notice { Details }

@@ -2,13 +2,12 @@
 import json
 import test_tabs { BrowserTab, css, open_blank_tab }
 import server/scenarios { checkpoint, wait }
-import ./account { signed_in }
 import ./detail
-import ./helpers { agreed, change_day, change_details, decision }
+import ./helpers/accounts { accept, id_of, joined, send_invitation, signed_in }
+import ./helpers/notices { agreed, change_day, change_details }
 import ./main { play }
-import ./invitations { accept, invite }
 import ./notice { Details }
-import ./people { id_of, invited }
+import ./people
 
 with scenarios, test_tabs
 
@@ -92,7 +91,7 @@ test "People is refused in the page's language to anyone but an admin" {
   )
 
   play(() => {
-    _ = invited("ann", each(:officer, :translator, :editor))
+    _ = joined("ann", each(:officer, :translator, :editor))
     expect refusals_on(open_in(language, "ann", "/people")) == [message]
   })
 }
@@ -135,7 +134,7 @@ type Mistake =
 
 fn refused_for(mistake: Mistake, language: Str) -> BrowserTab {
   admin = signed_in("admin")
-  (id, code) = (agreed(admin, admin), invite(admin, "gwen"))
+  (id, code) = (agreed(admin, admin), send_invitation(admin, "gwen"))
   tab = open_in(language, "admin", "/board/{id}")
   match mistake {
     :empty_address => invite_by_form(tab, "")

@@ -1,13 +1,14 @@
 import test_tabs { open_tab }
 import server/scenarios { anonymous, checkpoint }
-import ./account { mailed_code, sign_in_by_form, signed_in }
-import ./invitations { accept, ask_for_link, invite }
+import ./account
+import ./helpers/accounts {
+  accept, ask_for_link, joined, mailed_code, send_invitation, sign_in_by_form, signed_in,
+}
 import ./main { play }
-import ./people { invited }
 
 test "a mailed link replaces a forgotten password, and works once" with scenarios, test_tabs {
   play(() => {
-    (old_session, tab, since) = (invited("ann").0, open_tab("/board"), checkpoint())
+    (old_session, tab, since) = (joined("ann").0, open_tab("/board"), checkpoint())
     tab.click("Forgot your password?")
     tab.type("Email", "ann@example.com")
     tab.click("Send a link")
@@ -27,7 +28,7 @@ test "a mailed link replaces a forgotten password, and works once" with scenario
 test "an invitation sets a password after a change to Welsh, and works once"
     with scenarios, test_tabs {
   play(() => {
-    code = invite(signed_in("admin"), "mair")
+    code = send_invitation(signed_in("admin"), "mair")
     tab = open_tab("/reset#{code}")
     tab.click("Cymraeg")
     tab.type("Cyfrinair", "a-password")
@@ -41,7 +42,7 @@ test "an invitation sets a password after a change to Welsh, and works once"
 test "a reset link sets a password however often the language is changed"
     with scenarios, test_tabs {
   play(() => {
-    _ = invited("mair")
+    _ = joined("mair")
     code = ask_for_link("mair") else panic("a member can ask for a link")
     tab = open_tab("/reset?lang=cy#{code}")
     for language in ["English", "Cymraeg", "English"] { tab.click(language) }

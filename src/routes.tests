@@ -8,7 +8,8 @@ import ../share/topics { Topic }
 import ../share/wording { Language, Pair, Texts, Wording }
 import ./detail { Detail }
 import ./drafting { Original }
-import ./helpers { editor, english, officer, pair, published, translator, uk, utc, welsh }
+import ./helpers/accounts { editor, officer, translator }
+import ./helpers/notices { english, pair, published, schedule, uk, utc, welsh }
 import ./history { Event }
 import ./main { play }
 import ./notice { Confirmation, Details }

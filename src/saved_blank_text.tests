@@ -6,16 +6,16 @@ import test_tabs { css }
 import server/scenarios { anonymous }
 import ../share/wording { Pair, Wording }
 import ./detail
-import ./helpers {
-  come_down_at, confirmation, copied, decision, editor, english, officer, seen_by_visitors,
-  translator, wait_until, welsh,
+import ./drafting
+import ./helpers/accounts { editor, officer, translator }
+import ./helpers/notices {
+  come_down_at, confirmation, copied, decision, english, seen_by_visitors, wait_until, welsh,
 }
 import ./main { play_on }
 import ./noticeboard
 import ./publishing
 import ./times { Times }
 import ./translating
-import ./drafting
 
 with scenarios, test_tabs
 

@@ -2,17 +2,16 @@
 // are. The release that saved them didn't keep an invitation's sender, and took a title with a line
 // break. An earlier admin did the work.
 import calls { Edit }
-import server/scenarios { anonymous, checkpoint, move_clock }
+import server/scenarios { checkpoint, move_clock }
 import ../share/wording { Pair, Wording }
-import ./account { signed_in }
 import ./detail
 import ./drafting
-import ./helpers {
-  confirmation, copied, decision, editor, officer, seen_by_visitors, translator, utc,
+import ./helpers/accounts {
+  accept, editor, id_of, joined, officer, send_invitation, signed_in, translator,
 }
-import ./invitations { accept, invite }
+import ./helpers/notices { confirmation, copied, decision, seen_by_visitors, utc }
 import ./main { play_on }
-import ./people { id_of, invited }
+import ./people
 import ./publishing
 import ./titles { one_line }
 import ./translating
@@ -44,8 +43,8 @@ test "an invitation with no known sender goes on working, whoever is disabled" {
 
 test "an invitation with no known sender has one once it's sent again" {
   play_on_saved_data(() => {
-    (ann, ann_id) = invited("Ann", :admin)
-    code = invite(ann, "gwen")
+    (ann, ann_id) = joined("Ann", :admin)
+    code = send_invitation(ann, "gwen")
     signed_in("admin").send(Server.people.set_disabled(ann_id, true))
     expect not accept(code)
   })

@@ -2,20 +2,18 @@
 import test_tabs { BrowserTab, css, open_blank_tab }
 import time
 import server/scenarios { TestClient, anonymous, kill, start, wait }
-import ./account { sign_in_by_form, signed_in }
 import ./detail
-import ./helpers {
-  change_details, come_down_at, decision, editor, officer, published, schedule, seen_by_visitors,
-  translator, uk, wait_until,
+import ./helpers/accounts { editor, joined, officer, sign_in_by_form, signed_in, translator }
+import ./helpers/notices {
+  change_details, come_down_at, decision, published, schedule, seen_by_visitors, uk, wait_until,
 }
-import ./history { newest_entry }
+import ./helpers/sample { agree, confirm_with, reword }
+import ./helpers/screens { banner, down_field, newest_entry, up_field }
 import ./main { play }
 import ./notice { Details }
 import ./noticeboard
-import ./people { invited }
+import ./people
 import ./publishing
-import ./sample { agree, confirm_with, reword }
-import ./time_controls { banner, down_field, up_field }
 
 with scenarios, test_tabs
 
@@ -396,7 +394,7 @@ test "a decision from a screen that doesn't show a colleague's change of time is
 
 test "a time is the UK's, the first of two, and outlasts its editor's account" {
   play(() => {
-    (office, (_, nia_id)) = (bins(), invited("Nia", :editor))
+    (office, (_, nia_id)) = (bins(), joined("Nia", :editor))
     id = office.id
     tab = open_blank_tab()
     tab.set_time_zone("America/New_York")

@@ -1,23 +1,15 @@
 import test_tabs { BrowserTab, css }
 import server/scenarios { wait }
-import ./account { signed_in }
-import ./helpers {
-  agreed, change_day, come_down_at, confirmation, drafted, editor, officer, pair, published,
-  schedule, seen_by_visitors, translator, wait_until,
+import ./helpers/accounts { editor, officer, signed_in, translator }
+import ./helpers/notices {
+  agreed, change_day, come_down_at, confirmation, drafted, pair, published, schedule,
+  seen_by_visitors, wait_until,
 }
+import ./helpers/screens { banner, down_field, up_field }
 import ./main { play }
 import ./translating
 
 with scenarios, test_tabs
-
-pub const up_field = "Goes up (UK time)"
-pub const down_field = "Comes down (UK time, optional)"
-
-// The stage, and then the times and the mark.
-pub fn banner(tab: BrowserTab) -> List<Text> {
-  wait(2s)
-  tab.texts(css(".banner strong, .banner .set-times p"))
-}
 
 fn buttons(tab: BrowserTab) -> List<Text> {
   wait(2s)

@@ -2,18 +2,18 @@ import calls { Edit }
 import tasks
 import time
 import server/scenarios { TestClient, kill, move_clock, set_disk_fault, start, wait }
-import ./account { signed_in }
+import ./board
 import ./detail { Detail }
-import ./helpers {
-  agreed, change_day, change_details, come_down_at, confirmation, decision, editor, english,
-  officer, pair, published, schedule, seen_by_visitors, translator, uk, utc, wait_until,
+import ./drafting
+import ./helpers/accounts { editor, officer, signed_in, translator }
+import ./helpers/notices {
+  agreed, change_day, change_details, come_down_at, confirmation, decision, english, pair,
+  published, schedule, seen_by_visitors, uk, utc, wait_until,
 }
+import ./helpers/sample { reword }
 import ./main { play }
 import ./notice { Details }
-import ./sample { reword }
-import ./board
 import ./publishing
-import ./drafting
 import ./translating
 
 with scenarios

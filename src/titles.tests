@@ -3,11 +3,11 @@ import calls { Edit }
 import test_tabs { css }
 import server/scenarios { Call, TestClient }
 import ../share/wording { Pair, Wording }
-import ./account { signed_in }
 import ./board
 import ./detail
 import ./drafting
-import ./helpers { confirmation, drafted, drafting_in, english, welsh }
+import ./helpers/accounts { signed_in }
+import ./helpers/notices { confirmation, drafted, drafting_in, english, welsh }
 import ./main { play }
 import ./notice { Details }
 import ./translating

@@ -2,7 +2,8 @@ import tasks
 import server/scenarios { anonymous }
 import ../share/wording { Language }
 import ./detail
-import ./helpers { agreed, change_day, confirmation, drafted, editor, officer, pair, translator }
+import ./helpers/accounts { editor, officer, translator }
+import ./helpers/notices { agreed, change_day, confirmation, drafted, pair }
 import ./main { play }
 
 with scenarios

@@ -3,15 +3,15 @@
 import calls { Edit }
 import time
 import server/scenarios { TestClient, wait }
-import ../share/topics { Topic }
-import ../share/wording { Language, Pair, Wording }
-import ./detail
-import ./drafting
-import ./helpers { drafting_in, decision }
-import ./notice { Confirmation, Details }
-import ./people { invited }
-import ./publishing
-import ./translating
+import ../../share/topics { Topic }
+import ../../share/wording { Language, Pair, Wording }
+import ../detail
+import ../drafting
+import ../notice { Confirmation, Details }
+import ../publishing
+import ../translating
+import ./accounts { joined }
+import ./notices { decision, drafting_in }
 
 // The staff, and the ids of the notices that have been agreed.
 pub data Week {
@@ -80,8 +80,8 @@ const places = Wording {
 
 // It ends on Wednesday 3 March.
 pub fn week() -> Week {
-  owen = invited("Owen Pritchard").0
-  (tesni, elin) = (invited("Tesni Rhys", :translator).0, invited("Elin Morgan", :editor).0)
+  owen = joined("Owen Pritchard").0
+  (tesni, elin) = (joined("Tesni Rhys", :translator).0, joined("Elin Morgan", :editor).0)
   ids = [(bridge, Topic.roads), (pool, Topic.leisure), (meeting, Topic.council)].map(
     ((both, topic)) => {
       id = agree(owen, tesni, both, topic)

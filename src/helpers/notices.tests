@@ -1,20 +1,15 @@
-// The people and the notice that most scenes use.
+// A notice about the bins at each of its stages, and the requests that move any notice on.
 import calls { Edit, ExportCall, Seen }
 import time
 import zone { LocalTime }
 import server/scenarios { TestClient, anonymous, checkpoint, wait }
-import ../share/wording { Language, Note, Pair, Versions, Wording }
-import ./detail
-import ./drafting { NewNotice, Original }
-import ./notice { Confirmation, Details }
-import ./noticeboard { PublicNotice }
-import ./people { invited }
-import ./publishing { Decision }
-import ./translating
-
-pub fn officer() -> TestClient { invited("Owen").0 }
-pub fn translator(name: Str = "Tesni") -> TestClient { invited(name, :translator).0 }
-pub fn editor() -> TestClient { invited("Elin", :editor).0 }
+import ../../share/wording { Language, Note, Pair, Versions, Wording }
+import ../detail
+import ../drafting { NewNotice, Original }
+import ../notice { Confirmation, Details }
+import ../noticeboard { PublicNotice }
+import ../publishing { Decision }
+import ../translating
 
 pub fn english(day: Str) -> Wording { Wording { title: "Bins", body: "Bins go out on {day}." } }
 
