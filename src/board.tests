@@ -3,7 +3,8 @@ import server/scenarios { becomes_true, wait }
 import ../share/wording { Wording }
 import ./helpers/accounts { officer, sign_in_by_form }
 import ./helpers/notices {
-  change_details, come_down_at, decision, drafted, drafting_in, english, schedule, wait_until,
+  change_details, come_down_at, confirm_with, decision, drafted, drafting_in, english, schedule,
+  wait_until,
 }
 import ./helpers/sample
 import ./main { play }
@@ -116,7 +117,7 @@ test "All notices has what has left the board too, and can be searched, filtered
 test "the Scheduled lane has the soonest first, and All notices can show it or what has Ended" {
   play(() => {
     week = sample.week()
-    sample.confirm_with(week.tesni, week.bridge, "12 Mawrth", "19 Mawrth")
+    confirm_with(week.tesni, week.bridge, "12 Mawrth", "19 Mawrth")
     change_details(week.owen, week.bins, Details { needed_by: time.Date.parse("2027-03-05") })
     schedule(week.elin, week.bins, "03-22T09:00", down: "04-03T18:00")
     schedule(week.elin, week.bridge, "03-10T07:00")

@@ -4,18 +4,17 @@ import tasks
 import test_tabs { BrowserTab, css }
 import time
 import server/scenarios { TestClient, anonymous, kill, start, wait }
-import ../share/topics { Topic }
 import ../share/wording { Language, Pair }
 import ./board
 import ./detail
 import ./drafting { Original }
-import ./helpers/accounts { editor, joined, officer, signed_in, translator }
+import ./helpers/accounts { editor, officer, signed_in, translator }
 import ./helpers/notices {
-  agreed, change_day, change_details, come_down_at, copied, decision, drafted, english, original,
-  pair, published, schedule, seen_by_visitors, wait_until,
+  agreed, change_day, change_details, come_down_at, copied, decision, drafted, english, needed,
+  original, pair, published, reword, schedule, seen_by_visitors, wait_until,
 }
-import ./helpers/sample { agree }
-import ./helpers/screens { banner, down_field, up_field }
+import ./helpers/sample { Office, office_with, public_bridge, ready_bins }
+import ./helpers/screens { banner, down_field, texts_at, up_field }
 import ./main { play }
 import ./notice { Confirmation, Details }
 import ./noticeboard
@@ -69,7 +68,7 @@ test "a copy has the latest topic, and no schedule or cancelled mark" {
     id = published(owen, translator(), elin)
     change_details(owen, id, Details { topic: :roads })
     schedule(elin, id, "03-01T09:05", down: "03-01T09:10")
-    if each(true, false) { change_details(owen, id, by_22_march(:roads)) }
+    if each(true, false) { change_details(owen, id, needed(:roads, "2027-03-22")) }
     was = owen.send(Server.detail.get(id))
 
     new = copied(owen, id)
@@ -81,10 +80,6 @@ test "a copy has the latest topic, and no schedule or cancelled mark" {
   })
 }
 
-fn by_22_march(topic: Topic) -> Details {
-  Details { topic, needed_by: time.Date.parse("2027-03-22") }
-}
-
 fn cards(person: TestClient) -> Int { person.send(Server.board.open_work()).size }
 
 test "Copy is stopped by an edit or a topic that its screen lacks, and by nothing else" {
@@ -92,7 +87,7 @@ test "Copy is stopped by an edit or a topic that its screen lacks, and by nothin
     (owen, elin) = (officer(), editor())
     id = agreed(owen, translator())
     seen = original(owen, id)
-    change_details(elin, id, by_22_march(:waste))
+    change_details(elin, id, needed(:waste, "2027-03-22"))
     elin.send(Server.drafting.comment(id, "Noted."))
     schedule(elin, id, "03-22T09:00")
     _ = owen.send(Server.drafting.make_copy(seen))
@@ -100,7 +95,7 @@ test "Copy is stopped by an edit or a topic that its screen lacks, and by nothin
     match each("welsh", "english", "topic") {
       "welsh" => change_day(elin, id, :welsh, "Llun", "Gwener")
       "english" => change_day(elin, id, :english, "Monday", "Friday")
-      else => change_details(elin, id, by_22_march(:roads))
+      else => change_details(elin, id, needed(:roads, "2027-03-22"))
     }
 
     expect owen.send(Server.drafting.make_copy(seen)) fails e and e.code == "changed_elsewhere"
@@ -163,39 +158,16 @@ fn original_link(tab: BrowserTab) -> Text? { tab.attribute("See the original", "
 fn entries(tab: BrowserTab) -> List<Text> { tab.texts(css(".history .event")) }
 fn texts_on(tab: BrowserTab) -> List<Text> { tab.texts(css(".panes .wording :is(h3, p)")) }
 
-// A tab that's left open for days is slow to simulate.
-fn read_at(person: TestClient, address: Str, selector: Str) -> List<Text> {
-  tab = person.open_tab(address)
-  lines = tab.texts(css(selector))
-  tab.close()
-  lines
-}
-
-data Office { owen: TestClient, mair: TestClient, tesni: TestClient, elin: TestClient, id: Text }
-
-// It's 3 March, and Owen's notice has been agreed. Mair is an officer too.
-fn office_with(both: Pair, topic: Topic) -> Office {
-  wait_until("03-03T09:00:00")
-  (owen, tesni) = (officer(), translator())
-  id = agree(owen, tesni, both, topic)
-  Office { owen, mair: joined("Mair").0, tesni, elin: editor(), id }
-}
-
-fn Office.publish_until(self, down: Str) {
-  @elin.send(Server.publishing.publish(decision(@elin, @id)))
-  come_down_at(@elin, @id, down)
-}
-
-fn public_bridge() -> Office {
-  office = office_with(sample.bridge, :roads)
-  office.publish_until("03-12T18:00")
+// Tesni has commented on it, and Mair is another officer.
+fn bridge_and_mair() -> (Office, TestClient) {
+  office = public_bridge()
   office.tesni.send(Server.drafting.comment(office.id, "Does the school bus use it?"))
-  office
+  (office, officer(name: "Mair"))
 }
 
 test "an officer copies a public notice once, whatever the network does" {
   play(() => {
-    Office { owen, mair, id, .. } = public_bridge()
+    (Office { owen, id, .. }, mair) = bridge_and_mair()
     was = owen.send(Server.detail.get(id))
     listed = anonymous().send(Server.noticeboard.list("", none, 1))
     tab = mair.open_tab("/board/{id}")
@@ -215,9 +187,9 @@ test "an officer copies a public notice once, whatever the network does" {
     tab.click("English wording")
     expect tab.texts(css(".history .wording :is(h3, p)")) == texts
 
-    expect read_at(mair, "/board?mine=true", ".lane.has-work h2, .card footer div")
+    expect texts_at(mair, "/board?mine=true", ".lane.has-work h2, .card footer div")
       == ["Ready to publish", "Mair copied it from another notice"]
-    expect read_at(owen, "/board?mine=true", ".card") == []
+    expect texts_at(owen, "/board?mine=true", ".card") == []
 
     expect owen.send(Server.detail.get(id)) == was
     expect anonymous().send(Server.noticeboard.list("", none, 1)) == listed
@@ -238,14 +210,14 @@ fn replace_in(tab: BrowserTab, fields: [Str], from: Str, to: Str) {
 
 test "a copy's job marks only what changed, and it's published as a new notice" {
   play(() => {
-    Office { mair, tesni, elin, id, .. } = public_bridge()
+    (Office { tesni, elin, id, .. }, mair) = bridge_and_mair()
     tab = mair.open_tab("/board/{id}")
     new = press_copy(tab)
     tab.click("Edit the English")
     replace_in(tab, ["English title", "English text"], "Mill", "Church")
     tab.click("Save")
     tab.close()
-    expect read_at(mair, "/board", ".lane.has-work h2, .card footer div")
+    expect texts_at(mair, "/board", ".lane.has-work h2, .card footer div")
       == ["Into Welsh", "Mair edited it"]
 
     job = tesni.open_tab("/board/{new}/job")
@@ -272,10 +244,10 @@ test "a copy's job marks only what changed, and it's published as a new notice" 
       "Temporary closure of Mill Bridge",
     ]
     wait_until("03-12T17:59:00")
-    expect read_at(anonymous(), "/", "article :is(header span, h2)") == church + mill
+    expect texts_at(anonymous(), "/", "article :is(header span, h2)") == church + mill
     expect seen_by_visitors(id)?.pair == sample.bridge
     wait_until("03-12T18:00:00")
-    expect read_at(anonymous(), "/", "article :is(header span, h2)") == church
+    expect texts_at(anonymous(), "/", "article :is(header span, h2)") == church
   })
 }
 
@@ -314,8 +286,7 @@ test "a copy of an Ended notice, archived or not, is ready, and can be scheduled
 
 test "a copy can be copied, and an edit to it changes neither its original nor its own copy" {
   play(() => {
-    Office { owen, elin, id, .. } = office_with(sample.bins, :waste)
-    change_details(owen, id, by_22_march(:waste))
+    Office { owen, elin, id, .. } = ready_bins()
     tab = elin.open_tab("/board/{id}")
     second = press_copy(tab)
     third = press_copy(tab)
@@ -324,7 +295,7 @@ test "a copy can be copied, and an edit to it changes neither its original nor i
     expect before.all(it => it.stage is :ready and it.agreed == sample.bins)
     expect before.map(it => it.details.needed_by?.day) == [some(22), none, none]
 
-    sample.reword(owen, second, :welsh, "Llun", "Mawrth")
+    reword(owen, second, :welsh, "Llun", "Mawrth")
     after = [id, second, third].map(it => owen.send(Server.detail.get(it)))
     expect after[1].stage is :into_english and (after[0], after[2]) == (before[0], before[2])
   })
@@ -332,14 +303,14 @@ test "a copy can be copied, and an edit to it changes neither its original nor i
 
 test "nothing is copied for a visitor, from nowhere, or from a screen that's out of date" {
   play(() => {
-    Office { owen, mair, tesni, id, .. } = public_bridge()
+    (Office { owen, tesni, id, .. }, mair) = bridge_and_mair()
     seen = original(owen, id)
     expect anonymous().send(Server.drafting.make_copy(seen)) fails e and e.kind is :signed_out
     unknown = Seen.of(Original { ..seen.value, id: "0123456789abcdef01" })
     expect owen.send(Server.drafting.make_copy(unknown)) fails e and e.kind is :not_found
     expect cards(owen) == 0
 
-    ready = agree(owen, tesni, sample.bins, :waste)
+    ready = agreed(owen, tesni, both: sample.bins)
     tab = mair.open_tab("/board/{ready}")
     tab.set_network(:late_request(5s))
     tab.click("Copy")
@@ -383,7 +354,7 @@ test "after Copy, an edit that hasn't been saved stays with the original" {
 test "a comment that's being typed stays with the original, unsent, until it's added" {
   play(() => {
     (owen, typed) = (officer(), "Check the bus route.")
-    id = agree(owen, translator(), sample.bins, :waste)
+    id = agreed(owen, translator(), both: sample.bins)
     tab = owen.open_tab("/board/{id}")
     before = entries(tab)
     tab.type("Your comment", typed)

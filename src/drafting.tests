@@ -5,7 +5,7 @@ import server/scenarios { anonymous, wait }
 import ./detail
 import ./helpers/accounts { editor, joined, officer, signed_in, translator }
 import ./helpers/notices {
-  agreed, change_day, confirmation, decision, drafted, drafting_in, english, pair,
+  agreed, change_day, confirmation, decision, drafted, drafting_in, english, needed, pair,
 }
 import ./main { play }
 import ./publishing
@@ -86,7 +86,7 @@ test "a notice can't be needed by a day that has passed, but a late one's topic 
 test "a notice keeps its topic and its date through all other work on it" with scenarios {
   play(() => {
     (owen, tesni, elin) = (officer(), translator(), editor())
-    details = Details { topic: :roads, needed_by: time.Date.parse("2090-03-12") }
+    details = needed(:roads, "2090-03-12")
     id = owen.send(drafting_in(:english, english("Monday"), details))
     for step in 0..7 {
       match step {

@@ -1,9 +1,8 @@
 import test_tabs { css }
-import time
 import server/scenarios { anonymous }
 import ./helpers/accounts { editor, officer, translator }
 import ./helpers/notices {
-  agreed, change_details, come_down_at, confirmation, decision, drafted, pair, schedule,
+  agreed, change_details, come_down_at, confirmation, decision, drafted, needed, pair, schedule,
 }
 import ./helpers/screens { newest_entry }
 import ./main { play }
@@ -14,8 +13,6 @@ import ./translating
 
 with scenarios, test_tabs
 
-fn roads_by(day: Str) -> Details { Details { topic: :roads, needed_by: time.Date.parse(day) } }
-
 test "the history gives the old and the new topic and date, and the date that Publish cleared" {
   play(() => {
     (owen, elin) = (officer(), editor())
@@ -23,14 +20,14 @@ test "the history gives the old and the new topic and date, and the date that Pu
     tab = owen.open_tab("/board/{id}")
     expect newest_entry(tab) == ["Owen drafted it"]
 
-    change_details(owen, id, roads_by("2090-03-12"))
+    change_details(owen, id, needed(:roads, "2090-03-12"))
     expect newest_entry(tab) == [
       "Owen changed its topic and date",
       "The topic was Bins and recycling, and became Roads and transport.",
       "It had no “needed by” date, and was given 12 March 2090.",
     ]
 
-    change_details(owen, id, roads_by("2090-03-19"))
+    change_details(owen, id, needed(:roads, "2090-03-19"))
     expect newest_entry(tab) == [
       "Owen changed its date",
       "The “needed by” date was 12 March 2090, and became 19 March 2090.",
@@ -54,8 +51,8 @@ test "the history gives a date that was removed, or a topic alone" {
     owen = officer()
     id = drafted(owen)
     tab = owen.open_tab("/board/{id}")
-    change_details(owen, id, roads_by("2027-03-12"))
-    change_details(owen, id, Details { ..roads_by("2027-03-12"), topic: :care })
+    change_details(owen, id, needed(:roads, "2027-03-12"))
+    change_details(owen, id, needed(:care, "2027-03-12"))
     expect newest_entry(tab) == [
       "Owen changed its topic",
       "The topic was Roads and transport, and became Health and care.",

@@ -1,11 +1,9 @@
 import test_tabs { BrowserTab, css, open_blank_tab, open_tab }
-import time
 import server/scenarios { wait }
 import ./helpers/accounts { signed_in }
-import ./helpers/notices { change_day, change_details, published }
-import ./helpers/sample { reword }
+import ./helpers/notices { change_day, change_details, needed, published, reword }
+import ./helpers/sample
 import ./main { play }
-import ./notice { Details }
 
 with scenarios, test_tabs
 
@@ -93,7 +91,7 @@ test "a translator who works in Welsh is refused in Welsh" {
 test "a change of topic and date is told in Welsh" {
   play(() => {
     week = sample.week()
-    details = Details { topic: :housing, needed_by: time.Date.parse("2090-03-12") }
+    details = needed(:housing, "2090-03-12")
     change_details(week.owen, week.bridge, details)
     tab = week.elin.open_tab("/board/{week.bridge}?lang=cy")
     expect tab.has_text(css(".topic-change"), "Bydd yn mynd o dan ‘Tai’")

@@ -93,9 +93,9 @@ data Account { role: Role, is_disabled: Bool = false, sender: Text? = none, link
 fn Account.is_admin(self) -> Bool { @role is :admin and not @is_disabled and @sender is none }
 
 // A plain model of NOTES.md, which makes each change on the server too.
-data Office { accounts: Map<Text, Account>, links: List<Text> = [] }
+data Model { accounts: Map<Text, Account>, links: List<Text> = [] }
 
-fn Office.change(edit self, by: Str, name: Str, change: Change) {
+fn Model.change(edit self, by: Str, name: Str, change: Change) {
   (admin, was) = (signed_in(by), copy @accounts.get(name))
   if change is :invite(role) {
     if was is some(account) and (account.sender is none or account.is_disabled) { return }
@@ -125,22 +125,22 @@ fn Office.change(edit self, by: Str, name: Str, change: Change) {
   }
 }
 
-fn Office.admins(self) -> List<Text> { @accounts.keys().filter(it => @accounts[it].is_admin()) }
+fn Model.admins(self) -> List<Text> { @accounts.keys().filter(it => @accounts[it].is_admin()) }
 
 fn compare_with_model(steps: [Step]) {
-  var office = Office { accounts: Map() }
+  var model = Model { accounts: Map() }
   for name in ["admin", "ann", "bo"] {
     if name != "admin" { _ = joined(name, :admin) }
-    office.accounts[name] = Account { role: :admin }
+    model.accounts[name] = Account { role: :admin }
   }
 
   for step in steps {
     match step {
       :change(pick, who, change) => {
-        admins = office.admins()
-        office.change(admins[pick % admins.size], who.name, change)
+        admins = model.admins()
+        model.change(admins[pick % admins.size], who.name, change)
       }
-      :accept(who) => if edit office.accounts.get(who.name) is some(account) {
+      :accept(who) => if edit model.accounts.get(who.name) is some(account) {
         if account.link.take() is some(link) {
           expect accept(link)
           account.sender = none
@@ -154,19 +154,19 @@ fn compare_with_model(steps: [Step]) {
     }
 
     // An invitation lasts only while its sender is an admin, however they came to stop being one.
-    admins = office.admins()
-    office.accounts.retain((_, it) => not (it.sender is some(sender) and not admins.has(sender)))
+    admins = model.admins()
+    model.accounts.retain((_, it) => not (it.sender is some(sender) and not admins.has(sender)))
     listed = signed_in("admin").send(Server.people.list())
     expect listed
         .map(it => (it.email, it.role, it.is_disabled, it.is_invited))
         .sorted_by(it => it.0)
-      == office.accounts
+      == model.accounts
         .map((name, it) => ("{name}@example.com", it.role, it.is_disabled, it.sender is not none))
         .sorted_by(it => it.0)
   }
 
-  for link in office.links {
-    expect accept(link) == office.accounts.any((_, it) => it.link == link)
+  for link in model.links {
+    expect accept(link) == model.accounts.any((_, it) => it.link == link)
   }
 }
 

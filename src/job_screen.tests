@@ -4,8 +4,10 @@ import ../share/wording { Language, Pair }
 import ./detail
 import ./drafting
 import ./helpers/accounts { editor, officer, translator }
-import ./helpers/notices { agreed, change_day, confirmation, decision, drafted, pair, welsh }
-import ./helpers/sample { reword }
+import ./helpers/notices {
+  agreed, change_day, confirmation, decision, drafted, pair, reword, welsh,
+}
+import ./helpers/sample
 import ./main { play }
 import ./publishing
 import ./translating

@@ -2,8 +2,10 @@ import test_tabs { BrowserTab, css }
 import server/scenarios { becomes_true, wait }
 import ./drafting
 import ./helpers/accounts { editor, officer, translator }
-import ./helpers/notices { agreed, change_day, confirmation, decision, drafted, pair, published }
-import ./helpers/sample { reword }
+import ./helpers/notices {
+  agreed, change_day, confirmation, decision, drafted, pair, published, reword,
+}
+import ./helpers/sample
 import ./helpers/screens { marked }
 import ./main { play }
 import ./publishing

@@ -1,13 +1,12 @@
 import calls { Edit }
 import tasks
 import test_tabs { BrowserTab, css }
-import time
 import server/scenarios { anonymous, kill, start, wait }
 import ./detail
 import ./drafting
 import ./helpers/accounts { editor, officer, signed_in, translator }
 import ./helpers/notices {
-  agreed, change_day, confirmation, decision, drafted, english, pair, published,
+  agreed, change_day, confirmation, decision, drafted, english, needed, pair, published,
 }
 import ./main { play }
 import ./notice { Details }
@@ -137,7 +136,7 @@ test "publishing meets a notice's date, so a later revision isn't late" {
   play(() => {
     (owen, elin) = (officer(), editor())
     id = agreed(owen, translator())
-    dated = Details { topic: :waste, needed_by: time.Date.parse("2027-03-02") }
+    dated = needed(:waste, "2027-03-02")
     _ = owen.send(Server.drafting.set_details(id, Edit.of(Details { topic: :waste }, dated)))
     elin.send(Server.publishing.publish(decision(elin, id)))
     expect owen.send(Server.detail.get(id)).details == Details { topic: :waste }
@@ -149,7 +148,7 @@ test "Publish doesn't clear a date that the editor hasn't seen" {
     (owen, elin) = (officer(), editor())
     id = agreed(owen, translator())
     seen = decision(elin, id)
-    dated = Details { topic: :waste, needed_by: time.Date.parse("2027-04-01") }
+    dated = needed(:waste, "2027-04-01")
     _ = owen.send(Server.drafting.set_details(id, Edit.of(Details { topic: :waste }, dated)))
     expect elin.send(Server.publishing.publish(seen)) fails e and e.code == "changed_elsewhere"
     expect owen.send(Server.detail.get(id)).details == dated

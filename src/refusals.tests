@@ -5,6 +5,7 @@ import server/scenarios { checkpoint, wait }
 import ./detail
 import ./helpers/accounts { accept, id_of, joined, send_invitation, signed_in }
 import ./helpers/notices { agreed, change_day, change_details }
+import ./helpers/screens { open_schedule, schedule_by_form, submit }
 import ./main { play }
 import ./notice { Details }
 import ./people
@@ -26,15 +27,10 @@ fn open_in(language: Str, name: Str, path: Str) -> BrowserTab {
   tab
 }
 
-fn submit(tab: BrowserTab) { tab.click(css("form button.primary")) }
-
 // A field's message that has buttons is a question about someone else's change.
 fn refusals_on(tab: BrowserTab) -> List<Text> {
   tab.texts(css(".field-error:not(:has(button)), .form-error, #notices, .empty h2"))
 }
-
-// Opens the form for a schedule, and leaves the focus in its first field.
-fn open_schedule(tab: BrowserTab) { tab.click(css(".banner button:has(svg):not(.primary)")) }
 
 fn type_date_alone(tab: BrowserTab, field: Str) {
   tab.focus(css(field))
@@ -200,12 +196,6 @@ fn invite_by_form(tab: BrowserTab, address: Str) {
   tab.visit("/people")
   tab.type(css("[name=name]"), "Mair")
   tab.paste(css("[name=email]"), address)
-  submit(tab)
-}
-
-fn schedule_by_form(tab: BrowserTab, up: Str) {
-  open_schedule(tab)
-  tab.type(css("[name=up]"), up)
   submit(tab)
 }
 

@@ -1,16 +1,15 @@
 // Notices that go up and come down at set times, through the page. Each scene begins on 3 March.
 import test_tabs { BrowserTab, css, open_blank_tab }
-import time
-import server/scenarios { TestClient, anonymous, kill, start, wait }
+import server/scenarios { anonymous, kill, start, wait }
 import ./detail
-import ./helpers/accounts { editor, joined, officer, sign_in_by_form, signed_in, translator }
+import ./helpers/accounts { joined, sign_in_by_form, signed_in }
 import ./helpers/notices {
-  change_details, come_down_at, decision, published, schedule, seen_by_visitors, uk, wait_until,
+  come_down_at, confirm_with, decision, published, reword, schedule, seen_by_visitors, uk,
+  wait_until,
 }
-import ./helpers/sample { agree, confirm_with, reword }
-import ./helpers/screens { banner, down_field, newest_entry, up_field }
+import ./helpers/sample { Office, public_bridge, ready_bins }
+import ./helpers/screens { banner, newest_entry, read_at, schedule_by_form, texts_at, up_field }
 import ./main { play }
-import ./notice { Details }
 import ./noticeboard
 import ./people
 import ./publishing
@@ -19,68 +18,35 @@ with scenarios, test_tabs
 
 const mark = "Its schedule was cancelled"
 
-data Office { owen: TestClient, tesni: TestClient, elin: TestClient, id: Text }
+fn editors_screen(office: Office) -> BrowserTab { office.elin.open_tab("/board/{office.id}") }
 
-fn Office.screen(self) -> BrowserTab { @elin.open_tab("/board/{@id}") }
-
-// A session lasts 30 days, and a tab that's left open for weeks is slow to simulate.
-fn read_at(address: Str, read_from: fn(BrowserTab) -> List<Text>) -> List<Text> {
-  tab = signed_in("owen").open_tab(address)
-  lines = read_from(tab)
-  tab.close()
-  lines
+// The lane that its card is in, and then the card's times and mark. Owen signs in afresh for each
+// of these, since a session lasts only 30 days.
+fn lane_and_card() -> List<Text> {
+  texts_at(signed_in("owen"), "/board", ".lane.has-work h2, .card .set-times p")
 }
 
-// The lane that its card is in, and then the card's times and mark.
-fn Office.card(self) -> List<Text> {
-  read_at("/board", tab => tab.texts(css(".lane.has-work h2, .card .set-times p")))
+fn banner_of(id: Str) -> List<Text> { read_at(signed_in("owen"), "/board/{id}", banner) }
+fn entry_of(id: Str) -> List<Text> { read_at(signed_in("owen"), "/board/{id}", newest_entry) }
+
+fn history_size(office: Office) -> Int {
+  office.owen.send(Server.detail.get(office.id)).history.items.size
 }
 
-fn Office.banner(self) -> List<Text> { read_at("/board/{@id}", banner) }
-fn Office.entry(self) -> List<Text> { read_at("/board/{@id}", newest_entry) }
-
-fn Office.history_size(self) -> Int { @owen.send(Server.detail.get(@id)).history.items.size }
-
-fn schedule_by_form(tab: BrowserTab, up: Str, down: Str? = none) {
-  if not tab.is_visible("Save the schedule") { tab.click("Schedule") }
-  tab.type(up_field, "2027-{up}")
-  if down is some(typed) { tab.type(down_field, "2027-{typed}") }
-  tab.click("Save the schedule")
-}
-
-fn on_public_page(selector: Str) -> List<Text> {
-  tab = anonymous().open_tab("/")
-  lines = tab.texts(css("article {selector}"))
-  tab.close()
-  lines
-}
-
+fn on_public_page(selector: Str) -> List<Text> { texts_at(anonymous(), "/", "article {selector}") }
 fn public_dates() -> List<Text> { on_public_page("header span") }
 
-// It's ready, has never been published, and is needed by 22 March.
-fn bins() -> Office {
-  wait_until("03-03T09:00:00")
-  (owen, tesni, elin) = (officer(), translator(), editor())
-  id = agree(owen, tesni, sample.bins, :waste)
-  change_details(owen, id, Details { topic: :waste, needed_by: time.Date.parse("2027-03-22") })
-  Office { owen, tesni, elin, id }
-}
-
 fn scheduled_bins() -> Office {
-  office = bins()
+  office = ready_bins()
   schedule(office.elin, office.id, "03-22T09:00", down: "04-03T18:00")
   office
 }
 
 // It's public until 18:00 on 12 March, and an officer has since edited the English.
 fn edited_bridge() -> Office {
-  wait_until("03-03T09:00:00")
-  (owen, tesni, elin) = (officer(), translator(), editor())
-  id = agree(owen, tesni, sample.bridge, :roads)
-  elin.send(Server.publishing.publish(decision(elin, id)))
-  come_down_at(elin, id, "03-12T18:00")
-  reword(owen, id, :english, "12 March", "19 March")
-  Office { owen, tesni, elin, id }
+  office = public_bridge()
+  reword(office.owen, office.id, :english, "12 March", "19 March")
+  office
 }
 
 fn scheduled_bridge() -> Office {
@@ -102,13 +68,13 @@ fn public_replies(id: Str) -> List<(Int, Text)> {
 
 test "a notice goes up at its time with no sign beforehand, comes down, and is Ended" {
   play(() => {
-    office = bins()
+    office = ready_bins()
     _ = published(office.owen, office.tesni, office.elin)
     before = public_replies(office.id)
-    tab = office.screen()
-    schedule_by_form(tab, "03-22T09:00", down: "04-03T18:00")
+    tab = editors_screen(office)
+    schedule_by_form(tab, "2027-03-22T09:00", down: "2027-04-03T18:00")
     tab.close()
-    expect office.card()
+    expect lane_and_card()
       == ["Scheduled", "Goes up at 09:00 on 22 March", "Comes down at 18:00 on 3 April"]
 
     wait_until("03-22T08:59:59")
@@ -116,7 +82,7 @@ test "a notice goes up at its time with no sign beforehand, comes down, and is E
     wait_until("03-22T09:01:00")
     expect on_public_page("[lang=en] h2") == ["Bin collections over Easter", "Bins"]
     expect public_dates() == ["Published 22 March 2027", "Published 3 March 2027"]
-    expect office.entry() == [
+    expect entry_of(office.id) == [
       "Elin published it",
       "The “needed by” date, 22 March 2027, was cleared.",
       "This was set beforehand, and was due at 09:00 on 22 March 2027.",
@@ -126,8 +92,8 @@ test "a notice goes up at its time with no sign beforehand, comes down, and is E
     expect seen_by_visitors(office.id)?.pair == sample.bins
     wait_until("04-03T17:00:00")
     expect public_replies(office.id) == before
-    expect office.banner() == ["Ended"] and office.card() == []
-    expect office.entry()
+    expect banner_of(office.id) == ["Ended"] and lane_and_card() == []
+    expect entry_of(office.id)
       == ["Elin took it down", "This was set beforehand, and was due at 18:00 on 3 April 2027."]
   })
 }
@@ -150,7 +116,7 @@ test "an edit cancels a schedule, after a warning, and no confirmation brings it
     tab.type("English text", sample.bins.english.body.replace("Monday", "Friday"))
     expect tab.is_visible(warning)
     tab.click("Save")
-    expect office.card() == ["Into Welsh", mark] and banner(tab) == ["English → Welsh", mark]
+    expect lane_and_card() == ["Into Welsh", mark] and banner(tab) == ["English → Welsh", mark]
     expect newest_entry(tab) == [
       "Owen edited it",
       "The time to go up, 09:00 on 22 March 2027, was cancelled.",
@@ -161,7 +127,7 @@ test "an edit cancels a schedule, after a warning, and no confirmation brings it
     reword(office.owen, office.id, :english, "Friday", "Monday")
     confirm_with(office.tesni, office.id, "Llun", "Llun")
     wait_until("03-22T09:05:00")
-    expect office.card() == ["Ready to publish", mark] and seen_by_visitors(office.id) is none
+    expect lane_and_card() == ["Ready to publish", mark] and seen_by_visitors(office.id) is none
   })
 }
 
@@ -176,13 +142,13 @@ test "a new topic or date cancels a schedule, after a warning" {
     tab.click("Save")
     tab.close()
     wait_until("03-22T09:05:00")
-    expect office.card() == ["Ready to publish", mark] and seen_by_visitors(office.id) is none
+    expect lane_and_card() == ["Ready to publish", mark] and seen_by_visitors(office.id) is none
   })
 }
 
 test "someone who is already typing is warned once the notice is scheduled" {
   play(() => {
-    office = bins()
+    office = ready_bins()
     tab = office.owen.open_tab("/board/{office.id}")
     tab.click("Edit the Welsh")
     tab.type("Welsh text", "Rhywbeth arall")
@@ -197,12 +163,12 @@ test "a revision is shown the time that it would inherit, and goes up as an upda
   play(() => {
     office = edited_bridge()
     confirm_with(office.tesni, office.id, "12 Mawrth", "19 Mawrth")
-    tab = office.screen()
+    tab = editors_screen(office)
     expect banner(tab) == ["Ready to publish", "Comes down at 18:00 on 12 March"]
     expect tab.is_visible(css(".banner button", text: "Publish this revision"))
-    schedule_by_form(tab, "03-12T18:00")
+    schedule_by_form(tab, "2027-03-12T18:00")
     expect tab.is_visible("It has to come down later than it goes up.")
-    schedule_by_form(tab, "03-10T07:00", down: "03-19T18:00")
+    schedule_by_form(tab, "2027-03-10T07:00", down: "2027-03-19T18:00")
     expect banner(tab)[0] == "Scheduled"
     tab.close()
 
@@ -227,10 +193,10 @@ test "a public pair comes down at its time, and its notice's open job stays in i
     wait_until("03-12T18:00:00")
     expect seen_by_visitors(office.id) is none
     wait(1m)
-    expect office.card() == ["Into Welsh"]
-      and office.screen().texts(css(".pane.english ins")) == ["19"]
+    expect lane_and_card() == ["Into Welsh"]
+      and editors_screen(office).texts(css(".pane.english ins")) == ["19"]
     confirm_with(office.tesni, office.id, "12 Mawrth", each("19 Mawrth", "12 Mawrth"))
-    expect office.card() == ["Ready to publish"]
+    expect lane_and_card() == ["Ready to publish"]
   })
 }
 
@@ -239,14 +205,14 @@ test "Take down drops both times, without marking the schedule as cancelled" {
     office = scheduled_bridge()
     wait_until("03-09T09:00:00")
     office.elin.send(Server.publishing.take_down(decision(office.elin, office.id)))
-    expect office.entry() == [
+    expect entry_of(office.id) == [
       "Elin took it down",
       "The time to go up, 07:00 on 10 March 2027, was cancelled.",
       "The time to come down, 18:00 on 19 March 2027, was dropped.",
     ]
 
     wait_until("03-10T07:05:00")
-    expect office.card() == ["Ready to publish"] and seen_by_visitors(office.id) is none
+    expect lane_and_card() == ["Ready to publish"] and seen_by_visitors(office.id) is none
   })
 }
 
@@ -255,7 +221,7 @@ test "an edit to a public notice cancels only its time to go up" {
     office = scheduled_bridge()
     wait_until("03-09T09:00:00")
     reword(office.owen, office.id, :english, "Chapel", "Church")
-    expect office.card() == ["Into Welsh", mark, "Comes down at 18:00 on 19 March"]
+    expect lane_and_card() == ["Into Welsh", mark, "Comes down at 18:00 on 19 March"]
     wait_until("03-19T17:59:59")
     expect seen_by_visitors(office.id)?.pair == sample.bridge
     wait_until("03-19T18:00:00")
@@ -276,7 +242,8 @@ test "a notice that fell due while the server was off goes up when it starts" {
     switch_off("03-22T08:00:00", "03-23T10:00:00")
     wait(1m)
     expect public_dates() == ["Published 23 March 2027"]
-    expect office.entry().has("This was set beforehand, and was due at 09:00 on 22 March 2027.")
+    expect entry_of(office.id)
+      .has("This was set beforehand, and was due at 09:00 on 22 March 2027.")
   })
 }
 
@@ -289,8 +256,8 @@ test "a notice whose times both passed while the server was off doesn't go up, a
       wait(500ms)
     }
 
-    expect office.card() == ["Ready to publish", mark]
-    expect office.entry() == [
+    expect lane_and_card() == ["Ready to publish", mark]
+    expect entry_of(office.id) == [
       "It didn't go up as Elin had scheduled, since both its times had passed",
       "The time to go up, 09:00 on 22 March 2027, was cancelled.",
       "The time to come down, 18:00 on 3 April 2027, was dropped.",
@@ -304,8 +271,8 @@ test "if both of a revision's times passed while the server was off, the old pai
     switch_off("03-10T06:00:00", "03-20T10:00:00")
     expect seen_by_visitors(office.id) is none
     wait(1m)
-    expect office.card() == ["Ready to publish", mark]
-    expect office.entry() == [
+    expect lane_and_card() == ["Ready to publish", mark]
+    expect entry_of(office.id) == [
       "Elin took it down",
       "This was set beforehand, and was due at 18:00 on 19 March 2027.",
       "The time to go up, 07:00 on 10 March 2027, was cancelled.",
@@ -318,14 +285,14 @@ test "the very first visitor after a start doesn't get a notice whose time has p
     office = scheduled_bins()
     switch_off("04-03T16:00:00", "04-04T10:00:00")
     expect seen_by_visitors(office.id) is none
-    expect office.banner() == ["Ended"]
+    expect banner_of(office.id) == ["Ended"]
   })
 }
 
 test "only an editor sets a time" {
   play(() => {
     office = scheduled_bins()
-    (seen, size) = (decision(office.elin, office.id), office.history_size())
+    (seen, size) = (decision(office.elin, office.id), history_size(office))
     for call in [
       Server.publishing.schedule(seen, uk("03-23T09:00"), none),
       Server.publishing.cancel_schedule(seen),
@@ -336,14 +303,14 @@ test "only an editor sets a time" {
       expect office.tesni.send(call) fails e and e.message == "Only an editor can do that."
     }
 
-    expect office.history_size() == size
+    expect history_size(office) == size
   })
 }
 
 test "a time that doesn't fit the notice or the clocks is refused" {
   play(() => {
-    office = bins()
-    (elin, id, size) = (office.elin, office.id, office.history_size())
+    office = ready_bins()
+    (elin, id, size) = (office.elin, office.id, history_size(office))
     for (typed, why) in [
       ("03-02T09:00", "That time has already passed."),
       ("03-28T01:30", "The clocks go forward that night, and skip that time."),
@@ -358,12 +325,12 @@ test "a time that doesn't fit the notice or the clocks is refused" {
 
     expect come_down_at(elin, id, "04-03T18:00") fails e
       and e.message == "This notice isn't public or scheduled."
-    expect office.history_size() == size and seen_by_visitors(id) is none
+    expect history_size(office) == size and seen_by_visitors(id) is none
 
     reword(office.owen, id, :english, "Monday", "Friday")
     expect schedule(elin, id, "03-22T09:00") fails e
       and e.message == "A translator has to confirm the latest wording first."
-    expect office.history_size() == size + 1
+    expect history_size(office) == size + 1
   })
 }
 
@@ -377,7 +344,7 @@ test "a decision from a screen that doesn't show a colleague's change of time is
       come_down_at(admin, office.id, "04-10T18:00")
     }
 
-    size = office.history_size()
+    size = history_size(office)
     for call in [
       Server.publishing.schedule(late, uk("03-23T09:00"), uk("04-03T18:00")),
       Server.publishing.set_down_time(late, none),
@@ -388,19 +355,19 @@ test "a decision from a screen that doesn't show a colleague's change of time is
       expect office.elin.send(call) fails e and e.code == "changed_elsewhere"
     }
 
-    expect office.history_size() == size and seen_by_visitors(office.id) is none
+    expect history_size(office) == size and seen_by_visitors(office.id) is none
   })
 }
 
 test "a time is the UK's, the first of two, and outlasts its editor's account" {
   play(() => {
-    (office, (_, nia_id)) = (bins(), joined("Nia", :editor))
+    (office, (_, nia_id)) = (ready_bins(), joined("Nia", :editor))
     id = office.id
     tab = open_blank_tab()
     tab.set_time_zone("America/New_York")
     tab.visit("/board/{id}")
     sign_in_by_form(tab, "nia", "a-password")
-    schedule_by_form(tab, "10-31T01:30")
+    schedule_by_form(tab, "2027-10-31T01:30")
     expect banner(tab) == ["Scheduled", "Goes up at 01:30 on 31 October"]
     tab.click("Change the times")
     expect tab.value(up_field) == "2027-10-31T01:30"
@@ -413,6 +380,6 @@ test "a time is the UK's, the first of two, and outlasts its editor's account" {
     expect seen_by_visitors(id) is none
     wait_until("10-31T00:31:00")
     expect seen_by_visitors(id)?.pair == sample.bins
-    expect office.entry()[0] == "Nia published it"
+    expect entry_of(office.id)[0] == "Nia published it"
   })
 }

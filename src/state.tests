@@ -1,7 +1,7 @@
 // These tests break each rule in `State.rules` on purpose. The mutations never do, so nothing else
 // would notice if a rule were weakened or removed.
-import time
 import ../share/wording { Language, Pair, Versions, Wording }
+import ./helpers/notices { needed }
 import ./history { Change, DetailsChange, Event, TimesChange }
 import ./notice { Agreement, Confirmation, Details, Side }
 import ./times { Timer, Times }
@@ -239,12 +239,8 @@ test "the history has the wording before and after" {
     == "the history has the wording before and after"
 }
 
-fn needed_in_march(topic: Topic) -> Details {
-  Details { topic, needed_by: time.Date.parse("2090-03-12") }
-}
-
 test "giving a job back can't wipe a deadline" {
-  was = Notice { ..edited_in([:english]), details: needed_in_march(:roads), taken_by: "tes" }
+  was = Notice { ..edited_in([:english]), details: needed(:roads, "2090-03-12"), taken_by: "tes" }
   given_back = Notice { ..was, taken_by: none }
   expect broken_by(was, given_back, event: :job_given_back) == ""
   wiped = Notice { ..given_back, details: Details { topic: :roads } }
@@ -253,12 +249,12 @@ test "giving a job back can't wipe a deadline" {
 
 test "only saving new ones or publishing changes a topic or a date" {
   rule = "no other work changes a topic or a date"
-  dated = needed_in_march(:roads)
+  dated = needed(:roads, "2090-03-12")
   details = each(
     Details { topic: :roads },
     Details { topic: :care },
-    needed_in_march(:care),
-    Details { ..dated, needed_by: time.Date.parse("2090-03-19") },
+    needed(:care, "2090-03-12"),
+    needed(:roads, "2090-03-19"),
   )
 
   (agreed, one_way) = (edited_in([]), edited_in([:english]))
@@ -295,7 +291,7 @@ test "only saving new ones or publishing changes a topic or a date" {
 test "the history has the topic and the date before and after" {
   rule = "the history has the topic and the date before and after"
   (before, after) =
-    (needed_in_march(:roads), each(needed_in_march(:care), Details { topic: :roads }))
+    (needed(:roads, "2090-03-12"), each(needed(:care, "2090-03-12"), Details { topic: :roads }))
   was = Notice { ..edited_in([]), details: before }
   now = Notice { ..was, details: after }
   entry = Entry { ..entry_for(:details_changed), details: DetailsChange { before, after } }
@@ -586,7 +582,7 @@ test "a scheduled notice stays as its editor read it" {
   (event, notice) = each(
     (Event.edited, edited_in([:welsh])),
     (Event.details_changed, Notice { ..was.notice, details: Details { topic: :roads } }),
-    (Event.details_changed, Notice { ..was.notice, details: needed_in_march(:council) }),
+    (Event.details_changed, Notice { ..was.notice, details: needed(:council, "2090-03-12") }),
   )
 
   expect broken_by_event(event, was, Timed { notice }, role: :officer) == ""
@@ -660,7 +656,7 @@ test "a copy can't shed its original's job, or have other words" {
 test "a copy has its original's topic, and not its date, times, marks or author" {
   original = Notice {
     ..edited_in([]),
-    details: needed_in_march(:roads),
+    details: needed(:roads, "2090-03-12"),
     times: Times { up: set_by("elin", 1m) },
     is_cancelled: true,
   }

@@ -1,16 +1,15 @@
 import calls { Edit }
 import tasks
-import time
 import server/scenarios { TestClient, kill, move_clock, set_disk_fault, start, wait }
 import ./board
 import ./detail { Detail }
 import ./drafting
 import ./helpers/accounts { editor, officer, signed_in, translator }
 import ./helpers/notices {
-  agreed, change_day, change_details, come_down_at, confirmation, decision, english, pair,
-  published, schedule, seen_by_visitors, uk, utc, wait_until,
+  agreed, change_day, change_details, come_down_at, confirm_with, confirmation, decision, english,
+  needed, pair, published, reword, schedule, seen_by_visitors, uk, utc, wait_until,
 }
-import ./helpers/sample { reword }
+import ./helpers/sample
 import ./main { play }
 import ./notice { Details }
 import ./publishing
@@ -56,7 +55,7 @@ test "an edit or a new topic returns an Ended notice to the board, and nothing e
     id = ended(owen, elin)
     owen.send(Server.drafting.comment(id, "Over."))
     change_day(owen, id, :english, "Monday", "Monday")
-    change_details(owen, id, Details { topic: :waste, needed_by: time.Date.parse("2027-04-01") })
+    change_details(owen, id, needed(:waste, "2027-04-01"))
     elin.send(Server.publishing.archive(decision(elin, id)))
     elin.send(Server.publishing.restore(decision(elin, id)))
     expect shown(owen, id).stage is :ended
@@ -99,7 +98,7 @@ test "a time to come down can be set while a job is open, and lasts through more
     notice = shown(week.owen, id)
     expect notice.stage is :into_welsh and notice.texts.english?.body.contains("19 March") == true
 
-    sample.confirm_with(week.tesni, id, "12 Mawrth", "19 Mawrth")
+    confirm_with(week.tesni, id, "12 Mawrth", "19 Mawrth")
     expect shown(week.owen, id).stage is :ready
   })
 }
@@ -217,7 +216,7 @@ test "an Ended notice that's scheduled is Ended again only if an editor cancels 
     expect shown(owen, id).stage is :ended
 
     schedule(elin, id, "03-09T09:00")
-    change_details(owen, id, Details { topic: :waste, needed_by: time.Date.parse("2027-04-01") })
+    change_details(owen, id, needed(:waste, "2027-04-01"))
     expect shown(owen, id).stage is :ready and shown(owen, id).is_cancelled
   })
 }

@@ -3,6 +3,7 @@ import calls { Edit, ExportCall, Seen }
 import time
 import zone { LocalTime }
 import server/scenarios { TestClient, anonymous, checkpoint, wait }
+import ../../share/topics { Topic }
 import ../../share/wording { Language, Note, Pair, Versions, Wording }
 import ../detail
 import ../drafting { NewNotice, Original }
@@ -31,6 +32,11 @@ pub fn confirmation(
   Confirmation { opened, pair: agreed, reconciliation: note }
 }
 
+// A topic and a "needed by" date, as in "2027-03-22".
+pub fn needed(topic: Topic, day: Str) -> Details {
+  Details { topic, needed_by: time.Date.parse(day) else panic("not a date") }
+}
+
 pub fn drafting_in(language: Language, wording: Wording, details: Details) -> ExportCall<Text> {
   Server.drafting.draft(NewNotice { language, wording, details })
 }
@@ -40,14 +46,19 @@ pub fn drafted(author: TestClient) -> Text {
   author.send(drafting_in(:english, english("Monday"), Details { topic: :waste }))
 }
 
-// The same, with its Welsh confirmed. Both languages are then at version 1.
-pub fn agreed(author: TestClient, by_translator: TestClient) -> Text {
-  id = drafted(author)
-  by_translator.send(Server.translating.confirm(id, confirmation(0, 1, pair("Llun", "Monday"))))
+// Drafts the English of `both`, confirms its Welsh, and returns its id. Each is then at version 1.
+pub fn agreed(
+  author: TestClient,
+  by_translator: TestClient,
+  both: Pair = pair("Llun", "Monday"),
+  topic: Topic = :waste,
+) -> Text {
+  id = author.send(drafting_in(:english, both.english, Details { topic }))
+  by_translator.send(Server.translating.confirm(id, confirmation(0, 1, both)))
   id
 }
 
-// The same, on the public page.
+// Puts Monday's pair on the public page, and returns its id.
 pub fn published(author: TestClient, by_translator: TestClient, by_editor: TestClient) -> Text {
   id = agreed(author, by_translator)
   by_editor.send(Server.publishing.publish(decision(by_editor, id)))
@@ -77,6 +88,24 @@ pub fn change_day(person: TestClient, id: Str, language: Language, from: Str, to
   }
 
   _ = person.send(Server.drafting.revise(id, language, change))
+}
+
+// Edits the text of any notice, where `change_day` edits the one about the bins.
+pub fn reword(person: TestClient, id: Str, language: Language, from: Str, to: Str) {
+  was = person.send(Server.detail.get(id)).texts.wording(language) else panic("not written")
+  now = Wording { ..was, body: was.body.replace(from, to) }
+  _ = person.send(Server.drafting.revise(id, language, Edit.of(some(was), some(now))))
+}
+
+// Closes a job into Welsh, having made this change to the Welsh.
+pub fn confirm_with(translator: TestClient, id: Str, from: Str, to: Str) {
+  shown = translator.send(Server.detail.get(id))
+  (some(was), some(source)) = (shown.texts.welsh, shown.texts.english) else panic("not written")
+  both = Pair { welsh: Wording { ..was, body: was.body.replace(from, to) }, english: source }
+  translator.send(Server.translating.confirm(id, Confirmation {
+    opened: shown.versions,
+    pair: both,
+  }))
 }
 
 pub fn change_details(person: TestClient, id: Str, to: Details) {

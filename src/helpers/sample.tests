@@ -1,17 +1,15 @@
-// A week at a council, with a notice at every stage. Page tests read it back, and it suits
+// Realistic notices: a week with one at every stage, or an office with just one. The week suits
 // screenshots: stet eval src/main.stet 'sample.week().tesni.open_tab("/board").screenshot("board")'
-import calls { Edit }
-import time
 import server/scenarios { TestClient, wait }
 import ../../share/topics { Topic }
-import ../../share/wording { Language, Pair, Wording }
-import ../detail
+import ../../share/wording { Pair, Wording }
 import ../drafting
-import ../notice { Confirmation, Details }
 import ../publishing
 import ../translating
-import ./accounts { joined }
-import ./notices { decision, drafting_in }
+import ./accounts { editor, joined, officer, translator }
+import ./notices {
+  agreed, change_details, come_down_at, decision, drafting_in, needed, reword, wait_until,
+}
 
 // The staff, and the ids of the notices that have been agreed.
 pub data Week {
@@ -84,7 +82,7 @@ pub fn week() -> Week {
   (tesni, elin) = (joined("Tesni Rhys", :translator).0, joined("Elin Morgan", :editor).0)
   ids = [(bridge, Topic.roads), (pool, Topic.leisure), (meeting, Topic.council)].map(
     ((both, topic)) => {
-      id = agree(owen, tesni, both, topic)
+      id = agreed(owen, tesni, both: both, topic: topic)
       elin.send(Server.publishing.publish(decision(elin, id)))
       id
     }
@@ -106,7 +104,7 @@ pub fn week() -> Week {
   wait(1h)
   _ = elin.send(drafting_in(:welsh, library, needed(:leisure, "2027-03-12")))
   Week {
-    bins: agree(owen, tesni, bins, :waste),
+    bins: agreed(owen, tesni, both: bins),
     bridge: ids[0],
     pool: ids[1],
     meeting: ids[2],
@@ -116,25 +114,31 @@ pub fn week() -> Week {
   }
 }
 
-fn needed(topic: Topic, day: Str) -> Details { Details { topic, needed_by: time.Date.parse(day) } }
+// The staff, and the one notice that they're working on.
+pub data Office { owen: TestClient, tesni: TestClient, elin: TestClient, id: Text }
 
-pub fn agree(author: TestClient, translator: TestClient, pair: Pair, topic: Topic) -> Text {
-  id = author.send(drafting_in(:english, pair.english, Details { topic }))
-  opened = translator.send(Server.detail.get(id)).versions
-  translator.send(Server.translating.confirm(id, Confirmation { opened, pair }))
-  id
+// It's 3 March, and Owen's notice has been agreed.
+pub fn office_with(both: Pair, topic: Topic) -> Office {
+  wait_until("03-03T09:00:00")
+  (owen, tesni, elin) = (officer(), translator(), editor())
+  Office { id: agreed(owen, tesni, both: both, topic: topic), owen, tesni, elin }
 }
 
-pub fn reword(person: TestClient, id: Str, language: Language, from: Str, to: Str) {
-  was = person.send(Server.detail.get(id)).texts.wording(language) else panic("not written")
-  now = Wording { ..was, body: was.body.replace(from, to) }
-  _ = person.send(Server.drafting.revise(id, language, Edit.of(some(was), some(now))))
+pub fn Office.publish_until(self, down: Str) {
+  @elin.send(Server.publishing.publish(decision(@elin, @id)))
+  come_down_at(@elin, @id, down)
 }
 
-// Closes a job into Welsh, having made this change to the Welsh.
-pub fn confirm_with(translator: TestClient, id: Str, from: Str, to: Str) {
-  shown = translator.send(Server.detail.get(id))
-  (some(was), some(english)) = (shown.texts.welsh, shown.texts.english) else panic("not written")
-  pair = Pair { welsh: Wording { ..was, body: was.body.replace(from, to) }, english }
-  translator.send(Server.translating.confirm(id, Confirmation { opened: shown.versions, pair }))
+// It's ready, has never been published, and is needed by 22 March.
+pub fn ready_bins() -> Office {
+  office = office_with(bins, :waste)
+  change_details(office.owen, office.id, needed(:waste, "2027-03-22"))
+  office
+}
+
+// It's public until 18:00 on 12 March.
+pub fn public_bridge() -> Office {
+  office = office_with(bridge, :roads)
+  office.publish_until("03-12T18:00")
+  office
 }
