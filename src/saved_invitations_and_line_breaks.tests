@@ -13,7 +13,6 @@ import ./helpers/notices { confirmation, copied, decision, seen_by_visitors, utc
 import ./main { play_on }
 import ./people
 import ./publishing
-import ./titles { one_line }
 import ./translating
 
 with scenarios
@@ -60,6 +59,7 @@ fn closure(between: Str, day: Str = "Monday") -> Wording {
   Wording { title: "Road closure{between}Mill Bridge", body: "Closed on {day}." }
 }
 
+const one_line = "A title is one line. Take out the line break."
 const in_welsh = Wording { title: "Cau ffordd Pont y Felin", body: "Ar gau ddydd Llun." }
 
 test "an old title with a line break stays up, and is corrected before an edit or a copy" {

@@ -1,8 +1,9 @@
+// What's refused of the text that people type.
 import calls { Edit }
 import test_tabs { css }
 import unicode
 import server/scenarios { Call, TestClient }
-import ../share/wording { Pair, Wording }
+import ../share/wording { Pair, Wording, looks_blank }
 import ./board
 import ./detail
 import ./drafting
@@ -16,10 +17,41 @@ import ./translating
 const no_title = "Enter a title of up to 150 characters."
 const no_text = "Enter a text of up to 4,000 characters."
 const no_note = "Enter a note of up to 1,000 characters."
+const one_line = "A title is one line. Take out the line break."
 
-fn write_welsh(person: TestClient, id: Str) {
+fn edited_on_both_sides(person: TestClient) -> Text {
+  id = drafted(person)
   _ = person.send(Server.drafting.revise(id, :welsh, Edit.of(none, some(welsh("Llun")))))
+  id
 }
+
+// The requests that send `typed` as a draft in either language, an edit, a translation and either
+// side of a reconciliation. Each is for a notice of its own.
+fn ways_to_write(admin: TestClient, typed: Wording) -> List<Call> {
+  edited = Edit.of(some(english("Monday")), some(typed))
+  in_welsh = Pair { welsh: typed, english: english("Monday") }
+  in_english = Pair { welsh: welsh("Llun"), english: typed }
+  reconciliations = [in_welsh, in_english].map(both => {
+    sent = confirmation(1, 1, both, note: "a")
+    admin.new_call(Server.translating.confirm(edited_on_both_sides(admin), sent))
+  })
+
+  [
+    admin.new_call(drafting_in(:welsh, typed, Details {})),
+    admin.new_call(drafting_in(:english, typed, Details {})),
+    admin.new_call(Server.drafting.revise(drafted(admin), :english, edited)),
+    admin.new_call(Server.translating.confirm(drafted(admin), confirmation(0, 1, in_welsh))),
+  ] + reconciliations
+}
+
+// Puts `text` in place of an @ in the request's JSON, since the types wouldn't let a test build
+// what they refuse. Returns the status, and the message or else "saved".
+fn send_with(request: Call, text: Str) -> (Int, Text) {
+  reply = Call { ..request, body: request.body.replace("@", text) }.send()
+  (reply.status(), if reply.status() == 200 { "saved" } else { reply.text_at("message") })
+}
+
+// ## Text that looks blank
 
 test "a title, a text or a note that looks blank is refused, and adds to no history"
     with scenarios {
@@ -29,8 +61,7 @@ test "a title, a text or a note that looks blank is refused, and adds to no hist
     expect owen.send(drafting_in(:english, untitled, Details {})) fails e and e.message == no_title
     expect owen.send(Server.board.open_work()).is_empty()
 
-    id = drafted(owen)
-    write_welsh(owen, id)
+    id = edited_on_both_sides(owen)
     before = owen.send(Server.detail.get(id))
     emptied = Wording { ..english("Monday"), body: "\u{ad} \u{2060}" }
     editing = Server.drafting.revise(id, :english, Edit.of(some(english("Monday")), some(emptied)))
@@ -71,37 +102,19 @@ test "of the first 256 characters, just the controls, the spaces and the soft hy
     == (unicode.category(char) is :control or " \u{a0}\u{ad}".contains("{char}"))
 }
 
-// Sends `text` in each place that takes one, and returns each status and message. It replaces an @
-// in the request's JSON, since the types wouldn't let a test send an empty one.
+// Sends `text` in each place that takes one, and returns each status and message.
 fn replies_to(text: Str, admin: TestClient) -> List<(Int, Text)> {
-  (one_way, both) = (drafted(admin), drafted(admin))
-  write_welsh(admin, both)
-  var requests = List<Call>()
-  for typed in [Wording { title: "@", body: "a" }, Wording { title: "a", body: "@" }] {
-    edited = Edit.of(some(english("Monday")), some(typed))
-    in_welsh = Pair { welsh: typed, english: english("Monday") }
-    in_english = Pair { welsh: welsh("Llun"), english: typed }
-    requests.extend([
-      admin.new_call(drafting_in(:welsh, typed, Details {})),
-      admin.new_call(Server.drafting.revise(one_way, :english, edited)),
-      admin.new_call(Server.translating.confirm(one_way, confirmation(0, 1, in_welsh))),
-      admin.new_call(Server.translating.confirm(both, confirmation(1, 1, in_welsh, note: "a"))),
-      admin.new_call(Server.translating.confirm(both, confirmation(1, 1, in_english, note: "a"))),
-    ])
-  }
-
-  noted = confirmation(1, 1, pair("Llun", "Monday"), note: "@")
+  var requests = ways_to_write(admin, Wording { title: "@", body: "a" })
+  requests.extend(ways_to_write(admin, Wording { title: "a", body: "@" }))
+  (id, noted) = (edited_on_both_sides(admin), confirmation(1, 1, pair("Llun", "Monday"), note: "@"))
   requests.extend([
-    admin.new_call(Server.translating.confirm(both, noted)),
-    admin.new_call(Server.drafting.comment(both, "@")),
+    admin.new_call(Server.translating.confirm(id, noted)),
+    admin.new_call(Server.drafting.comment(id, "@")),
     admin.new_call(Server.glossary.add("@", "a")),
     admin.new_call(Server.glossary.add("a", "@")),
   ])
 
-  requests.map(call => {
-    reply = Call { ..call, body: call.body.replace("@", text) }.send()
-    (reply.status(), reply.text_at("message"))
-  })
+  requests.map(request => send_with(request, text))
 }
 
 test "text that looks blank is refused everywhere, just as an empty one is" with scenarios {
@@ -126,8 +139,7 @@ test "each form says which field looks blank, and saves once it's filled in"
 
   play(() => {
     admin = signed_in("admin")
-    id = drafted(admin)
-    write_welsh(admin, id)
+    id = edited_on_both_sides(admin)
     tab = admin.open_tab("{screen.replace("ID", id)}")
     if screen == "/draft" { tab.click(css("input[value=english]")) }
     if button == "Save" { tab.click("Edit the English") }
@@ -144,5 +156,62 @@ test "each form says which field looks blank, and saves once it's filled in"
     tab.type(field, "Something")
     tab.click(button)
     expect admin.send(Server.board.open_work()) != before
+  })
+}
+
+// ## Line breaks
+
+// As they're written in JSON.
+const breaks: [Str] = [`\u000a`, `\u000b`, `\u000c`, `\u000d`, `\u0085`, `\u2028`, `\u2029`]
+
+// Returns the message for each way to write `typed`, having checked that just a refusal saves
+// nothing.
+fn messages_for(admin: TestClient, typed: Wording, at_sign: Str) -> List<Text> {
+  ways_to_write(admin, typed).map(request => {
+    before = everything(admin)
+    (status, message) = send_with(request, at_sign)
+    expect (everything(admin) == before) == (status == 400)
+    message
+  })
+}
+
+fn everything(person: TestClient) -> List<detail.Detail> {
+  person.send(Server.board.open_work()).map(card => person.send(Server.detail.get(card.id)))
+}
+
+test "a title with a line break is refused everywhere, and adds to no history" with scenarios {
+  title = each("Road closure@Mill Bridge", "Road closure@", "@")
+  play(() => {
+    typed = Wording { title, body: "Closed." }
+    for message in messages_for(signed_in("admin"), typed, breaks[each(0..breaks.size)]) {
+      expect message == one_line
+    }
+  })
+}
+
+test "a title may have a space or a tab, and a text may have any line break" with scenarios {
+  play(() => {
+    typed = Wording { title: each("Road closure Mill Bridge", "Road closure\tMill"), body: "A@B" }
+    expect messages_for(signed_in("admin"), typed, breaks.join("")).all(it => it == "saved")
+  })
+}
+
+test "each form says which title has a line break, in the page's language"
+    with scenarios, test_tabs {
+  (screen, opener, language, message) = each(
+    ("/draft", "input[value=english]", "en-GB", one_line),
+    ("/board/ID", ".pane.english button", "en-GB", one_line),
+    ("/board/ID/job", "input.title", "cy", "Un llinell yw teitl. Tynnwch y toriad llinell."),
+  )
+
+  play(() => {
+    admin = signed_in("admin")
+    tab = admin.open_tab("{screen.replace("ID", drafted(admin))}?lang={language}")
+    tab.click(css(opener))
+    tab.type(css("textarea.body"), "Closed.")
+    tab.type(css("input.title"), "")
+    tab.paste(css("input.title"), "Road closure\u{b}Mill Bridge")
+    tab.click(css("form button.primary"))
+    expect tab.texts(css(".field-error")) == [message] and tab.is_focused(css("input.title"))
   })
 }
