@@ -1,12 +1,13 @@
 import test_tabs { BrowserTab, css, open_blank_tab }
 import server/scenarios { becomes_true, wait }
 import ../share/wording { Wording }
-import ./helpers/accounts { officer, sign_in_by_form }
+import ./helpers/accounts { officer, sign_in_by_form, translator }
 import ./helpers/notices {
   change_details, come_down_at, confirm_with, decision, drafted, drafting_in, english, schedule,
   wait_until,
 }
 import ./helpers/sample
+import ./helpers/screens { newest_entry, texts_at }
 import ./main { play }
 import ./notice { Details }
 import ./publishing
@@ -47,6 +48,23 @@ test "Only mine has what someone drafted, and the jobs that they've taken" {
     expect tesni.texts(css("h3")) == ["Temporary closure of Mill Bridge"]
     expect elin.texts(css("h3")) == ["Amser stori yn y llyfrgell"]
     expect elin.is_visible("1 notice is waiting.")
+  })
+}
+
+test "a translator takes over a colleague's job, and its card is then theirs alone" {
+  play(() => {
+    (week, tomos) = (sample.week(), translator(name: "Tomos"))
+    tab = tomos.open_tab("/board/{week.bridge}")
+    tab.click("Take over")
+    expect tab.has_text(css(".banner"), "Tomos has the job.")
+    expect tab.texts(css(".banner button")) == ["Give it back"]
+    expect newest_entry(tab) == ["Tomos took the job"]
+
+    tab.click("Board")
+    tab.click("Only mine")
+    expect tab.texts(css(".card :is(h3, .badge.primary)"))
+      == ["Temporary closure of Mill Bridge", "With Tomos"]
+    expect texts_at(week.tesni, "/board?mine=true", ".card") == []
   })
 }
 
@@ -111,6 +129,19 @@ test "All notices has what has left the board too, and can be searched, filtered
       == ["Oriau agor y pwll nofio", "Amser stori yn y llyfrgell"]
     tab.click("Oriau agor y pwll nofio")
     expect tab.address() == "/board/{week.pool}"
+  })
+}
+
+test "All notices sorts by stage in the order of the board's lanes, and then what's published" {
+  play(() => {
+    expect texts_at(sample.week().owen, "/all?sort=stage", "td .badge") == [
+      "Edited on both sides",
+      "English → Welsh",
+      "English → Welsh",
+      "Welsh → English",
+      "Ready to publish",
+      "Published",
+    ]
   })
 }
 

@@ -1,7 +1,7 @@
-import test_tabs { BrowserTab, css }
+import test_tabs { BrowserTab, css, open_tab }
 import server/scenarios { becomes_true, wait }
 import ./drafting
-import ./helpers/accounts { editor, officer, translator }
+import ./helpers/accounts { editor, officer, sign_in_by_form, translator }
 import ./helpers/notices {
   agreed, change_day, confirmation, decision, drafted, pair, published, reword,
 }
@@ -111,6 +111,38 @@ test "a comment that's being typed on a job's screen outlasts the confirmation" 
     tab.type("Welsh text", "Biniau allan ddydd Llun.")
     tab.click("Confirm that both agree")
     expect tab.is_visible("Ready to publish") and tab.value("Your comment") == "Is it Monday?"
+  })
+}
+
+const unsent = "Check the bus route."
+
+test "an unsent comment is back after a reload, and is gone for good once it's discarded" {
+  play(() => {
+    owen = officer()
+    tab = owen.open_tab("/board/{drafted(owen)}")
+    tab.type("Your comment", unsent)
+    tab.reload()
+    expect tab.value("Your comment") == unsent and tab.screen().contains("You typed this earlier")
+    tab.click("Discard")
+    expect tab.value("Your comment") == ""
+    tab.reload()
+    expect tab.value("Your comment") == ""
+    expect tab.texts(css(".history .event")) == ["Owen drafted it"]
+  })
+}
+
+test "an unsent comment isn't shown to the next person who signs in on that browser" {
+  play(() => {
+    (id, _) = (drafted(officer()), editor())
+    tab = open_tab("/board/{id}")
+    sign_in_by_form(tab, "owen", "a-password")
+    tab.type("Your comment", unsent)
+    if each(false, true) { tab.reload() }
+    tab.click("Sign out")
+    tab.visit("/board/{id}")
+    sign_in_by_form(tab, "elin", "a-password")
+    expect tab.has_text(css(".me"), "Elin")
+    expect tab.value("Your comment") == "" and not tab.screen().contains(unsent)
   })
 }
 

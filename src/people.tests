@@ -1,6 +1,7 @@
 import test_tabs { open_tab }
-import server/scenarios { anonymous, checkpoint }
-import ./helpers/accounts { id_of, joined, mailed_code, signed_in }
+import server/scenarios { anonymous, becomes_true, checkpoint }
+import ./helpers/accounts { id_of, joined, mailed_code, officer, sign_in_by_form, signed_in }
+import ./helpers/notices { drafted }
 import ./main { play }
 import ./people
 import ./reset
@@ -45,5 +46,29 @@ test "an admin can disable another, even the first, but not themselves" with sce
     ann.send(Server.people.set_disabled(id_of(ann, "admin"), true))
     expect first.send(Server.people.list()) fails e and e.kind is :signed_out
     expect ann.send(Server.people.set_disabled(ann_id, true)) fails e and e.kind is :forbidden
+  })
+}
+
+test "someone who is disabled while editing is signed out, and has their edit once they're enabled"
+    with scenarios, test_tabs {
+  play(() => {
+    owen = officer()
+    tab = owen.open_tab("/board/{drafted(owen)}")
+    tab.click("Edit the English")
+    tab.type("English text", "Bins go out on Sunday.")
+
+    admins = signed_in("admin").open_tab("/people")
+    admins.click("Change owen@example.com")
+    admins.click("Disable account")
+    expect becomes_true(1m, () => tab.is_visible("Your session has ended."))
+    expect not tab.is_visible("English text")
+    sign_in_by_form(tab, "owen", "a-password")
+    expect tab.is_visible("That account has been disabled.")
+
+    admins.click("Change owen@example.com")
+    admins.click("Enable account")
+    sign_in_by_form(tab, "owen", "a-password")
+    expect not tab.is_visible("Your session has ended.") and tab.is_visible("English text")
+    expect tab.value("English text") == "Bins go out on Sunday."
   })
 }

@@ -13,6 +13,7 @@ import ./helpers/notices { confirmation, drafted, drafting_in, english, pair, we
 import ./main { play }
 import ./notice { Details }
 import ./translating
+import ./people
 
 const no_title = "Enter a title of up to 150 characters."
 const no_text = "Enter a text of up to 4,000 characters."
@@ -44,10 +45,10 @@ fn ways_to_write(admin: TestClient, typed: Wording) -> List<Call> {
   ] + reconciliations
 }
 
-// Puts `text` in place of an @ in the request's JSON, since the types wouldn't let a test build
-// what they refuse. Returns the status, and the message or else "saved".
-fn send_with(request: Call, text: Str) -> (Int, Text) {
-  reply = Call { ..request, body: request.body.replace("@", text) }.send()
+// Puts `text` into the request's JSON, since the types wouldn't let a test build what they refuse.
+// Returns the status, and the message or else "saved".
+fn send_with(request: Call, text: Str, in_place_of: Str = "@") -> (Int, Text) {
+  reply = Call { ..request, body: request.body.replace(in_place_of, text) }.send()
   (reply.status(), if reply.status() == 200 { "saved" } else { reply.text_at("message") })
 }
 
@@ -213,5 +214,76 @@ test "each form says which title has a line break, in the page's language"
     tab.paste(css("input.title"), "Road closure\u{b}Mill Bridge")
     tab.click(css("form button.primary"))
     expect tab.texts(css(".field-error")) == [message] and tab.is_focused(css("input.title"))
+  })
+}
+
+// ## Lengths
+
+test "a title has up to 150 characters, and one that's too long is told of its line break first"
+    with scenarios {
+  (title, expected) = each(
+    ("ŵ".repeat(150), "saved"),
+    ("ŵ".repeat(151), no_title),
+    ("{"ŵ".repeat(149)}\u{2028}", one_line),
+    ("{"ŵ".repeat(150)}\u{2028}ŵ", one_line),
+  )
+
+  play(() => {
+    typed = Wording { title: "@", body: "Closed." }
+    for message in messages_for(signed_in("admin"), typed, title) { expect message == expected }
+  })
+}
+
+test "a text has up to 4,000 characters" with scenarios {
+  (size, expected) = each((4_000, "saved"), (4_001, no_text))
+  play(() => {
+    typed = Wording { title: "Road closure", body: "@" }
+    for message in messages_for(signed_in("admin"), typed, "ŵ".repeat(size)) {
+      expect message == expected
+    }
+  })
+}
+
+test "an invitation's name has up to 100 characters" with scenarios {
+  play(() => {
+    request =
+      signed_in("admin").new_call(Server.people.invite("NAME", "mair@example.com", :officer))
+    expect send_with(request, "ŵ".repeat(101), in_place_of: "NAME")
+      == (400, "Enter a name of up to 100 characters.")
+    expect send_with(request, "ŵ".repeat(100), in_place_of: "NAME") == (200, "saved")
+  })
+}
+
+test "a comment has up to 1,000 characters, and one that's cut to fit is added once"
+    with scenarios, test_tabs {
+  play(() => {
+    owen = officer()
+    tab = owen.open_tab("/board/{drafted(owen)}")
+    tab.type("Your comment", "ŵ".repeat(1_001))
+    tab.click("Add comment")
+    expect tab.texts(css(".history textarea + .field-error")) == [no_note]
+    expect tab.count(css("blockquote")) == 0
+
+    tab.type("Your comment", "ŵ".repeat(1_000))
+    tab.click("Add comment")
+    expect tab.texts(css("blockquote")) == ["ŵ".repeat(1_000)]
+    expect tab.value("Your comment") == "" and tab.count(css(".field-error")) == 0
+  })
+}
+
+test "a glossary term has up to 80 characters, and a word among them" with scenarios, test_tabs {
+  play(() => {
+    tab = translator().open_tab("/glossary")
+    for (term, refusal) in [
+      ("ŵ".repeat(80), ""),
+      ("ŵ".repeat(81), "Enter a term of up to 80 characters."),
+      ("!!", "A term needs a word in each language."),
+    ] {
+      tab.type("Welsh term", term)
+      tab.type("English term", "y")
+      tab.click("Add term")
+      expect tab.texts(css(".field-error, .form-error")).join("") == refusal
+      expect tab.texts(css("td [lang=cy]")) == ["ŵ".repeat(80)]
+    }
   })
 }
