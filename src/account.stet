@@ -3,8 +3,6 @@ import server/backend { Password, Session, User }
 import ./roles { Duty, Role }
 import ./state { database, State }
 
-pub type UserName = state.UserName
-
 pub fn name_of(db: State, user_id: Str) -> Text { db.names.get(user_id) else "" }
 
 // The page offers only the `duties` that the server would allow.

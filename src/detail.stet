@@ -1,7 +1,8 @@
 // All that the staff see of one notice.
 import server/backend { Now, User }
 import ../share/topics { Topic }
-import ../share/wording { Job, Note, Pair, Texts, Versions }
+import ../share/typed_text { Note }
+import ../share/wording { Job, Pair, Texts, Versions }
 import ./access
 import ./account { name_of }
 import ./history { Change, DetailsChange, Event, TimesChange }

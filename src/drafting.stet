@@ -2,14 +2,15 @@
 import calls { Edit, Seen }
 import server/backend { Tx, User }
 import ../share/topics { Topic }
-import ../share/wording { Language, Note, Versions, Wording, is_one_line }
+import ../share/typed_text { Note }
+import ../share/wording { Language, Versions, Wording }
 import ./access
-import ./blank
 import ./council_time
 import ./history { Entry }
-import ./notice { Details, Notice, Side }
+import ./notice { Details, Notice }
 import ./saving
 import ./state { State }
+import ./text_checks
 
 // `wording` is optional only so that the page can use the same fields for drafting and editing.
 pub data NewNotice { language: Language, wording: Wording?, details: Details = Details {} }
@@ -18,7 +19,7 @@ pub data NewNotice { language: Language, wording: Wording?, details: Details = D
 export mutation draft(user: User, edit db: State, edit tx: Tx, new: NewNotice) -> Text {
   NewNotice { language, details, .. } = new
   wording = new.wording else fail calls.invalid("Enter a title and a text.")
-  blank.check_wording(wording, "new.wording")
+  text_checks.check_wording(wording, "new.wording")
   check_not_past(details, tx.now)
 
   id = new_notice_id(db, edit tx)
@@ -40,29 +41,11 @@ export mutation make_copy(user: User, edit db: State, edit tx: Tx, seen: Seen<Or
     topic: saved.details.topic,
   })
 
-  if is_blank(saved.welsh) or is_blank(saved.english) {
-    fail calls.invalid("This notice has a blank title or text. Correct that before you copy it.")
-  }
-
-  if has_broken_title(saved.welsh) or has_broken_title(saved.english) {
-    fail calls.invalid(
-      "A title is one line, and this notice's isn't. Correct that before you copy it."
-    )
-  }
-
+  text_checks.check_fit_to_copy(saved.welsh.wording, saved.english.wording)
   id = new_notice_id(db, edit tx)
   copied = Notice.copied(tx.user_id, original_id, saved)
   saving.save_content(edit db, edit tx, user, id, copied, :copied)
   id
-}
-
-// Only an earlier release can have saved either of these.
-fn is_blank(side: Side) -> Bool {
-  side.wording is some(wording) and blank.has_blank_part(wording)
-}
-
-fn has_broken_title(side: Side) -> Bool {
-  side.wording is some(wording) and not is_one_line(wording.title)
 }
 
 // Visitors will see the id, so it leaves out the 14 digits that say when it was made.
@@ -84,7 +67,7 @@ export mutation revise(
   var saved = access.notice_to_work_on(db, user, id)
   wording =
     change.over(saved.side(language).wording) else fail calls.invalid("Enter a title and a text.")
-  blank.check_wording(wording, "change")
+  text_checks.check_wording(wording, "change")
   if saved.side(language).wording != some(wording) {
     saved.revise(language, wording)
     saved.lose_any_schedule(db.published.has(id))
@@ -123,7 +106,7 @@ fn check_not_past(details: Details, now: Moment) {
 
 export mutation comment(user: User, edit db: State, edit tx: Tx, id: Text, note: Note) {
   _ = access.notice(db, user, id)
-  blank.check_note(note, "note")
+  text_checks.check_note(note, "note")
   entry = Entry { event: :commented, user_id: tx.user_id, at: tx.now, note, changes: [] }
   saving.record(edit db, edit tx, id, entry)
 }

@@ -2,11 +2,12 @@
 import calls
 import fields
 import server/backend { Tx, User }
+import ../share/typed_text { TermText }
 import ../share/wording { Language }
 import ./access
-import ./blank
 import ./state { State }
-import ./terms { Term, TermText, spaced_words }
+import ./terms { Term, spaced_words }
+import ./text_checks
 
 pub data ListedTerm { key id: Text, welsh: TermText, english: TermText }
 
@@ -34,8 +35,8 @@ export query for_job(user: User, db: State, id: Text) -> List<ListedTerm> {
 
 export mutation add(edit db: State, edit tx: Tx, welsh: TermText, english: TermText) {
   access.permit(tx, :translate)
-  blank.check_term(welsh, "welsh")
-  blank.check_term(english, "english")
+  text_checks.check_term(welsh, "welsh")
+  text_checks.check_term(english, "english")
   term = Term { welsh, english }
   words = words_of(term)
   if words.0.is_blank() or words.1.is_blank() {

@@ -1,5 +1,6 @@
 // The record of what has happened to a notice, which is only ever added to.
-import ../share/wording { Language, Note, Wording }
+import ../share/typed_text { Note }
+import ../share/wording { Language, Wording }
 import ./notice { Details, Notice }
 import ./times { Times }
 

@@ -3,7 +3,8 @@
 import calls
 import time
 import ../share/topics { Topic }
-import ../share/wording { Job, Language, Note, Pair, Versions, Wording, job_for }
+import ../share/typed_text { Note }
+import ../share/wording { Job, Language, Pair, Versions, Wording, job_for }
 import ./times { Times }
 
 // One language of a notice. Each change of wording adds one to `version`, even a change back, and

@@ -7,8 +7,8 @@ import fields
 import server/backend { After, Staff, Tx }
 import server/members
 import server/password_reset
+import ../share/typed_text { UserName }
 import ./account
-import ./account { UserName }
 import ./account_mail
 import ./roles
 import ./roles { Role }

@@ -5,8 +5,8 @@
 import calls { Edit, Seen }
 import zone { LocalTime }
 import server/backend { Now, Staff, Tx, User }
-import ../share/wording { Language, Note, Texts, Wording, is_one_line, looks_blank }
-import ./blank
+import ../share/typed_text { Note, is_one_line, looks_blank }
+import ../share/wording { Language, Texts, Wording }
 import ./detail
 import ./drafting { NewNotice, Original }
 import ./notice { Confirmation, Details, Notice }
@@ -42,7 +42,7 @@ spec fn texts(db: State, id: Str) -> Texts {
 }
 
 spec fn may_be_saved(wording: Wording) -> Bool {
-  not blank.has_blank_part(wording) and is_one_line(wording.title)
+  not looks_blank(wording.title) and not looks_blank(wording.body) and is_one_line(wording.title)
 }
 
 // ## Officers

@@ -1,8 +1,8 @@
 // How one notice may change, from what it `was` to what it is `now`. `State.rules` holds every
 // change to these. They read the fields themselves, so that they don't share a slip in notice.stet.
 // The headings are those in state.stet.
-import ../share/wording { Note, Pair, is_one_line, looks_blank }
-import ./blank { has_blank_part }
+import ../share/typed_text { Note, is_one_line, looks_blank }
+import ../share/wording { Pair }
 import ./history { Entry, Event }
 import ./notice { Details, Notice, Side }
 import ./state { Publication }
@@ -221,8 +221,9 @@ pub fn gives_details(entry: Entry, was: Details?, now: Details) -> Bool {
 
 // Every note and every new wording is in an entry, and what was saved earlier isn't.
 pub fn has_nothing_blank(entry: Entry) -> Bool {
-  not (entry.note is some(note) and looks_blank(note))
-    and entry.changes.all(change => not has_blank_part(change.after))
+  not (entry.note is some(note) and looks_blank(note)) and entry.changes.all(change => {
+    not looks_blank(change.after.title) and not looks_blank(change.after.body)
+  })
 }
 
 pub fn has_one_line_titles(entry: Entry) -> Bool {

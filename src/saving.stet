@@ -1,6 +1,6 @@
 // Saves a notice together with the entry in its history that says why it changed.
 import server/backend { Tx, User }
-import ../share/wording { Note }
+import ../share/typed_text { Note }
 import ./access
 import ./history { Entry, Event }
 import ./notice { Notice }

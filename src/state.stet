@@ -5,16 +5,13 @@ import server/private_rows { Private, Reader }
 import server/saved_state { Tx }
 import server/store
 import ../share/topics { Topic }
-import ../share/wording { Pair, looks_blank }
+import ../share/typed_text { UserName, looks_blank }
+import ../share/wording { Pair }
 import ./history { Entry, changes_between }
 import ./notice { Notice }
 import ./roles { Role }
 import ./rules
 import ./terms { Term }
-
-// A form shows the message that follows each `where`.
-pub type UserName = Text
-  where not it.is_blank() and it.char_count() <= 100, "Enter a name of up to 100 characters."
 
 // The owner of every private row. Only access.stet and the rules can look inside one.
 pub const board = "board"

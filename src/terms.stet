@@ -1,8 +1,7 @@
 // The council's agreed terms, and finding them in a notice.
 import text_search
+import ../share/typed_text { TermText }
 import ../share/wording { Language }
-
-pub type TermText = Text where wording.has_words(it, 80), "Enter a term of up to 80 characters."
 
 pub data Term { welsh: TermText, english: TermText }
 

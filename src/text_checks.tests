@@ -3,7 +3,7 @@ import calls { Edit }
 import test_tabs { css }
 import unicode
 import server/scenarios { Call, TestClient }
-import ../share/wording { Pair, Wording, looks_blank }
+import ../share/wording { Pair, Wording }
 import ./board
 import ./detail
 import ./drafting
@@ -215,6 +215,21 @@ test "each form says which title has a line break, in the page's language"
     tab.click(css("form button.primary"))
     expect tab.texts(css(".field-error")) == [message] and tab.is_focused(css("input.title"))
   })
+}
+
+test "a notice isn't copied with an old flaw in either language, and a blank is named first" {
+  fit: Wording? = each(none, some(welsh("Llun")))
+  broken = Wording { title: "Road closure\u{2028}Mill Bridge", body: "Closed." }
+  blank = each(Wording { title: "\u{200b}", body: "a" }, Wording { title: "a", body: "\u{200b}" })
+  check_fit_to_copy(fit, fit)
+  for (flawed, other, why) in [
+    (broken, fit, "A title is one line, and this notice's isn't."),
+    (blank, fit, "This notice has a blank title or text."),
+    (blank, some(broken), "This notice has a blank title or text."),
+  ] {
+    expect check_fit_to_copy(flawed, other) fails e and e.message.starts_with(why)
+    expect check_fit_to_copy(other, flawed) fails e and e.message.starts_with(why)
+  }
 }
 
 // ## Lengths

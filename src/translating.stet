@@ -3,12 +3,12 @@ import calls
 import server/backend { Tx, User }
 import ../share/wording { Job }
 import ./access
-import ./blank
 import ./history { Event }
 import ./notice { Confirmation, Notice }
 import ./rules
 import ./saving
 import ./state { State }
+import ./text_checks
 
 // Saves the translator's wording and their word that the two languages agree, as one change.
 export mutation confirm(
@@ -34,9 +34,12 @@ export mutation confirm(
 
 // A source that an earlier release saved may not pass, but the translator can't change that.
 fn check_what_was_typed(job: Job, confirmation: Confirmation) {
-  if job.may_change(:welsh) { blank.check_wording(confirmation.pair.welsh, "welsh") }
-  if job.may_change(:english) { blank.check_wording(confirmation.pair.english, "english") }
-  if confirmation.reconciliation is some(note) { blank.check_note(note, "reconciliation") }
+  if job.may_change(:welsh) { text_checks.check_wording(confirmation.pair.welsh, "welsh") }
+  if job.may_change(:english) {
+    text_checks.check_wording(confirmation.pair.english, "english")
+  }
+
+  if confirmation.reconciliation is some(note) { text_checks.check_note(note, "reconciliation") }
 }
 
 // Taking a job only tells colleagues who is on it, so another translator may take it over. They

@@ -3,7 +3,8 @@ import avatar { Avatar }
 import drafts
 import editing { Draft }
 import messages
-import ../../share/wording { Language, Note, looks_blank }
+import ../../share/typed_text { Note, looks_blank, note_refusal }
+import ../../share/wording { Language }
 import ../../src/detail { HistoryItem, HistoryPage }
 import ../../src/drafting
 import ../../src/history { DetailsChange }
@@ -81,7 +82,7 @@ pub view HistoryList(id: Str, newest: HistoryPage) {
 // The server refuses this too, but its message wouldn't be put beside a draft of just one field.
 fn problem_with(comment: Str) -> Text? {
   if comment.is_empty() or not looks_blank(comment) { return none }
-  messages.translate("Enter a note of up to 1,000 characters.")
+  messages.translate(note_refusal)
 }
 
 view OlderEntries(id: Str, cursor: Str, edit cursors: List<Text>) {

@@ -6,7 +6,8 @@ import messages
 import router
 import widgets/dialog
 import widgets/toasts
-import ../../share/wording { Job, Language, Note, Pair, Texts, Versions, Wording }
+import ../../share/typed_text { Note }
+import ../../share/wording { Job, Language, Pair, Texts, Versions, Wording }
 import ../../src/account
 import ../../src/detail { Detail }
 import ../../src/notice { Confirmation }

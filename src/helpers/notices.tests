@@ -4,7 +4,8 @@ import time
 import zone { LocalTime }
 import server/scenarios { TestClient, anonymous, checkpoint, wait }
 import ../../share/topics { Topic }
-import ../../share/wording { Language, Note, Pair, Versions, Wording }
+import ../../share/typed_text { Note }
+import ../../share/wording { Language, Pair, Versions, Wording }
 import ../detail
 import ../drafting { NewNotice, Original }
 import ../notice { Confirmation, Details }
