@@ -123,7 +123,15 @@ pub State is saved_state.Stored {
     rules_on_the_history(reader, before, after, edit tx)
     rules_on_topics_and_dates(reader, before, after, edit tx)
     rules_on_typed_text(reader, before, after, edit tx)
-    rules_on_the_glossary(before, after, edit tx)
+
+    // The glossary's one rule has to stay here. Only a function with a `proved require` of its own
+    // hands those of its helpers on to each mutation, and otherwise none of them can be proved.
+    role = roles.with_rank(tx.role)
+    only_a_translator_changes_terms = tx.keeps_rule(
+      "only a translator changes the glossary",
+      after.terms.all_changes(before.terms, (_, _, _) => role.may(:translate)),
+    )
+    proved require only_a_translator_changes_terms
   }
 
   // This is proved of every change too, and a new release tests it on the rows that it starts with.
@@ -477,17 +485,6 @@ fn rules_on_typed_text(reader: Reader, before: State, after: State, edit tx: Tx)
     all_entries(reader, before, after, (_, entry, _, _) => rules.has_one_line_titles(entry)),
   )
   proved require new_titles_are_one_line
-}
-
-// ## The glossary
-
-fn rules_on_the_glossary(before: State, after: State, edit tx: Tx) {
-  role = roles.with_rank(tx.role)
-  only_a_translator_changes_terms = tx.keeps_rule(
-    "only a translator changes the glossary",
-    after.terms.all_changes(before.terms, (_, _, _) => role.may(:translate)),
-  )
-  proved require only_a_translator_changes_terms
 }
 
 // ## What the rules look at
