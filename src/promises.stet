@@ -21,6 +21,16 @@ import ./timers
 import ./times { Times }
 import ./translating
 
+// ## Wording
+
+spec fn texts(db: State, id: Str) -> Texts {
+  Texts { welsh: db.stored(id)?.welsh.wording, english: db.stored(id)?.english.wording }
+}
+
+spec fn may_be_saved(wording: Wording) -> Bool {
+  not looks_blank(wording.title) and not looks_blank(wording.body) and is_one_line(wording.title)
+}
+
 // ## Screens that are out of date
 
 // `State.rules` holds each change to this, and so by the lemma below it holds over any number.
@@ -37,18 +47,76 @@ spec fn is_later(db: State, earlier: State, id: Str) -> Bool {
   earlier.stored(id) is some(was) and db.stored(id) is some(now) and may_become(was, now)
 }
 
-spec fn texts(db: State, id: Str) -> Texts {
-  Texts { welsh: db.stored(id)?.welsh.wording, english: db.stored(id)?.english.wording }
+// ## All work on a notice
+
+// Each request that changes a notice that's already there, and its timer. List any new one here.
+pub type Work =
+  | revise(Language, Edit<Wording?>)
+  | set_details(Edit<Details>)
+  | comment(Note)
+  | confirm(Confirmation)
+  | take_job(Text?)
+  | give_back
+  | publish(LocalTime?)
+  | take_down
+  | schedule(up: LocalTime, down: LocalTime?)
+  | cancel_schedule
+  | set_down_time(LocalTime?)
+  | archive
+  | restore
+  | timer
+
+fn Work.carry_out(self, user: User, edit db: State, edit tx: Tx, seen: Seen<Decision>) {
+  id = seen.value.id
+  match self {
+    :revise(language, change) => _ = drafting.revise(user, edit db, edit tx, id, language, change)
+    :set_details(change) => _ = drafting.set_details(user, edit db, edit tx, id, change)
+    :comment(note) => drafting.comment(user, edit db, edit tx, id, note)
+    :confirm(sent) => translating.confirm(user, edit db, edit tx, id, sent)
+    :take_job(taker) => translating.take_job(user, edit db, edit tx, id, taker)
+    :give_back => translating.give_back(user, edit db, edit tx, id)
+    :publish(down) => publishing.publish(user, edit db, edit tx, seen, down: down)
+    :take_down => publishing.take_down(user, edit db, edit tx, seen)
+    :schedule(up, down) => publishing.schedule(user, edit db, edit tx, seen, up, down)
+    :cancel_schedule => publishing.cancel_schedule(user, edit db, edit tx, seen)
+    :set_down_time(down) => publishing.set_down_time(user, edit db, edit tx, seen, down)
+    :archive => publishing.archive(user, edit db, edit tx, seen)
+    :restore => publishing.restore(user, edit db, edit tx, seen)
+    :timer => timers.carry_out(edit db, edit tx, id)
+  }
 }
 
-spec fn may_be_saved(wording: Wording) -> Bool {
-  not looks_blank(wording.title) and not looks_blank(wording.body) and is_one_line(wording.title)
+// Whether every other notice is as it was, along with its history and what visitors see of it.
+spec fn changes_only(db: State, before: State, id: Str) -> Bool {
+  db.notices.differs_only_at(before.notices, id)
+    and db.published.differs_only_at(before.published, id)
+    and every key: (Text, Text) {
+      key.0 == id or identical(db.history.row(key), before.history.row(key))
+    }
+}
+
+// So the promises below speak only of the notice that's worked on. It also means that neither a
+// copy nor its original is changed by work on the other.
+pub fn work_on_one_notice_changes_no_other(
+  user: User,
+  edit db: State,
+  edit tx: Tx,
+  seen: Seen<Decision>,
+  work: Work,
+) -> ProofOnly<Bool> fails nothing {
+  claim result
+
+  spec before = db
+  work.carry_out(user, edit db, edit tx, seen) catch _ { return proof_only(true) }
+  proof_only(changes_only(db, before, seen.value.id))
 }
 
 // ## Officers
 // An Edit's stand-in is what the page sent: the value as the person saw it, and what they made of
 // it.
 
+// A draft isn't `Work`, since it has no id beforehand, so this says that it changes no other
+// notice.
 pub fn a_draft_is_new_and_has_a_job(
   user: User,
   edit db: State,
@@ -109,8 +177,7 @@ pub fn an_edit_saves_what_was_typed_and_no_other_text(
   }
 
   proof_only(
-    db.notices.differs_only_at(before.notices, id)
-      and before.stored(id) is some(was)
+    before.stored(id) is some(was)
       and db.stored(id) is some(now)
       and now.side(language).wording == sent.stand_in().now
       and now.side(language.other()) == was.side(language.other())
@@ -130,8 +197,7 @@ pub fn no_topic_or_date_is_overwritten_unseen(
   spec before = db
   _ = drafting.set_details(user, edit db, edit tx, id, sent) catch _ { return proof_only(true) }
   proof_only(
-    db.notices.differs_only_at(before.notices, id)
-      and before.stored(id)?.details == sent.stand_in().was
+    before.stored(id)?.details == sent.stand_in().was
       and db.stored(id)?.details == sent.stand_in().now
       and texts(db, id) == texts(before, id)
   )
@@ -190,8 +256,7 @@ pub fn a_confirmation_saves_what_was_sent(
   spec was_double = db.stored(id)?.job() == some(:reconcile)
   translating.confirm(user, edit db, edit tx, id, sent) catch _ { return proof_only(true) }
   proof_only(
-    db.notices.differs_only_at(before.notices, id)
-      and db.stored(id) is some(now)
+    db.stored(id) is some(now)
       and now.job() is none
       and now.agreement?.pair == sent.pair
       and now.details == before.stored(id)?.details
@@ -275,7 +340,7 @@ pub fn a_publish_is_accepted_just_when_fit(
 }
 
 // However long ago an editor was sent a notice, Publish puts up the pair and the topic that it
-// showed, and changes no other notice's.
+// showed.
 pub fn no_pair_is_published_unread(
   user: User,
   earlier: State,
@@ -294,8 +359,7 @@ pub fn no_pair_is_published_unread(
   publishing.publish(user, edit db, edit tx, sent, down: down) catch _ { return proof_only(true) }
   proof_only(
     not is_later(before, earlier, id)
-      or (db.published.differs_only_at(before.published, id)
-        and db.published.row(id) is some(up)
+      or (db.published.row(id) is some(up)
         and up.pair == shown.agreed
         and up.topic == shown.details.topic
         and texts(before, id) == shown.texts)
@@ -320,8 +384,7 @@ pub fn no_date_is_cleared_unseen(
   if sent.value != shown.decision { return proof_only(true) }
   publishing.publish(user, edit db, edit tx, sent, down: down) catch _ { return proof_only(true) }
   proof_only(
-    db.notices.differs_only_at(before.notices, id)
-      and before.stored(id) is some(was)
+    before.stored(id) is some(was)
       and db.stored(id) is some(now)
       and was.details == shown.details
       and now.details == Details { topic: was.details.topic, needed_by: none }
@@ -329,7 +392,7 @@ pub fn no_date_is_cleared_unseen(
   )
 }
 
-pub fn a_take_down_removes_just_the_notice_that_was_seen(
+pub fn a_take_down_works_just_when_fit(
   user: User,
   edit db: State,
   edit tx: Tx,
@@ -337,14 +400,9 @@ pub fn a_take_down_removes_just_the_notice_that_was_seen(
 ) -> ProofOnly<Bool> fails nothing {
   claim result
 
-  spec before = db
   spec is_fit = may_decide(db, tx, sent.value) and db.published.row(sent.value.id) is not none
   publishing.take_down(user, edit db, edit tx, sent) catch _ { return proof_only(not is_fit) }
-  proof_only(
-    is_fit
-      and db.published.row(sent.value.id) is none
-      and db.published.differs_only_at(before.published, sent.value.id)
-  )
+  proof_only(is_fit and db.published.row(sent.value.id) is none)
 }
 
 // Visitors see these dates, so they mustn't come from the work on a notice.
@@ -398,32 +456,19 @@ pub fn no_pair_is_scheduled_unread(
   )
 }
 
-pub type TimeRequest = schedule(up: LocalTime, down: LocalTime?) | cancel | set_down(LocalTime?)
-
 pub fn no_time_is_changed_unseen(
   user: User,
   edit db: State,
   edit tx: Tx,
   sent: Seen<Decision>,
-  request: TimeRequest,
+  work: Work,
 ) -> ProofOnly<Bool> fails nothing {
   claim result
 
-  spec before = db
+  if work is not :schedule(_, _) | :cancel_schedule | :set_down_time(_) { return proof_only(true) }
   spec is_fit = may_decide(db, tx, sent.value)
-  match request {
-    :schedule(up, down) => publishing.schedule(user, edit db, edit tx, sent, up, down)
-    :cancel => publishing.cancel_schedule(user, edit db, edit tx, sent)
-    :set_down(down) => publishing.set_down_time(user, edit db, edit tx, sent, down)
-  } catch _ {
-    return proof_only(true)
-  }
-
-  proof_only(
-    is_fit
-      and db.notices.differs_only_at(before.notices, sent.value.id)
-      and db.published.differs_only_at(before.published, sent.value.id)
-  )
+  work.carry_out(user, edit db, edit tx, sent) catch _ { return proof_only(true) }
+  proof_only(is_fit)
 }
 
 pub fn a_time_to_come_down_lasts_through_a_publish(
@@ -456,9 +501,7 @@ pub fn a_timer_does_just_what_is_due(edit db: State, edit tx: Tx, id: Text) -> P
   }
 
   proof_only(
-    db.notices.differs_only_at(before.notices, id)
-      and db.published.differs_only_at(before.published, id)
-      and before.stored(id) is some(was)
+    before.stored(id) is some(was)
       and if is_down_due {
         db.published.row(id) is none
       } else {
@@ -548,15 +591,6 @@ pub fn a_copy_is_ready_just_when_its_original_has_no_job(
   )
 }
 
-// Whether every other notice is as it was, along with its history and what visitors see of it.
-spec fn changes_only(db: State, before: State, id: Str) -> Bool {
-  db.notices.differs_only_at(before.notices, id)
-    and db.published.differs_only_at(before.published, id)
-    and every key: (Text, Text) {
-      key.0 == id or identical(db.history.row(key), before.history.row(key))
-    }
-}
-
 // Visitors' queries depend on `published` alone (privacy.stet), so they can't tell either.
 pub fn copying_changes_nothing_that_was_there(
   user: User,
@@ -574,56 +608,6 @@ pub fn copying_changes_nothing_that_was_there(
       and changes_only(db, before, id)
       and identical(db.published, before.published)
   )
-}
-
-pub type Work =
-  | revise(Language, Edit<Wording?>)
-  | set_details(Edit<Details>)
-  | comment(Note)
-  | confirm(Confirmation)
-  | take_job(Text?)
-  | give_back
-  | publish(LocalTime?)
-  | take_down
-  | schedule(up: LocalTime, down: LocalTime?)
-  | cancel_schedule
-  | set_down_time(LocalTime?)
-  | archive
-  | restore
-  | timer
-
-// So neither a copy nor its original is changed by work on the other. List any new work above.
-pub fn work_on_one_notice_changes_no_other(
-  user: User,
-  edit db: State,
-  edit tx: Tx,
-  seen: Seen<Decision>,
-  work: Work,
-) -> ProofOnly<Bool> fails nothing {
-  claim result
-
-  spec before = db
-  id = seen.value.id
-  match work {
-    :revise(language, change) => _ = drafting.revise(user, edit db, edit tx, id, language, change)
-    :set_details(change) => _ = drafting.set_details(user, edit db, edit tx, id, change)
-    :comment(note) => drafting.comment(user, edit db, edit tx, id, note)
-    :confirm(sent) => translating.confirm(user, edit db, edit tx, id, sent)
-    :take_job(taker) => translating.take_job(user, edit db, edit tx, id, taker)
-    :give_back => translating.give_back(user, edit db, edit tx, id)
-    :publish(down) => publishing.publish(user, edit db, edit tx, seen, down: down)
-    :take_down => publishing.take_down(user, edit db, edit tx, seen)
-    :schedule(up, down) => publishing.schedule(user, edit db, edit tx, seen, up, down)
-    :cancel_schedule => publishing.cancel_schedule(user, edit db, edit tx, seen)
-    :set_down_time(down) => publishing.set_down_time(user, edit db, edit tx, seen, down)
-    :archive => publishing.archive(user, edit db, edit tx, seen)
-    :restore => publishing.restore(user, edit db, edit tx, seen)
-    :timer => timers.carry_out(edit db, edit tx, id)
-  } catch _ {
-    return proof_only(true)
-  }
-
-  proof_only(changes_only(db, before, id))
 }
 
 // ## Admins
