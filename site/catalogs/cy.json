@@ -99,6 +99,9 @@
   "site/src/board_screen.Say.taken_by: With {name}": "Gyda {name}",
   "site/src/board_screen.Say.title: Board": "Bwrdd",
   "site/src/board_screen.Say.waiting: {count, plural, =0 {Nothing is waiting.} one {# notice is waiting.} other {# notices are waiting.}}": "{count, plural, =0 {Does dim byd yn aros.} other {Mae # hysbysiad yn aros.}}",
+  "site/src/comment_form.Say.prompt: Ask a question, or explain a change": "Gofynnwch gwestiwn, neu esboniwch newid",
+  "site/src/comment_form.Say.send: Add comment": "Ychwanegu sylw",
+  "site/src/comment_form.Say.your_comment: Your comment": "Eich sylw",
   "site/src/dates.Say.clock_on: {clock} on {day}": "{clock} ar {day}",
   "site/src/dates.Say.day_at: {day} at {clock}": "{day} am {clock}",
   "site/src/dates.Say.months: January February March April May June July August September October November December": "Ionawr Chwefror Mawrth Ebrill Mai Mehefin Gorffennaf Awst Medi Hydref Tachwedd Rhagfyr",
@@ -133,28 +136,25 @@
   "site/src/glossary_screen.Say.remove_term: Remove {term}": "Dileu {term}",
   "site/src/glossary_screen.Say.title: Glossary": "Geirfa",
   "site/src/glossary_screen.Say.welsh_term: Welsh term": "Term Cymraeg",
-  "site/src/history_list.Say.changed_both: {name} changed its topic and date": "Newidiodd {name} y pwnc a'r dyddiad",
-  "site/src/history_list.Say.changed_date: {name} changed its date": "Newidiodd {name} y dyddiad",
-  "site/src/history_list.Say.changed_topic: {name} changed its topic": "Newidiodd {name} y pwnc",
-  "site/src/history_list.Say.date_cleared: The “needed by” date, {before}, was cleared.": "Cliriwyd y dyddiad ‘angen erbyn’, sef {before}.",
-  "site/src/history_list.Say.date_moved: The “needed by” date was {before}, and became {after}.": "Newidiwyd y dyddiad ‘angen erbyn’ o {before} i {after}.",
-  "site/src/history_list.Say.date_set: It had no “needed by” date, and was given {after}.": "Nid oedd dyddiad ‘angen erbyn’, a gosodwyd {after}.",
-  "site/src/history_list.Say.down_dropped: The time to come down, {before}, was dropped.": "Dilëwyd yr amser i ddod i lawr, sef {before}.",
-  "site/src/history_list.Say.down_moved: The time to come down was {before}, and became {after}.": "Newidiwyd yr amser i ddod i lawr o {before} i {after}.",
-  "site/src/history_list.Say.down_set: It had no time to come down, and was given {after}.": "Nid oedd amser i ddod i lawr, a gosodwyd {after}.",
+  "site/src/history_entry.Say.changed_both: {name} changed its topic and date": "Newidiodd {name} y pwnc a'r dyddiad",
+  "site/src/history_entry.Say.changed_date: {name} changed its date": "Newidiodd {name} y dyddiad",
+  "site/src/history_entry.Say.changed_topic: {name} changed its topic": "Newidiodd {name} y pwnc",
+  "site/src/history_entry.Say.date_cleared: The “needed by” date, {before}, was cleared.": "Cliriwyd y dyddiad ‘angen erbyn’, sef {before}.",
+  "site/src/history_entry.Say.date_moved: The “needed by” date was {before}, and became {after}.": "Newidiwyd y dyddiad ‘angen erbyn’ o {before} i {after}.",
+  "site/src/history_entry.Say.date_set: It had no “needed by” date, and was given {after}.": "Nid oedd dyddiad ‘angen erbyn’, a gosodwyd {after}.",
+  "site/src/history_entry.Say.down_dropped: The time to come down, {before}, was dropped.": "Dilëwyd yr amser i ddod i lawr, sef {before}.",
+  "site/src/history_entry.Say.down_moved: The time to come down was {before}, and became {after}.": "Newidiwyd yr amser i ddod i lawr o {before} i {after}.",
+  "site/src/history_entry.Say.down_set: It had no time to come down, and was given {after}.": "Nid oedd amser i ddod i lawr, a gosodwyd {after}.",
+  "site/src/history_entry.Say.original: See the original": "Gweld y gwreiddiol",
+  "site/src/history_entry.Say.topic: The topic was {before}, and became {after}.": "Newidiwyd y pwnc o ‘{before}’ i ‘{after}’.",
+  "site/src/history_entry.Say.up_cancelled: The time to go up, {before}, was cancelled.": "Canslwyd yr amser i fynd i fyny, sef {before}.",
+  "site/src/history_entry.Say.up_moved: The time to go up was {before}, and became {after}.": "Newidiwyd yr amser i fynd i fyny o {before} i {after}.",
+  "site/src/history_entry.Say.up_set: It had no time to go up, and was given {after}.": "Nid oedd amser i fynd i fyny, a gosodwyd {after}.",
+  "site/src/history_entry.Say.was_due: This was set beforehand, and was due at {time}.": "Gosodwyd hyn ymlaen llaw, ac roedd i fod i ddigwydd am {time}.",
+  "site/src/history_entry.Say.wording: {language, select, welsh {Welsh wording} other {English wording}}": "{language, select, welsh {Y geiriad Cymraeg} other {Y geiriad Saesneg}}",
   "site/src/history_list.Say.heading: History and comments": "Hanes a sylwadau",
   "site/src/history_list.Say.newer: Newer entries": "Cofnodion mwy diweddar",
   "site/src/history_list.Say.older: Older entries": "Cofnodion hŷn",
-  "site/src/history_list.Say.original: See the original": "Gweld y gwreiddiol",
-  "site/src/history_list.Say.prompt: Ask a question, or explain a change": "Gofynnwch gwestiwn, neu esboniwch newid",
-  "site/src/history_list.Say.send: Add comment": "Ychwanegu sylw",
-  "site/src/history_list.Say.topic: The topic was {before}, and became {after}.": "Newidiwyd y pwnc o ‘{before}’ i ‘{after}’.",
-  "site/src/history_list.Say.up_cancelled: The time to go up, {before}, was cancelled.": "Canslwyd yr amser i fynd i fyny, sef {before}.",
-  "site/src/history_list.Say.up_moved: The time to go up was {before}, and became {after}.": "Newidiwyd yr amser i fynd i fyny o {before} i {after}.",
-  "site/src/history_list.Say.up_set: It had no time to go up, and was given {after}.": "Nid oedd amser i fynd i fyny, a gosodwyd {after}.",
-  "site/src/history_list.Say.was_due: This was set beforehand, and was due at {time}.": "Gosodwyd hyn ymlaen llaw, ac roedd i fod i ddigwydd am {time}.",
-  "site/src/history_list.Say.wording: {language, select, welsh {Welsh wording} other {English wording}}": "{language, select, welsh {Y geiriad Cymraeg} other {Y geiriad Saesneg}}",
-  "site/src/history_list.Say.your_comment: Your comment": "Eich sylw",
   "site/src/job_changes.Say.advice: Your typing is still here. Read what's new before you confirm.": "Mae'r hyn a deipioch yma o hyd. Darllenwch beth sy'n newydd cyn cadarnhau.",
   "site/src/job_changes.Say.heading: The wording has changed since you opened this job": "Mae'r geiriad wedi newid ers i chi agor y dasg hon",
   "site/src/job_changes.Say.read: I've read the changes": "Rwyf wedi darllen y newidiadau",
