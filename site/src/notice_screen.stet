@@ -17,7 +17,7 @@ import ./layout { StaffLayout }
 import ./names
 import ./notice_editors { DetailsEditor, WordingEditor, draft_name }
 import ./notice_header { NoticeHeader, StageBanner }
-import ./time_controls { TimeControls, TimeForm, keep_for_return }
+import ./time_controls { TimeControls, TimeForm, has_half_typed_time, keep_for_return }
 import ./translator_buttons { TranslatorButtons }
 import ./wording_views { Pane, WordingChanges, WordingText }
 
@@ -66,12 +66,14 @@ view NoticeScreen(id: Text) at "/board/{id}" in StaffLayout {
   // The copy's screen looks much like the original's, so a toast says that the press worked. This
   // screen is left only if all that's being typed will be here on return.
   fn open_copy(copy_id: Str) {
-    if @is_changing_details or (@time_form is some(kind) and not keep_for_return(@notice, kind)) {
+    if @is_changing_details or (@time_form is not none and has_half_typed_time()) {
       toasts.show(say(:copied_but_typing), kind: :success, duration: 10s)
-    } else {
-      toasts.show(say(:copied), kind: :success)
-      router.push("/board/{copy_id}")
+      return
     }
+
+    if @time_form is some(kind) { keep_for_return(@notice, kind) }
+    toasts.show(say(:copied), kind: :success)
+    router.push("/board/{copy_id}")
   }
 
   <NoticeHeader notice={@notice}>

@@ -49,26 +49,6 @@ fn label_of(kind: TimeForm, notice: Detail) -> Text {
   })
 }
 
-// `typed` has the name and the text of each field that was changed.
-data LeftForm { kind: TimeForm, typed: List<(Text, Text)> }
-
-// By notice. They're only in memory, since a time that's being typed is never stored.
-var left_forms = Map<Text, LeftForm>()
-
-// Keeps the open form until its screen is next opened. Returns false if a time is half typed, since
-// no script can read that.
-pub fn keep_for_return(notice: Detail, kind: TimeForm) -> Bool {
-  var typed = List<(Text, Text)>()
-  for (name, saved) in [("up", notice.times.up), ("down", notice.times.down)] {
-    field = document.get_element_by_id("{name}-time")?.as<HTMLInputElement>() else continue
-    if field.validity.bad_input { return false }
-    if field.value != as_typed(saved) { typed.push((name, field.value)) }
-  }
-
-  @left_forms[notice.id] = LeftForm { kind, typed }
-  true
-}
-
 pub view TimeControls(notice: Detail, is_pair_showing: Bool, edit open: TimeForm?) {
   live decision = calls.deciding_on(notice.decision)
   live offered = TimeForm.all.filter(kind => is_offered(kind, notice))
@@ -84,7 +64,7 @@ pub view TimeControls(notice: Detail, is_pair_showing: Bool, edit open: TimeForm
     left = @left_forms.swap_remove(notice.id) else return
     if not @offered.has(left.kind) { return }
     @open = left.kind
-    for (name, text) in left.typed { await form_state.enter("times", name, text) }
+    for (field, text) in left.typed { await form_state.enter("times", field.name, text) }
   }
 
   if @open is some(kind) and @offered.has(kind) {
@@ -135,12 +115,19 @@ pub view TimeControls(notice: Detail, is_pair_showing: Bool, edit open: TimeForm
   }
 }
 
+// A form that's left is read by its fields' ids, and filled in again by their names. So each field
+// below has a case here, which is spelled as its `name` is.
+table TimeField | element_id: Literal {
+  up            | "up-time"
+  down          | "down-time"
+}
+
 view TimeFields(kind: TimeForm, notice: Detail) {
   <div class="fields">
     if kind is :schedule {
       <Field
         label={say(:goes_up)}
-        id="up-time"
+        id={TimeField.up.element_id}
         name="up"
         type="datetime-local"
         value={as_typed(notice.times.up)}
@@ -150,7 +137,7 @@ view TimeFields(kind: TimeForm, notice: Detail) {
     }
     <Field
       label={if kind is :publish_until { say(:comes_down) } else { say(:may_come_down) }}
-      id="down-time"
+      id={TimeField.down.element_id}
       name="down"
       type="datetime-local"
       value={as_typed(notice.times.down)}
@@ -164,4 +151,33 @@ view TimeFields(kind: TimeForm, notice: Detail) {
 fn as_typed(timer: Timer?) -> Text {
   at = timer?.at else return ""
   "{dates.day_of(at)}T{dates.clock_at(at)}"
+}
+
+// ## Keeping a form while its screen is left
+
+// `typed` has the text of each field that was changed.
+data LeftForm { kind: TimeForm, typed: List<(TimeField, Text)> }
+
+// By notice. They're only in memory, since a time that's being typed is never stored.
+var left_forms = Map<Text, LeftForm>()
+
+// No script can read such a field, so its form can't be kept.
+pub fn has_half_typed_time() -> Bool {
+  TimeField.all.any(field => input_for(field)?.validity.bad_input == true)
+}
+
+// Keeps the open form until its screen is next opened.
+pub fn keep_for_return(notice: Detail, kind: TimeForm) {
+  var typed = List<(TimeField, Text)>()
+  for (field, saved) in [(TimeField.up, notice.times.up), (TimeField.down, notice.times.down)] {
+    input = input_for(field) else continue
+    if input.value != as_typed(saved) { typed.push((field, input.value)) }
+  }
+
+  @left_forms[notice.id] = LeftForm { kind, typed }
+}
+
+// Returns none unless the open form has that field.
+fn input_for(field: TimeField) -> HTMLInputElement? {
+  document.get_element_by_id(field.element_id)?.as<HTMLInputElement>()
 }
