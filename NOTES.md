@@ -5,28 +5,24 @@ None.
 
 ## Rules that must always hold
 1. Visitors see only a Welsh and an English text that a translator confirmed together, and an editor then published.
-2. The last published pair stays up, word for word, until an editor publishes another or takes it down, at once or at a time that they set.
+2. The public page changes only by an editor's or an admin's decision, made then or at a time that they set beforehand, and the history shows it. Until then the last published pair stays up, word for word.
 3. Any edit opens a job on the other language, and only a translator's confirmation closes it.
 4. A confirmation is refused if either text has changed since the translator opened it.
 5. A notice that was edited on both sides always has to be reconciled, with a note of how.
 6. A translation never changes the text that it was made from.
-7. Nobody's edit is overwritten by someone who hadn't seen it. A topic or a date changes only when someone saves a new one, or Publish clears the date.
+7. Nobody's edit is overwritten by someone who hadn't seen it. A topic or a date changes only when someone saves a new one, or Publish clears the date. The history gives every change of a topic, a date or a time, before and after.
 8. No notice is ever deleted, and its history is never rewritten.
 9. Visitors learn nothing of drafts, comments or staff. The one exception is that notices drafted before 9 January 2027 keep their ids, so that links to them work, and those ids begin with the time of drafting.
-10. An editor publishes only the pair that they read.
+10. What goes up, at once or at a set time, is exactly the confirmed pair and the topic that the editor read. Nothing goes up while its job is open, not even the last agreed pair.
 11. An archived notice is off the public page, and takes comments and nothing else until it's restored.
 12. An editor is shown every change of wording or topic that Publish will make to a public notice.
-13. A topic or a date changes only with an entry in the history that gives it before and after.
-14. Everything that an earlier release saved still opens, and visitors see it as before.
-15. No visitor gets a scheduled pair before its time, or a notice from its time to come down, even just after a restart. They're sent neither time in advance.
-16. What goes up at a set time is exactly the confirmed pair and the topic that the editor read when scheduling, and never while a job is open.
-17. The public page changes only by an editor's or an admin's decision, made then or beforehand, and the history shows it.
-18. A time is set, moved, cancelled or dropped only with an entry in the history that gives it before and after.
-19. Copying changes nothing in the original, not even its history, and later work on either never changes the other.
-20. Visitors can't tell that a notice is a copy, or that it has been copied.
-21. Nobody joins by an invitation whose sender has since been disabled or has stopped being an admin. The one exception is an invitation from before senders were kept, which README.md describes.
-22. Changing the page's language changes only its words, and every refusal on it is in that language. README.md gives the limits.
-23. Copying a notice loses nothing that was being typed on its screen.
+13. Everything that an earlier release saved still opens, and visitors see it as before.
+14. No visitor gets a scheduled pair before its time, or a notice from its time to come down, even just after a restart. They're sent neither time in advance.
+15. Copying changes nothing in the original, not even its history, and later work on either never changes the other.
+16. Visitors can't tell that a notice is a copy, or that it has been copied.
+17. Nobody joins without an invitation, or by one whose last sender has since been disabled or has stopped being an admin. Such an invitation is withdrawn for good, whatever role it gives, though any admin can invite that address afresh, and people who had accepted keep their accounts. The one exception is an invitation from before senders were kept, which README.md describes.
+18. Changing the page's language changes only its words, and every refusal on it is in that language. README.md gives the limits.
+19. Copying a notice loses nothing that was being typed on its screen.
 
 | Who | May |
 |-|-|
@@ -37,49 +33,50 @@ None.
 | Admin | Do all of that, and invite people, give roles and disable accounts |
 
 ## Other rules
-- Nobody joins without an invitation.
-- When an admin is disabled or given another role, each unused invitation that they were the last to send is withdrawn, whatever role it gives. Enabling or promoting them doesn't bring it back, but any admin can invite that address afresh. People who have accepted keep their accounts.
-- An account has no lower limit on saves than Stet's own, which README.md gives, since staff are invited and an admin can disable them.
-- A title is one line of up to 150 characters, and a text has up to 4,000. A title with any of U+000A to U+000D, U+0085, U+2028 or U+2029 is refused, and a text may have them all.
-- A title, text, comment, reconciliation note or glossary term that looks blank is refused, as an empty one is. README.md says which characters count. Among visible ones they're kept.
-- A blank title or text that an earlier release saved, or a title with a line break, has to be corrected whenever its language is next edited or translated into. Until then it can still be translated from, and published, but its notice can't be copied.
+
+### Edits and jobs
 - Saving a text as it already is doesn't count as an edit.
 - A translator's update in a job isn't an edit, and is saved with the confirmation. Any other change of wording is one, whoever makes it, so a translator who edits the second language outside the job has edited both sides.
 - Undoing an edit doesn't close its job.
-- Nothing is published while its job is open, not even the last agreed pair.
 - A translator may confirm a notice that they drafted or edited.
-- A notice's topic and its "needed by" date belong to neither language, so changing them opens no job. A new date can't be in the past, by UK time.
 - Taking a job tells colleagues who is on it, and locks nothing. Another translator may take it over or confirm it.
-- A new topic reaches visitors only when an editor publishes it. Publishing clears the "needed by" date, so an editor is stopped once if that has changed since they looked.
+- A translator's unfinished work is kept on their device, and not on the server. If a text changes meanwhile, or while the job's screen is open, they have to say that they've read the change before they can confirm. That holds even if a colleague has confirmed in between.
+- A figure that's in only one language gets a warning, for the translator and then the editor. It stops nothing.
+
+### Topics and dates
+- A notice's topic and its "needed by" date belong to neither language, so changing them opens no job. A new date can't be in the past, by UK time.
 - A public notice's heading and its "On the public page" tab name the topic that visitors see. If it has a new one, its screen and its job's name both. Once it's ready or scheduled with the same wording, they say that only the topic is changing for visitors, even if Publish will also clear a date. The board and the list of all notices go by the new topic.
+
+### Publishing
 - Visitors aren't shown a text's blank lines, so a change to those isn't marked.
 - Publish can be pressed, and a schedule saved, only while the latest wording is on the screen, with neither language open for editing. Publish also waits while a form for the times is open.
 - A notice has to be taken down before it's archived, and is restored with whatever job it had.
-- A translator's unfinished work is kept on their device, and not on the server. If a text changes meanwhile, or while the job's screen is open, they have to say that they've read the change before they can confirm. That holds even if a colleague has confirmed in between.
-- A comment that hasn't been added is kept on its author's device too, and is in the box on both the notice's screen and its job's.
-- A figure that's in only one language gets a warning, for the translator and then the editor. It stops nothing.
-- A draft's or a copy's first topic and date aren't a change, so its entry doesn't give them. Entries from before rule 13 say only that the topic or date was changed, and so does a card on the board.
+
+### Comments and the history
+- A comment that hasn't been added is kept on its author's device, and is in the box on both the notice's screen and its job's.
+- A draft's or a copy's first topic and date aren't a change, so its entry doesn't give them. An entry that an early release saved says only that the topic or date was changed, and so does a card on the board.
 - A notice's history is shown 50 entries at a time, newest first.
+
+### Language
 - Dates and times are shown in UK time, wherever the reader is.
 - The app's own words follow the browser's language until the reader picks one. A notice is always shown in both, with the Welsh first.
 - A refusal that's showing goes when the language is changed, and the next press gives it in the new one.
 
 ### Copies
-- Any notice can be copied, including a copy and one that's public, scheduled, Ended or archived. The copy has the latest saved wording and topic, even if visitors see earlier ones, and is then like any other notice.
-- A copy starts in Ready to publish, unless the original has a job. It then has the same job, with the same words marked and nobody on it, and each of the two needs its own confirmation.
-- A copy has its own address, and counts as drafted by whoever copied it. It isn't public, Ended or archived, and has no "needed by" date, times, cancelled mark or comments. So the original's schedule doesn't hold it back.
-- Its history begins with one entry, which says who copied it, links to the original and gives the wording. Its card says that it was copied, until something else happens to it.
-- Copy is refused from a screen that doesn't show the latest topic or the latest edit, even an edit that was undone. No other change stops it.
-- What was being typed stays with the original, unsent, and is there on return. An open form for the times is kept only until the page is reloaded or closed. If a time is half typed, or "Topic and date" was opened meanwhile, the copy is made but the original stays on the screen, and says so.
+- Any notice can be copied, including a copy and one that's public, scheduled, Ended or archived. The copy has the latest saved wording and topic, even if visitors see earlier ones.
+- A copy of a notice with a job has the same words marked and nobody on it, and each of the two needs its own confirmation.
+- A copy has its own address, isn't public, and has none of the original's comments.
+- A copy's card says that it was copied, until something else happens to it.
+- Copy is refused from a screen that doesn't show the latest edit, even if that edit was undone.
+- What was being typed stays with the original, unsent. An open form for the times is kept only until the page is reloaded or closed. If a time is half typed, or "Topic and date" was opened meanwhile, the copy is made but the original stays on the screen, and says so.
 
 ### Times to go up and come down
-- Setting a time counts as that editor's Publish or Take down, even if they're later disabled or demoted. Its entry names whoever last set that time, and says when it was due. Saving a time as it already is doesn't count as setting it.
-- A time is a date and a minute in UK time, and has to be in the future. One that the clocks skip is refused, and one that they repeat means the first. A notice can't be left to come down at or before its time to go up.
-- A notice can be scheduled wherever it can be published. It goes up within a minute of its time, dated when it really did. Until then it's in the Scheduled lane, soonest first, and counts among the notices that are waiting. An editor may move it, cancel it or publish at once.
-- On a scheduled notice, Publish asks first, and names the time to go up. "Publish until…" doesn't ask again, since it opens a form whose button says "Publish now".
+- Setting a time counts as that editor's Publish or Take down, even if they're later disabled or demoted. Its entry names whoever last set that time. Saving a time as it already is doesn't count as setting it.
+- A time is a date and a minute in UK time. One that the clocks skip is refused, and one that they repeat means the first.
+- A notice can be scheduled wherever it can be published. Until it goes up it's in the Scheduled lane, soonest first, and counts among the notices that are waiting. An editor may move it, cancel it or publish at once.
+- The question that Publish asks on a scheduled notice names the time to go up.
 - Any edit, or change of topic or date, cancels a schedule. The forms warn of that as soon as the screen hears of the schedule, and a save from one that hasn't heard is still accepted. The notice is then marked as cancelled until it's next published, scheduled or archived. An editor's own cancelling, Take down and archiving add no mark.
 - A time to come down lasts through edits, jobs and Publishes, and is dropped once the notice is neither public nor scheduled.
 - A notice that comes down at its time is Ended, and leaves the board, unless it has a job, or a pair or topic that's waiting to be published. An edit or a new topic brings it back, and a new date alone doesn't.
 - An Ended notice is Ended again if it's archived and restored, or if an editor schedules it and then cancels that. If its schedule is cancelled with the mark, it's on the board.
 - What fell due while the server was off happens when it starts. If both times have passed, nothing goes up, any earlier pair comes down, and the notice is marked as cancelled.
-- A decision is refused from a screen that didn't show the current times, and in the moment between a time to come down and its entry.
